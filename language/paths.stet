@@ -1,0 +1,52 @@
+// Paths to the parts of a value, such as `.lines[0].sku`.
+
+import json
+import ./values { Value }
+
+// `any_entry` stands for all the entries that a loop writes. It's only used in a path to an output.
+pub type Step = field(Text) | index(Size) | any_entry
+
+pub data Path { steps: List<Step> = [] }
+
+pub Path is Shown {
+  fn text(self) -> Text {
+    if @steps.is_empty() { "." } else { @suffix() }
+  }
+}
+
+const name_characters = ascii_set_where(c => c is 'a'..='z' | 'A'..='Z' | '0'..='9' | '_')
+
+// Returns a field's name, in quotes if it could otherwise be misread.
+internal fn written_name(name: Str) -> Text {
+  is_plain = not name.is_empty() and name.bytes.all(byte => name_characters.has(byte))
+  if is_plain { name } else { json.quote(name) }
+}
+
+// Returns the path as it's written after a name.
+internal fn Path.suffix(self) -> Text {
+  @steps
+    .map(step => match step {
+      :field(name) => ".{written_name(name)}"
+      :index(at) => "[{at}]"
+      :any_entry => "[*]"
+    })
+    .join("")
+}
+
+pub fn Path.then(self, take step: Step) -> Path {
+  var steps = copy @steps
+  steps.push(step)
+  Path { steps }
+}
+
+// Returns the part of `whole` that the path leads to, if it has one.
+pub fn Path.find_in(self, whole: Value) -> Value? { follow(@steps, whole) }
+
+fn follow(steps: [Step], value: Value) -> Value? {
+  [step, ..] = steps else return value
+  match step {
+    :field(name) => follow(steps[1..], try value.field(name))
+    :index(at) => follow(steps[1..], try (try value.items()).get(at))
+    :any_entry => none
+  }
+}
