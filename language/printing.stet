@@ -1,0 +1,34 @@
+// How a mapping is shown to a person.
+
+part of mappings
+
+pub Source is Shown {
+  fn text(self) -> Text { "{@name}{@path.suffix()}" }
+}
+
+pub Mapping is Shown {
+  fn text(self) -> Text { @written(none) }
+}
+
+// Returns the mapping with a line for each field of a record.
+pub fn Mapping.pretty(self) -> Text { @written("") }
+
+// Writes all on one line if `indent` is none.
+fn Mapping.written(self, indent: Str?) -> Text {
+  match self {
+    :source(source) => "{source}"
+    :constant(value) => "{value}"
+    :record(fields) => written_record(fields, indent)
+    :list(items) => "[{items.map(item => item.written(indent)).join(", ")}]"
+  }
+}
+
+fn written_record(fields: [Field], indent: Str?) -> Text {
+  outer = indent else return "\{{fields.map(field => field.written(none)).join(", ")}}"
+  inner = "{outer}  "
+  "\{\n{fields.map(field => "{inner}{field.written(inner)}\n").join("")}{outer}}"
+}
+
+fn Field.written(self, indent: Str?) -> Text {
+  "{paths.written_name(@name)}: {@mapping.written(indent)}"
+}

@@ -1,0 +1,68 @@
+// What a mapping does to a record.
+
+part of mappings
+
+// Says which part of the output couldn't be made, and why.
+pub data RunError { output: Path = Path {}, source: Source, problem: Problem }
+
+pub table Problem | description: Str {
+  missing         | "is missing"
+}
+
+pub RunError is Shown {
+  fn text(self) -> Text { "can't make {@output}: {@source} {@problem.description}" }
+}
+
+fn RunError.under(take self, take step: Step) -> RunError {
+  var error = self
+  error.output.steps.insert(0, step)
+  error
+}
+
+// The values that a part of a mapping can read, by name.
+pub data Scope { bindings: List<Binding> }
+
+pub data Binding { name: Text, value: Value }
+
+pub fn Scope.of_input(input: Value) -> Scope {
+  Scope { bindings: [Binding { name: input_name, value: input }] }
+}
+
+pub fn Scope.find(self, source: Source) -> Value? {
+  binding = try @bindings.last_where(binding => binding.name == source.name)
+  source.path.find_in(binding.value)
+}
+
+fn Scope.need(self, source: Source) -> Value fails RunError {
+  @find(source) else fail RunError { source, problem: :missing }
+}
+
+// Converts a record. It fails if the record lacks something that the mapping needs.
+pub fn Mapping.run(self, input: Value) -> Value fails RunError { @run_in(Scope.of_input(input)) }
+
+fn Mapping.run_in(self, scope: Scope) -> Value fails RunError {
+  match self {
+    :source(source) => scope.need(source)
+    :constant(value) => value
+    :record(fields) => run_record(fields, scope)
+    :list(items) => run_list(items, scope)
+  }
+}
+
+fn run_record(fields: [Field], scope: Scope) -> Value fails RunError {
+  var made = Map<Text, Value>()
+  for field in fields {
+    made[field.name] = field.mapping.run_in(scope) catch e { fail e.under(:field(field.name)) }
+  }
+
+  Value.of_fields(made)
+}
+
+fn run_list(items: [Mapping], scope: Scope) -> Value fails RunError {
+  var made = List<Value>()
+  for at, item in items {
+    made.push(item.run_in(scope) catch e { fail e.under(:index(at)) })
+  }
+
+  Value.of_list(made)
+}
