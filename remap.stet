@@ -2,9 +2,14 @@
 
 pub module
 
+import json
 import ./language/mappings
 import ./language/paths
 import ./language/values
+import ./search/explanations
+import ./search/gaps
+import ./search/goals
+import ./search/search
 
 pub type Value = values.Value
 pub type Path = paths.Path
@@ -15,3 +20,65 @@ pub type Source = mappings.Source
 pub type Field = mappings.Field
 pub type RunError = mappings.RunError
 pub type Problem = mappings.Problem
+
+pub type Doubt = explanations.Doubt
+pub type Gap = gaps.Gap
+pub type Reason = gaps.Reason
+
+pub data Example { input: Value, output: Value }
+
+pub fn Example.parse(input: [u8], output: [u8]) -> Example fails json.Error {
+  Example { input: Value.parse(input), output: Value.parse(output) }
+}
+
+// The simplest mapping that was found, and the parts of it that the examples leave open.
+pub type Learned { pub readonly mapping: Mapping, pub readonly doubts: List<Doubt> }
+
+pub type LearnError = no_examples | unexplained(List<Gap>)
+
+pub LearnError is Shown {
+  fn text(self) -> Text {
+    match self {
+      :no_examples => "there are no examples to learn from"
+      :unexplained(found) => "can't explain {found.map(gap => "{gap}").join("; ")}"
+    }
+  }
+}
+
+// Finds the simplest mapping that turns each example's input into its output.
+pub fn learn(examples: [Example]) -> Learned fails LearnError {
+  claim if succeeds { reproduces(result.mapping, examples) }
+
+  if examples.is_empty() { fail :no_examples }
+  goal = goals.Goal { cases: cases_of(examples) }
+  found = search.explain(goal) else fail :unexplained(gaps.find_gaps(goal, Path {}))
+  if not reproduces(found.mapping, examples) { panic("the search's mapping fits every example") }
+
+  Learned { mapping: found.mapping, doubts: found.doubts }
+}
+
+// Whether the mapping turns every example's input into exactly its output.
+pub fn reproduces(mapping: Mapping, examples: [Example]) -> Bool {
+  for example in examples {
+    output = mapping.run(example.input) catch _ { return false }
+    if output != example.output { return false }
+  }
+
+  true
+}
+
+// Returns the whole mappings that differ from the learned one by a single rival.
+pub fn Learned.rivals(self) -> List<Mapping> {
+  explanations.Explanation { mapping: @mapping, doubts: @doubts }.rivals()
+}
+
+fn cases_of(examples: [Example]) -> List<goals.Case> {
+  var origins = Map<Text, Size>(), cases = List<goals.Case>()
+  for at, example in examples {
+    origin = origins.get_or_insert(example.input.identity(), at)
+    scope = mappings.Scope.of_input(example.input)
+    cases.push(goals.Case { origin, scope, output: example.output })
+  }
+
+  cases
+}

@@ -27,3 +27,27 @@ pub fn Mapping.size(self) -> Int {
 
 // A position in a list is a weaker reason than a field's name, so each one counts as a part.
 pub fn Source.size(self) -> Int { 1 + @path.steps.count(step => step is :index(_)) }
+
+// Returns this mapping with `part` making the output at `path`, or none if it has no such part.
+// Use it to settle a doubt in favor of a rival.
+pub fn Mapping.replacing(self, path: Path, take part: Mapping) -> Mapping? {
+  var changed = self
+  if changed.put(path.steps, part) { changed } else { none }
+}
+
+fn Mapping.put(edit self, steps: [Step], take part: Mapping) -> Bool {
+  [step, ..] = steps else {
+    self = part
+    return true
+  }
+
+  match edit self {
+    :record(fields) => {
+      :field(name) = step else return false
+      edit field = fields.first_where(field => field.name == name) else return false
+      field.mapping.put(steps[1..], part)
+    }
+    :list(items) => step is :index(at) and at < items.size and items[at].put(steps[1..], part)
+    else => false
+  }
+}

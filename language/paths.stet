@@ -39,6 +39,13 @@ pub fn Path.then(self, take step: Step) -> Path {
   Path { steps }
 }
 
+// Returns the same path, starting one step further out.
+pub fn Path.under(self, take step: Step) -> Path {
+  var steps = copy @steps
+  steps.insert(0, step)
+  Path { steps }
+}
+
 // Returns the part of `whole` that the path leads to, if it has one.
 pub fn Path.find_in(self, whole: Value) -> Value? { follow(@steps, whole) }
 

@@ -14,9 +14,7 @@ pub RunError is Shown {
 }
 
 fn RunError.under(take self, take step: Step) -> RunError {
-  var error = self
-  error.output.steps.insert(0, step)
-  error
+  RunError { ..self, output: @output.under(step) }
 }
 
 // The values that a part of a mapping can read, by name.

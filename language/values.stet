@@ -65,3 +65,20 @@ pub fn Value.items(self) -> [Value]? {
   :list(items) = self else return none
   items.value[..]
 }
+
+pub fn Value.is_scalar(self) -> Bool { self is not :list(_) | :record(_) }
+
+// Whether this is a list or a record that isn't empty.
+pub fn Value.has_parts(self) -> Bool {
+  match self {
+    :list(items) => items.size > 0
+    :record(fields) => fields.size > 0
+    else => false
+  }
+}
+
+// Returns a text that two values share if they differ only in the order of their fields or the
+// spelling of their numbers.
+pub fn Value.identity(self) -> Text {
+  json.normalize("{self}") catch _ { panic("a value is written as valid JSON") }
+}

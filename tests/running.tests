@@ -1,15 +1,9 @@
-import remap { Field, Mapping, Path, Source, Value }
+import remap { Field, Mapping, Path, Source }
+import ./helpers { outcome }
 
 fn path(names: [Str]) -> Path { Path { steps: names.map(name => :field(name)) } }
 
 fn input(names: [Str]) -> Source { Source { path: path(names) } }
-
-// Returns the output, or the message of the failure.
-fn outcome(mapping: Mapping, record: Str) -> Text {
-  value = Value.parse(record)
-  output = mapping.run(value) catch e { return "{e}" }
-  "{output}"
-}
 
 fn card() -> Mapping {
   point = Mapping.list([:source(input(["at", "x"])), :source(input(["at", "y"]))])

@@ -1,0 +1,53 @@
+// A mapping together with its rivals, and how one is chosen from several.
+
+import /language/mappings { Mapping }
+import /language/paths { Path, Step }
+
+// A part of the output that the examples let more than one mapping make. Each rival, simplest
+// first, could replace `chosen` at `path`.
+pub data Doubt { path: Path, chosen: Mapping, rivals: List<Mapping> }
+
+pub Doubt is Shown {
+  fn text(self) -> Text {
+    "{@path} is {@chosen}, but could be {@rivals.map(rival => "{rival}").join(" or ")}"
+  }
+}
+
+// The doubts' paths start at this mapping's output.
+pub data Explanation { mapping: Mapping, doubts: List<Doubt> = [] }
+
+// Returns the doubts as the mapping that holds this one sees them.
+pub fn Explanation.doubts_under(self, step: Step) -> List<Doubt> {
+  @doubts.map(doubt => Doubt { ..doubt, path: doubt.path.under(step) })
+}
+
+// Returns each mapping that differs from this one by a single rival.
+pub fn Explanation.rivals(self) -> List<Mapping> {
+  @doubts.flat_map(doubt => doubt.rivals.map(rival => @with_rival(doubt, rival)))
+}
+
+fn Explanation.with_rival(self, doubt: Doubt, rival: Mapping) -> Mapping {
+  @mapping.replacing(doubt.path, rival) else panic("a doubt's path leads to a part of its mapping")
+}
+
+// Picks the simplest candidate, or the earliest of several, and makes the rest its rivals. The
+// `unbacked` mappings fit the examples too, but on too little evidence to be picked.
+pub fn choose(candidates: [Explanation], take unbacked: List<Mapping>) -> Explanation? {
+  simplest = try candidates.find_min_by(candidate => candidate.mapping.size())
+  var rivals = List<Mapping>()
+  for at, candidate in candidates {
+    if at == simplest { continue }
+    rivals.push(candidate.mapping)
+    rivals.append(candidate.rivals())
+  }
+
+  rivals.append(unbacked)
+  rivals.sort_by_int(rival => rival.size())
+
+  var chosen = candidates[simplest]
+  if not rivals.is_empty() {
+    chosen.doubts.insert(0, Doubt { path: Path {}, chosen: chosen.mapping, rivals })
+  }
+
+  chosen
+}

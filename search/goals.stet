@@ -1,0 +1,101 @@
+// One part of the output that has to be explained, and what an explanation may read.
+
+import /language/mappings { Scope, Source }
+import /language/values { Value }
+
+// One sighting of an output part. Examples with equal inputs share an `origin`, since repeating an
+// example adds no evidence.
+pub data Case { origin: Size, scope: Scope, output: Value }
+
+pub data Goal {
+  cases: List<Case>,
+  // The name of the output field, which only breaks ties.
+  name: Text = "",
+  // Sources that are already used whole, so that picking their parts would only say the same again.
+  spent: List<Source> = [],
+  // Lets a value that was seen once into a mapping. It's only for telling why a search failed.
+  may_memorize: Bool = false,
+} where cases.size > 0
+
+// Whether text or a constant that every case shares may be written into a mapping.
+pub fn Goal.backs_constants(self) -> Bool {
+  @may_memorize or @cases.any(case => case.origin != @cases[0].origin)
+}
+
+// A position in a list is only trusted once it has predicted two different values.
+pub fn Goal.backs_source(self, source: Source) -> Bool {
+  if @may_memorize or not source.path.steps.any(step => step is :index(_)) { return true }
+  first = @cases[0].scope.find(source)
+  @cases.any(case => case.scope.find(source) != first)
+}
+
+// Returns the sources whose value in the first case passes a test, likeliest first.
+pub fn Goal.sources_where(self, passes: fn(Value) -> Bool) -> List<Source> {
+  var found = List<Source>()
+  for binding in reverse @cases[0].scope.bindings {
+    var here = Source { name: binding.name }, in_binding = List<Source>()
+    @collect(binding.value, edit here, edit in_binding, passes)
+    in_binding.sort_by(source => (not @is_named_like(source), source.path.steps.size))
+    found.append(in_binding)
+  }
+
+  found
+}
+
+fn Goal.is_named_like(self, source: Source) -> Bool {
+  source.path.steps.last() is some(:field(name)) and name.equals_no_case_ascii(@name)
+}
+
+fn Goal.collect(
+  self,
+  value: Value,
+  edit here: Source,
+  edit found: List<Source>,
+  passes: fn(Value) -> Bool,
+) {
+  if passes(value) { found.push(here) }
+  if @spent.has(here) { return }
+
+  match value {
+    :record(fields) => for name, part in fields.value {
+      here.path.steps.push(:field(name))
+      @collect(part, edit here, edit found, passes)
+      _ = here.path.steps.pop()
+    }
+    :list(items) => for at, item in items.value {
+      // People pick the first of several records, or one of a row of plain values. Any other
+      // position that fits is far likelier to be a coincidence.
+      if at > 0 and not item.is_scalar() { continue }
+      here.path.steps.push(:index(at))
+      @collect(item, edit here, edit found, passes)
+      _ = here.path.steps.pop()
+    }
+    else => {}
+  }
+}
+
+// Returns a goal for each field, or none unless every output is a record with the same fields.
+pub fn Goal.field_goals(self) -> List<Goal>? {
+  var names = Set<Text>()
+  for case in @cases {
+    :record(fields) = case.output else return none
+    for name, _ in fields.value { names.add(name) }
+  }
+
+  var goals = List<Goal>()
+  for name in names {
+    var cases = List<Case>()
+    for case in @cases { cases.push(case.expecting(try case.output.field(name))) }
+    goals.push(Goal { ..@with_cases(cases), name })
+  }
+
+  goals
+}
+
+fn Goal.with_cases(self, take cases: List<Case>) -> Goal {
+  require cases.size > 0
+
+  Goal { cases, name: @name, spent: @spent, may_memorize: @may_memorize }
+}
+
+fn Case.expecting(self, output: Value) -> Case { Case { origin: @origin, scope: @scope, output } }

@@ -1,0 +1,51 @@
+// Finds the mappings that explain a part of the output, working from the outside in.
+
+import /language/mappings { Field, Mapping, Source }
+import ./explanations { Doubt, Explanation, choose }
+import ./goals { Goal }
+
+pub fn explain(goal: Goal) -> Explanation? {
+  var candidates = List<Explanation>(), unbacked = List<Mapping>()
+
+  // Ties go to the earliest candidate, so those that read the input come before a constant.
+  copied = copies(goal)
+  for source in copied {
+    mapping = Mapping.source(source)
+    if goal.backs_source(source) {
+      candidates.push(Explanation { mapping })
+    } else {
+      unbacked.push(mapping)
+    }
+  }
+
+  var rest = goal
+  rest.spent.append(copied.filter(source => goal.backs_source(source)))
+  if record(rest) is some(found) { candidates.push(found) }
+  if constant(goal) is some(mapping) { candidates.push(Explanation { mapping }) }
+
+  choose(candidates, unbacked)
+}
+
+fn copies(goal: Goal) -> List<Source> {
+  goal
+    .sources_where(value => value == goal.cases[0].output)
+    .filter(source => goal.cases.all(case => case.scope.find(source) == case.output))
+}
+
+// A constant with parts is found a part at a time, so that each part can have its own rivals.
+fn constant(goal: Goal) -> Mapping? {
+  value = goal.cases[0].output
+  is_shared = not value.has_parts() and goal.cases.all(case => case.output == value)
+  if is_shared and goal.backs_constants() { Mapping.constant(value) } else { none }
+}
+
+fn record(goal: Goal) -> Explanation? {
+  var fields = List<Field>(), doubts = List<Doubt>()
+  for part in try goal.field_goals() {
+    found = try explain(part)
+    doubts.append(found.doubts_under(:field(part.name)))
+    fields.push(Field { name: part.name, mapping: found.mapping })
+  }
+
+  if fields.is_empty() { none } else { Explanation { mapping: :record(fields), doubts } }
+}
