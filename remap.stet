@@ -17,6 +17,7 @@ pub type Step = paths.Step
 
 pub type Mapping = mappings.Mapping
 pub type Source = mappings.Source
+pub type Piece = mappings.Piece
 pub type Field = mappings.Field
 pub type RunError = mappings.RunError
 pub type Problem = mappings.Problem

@@ -2,16 +2,25 @@
 
 part printing, running
 
+import json
 import ./paths { Path, Step }
 import ./values { Value }
 
 // The name by which a mapping refers to the record that it's run on.
 pub const input_name = "input"
 
-pub type Mapping = source(Source) | constant(Value) | record(List<Field>) | list(List<Mapping>)
+pub type Mapping =
+  | source(Source)
+  | constant(Value)
+  | join(List<Piece>)
+  | record(List<Field>)
+  | list(List<Mapping>)
 
 // A part of the input.
 pub data Source { name: Text = input_name, path: Path = Path {} }
+
+// A joined source has to be a text or a number.
+pub type Piece = literal(Text) | source(Source)
 
 pub data Field { name: Text, mapping: Mapping }
 
@@ -20,6 +29,8 @@ pub fn Mapping.size(self) -> Int {
   match self {
     :source(source) => source.size()
     :constant(_) => 1
+    :join(pieces) =>
+      1 + pieces.sum(piece => if piece is :source(source) { source.size() } else { 1 })
     :record(fields) => 1 + fields.sum(field => field.mapping.size())
     :list(items) => 1 + items.sum(item => item.size())
   }

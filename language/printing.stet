@@ -18,6 +18,7 @@ fn Mapping.written(self, indent: Str?) -> Text {
   match self {
     :source(source) => "{source}"
     :constant(value) => "{value}"
+    :join(pieces) => "join({pieces.map(piece => piece.written()).join(", ")})"
     :record(fields) => written_record(fields, indent)
     :list(items) => "[{items.map(item => item.written(indent)).join(", ")}]"
   }
@@ -31,4 +32,11 @@ fn written_record(fields: [Field], indent: Str?) -> Text {
 
 fn Field.written(self, indent: Str?) -> Text {
   "{paths.written_name(@name)}: {@mapping.written(indent)}"
+}
+
+fn Piece.written(self) -> Text {
+  match self {
+    :literal(text) => json.quote(text)
+    :source(source) => "{source}"
+  }
 }

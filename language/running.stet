@@ -7,6 +7,7 @@ pub data RunError { output: Path = Path {}, source: Source, problem: Problem }
 
 pub table Problem | description: Str {
   missing         | "is missing"
+  not_text        | "isn't a text or a number"
 }
 
 pub RunError is Shown {
@@ -42,9 +43,25 @@ fn Mapping.run_in(self, scope: Scope) -> Value fails RunError {
   match self {
     :source(source) => scope.need(source)
     :constant(value) => value
+    :join(pieces) => run_join(pieces, scope)
     :record(fields) => run_record(fields, scope)
     :list(items) => run_list(items, scope)
   }
+}
+
+fn run_join(pieces: [Piece], scope: Scope) -> Value fails RunError {
+  var made = ""
+  for piece in pieces {
+    match piece {
+      :literal(text) => made.add(text)
+      :source(source) => {
+        value = scope.need(source)
+        made.add(value.spelling() else fail RunError { source, problem: :not_text })
+      }
+    }
+  }
+
+  :text(made)
 }
 
 fn run_record(fields: [Field], scope: Scope) -> Value fails RunError {

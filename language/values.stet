@@ -66,6 +66,15 @@ pub fn Value.items(self) -> [Value]? {
   items.value[..]
 }
 
+// Returns a text or a number as it would appear inside a longer text.
+pub fn Value.spelling(self) -> Str? {
+  match self {
+    :text(text) => text
+    :number(number) => number.source
+    else => none
+  }
+}
+
 pub fn Value.is_scalar(self) -> Bool { self is not :list(_) | :record(_) }
 
 // Whether this is a list or a record that isn't empty.

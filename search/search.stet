@@ -3,6 +3,7 @@
 import /language/mappings { Field, Mapping, Source }
 import ./explanations { Doubt, Explanation, choose }
 import ./goals { Goal }
+import ./joins { joins }
 
 pub fn explain(goal: Goal) -> Explanation? {
   var candidates = List<Explanation>(), unbacked = List<Mapping>()
@@ -20,6 +21,7 @@ pub fn explain(goal: Goal) -> Explanation? {
 
   var rest = goal
   rest.spent.append(copied.filter(source => goal.backs_source(source)))
+  for mapping in joins(goal) { candidates.push(Explanation { mapping }) }
   if record(rest) is some(found) { candidates.push(found) }
   if constant(goal) is some(mapping) { candidates.push(Explanation { mapping }) }
 

@@ -1,0 +1,175 @@
+// Finds the ways to build a text from fields and the literal text around them.
+//
+// All the cases are read in step. A node of the graph says how much of each output has been
+// written, and an edge is a field or a character that comes next in all of them. So every route
+// from the start to the end is a join that fits. There can be exponentially many, so the search
+// returns just enough of them to show each edge.
+
+import unicode
+import /language/mappings { Mapping, Piece, Source }
+import ./goals { Goal }
+
+// A field that could be joined, with its text in each case.
+type Column { source: Source, texts: List<Text> }
+
+// A character that follows another one extends the same piece, so a node remembers that.
+data Spot { offsets: List<Int>, is_in_literal: Bool }
+
+type Edge { from: Size, to: Size, piece: Piece, cost: Int }
+
+// The first spot is the start.
+type Graph { spots: List<Spot>, edges: List<Edge>, ends: List<Size> }
+
+// The cheapest way between a spot and one end of the graph, and its edge at that spot.
+type Route { cost: Int, edge: Size? }
+
+pub fn joins(goal: Goal) -> List<Mapping> {
+  var outputs = List<Text>()
+  for case in goal.cases {
+    :text(text) = case.output else return []
+    outputs.push(text)
+  }
+
+  columns = columns_within(goal, outputs)
+  if columns.is_empty() { return [] }
+
+  graph = Graph.of(outputs, columns, goal.backs_constants())
+  graph.covering_routes().filter(pieces => is_a_join(pieces, goal)).map(pieces => :join(pieces))
+}
+
+// Literal text alone is a constant, and a text field alone is a copy.
+fn is_a_join(pieces: [Piece], goal: Goal) -> Bool {
+  match pieces {
+    [:source(only)] => goal.cases.any(case => case.scope.find(only) is not some(:text(_)))
+    else => pieces.any(piece => piece is :source(_))
+  }
+}
+
+fn columns_within(goal: Goal, outputs: [Text]) -> List<Column> {
+  sources =
+    goal.sources_where(value => value.spelling() is some(text) and outputs[0].contains(text))
+  sources.filter(source => goal.backs_source(source)).filter_map(source => {
+    var texts = List<Text>()
+    for case in goal.cases { texts.push(try (try case.scope.find(source)).spelling()) }
+
+    // A field that was always empty would fit anywhere, any number of times.
+    if texts.all(text => text.is_empty()) { none } else { Column { source, texts } }
+  })
+}
+
+fn Graph.of(outputs: [Text], columns: [Column], allows_words: Bool) -> Graph {
+  var graph = Graph { spots: [], edges: [], ends: [] }, ids = Map<Spot, Size>()
+  _ = graph.id_of(Spot { offsets: List.filled(outputs.size, 0), is_in_literal: false }, edit ids)
+
+  var from = 0
+  while from < graph.spots.size {
+    spot = graph.spots[from]
+    if spot.offsets == outputs.map(output => output.size) { graph.ends.push(from) }
+
+    for column in columns {
+      offsets = spot.after(outputs, column.texts) else continue
+      to = graph.id_of(Spot { offsets, is_in_literal: false }, edit ids)
+      graph.edges.push(Edge { from, to, piece: :source(column.source), cost: column.source.size() })
+    }
+
+    if next_character(outputs[0], spot.offsets[0], allows_words) is some(text)
+        and spot.after(outputs, List.filled(outputs.size, text)) is some(offsets) {
+      to = graph.id_of(Spot { offsets, is_in_literal: true }, edit ids)
+      cost = if spot.is_in_literal { 0 } else { 1 }
+      graph.edges.push(Edge { from, to, piece: :literal(text), cost })
+    }
+
+    from += 1
+  }
+
+  graph
+}
+
+fn Graph.id_of(edit self, take spot: Spot, edit ids: Map<Spot, Size>) -> Size {
+  if ids.get(spot) is some(id) { return id }
+  ids[spot] = @spots.size
+  @spots.push(spot)
+  @spots.size - 1
+}
+
+// Spaces and punctuation are taken for separators at first sight. Letters and digits could be data.
+fn next_character(output: Str, at: Int, allows_words: Bool) -> Text? {
+  (character, _) = try output.decode_char(at)
+  is_in_word = unicode.is_letter(character) or unicode.is_digit(character)
+  if is_in_word and not allows_words { none } else { "{character}" }
+}
+
+// Returns the offsets past `texts`, if each of them comes next in its output.
+fn Spot.after(self, outputs: [Text], texts: [Text]) -> List<Int>? {
+  var offsets = List<Int>()
+  for case, offset in @offsets {
+    if not outputs[case].bytes[offset..].starts_with(texts[case]) { return none }
+    offsets.push(offset + texts[case].size)
+  }
+
+  offsets
+}
+
+// Returns the cheapest route of all, and then the cheapest through each edge that it leaves out.
+fn Graph.covering_routes(self) -> List<List<Piece>> {
+  var before = List<Route?>.filled(@spots.size, none), after = copy before
+  before[0] = Route { cost: 0, edge: none }
+  for end in @ends { after[end] = Route { cost: 0, edge: none } }
+
+  // Every edge moves forward, so these orders finish a spot before they go on from it. The sorts
+  // are stable, which leaves a tie to the likelier field.
+  progress = @spots.map(spot => spot.offsets.sum())
+  edge_ids = List<Size>.filled_by(@edges.size, at => at)
+  for at in edge_ids.sorted_by(at => progress[@edges[at].from]) {
+    extend(edit before, @edges[at].from, @edges[at].to, at, @edges[at].cost)
+  }
+
+  for at in edge_ids.sorted_by(at => -progress[@edges[at].from]) {
+    extend(edit after, @edges[at].to, @edges[at].from, at, @edges[at].cost)
+  }
+
+  var routes = List<List<Piece>>(), is_shown = List.filled(@edges.size, false)
+  var through = List<Size>()
+  if after[0]?.edge is some(first) { through.push(first) }
+  for at, edge in @edges {
+    if after[edge.to] is not none { through.push(at) }
+  }
+
+  for at in through {
+    if is_shown[at] { continue }
+    route = @route_through(at, before, after)
+    for edge in route { is_shown[edge] = true }
+    routes.push(@pieces_along(route))
+  }
+
+  routes
+}
+
+// Lets `to` be reached by way of `from`, if that's cheaper than the route that it has.
+fn extend(edit routes: List<Route?>, from: Size, to: Size, edge: Size, step_cost: Int) {
+  cost = (routes[from] else return).cost + step_cost
+  if routes[to] is some(known) and known.cost <= cost { return }
+  routes[to] = Route { cost, edge }
+}
+
+fn Graph.route_through(self, middle: Size, before: [Route?], after: [Route?]) -> List<Size> {
+  var route: List<Size> = [middle]
+  while before[@edges[route[route.size - 1]].from]?.edge is some(edge) { route.push(edge) }
+  route.reverse()
+  while after[@edges[route[route.size - 1]].to]?.edge is some(edge) { route.push(edge) }
+  route
+}
+
+fn Graph.pieces_along(self, route: [Size]) -> List<Piece> {
+  var pieces = List<Piece>()
+  for at in route {
+    piece = @edges[at].piece
+    if piece is :literal(more) and edit pieces.last() is some(:literal(text)) {
+      text.add(more)
+    } else {
+      pieces.push(piece)
+    }
+  }
+
+  pieces
+}

@@ -1,0 +1,53 @@
+import ./helpers { gaps, learn, outcome, report }
+
+test "one example shows a join whose separators are punctuation" {
+  lines = [`{"first": "Zoë", "last": "Ng", "no": 1.50} -> "Ng, Zoë — #1.50"`]
+  expect report(lines) == [`join(input.last, ", ", input.first, " — #", input.no)`]
+
+  mapping = learn(lines).mapping
+  expect outcome(mapping, `{"first": "", "last": 4, "no": "x"}`) == `"4,  — #x"`
+  expect outcome(mapping, `{"first": null, "last": "Ng", "no": 1}`)
+    == "can't make .: input.first isn't a text or a number"
+}
+
+test "words around a field need two examples" {
+  first = `{"id": 17} -> "Ordré 17!"`
+  expect gaps([first]) == [". seen_once"]
+  expect report([first, `{"id": 4} -> "Ordré 4!"`]) == [`join("Ordré ", input.id, "!")`]
+}
+
+test "a number can be turned into text" {
+  expect report([`{"zip": 150} -> "150"`]) == [`join(input.zip)`]
+}
+
+test "each piece that another field could supply has a rival" {
+  expect report([`{"a": "x", "b": "x", "c": "y", "d": "y"} -> "x-y"`]) == [
+    `join(input.a, "-", input.c)`,
+    `. is join(input.a, "-", input.c), but could be join(input.b, "-", input.c) or join(input.a, "-", input.d)`,
+  ]
+}
+
+test "a copy is simpler than a join, which is its rival" {
+  expect report([`{"first": "A", "last": "B", "full": "A B"} -> "A B"`])
+    == [`input.full`, `. is input.full, but could be join(input.first, " ", input.last)`]
+}
+
+test "a joined field that never varied could be literal text" {
+  learned = learn([`{"u": "al", "host": "x"} -> "al@x"`, `{"u": "bo", "host": "x"} -> "bo@x"`])
+  expect "{learned.mapping}" == `join(input.u, "@x")`
+  expect learned.rivals().map(rival => "{rival}") == [`join(input.u, "@", input.host)`]
+}
+
+test "a field may be empty in some examples" {
+  expect report([`{"a": "", "b": "y", "c": ""} -> "/y"`, `{"a": "x", "b": "", "c": ""} -> "x/"`])
+    == [`join(input.a, "/", input.b)`]
+}
+
+test "text that differs for no reason isn't explained" {
+  expect gaps([`{"n": "Al"} -> "Mr Al"`, `{"n": "Bea"} -> "Ms Bea"`]) == [". no_mapping"]
+}
+
+test "a text with very many ways to be joined is quick" {
+  learned = learn([`{"a": "x", "b": "x", "c": "xx"} -> "` + "x".repeat(60) + `"`])
+  expect learned.mapping.size() == 31
+}
