@@ -19,6 +19,7 @@ pub type Mapping = mappings.Mapping
 pub type Source = mappings.Source
 pub type Piece = mappings.Piece
 pub type Field = mappings.Field
+pub type Loop = mappings.Loop
 pub type RunError = mappings.RunError
 pub type Problem = mappings.Problem
 
@@ -52,7 +53,7 @@ pub fn learn(examples: [Example]) -> Learned fails LearnError {
 
   if examples.is_empty() { fail :no_examples }
   goal = goals.Goal { cases: cases_of(examples) }
-  found = search.explain(goal) else fail :unexplained(gaps.find_gaps(goal, Path {}))
+  found = search.explain(goal) else fail :unexplained(gaps.find_gaps(goal))
   if not reproduces(found.mapping, examples) { panic("the search's mapping fits every example") }
 
   Learned { mapping: found.mapping, doubts: found.doubts }

@@ -1,6 +1,6 @@
 // What a mapping can say. It's plain data, so a caller can inspect one, or build one by hand.
 
-part printing, running
+part loops, printing, running
 
 import json
 import ./paths { Path, Step }
@@ -15,8 +15,9 @@ pub type Mapping =
   | join(List<Piece>)
   | record(List<Field>)
   | list(List<Mapping>)
+  | for_each(Loop, Mapping)
 
-// A part of the input.
+// A part of the input, or of what an enclosing loop has named.
 pub data Source { name: Text = input_name, path: Path = Path {} }
 
 // A joined source has to be a text or a number.
@@ -33,11 +34,24 @@ pub fn Mapping.size(self) -> Int {
       1 + pieces.sum(piece => if piece is :source(source) { source.size() } else { 1 })
     :record(fields) => 1 + fields.sum(field => field.mapping.size())
     :list(items) => 1 + items.sum(item => item.size())
+    :for_each(_, body) => 1 + body.size()
   }
 }
 
 // A position in a list is a weaker reason than a field's name, so each one counts as a part.
 pub fn Source.size(self) -> Int { 1 + @path.steps.count(step => step is :index(_)) }
+
+// Whether any source in the mapping starts at `name`.
+pub fn Mapping.reads(self, name: Str) -> Bool {
+  match self {
+    :source(source) => source.name == name
+    :constant(_) => false
+    :join(pieces) => pieces.any(piece => piece is :source(source) and source.name == name)
+    :record(fields) => fields.any(field => field.mapping.reads(name))
+    :list(items) => items.any(item => item.reads(name))
+    :for_each(head, body) => head.over.name == name or body.reads(name)
+  }
+}
 
 // Returns this mapping with `part` making the output at `path`, or none if it has no such part.
 // Use it to settle a doubt in favor of a rival.
@@ -59,6 +73,7 @@ fn Mapping.put(edit self, steps: [Step], take part: Mapping) -> Bool {
       field.mapping.put(steps[1..], part)
     }
     :list(items) => step is :index(at) and at < items.size and items[at].put(steps[1..], part)
+    :for_each(_, body) => step is :any_entry and body.put(steps[1..], part)
     else => false
   }
 }

@@ -6,6 +6,10 @@ pub Source is Shown {
   fn text(self) -> Text { "{@name}{@path.suffix()}" }
 }
 
+pub Loop is Shown {
+  fn text(self) -> Text { "for {@name} in {@over}" }
+}
+
 pub Mapping is Shown {
   fn text(self) -> Text { @written(none) }
 }
@@ -21,6 +25,7 @@ fn Mapping.written(self, indent: Str?) -> Text {
     :join(pieces) => "join({pieces.map(piece => piece.written()).join(", ")})"
     :record(fields) => written_record(fields, indent)
     :list(items) => "[{items.map(item => item.written(indent)).join(", ")}]"
+    :for_each(head, body) => "[{head}: {body.written(indent)}]"
   }
 }
 

@@ -8,6 +8,7 @@ pub data RunError { output: Path = Path {}, source: Source, problem: Problem }
 pub table Problem | description: Str {
   missing         | "is missing"
   not_text        | "isn't a text or a number"
+  not_list        | "isn't a list"
 }
 
 pub RunError is Shown {
@@ -25,6 +26,18 @@ pub data Binding { name: Text, value: Value }
 
 pub fn Scope.of_input(input: Value) -> Scope {
   Scope { bindings: [Binding { name: input_name, value: input }] }
+}
+
+fn Scope.plus(self, take binding: Binding) -> Scope {
+  var bindings = copy @bindings
+  bindings.push(binding)
+  Scope { bindings }
+}
+
+// Returns `stem`, with a number after it if that name is taken.
+pub fn Scope.unused_name(self, stem: Str) -> Text {
+  taken = @bindings.count(binding => binding.name.starts_with(stem))
+  if taken == 0 { stem } else { "{stem}{taken + 1}" }
 }
 
 pub fn Scope.find(self, source: Source) -> Value? {
@@ -46,6 +59,7 @@ fn Mapping.run_in(self, scope: Scope) -> Value fails RunError {
     :join(pieces) => run_join(pieces, scope)
     :record(fields) => run_record(fields, scope)
     :list(items) => run_list(items, scope)
+    :for_each(head, body) => head.run(body, scope)
   }
 }
 

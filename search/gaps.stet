@@ -1,6 +1,8 @@
 // Says which parts of the output are to blame when a search finds nothing.
 
+import /language/mappings { Mapping }
 import /language/paths { Path }
+import ./alignments { alignments }
 import ./goals { Goal }
 import ./search { explain }
 
@@ -15,13 +17,51 @@ pub Gap is Shown {
   fn text(self) -> Text { "{@path}: {@reason.description}" }
 }
 
-// Returns the smallest parts of the goal's output that nothing explains.
-pub fn find_gaps(goal: Goal, path: Path) -> List<Gap> {
-  if explain(goal) is not none { return [] }
+// The parts of an output that nothing explains, and the mappings that explain the others.
+type Diagnosis { gaps: List<Gap> = [], explained: List<Mapping> = [] }
 
-  parts = goal.field_goals() else []
-  gaps = parts.flat_map(part => find_gaps(part, path.then(:field(part.name))))
-  if gaps.is_empty() { [Gap { path, reason: reason_for(goal) }] } else { gaps }
+// Returns the smallest parts of the goal's output that nothing explains.
+pub fn find_gaps(goal: Goal) -> List<Gap> { diagnose(goal, Path {}).gaps }
+
+fn diagnose(goal: Goal, path: Path) -> Diagnosis {
+  if explain(goal) is some(found) { return Diagnosis { explained: [found.mapping] } }
+
+  inside = as_loop(goal, path) else as_record(goal, path) else as_fixed_list(goal, path)
+  if inside is some(found) and not found.gaps.is_empty() { return found }
+  Diagnosis { gaps: [Gap { path, reason: reason_for(goal) }] }
+}
+
+fn Diagnosis.add(edit self, take other: Diagnosis) {
+  @gaps.append(other.gaps)
+  @explained.append(other.explained)
+}
+
+// Blames the body of the loop that explains the most.
+fn as_loop(goal: Goal, path: Path) -> Diagnosis? {
+  var best: Diagnosis? = none, most = -1
+  for alignment in alignments(goal) {
+    var found = diagnose(alignment.body_goal(goal), path.then(:any_entry))
+    clues = found.explained.count(mapping => alignment.is_read_by(mapping))
+    if clues <= most { continue }
+    found.explained.push(:source(alignment.head.over))
+    best = found
+    most = clues
+  }
+
+  best
+}
+
+fn as_record(goal: Goal, path: Path) -> Diagnosis? {
+  var found = Diagnosis {}
+  for part in try goal.field_goals() { found.add(diagnose(part, path.then(:field(part.name)))) }
+  found
+}
+
+// Lists often have one length by chance, so positions are only blamed if another one is explained.
+fn as_fixed_list(goal: Goal, path: Path) -> Diagnosis? {
+  var found = Diagnosis {}
+  for at, part in try goal.item_goals() { found.add(diagnose(part, path.then(:index(at)))) }
+  if found.explained.all(mapping => mapping is :constant(_)) { none } else { found }
 }
 
 fn reason_for(goal: Goal) -> Reason {

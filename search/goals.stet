@@ -13,6 +13,10 @@ pub data Goal {
   name: Text = "",
   // Sources that are already used whole, so that picking their parts would only say the same again.
   spent: List<Source> = [],
+  // Lists that are already used whole, and so aren't looped over.
+  walked: List<Source> = [],
+  // Inside a list of fixed length, picking records by position would just memorize the examples.
+  is_in_fixed_list: Bool = false,
   // Lets a value that was seen once into a mapping. It's only for telling why a search failed.
   may_memorize: Bool = false,
 } where cases.size > 0
@@ -65,7 +69,7 @@ fn Goal.collect(
     :list(items) => for at, item in items.value {
       // People pick the first of several records, or one of a row of plain values. Any other
       // position that fits is far likelier to be a coincidence.
-      if at > 0 and not item.is_scalar() { continue }
+      if not item.is_scalar() and (at > 0 or @is_in_fixed_list) { continue }
       here.path.steps.push(:index(at))
       @collect(item, edit here, edit found, passes)
       _ = here.path.steps.pop()
@@ -92,10 +96,35 @@ pub fn Goal.field_goals(self) -> List<Goal>? {
   goals
 }
 
-fn Goal.with_cases(self, take cases: List<Case>) -> Goal {
+// Returns a goal for each position, or none unless every output is a list of the same length.
+pub fn Goal.item_goals(self) -> List<Goal>? {
+  size = (try @cases[0].output.items()).size
+  var columns = List.filled(size, List<Case>())
+  for case in @cases {
+    items = try case.output.items()
+    if items.size != size { return none }
+    for at, item in items { columns[at].push(case.expecting(item)) }
+  }
+
+  columns.map(cases => Goal { ..@with_cases(cases), is_in_fixed_list: true })
+}
+
+pub fn Goal.use_up(edit self, source: Source) {
+  @spent.push(source)
+  @walked.push(source)
+}
+
+pub fn Goal.with_cases(self, take cases: List<Case>) -> Goal {
   require cases.size > 0
 
-  Goal { cases, name: @name, spent: @spent, may_memorize: @may_memorize }
+  Goal {
+    cases,
+    name: @name,
+    spent: @spent,
+    walked: @walked,
+    is_in_fixed_list: @is_in_fixed_list,
+    may_memorize: @may_memorize,
+  }
 }
 
 fn Case.expecting(self, output: Value) -> Case { Case { origin: @origin, scope: @scope, output } }

@@ -1,6 +1,7 @@
 // Finds the mappings that explain a part of the output, working from the outside in.
 
 import /language/mappings { Field, Mapping, Source }
+import ./alignments { Alignment, alignments }
 import ./explanations { Doubt, Explanation, choose }
 import ./goals { Goal }
 import ./joins { joins }
@@ -20,9 +21,24 @@ pub fn explain(goal: Goal) -> Explanation? {
   }
 
   var rest = goal
-  rest.spent.append(copied.filter(source => goal.backs_source(source)))
+  for source in copied {
+    if goal.backs_source(source) { rest.use_up(source) }
+  }
+
+  for alignment in alignments(rest) {
+    body = loop_body(alignment, rest) else continue
+    doubts = body.doubts_under(:any_entry)
+    candidates.push(Explanation { mapping: :for_each(alignment.head, body.mapping), doubts })
+  }
+
+  // A list that a loop explains isn't explained again by its items' positions.
+  for candidate in candidates {
+    if candidate.mapping is :for_each(head, _) { rest.spent.push_unique(head.over) }
+  }
+
   for mapping in joins(goal) { candidates.push(Explanation { mapping }) }
   if record(rest) is some(found) { candidates.push(found) }
+  if fixed_list(rest) is some(found) { candidates.push(found) }
   if constant(goal) is some(mapping) { candidates.push(Explanation { mapping }) }
 
   choose(candidates, unbacked)
@@ -50,4 +66,24 @@ fn record(goal: Goal) -> Explanation? {
   }
 
   if fields.is_empty() { none } else { Explanation { mapping: :record(fields), doubts } }
+}
+
+fn fixed_list(goal: Goal) -> Explanation? {
+  var items = List<Mapping>(), doubts = List<Doubt>()
+  for at, part in try goal.item_goals() {
+    found = try explain(part)
+    doubts.append(found.doubts_under(:index(at)))
+    items.push(found.mapping)
+  }
+
+  if items.is_empty() { none } else { Explanation { mapping: :list(items), doubts } }
+}
+
+// A loop whose body ignores its item fits by length alone, which is chance unless the lengths vary.
+fn loop_body(alignment: Alignment, goal: Goal) -> Explanation? {
+  body = try explain(alignment.body_goal(goal))
+  is_read = alignment.is_read_by(body.mapping)
+    or body.doubts.any(doubt => doubt.rivals.any(rival => alignment.is_read_by(rival)))
+  size = goal.cases[0].output.items()?.size
+  if is_read or goal.cases.any(case => case.output.items()?.size != size) { body } else { none }
 }

@@ -1,0 +1,71 @@
+import ./helpers { gaps, learn, outcome, report }
+
+test "each item of a list is mapped, and may read the record around it" {
+  lines = [
+    `{"id": 9, "xs": [{"s": "a"}, {"s": "b"}]} -> [{"sku": "a", "of": 9}, {"sku": "b", "of": 9}]`,
+  ]
+  expect report(lines) == [`[for item in input.xs: {sku: item.s, of: input.id}]`]
+
+  mapping = learn(lines).mapping
+  expect outcome(mapping, `{"id": 1, "xs": []}`) == `[]`
+  expect outcome(mapping, `{"id": 1, "xs": [{"s": 2}, {}]}`)
+    == "can't make [1].sku: item.s is missing"
+  expect outcome(mapping, `{"id": 1, "xs": null}`) == "can't make .: input.xs isn't a list"
+}
+
+test "loops nest" {
+  expect report([
+    `[{"k": "a", "vs": [1, 2]}, {"k": "b", "vs": []}, {"k": "c", "vs": [3]}] -> [["a:1", "a:2"], [], ["c:3"]]`,
+  ]) == [`[for item in input: [for item2 in item.vs: join(item.k, ":", item2)]]`]
+}
+
+test "a doubt inside a loop has the path of its entries" {
+  expect report([`[{"a": 1, "b": 1}, {"a": 2, "b": 2}] -> [{"n": 1}, {"n": 2}]`])
+    == [`[for item in input: {n: item.a}]`, `[*].n is item.a, but could be item.b`]
+}
+
+test "two lists that explain an output equally well are a doubt" {
+  expect report([`{"xs": [{"a": 1}, {"a": 2}], "ys": [{"b": 1}, {"b": 2}]} -> [1, 2]`]) == [
+    `[for item in input.xs: item.a]`,
+    `. is [for item in input.xs: item.a], but could be [for item in input.ys: item.b]`,
+  ]
+}
+
+test "with one item in each list, the other list's first item is a rival too" {
+  learned = learn([`{"xs": [{"a": 1}], "ys": [{"b": 1}]} -> [1]`])
+  expect "{learned.doubts[1]}" == "[*] is item.a, but could be input.ys[0].b"
+}
+
+test "a copied list isn't doubted for being a loop too" {
+  expect report([`{"xs": [1, 2]} -> [1, 2]`, `{"xs": [3, 4]} -> [3, 4]`]) == [`input.xs`]
+}
+
+test "a list of fixed length is made from fields, constants or a row's positions" {
+  expect report([`{"x": 1, "y": 2} -> [2, 1, 0]`, `{"x": 3, "y": 4} -> [4, 3, 0]`])
+    == [`[input.y, input.x, 0]`]
+  expect report([`[1, 2] -> [2, 1]`, `[3, 4] -> [4, 3]`]) == [`[input[1], input[0]]`]
+}
+
+test "a loop that ignores its item needs lists of different lengths" {
+  expect report([`[1] -> [0]`, `[2] -> [0]`]) == [`[0]`]
+  expect report([`[1] -> [0]`, `[2, 3] -> [0, 0]`]) == [`[for item in input: 0]`]
+}
+
+test "an unexplained field of the entries isn't covered up by listing the positions" {
+  expect gaps([
+    `[{"s": "a"}, {"s": "b"}] -> [{"s": "a", "row": 1}, {"s": "b", "row": 2}]`,
+    `[{"s": "c"}, {"s": "d"}] -> [{"s": "c", "row": 1}, {"s": "d", "row": 2}]`,
+  ]) == ["[*].row no_mapping"]
+}
+
+test "the gap is looked for in the list that explains the most" {
+  expect gaps([
+    `{"ys": [0, 0], "xs": [{"s": "a"}, {"s": "b"}]} -> [{"s": "a", "t": 5}, {"s": "b", "t": 6}]`,
+  ]) == ["[*].t no_mapping"]
+}
+
+test "a list is blamed whole unless some position in it is explained" {
+  expect gaps([`{"x": 1} -> [1, 5]`, `{"x": 2} -> [2, 6]`]) == ["[1] no_mapping"]
+  expect gaps([`{"x": 1} -> [7, 5]`, `{"x": 2} -> [8, 6]`]) == [". no_mapping"]
+  expect gaps([`{"x": 1} -> [1]`, `{"x": 2} -> [2, 2]`]) == [". no_mapping"]
+}
