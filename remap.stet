@@ -20,6 +20,9 @@ pub type Source = mappings.Source
 pub type Piece = mappings.Piece
 pub type Field = mappings.Field
 pub type Loop = mappings.Loop
+pub type Filter = mappings.Filter
+pub type Test = mappings.Test
+pub type Comparison = mappings.Comparison
 pub type RunError = mappings.RunError
 pub type Problem = mappings.Problem
 

@@ -34,12 +34,16 @@ pub fn Mapping.size(self) -> Int {
       1 + pieces.sum(piece => if piece is :source(source) { source.size() } else { 1 })
     :record(fields) => 1 + fields.sum(field => field.mapping.size())
     :list(items) => 1 + items.sum(item => item.size())
-    :for_each(_, body) => 1 + body.size()
+    :for_each(head, body) => head.size() + body.size()
   }
 }
 
 // A position in a list is a weaker reason than a field's name, so each one counts as a part.
 pub fn Source.size(self) -> Int { 1 + @path.steps.count(step => step is :index(_)) }
+
+fn Loop.size(self) -> Int {
+  if @filter is none { 1 } else { 2 }
+}
 
 // Whether any source in the mapping starts at `name`.
 pub fn Mapping.reads(self, name: Str) -> Bool {

@@ -7,7 +7,23 @@ pub Source is Shown {
 }
 
 pub Loop is Shown {
-  fn text(self) -> Text { "for {@name} in {@over}" }
+  fn text(self) -> Text {
+    var text = "for {@name} in {@over}"
+    if @filter is some(filter) { text.add(" where {filter}") }
+    text
+  }
+}
+
+pub Filter is Shown {
+  fn text(self) -> Text {
+    match @test {
+      :equal(value) => "{@path} == {value}"
+      :not_equal(value) => "{@path} != {value}"
+      :present => "{@path} is present"
+      :absent => "{@path} is absent"
+      :compare(comparison, limit) => "{@path} {comparison.symbol} {limit.source}"
+    }
+  }
 }
 
 pub Mapping is Shown {

@@ -9,6 +9,7 @@ pub table Problem | description: Str {
   missing         | "is missing"
   not_text        | "isn't a text or a number"
   not_list        | "isn't a list"
+  not_number      | "isn't a number that can be compared"
 }
 
 pub RunError is Shown {

@@ -77,12 +77,12 @@ pub fn Value.spelling(self) -> Str? {
 
 pub fn Value.is_scalar(self) -> Bool { self is not :list(_) | :record(_) }
 
-// Whether this is a list or a record that isn't empty.
-pub fn Value.has_parts(self) -> Bool {
+// Counts a list's items or a record's fields. Any other value has none.
+pub fn Value.part_count(self) -> Size {
   match self {
-    :list(items) => items.size > 0
-    :record(fields) => fields.size > 0
-    else => false
+    :list(items) => items.size
+    :record(fields) => fields.size
+    else => 0
   }
 }
 
@@ -90,4 +90,9 @@ pub fn Value.has_parts(self) -> Bool {
 // spelling of their numbers.
 pub fn Value.identity(self) -> Text {
   json.normalize("{self}") catch _ { panic("a value is written as valid JSON") }
+}
+
+// Like `==`, except that two numbers are compared by their values, so that 1.0 matches 1.
+pub fn Value.matches(self, other: Value) -> Bool {
+  self == other or (self is :number(a) and other is :number(b) and a.compare(b) == 0)
 }

@@ -27,8 +27,13 @@ pub fn explain(goal: Goal) -> Explanation? {
 
   for alignment in alignments(rest) {
     body = loop_body(alignment, rest) else continue
-    doubts = body.doubts_under(:any_entry)
-    candidates.push(Explanation { mapping: :for_each(alignment.head, body.mapping), doubts })
+    for at, head in alignment.heads {
+      // The body's doubts are the same for every head, so they're only listed once.
+      doubts = if at == 0 { body.doubts_under(:any_entry) } else { [] }
+      candidates.push(Explanation { mapping: :for_each(head, body.mapping), doubts })
+    }
+
+    for head in alignment.unbacked { unbacked.push(:for_each(head, body.mapping)) }
   }
 
   // A list that a loop explains isn't explained again by its items' positions.
@@ -53,7 +58,7 @@ fn copies(goal: Goal) -> List<Source> {
 // A constant with parts is found a part at a time, so that each part can have its own rivals.
 fn constant(goal: Goal) -> Mapping? {
   value = goal.cases[0].output
-  is_shared = not value.has_parts() and goal.cases.all(case => case.output == value)
+  is_shared = value.part_count() == 0 and goal.cases.all(case => case.output == value)
   if is_shared and goal.backs_constants() { Mapping.constant(value) } else { none }
 }
 
@@ -84,6 +89,7 @@ fn loop_body(alignment: Alignment, goal: Goal) -> Explanation? {
   body = try explain(alignment.body_goal(goal))
   is_read = alignment.is_read_by(body.mapping)
     or body.doubts.any(doubt => doubt.rivals.any(rival => alignment.is_read_by(rival)))
-  size = goal.cases[0].output.items()?.size
-  if is_read or goal.cases.any(case => case.output.items()?.size != size) { body } else { none }
+  lengths_vary =
+    goal.cases.any(case => case.output.part_count() != goal.cases[0].output.part_count())
+  if is_read or (alignment.is_plain() and lengths_vary) { body } else { none }
 }

@@ -1,0 +1,75 @@
+import ./helpers { gaps, learn, outcome, report }
+
+fn rivals(lines: [Str]) -> List<Text> { learn(lines).rivals().map(rival => "{rival}") }
+
+test "a flag picks the items" {
+  lines = [
+    `[{"n": "a", "on": false}, {"n": "b", "on": true}, {"n": "c", "on": true}, {"n": "d", "on": false}] -> ["b", "c"]`,
+  ]
+  expect report(lines) == [`[for item in input where .on == true: item.n]`]
+  expect outcome(learn(lines).mapping, `[{"n": 1}, {"n": 2, "on": true}]`) == `[2]`
+}
+
+test "keeping one value and dropping the other are rivals, until a third value is seen" {
+  two = `[{"n": "a", "s": "paid"}, {"n": "b", "s": "open"}] -> ["a"]`
+  more = `[{"n": "c", "s": "open"}, {"n": "d", "s": "paid"}] -> ["d"]`
+  expect report([two, more])[0] == `[for item in input where .s == "paid": item.n]`
+  expect rivals([two, more]) == [`[for item in input where .s != "open": item.n]`]
+  expect report([two, more, `[{"n": "e", "s": "held"}] -> ["e"]`])
+    == [`[for item in input where .s != "open": item.n]`]
+}
+
+test "a threshold is in doubt between the nearest numbers that were kept and dropped" {
+  lines = [`[3, 20, 9.5, 100, 1e1, -4] -> [20, 100, 1e1]`]
+  expect report(lines)[0] == `[for item in input where . >= 1e1: item]`
+  expect rivals(lines) == [`[for item in input where . > 9.5: item]`]
+  expect report([`[17, 30, 18, 2] -> [17, 2]`]) == [`[for item in input where . <= 17: item]`]
+  expect rivals([`[15, 30, 18, 2] -> [15, 2]`]) == [`[for item in input where . < 18: item]`]
+}
+
+test "a threshold drops null, and refuses what isn't a number" {
+  mapping = learn([`{"xs": [17, 30, 18, 2]} -> [30, 18]`]).mapping
+  expect outcome(mapping, `{"xs": [null, 18.0, 17.99]}`) == `[18.0]`
+  expect outcome(mapping, `{"xs": [20, "21"]}`)
+    == "can't make .: input.xs[1] isn't a number that can be compared"
+}
+
+test "a filter matches a number however it's spelled" {
+  mapping = learn([`[1, 0, -2, 0.0] -> [1, -2]`]).mapping
+  expect "{mapping}" == `[for item in input where . != 0: item]`
+  expect outcome(mapping, `[0e5, 4]`) == `[4]`
+}
+
+test "items can be picked by whether they have a field" {
+  input = `[{"n": "a", "m": "x"}, {"n": "b"}, {"n": "c", "m": null}, {"n": "d", "m": "y"}]`
+  expect report([input + ` -> ["x", "y"]`]) == [`[for item in input where .m is present: item.m]`]
+  expect report([input + ` -> ["b", "c"]`]) == [`[for item in input where .m is absent: item.n]`]
+}
+
+test "rows are filtered by a position" {
+  expect report([`[["a", true], ["b", false], ["c", false], ["d", true]] -> ["a", "d"]`])
+    == [`[for item in input where [1] == true: item[0]]`]
+}
+
+test "a filter never just names the item that was kept or dropped" {
+  input = `[{"id": 1, "n": "a"}, {"id": 2, "n": "b"}, {"id": 3, "n": "c"}]`
+  for output in [`["a"]`, `["b"]`, `["a", "b"]`, `["a", "c"]`] {
+    line = "{input} -> {output}"
+    expect gaps([line]) == [". seen_once"]
+    expect gaps([line, line]) == [". seen_once"]
+  }
+}
+
+test "a value that was seen once is still a rival" {
+  expect rivals([`[{"on": true, "s": "paid"}, {"on": false, "s": "open"}] -> ["paid"]`]) == [
+    `[for item in input where .s == "paid": item.s]`,
+    `[for item in input where .s != "open": item.s]`,
+  ]
+}
+
+test "a gap inside a filtered list is named, and so is a list that no filter explains" {
+  expect gaps([
+    `[{"n": "a", "on": true}, {"n": "b", "on": false}, {"n": "c", "on": true}] -> [{"n": "a", "t": 1}, {"n": "c", "t": 2}]`,
+  ]) == ["[*].t no_mapping"]
+  expect gaps([`[1, 2, 3, 4, 5] -> [2, 4]`, `[6, 7, 8] -> [6, 8]`]) == [". no_mapping"]
+}
