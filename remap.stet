@@ -11,6 +11,8 @@ import ./search/gaps
 import ./search/goals
 import ./search/search
 
+pub type Grouping = mappings.Grouping
+
 pub type Value = values.Value
 pub type Path = paths.Path
 pub type Step = paths.Step

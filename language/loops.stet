@@ -2,9 +2,14 @@
 
 part of mappings
 
-// Runs a body once for each item of the list `over` that passes the filter. The body reads the item
-// as `name`.
-pub data Loop { name: Text, over: Source, filter: Filter? = none }
+// Runs a body for each item of the list `over` that passes the filter, or for each group of them.
+// The body reads the item as `name`. In a group, `name` reads what all the members have in common.
+pub data Loop { name: Text, over: Source, filter: Filter? = none, grouping: Grouping? = none }
+
+// Gathers the items that have the same value at `key`, in the order that the keys first appear. The
+// body reads a group's list of items as `members`. If `is_keyed`, the loop writes a record whose
+// fields are named by the keys, and not a list.
+pub data Grouping { key: Path, members: Text, is_keyed: Bool = false }
 
 // Tests the part of an item that's at `path`. A part that's missing counts as null.
 pub data Filter { path: Path, test: Test }
@@ -50,12 +55,11 @@ fn Filter.keeps(self, item: Value) -> Bool? {
 }
 
 // Returns the positions of the items that pass the loop's filter.
-pub fn Loop.kept_positions(self, items: [Value]) -> List<Size> fails RunError {
+fn Loop.kept_positions(self, items: [Value]) -> List<Size> fails RunError {
   var kept = List<Size>()
   for at, item in items {
     if @filter is some(filter) {
-      keeps = filter.keeps(item)
-        else fail RunError { source: @source_in_item(at, filter.path), problem: :not_number }
+      keeps = filter.keeps(item) else fail @item_error(at, filter.path, :not_number)
       if not keeps { continue }
     }
 
@@ -65,22 +69,63 @@ pub fn Loop.kept_positions(self, items: [Value]) -> List<Size> fails RunError {
   kept
 }
 
-fn Loop.source_in_item(self, at: Size, path: Path) -> Source {
-  Source { name: @over.name, path: Path { steps: @over.path.steps + path.under(:index(at)).steps } }
+fn Loop.item_error(self, at: Size, path: Path, problem: Problem) -> RunError {
+  steps = @over.path.steps + path.under(:index(at)).steps
+  RunError { source: Source { name: @over.name, path: Path { steps } }, problem }
 }
 
-// Returns the scope that the body sees for each entry.
-pub fn Scope.entries(self, head: Loop) -> List<Scope> fails RunError {
+pub fn Loop.is_keyed(self) -> Bool { @grouping is some(grouping) and grouping.is_keyed }
+
+// The positions of the items that make one entry, and where in the loop's output that entry goes.
+pub data Pick { step: Step, positions: List<Size> }
+
+pub fn picks(head: Loop, items: [Value]) -> List<Pick> fails RunError {
+  kept = head.kept_positions(items)
+  grouping = head.grouping
+    else return List.filled_by(kept.size, at => Pick { step: :index(at), positions: [kept[at]] })
+
+  var groups = Map<Text, Pick>()
+  for at in kept {
+    key = grouping.key.find_in(items[at]) else fail head.item_error(at, grouping.key, :missing)
+    label: Text = if grouping.is_keyed {
+      key.spelling() else fail head.item_error(at, grouping.key, :not_text)
+    } else {
+      key.identity()
+    }
+
+    step = if grouping.is_keyed { Step.field(label) } else { Step.index(groups.size) }
+    groups.get_or_insert(label, Pick { step, positions: [] }).positions.push(at)
+  }
+
+  groups.values()
+}
+
+// Where one of a loop's entries goes, and what the body can read as it makes that entry.
+pub data Entry { step: Step, scope: Scope }
+
+pub fn Scope.entries(self, head: Loop) -> List<Entry> fails RunError {
   list = @need(head.over)
   items = list.items() else fail RunError { source: head.over, problem: :not_list }
-  head.kept_positions(items).map(at => @plus(Binding { name: head.name, value: items[at] }))
+  picks(head, items).map(pick => {
+    var scope = self
+    if head.grouping is some(grouping) {
+      members = Value.of_list(pick.positions.map(at => items[at]))
+      scope.bindings.push(Binding { name: grouping.members, value: members })
+      scope.bindings.push(Binding { name: head.name, value: members, group_of: grouping.members })
+    } else {
+      scope.bindings.push(Binding { name: head.name, value: items[pick.positions[0]] })
+    }
+
+    Entry { step: pick.step, scope }
+  })
 }
 
 fn Loop.run(self, body: Mapping, outer: Scope) -> Value fails RunError {
-  var made = List<Value>()
-  for at, scope in outer.entries(self) {
-    made.push(body.run_in(scope) catch e { fail e.under(:index(at)) })
+  var items = List<Value>(), fields = Map<Text, Value>()
+  for entry in outer.entries(self) {
+    made = body.run_in(entry.scope) catch e { fail e.under(entry.step) }
+    if entry.step is :field(name) { fields[name] = made } else { items.push(made) }
   }
 
-  Value.of_list(made)
+  if @is_keyed() { Value.of_fields(fields) } else { Value.of_list(items) }
 }

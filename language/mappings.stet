@@ -42,7 +42,7 @@ pub fn Mapping.size(self) -> Int {
 pub fn Source.size(self) -> Int { 1 + @path.steps.count(step => step is :index(_)) }
 
 fn Loop.size(self) -> Int {
-  if @filter is none { 1 } else { 2 }
+  1 + (if @filter is none { 0 } else { 1 }) + (if @grouping is none { 0 } else { 1 })
 }
 
 // Whether any source in the mapping starts at `name`.

@@ -51,9 +51,15 @@ pub fn Path.find_in(self, whole: Value) -> Value? { follow(@steps, whole) }
 
 fn follow(steps: [Step], value: Value) -> Value? {
   [step, ..] = steps else return value
-  match step {
-    :field(name) => follow(steps[1..], try value.field(name))
-    :index(at) => follow(steps[1..], try (try value.items()).get(at))
+  follow(steps[1..], try step.find_in(value))
+}
+
+pub fn Step.find_in(self, whole: Value) -> read Value? {
+  from whole
+
+  match self {
+    :field(name) => whole.field(name)
+    :index(at) => (try whole.items()).get(at)
     :any_entry => none
   }
 }

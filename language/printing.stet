@@ -8,8 +8,11 @@ pub Source is Shown {
 
 pub Loop is Shown {
   fn text(self) -> Text {
-    var text = "for {@name} in {@over}"
+    var text = "for {@name}"
+    if @grouping is some(grouping) { text.add(", {grouping.members}") }
+    text.add(" in {@over}")
     if @filter is some(filter) { text.add(" where {filter}") }
+    if @grouping is some(grouping) { text.add(" by {grouping.key}") }
     text
   }
 }
@@ -41,6 +44,7 @@ fn Mapping.written(self, indent: Str?) -> Text {
     :join(pieces) => "join({pieces.map(piece => piece.written()).join(", ")})"
     :record(fields) => written_record(fields, indent)
     :list(items) => "[{items.map(item => item.written(indent)).join(", ")}]"
+    :for_each(head, body) if head.is_keyed() => "\{{head}: {body.written(indent)}}"
     :for_each(head, body) => "[{head}: {body.written(indent)}]"
   }
 }

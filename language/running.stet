@@ -10,6 +10,7 @@ pub table Problem | description: Str {
   not_text        | "isn't a text or a number"
   not_list        | "isn't a list"
   not_number      | "isn't a number that can be compared"
+  not_shared      | "differs among the members of its group"
 }
 
 pub RunError is Shown {
@@ -23,16 +24,16 @@ fn RunError.under(take self, take step: Step) -> RunError {
 // The values that a part of a mapping can read, by name.
 pub data Scope { bindings: List<Binding> }
 
-pub data Binding { name: Text, value: Value }
+// For a group, `value` is the list of its members, and `group_of` is the name of that list.
+pub data Binding { name: Text, value: Value, group_of: Text? = none }
+
+// Returns none unless this is a group, which has at least one member.
+pub fn Binding.members(self) -> [Value]? {
+  if @group_of is none { none } else { @value.items() }
+}
 
 pub fn Scope.of_input(input: Value) -> Scope {
   Scope { bindings: [Binding { name: input_name, value: input }] }
-}
-
-fn Scope.plus(self, take binding: Binding) -> Scope {
-  var bindings = copy @bindings
-  bindings.push(binding)
-  Scope { bindings }
 }
 
 // Returns `stem`, with a number after it if that name is taken.
@@ -41,13 +42,28 @@ pub fn Scope.unused_name(self, stem: Str) -> Text {
   if taken == 0 { stem } else { "{stem}{taken + 1}" }
 }
 
+fn Scope.binding(self, name: Str) -> read Binding? {
+  @bindings.last_where(binding => binding.name == name)
+}
+
 pub fn Scope.find(self, source: Source) -> Value? {
-  binding = try @bindings.last_where(binding => binding.name == source.name)
-  source.path.find_in(binding.value)
+  binding = try @binding(source.name)
+  members = binding.members() else return source.path.find_in(binding.value)
+  first = try source.path.find_in(members[0])
+  is_shared = members.all(member => source.path.find_in(member) is some(own) and own.matches(first))
+  if is_shared { first } else { none }
+}
+
+// Whether the source is there at all, even if a group's members disagree about it.
+pub fn Scope.has(self, source: Source) -> Bool {
+  binding = @binding(source.name) else return false
+  members = binding.members() else return source.path.find_in(binding.value) is not none
+  members.any(member => source.path.find_in(member) is not none)
 }
 
 fn Scope.need(self, source: Source) -> Value fails RunError {
-  @find(source) else fail RunError { source, problem: :missing }
+  @find(source)
+    else fail RunError { source, problem: if @has(source) { :not_shared } else { :missing } }
 }
 
 // Converts a record. It fails if the record lacks something that the mapping needs.

@@ -89,6 +89,7 @@ pub fn Value.part_count(self) -> Size {
 // Returns a text that two values share if they differ only in the order of their fields or the
 // spelling of their numbers.
 pub fn Value.identity(self) -> Text {
+  if self is :text(text) { return "'{text}" }  // This is quicker, and no JSON starts this way.
   json.normalize("{self}") catch _ { panic("a value is written as valid JSON") }
 }
 

@@ -1,27 +1,50 @@
-// Finds the loops that would write as many entries as the outputs have, and pairs each entry with
-// the part of the input that it would come from.
+// Finds the loops that would write the entries that the outputs have, and pairs each entry with the
+// part of the input that it would come from.
 
-import /language/mappings { Loop, Mapping, Source }
+import /language/mappings { Grouping, Loop, Mapping, Source }
 import /language/values { Value }
-import ./filters { Item }
 import ./goals { Case, Goal }
+import ./heads { Candidate }
 
 // Loops that pick the same items in every case, so that one search for a body serves them all.
 // `heads` has the likeliest first, and `unbacked` has those with too little evidence to be chosen.
-pub data Alignment { heads: List<Loop>, unbacked: List<Loop> } where heads.size > 0
+pub data Alignment {
+  heads: List<Loop>,
+  unbacked: List<Loop>,
+  // Whether some entry is made from several items.
+  merges: Bool,
+} where heads.size > 0
 
-type Candidate { head: Loop, is_backed: Bool = true }
+// The positions of the items behind each entry, in the outputs' order.
+data Pairing { is_grouped: Bool, entries: List<List<Size>> }
 
 pub fn alignments(goal: Goal) -> List<Alignment> {
-  if not goal.cases.all(case => case.output is :list(_)) { return [] }
+  are_lists = goal.cases.all(case => case.output is :list(_))
+  if not (are_lists or goal.cases.all(case => case.output is :record(_))) { return [] }
 
   // With no entries at all, nothing shows what a loop's body would be.
-  if not goal.cases.any(case => case.output.part_count() > 0) { return [] }
+  sample = goal.cases.first_where(case => case.output.part_count() > 0) else return []
 
   goal
     .sources_where(value => value is :list(_))
-    .filter(source => not goal.walked.has(source) and goal.backs_source(source))
+    .filter(source => not goal.walked.has(source) and may_supply_names(source, sample))
+    .filter(source => goal.backs_source(source))
     .flat_map(over => alignments_over(over, goal))
+}
+
+// Few records are keyed by data, and this says so without tallying every list in the input.
+fn may_supply_names(over: Source, case: Case) -> Bool {
+  :record(fields) = case.output else return true
+  list = case.scope.find(over) else return false
+  mentions(list, fields.keys()[0])
+}
+
+fn mentions(value: Value, name: Str) -> Bool {
+  match value {
+    :list(items) => items.any(item => mentions(item, name))
+    :record(fields) => fields.any((_, part) => mentions(part, name))
+    else => value.spelling() == name
+  }
 }
 
 fn alignments_over(over: Source, goal: Goal) -> List<Alignment> {
@@ -32,75 +55,67 @@ fn alignments_over(over: Source, goal: Goal) -> List<Alignment> {
     lists.push(items.value)
   }
 
-  var alike = Map<List<Size>, List<Candidate>>()
-  for candidate in candidates(over, lists, goal) {
-    picks = picks_of(candidate.head, lists, goal) else continue
-    alike.get_or_insert(picks, []).push(candidate)
+  var alike = Map<Pairing, List<Candidate>>(), unfiltered = List<Grouping?>()
+  for candidate in heads.candidates(over, lists, goal) {
+    if candidate.is_last_resort and unfiltered.has(candidate.head.grouping) { continue }
+    pairing = pairing_of(candidate.head, lists, goal) else continue
+    if candidate.head.filter is none { unfiltered.push(candidate.head.grouping) }
+    alike.get_or_insert(pairing, []).push(candidate)
   }
 
-  alike.filter_map((_, same) => {
-    heads = same.filter(each => each.is_backed or goal.may_memorize).map(each => each.head)
+  alike.filter_map((pairing, same) => {
+    backed = same.filter(each => each.is_backed or goal.may_memorize).map(each => each.head)
+    if backed.is_empty() { return none }
     unbacked = same.filter(each => not each.is_backed).map(each => each.head)
-    if heads.is_empty() { none } else { Alignment { heads, unbacked } }
+    Alignment { heads: backed, unbacked, merges: pairing.entries.any(items => items.size > 1) }
   })
 }
 
-// A filter is only considered if some item was dropped, since any number of them would keep all.
-fn candidates(over: Source, lists: [List<Value>], goal: Goal) -> List<Candidate> {
-  plain = Loop { name: goal.cases[0].scope.unused_name("item"), over }
-  total = lists.sum(items => items.size)
-  entries = goal.cases.sum(case => case.output.part_count())
-  if total == entries { return [Candidate { head: plain }] }
-
-  filters.proposals(filters.columns(sighted(lists, goal)), total)
-    .filter(proposal => proposal.kept == entries)
-    .map(proposal => Candidate {
-      head: Loop { ..plain, filter: proposal.filter },
-      is_backed: proposal.is_backed,
-    })
-}
-
-// Several cases can see one list, if an example is repeated or the list is outside their loop.
-fn sighted(lists: [List<Value>], goal: Goal) -> List<Item> {
-  var starts = Map<(Size, Text), Size>(), items = List<Item>()
+// Returns none if the loop's entries aren't those of some output.
+fn pairing_of(head: Loop, lists: [List<Value>], goal: Goal) -> Pairing? {
+  var entries = List<List<Size>>()
   for at, case in goal.cases {
-    start = starts.get_or_insert((case.origin, Value.of_list(lists[at]).identity()), items.size)
-    for position, value in lists[at] { items.push(Item { value, sighting: start + position }) }
+    var picks = mappings.picks(head, lists[at]) catch _ { return none }
+    if picks.size != case.output.part_count() { return none }
+    if not picks.all(pick => pick.step.find_in(case.output) is not none) { return none }
+
+    // Two keys can make the same groups, and yet name them differently.
+    if head.is_keyed() { picks.sort_by(pick => "{pick.step}") }
+    for pick in take picks { entries.push(pick.positions) }
   }
 
-  items
-}
-
-// Returns the positions that a loop picks, or none if they don't match some output's entries.
-fn picks_of(head: Loop, lists: [List<Value>], goal: Goal) -> List<Size>? {
-  var picks = List<Size>()
-  for at, case in goal.cases {
-    kept = head.kept_positions(lists[at]) catch _ { return none }
-    if kept.size != case.output.part_count() { return none }
-    picks.append(kept)
-  }
-
-  picks
+  Pairing { is_grouped: head.grouping is not none, entries }
 }
 
 // Returns what the loop's body has to explain.
 pub fn Alignment.body_goal(self, goal: Goal) -> Goal {
+  head = @heads[0]
   var cases = List<Case>()
   for case in goal.cases {
-    scopes = case.scope.entries(@heads[0]) catch _ { panic("an aligned loop runs on every case") }
-    entries = case.output.items() else panic("an aligned output is a list")
-    for at, scope in scopes {
-      cases.push(Case { origin: case.origin, scope, output: entries[at] })
+    entries = case.scope.entries(head) catch _ { panic("an aligned loop runs on every case") }
+    for entry in take entries {
+      output = entry.step.find_in(case.output) else panic("an aligned output has each entry")
+      cases.push(Case { origin: case.origin, scope: entry.scope, output })
     }
   }
 
   var body = goal.with_cases(cases)
-  body.use_up(@heads[0].over)
+  body.use_up(head.over)
+  if head.grouping is some(grouping) { body.spent.push(Source { name: grouping.members }) }
   body
 }
 
-// Whether a body for this loop reads the entry that it's making.
-pub fn Alignment.is_read_by(self, body: Mapping) -> Bool { body.reads(@heads[0].name) }
+// Whether a body for this loop reads the entry that it's making. A list's groups of one item are
+// no different from its items, unless the body uses their members.
+pub fn Alignment.is_read_by(self, body: Mapping) -> Bool {
+  head = @heads[0]
+  grouping = head.grouping else return body.reads(head.name)
+  body.reads(grouping.members) or (body.reads(head.name) and (@merges or grouping.is_keyed))
+}
 
-// Whether the loop writes one entry for each item.
-pub fn Alignment.is_plain(self) -> Bool { @heads[0].filter is none }
+// Whether the loop owes nothing to a filter or a key, which could give the right length by chance.
+// A record's names aren't matched by chance.
+pub fn Alignment.is_evident(self) -> Bool {
+  head = @heads[0]
+  head.filter is none and (head.grouping is none or head.is_keyed())
+}

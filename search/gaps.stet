@@ -36,14 +36,14 @@ fn Diagnosis.add(edit self, take other: Diagnosis) {
   @explained.append(other.explained)
 }
 
-// Blames the body of the loop that explains the most. Some filter keeps the right number of items
-// by chance, so one only counts if it explains something.
+// Blames the body of the loop that explains most. One that may fit by chance must explain
+// something.
 fn as_loop(goal: Goal, path: Path) -> Diagnosis? {
   var best: Diagnosis? = none, most = -1
   for alignment in alignments(goal) {
     var found = diagnose(alignment.body_goal(goal), path.then(:any_entry))
     clues = found.explained.count(mapping => alignment.is_read_by(mapping))
-    if clues <= most or (clues == 0 and not alignment.is_plain()) { continue }
+    if clues <= most or (clues == 0 and not alignment.is_evident()) { continue }
     found.explained.push(:source(alignment.heads[0].over))
     best = found
     most = clues

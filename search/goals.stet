@@ -37,8 +37,12 @@ pub fn Goal.backs_source(self, source: Source) -> Bool {
 pub fn Goal.sources_where(self, passes: fn(Value) -> Bool) -> List<Source> {
   var found = List<Source>()
   for binding in reverse @cases[0].scope.bindings {
+    // In a loop over a group's members, the group only has what the member has too.
+    if binding.group_of is some(members) and @walked.has(Source { name: members }) { continue }
+
     var here = Source { name: binding.name }, in_binding = List<Source>()
-    @collect(binding.value, edit here, edit in_binding, passes)
+    sample = if binding.members() is some(members) { members[0] } else { binding.value }
+    @collect(sample, edit here, edit in_binding, passes)
     in_binding.sort_by(source => (not @is_named_like(source), source.path.steps.size))
     found.append(in_binding)
   }
@@ -110,8 +114,8 @@ pub fn Goal.item_goals(self) -> List<Goal>? {
 }
 
 pub fn Goal.use_up(edit self, source: Source) {
-  @spent.push(source)
-  @walked.push(source)
+  @spent.push_unique(source)
+  @walked.push_unique(source)
 }
 
 pub fn Goal.with_cases(self, take cases: List<Case>) -> Goal {

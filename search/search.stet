@@ -36,9 +36,11 @@ pub fn explain(goal: Goal) -> Explanation? {
     for head in alignment.unbacked { unbacked.push(:for_each(head, body.mapping)) }
   }
 
-  // A list that a loop explains isn't explained again by its items' positions.
+  // An output that a loop explains isn't explained again by taking the same list apart by position.
+  // But fixed fields that each filter the list are a real rival to a record that's keyed by data.
   for candidate in candidates {
-    if candidate.mapping is :for_each(head, _) { rest.spent.push_unique(head.over) }
+    :for_each(head, _) = candidate.mapping else continue
+    if head.is_keyed() { rest.spent.push_unique(head.over) } else { rest.use_up(head.over) }
   }
 
   for mapping in joins(goal) { candidates.push(Explanation { mapping }) }
@@ -84,12 +86,19 @@ fn fixed_list(goal: Goal) -> Explanation? {
   if items.is_empty() { none } else { Explanation { mapping: :list(items), doubts } }
 }
 
-// A loop whose body ignores its item fits by length alone, which is chance unless the lengths vary.
+// A loop whose body ignores its item has only its shape to recommend it, so that has to be telling.
 fn loop_body(alignment: Alignment, goal: Goal) -> Explanation? {
+  head = alignment.heads[0]
   body = try explain(alignment.body_goal(goal))
-  is_read = alignment.is_read_by(body.mapping)
-    or body.doubts.any(doubt => doubt.rivals.any(rival => alignment.is_read_by(rival)))
-  lengths_vary =
-    goal.cases.any(case => case.output.part_count() != goal.cases[0].output.part_count())
-  if is_read or (alignment.is_plain() and lengths_vary) { body } else { none }
+  if alignment.is_read_by(body.mapping) or head.is_keyed() { return body }
+  if head.grouping is not none and not alignment.merges { return none }
+
+  // The simplest body may be a constant, with a rival that does read the item.
+  if body.doubts.any(doubt => doubt.rivals.any(rival => alignment.is_read_by(rival))) {
+    return body
+  }
+
+  length = goal.cases[0].output.part_count()
+  lengths_vary = goal.cases.any(case => case.output.part_count() != length)
+  if alignment.is_evident() and lengths_vary { body } else { none }
 }

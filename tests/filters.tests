@@ -1,6 +1,4 @@
-import ./helpers { gaps, learn, outcome, report }
-
-fn rivals(lines: [Str]) -> List<Text> { learn(lines).rivals().map(rival => "{rival}") }
+import ./helpers { gaps, learn, outcome, report, rivals }
 
 test "a flag picks the items" {
   lines = [

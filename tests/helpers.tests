@@ -27,6 +27,8 @@ pub fn report(lines: [Str]) -> List<Text> {
   ["{learned.mapping}"] + learned.doubts.map(doubt => "{doubt}")
 }
 
+pub fn rivals(lines: [Str]) -> List<Text> { learn(lines).rivals().map(rival => "{rival}") }
+
 // Returns the path and the reason of each output that isn't explained.
 pub fn gaps(lines: [Str]) -> List<Text> {
   given = examples(lines)

@@ -1,0 +1,126 @@
+// Proposes loops over one list. Counting rules out most filters and keys before any is run.
+
+import /language/mappings { Grouping, Loop, Source }
+import /language/paths { Path }
+import /language/values { Value }
+import ./filters { Column, Item, Proposal }
+import ./goals { Goal }
+
+pub data Candidate {
+  head: Loop,
+  is_backed: Bool = true,
+  // Whether it's only to be tried if the same loop, which comes earlier, doesn't fit unfiltered.
+  is_last_resort: Bool = false,
+}
+
+// What the cases' lists and outputs add up to.
+type Totals {
+  items: Int,
+  entries: Int,
+  // For each list inside the entries, the total of its lengths. One may list the groups' members.
+  nested: Set<Int>,
+}
+
+// `lists` has the value of `over` in each case. A filter is only considered if some item was
+// dropped, since any number of them would keep all.
+pub fn candidates(over: Source, lists: [List<Value>], goal: Goal) -> List<Candidate> {
+  totals = Totals {
+    items: lists.sum(items => items.size),
+    entries: goal.cases.sum(case => case.output.part_count()),
+    nested: nested_totals(goal),
+  }
+
+  scope = goal.cases[0].scope
+  is_keyed = goal.cases[0].output is :record(_)
+  plain = Loop { name: scope.unused_name("item"), over }
+
+  var found = List<Candidate>()
+  if not is_keyed and totals.items == totals.entries {
+    found.push(Candidate { head: plain })
+    if not totals.nested.has(totals.entries) { return found }
+  }
+
+  columns = filters.columns(sighted(lists, goal))
+  proposals = filters.proposals(columns, totals.items)
+  for proposal in proposals {
+    if not is_keyed and proposal.kept == totals.entries { found.push(filtered(plain, proposal)) }
+  }
+
+  // Nothing about a list of one item suggests grouping it.
+  if not is_keyed and lists.all(items => items.size < 2) { return found }
+
+  for key in columns {
+    if not key.is_scalar { continue }
+    grouping = Grouping { key: key.path, members: scope.unused_name("members"), is_keyed }
+    head = Loop { name: scope.unused_name("group"), over, grouping }
+    found.append(grouped(head, key, proposals, totals))
+  }
+
+  found
+}
+
+fn filtered(head: Loop, proposal: Proposal) -> Candidate {
+  Candidate { head: Loop { ..head, filter: proposal.filter }, is_backed: proposal.is_backed }
+}
+
+fn grouped(head: Loop, key: Column, proposals: [Proposal], totals: Totals) -> List<Candidate> {
+  repeats = key.tallies.size < totals.items
+  lists_lone_members = totals.nested.has(totals.entries)
+  if not (repeats or lists_lone_members or head.is_keyed()) { return [] }
+
+  var found: List<Candidate> = [Candidate { head }]
+  for proposal in proposals {
+    if proposal.kept < totals.entries { continue }
+    is_counted =
+      totals.nested.has(proposal.kept) or (head.is_keyed() and proposal.kept == totals.entries)
+
+    // If the entries don't list their members, nothing says how many items were kept.
+    is_worth_trying = totals.nested.is_empty()
+      and repeats
+      and proposal.is_backed
+      and proposal.filter.test is not :compare(_, _)
+    if is_counted or is_worth_trying {
+      found.push(Candidate { ..filtered(head, proposal), is_last_resort: not is_counted })
+    }
+  }
+
+  found
+}
+
+fn nested_totals(goal: Goal) -> Set<Int> {
+  var totals = Map<Path, Int>()
+  for case in goal.cases {
+    match case.output {
+      :list(entries) => for entry in entries.value { add_lengths(entry, Path {}, edit totals) }
+      :record(entries) => for _, entry in entries.value { add_lengths(entry, Path {}, edit totals) }
+      else => {}
+    }
+  }
+
+  Set.of(totals.values())
+}
+
+fn add_lengths(value: Value, path: Path, edit totals: Map<Path, Int>) {
+  match value {
+    :list(items) => {
+      totals.get_or_insert(path, 0) += items.size
+      inner = path.then(:any_entry)
+      for item in items.value { add_lengths(item, inner, edit totals) }
+    }
+    :record(fields) => for name, part in fields.value {
+      if not part.is_scalar() { add_lengths(part, path.then(:field(name)), edit totals) }
+    }
+    else => {}
+  }
+}
+
+// Several cases can see one list, if an example is repeated or the list is outside their loop.
+fn sighted(lists: [List<Value>], goal: Goal) -> List<Item> {
+  var starts = Map<(Size, Text), Size>(), items = List<Item>()
+  for at, case in goal.cases {
+    start = starts.get_or_insert((case.origin, Value.of_list(lists[at]).identity()), items.size)
+    for position, value in lists[at] { items.push(Item { value, sighting: start + position }) }
+  }
+
+  items
+}

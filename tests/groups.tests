@@ -1,0 +1,94 @@
+import ./helpers { gaps, learn, outcome, report, rivals }
+
+const produce =
+  `[{"kind": "fruit", "n": "fig"}, {"kind": "veg", "n": "kale"}, {"kind": "fruit", "n": "pear"}]`
+
+test "items are grouped into a list, in the order that their keys first appear" {
+  lines = [
+    produce + ` -> [{"k": "fruit", "names": ["fig", "pear"]}, {"k": "veg", "names": ["kale"]}]`,
+  ]
+  expect report(lines) == [
+    `[for group, members in input by .kind: {k: group.kind, names: [for item in members: item.n]}]`,
+  ]
+
+  mapping = learn(lines).mapping
+  expect outcome(mapping, `[{"kind": 2, "n": 1}, {"kind": "2", "n": 2}, {"kind": 2.0, "n": 3}]`)
+    == `[{"k":2,"names":[1,3]},{"k":"2","names":[2]}]`
+  expect outcome(mapping, `[{"kind": 1, "n": 1}, {"n": 2}]`)
+    == "can't make .: input[1].kind is missing"
+}
+
+test "items are grouped into a record that's keyed by their values" {
+  lines = [produce + ` -> {"veg": ["kale"], "fruit": ["fig", "pear"]}`]
+  expect report(lines)[0] == `{for group, members in input by .kind: [for item in members: item.n]}`
+
+  mapping = learn(lines).mapping
+  expect outcome(mapping, `[{"kind": "nut", "n": "pecan"}]`) == `{"nut":["pecan"]}`
+  expect outcome(mapping, `[]`) == `{}`
+  expect outcome(mapping, `[{"kind": null, "n": 1}]`)
+    == "can't make .: input[0].kind isn't a text or a number"
+}
+
+test "an index by key refuses to drop one of two different values" {
+  lines = [`[{"id": 1, "v": "a"}, {"id": 2, "v": "b"}] -> {"1": "a", "2": "b"}`]
+  expect report(lines) == [`{for group, members in input by .id: group.v}`]
+  expect outcome(learn(lines).mapping, `[{"id": 1, "v": "a"}, {"id": 1, "v": "b"}]`)
+    == "can't make .1: group.v differs among the members of its group"
+}
+
+test "two keys that name the same groups differently are told apart" {
+  expect report([
+    `[{"a": "x", "b": "y", "v": 1}, {"a": "y", "b": "x", "v": 2}] -> {"x": 2, "y": 1}`,
+  ]) == [`{for group, members in input by .b: group.v}`]
+}
+
+test "two keys that make the same groups are a doubt" {
+  expect rivals([
+    `[{"a": 1, "b": 5, "n": "x"}, {"a": 2, "b": 6, "n": "y"}, {"a": 1, "b": 5, "n": "z"}] -> [["x", "z"], ["y"]]`,
+  ]) == [`[for group, members in input by .b: [for item in members: item.n]]`]
+}
+
+test "groups of one are a rival to a plain loop" {
+  lines = [`[{"k": "a"}, {"k": "b"}] -> [["a"], ["b"]]`]
+  expect report(lines)[0] == `[for item in input: [item.k]]`
+  expect rivals(lines) == [`[for group, members in input by .k: [for item in members: item.k]]`]
+}
+
+test "repeated values are merged" {
+  expect report([`["a", "b", "a"] -> ["a", "b"]`]) == [`[for group, members in input by .: group]`]
+}
+
+test "a filter may come before the grouping" {
+  input = `[{"k": "a", "n": 1, "ok": true}, {"k": "b", "n": 9, "ok": false}, {"k": "c", "n": 5, "ok": true}, {"k": "a", "n": 7, "ok": true}, {"k": "d", "n": 2, "ok": false}]`
+  expect report([input + ` -> {"a": [1, 7], "c": [5]}`])[0]
+    == `{for group, members in input where .ok == true by .k: [for item in members: item.n]}`
+  expect report([input + ` -> ["a", "c"]`])[0]
+    == `[for group, members in input where .ok == true by .k: group.k]`
+}
+
+test "it's a doubt whether a group with nothing kept is written" {
+  learned = learn([
+    `[{"k": "a", "n": 1, "ok": true}, {"k": "a", "n": 9, "ok": false}, {"k": "a", "n": 0, "ok": false}, {"k": "a", "n": 5, "ok": true}] -> {"a": [1, 5]}`,
+  ])
+  outcomes =
+    Set.of(learned.rivals().map(rival => outcome(rival, `[{"k": "a", "n": 1, "ok": false}]`)))
+  expect outcomes.has(`{}`) and outcomes.has(`{"a":[]}`)
+}
+
+test "groups nest" {
+  input = `[{"y": 1, "m": "a", "n": 5}, {"y": 1, "m": "b", "n": 6}, {"y": 2, "m": "a", "n": 7}, {"y": 1, "m": "a", "n": 8}]`
+  expect report([input + ` -> {"1": {"a": [5, 8], "b": [6]}, "2": {"a": [7]}}`])[0]
+    == `{for group, members in input by .y: {for group2, members2 in members by .m: [for item in members2: item.n]}}`
+}
+
+test "fixed fields that filter the list are a rival to a keyed record" {
+  expect rivals([produce + ` -> {"fruit": ["fig", "pear"], "veg": ["kale"]}`]).has(
+    `{fruit: [for item in input where .kind == "fruit": item.n], veg: [for item in input where .kind != "fruit": item.n]}`
+  )
+}
+
+test "a total for each group isn't explained" {
+  expect gaps([produce + ` -> {"fruit": 2, "veg": 1}`]) == ["[*] no_mapping"]
+  expect gaps([produce + ` -> [{"k": "fruit", "count": 2}, {"k": "veg", "count": 1}]`])
+    == ["[*].count no_mapping"]
+}
