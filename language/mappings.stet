@@ -23,7 +23,8 @@ pub data Source { name: Text = input_name, path: Path = Path {} }
 // A joined source has to be a text or a number.
 pub type Piece = literal(Text) | source(Source)
 
-pub data Field { name: Text, mapping: Mapping }
+// An optional field is left out if none of the sources that it reads is there.
+pub data Field { name: Text, mapping: Mapping, is_optional: Bool = false }
 
 // Counts the mapping's parts. The simplest mapping is the one with the fewest.
 pub fn Mapping.size(self) -> Int {

@@ -56,7 +56,7 @@ fn written_record(fields: [Field], indent: Str?) -> Text {
 }
 
 fn Field.written(self, indent: Str?) -> Text {
-  "{paths.written_name(@name)}: {@mapping.written(indent)}"
+  "{paths.written_name(@name)}{if @is_optional { "?" } else { "" }}: {@mapping.written(indent)}"
 }
 
 fn Piece.written(self) -> Text {

@@ -61,6 +61,26 @@ pub fn Scope.has(self, source: Source) -> Bool {
   members.any(member => source.path.find_in(member) is not none)
 }
 
+// Whether a mapping reads sources, and none of them is there. If only some are missing, leaving
+// its output out would lose the rest without a word.
+pub fn Scope.lacks_all_of(self, mapping: Mapping) -> Bool {
+  sources = mapping.outer_sources()
+  not sources.is_empty() and not sources.any(source => @has(source))
+}
+
+// Returns the sources that are read outside the bodies of loops.
+fn Mapping.outer_sources(self) -> List<Source> {
+  match self {
+    :source(source) => [source]
+    :constant(_) => []
+    :join(pieces) =>
+      pieces.filter_map(piece => if piece is :source(source) { source } else { none })
+    :record(fields) => fields.flat_map(field => field.mapping.outer_sources())
+    :list(items) => items.flat_map(item => item.outer_sources())
+    :for_each(head, _) => [head.over]
+  }
+}
+
 fn Scope.need(self, source: Source) -> Value fails RunError {
   @find(source)
     else fail RunError { source, problem: if @has(source) { :not_shared } else { :missing } }
@@ -98,6 +118,7 @@ fn run_join(pieces: [Piece], scope: Scope) -> Value fails RunError {
 fn run_record(fields: [Field], scope: Scope) -> Value fails RunError {
   var made = Map<Text, Value>()
   for field in fields {
+    if field.is_optional and scope.lacks_all_of(field.mapping) { continue }
     made[field.name] = field.mapping.run_in(scope) catch e { fail e.under(:field(field.name)) }
   }
 

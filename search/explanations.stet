@@ -26,6 +26,17 @@ pub fn Explanation.rivals(self) -> List<Mapping> {
   @doubts.flat_map(doubt => doubt.rivals.map(rival => @with_rival(doubt, rival)))
 }
 
+// Drops the rivals that would make the mapping fail a test. Returns none if it already does.
+pub fn Explanation.keeping(self, passes: fn(Mapping) -> Bool) -> Explanation? {
+  if not passes(@mapping) { return none }
+  doubts = @doubts.map(doubt => Doubt {
+    ..doubt,
+    rivals: doubt.rivals.filter(rival => passes(@with_rival(doubt, rival))),
+  })
+
+  Explanation { mapping: @mapping, doubts: doubts.filter(doubt => not doubt.rivals.is_empty()) }
+}
+
 fn Explanation.with_rival(self, doubt: Doubt, rival: Mapping) -> Mapping {
   @mapping.replacing(doubt.path, rival) else panic("a doubt's path leads to a part of its mapping")
 }

@@ -9,6 +9,10 @@ pub data Case { origin: Size, scope: Scope, output: Value }
 
 pub data Goal {
   cases: List<Case>,
+  // Where this part, or a field around it, was left out. Whatever it reads has to be missing there.
+  left_out: List<Scope> = [],
+  // Whether this part is itself a field that was left out.
+  is_optional: Bool = false,
   // The name of the output field, which only breaks ties.
   name: Text = "",
   // Sources that are already used whole, so that picking their parts would only say the same again.
@@ -43,6 +47,7 @@ pub fn Goal.sources_where(self, passes: fn(Value) -> Bool) -> List<Source> {
     var here = Source { name: binding.name }, in_binding = List<Source>()
     sample = if binding.members() is some(members) { members[0] } else { binding.value }
     @collect(sample, edit here, edit in_binding, passes)
+    in_binding.retain(source => not @left_out.any(scope => scope.has(source)))
     in_binding.sort_by(source => (not @is_named_like(source), source.path.steps.size))
     found.append(in_binding)
   }
@@ -82,7 +87,7 @@ fn Goal.collect(
   }
 }
 
-// Returns a goal for each field, or none unless every output is a record with the same fields.
+// Returns a goal for each field, or none unless every output is a record.
 pub fn Goal.field_goals(self) -> List<Goal>? {
   var names = Set<Text>()
   for case in @cases {
@@ -92,9 +97,15 @@ pub fn Goal.field_goals(self) -> List<Goal>? {
 
   var goals = List<Goal>()
   for name in names {
-    var cases = List<Case>()
-    for case in @cases { cases.push(case.expecting(try case.output.field(name))) }
-    goals.push(Goal { ..@with_cases(cases), name })
+    var goal = @with_cases(@cases.filter_map(case => case.expecting(try case.output.field(name))))
+    goal.name = name
+    for case in @cases {
+      if case.output.field(name) is not none { continue }
+      goal.left_out.push(case.scope)
+      goal.is_optional = true
+    }
+
+    goals.push(goal)
   }
 
   goals
@@ -123,6 +134,7 @@ pub fn Goal.with_cases(self, take cases: List<Case>) -> Goal {
 
   Goal {
     cases,
+    left_out: @left_out,
     name: @name,
     spent: @spent,
     walked: @walked,

@@ -46,9 +46,23 @@ pub fn explain(goal: Goal) -> Explanation? {
   for mapping in joins(goal) { candidates.push(Explanation { mapping }) }
   if record(rest) is some(found) { candidates.push(found) }
   if fixed_list(rest) is some(found) { candidates.push(found) }
-  if constant(goal) is some(mapping) { candidates.push(Explanation { mapping }) }
+  if constant(goal) is some(mapping) {
+    // A constant can't say when to leave a field out, so there it's the last choice.
+    if goal.left_out.is_empty() or candidates.is_empty() {
+      candidates.push(Explanation { mapping })
+    } else {
+      unbacked.push(mapping)
+    }
+  }
 
-  choose(candidates, unbacked)
+  chosen = try choose(candidates, unbacked)
+  if not goal.is_optional { return chosen }
+  chosen.keeping(mapping => is_left_out_rightly(mapping, goal))
+}
+
+fn is_left_out_rightly(mapping: Mapping, goal: Goal) -> Bool {
+  goal.left_out.all(scope => scope.lacks_all_of(mapping))
+    and not goal.cases.any(case => case.scope.lacks_all_of(mapping))
 }
 
 fn copies(goal: Goal) -> List<Source> {
@@ -69,7 +83,7 @@ fn record(goal: Goal) -> Explanation? {
   for part in try goal.field_goals() {
     found = try explain(part)
     doubts.append(found.doubts_under(:field(part.name)))
-    fields.push(Field { name: part.name, mapping: found.mapping })
+    fields.push(Field { name: part.name, mapping: found.mapping, is_optional: part.is_optional })
   }
 
   if fields.is_empty() { none } else { Explanation { mapping: :record(fields), doubts } }
