@@ -9,6 +9,7 @@ import ./language/values
 import ./search/explanations
 import ./search/gaps
 import ./search/goals
+import ./search/questions
 import ./search/search
 
 pub type Grouping = mappings.Grouping
@@ -31,6 +32,9 @@ pub type Problem = mappings.Problem
 pub type Doubt = explanations.Doubt
 pub type Gap = gaps.Gap
 pub type Reason = gaps.Reason
+pub type Question = questions.Question
+pub type Disagreement = questions.Disagreement
+pub type Answer = questions.Answer
 
 pub data Example { input: Value, output: Value }
 
@@ -77,6 +81,12 @@ pub fn reproduces(mapping: Mapping, examples: [Example]) -> Bool {
 // Returns the whole mappings that differ from the learned one by a single rival.
 pub fn Learned.rivals(self) -> List<Mapping> {
   explanations.Explanation { mapping: @mapping, doubts: @doubts }.rivals()
+}
+
+// Picks an input on which the mapping and its rivals disagree, or returns none if they agree on all
+// of them. Add it to the examples with its right output, and learn again.
+pub fn Learned.question(self, inputs: [Value]) -> Question? {
+  questions.Rivalry.new(@mapping, @doubts).question(inputs)
 }
 
 fn cases_of(examples: [Example]) -> List<goals.Case> {

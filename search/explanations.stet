@@ -23,7 +23,7 @@ pub fn Explanation.doubts_under(self, step: Step) -> List<Doubt> {
 
 // Returns each mapping that differs from this one by a single rival.
 pub fn Explanation.rivals(self) -> List<Mapping> {
-  @doubts.flat_map(doubt => doubt.rivals.map(rival => @with_rival(doubt, rival)))
+  @doubts.flat_map(doubt => doubt.rivals.map(rival => replaced(@mapping, doubt.path, rival)))
 }
 
 // Drops the rivals that would make the mapping fail a test. Returns none if it already does.
@@ -31,14 +31,14 @@ pub fn Explanation.keeping(self, passes: fn(Mapping) -> Bool) -> Explanation? {
   if not passes(@mapping) { return none }
   doubts = @doubts.map(doubt => Doubt {
     ..doubt,
-    rivals: doubt.rivals.filter(rival => passes(@with_rival(doubt, rival))),
+    rivals: doubt.rivals.filter(rival => passes(replaced(@mapping, doubt.path, rival))),
   })
 
   Explanation { mapping: @mapping, doubts: doubts.filter(doubt => not doubt.rivals.is_empty()) }
 }
 
-fn Explanation.with_rival(self, doubt: Doubt, rival: Mapping) -> Mapping {
-  @mapping.replacing(doubt.path, rival) else panic("a doubt's path leads to a part of its mapping")
+pub fn replaced(mapping: Mapping, path: Path, rival: Mapping) -> Mapping {
+  mapping.replacing(path, rival) else panic("a doubt's path leads to a part of its mapping")
 }
 
 // Picks the simplest candidate, or the earliest of several, and makes the rest its rivals. The

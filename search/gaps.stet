@@ -23,6 +23,7 @@ type Diagnosis { gaps: List<Gap> = [], explained: List<Mapping> = [] }
 // Returns the smallest parts of the goal's output that nothing explains.
 pub fn find_gaps(goal: Goal) -> List<Gap> { diagnose(goal, Path {}).gaps }
 
+// allow(may-not-terminate): each level is given a smaller part of the outputs.
 fn diagnose(goal: Goal, path: Path) -> Diagnosis {
   if explain(goal) is some(found) { return Diagnosis { explained: [found.mapping] } }
 

@@ -52,7 +52,7 @@ pub fn candidates(over: Source, lists: [List<Value>], goal: Goal) -> List<Candid
   for key in columns {
     if not key.is_scalar { continue }
     grouping = Grouping { key: key.path, members: scope.unused_name("members"), is_keyed }
-    head = Loop { name: scope.unused_name("group"), over, grouping }
+    head = Loop { name: scope.unused_name("group"), over: copy over, grouping }
     found.append(grouped(head, key, proposals, totals))
   }
 

@@ -6,6 +6,7 @@ import ./explanations { Doubt, Explanation, choose }
 import ./goals { Goal }
 import ./joins { joins }
 
+// allow(may-not-terminate): each level is given a smaller part of the outputs.
 pub fn explain(goal: Goal) -> Explanation? {
   var candidates = List<Explanation>(), unbacked = List<Mapping>()
 
