@@ -42,6 +42,13 @@ pub fn Mapping.size(self) -> Int {
 // A position in a list is a weaker reason than a field's name, so each one counts as a part.
 pub fn Source.size(self) -> Int { 1 + @path.steps.count(step => step is :index(_)) }
 
+pub fn Source.has_position(self) -> Bool { @path.steps.any(step => step is :index(_)) }
+
+// Whether `other` is this source, or a part of it.
+pub fn Source.holds(self, other: Source) -> Bool {
+  @name == other.name and other.path.steps.first_items(@path.steps.size) == @path.steps
+}
+
 fn Loop.size(self) -> Int {
   1 + (if @filter is none { 0 } else { 1 }) + (if @grouping is none { 0 } else { 1 })
 }

@@ -1,7 +1,7 @@
 // Finds the loops that would write the entries that the outputs have, and pairs each entry with the
 // part of the input that it would come from.
 
-import /language/mappings { Grouping, Loop, Mapping, Source }
+import /language/mappings { Loop, Mapping, Source }
 import /language/values { Value }
 import ./goals { Case, Goal }
 import ./heads { Candidate }
@@ -27,7 +27,7 @@ pub fn alignments(goal: Goal) -> List<Alignment> {
 
   goal
     .sources_where(value => value is :list(_))
-    .filter(source => not goal.walked.has(source) and may_supply_names(source, sample))
+    .filter(source => goal.may_loop_over(source) and may_supply_names(source, sample))
     .filter(source => goal.backs_source(source))
     .flat_map(over => alignments_over(over, goal))
 }
@@ -55,11 +55,9 @@ fn alignments_over(over: Source, goal: Goal) -> List<Alignment> {
     lists.push(items.value)
   }
 
-  var alike = Map<Pairing, List<Candidate>>(), unfiltered = List<Grouping?>()
+  var alike = Map<Pairing, List<Candidate>>()
   for candidate in heads.candidates(over, lists, goal) {
-    if candidate.is_last_resort and unfiltered.has(candidate.head.grouping) { continue }
     pairing = pairing_of(candidate.head, lists, goal) else continue
-    if candidate.head.filter is none { unfiltered.push(candidate.head.grouping) }
     alike.get_or_insert(pairing, []).push(candidate)
   }
 

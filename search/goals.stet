@@ -32,9 +32,16 @@ pub fn Goal.backs_constants(self) -> Bool {
 
 // A position in a list is only trusted once it has predicted two different values.
 pub fn Goal.backs_source(self, source: Source) -> Bool {
-  if @may_memorize or not source.path.steps.any(step => step is :index(_)) { return true }
+  if @may_memorize or not source.has_position() { return true }
   first = @cases[0].scope.find(source)
   @cases.any(case => case.scope.find(source) != first)
+}
+
+// A list that's reached by a position, as in `results[0].rows`, is only for the outermost loop. If
+// each loop could skip levels that way, the search would take exponential time on a deep tree.
+pub fn Goal.may_loop_over(self, list: Source) -> Bool {
+  is_outermost = @cases[0].scope.bindings.size == 1
+  (is_outermost or not list.has_position()) and not @walked.any(walked => list.holds(walked))
 }
 
 // Returns the sources whose value in the first case passes a test, likeliest first.

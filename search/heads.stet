@@ -3,15 +3,10 @@
 import /language/mappings { Grouping, Loop, Source }
 import /language/paths { Path }
 import /language/values { Value }
-import ./filters { Column, Item, Proposal }
+import ./filters { Item, Proposal }
 import ./goals { Goal }
 
-pub data Candidate {
-  head: Loop,
-  is_backed: Bool = true,
-  // Whether it's only to be tried if the same loop, which comes earlier, doesn't fit unfiltered.
-  is_last_resort: Bool = false,
-}
+pub data Candidate { head: Loop, is_backed: Bool = true }
 
 // What the cases' lists and outputs add up to.
 type Totals {
@@ -51,9 +46,10 @@ pub fn candidates(over: Source, lists: [List<Value>], goal: Goal) -> List<Candid
 
   for key in columns {
     if not key.is_scalar { continue }
+    groups = count_groups(key.path, lists, goal) else continue
     grouping = Grouping { key: key.path, members: scope.unused_name("members"), is_keyed }
     head = Loop { name: scope.unused_name("group"), over: copy over, grouping }
-    found.append(grouped(head, key, proposals, totals))
+    found.append(grouped(head, groups, proposals, totals))
   }
 
   found
@@ -63,28 +59,50 @@ fn filtered(head: Loop, proposal: Proposal) -> Candidate {
   Candidate { head: Loop { ..head, filter: proposal.filter }, is_backed: proposal.is_backed }
 }
 
-fn grouped(head: Loop, key: Column, proposals: [Proposal], totals: Totals) -> List<Candidate> {
-  repeats = key.tallies.size < totals.items
+// `groups` is how many groups the key makes of all the items.
+fn grouped(head: Loop, groups: Int, proposals: [Proposal], totals: Totals) -> List<Candidate> {
+  merges = groups < totals.items
   lists_lone_members = totals.nested.has(totals.entries)
-  if not (repeats or lists_lone_members or head.is_keyed()) { return [] }
+  if groups < totals.entries or not (merges or lists_lone_members or head.is_keyed()) { return [] }
 
   var found: List<Candidate> = [Candidate { head }]
   for proposal in proposals {
-    if proposal.kept < totals.entries { continue }
+    // Dropping an item removes one group at most.
+    dropped = totals.items - proposal.kept
+    if proposal.kept < totals.entries or groups - dropped > totals.entries { continue }
+
     is_counted =
       totals.nested.has(proposal.kept) or (head.is_keyed() and proposal.kept == totals.entries)
 
     // If the entries don't list their members, nothing says how many items were kept.
     is_worth_trying = totals.nested.is_empty()
-      and repeats
+      and merges
+      and groups > totals.entries
       and proposal.is_backed
       and proposal.filter.test is not :compare(_, _)
-    if is_counted or is_worth_trying {
-      found.push(Candidate { ..filtered(head, proposal), is_last_resort: not is_counted })
-    }
+    if is_counted or is_worth_trying { found.push(filtered(head, proposal)) }
   }
 
   found
+}
+
+// Counts the groups that a key makes in all the cases, or returns none if some output has a name
+// that the key doesn't give. Items that lack the key count as one group, which a filter has to
+// drop.
+fn count_groups(key: Path, lists: [List<Value>], goal: Goal) -> Int? {
+  var total = 0
+  for at, case in goal.cases {
+    keys = lists[at].map(item => key.find_in(item) else :null)
+    if case.output is :record(fields) {
+      names = Set.of(keys.filter_map(value => Text(try value.spelling())))
+      if not fields.all((name, _) => names.has(name)) { return none }
+      total += names.size + (if keys.any(value => value.spelling() is none) { 1 } else { 0 })
+    } else {
+      total += Set.of(keys.map(value => value.identity())).size
+    }
+  }
+
+  total
 }
 
 fn nested_totals(goal: Goal) -> Set<Int> {

@@ -69,3 +69,27 @@ test "a list is blamed whole unless some position in it is explained" {
   expect gaps([`{"x": 1} -> [7, 5]`, `{"x": 2} -> [8, 6]`]) == [". no_mapping"]
   expect gaps([`{"x": 1} -> [1]`, `{"x": 2} -> [2, 2]`]) == [". no_mapping"]
 }
+
+// Returns a tree's JSON, whose nodes are numbered from `id`. `leaf` is added to each leaf.
+fn tree(names: (Str, Str), depth: Int, width: Int, id: Int, leaf: Str = "") -> Text {
+  count = if depth == 0 { 0 } else { width }
+  children = List.filled_by(count, at => tree(names, depth - 1, width, id * 3 + at, leaf))
+  extra = if depth == 0 and not leaf.is_empty() { ", \"{leaf}\": {-id}" } else { "" }
+  "\{\"{names.0}\": {id}, \"{names.1}\": [{children.join(", ")}]{extra}}"
+}
+
+fn renamed_tree(depth: Int, width: Int, id: Int, leaf: Str = "") -> Text {
+  "{tree(("v", "c"), depth, width, id)} -> {tree(("x", "ys"), depth, width, id, leaf)}"
+}
+
+test "a deep chain of one-item lists has few rivals" {
+  learned = learn([renamed_tree(12, 1, 1), renamed_tree(12, 1, 2)])
+  expect learned.rivals().size == 13
+}
+
+test "the outermost loop may be over a list inside a first item" {
+  expect report([
+    `[{"rows": [{"a": 1}, {"a": 2}]}] -> [1, 2]`,
+    `[{"rows": [{"a": 3}]}, {"rows": []}] -> [3]`,
+  ]) == [`[for item in input[0].rows: item.a]`]
+}
