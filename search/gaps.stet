@@ -2,6 +2,7 @@
 
 import /language/mappings { Mapping }
 import /language/paths { Path }
+import /language/values { Value }
 import ./alignments { alignments }
 import ./goals { Goal }
 import ./search { explain }
@@ -18,7 +19,12 @@ pub Gap is Shown {
 }
 
 // The parts of an output that nothing explains, and the mappings that explain the others.
-type Diagnosis { gaps: List<Gap> = [], explained: List<Mapping> = [] }
+type Diagnosis {
+  gaps: List<Gap> = [],
+  explained: List<Mapping> = [],
+  // How many of the examples' values are inside the gaps.
+  lost: Int = 0,
+}
 
 // Returns the smallest parts of the goal's output that nothing explains.
 pub fn find_gaps(goal: Goal) -> List<Gap> { diagnose(goal, Path {}).gaps }
@@ -29,25 +35,34 @@ fn diagnose(goal: Goal, path: Path) -> Diagnosis {
 
   inside = as_loop(goal, path) else as_record(goal, path) else as_fixed_list(goal, path)
   if inside is some(found) and not found.gaps.is_empty() { return found }
-  Diagnosis { gaps: [Gap { path, reason: reason_for(goal) }] }
+  lost = goal.cases.sum(case => count_values(case.output))
+  Diagnosis { gaps: [Gap { path, reason: reason_for(goal) }], lost }
+}
+
+fn count_values(value: Value) -> Int {
+  match value {
+    :list(items) => 1 + items.sum(item => count_values(item))
+    :record(fields) => 1 + fields.values().sum(part => count_values(part))
+    else => 1
+  }
 }
 
 fn Diagnosis.add(edit self, take other: Diagnosis) {
   @gaps.append(other.gaps)
   @explained.append(other.explained)
+  @lost += other.lost
 }
 
-// Blames the body of the loop that explains most. One that may fit by chance must explain
-// something.
+// Blames the body of the loop that leaves the least unexplained. A loop that may only fit by chance
+// has to explain something from its items.
 fn as_loop(goal: Goal, path: Path) -> Diagnosis? {
-  var best: Diagnosis? = none, most = -1
+  var best: Diagnosis? = none
   for alignment in alignments(goal) {
     var found = diagnose(alignment.body_goal(goal), path.then(:any_entry))
-    clues = found.explained.count(mapping => alignment.is_read_by(mapping))
-    if clues <= most or (clues == 0 and not alignment.is_evident()) { continue }
+    is_credible = alignment.is_evident() or found.explained.any(part => alignment.is_read_by(part))
+    if not is_credible or (best is some(known) and known.lost <= found.lost) { continue }
     found.explained.push(:source(alignment.heads[0].over))
     best = found
-    most = clues
   }
 
   best

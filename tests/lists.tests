@@ -93,3 +93,8 @@ test "the outermost loop may be over a list inside a first item" {
     `[{"rows": [{"a": 3}]}, {"rows": []}] -> [3]`,
   ]) == [`[for item in input[0].rows: item.a]`]
 }
+
+test "a gap deep in a tree is named, though other lists have the same length" {
+  expect gaps([renamed_tree(3, 2, 1, "q"), renamed_tree(3, 2, 2, "q")])
+    == [".ys[*].ys[*].ys[*].q no_mapping"]
+}
