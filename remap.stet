@@ -86,6 +86,12 @@ pub fn Learned.rivals(self) -> List<Mapping> {
 // Picks an input on which the mapping and its rivals disagree, or returns none if they agree on all
 // of them. Add it to the examples with its right output, and learn again.
 pub fn Learned.question(self, inputs: [Value]) -> Question? {
+  claim if result is some(question) {
+    question.index < inputs.size
+      and not question.disagreements.is_empty()
+      and question.disagreements.all(disagreement => disagreement.answers.size >= 2)
+  }
+
   questions.Rivalry.new(@mapping, @doubts).question(inputs)
 }
 

@@ -44,9 +44,21 @@ pub fn replaced(mapping: Mapping, path: Path, rival: Mapping) -> Mapping {
 // Picks the simplest candidate, or the earliest of several, and makes the rest its rivals. The
 // `unbacked` mappings fit the examples too, but on too little evidence to be picked.
 pub fn choose(candidates: [Explanation], take unbacked: List<Mapping>) -> Explanation? {
+  claim (result is none) == candidates.is_empty()
+  claim if result is some(picked) {
+    every candidate in candidates { picked.mapping.size() <= candidate.mapping.size() }
+  }
+
+  // A choice between mappings is never made in silence.
+  claim if result is some(picked) and candidates.size + (old unbacked).size > 1 {
+    picked.doubts.size > 0
+  }
+
   simplest = try candidates.find_min_by(candidate => candidate.mapping.size())
   var rivals = List<Mapping>()
   for at, candidate in candidates {
+    invariant rivals.size >= if at > simplest { at - 1 } else { at }
+
     if at == simplest { continue }
     rivals.push(candidate.mapping)
     rivals.append(candidate.rivals())

@@ -42,7 +42,11 @@ fn diagnose(goal: Goal, path: Path) -> Diagnosis {
 fn count_values(value: Value) -> Int {
   match value {
     :list(items) => 1 + items.sum(item => count_values(item))
-    :record(fields) => 1 + fields.values().sum(part => count_values(part))
+    :record(fields) => {
+      var count = 1
+      for _, part in fields.value { count += count_values(part) }
+      count
+    }
     else => 1
   }
 }
