@@ -11,3 +11,21 @@
 4. An output that nothing explains is named by its path, and I never get a mapping that only remembers my examples.
 5. I'm only asked about an input on which rivals disagree, and if I gave such an input, I'm asked.
 6. A new record that lacks something the mapping needs is refused, and never given a made-up value.
+
+## Other rules
+- The simplest mapping has the fewest sources, constants, literal texts, positions, joins, records, lists, loops, filters and keys. A tie goes to a source over a constant, and then to the innermost loop's item, a field with the output's name, the shorter path and the earlier field.
+- A position or a filter that was seen too seldom to be picked is still shown as a rival. A constant that was seen once isn't.
+- A rival differs from the mapping at one doubt. Combinations of rivals aren't listed.
+- A record or a list that's copied whole isn't doubted for being copied part by part, and a list that a loop explains isn't doubted for being picked by position.
+- A filter is only considered if some example drops an item. A grouping into a list is only considered if some example merges items, or lists each group's members.
+- A position is the first item of a list, or any text, number, flag or null in it. In a list of fixed length it can only be the latter. Only the outermost loop can be over a list that's reached by a position, and no loop is over a list that a loop around it is already walking.
+- A loop whose body ignores its item is only picked if the examples' lengths differ, or if a rival body reads the item.
+- From a single example, a join never has two fields meet between two digits.
+- A join takes texts and numbers, and refuses anything else, including null.
+- A filter treats a missing field as null. A threshold drops null, and refuses any other value that isn't a number.
+- A filter has one test. Before a grouping whose entries don't list their members, it can't be a threshold, unless each key is left with one item.
+- Filters, and the keys of a list of groups, match 1 with 1.0. A keyed record's names keep their spelling.
+- Groups come in the order that their keys first appear. An item that lacks the key is refused, and so is reading a field from a group whose members disagree on it.
+- An optional field is left out only if all of its sources are missing. Null isn't missing.
+- Examples that contradict each other give a gap at the output where they differ.
+- A question about different outputs is preferred to one where a rival only fails, and a tie goes to the earlier input. An input that every rival refuses is never asked about.

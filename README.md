@@ -1,2 +1,78 @@
 # remap
 Learns how to reshape nested records from a few input and output pairs, and points out where the examples allow more than one mapping.
+
+Add it to a Stet project with `stet add PATH_TO_THIS_FOLDER local/remap`.
+
+```stet
+import local/remap { Example, Value }
+
+fn main() {
+  learned = remap.learn([
+    Example.parse(
+      `{"first": "Ada", "last": "Byron", "login": "ada@x.org", "email": "ada@x.org"}`,
+      `{"name": "Ada Byron", "notify": "ada@x.org"}`,
+    ),
+  ])
+
+  Console.print("{learned.mapping}")
+  for doubt in learned.doubts { Console.print("{doubt}") }
+
+  inputs = [
+    Value.parse(`{"first": "Max", "last": "Born", "login": "mb@y.de", "email": "mb@y.de"}`),
+    Value.parse(`{"first": "Tu", "last": "Lin", "login": "tu42", "email": "tu@w.cn"}`),
+  ]
+
+  if learned.question(inputs) is some(question) {
+    Console.print("What should input {question.index} become?")
+  } else {
+    // Every rival gives the same outputs for these, so the doubts don't matter here.
+    for input in inputs { Console.print("{learned.mapping.run(input)}") }
+  }
+}
+```
+```text
+{name: join(input.first, " ", input.last), notify: input.login}
+.notify is input.login, but could be input.email
+What should input 1 become?
+```
+Add that input to the examples with its right output, and learn again. [demo/main.stet](demo/main.stet) does so until no question is left.
+
+| Call | What it does |
+|-|-|
+| `learn(examples)` | Returns the simplest `mapping` that it finds, and its `doubts`. Or it fails with `:unexplained(gaps)`, where each gap has an output's `path` and a `reason`. |
+| `learned.doubts` | Each has an output's `path`, the `chosen` mapping for it, and its `rivals`. `learned.rivals()` gives those as whole mappings. |
+| `learned.question(inputs)` | Picks the input on which rivals disagree most, and says what each would give. It's none if they agree on all. |
+| `mapping.run(input)` | Converts a record. If something that it needs is missing or of the wrong kind, it fails, and names that source and the output. |
+| `mapping.replacing(path, rival)` | Settles a doubt by hand. |
+| `reproduces(mapping, examples)` | Checks any mapping against examples. |
+| `Value.parse`, `Value.of_tree`, `value.tree()` | Convert from JSON text, and from and to a `json.Tree`. A Value prints as JSON. |
+
+## What it can learn
+A `Mapping` is a plain variant that you can match on or build ([language/mappings.stet](language/mappings.stet)). It prints as below, and `pretty()` uses several lines.
+
+| Kind | Example |
+|-|-|
+| A copy | `input.customer.id`, `input.phones[0]` |
+| A constant | `"slip"` |
+| Joined fields | `join("No. ", input.id, "/", input.year)` |
+| A record, with fields that are left out when their source is | `{id: input.id, alias?: input.nick}` |
+| A list of fixed length | `[input.lng, input.lat]` |
+| A list mapping | `[for item in input.lines: {sku: item.sku, order: input.id}]` |
+| A filter, by `==`, `!=`, `<`, `<=`, `>=`, `>`, `is present` or `is absent` | `[for item in input.lines where .qty >= 5: item.sku]` |
+| A list of groups | `[for group, members in input.lines by .shelf: {shelf: group.shelf, lines: members}]` |
+| A record keyed by data | `{for group, members in input.users by .id: group.name}` |
+
+These nest. Arithmetic, counts, sorting, flattening, splitting text, changing case and lookup tables aren't among them, so an output that needs one is reported as a gap. Doubts only cover what's in the table, and [NOTES.md](NOTES.md) lists the rivals that are left out.
+
+**It doesn't memorize.** A value is only written into a mapping once it has been seen twice. A constant or a word in a join needs two different example inputs, a position in a list needs two different values, a filter's value needs two items, and a threshold needs two items on each side. Separators such as `", "`, and tests of flags or presence, need only one example. A gap's reason is `:seen_once` if that's all that stood in the way, and otherwise `:no_mapping`.
+
+**Speed.** Three examples with 1,000 items each usually take under 0.2 seconds. A long list from which just one item is kept or dropped takes time in proportion to the square of its length, and can take seconds. The search has no limit of its own, and deep outputs over many lists of one length can take exponential time, so give it a CPU limit if strangers supply the examples.
+
+## What's proved, checked and tested
+Checked on every call: `learn` runs its mapping on every example before it returns it. It's proved that no mapping is returned without passing that check.
+
+Proved:
+- Of the candidates that were found for a part of the output, one with the fewest parts is picked, and if there were several, that part gets a doubt. Finding the candidates, and gathering the parts' doubts, is only tested.
+- A question names one of your inputs, and has a disagreement with at least two answers. There's no question only if no input has a disagreement. Working out the disagreements is only tested, against running each rival in full.
+
+Only tested, by examples and on random records: what a mapping does when it's run, that rivals fit the examples, that twin fields are reported, that gaps are named and not memorized, and that answering the questions leads to the intended mapping for ten conversions that were written by hand.

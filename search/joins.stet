@@ -57,7 +57,8 @@ fn columns_within(goal: Goal, outputs: [Text]) -> List<Column> {
   })
 }
 
-fn Graph.of(outputs: [Text], columns: [Column], allows_words: Bool) -> Graph {
+// `is_backed` says that the outputs come from more than one example.
+fn Graph.of(outputs: [Text], columns: [Column], is_backed: Bool) -> Graph {
   var graph = Graph { spots: [], edges: [], ends: [] }, ids = Map<Spot, Size>()
   _ = graph.id_of(Spot { offsets: List.filled(outputs.size, 0), is_in_literal: false }, edit ids)
 
@@ -67,12 +68,13 @@ fn Graph.of(outputs: [Text], columns: [Column], allows_words: Bool) -> Graph {
     if spot.offsets == outputs.map(output => output.size) { graph.ends.push(from) }
 
     for column in columns {
+      if not is_backed and splits_number(outputs, spot.offsets) { break }
       offsets = spot.after(outputs, column.texts) else continue
       to = graph.id_of(Spot { offsets, is_in_literal: false }, edit ids)
       graph.edges.push(Edge { from, to, piece: :source(column.source), cost: column.source.size() })
     }
 
-    if next_character(outputs[0], spot.offsets[0], allows_words) is some(text)
+    if next_character(outputs[0], spot.offsets[0], is_backed) is some(text)
         and spot.after(outputs, List.filled(outputs.size, text)) is some(offsets) {
       to = graph.id_of(Spot { offsets, is_in_literal: true }, edit ids)
       cost = if spot.is_in_literal { 0 } else { 1 }
@@ -92,11 +94,23 @@ fn Graph.id_of(edit self, take spot: Spot, edit ids: Map<Spot, Size>) -> Size {
   @spots.size - 1
 }
 
+// A few small fields can spell out almost any number, so one example of that shows nothing.
+fn splits_number(outputs: [Text], offsets: [Int]) -> Bool {
+  for case, at in offsets {
+    if outputs[case].bytes.slice(at - 1, at + 1) is some(pair)
+        and pair.all(byte => byte.is_digit()) {
+      return true
+    }
+  }
+
+  false
+}
+
 // Spaces and punctuation are taken for separators at first sight. Letters and digits could be data.
-fn next_character(output: Str, at: Int, allows_words: Bool) -> Text? {
+fn next_character(output: Str, at: Int, is_backed: Bool) -> Text? {
   (character, _) = try output.decode_char(at)
   is_in_word = unicode.is_letter(character) or unicode.is_digit(character)
-  if is_in_word and not allows_words { none } else { "{character}" }
+  if is_in_word and not is_backed { none } else { "{character}" }
 }
 
 // Returns the offsets past `texts`, if each of them comes next in its output.

@@ -16,6 +16,12 @@ test "words around a field need two examples" {
   expect report([first, `{"id": 4} -> "Ordré 4!"`]) == [`join("Ordré ", input.id, "!")`]
 }
 
+test "a number isn't spelled out of digits that happen to be in one example" {
+  first = `{"a": 1, "b": 0} -> "10.00"`
+  expect gaps([first]) == [". seen_once"]
+  expect report([first, `{"a": 2, "b": 5} -> "25.00"`]) == [`join(input.a, input.b, ".00")`]
+}
+
 test "a number can be turned into text" {
   expect report([`{"zip": 150} -> "150"`]) == [`join(input.zip)`]
 }

@@ -203,3 +203,12 @@ test "a twin of a source that the mapping reads is always reported" (
   expect "{learned.mapping}".contains("input.left")
   expect learned.rivals().any(rival => "{rival}".contains("input.right"))
 }
+
+test "a conversion is learned from an order of 1,000 lines" {
+  var rng = random.new(7), orders = first_orders()
+  while orders[0].lines.size < 1_000 { orders[0].lines.append(random_order(edit rng).lines) }
+
+  conversion = each(Conversion.all)
+  learned = remap.learn(orders.map(order => conversion.example(order)))
+  expect learned.mapping.run(orders[0].input()) == conversion.output(orders[0])
+}
