@@ -1,8 +1,8 @@
 // Finds the loops that would write the entries that the outputs have, and pairs each entry with the
 // part of the input that it would come from.
 
-import /language/mappings { Loop, Mapping, Source }
-import /language/values { Value }
+import ../language/mappings { Loop, Mapping, Source }
+import ../language/values { Value }
 import ./goals { Case, Goal }
 import ./heads { Candidate }
 

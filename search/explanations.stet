@@ -1,7 +1,7 @@
 // A mapping together with its rivals, and how one is chosen from several.
 
-import /language/mappings { Mapping }
-import /language/paths { Path, Step }
+import ../language/mappings { Mapping }
+import ../language/paths { Path, Step }
 
 // A part of the output that the examples let more than one mapping make. Each rival, simplest
 // first, could replace `chosen` at `path`.

@@ -1,9 +1,9 @@
 // Proposes the filters that keep a given number of items.
 
 import json
-import /language/mappings { Filter, Test }
-import /language/paths { Path }
-import /language/values { Value }
+import ../language/mappings { Filter, Test }
+import ../language/paths { Path }
+import ../language/values { Value }
 
 // An item that's met again has the same `sighting`, and counts as one piece of evidence.
 pub data Item { value: Value, sighting: Size }

@@ -1,8 +1,8 @@
 // Says which parts of the output are to blame when a search finds nothing.
 
-import /language/mappings { Mapping }
-import /language/paths { Path }
-import /language/values { Value }
+import ../language/mappings { Mapping }
+import ../language/paths { Path }
+import ../language/values { Value }
 import ./alignments { alignments }
 import ./goals { Goal }
 import ./search { explain }

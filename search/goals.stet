@@ -1,7 +1,7 @@
 // One part of the output that has to be explained, and what an explanation may read.
 
-import /language/mappings { Scope, Source }
-import /language/values { Value }
+import ../language/mappings { Scope, Source }
+import ../language/values { Value }
 
 // One sighting of an output part. Examples with equal inputs share an `origin`, since repeating an
 // example adds no evidence.

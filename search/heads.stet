@@ -1,8 +1,8 @@
 // Proposes loops over one list. Counting rules out most filters and keys before any is run.
 
-import /language/mappings { Grouping, Loop, Source }
-import /language/paths { Path }
-import /language/values { Value }
+import ../language/mappings { Grouping, Loop, Source }
+import ../language/paths { Path }
+import ../language/values { Value }
 import ./filters { Item, Proposal }
 import ./goals { Goal }
 

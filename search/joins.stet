@@ -6,7 +6,7 @@
 // returns just enough of them to show each edge.
 
 import unicode
-import /language/mappings { Mapping, Piece, Source }
+import ../language/mappings { Mapping, Piece, Source }
 import ./goals { Goal }
 
 // A field that could be joined, with its text in each case.

@@ -1,8 +1,8 @@
 // Picks the unlabeled input whose output would settle the most doubt.
 
-import /language/mappings { Field, Mapping }
-import /language/paths { Path, Step }
-import /language/values { Value }
+import ../language/mappings { Field, Mapping }
+import ../language/paths { Path, Step }
+import ../language/values { Value }
 import ./explanations { Doubt, replaced }
 
 // `index` is the position of the input that the user should give an output for.

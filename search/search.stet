@@ -1,6 +1,6 @@
 // Finds the mappings that explain a part of the output, working from the outside in.
 
-import /language/mappings { Field, Mapping, Source }
+import ../language/mappings { Field, Mapping, Source }
 import ./alignments { Alignment, alignments }
 import ./explanations { Doubt, Explanation, choose }
 import ./goals { Goal }
