@@ -14,7 +14,7 @@
 
 ## Other rules
 - The simplest mapping has the fewest sources, constants, literal texts, positions, joins, records, lists, loops, filters and keys. A tie goes to a source over a constant, and then to the innermost loop's item, a field with the output's name, the shorter path and the earlier field.
-- A position or a filter that was seen too seldom to be picked is still shown as a rival. A constant that was seen once isn't.
+- A copy from a position that was seen too seldom to be picked is still shown as a rival, and so is such a filter if it keeps the same items as one with enough evidence. A constant that was seen once isn't.
 - A rival differs from the mapping at one doubt. Combinations of rivals aren't listed.
 - A record or a list that's copied whole isn't doubted for being copied part by part, and a list that a loop explains isn't doubted for being picked by position.
 - A filter is only considered if some example drops an item. A grouping into a list is only considered if some example merges items, or lists each group's members.

@@ -72,7 +72,7 @@ These nest. Arithmetic, counts, sorting, flattening, splitting text, changing ca
 Checked on every call: `learn` runs its mapping on every example before it returns it. It's proved that no mapping is returned without passing that check.
 
 Proved:
-- Of the candidates that were found for a part of the output, one with the fewest parts is picked, and if there were several, that part gets a doubt. Finding the candidates, and gathering the parts' doubts, is only tested.
+- The step that chooses a mapping for a part of the output picks the simplest of the candidates that have enough evidence, and records a doubt if it was given any other. Finding the candidates, and passing each doubt on to you, is only tested.
 - A question names one of your inputs, and has a disagreement with at least two answers. There's no question only if no input has a disagreement. Working out the disagreements is only tested, against running each rival in full.
 
 Only tested, by examples and on random records: what a mapping does when it's run, that rivals fit the examples, that twin fields are reported, that gaps are named and not memorized, and that answering the questions leads to the intended mapping for ten conversions that were written by hand.

@@ -86,6 +86,9 @@ pub fn Learned.rivals(self) -> List<Mapping> {
 // Picks an input on which the mapping and its rivals disagree, or returns none if they agree on all
 // of them. Add it to the examples with its right output, and learn again.
 pub fn Learned.question(self, inputs: [Value]) -> Question? {
+  spec rivalry = questions.Rivalry.new(@mapping, @doubts)
+
+  claim (result is none) == inputs.all(input => rivalry.disagreements(input).is_empty())
   claim if result is some(question) {
     question.index < inputs.size
       and not question.disagreements.is_empty()

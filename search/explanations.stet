@@ -52,6 +52,8 @@ pub fn choose(candidates: [Explanation], take unbacked: List<Mapping>) -> Explan
   // A choice between mappings is never made in silence.
   claim if result is some(picked) and candidates.size + (old unbacked).size > 1 {
     picked.doubts.size > 0
+      and picked.doubts[0].path.steps.is_empty()
+      and picked.doubts[0].rivals.size > 0
   }
 
   simplest = try candidates.find_min_by(candidate => candidate.mapping.size())

@@ -29,6 +29,12 @@ test "items are grouped into a record that's keyed by their values" {
     == "can't make .: input[0].kind isn't a text or a number"
 }
 
+test "a group's members can be copied whole" {
+  expect report([
+    `[{"k": 1}, {"k": 2}, {"k": 1}] -> [{"id": 1, "all": [{"k": 1}, {"k": 1}]}, {"id": 2, "all": [{"k": 2}]}]`,
+  ]) == [`[for group, members in input by .k: {id: group.k, all: members}]`]
+}
+
 test "an index by key refuses to drop one of two different values" {
   lines = [`[{"id": 1, "v": "a"}, {"id": 2, "v": "b"}] -> {"1": "a", "2": "b"}`]
   expect report(lines) == [`{for group, members in input by .id: group.v}`]
