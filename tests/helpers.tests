@@ -1,4 +1,4 @@
-import remap { Example, Learned, Value }
+import remap { Example, Learned, Mapping, Value }
 
 // Reads an example from each line, which is written as `input -> output`.
 pub fn examples(lines: [Str]) -> List<Example> {
@@ -41,8 +41,45 @@ pub fn gaps(lines: [Str]) -> List<Text> {
 }
 
 // Returns the mapping's output for a record, or the message of its failure.
-pub fn outcome(mapping: remap.Mapping, record: Str) -> Text {
+pub fn outcome(mapping: Mapping, record: Str) -> Text {
   value = Value.parse(record)
   output = mapping.run(value) catch e { return "{e}" }
   "{output}"
+}
+
+// The rule on lone names, in the owner's words. `records` are all that are shown at one place.
+pub fn are_mostly_lone(records: [Value]) -> Bool {
+  var names = Set<Text>()
+  for record in records {
+    if record is :record(fields) { names.extend(fields.keys()) }
+  }
+
+  lone = names.count(name => records.count(record => record.field(name) is not none) == 1)
+  records.size >= 2 and lone >= 2 and lone * 2 > names.size
+}
+
+// Whether the mapping has named fields at any place where the outputs' names are mostly lone.
+pub fn remembers_names(mapping: Mapping, outputs: [Value]) -> Bool {
+  match mapping {
+    :record(fields) => are_mostly_lone(outputs) or fields.any(field => {
+      remembers_names(field.mapping, outputs.filter_map(output => copy output.field(field.name)))
+    })
+    :list(items) => {
+      for at, item in items {
+        if remembers_names(item, outputs.map(output => parts_of(output)[at])) { return true }
+      }
+
+      false
+    }
+    :for_each(_, body) => remembers_names(body, outputs.flat_map(output => parts_of(output)))
+    :source(_) | :constant(_) | :join(_) => false
+  }
+}
+
+fn parts_of(value: Value) -> List<Value> {
+  match value {
+    :list(items) => items.value
+    :record(fields) => fields.values()
+    else => []
+  }
 }

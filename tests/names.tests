@@ -1,6 +1,8 @@
 // Names that come from the data aren't learned as fields.
 
-import ./helpers { gaps, report }
+import random
+import remap { Value }
+import ./helpers { are_mostly_lone, gaps, learn, report }
 
 const web = `{"name": "web", "deps": {"react": {"v": "18"}, "vite": {"v": "5"}}}`
 const api = `{"name": "api", "deps": {"express": {"v": "4"}, "pg": {"v": "8"}}}`
@@ -66,4 +68,58 @@ test "where a keyed grouping fits, with or without a filter, the gap is inside i
   second = `[{"k": "c", "on": true}] -> {"c": 1}`
   expect gaps([first + ` -> {"a": 2, "b": 1}`, second]) == ["[*] no_mapping"]
   expect gaps([first + ` -> {"a": 2}`, second]) == ["[*] no_mapping"]
+}
+
+// Where the examples show their records.
+table Place      | path: Str {
+  whole_output   | "."
+  field          | ".versions"
+  list           | "[*]"
+  filtered_list  | "[*].versions"
+  keyed_grouping | "[*]"
+}
+
+// One manifest's dependencies, and the record that they become. Both are JSON.
+data Manifest { id: Int, deps: Text, versions: Text }
+
+fn random_manifest(edit rng: random.Rng, id: Int) -> Manifest {
+  var deps = List<Text>(), versions = List<Text>()
+  for at, name in ["a", "b", "c", "d", "e"] {
+    // Each name is rarer than the one before, and the first is always there.
+    if rng.below(at + 1) > 0 { continue }
+    deps.push("\"{name}\": \{\"v\": \"{name}{id}\"}")
+    versions.push("\"{name}\": \"{name}{id}\"")
+  }
+
+  Manifest { id, deps: "\{{deps.join(", ")}}", versions: "\{{versions.join(", ")}}" }
+}
+
+fn Place.lines(self, manifests: [Manifest]) -> List<Text> {
+  items = manifests.map(one => "\{\"id\": {one.id}, \"on\": true, \"deps\": {one.deps}}").join(", ")
+  bare = manifests.map(one => one.versions)
+  wrapped = bare.map(versions => "\{\"versions\": {versions}}")
+  keyed = manifests.map(one => "\"{one.id}\": {one.versions}")
+  match self {
+    :whole_output => manifests.map(one => "{one.deps} -> {one.versions}")
+    :field => List.filled_by(manifests.size, at => "{manifests[at].deps} -> {wrapped[at]}")
+    :list => ["[{items}] -> [{bare.join(", ")}]"]
+    :filtered_list => ["[\{\"on\": false}, {items}] -> [{wrapped.join(", ")}]"]
+    :keyed_grouping => ["[{items}] -> \{{keyed.join(", ")}}"]
+  }
+}
+
+test "a record is refused just if its names are mostly lone, wherever it is" (
+  seed: u64,
+  place: Place,
+) {
+  var rng = random.new(seed), manifests = List<Manifest>()
+  for id in 0..1 + rng.below(3) { manifests.push(random_manifest(edit rng, id)) }
+
+  lines = place.lines(manifests)
+  given = lines + lines.first_items(rng.below(3))
+  if are_mostly_lone(manifests.map(one => Value.parse(one.versions))) {
+    expect gaps(given.map(line => line[..])) == ["{place.path} seen_once"]
+  } else {
+    _ = learn(given.map(line => line[..]))
+  }
 }

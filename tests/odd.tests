@@ -2,6 +2,7 @@
 
 import random
 import remap { Example, Value }
+import ./helpers { remembers_names }
 
 fn random_value(edit rng: random.Rng, depth: Int) -> Value {
   scalars = [`null`, `true`, `false`, `0`, `1`, `1.0`, `2`, `""`, `"a"`, `"b"`, `"a-1"`, `"é"`]
@@ -64,5 +65,24 @@ test "any examples give a mapping and rivals that fit them all, or some gap" (se
 
     // Rivals agree on the examples, so there's nothing to ask about them.
     expect learned.question(examples.map(example => example.input)) is none
+  }
+}
+
+test "no mapping or rival has fields whose names are mostly lone" (seed: u64) {
+  var rng = random.new(seed)
+  for _ in 0..10 {
+    var examples = List<Example>()
+    for _ in 0..1 + rng.below(3) {
+      input = random_value(edit rng, 3)
+      if examples.any(earlier => earlier.input.identity() == input.identity()) { continue }
+      examples.push(Example { input, output: mangled(input, edit rng) })
+    }
+
+    outputs = examples.map(example => example.output)
+    repeats = examples.first_items(rng.below(3))
+    learned = remap.learn(examples + repeats) catch _ { continue }
+    for mapping in [learned.mapping] + learned.rivals() {
+      expect not remembers_names(mapping, outputs)
+    }
   }
 }
