@@ -1,8 +1,7 @@
 # Notes
 
 ## Open questions
-- **When is a constant a rule, and when is it a memorized example?** With one example, a constant would "explain" any output. So a value is written into a mapping only if it was seen twice. A single example that has `"version": 2` is refused, with the reason that it needs another example.
-- **Is 1.0 the same as 1?** "Exactly" is taken to mean that a number keeps its spelling, so an input of 1.0 doesn't explain an output of 1. The order of a record's fields doesn't matter.
+- **Is each position in a list of fixed length a place of its own, for the rule on lone names?** It's taken to be, since such a list has no entries that share a mapping. So the single example `{"x": 1, "y": 2}` → `[{"a": 1}, {"b": 2}]` is learned. If the positions were one place, it would be refused.
 
 ## Rules that must always hold
 1. The mapping that I get turns each of my example inputs into exactly its output.
@@ -11,8 +10,13 @@
 4. An output that nothing explains is named by its path, and I never get a mapping that only remembers my examples.
 5. I'm only asked about an input on which rivals disagree, and if I gave such an input, I'm asked.
 6. A new record that lacks something the mapping needs is refused, and never given a made-up value.
+7. A value has to be seen twice before it's written into a mapping.
+8. An input of 1.0 doesn't explain an output of 1.
+9. I never get a mapping whose field names are mostly ones that it saw in just one of several records.
 
 ## Other rules
+- The order of a record's fields doesn't matter.
+- An example is repeated if an earlier one has its input and its output, however their numbers are spelled. An empty record counts as a record that's shown, and one that's left out doesn't.
 - The simplest mapping has the fewest sources, constants, literal texts, positions, joins, records, lists, loops, filters and keys. A tie goes to a source over a constant, and then to the innermost loop's item, a field with the output's name, the shorter path and the earlier field.
 - A copy from a position that was seen too seldom to be picked is still shown as a rival, and so is such a filter if it keeps the same items as one with enough evidence. A constant that was seen once isn't.
 - A rival differs from the mapping at one doubt. Combinations of rivals aren't listed.

@@ -66,6 +66,10 @@ These nest. Arithmetic, counts, sorting, flattening, splitting text, changing ca
 
 **It doesn't memorize.** A value is only written into a mapping once it has been seen twice. A constant or a word in a join needs two different example inputs, a position in a list needs two different values, a filter's value needs two items, and a threshold needs two items on each side. Separators such as `", "`, and tests of flags or presence, need only one example. A gap's reason is `:seen_once` if that's all that stood in the way, and otherwise `:no_mapping`.
 
+**Names can be data too.** Take all the records that the examples show at one place in the output. Each entry of a list mapping or a grouping shows one, and a repeated example counts once. If there are two or more records, a name that's in just one of them is *lone*. If at least two names are lone, and they're more than half of the different names there, that place isn't learned as a record of named fields, even as a rival. A whole copy, or a record keyed by a list's data, can still explain it. Otherwise it's one gap at the record's own path, or inside its entries if a keyed grouping fits. Lone names count as seen once.
+
+That rule has a limit. Names that recur, or that come from the only record shown, are taken for fixed fields, and other names in a new record are then ignored.
+
 **Speed.** Three examples with 1,000 items each usually take under 0.2 seconds. A long list from which just one item is kept or dropped takes time in proportion to the square of its length, and can take seconds. The search has no limit of its own, and deep outputs over many lists of one length can take exponential time, so give it a CPU limit if strangers supply the examples.
 
 ## What's proved, checked and tested
@@ -75,4 +79,4 @@ Proved:
 - The step that chooses a mapping for a part of the output picks the simplest of the candidates that have enough evidence, and records a doubt if it was given any other. Finding the candidates, and passing each doubt on to you, is only tested.
 - A question names one of your inputs, and has a disagreement with at least two answers. There's no question only if no input has a disagreement. Working out the disagreements is only tested, against running each rival in full.
 
-Only tested, by examples and on random records: what a mapping does when it's run, that rivals fit the examples, that twin fields are reported, that gaps are named and not memorized, and that answering the questions leads to the intended mapping for ten conversions that were written by hand.
+Only tested, by examples and on random records: what a mapping does when it's run, that rivals fit the examples, that twin fields are reported, that gaps are named and not memorized, the rule on lone names, and that answering the questions leads to the intended mapping for ten conversions that were written by hand.

@@ -99,11 +99,12 @@ pub fn Learned.question(self, inputs: [Value]) -> Question? {
 }
 
 fn cases_of(examples: [Example]) -> List<goals.Case> {
-  var origins = Map<Text, Size>(), cases = List<goals.Case>()
+  var origins = Map<Text, Size>(), seen = Set<(Size, Text)>(), cases = List<goals.Case>()
   for at, example in examples {
     origin = origins.get_or_insert(example.input.identity(), at)
+    is_repeat = not seen.add((origin, example.output.identity()))
     scope = mappings.Scope.of_input(example.input)
-    cases.push(goals.Case { origin, scope, output: example.output })
+    cases.push(goals.Case { origin, is_repeat, scope, output: example.output })
   }
 
   cases

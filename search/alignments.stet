@@ -93,7 +93,12 @@ pub fn Alignment.body_goal(self, goal: Goal) -> Goal {
     entries = case.scope.entries(head) catch _ { panic("an aligned loop runs on every case") }
     for entry in take entries {
       output = entry.step.find_in(case.output) else panic("an aligned output has each entry")
-      cases.push(Case { origin: case.origin, scope: entry.scope, output })
+      cases.push(Case {
+        origin: case.origin,
+        is_repeat: case.is_repeat,
+        scope: entry.scope,
+        output,
+      })
     }
   }
 

@@ -58,12 +58,15 @@ fn Diagnosis.add(edit self, take other: Diagnosis) {
 }
 
 // Blames the body of the loop that leaves the least unexplained. A loop that may only fit by chance
-// has to explain something from its items.
+// has to explain something from its items, unless it gives names that no fixed fields could.
 fn as_loop(goal: Goal, path: Path) -> Diagnosis? {
+  needs_keys = not goal.backs_names()
   var best: Diagnosis? = none
   for alignment in alignments(goal) {
     var found = diagnose(alignment.body_goal(goal), path.then(:any_entry))
-    is_credible = alignment.is_evident() or found.explained.any(part => alignment.is_read_by(part))
+    is_credible = needs_keys
+      or alignment.is_evident()
+      or found.explained.any(part => alignment.is_read_by(part))
     if not is_credible or (best is some(known) and known.lost <= found.lost) { continue }
     found.explained.push(:source(alignment.heads[0].over))
     best = found
@@ -75,6 +78,10 @@ fn as_loop(goal: Goal, path: Path) -> Diagnosis? {
 fn as_record(goal: Goal, path: Path) -> Diagnosis? {
   var found = Diagnosis {}
   for part in try goal.field_goals() { found.add(diagnose(part, path.then(:field(part.name)))) }
+
+  // Names that are data make one gap. What's explained under them still speaks for a loop around
+  // it.
+  if not goal.backs_names() { found.gaps = [Gap { path, reason: reason_for(goal) }] }
   found
 }
 

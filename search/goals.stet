@@ -4,8 +4,8 @@ import ../language/mappings { Scope, Source }
 import ../language/values { Value }
 
 // One sighting of an output part. Examples with equal inputs share an `origin`, since repeating an
-// example adds no evidence.
-pub data Case { origin: Size, scope: Scope, output: Value }
+// example adds no evidence. `is_repeat` says that an earlier example has its output too.
+pub data Case { origin: Size, is_repeat: Bool, scope: Scope, output: Value }
 
 pub data Goal {
   cases: List<Case>,
@@ -21,7 +21,7 @@ pub data Goal {
   walked: List<Source> = [],
   // Inside a list of fixed length, picking records by position would just memorize the examples.
   is_in_fixed_list: Bool = false,
-  // Lets a value that was seen once into a mapping. It's only for telling why a search failed.
+  // Lets in a value or a name that was seen once. It's only for telling why a search failed.
   may_memorize: Bool = false,
 } where cases.size > 0
 
@@ -35,6 +35,23 @@ pub fn Goal.backs_source(self, source: Source) -> Bool {
   if @may_memorize or not source.has_position() { return true }
   first = @cases[0].scope.find(source)
   @cases.any(case => case.scope.find(source) != first)
+}
+
+// Whether the outputs' names may be written into a mapping. A name is lone if it's in just one of
+// several records. If most are, they're taken for data, and a new record would have other ones.
+pub fn Goal.backs_names(self) -> Bool {
+  if @may_memorize { return true }
+
+  var records = 0, counts = Map<Text, Int>()
+  for case in @cases {
+    if case.is_repeat { continue }
+    :record(fields) = case.output else return true
+    records += 1
+    for name, _ in fields.value { counts.increment(name) }
+  }
+
+  lone = counts.count((_, count) => count == 1)
+  records < 2 or lone < 2 or lone * 2 <= counts.size
 }
 
 // A list that's reached by a position, as in `results[0].rows`, is only for the outermost loop. If
@@ -150,4 +167,4 @@ pub fn Goal.with_cases(self, take cases: List<Case>) -> Goal {
   }
 }
 
-fn Case.expecting(self, output: Value) -> Case { Case { origin: @origin, scope: @scope, output } }
+fn Case.expecting(self, output: Value) -> Case { Case { ..self, output } }

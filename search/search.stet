@@ -80,6 +80,8 @@ fn constant(goal: Goal) -> Mapping? {
 }
 
 fn record(goal: Goal) -> Explanation? {
+  if not goal.backs_names() { return none }
+
   var fields = List<Field>(), doubts = List<Doubt>()
   for part in try goal.field_goals() {
     found = try explain(part)
