@@ -1,6 +1,8 @@
 // A gap only says that nothing explains it if more evidence wouldn't.
 
-import ./helpers { gaps, report }
+import random
+import remap
+import ./helpers { examples, gaps, report }
 
 const shelf_dropped = `{"lines": [{"sku": "tea", "shelf": "A", "qty": 5}, {"sku": "jam", "shelf": "B", "qty": 7}, {"sku": "rye", "shelf": "A", "qty": 9}, {"sku": "oat", "shelf": "C", "qty": 0}]}`
 const line_dropped = `{"lines": [{"sku": "oat", "shelf": "A", "qty": 0}, {"sku": "tea", "shelf": "A", "qty": 5}, {"sku": "rye", "shelf": "A", "qty": 9}, {"sku": "jam", "shelf": "B", "qty": 7}, {"sku": "gum", "shelf": "B", "qty": 2}]}`
@@ -61,4 +63,67 @@ test "entries that nothing would explain still say so" {
     shelf_dropped + ` -> {"pick": {"A": ["TEA", "RYE"], "B": ["JAM"], "C": ["OAT"]}}`,
     none_dropped + ` -> {"pick": {"D": ["FIG"]}}`,
   ]) == [".pick[*][*] no_mapping"]
+}
+
+data Line { sku: Text, shelf: Text, zone: Text, qty: Int }
+
+// A line of quantity 0 may be in the wrong zone. The others on a shelf agree on theirs.
+fn random_lines(edit rng: random.Rng, order: Int) -> List<Line> {
+  var lines = List<Line>()
+  for at in 0..1 + rng.below(5) {
+    shelf = rng.below(3)
+    qty = if rng.below(4) == 0 { 0 } else { 1 + rng.below(50) }
+    zone = if qty == 0 { rng.below(3) } else { shelf }
+    lines.push(Line { sku: "s{order}{at}", shelf: "h{shelf}", zone: "z{zone}", qty })
+  }
+
+  lines
+}
+
+// These write JSON with single quotes, which saves escaping.
+fn list(items: [Text]) -> Text { "[{items.join(",")}]" }
+fn record(fields: [Text]) -> Text { "\{{fields.join(",")}}" }
+
+fn Line.written(self) -> Text {
+  "\{'sku':'{@sku}','shelf':'{@shelf}','zone':'{@zone}','qty':{@qty}}"
+}
+
+fn skus(lines: [Line]) -> Text { list(lines.map(line => "'{line.sku}'")) }
+
+// What becomes of the lines that are kept.
+type Shape = plain | keyed | groups | shelves | zones | index | nested
+
+fn Shape.of(self, lines: [Line]) -> Text {
+  shelves = lines.group_by(line => line.shelf)
+  match self {
+    :plain => skus(lines)
+    :keyed => record(shelves.map((shelf, members) => "'{shelf}':{skus(members)}"))
+    :groups => list(shelves.map((shelf, members) => "\{'at':'{shelf}','skus':{skus(members)}}"))
+    :shelves => list(shelves.map((shelf, _) => "'{shelf}'"))
+    :zones => record(shelves.map((shelf, members) => "'{shelf}':'{members[0].zone}'"))
+    :index => record(lines.map(line => "'{line.sku}':{line.qty}"))
+    :nested => record(shelves.map((shelf, members) => "'{shelf}':{Shape.index.of(members)}"))
+  }
+}
+
+test "a filter and a grouping are learned, or else every gap asks for another example" (seed: u64) {
+  var rng = random.new(seed)
+  for shape in Shape.all {
+    var given = List<Text>(), kept = 0
+    for order in 0..1 + rng.below(3) {
+      lines = random_lines(edit rng, order)
+      input = list(lines.map(line => line.written()))
+      output = shape.of(lines.filter(line => line.qty != 0))
+      kept += lines.count(line => line.qty != 0)
+      given.push("\{'lines':{input}} -> \{'pick':{output}}".replace("'", `"`))
+    }
+
+    // This makes the output optional. That takes a loop, and only an entry shows what a loop
+    // writes.
+    if kept > 0 and rng.below(3) == 0 { given.push(`{} -> {}`) }
+    pairs = examples(given.map(line => line[..]))
+    _ = remap.learn(pairs) catch e {
+      expect e is :unexplained(found) and found.all(gap => gap.reason == :seen_once)
+    }
+  }
 }
