@@ -13,6 +13,7 @@
 7. A value has to be seen twice before it's written into a mapping.
 8. An input of 1.0 doesn't explain an output of 1.
 9. I never get a mapping whose field names are mostly ones that it saw in just one of several records.
+10. I'm told `no_mapping` only when allowing what was seen once wouldn't have explained that output, alone or as part of the output around it.
 
 ## Other rules
 - The order of a record's fields doesn't matter.

@@ -34,7 +34,7 @@ fn diagnose(goal: Goal, path: Path) -> Diagnosis {
   if explain(goal) is some(found) { return Diagnosis { explained: [found.mapping] } }
 
   inside = as_loop(goal, path) else as_record(goal, path) else as_fixed_list(goal, path)
-  if inside is some(found) and not found.gaps.is_empty() { return found }
+  if inside is some(found) and not found.gaps.is_empty() { return found.reconsidered(goal, path) }
   lost = goal.cases.sum(case => count_values(case.output))
   Diagnosis { gaps: [Gap { path, reason: reason_for(goal) }], lost }
 }
@@ -93,5 +93,39 @@ fn as_fixed_list(goal: Goal, path: Path) -> Diagnosis? {
 }
 
 fn reason_for(goal: Goal) -> Reason {
-  if explain(Goal { ..goal, may_memorize: true }) is none { :no_mapping } else { :seen_once }
+  if goal.may_memorize or explain(goal.memorizing()) is none { :no_mapping } else { :seen_once }
+}
+
+// The gaps inside an output were found without the loops that lack evidence, such as one whose
+// filter was seen once. So each is only beyond the package if it would still be there with them.
+fn Diagnosis.reconsidered(take self, goal: Goal, path: Path) -> Diagnosis {
+  if goal.may_memorize or @gaps.all(gap => gap.reason == :seen_once) { return self }
+
+  remaining = unexplained_even_so(goal.memorizing(), path)
+  for edit gap in @gaps {
+    if not remaining.any(other => overlap(other, gap.path)) { gap.reason = :seen_once }
+  }
+
+  self
+}
+
+// Returns what a goal that may memorize leaves unexplained, as a whole or inside its best loop.
+// Its fields and positions needn't be tried, since their gaps have been reconsidered already.
+fn unexplained_even_so(goal: Goal, path: Path) -> List<Path> {
+  if explain(goal) is not none { return [] }
+  if as_loop(goal, path) is some(found) and not found.gaps.is_empty() {
+    found.gaps.map(gap => gap.path)
+  } else {
+    [path]
+  }
+}
+
+// Whether one output is the other, or is inside it.
+fn overlap(a: Path, b: Path) -> Bool {
+  for at, step in a.steps {
+    other = b.steps.get(at) else break
+    if step != other and step is not :any_entry and other is not :any_entry { return false }
+  }
+
+  true
 }

@@ -148,6 +148,8 @@ pub fn Goal.item_goals(self) -> List<Goal>? {
   columns.map(cases => Goal { ..@with_cases(cases), is_in_fixed_list: true })
 }
 
+pub fn Goal.memorizing(self) -> Goal { Goal { ..self, may_memorize: true } }
+
 pub fn Goal.use_up(edit self, source: Source) {
   @spent.push_unique(source)
   @walked.push_unique(source)

@@ -66,8 +66,8 @@ test "a value that was seen once is still a rival" {
 }
 
 test "a gap inside a filtered list is named, and so is a list that no filter explains" {
-  expect gaps([
-    `[{"n": "a", "on": true}, {"n": "b", "on": false}, {"n": "c", "on": true}] -> [{"n": "a", "t": 1}, {"n": "c", "t": 2}]`,
-  ]) == ["[*].t no_mapping"]
+  first = `[{"n": "a", "on": true}, {"n": "b", "on": false}, {"n": "c", "on": true}] -> [{"n": "a", "t": 1}, {"n": "c", "t": 2}]`
+  expect gaps([first]) == ["[*].t seen_once"]
+  expect gaps([first, `[{"n": "d", "on": true}] -> [{"n": "d", "t": 3}]`]) == ["[*].t no_mapping"]
   expect gaps([`[1, 2, 3, 4, 5] -> [2, 4]`, `[6, 7, 8] -> [6, 8]`]) == [". no_mapping"]
 }

@@ -94,7 +94,13 @@ test "fixed fields that filter the list are a rival to a keyed record" {
 }
 
 test "a total for each group isn't explained" {
-  expect gaps([produce + ` -> {"fruit": 2, "veg": 1}`]) == ["[*] no_mapping"]
-  expect gaps([produce + ` -> [{"k": "fruit", "count": 2}, {"k": "veg", "count": 1}]`])
-    == ["[*].count no_mapping"]
+  nuts = `[{"kind": "nut", "n": "pecan"}]`
+  keyed = produce + ` -> {"fruit": 2, "veg": 1}`
+  listed = produce + ` -> [{"k": "fruit", "count": 2}, {"k": "veg", "count": 1}]`
+  expect gaps([keyed, nuts + ` -> {"nut": 1}`]) == ["[*] no_mapping"]
+  expect gaps([listed, nuts + ` -> [{"k": "nut", "count": 1}]`]) == ["[*].count no_mapping"]
+
+  // One example can't tell totals from constants.
+  expect gaps([keyed]) == ["[*] seen_once"]
+  expect gaps([listed]) == ["[*].count seen_once"]
 }

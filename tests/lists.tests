@@ -59,9 +59,11 @@ test "an unexplained field of the entries isn't covered up by listing the positi
 }
 
 test "the gap is looked for in the list that explains the most" {
-  expect gaps([
-    `{"ys": [0, 0], "xs": [{"s": "a"}, {"s": "b"}]} -> [{"s": "a", "t": 5}, {"s": "b", "t": 6}]`,
-  ]) == ["[*].t no_mapping"]
+  first =
+    `{"ys": [0, 0], "xs": [{"s": "a"}, {"s": "b"}]} -> [{"s": "a", "t": 5}, {"s": "b", "t": 6}]`
+  expect gaps([first]) == ["[*].t seen_once"]
+  expect gaps([first, `{"ys": [0], "xs": [{"s": "c"}]} -> [{"s": "c", "t": 7}]`])
+    == ["[*].t no_mapping"]
 }
 
 test "a list is blamed whole unless some position in it is explained" {
