@@ -49,7 +49,7 @@ pub fn candidates(over: Source, lists: [List<Value>], goal: Goal) -> List<Candid
     groups = count_groups(key.path, lists, goal) else continue
     grouping = Grouping { key: key.path, members: scope.unused_name("members"), is_keyed }
     head = Loop { name: scope.unused_name("group"), over: copy over, grouping }
-    found.append(grouped(head, groups, proposals, totals))
+    found.append(grouped(head, groups, proposals, totals, goal))
   }
 
   found
@@ -60,7 +60,13 @@ fn filtered(head: Loop, proposal: Proposal) -> Candidate {
 }
 
 // `groups` is how many groups the key makes of all the items.
-fn grouped(head: Loop, groups: Int, proposals: [Proposal], totals: Totals) -> List<Candidate> {
+fn grouped(
+  head: Loop,
+  groups: Int,
+  proposals: [Proposal],
+  totals: Totals,
+  goal: Goal,
+) -> List<Candidate> {
   merges = groups < totals.items
   lists_lone_members = totals.nested.has(totals.entries)
   if groups < totals.entries or not (merges or lists_lone_members or head.is_keyed()) { return [] }
@@ -78,7 +84,7 @@ fn grouped(head: Loop, groups: Int, proposals: [Proposal], totals: Totals) -> Li
     is_worth_trying = totals.nested.is_empty()
       and merges
       and groups > totals.entries
-      and proposal.is_backed
+      and (proposal.is_backed or goal.may_memorize)
       and proposal.filter.test is not :compare(_, _)
     if is_counted or is_worth_trying { found.push(filtered(head, proposal)) }
   }
