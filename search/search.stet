@@ -56,6 +56,13 @@ pub fn explain(goal: Goal) -> Explanation? {
     }
   }
 
+  // Nor can a list or a record of constants. Once any value may be memorized, one of those is often
+  // the simplest, and would hide a candidate that can.
+  if goal.may_memorize and not goal.left_out.is_empty() {
+    fitting = candidates.filter(candidate => is_left_out_rightly(candidate.mapping, goal))
+    if not fitting.is_empty() { candidates = fitting }
+  }
+
   chosen = try choose(candidates, unbacked)
   if not goal.is_optional { return chosen }
   chosen.keeping(mapping => is_left_out_rightly(mapping, goal))
