@@ -28,9 +28,10 @@
 - From a single example, a join never has two fields meet between two digits.
 - A join takes texts and numbers, and refuses anything else, including null.
 - A filter treats a missing field as null. A threshold drops null, and refuses any other value that isn't a number.
-- A filter has one test. Before a grouping whose entries don't list their members, it can't be a threshold, unless each key is left with one item.
+- A filter has one test. Before a grouping whose entries don't list their members, it can't be a threshold, unless each key is left with one item. Nor is it picked there until some example shows it removing a whole group, and until then the gap says `seen_once`.
+- If a grouping's entries have lists, a filter before it is only found when one of those lists, at a fixed place in the entries, has all the kept members. So one that removes a whole group from `{shelf: {kind: [skus]}}` isn't found, however many examples show it, and the gap says `no_mapping`.
 - Filters, and the keys of a list of groups, match 1 with 1.0. A keyed record's names keep their spelling.
 - Groups come in the order that their keys first appear. An item that lacks the key is refused, and so is reading a field from a group whose members disagree on it.
-- An optional field is left out only if all of its sources are missing. Null isn't missing.
+- An optional field is left out only if all of its sources are missing. Null isn't missing. An optional list that has only been seen empty isn't explained.
 - Examples that contradict each other give a gap at the output where they differ.
 - A question about different outputs is preferred to one where a rival only fails, and a tie goes to the earlier input. An input that every rival refuses is never asked about.

@@ -79,4 +79,4 @@ Proved:
 - The step that chooses a mapping for a part of the output picks the simplest of the candidates that have enough evidence, and records a doubt if it was given any other. Finding the candidates, and passing each doubt on to you, is only tested.
 - A question names one of your inputs, and has a disagreement with at least two answers. There's no question only if no input has a disagreement. Working out the disagreements is only tested, against running each rival in full.
 
-Only tested, by examples and on random records: what a mapping does when it's run, that rivals fit the examples, that twin fields are reported, that gaps are named and not memorized, the rule on lone names, and that answering the questions leads to the intended mapping for ten conversions that were written by hand.
+Only tested, by examples and on random records: what a mapping does when it's run, that rivals fit the examples, that twin fields are reported, that gaps are named and not memorized, their reasons, the rule on lone names, and that answering the questions leads to the intended mapping for ten conversions that were written by hand.

@@ -39,7 +39,7 @@ fn Comparison.holds(self, order: Int) -> Bool {
 }
 
 // Returns none if the test needs a number and the item has something else, other than null.
-fn Filter.keeps(self, item: Value) -> Bool? {
+pub fn Filter.keeps(self, item: Value) -> Bool? {
   value = @path.find_in(item) else :null
   match @test {
     :equal(other) => value.matches(other)

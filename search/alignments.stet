@@ -16,7 +16,7 @@ pub data Alignment {
 } where heads.size > 0
 
 // The positions of the items behind each entry, in the outputs' order.
-data Pairing { is_grouped: Bool, entries: List<List<Size>> }
+pub data Pairing { is_grouped: Bool, entries: List<List<Size>> }
 
 pub fn alignments(goal: Goal) -> List<Alignment> {
   are_lists = goal.cases.all(case => case.output is :list(_))
@@ -70,7 +70,7 @@ fn alignments_over(over: Source, goal: Goal) -> List<Alignment> {
 }
 
 // Returns none if the loop's entries aren't those of some output.
-fn pairing_of(head: Loop, lists: [List<Value>], goal: Goal) -> Pairing? {
+pub fn pairing_of(head: Loop, lists: [List<Value>], goal: Goal) -> Pairing? {
   var entries = List<List<Size>>()
   for at, case in goal.cases {
     var picks = mappings.picks(head, lists[at]) catch _ { return none }

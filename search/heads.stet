@@ -5,6 +5,7 @@ import ../language/paths { Path }
 import ../language/values { Value }
 import ./filters { Item, Proposal }
 import ./goals { Goal }
+import ./suspects { suspects }
 
 pub data Candidate { head: Loop, is_backed: Bool = true }
 
@@ -50,6 +51,12 @@ pub fn candidates(over: Source, lists: [List<Value>], goal: Goal) -> List<Candid
     grouping = Grouping { key: key.path, members: scope.unused_name("members"), is_keyed }
     head = Loop { name: scope.unused_name("group"), over: copy over, grouping }
     found.append(grouped(head, groups, proposals, totals, goal))
+
+    // A filter that leaves every group is never chosen here, but may be why a search failed.
+    if goal.may_memorize and totals.nested.is_empty() and groups == totals.entries < totals.items {
+      merging = proposals.filter(proposal => proposal.kept > totals.entries)
+      found.append(dropping_any(suspects(head, lists, columns, goal), head, merging))
+    }
   }
 
   found
@@ -57,6 +64,14 @@ pub fn candidates(over: Source, lists: [List<Value>], goal: Goal) -> List<Candid
 
 fn filtered(head: Loop, proposal: Proposal) -> Candidate {
   Candidate { head: Loop { ..head, filter: proposal.filter }, is_backed: proposal.is_backed }
+}
+
+// Returns the grouping with each filter that drops one of the items, other than thresholds.
+fn dropping_any(items: [Value], head: Loop, proposals: [Proposal]) -> List<Candidate> {
+  proposals
+    .filter(proposal => proposal.filter.test is not :compare(_, _))
+    .filter(proposal => items.any(item => proposal.filter.keeps(item) == false))
+    .map(proposal => filtered(head, proposal))
 }
 
 // `groups` is how many groups the key makes of all the items.

@@ -106,6 +106,24 @@ fn Shape.of(self, lines: [Line]) -> Text {
   }
 }
 
+test "the one line that spoils a group is found among 1,000, and totals are still beyond it" {
+  var lines = List.filled_by(1_000, at => Line {
+    sku: "s{at}",
+    shelf: "h{at % 300}",
+    zone: "z{at % 300}",
+    qty: 1 + at,
+  })
+
+  lines[890] = Line { ..lines[890], zone: "wrong", qty: 0 }
+
+  input = list(lines.map(line => line.written()))
+  zones = Shape.zones.of(lines)
+  shelves = lines.group_by(line => line.shelf)
+  totals = record(shelves.map((shelf, members) => "'{shelf}':{members.sum(line => line.qty)}"))
+  expect gaps(["{input} -> {zones}".replace("'", `"`), `[] -> {}`]) == ["[*] seen_once"]
+  expect gaps(["{input} -> {totals}".replace("'", `"`), `[] -> {}`]) == ["[*] no_mapping"]
+}
+
 test "a filter and a grouping are learned, or else every gap asks for another example" (seed: u64) {
   var rng = random.new(seed)
   for shape in Shape.all {
