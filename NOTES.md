@@ -1,7 +1,7 @@
 # Notes
 
 ## Open questions
-- **Is each position in a list of fixed length a place of its own, for the rule on lone names?** It's taken to be, since such a list has no entries that share a mapping. So the single example `{"x": 1, "y": 2}` → `[{"a": 1}, {"b": 2}]` is learned. If the positions were one place, it would be refused.
+- **Is each position in a list of fixed length a place of its own, for the rule on lone names?** It's taken to be, unless a list mapping would fit but for its lone names. So the single example `{"x": 1, "y": 2}` → `[{"a": 1}, {"b": 2}]` is learned. If the positions were one place, it would be refused.
 
 ## Rules that must always hold
 1. The mapping that I get turns each of my example inputs into exactly its output.

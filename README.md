@@ -68,7 +68,7 @@ These nest. Arithmetic, counts, sorting, flattening, splitting text, changing ca
 
 **Names can be data too.** Take all the records that the examples show at one place in the output. Each entry of a list mapping or a grouping shows one, and a repeated example counts once. If there are two or more records, a name that's in just one of them is *lone*. If at least two names are lone, and they're more than half of the different names there, that place isn't learned as a record of named fields, even as a rival. A whole copy, or a record keyed by a list's data, can still explain it. Otherwise it's one gap at the record's own path, or inside its entries if a keyed grouping fits. Lone names count as seen once.
 
-That rule has a limit. Names that recur, or that come from the only record shown, are taken for fixed fields, and other names in a new record are then ignored.
+That rule has a limit. Names that recur, or that come from the only record shown, are taken for fixed fields, and other names in a new record are then ignored. Where no list mapping fits, each position in a list of fixed length is a place of its own.
 
 **Speed.** Three examples with 1,000 items each usually take under 0.2 seconds. A long list from which just one item is kept or dropped takes time in proportion to the square of its length, and can take seconds. The search has no limit of its own, and deep outputs over many lists of one length can take exponential time, so give it a CPU limit if strangers supply the examples.
 

@@ -65,6 +65,16 @@ pub fn Mapping.reads(self, name: Str) -> Bool {
   }
 }
 
+// Whether any part of the mapping is a record of named fields.
+pub fn Mapping.has_named_fields(self) -> Bool {
+  match self {
+    :source(_) | :constant(_) | :join(_) => false
+    :record(_) => true
+    :list(items) => items.any(item => item.has_named_fields())
+    :for_each(_, body) => body.has_named_fields()
+  }
+}
+
 // Returns this mapping with `part` making the output at `path`, or none if it has no such part.
 // Use it to settle a doubt in favor of a rival.
 pub fn Mapping.replacing(self, path: Path, take part: Mapping) -> Mapping? {

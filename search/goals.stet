@@ -21,8 +21,9 @@ pub data Goal {
   walked: List<Source> = [],
   // Inside a list of fixed length, picking records by position would just memorize the examples.
   is_in_fixed_list: Bool = false,
-  // Lets in a value or a name that was seen once. It's only for telling why a search failed.
+  // These let in a value, or names, that were seen once. They only tell why a search failed.
   may_memorize: Bool = false,
+  allows_lone_names: Bool = false,
 } where cases.size > 0
 
 // Whether text or a constant that every case shares may be written into a mapping.
@@ -40,7 +41,7 @@ pub fn Goal.backs_source(self, source: Source) -> Bool {
 // Whether the outputs' names may be written into a mapping. A name is lone if it's in just one of
 // several records. If most are, they're taken for data, and a new record would have other ones.
 pub fn Goal.backs_names(self) -> Bool {
-  if @may_memorize { return true }
+  if @allows_lone_names { return true }
 
   var records = 0, counts = Map<Text, Int>()
   for case in @cases {
@@ -148,7 +149,9 @@ pub fn Goal.item_goals(self) -> List<Goal>? {
   columns.map(cases => Goal { ..@with_cases(cases), is_in_fixed_list: true })
 }
 
-pub fn Goal.memorizing(self) -> Goal { Goal { ..self, may_memorize: true } }
+pub fn Goal.memorizing(self) -> Goal {
+  Goal { ..self, may_memorize: true, allows_lone_names: true }
+}
 
 pub fn Goal.use_up(edit self, source: Source) {
   @spent.push_unique(source)
@@ -166,6 +169,7 @@ pub fn Goal.with_cases(self, take cases: List<Case>) -> Goal {
     walked: @walked,
     is_in_fixed_list: @is_in_fixed_list,
     may_memorize: @may_memorize,
+    allows_lone_names: @allows_lone_names,
   }
 }
 

@@ -26,8 +26,13 @@ pub fn explain(goal: Goal) -> Explanation? {
     if goal.backs_source(source) { rest.use_up(source) }
   }
 
+  var refused = List<Alignment>()
   for alignment in alignments(rest) {
-    body = loop_body(alignment, rest) else continue
+    body = loop_body(alignment, rest) else {
+      refused.push(alignment)
+      continue
+    }
+
     for at, head in alignment.heads {
       // The body's doubts are the same for every head, so they're only listed once.
       doubts = if at == 0 { body.doubts_under(:any_entry) } else { [] }
@@ -46,7 +51,10 @@ pub fn explain(goal: Goal) -> Explanation? {
 
   for mapping in joins(goal) { candidates.push(Explanation { mapping }) }
   if record(rest) is some(found) { candidates.push(found) }
-  if fixed_list(rest) is some(found) { candidates.push(found) }
+  if fixed_list(rest) is some(found) and not hides_lone_names(found.mapping, refused, rest) {
+    candidates.push(found)
+  }
+
   if constant(goal) is some(mapping) {
     // A constant can't say when to leave a field out, so there it's the last choice.
     if goal.left_out.is_empty() or candidates.is_empty() {
@@ -108,6 +116,14 @@ fn fixed_list(goal: Goal) -> Explanation? {
   }
 
   if items.is_empty() { none } else { Explanation { mapping: :list(items), doubts } }
+}
+
+// If only lone names stopped a loop, then the list's entries are one place. Giving each position
+// fields of its own would remember those names all the same.
+fn hides_lone_names(list: Mapping, refused: [Alignment], goal: Goal) -> Bool {
+  if goal.allows_lone_names or not list.has_named_fields() { return false }
+  lenient = Goal { ..goal, allows_lone_names: true }
+  refused.any(alignment => loop_body(alignment, lenient) is not none)
 }
 
 // A loop whose body ignores its item has only its shape to recommend it, so that has to be telling.

@@ -49,6 +49,14 @@ test "each position in a list of fixed length is a place of its own" {
   expect report([`{"x": 1, "y": 2} -> [{"a": 1}, {"b": 2}]`]) == [`[{a: input.x}, {b: input.y}]`]
 }
 
+test "a list mapping with lone names isn't covered up by listing its positions" {
+  items = `"xs": [{"a": {"v": 1}}, {"b": {"v": 2}}]`
+  output = ` -> [{"a": 1}, {"b": 2}]`
+  expect gaps([`{"x": 1, "y": 2, ` + items + `}` + output]) == ["[*] seen_once"]
+  expect report([`{"x": {"a": 1}, "y": {"b": 2}, ` + items + `}` + output])[0]
+    == `[input.x, input.y]`
+}
+
 test "a record with lone names can be copied whole" {
   expect report([
     web + ` -> {"app": "web", "needs": {"react": {"v": "18"}, "vite": {"v": "5"}}}`,
