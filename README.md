@@ -62,7 +62,7 @@ A `Mapping` is a plain variant that you can match on or build ([language/mapping
 | A list of groups | `[for group, members in input.lines by .shelf: {shelf: group.shelf, lines: members}]` |
 | A record keyed by data | `{for group, members in input.users by .id: group.name}` |
 
-These nest. Arithmetic, counts, sorting, flattening, splitting text, changing case and lookup tables aren't among them, so an output that needs one is reported as a gap. Doubts only cover what's in the table, and [NOTES.md](NOTES.md) lists the rivals that are left out.
+These nest. Arithmetic, counts, sorting, flattening, splitting text, changing case and lookup tables aren't among them, so an output that needs one is reported as a gap. Doubts only cover what's in the table, and [NOTES.md](NOTES.md) lists the rivals that are left out, and the filters that aren't found before a grouping.
 
 **It doesn't memorize.** A value is only written into a mapping once it has been seen twice. A constant or a word in a join needs two different example inputs, a position in a list needs two different values, a filter's value needs two items, and a threshold needs two items on each side. Separators such as `", "`, and tests of flags or presence, need only one example. A gap's reason is `:seen_once` if allowing what was seen once would explain that output, alone or as part of the output around it, and otherwise `:no_mapping`. A single example could be all constants, so it takes two to show that an output is beyond the package.
 

@@ -64,8 +64,8 @@ pub fn explain(goal: Goal) -> Explanation? {
     }
   }
 
-  // Nor can a list or a record of constants. Once any value may be memorized, one of those is often
-  // the simplest, and would hide a candidate that can.
+  // Once any value may be memorized, a list or a record of constants is often the simplest. It
+  // can't say when to leave a field out, and mustn't hide a candidate that can.
   if goal.may_memorize and not goal.left_out.is_empty() {
     fitting = candidates.filter(candidate => is_left_out_rightly(candidate.mapping, goal))
     if not fitting.is_empty() { candidates = fitting }
