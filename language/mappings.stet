@@ -26,8 +26,33 @@ pub type Piece = literal(Text) | source(Source)
 // An optional field is left out if none of the sources that it reads is there.
 pub data Field { name: Text, mapping: Mapping, is_optional: Bool = false }
 
+// What counts against a mapping's simplicity: each source, constant, literal text, position, join,
+// record, list, loop, filter and key. The positions are those of the sources that it copies or
+// joins.
+pub spec fn Mapping.parts(self) -> Int {
+  match self {
+    :source(source) => 1 + positions_in(source)
+    :constant(_) => 1
+    :join(pieces) => 1 + pieces.sum(piece => match piece {
+      :literal(_) => 1
+      :source(source) => 1 + positions_in(source)
+    })
+    :record(fields) => 1 + fields.sum(field => field.mapping.parts())
+    :list(items) => 1 + items.sum(item => item.parts())
+    :for_each(head, body) => {
+      filters = if head.filter is not none { 1 } else { 0 }
+      keys = if head.grouping is not none { 1 } else { 0 }
+      1 + filters + keys + body.parts()
+    }
+  }
+}
+
+spec fn positions_in(source: Source) -> Int { source.path.steps.count(step => step is :index(_)) }
+
 // Counts the mapping's parts. The simplest mapping is the one with the fewest.
 pub fn Mapping.size(self) -> Int {
+  claim result == @parts()
+
   match self {
     :source(source) => source.size()
     :constant(_) => 1

@@ -46,20 +46,22 @@ pub fn replaced(mapping: Mapping, path: Path, rival: Mapping) -> Mapping {
 pub fn choose(candidates: [Explanation], take unbacked: List<Mapping>) -> Explanation? {
   claim (result is none) == candidates.is_empty()
   claim if result is some(picked) {
-    every candidate in candidates { picked.mapping.size() <= candidate.mapping.size() }
-  }
-
-  // A choice between mappings is never made in silence.
-  claim if result is some(picked) and candidates.size + (old unbacked).size > 1 {
-    picked.doubts.size > 0
-      and picked.doubts[0].path.steps.is_empty()
-      and picked.doubts[0].rivals.size > 0
+    any at, candidate in candidates {
+      is_first_simplest(candidates, at)
+        and identical(picked.mapping, candidate.mapping)
+        and reports_the_rest(picked, candidates, at, old unbacked)
+    }
   }
 
   simplest = try candidates.find_min_by(candidate => candidate.mapping.size())
+  prove is_first_simplest(candidates, simplest)
   var rivals = List<Mapping>()
   for at, candidate in candidates {
-    invariant rivals.size >= if at > simplest { at - 1 } else { at }
+    invariant every other in 0..at {
+      other == simplest or is_among(candidates[other].mapping, rivals)
+    }
+
+    invariant if candidates.size == 1 { rivals.size == 0 }
 
     if at == simplest { continue }
     rivals.push(candidate.mapping)
@@ -74,5 +76,39 @@ pub fn choose(candidates: [Explanation], take unbacked: List<Mapping>) -> Explan
     chosen.doubts.insert(0, Doubt { path: Path {}, chosen: chosen.mapping, rivals })
   }
 
+  prove reports_the_rest(chosen, candidates, simplest, old unbacked)
   chosen
+}
+
+spec fn is_first_simplest(candidates: [Explanation], at: Int) -> Bool {
+  0 <= at < candidates.size and every other, candidate in candidates {
+    least = candidates[at].mapping.parts()
+    if other < at { least < candidate.mapping.parts() } else { least <= candidate.mapping.parts() }
+  }
+}
+
+// A choice between mappings is never made in silence. The first doubt lists every other mapping,
+// simplest first, and the doubts inside the one that was picked follow it.
+spec fn reports_the_rest(
+  picked: Explanation,
+  candidates: [Explanation],
+  at: Int,
+  unbacked: [Mapping],
+) -> Bool {
+  own = candidates.get(at) else return false
+  if candidates.size + unbacked.size == 1 { return identical(picked.doubts, own.doubts) }
+
+  doubt = picked.doubts.first() else return false
+  doubt.path.steps.size == 0
+    and identical(doubt.chosen, picked.mapping)
+    and (every other, candidate in candidates {
+      other == at or is_among(candidate.mapping, doubt.rivals)
+    })
+    and (every mapping in unbacked { is_among(mapping, doubt.rivals) })
+    and doubt.rivals.sorted((a, b) => a.size() < b.size())
+    and identical(picked.doubts[1..], own.doubts[..])
+}
+
+spec fn is_among(mapping: Mapping, rivals: [Mapping]) -> Bool {
+  any rival in rivals { identical(rival, mapping) }
 }
