@@ -27,27 +27,26 @@ pub type Piece = literal(Text) | source(Source)
 pub data Field { name: Text, mapping: Mapping, is_optional: Bool = false }
 
 // What counts against a mapping's simplicity: each source, constant, literal text, position, join,
-// record, list, loop, filter and key. The positions are those of the sources that it copies or
-// joins.
+// record, list, loop, filter and key.
 pub spec fn Mapping.parts(self) -> Int {
   match self {
-    :source(source) => 1 + positions_in(source)
+    :source(source) => 1 + positions_in(source.path)
     :constant(_) => 1
     :join(pieces) => 1 + pieces.sum(piece => match piece {
       :literal(_) => 1
-      :source(source) => 1 + positions_in(source)
+      :source(source) => 1 + positions_in(source.path)
     })
     :record(fields) => 1 + fields.sum(field => field.mapping.parts())
     :list(items) => 1 + items.sum(item => item.parts())
     :for_each(head, body) => {
-      filters = if head.filter is not none { 1 } else { 0 }
-      keys = if head.grouping is not none { 1 } else { 0 }
-      1 + filters + keys + body.parts()
+      for_filter = if head.filter is some(filter) { 1 + positions_in(filter.path) } else { 0 }
+      for_key = if head.grouping is some(grouping) { 1 + positions_in(grouping.key) } else { 0 }
+      1 + positions_in(head.over.path) + for_filter + for_key + body.parts()
     }
   }
 }
 
-spec fn positions_in(source: Source) -> Int { source.path.steps.count(step => step is :index(_)) }
+spec fn positions_in(path: Path) -> Int { path.steps.count(step => step is :index(_)) }
 
 // Counts the mapping's parts. The simplest mapping is the one with the fewest.
 pub fn Mapping.size(self) -> Int {
@@ -65,7 +64,9 @@ pub fn Mapping.size(self) -> Int {
 }
 
 // A position in a list is a weaker reason than a field's name, so each one counts as a part.
-pub fn Source.size(self) -> Int { 1 + @path.steps.count(step => step is :index(_)) }
+fn size_with(path: Path) -> Int { 1 + path.steps.count(step => step is :index(_)) }
+
+pub fn Source.size(self) -> Int { size_with(@path) }
 
 pub fn Source.has_position(self) -> Bool { @path.steps.any(step => step is :index(_)) }
 
@@ -74,8 +75,11 @@ pub fn Source.holds(self, other: Source) -> Bool {
   @name == other.name and other.path.steps.first_items(@path.steps.size) == @path.steps
 }
 
-fn Loop.size(self) -> Int {
-  1 + (if @filter is none { 0 } else { 1 }) + (if @grouping is none { 0 } else { 1 })
+pub fn Loop.size(self) -> Int {
+  var size = @over.size()
+  if @filter is some(filter) { size += size_with(filter.path) }
+  if @grouping is some(grouping) { size += size_with(grouping.key) }
+  size
 }
 
 // Whether any source in the mapping starts at `name`.

@@ -7,7 +7,7 @@ import ./goals { Case, Goal }
 import ./heads { Candidate }
 
 // Loops that pick the same items in every case, so that one search for a body serves them all.
-// `heads` has the likeliest first, and `unbacked` has those with too little evidence to be chosen.
+// `heads` has the simplest first, and `unbacked` has those with too little evidence to be chosen.
 pub data Alignment {
   heads: List<Loop>,
   unbacked: List<Loop>,
@@ -62,8 +62,9 @@ fn alignments_over(over: Source, goal: Goal) -> List<Alignment> {
   }
 
   alike.filter_map((pairing, same) => {
-    backed = same.filter(each => each.is_backed or goal.may_memorize).map(each => each.head)
+    var backed = same.filter(each => each.is_backed or goal.may_memorize).map(each => each.head)
     if backed.is_empty() { return none }
+    backed.sort_by_int(head => head.size())
     unbacked = same.filter(each => not each.is_backed).map(each => each.head)
     Alignment { heads: backed, unbacked, merges: pairing.entries.any(items => items.size > 1) }
   })

@@ -62,3 +62,18 @@ test "a tie goes to the item, the output's name, the shorter path and the earlie
   expect report(lines.map(line => line[..]))[1..]
     == ["[*].to is {expected[0]}, but could be {expected[1..].join(" or ")}"]
 }
+
+test "a position counts against a loop too, in its list, its filter or its key" {
+  expect report([
+    `{"a": [[{"n": 1}]], "b": {"c": {"d": [{"n": 1}]}}} -> [1]`,
+    `{"a": [[{"n": 2}, {"n": 3}]], "b": {"c": {"d": [{"n": 2}, {"n": 3}]}}} -> [2, 3]`,
+  ])
+    == [
+      `[for item in input.b.c.d: item.n]`,
+      `. is [for item in input.b.c.d: item.n], but could be [for item in input.a[0]: item.n]`,
+    ]
+
+  expect learn([`[["a", 1], ["b", 2], ["a", 3]] -> ["a", "b"]`]).mapping.size() == 5
+  expect report([`[[true, 1, 1], null, [true, 2, 2]] -> [1, 2]`]).last()
+    == `[*] is item[1], but could be item[2]`
+}
