@@ -59,6 +59,9 @@ pub LearnError is Shown {
 // Finds the simplest mapping that turns each example's input into its output.
 pub fn learn(examples: [Example]) -> Learned fails LearnError {
   claim if succeeds { reproduces(result.mapping, examples) }
+  claim if succeeds {
+    every example in examples { fits(result.mapping, example) }
+  }
 
   if examples.is_empty() { fail :no_examples }
   goal = goals.Goal { cases: cases_of(examples) }
@@ -70,12 +73,26 @@ pub fn learn(examples: [Example]) -> Learned fails LearnError {
 
 // Whether the mapping turns every example's input into exactly its output.
 pub fn reproduces(mapping: Mapping, examples: [Example]) -> Bool {
-  for example in examples {
+  claim if result {
+    every example in examples { fits(mapping, example) }
+  }
+
+  for at, example in examples {
+    invariant every earlier in examples[..at] { fits(mapping, earlier) }
+
     output = mapping.run(example.input) catch _ { return false }
     if output != example.output { return false }
+    prove mapping.turns(example.input, output) and output == example.output
   }
 
   true
+}
+
+// The mapping's output may have its fields in another order than the example's.
+spec fn fits(mapping: Mapping, example: Example) -> Bool {
+  mapping.accepts(example.input) and any output: Value {
+    mapping.turns(example.input, output) and output == example.output
+  }
 }
 
 // Returns the whole mappings that differ from the learned one by a single rival.

@@ -40,6 +40,8 @@ fn Comparison.holds(self, order: Int) -> Bool {
 
 // Returns none if the test needs a number and the item has something else, other than null.
 pub fn Filter.keeps(self, item: Value) -> Bool? {
+  claim result == verdict(self, item)
+
   value = @path.find_in(item) else :null
   match @test {
     :equal(other) => value.matches(other)
@@ -56,8 +58,14 @@ pub fn Filter.keeps(self, item: Value) -> Bool? {
 
 // Returns the positions of the items that pass the loop's filter.
 fn Loop.kept_positions(self, items: [Value]) -> List<Size> fails RunError {
+  claim succeeds == @can_judge(items)
+  claim if succeeds { are_at(result, items, @kept(items)) }
+
   var kept = List<Size>()
   for at, item in items {
+    invariant @can_judge(items[..at])
+    invariant are_at(kept, items, @kept(items[..at]))
+
     if @filter is some(filter) {
       keeps = filter.keeps(item) else fail @item_error(at, filter.path, :not_number)
       if not keeps { continue }
@@ -80,12 +88,33 @@ pub fn Loop.is_keyed(self) -> Bool { @grouping is some(grouping) and grouping.is
 pub data Pick { step: Step, positions: List<Size> }
 
 pub fn picks(head: Loop, items: [Value]) -> List<Pick> fails RunError {
+  claim succeeds == head.can_walk(items)
+  claim if succeeds and head.grouping is none {
+    result.size == head.kept(items).size and every at, pick in result {
+      pick.step is :index(_) and are_at(pick.positions, items, [head.kept(items)[at]])
+    }
+  }
+
+  claim if succeeds and head.grouping is some(grouping) {
+    are_groups(result, items, grouping, head.kept(items))
+  }
+
   kept = head.kept_positions(items)
   grouping = head.grouping
     else return List.filled_by(kept.size, at => Pick { step: :index(at), positions: [kept[at]] })
 
   var groups = Map<Text, Pick>()
-  for at in kept {
+  spec values = head.kept(items)
+  for done, at in kept {
+    invariant every item in values[..done] { label_of(grouping, item) is not none }
+    invariant groups.size == labels_of(grouping, values[..done]).size
+    invariant every i, entry in groups.entry_list() {
+      entry.key == labels_of(grouping, values[..done])[i]
+    }
+
+    invariant every label, pick in groups { is_group(pick, label, items, grouping, values[..done]) }
+
+    prove identical(items[at], values[done])
     key = grouping.key.find_in(items[at]) else fail head.item_error(at, grouping.key, :missing)
     label: Text = if grouping.is_keyed {
       key.spelling() else fail head.item_error(at, grouping.key, :not_text)
@@ -93,8 +122,25 @@ pub fn picks(head: Loop, items: [Value]) -> List<Pick> fails RunError {
       key.identity()
     }
 
+    prove label_of(grouping, values[done]) is some(own) and own == label
+    prove identical(values[..done + 1][..done], values[..done])
+    prove groups.has(label) == labels_of(grouping, values[..done]).has(label)
+    proof group_of_new_label(label, grouping, values[..done])
+    prove every other, _ in groups {
+      identical(
+        group_of(other, grouping, values[..done + 1]),
+        group_of(other, grouping, values[..done])
+          + if other == label { [values[done]] } else { [] },
+      )
+    }
+
+    prove identical(
+      group_of(label, grouping, values[..done + 1]),
+      group_of(label, grouping, values[..done]) + [values[done]],
+    )
     step = if grouping.is_keyed { Step.field(label) } else { Step.index(groups.size) }
     groups.get_or_insert(label, Pick { step, positions: [] }).positions.push(at)
+    prove is_group(groups[label], label, items, grouping, values[..done + 1])
   }
 
   groups.values()
@@ -104,25 +150,68 @@ pub fn picks(head: Loop, items: [Value]) -> List<Pick> fails RunError {
 pub data Entry { step: Step, scope: Scope }
 
 pub fn Scope.entries(self, head: Loop) -> List<Entry> fails RunError {
+  claim succeeds == (head.visits(@bindings) is not none)
+  claim if succeeds and head.visits(@bindings) is some(visits) {
+    result.size == visits.size
+      and every at, entry in result { is_entry_for(entry, visits[at], head) }
+  }
+
   list = @need(head.over)
   items = list.items() else fail RunError { source: head.over, problem: :not_list }
-  picks(head, items).map(pick => {
+  found = picks(head, items)
+  spec visits = head.visits(@bindings) else []
+  spec kept = head.kept(items)
+
+  var entries = List<Entry>()
+  for done, pick in found {
+    invariant entries.size == done
+    invariant every at, entry in entries { is_entry_for(entry, visits[at], head) }
+
     var scope = self
     if head.grouping is some(grouping) {
+      spec label = labels_of(grouping, kept)[done]
+      prove is_group(pick, label, items, grouping, kept)
+      prove identical(visits[done], head.visit_to_group(label, grouping, kept, @bindings))
       members = Value.of_list(pick.positions.map(at => items[at]))
+      prove members is :list(own) and identical(own.value, group_of(label, grouping, kept))
+      prove identical(members, Value.of_list(group_of(label, grouping, kept)))
       scope.bindings.push(Binding { name: grouping.members, value: members })
       scope.bindings.push(Binding { name: head.name, value: members, group_of: grouping.members })
+      prove identical(scope.bindings, visits[done].names)
     } else {
+      prove identical(items[pick.positions[0]], kept[done])
       scope.bindings.push(Binding { name: head.name, value: items[pick.positions[0]] })
+      prove identical(scope.bindings, visits[done].names)
     }
 
-    Entry { step: pick.step, scope }
-  })
+    entries.push(Entry { step: pick.step, scope })
+  }
+
+  entries
 }
 
 fn Loop.run(self, body: Mapping, outer: Scope) -> Value fails RunError {
+  claim succeeds == Mapping.for_each(self, body).can_run(outer.bindings)
+  claim if succeeds { Mapping.for_each(self, body).makes(result, outer.bindings) }
+
   var items = List<Value>(), fields = Map<Text, Value>()
-  for entry in outer.entries(self) {
+  entries = outer.entries(self)
+  spec visits = @visits(outer.bindings) else []
+  for at, entry in entries {
+    invariant every visit in visits[..at] { body.can_run(visit.names) }
+    invariant @is_keyed()
+      or (items.size == at and every i in 0..at { body.makes(items[i], visits[i].names) })
+    invariant if @is_keyed() {
+      every visit in visits[..at] {
+        any name, _ in fields { name == visit.label }
+      }
+    }
+
+    invariant every name, value in fields {
+      any visit in visits { name == visit.label and body.makes(value, visit.names) }
+    }
+
+    prove is_entry_for(entry, visits[at], self)
     made = body.run_in(entry.scope) catch e { fail e.under(entry.step) }
     if entry.step is :field(name) { fields[name] = made } else { items.push(made) }
   }

@@ -1,9 +1,9 @@
 // What a mapping can say. It's plain data, so a caller can inspect one, or build one by hand.
 
-part loops, printing, running
+part loops, meaning, positions, printing, running
 
 import json
-import ./paths { Path, Step }
+import ./paths { Path, Step, part_at }
 import ./values { Value }
 
 // The name by which a mapping refers to the record that it's run on.

@@ -49,7 +49,19 @@ pub fn Path.under(self, take step: Step) -> Path {
 // Returns the part of `whole` that the path leads to, if it has one.
 pub fn Path.find_in(self, whole: Value) -> Value? { follow(@steps, whole) }
 
+// What a path means, for claims.
+pub spec fn part_at(steps: [Step], whole: Value) -> Value? {
+  if steps.size == 0 { return whole }
+  match (steps[0], whole) {
+    (:field(name), :record(fields)) if fields.has(name) => part_at(steps[1..], fields.value[name])
+    (:index(at), :list(items)) if at < items.size => part_at(steps[1..], items.value[at])
+    else => none
+  }
+}
+
 fn follow(steps: [Step], value: Value) -> Value? {
+  claim identical(result, part_at(steps, value))
+
   [step, ..] = steps else return value
   follow(steps[1..], try step.find_in(value))
 }

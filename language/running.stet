@@ -47,15 +47,22 @@ fn Scope.binding(self, name: Str) -> read Binding? {
 }
 
 pub fn Scope.find(self, source: Source) -> Value? {
+  claim identical(result, value_of(source, @bindings))
+
   binding = try @binding(source.name)
   members = binding.members() else return source.path.find_in(binding.value)
   first = try source.path.find_in(members[0])
-  is_shared = members.all(member => source.path.find_in(member) is some(own) and own.matches(first))
-  if is_shared { first } else { none }
+  for member in members {
+    if not (try source.path.find_in(member)).matches(first) { return none }
+  }
+
+  first
 }
 
 // Whether the source is there at all, even if a group's members disagree about it.
 pub fn Scope.has(self, source: Source) -> Bool {
+  claim result == is_there(source, @bindings)
+
   binding = @binding(source.name) else return false
   members = binding.members() else return source.path.find_in(binding.value) is not none
   members.any(member => source.path.find_in(member) is not none)
@@ -64,19 +71,38 @@ pub fn Scope.has(self, source: Source) -> Bool {
 // Whether a mapping reads sources, and none of them is there. If only some are missing, leaving
 // its output out would lose the rest without a word.
 pub fn Scope.lacks_all_of(self, mapping: Mapping) -> Bool {
+  claim result == mapping.has_nothing_in(@bindings)
+
   sources = mapping.outer_sources()
   not sources.is_empty() and not sources.any(source => @has(source))
 }
 
 // Returns the sources that are read outside the bodies of loops.
 fn Mapping.outer_sources(self) -> List<Source> {
+  claim identical(result, @needs())
+
   match self {
     :source(source) => [source]
     :constant(_) => []
-    :join(pieces) =>
-      pieces.filter_map(piece => if piece is :source(source) { source } else { none })
-    :record(fields) => fields.flat_map(field => field.mapping.outer_sources())
-    :list(items) => items.flat_map(item => item.outer_sources())
+    :join(pieces) => {
+      found = pieces.filter_map(piece => if piece is :source(source) { source } else { none })
+      prove identical(found, @needs())
+      found
+    }
+    :record(fields) => {
+      found = fields.flat_map(field => field.mapping.outer_sources())
+      prove every field in fields {
+        identical(field.mapping.outer_sources(), field.mapping.needs())
+      }
+
+      prove identical(found, @needs())
+      found
+    }
+    :list(items) => {
+      found = items.flat_map(item => item.outer_sources())
+      prove identical(found, @needs())
+      found
+    }
     :for_each(head, _) => [head.over]
   }
 }
@@ -87,9 +113,17 @@ fn Scope.need(self, source: Source) -> Value fails RunError {
 }
 
 // Converts a record. It fails if the record lacks something that the mapping needs.
-pub fn Mapping.run(self, input: Value) -> Value fails RunError { @run_in(Scope.of_input(input)) }
+pub fn Mapping.run(self, input: Value) -> Value fails RunError {
+  claim succeeds == @accepts(input)
+  claim if succeeds { @turns(input, result) }
+
+  @run_in(Scope.of_input(input))
+}
 
 fn Mapping.run_in(self, scope: Scope) -> Value fails RunError {
+  claim succeeds == @can_run(scope.bindings)
+  claim if succeeds { @makes(result, scope.bindings) }
+
   match self {
     :source(source) => scope.need(source)
     :constant(value) => value
@@ -101,8 +135,17 @@ fn Mapping.run_in(self, scope: Scope) -> Value fails RunError {
 }
 
 fn run_join(pieces: [Piece], scope: Scope) -> Value fails RunError {
+  claim succeeds == every piece in pieces { text_of(piece, scope.bindings) is not none }
+  claim if succeeds {
+    result is :text(text)
+      and text == pieces.flat_map(piece => text_of(piece, scope.bindings) else [])
+  }
+
   var made = ""
-  for piece in pieces {
+  for at, piece in pieces {
+    invariant every done in pieces[..at] { text_of(done, scope.bindings) is not none }
+    invariant made == pieces[..at].flat_map(done => text_of(done, scope.bindings) else [])
+
     match piece {
       :literal(text) => made.add(text)
       :source(source) => {
@@ -116,8 +159,24 @@ fn run_join(pieces: [Piece], scope: Scope) -> Value fails RunError {
 }
 
 fn run_record(fields: [Field], scope: Scope) -> Value fails RunError {
+  claim succeeds == Mapping.record(fields).can_run(scope.bindings)
+  claim if succeeds { Mapping.record(fields).makes(result, scope.bindings) }
+
   var made = Map<Text, Value>()
-  for field in fields {
+  for at, field in fields {
+    invariant every done in fields[..at] {
+      is_left_out(done, scope.bindings)
+        or (done.mapping.can_run(scope.bindings) and made.has(done.name))
+    }
+
+    invariant every name, value in made {
+      any done in fields {
+        done.name == name
+          and not is_left_out(done, scope.bindings)
+          and done.mapping.makes(value, scope.bindings)
+      }
+    }
+
     if field.is_optional and scope.lacks_all_of(field.mapping) { continue }
     made[field.name] = field.mapping.run_in(scope) catch e { fail e.under(:field(field.name)) }
   }
@@ -126,8 +185,16 @@ fn run_record(fields: [Field], scope: Scope) -> Value fails RunError {
 }
 
 fn run_list(items: [Mapping], scope: Scope) -> Value fails RunError {
+  claim succeeds == Mapping.list(items).can_run(scope.bindings)
+  claim if succeeds { Mapping.list(items).makes(result, scope.bindings) }
+
   var made = List<Value>()
   for at, item in items {
+    invariant made.size == at
+    invariant every i in 0..at {
+      items[i].can_run(scope.bindings) and items[i].makes(made[i], scope.bindings)
+    }
+
     made.push(item.run_in(scope) catch e { fail e.under(:index(at)) })
   }
 

@@ -95,5 +95,11 @@ pub fn Value.identity(self) -> Text {
 
 // Like `==`, except that two numbers are compared by their values, so that 1.0 matches 1.
 pub fn Value.matches(self, other: Value) -> Bool {
+  claim if self is :number(a) and other is :number(b) {
+    result == (a == b or a.compare(b) == 0)
+  } else {
+    if result { self == other }
+  }
+
   self == other or (self is :number(a) and other is :number(b) and a.compare(b) == 0)
 }

@@ -1,0 +1,266 @@
+// What a mapping means, in terms that claims can use. None of this runs, and it's kept apart from
+// the code that does, so that one slip can't change both.
+//
+// `names` is what a part of a mapping can read: the input, and then what each loop has named.
+
+part of mappings
+
+pub spec fn Mapping.accepts(self, input: Value) -> Bool {
+  @can_run([Binding { name: input_name, value: input }])
+}
+
+pub spec fn Mapping.turns(self, input: Value, output: Value) -> Bool {
+  @makes(output, [Binding { name: input_name, value: input }])
+}
+
+// Whether there's everything that the mapping needs, and all of it is of the right kind.
+spec fn Mapping.can_run(self, names: [Binding]) -> Bool {
+  match self {
+    :source(source) => value_of(source, names) is not none
+    :constant(_) => true
+    :join(pieces) => every piece in pieces { text_of(piece, names) is not none }
+    :record(fields) => every field in fields {
+      is_left_out(field, names) or field.mapping.can_run(names)
+    }
+    :list(items) => every item in items { item.can_run(names) }
+    :for_each(head, body) => head.visits(names) is some(visits)
+      and every visit in visits { body.can_run(visit.names) }
+  }
+}
+
+// Whether `output` is what the mapping makes.
+spec fn Mapping.makes(self, output: Value, names: [Binding]) -> Bool {
+  match self {
+    :source(source) => value_of(source, names) is some(value) and identical(output, value)
+    :constant(value) => identical(output, value)
+    :join(pieces) =>
+      output is :text(text) and text == pieces.flat_map(piece => text_of(piece, names) else [])
+    :record(fields) => output is :record(made)
+      and (every field in fields { is_left_out(field, names) or made.has(field.name) })
+      and every name, value in made.value {
+        any field in fields {
+          field.name == name and not is_left_out(field, names) and field.mapping.makes(value, names)
+        }
+      }
+    :list(items) => output is :list(made)
+      and made.size == items.size
+      and every at, item in items { item.makes(made.value[at], names) }
+    :for_each(head, body) => {
+      visits = head.visits(names) else return false
+      if head.grouping is some(grouping) and grouping.is_keyed {
+        output is :record(made)
+          and (every visit in visits {
+            any name, _ in made.value { name == visit.label }
+          })
+          and every name, value in made.value {
+            any visit in visits { name == visit.label and body.makes(value, visit.names) }
+          }
+      } else {
+        output is :list(made)
+          and made.size == visits.size
+          and every at, visit in visits { body.makes(made.value[at], visit.names) }
+      }
+    }
+  }
+}
+
+// The value that a source stands for. In a group, all the members have to agree on it.
+spec fn value_of(source: Source, names: [Binding]) -> Value? {
+  named = try innermost(source.name, names)
+  members = members_of(named) else return part_at(source.path.steps, named.value)
+  first = try part_at(source.path.steps, try members.first())
+  is_agreed = every member in members {
+    part_at(source.path.steps, member) is some(own) and own.matches(first)
+  }
+
+  if is_agreed { first } else { none }
+}
+
+// A source is there even if a group's members disagree on it, or only some of them have it.
+spec fn is_there(source: Source, names: [Binding]) -> Bool {
+  named = innermost(source.name, names) else return false
+  any whole in members_of(named) else [named.value] {
+    part_at(source.path.steps, whole) is not none
+  }
+}
+
+spec fn innermost(name: Str, names: [Binding]) -> Binding? {
+  names[try names.find_last_where(named => named.name == name)]
+}
+
+spec fn members_of(named: Binding) -> [Value]? {
+  if named.group_of is not none and named.value is :list(members) { members.value } else { none }
+}
+
+spec fn text_of(piece: Piece, names: [Binding]) -> [u8]? {
+  match piece {
+    :literal(text) => text
+    :source(source) => spelling_of(try value_of(source, names))
+  }
+}
+
+spec fn spelling_of(value: Value) -> [u8]? {
+  match value {
+    :text(text) => text
+    :number(number) => number.source
+    else => none
+  }
+}
+
+spec fn is_left_out(field: Field, names: [Binding]) -> Bool {
+  field.is_optional and field.mapping.has_nothing_in(names)
+}
+
+// Whether the mapping needs sources, and has none of them. An optional field is then left out.
+spec fn Mapping.has_nothing_in(self, names: [Binding]) -> Bool {
+  @needs().size > 0 and every source in @needs() { not is_there(source, names) }
+}
+
+// The sources that are read outside the bodies of loops.
+spec fn Mapping.needs(self) -> [Source] {
+  match self {
+    :source(source) => [source]
+    :constant(_) => []
+    :join(pieces) =>
+      pieces.filter_map(piece => if piece is :source(source) { source } else { none })
+    :record(fields) => fields.flat_map(field => field.mapping.needs())
+    :list(items) => items.flat_map(item => item.needs())
+    :for_each(head, _) => [head.over]
+  }
+}
+
+// One run of a loop's body. `label` is its group's, if it has one.
+spec data Visit { label: [u8], names: [Binding] }
+
+// One visit for each item that's kept, or for each group of them. It's none if the loop is refused.
+spec fn Loop.visits(self, names: [Binding]) -> [Visit]? {
+  :list(items) = try value_of(@over, names) else return none
+  if not @can_walk(items.value) { return none }
+
+  kept = @kept(items.value)
+  grouping = @grouping else return kept.map(item => @visit_to_item(item, names))
+  labels_of(grouping, kept).map(label => @visit_to_group(label, grouping, kept, names))
+}
+
+spec fn Loop.visit_to_item(self, item: Value, names: [Binding]) -> Visit {
+  Visit { label: [], names: names + [Binding { name: @name, value: item }] }
+}
+
+spec fn Loop.visit_to_group(
+  self,
+  label: [u8],
+  grouping: Grouping,
+  kept: [Value],
+  names: [Binding],
+) -> Visit {
+  require kept.size <= Size.max_items()
+
+  value = Value.of_list(group_of(label, grouping, kept))
+  members = Binding { name: grouping.members, value }
+  Visit {
+    label,
+    names: names + [members, Binding { name: @name, value, group_of: grouping.members }],
+  }
+}
+
+spec fn Loop.can_walk(self, items: [Value]) -> Bool {
+  if not @can_judge(items) { return false }
+  grouping = @grouping else return true
+  every item in @kept(items) { label_of(grouping, item) is not none }
+}
+
+spec fn Loop.can_judge(self, items: [Value]) -> Bool {
+  filter = @filter else return true
+  every item in items { verdict(filter, item) is not none }
+}
+
+spec fn Loop.kept(self, items: [Value]) -> [Value] {
+  items.filter(item => if @filter is some(filter) { verdict(filter, item) == true } else { true })
+}
+
+// Whether an item passes a filter, or none if the filter can't tell.
+spec fn verdict(filter: Filter, item: Value) -> Bool? {
+  value = part_at(filter.path.steps, item) else Value.null
+  match (filter.test, value) {
+    (:equal(other), _) => value.matches(other)
+    (:not_equal(other), _) => not value.matches(other)
+    (:present, _) => value is not :null
+    (:absent, _) => value is :null
+    (:compare(_, _), :null) => false
+    (:compare(:under, limit), :number(number)) => (try number.compare(limit)) < 0
+    (:compare(:at_most, limit), :number(number)) => (try number.compare(limit)) <= 0
+    (:compare(:at_least, limit), :number(number)) => (try number.compare(limit)) >= 0
+    (:compare(:over, limit), :number(number)) => (try number.compare(limit)) > 0
+    (:compare(_, _), _) => none
+  }
+}
+
+// What an item is grouped by. A keyed record's names keep their spelling.
+spec fn label_of(grouping: Grouping, item: Value) -> [u8]? {
+  key = try part_at(grouping.key.steps, item)
+  if grouping.is_keyed { return spelling_of(key) }
+  if key.identity() returns identity { return identity }
+  none
+}
+
+// The items' different labels, in the order that they first appear.
+spec fn labels_of(grouping: Grouping, items: [Value]) -> [[u8]] {
+  last = items.last() else return []
+  earlier = labels_of(grouping, items[..items.size - 1])
+  if label_of(grouping, last) is some(label) and not earlier.has(label) {
+    earlier + [label]
+  } else {
+    earlier
+  }
+}
+
+spec fn group_of(label: [u8], grouping: Grouping, items: [Value]) -> [Value] {
+  items.filter(item => label_of(grouping, item) is some(own) and own == label)
+}
+
+// Whatever else a mapping does, a hole in the input is never papered over.
+pub proof fn a_missing_source_is_refused(mapping: Mapping, path: Path, input: Value) {
+  claim if mapping.insists_on(Source { path }) and part_at(path.steps, input) is none {
+    not mapping.accepts(input)
+  }
+
+  cannot_run_without(mapping, Source { path }, [Binding { name: input_name, value: input }])
+}
+
+// Whether the source is copied, joined or looped over, outside any optional field or loop's body.
+pub spec fn Mapping.insists_on(self, source: Source) -> Bool {
+  match self {
+    :source(own) => own == source
+    :constant(_) => false
+    :join(pieces) => any piece in pieces { piece is :source(own) and own == source }
+    :record(fields) => any field in fields {
+      not field.is_optional and field.mapping.insists_on(source)
+    }
+    :list(items) => any item in items { item.insists_on(source) }
+    :for_each(head, _) => head.over == source
+  }
+}
+
+proof fn cannot_run_without(mapping: Mapping, source: Source, names: [Binding]) {
+  claim if mapping.insists_on(source) and value_of(source, names) is none {
+    not mapping.can_run(names)
+  }
+
+  if mapping is :record(fields) {
+    prove every field in fields {
+      if field.mapping.insists_on(source) and value_of(source, names) is none {
+        not field.mapping.can_run(names)
+      }
+    } by {
+      cannot_run_without(field.mapping, source, names)
+    }
+  }
+
+  if mapping is :list(items) {
+    prove every item in items {
+      if item.insists_on(source) and value_of(source, names) is none { not item.can_run(names) }
+    } by {
+      cannot_run_without(item, source, names)
+    }
+  }
+}
