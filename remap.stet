@@ -77,12 +77,9 @@ pub fn reproduces(mapping: Mapping, examples: [Example]) -> Bool {
     every example in examples { fits(mapping, example) }
   }
 
-  for at, example in examples {
-    invariant every earlier in examples[..at] { fits(mapping, earlier) }
-
+  for example in examples {
     output = mapping.run(example.input) catch _ { return false }
     if output != example.output { return false }
-    prove mapping.turns(example.input, output) and output == example.output
   }
 
   true

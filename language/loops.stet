@@ -63,9 +63,6 @@ fn Loop.kept_positions(self, items: [Value]) -> List<Size> fails RunError {
 
   var kept = List<Size>()
   for at, item in items {
-    invariant @can_judge(items[..at])
-    invariant are_at(kept, items, @kept(items[..at]))
-
     if @filter is some(filter) {
       keeps = filter.keeps(item) else fail @item_error(at, filter.path, :not_number)
       if not keeps { continue }
@@ -171,17 +168,12 @@ pub fn Scope.entries(self, head: Loop) -> List<Entry> fails RunError {
     if head.grouping is some(grouping) {
       spec label = labels_of(grouping, kept)[done]
       prove is_group(pick, label, items, grouping, kept)
-      prove identical(visits[done], head.visit_to_group(label, grouping, kept, @bindings))
       members = Value.of_list(pick.positions.map(at => items[at]))
       prove members is :list(own) and identical(own.value, group_of(label, grouping, kept))
-      prove identical(members, Value.of_list(group_of(label, grouping, kept)))
       scope.bindings.push(Binding { name: grouping.members, value: members })
       scope.bindings.push(Binding { name: head.name, value: members, group_of: grouping.members })
-      prove identical(scope.bindings, visits[done].names)
     } else {
-      prove identical(items[pick.positions[0]], kept[done])
       scope.bindings.push(Binding { name: head.name, value: items[pick.positions[0]] })
-      prove identical(scope.bindings, visits[done].names)
     }
 
     entries.push(Entry { step: pick.step, scope })

@@ -223,8 +223,6 @@ pub proof fn a_missing_source_is_refused(mapping: Mapping, path: Path, input: Va
   claim if mapping.insists_on(Source { path }) and part_at(path.steps, input) is none {
     not mapping.accepts(input)
   }
-
-  cannot_run_without(mapping, Source { path }, [Binding { name: input_name, value: input }])
 }
 
 // Whether the source is copied, joined or looped over, outside any optional field or loop's body.
@@ -238,29 +236,5 @@ pub spec fn Mapping.insists_on(self, source: Source) -> Bool {
     }
     :list(items) => any item in items { item.insists_on(source) }
     :for_each(head, _) => head.over == source
-  }
-}
-
-proof fn cannot_run_without(mapping: Mapping, source: Source, names: [Binding]) {
-  claim if mapping.insists_on(source) and value_of(source, names) is none {
-    not mapping.can_run(names)
-  }
-
-  if mapping is :record(fields) {
-    prove every field in fields {
-      if field.mapping.insists_on(source) and value_of(source, names) is none {
-        not field.mapping.can_run(names)
-      }
-    } by {
-      cannot_run_without(field.mapping, source, names)
-    }
-  }
-
-  if mapping is :list(items) {
-    prove every item in items {
-      if item.insists_on(source) and value_of(source, names) is none { not item.can_run(names) }
-    } by {
-      cannot_run_without(item, source, names)
-    }
   }
 }

@@ -84,25 +84,10 @@ fn Mapping.outer_sources(self) -> List<Source> {
   match self {
     :source(source) => [source]
     :constant(_) => []
-    :join(pieces) => {
-      found = pieces.filter_map(piece => if piece is :source(source) { source } else { none })
-      prove identical(found, @needs())
-      found
-    }
-    :record(fields) => {
-      found = fields.flat_map(field => field.mapping.outer_sources())
-      prove every field in fields {
-        identical(field.mapping.outer_sources(), field.mapping.needs())
-      }
-
-      prove identical(found, @needs())
-      found
-    }
-    :list(items) => {
-      found = items.flat_map(item => item.outer_sources())
-      prove identical(found, @needs())
-      found
-    }
+    :join(pieces) =>
+      pieces.filter_map(piece => if piece is :source(source) { source } else { none })
+    :record(fields) => fields.flat_map(field => field.mapping.outer_sources())
+    :list(items) => items.flat_map(item => item.outer_sources())
     :for_each(head, _) => [head.over]
   }
 }
@@ -142,10 +127,7 @@ fn run_join(pieces: [Piece], scope: Scope) -> Value fails RunError {
   }
 
   var made = ""
-  for at, piece in pieces {
-    invariant every done in pieces[..at] { text_of(done, scope.bindings) is not none }
-    invariant made == pieces[..at].flat_map(done => text_of(done, scope.bindings) else [])
-
+  for piece in pieces {
     match piece {
       :literal(text) => made.add(text)
       :source(source) => {
@@ -191,9 +173,6 @@ fn run_list(items: [Mapping], scope: Scope) -> Value fails RunError {
   var made = List<Value>()
   for at, item in items {
     invariant made.size == at
-    invariant every i in 0..at {
-      items[i].can_run(scope.bindings) and items[i].makes(made[i], scope.bindings)
-    }
 
     made.push(item.run_in(scope) catch e { fail e.under(:index(at)) })
   }

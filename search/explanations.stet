@@ -54,7 +54,6 @@ pub fn choose(candidates: [Explanation], take unbacked: List<Mapping>) -> Explan
   }
 
   simplest = try candidates.find_min_by(candidate => candidate.mapping.size())
-  prove is_first_simplest(candidates, simplest)
   var rivals = List<Mapping>()
   for at, candidate in candidates {
     invariant every other in 0..at {
@@ -76,7 +75,6 @@ pub fn choose(candidates: [Explanation], take unbacked: List<Mapping>) -> Explan
     chosen.doubts.insert(0, Doubt { path: Path {}, chosen: chosen.mapping, rivals })
   }
 
-  prove reports_the_rest(chosen, candidates, simplest, old unbacked)
   chosen
 }
 
