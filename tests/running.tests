@@ -1,5 +1,8 @@
-import remap { Field, Mapping, Path, Source }
+import random
+import remap { Field, Mapping, Path, Source, Value }
+import ./drawing { damaged, random_task }
 import ./helpers { outcome }
+import ./model
 
 fn path(names: [Str]) -> Path { Path { steps: names.map(name => :field(name)) } }
 
@@ -30,3 +33,27 @@ test "a mapping is shown on one line or on several" {
 }
 
 expect card().size() == 6
+
+fn outcome_by_model(mapping: Mapping, input: Value) -> Text {
+  output = model.run(mapping, input) catch e { return "{e}" }
+  "{output}"
+}
+
+test "a mapping gives the model's output or its very refusal, whether it's built or learned" (
+  seed: u64,
+) {
+  var rng = random.new(seed)
+  task = random_task(edit rng)
+  var mappings: List<Mapping> = [task.conversion]
+  examples = task.random_examples(3, edit rng)
+  if (remap.learn(examples) catch _ { none }) is some(learned) {
+    mappings.append([learned.mapping] + learned.rivals().first_items(5))
+  }
+
+  for _ in 0..10 {
+    input = damaged(task.shape.random_value(edit rng), edit rng)
+    for mapping in mappings {
+      expect outcome(mapping, "{input}") == outcome_by_model(mapping, input)
+    }
+  }
+}

@@ -1,0 +1,227 @@
+// Draws a shape for the inputs, records of that shape, and a conversion that reads them.
+
+import json
+import random { Rng }
+import remap { Example, Field, Filter, Grouping, Loop, Mapping, Path, Piece, Source, Step, Value }
+import ./model
+
+// There are few values of each kind, so that wrong mappings often fit the first examples.
+type Kind = word | label | number | flag
+
+pub type Shape = scalar(Kind) | record(List<Slot>) | list(Shape) | row(List<Kind>)
+
+pub data Slot { name: Text, shape: Shape, is_optional: Bool }
+
+fn pick<T: Copy>(choices: [T], edit rng: Rng) -> T { choices[rng.below(choices.size)] }
+
+pub fn number(n: Int) -> Value { :number(json.Number.from_int(n)) }
+
+fn random_record_shape(edit rng: Rng, depth: Int) -> Shape {
+  var slots = List<Slot>()
+  for name in ["a", "b", "c", "d"].first_items(2 + rng.below(3)) {
+    shape: Shape = match if depth == 0 { 9 } else { rng.below(10) } {
+      0 => random_record_shape(edit rng, depth - 1)
+      1 => :row([pick(Kind.all, edit rng), pick(Kind.all, edit rng)])
+      2 => :list(:scalar(pick(Kind.all, edit rng)))
+      3 => :list(random_record_shape(edit rng, depth - 1))
+      else => :scalar(pick(Kind.all, edit rng))
+    }
+
+    slots.push(Slot { name, shape, is_optional: rng.below(6) == 0 })
+  }
+
+  // Most of what's hard to learn takes a list of records.
+  if depth == 2 {
+    slots.push(Slot {
+      name: "e",
+      shape: :list(random_record_shape(edit rng, 1)),
+      is_optional: false,
+    })
+  }
+
+  :record(slots)
+}
+
+fn Kind.random_value(self, edit rng: Rng) -> Value {
+  match self {
+    :word => :text("w{rng.below(30)}")
+    :label => :text("k{rng.below(3)}")
+    :number => number(rng.below(10))
+    :flag => :bool(rng.below(2) == 0)
+  }
+}
+
+pub fn Shape.random_value(self, edit rng: Rng) -> Value {
+  match self {
+    :scalar(kind) => kind.random_value(edit rng)
+    :row(kinds) => Value.of_list(kinds.map(kind => kind.random_value(edit rng)))
+    :list(item) => Value.of_list(List.filled_by(rng.below(5), _ => item.random_value(edit rng)))
+    :record(slots) => {
+      var fields = Map<Text, Value>()
+      for slot in slots {
+        if slot.is_optional and rng.below(3) == 0 { continue }
+        fields[slot.name] = slot.shape.random_value(edit rng)
+      }
+
+      Value.of_fields(fields)
+    }
+  }
+}
+
+// Something that a conversion can read. `is_optional` says that some records lack it.
+data Readable { source: Source, shape: Shape, is_optional: Bool = false }
+
+fn Readable.then(self, step: Step, shape: Shape, is_optional: Bool) -> Readable {
+  Readable { source: Source { ..@source, path: @source.path.then(step) }, shape, is_optional }
+}
+
+// Returns this and its parts, other than the parts of what may be missing.
+fn Readable.parts(self) -> List<Readable> {
+  var found: List<Readable> = [self]
+  if @is_optional { return found }
+  match @shape {
+    :record(slots) => for slot in slots {
+      found.append(@then(:field(slot.name), slot.shape, slot.is_optional).parts())
+    }
+    :row(kinds) => for at, kind in kinds { found.push(@then(:index(at), :scalar(kind), false)) }
+    else => {}
+  }
+
+  found
+}
+
+// Prefers what comes last, which belongs to the innermost loop.
+fn pick_readable(among: [Readable], edit rng: Rng) -> Readable {
+  among[max(rng.below(among.size), rng.below(among.size))]
+}
+
+fn random_mapping(readables: [Readable], depth: Int, edit rng: Rng) -> Mapping {
+  sure = readables.filter(each => not each.is_optional)
+  spellable = sure.filter(each => each.shape is :scalar(kind) and kind != :flag)
+  lists = sure.filter(each => each.shape is :list(_))
+  match rng.below(if depth == 0 { 6 } else { 16 }) {
+    0 => :constant(pick([Value.text("v"), number(2), Value.null], edit rng))
+    1 | 2 if not spellable.is_empty() => {
+      var pieces: List<Piece> = [:source(pick_readable(spellable, edit rng).source)]
+      pieces.push(:literal(pick(["-", ", ", " of "], edit rng)))
+      if rng.below(3) > 0 {
+        pieces.push(:source(pick_readable(spellable, edit rng).source))
+      }
+
+      :join(pieces)
+    }
+    6 => :list(List.filled_by(2, _ => random_mapping(readables, 0, edit rng)))
+    7..=9 => random_record(readables, depth, edit rng)
+    10..=15 if not lists.is_empty() =>
+      random_loop(pick_readable(lists, edit rng), readables, depth, edit rng)
+    else => :source(pick_readable(sure, edit rng).source)
+  }
+}
+
+fn random_record(readables: [Readable], depth: Int, edit rng: Rng) -> Mapping {
+  var fields = List<Field>()
+  for name in ["x", "y", "z"].first_items(1 + rng.below(3)) {
+    fields.push(Field { name, mapping: random_mapping(readables, depth - 1, edit rng) })
+  }
+
+  optional = readables.filter(each => each.is_optional)
+  if not optional.is_empty() and rng.below(2) == 0 {
+    only = Readable { ..pick_readable(optional, edit rng), is_optional: false }
+    mapping = match only.shape {
+      :list(_) => random_loop(only, readables, depth, edit rng)
+      :scalar(kind) if kind != :flag and rng.below(2) == 0 =>
+        :join([:literal("#"), :source(only.source)])
+      else => :source(only.source)
+    }
+
+    fields.push(Field { name: "maybe", mapping, is_optional: true })
+  }
+
+  :record(fields)
+}
+
+fn random_loop(list: Readable, readables: [Readable], depth: Int, edit rng: Rng) -> Mapping {
+  :list(shape) = list.shape else panic("a loop is over a list")
+  item = Readable { source: Source { name: "item{depth}" }, shape }
+  columns = item.parts().filter(each => each.shape is :scalar(_))
+  var head = Loop { name: item.source.name, over: list.source }
+  if not columns.is_empty() and rng.below(2) == 0 {
+    head.filter = random_filter(pick(columns, edit rng), edit rng)
+  }
+
+  // No loop is over a list that a loop around it is already walking.
+  var inner = readables.filter(each => not each.source.holds(list.source))
+  keys = columns.filter(each => not each.is_optional and each.shape is :scalar(:label | :number))
+  if keys.is_empty() or rng.below(2) == 0 {
+    inner.append(item.parts())
+    return :for_each(head, random_mapping(inner, max(depth - 1, 0), edit rng))
+  }
+
+  key = pick(keys, edit rng)
+  members = Readable { source: Source { name: "members{depth}" }, shape: list.shape }
+  head.grouping = Grouping {
+    key: key.source.path,
+    members: members.source.name,
+    is_keyed: rng.below(2) == 0,
+  }
+
+  inner.extend([key, members])
+  :for_each(head, random_mapping(inner, max(depth - 1, 0), edit rng))
+}
+
+fn random_filter(column: Readable, edit rng: Rng) -> Filter {
+  test: remap.Test = match column.shape {
+    _ if column.is_optional and rng.below(2) == 0 => pick([remap.Test.present, :absent], edit rng)
+    :scalar(:flag) => :equal(:bool(rng.below(2) == 0))
+    :scalar(:number) => :compare(pick(remap.Comparison.all, edit rng), json.Number.from_int(4))
+    :scalar(:label) if rng.below(2) == 0 => :equal(:text("k1"))
+    :scalar(:label) => :not_equal(:text("k1"))
+    else => :not_equal(:text("w1"))
+  }
+
+  Filter { path: column.source.path, test }
+}
+
+// A conversion that someone might want, and the shape of the records that it's for.
+pub data Task { shape: Shape, conversion: Mapping }
+
+pub fn random_task(edit rng: Rng) -> Task {
+  shape = random_record_shape(edit rng, 2)
+  readables = Readable { source: Source {}, shape }.parts()
+  Task { shape, conversion: random_mapping(readables, 3, edit rng) }
+}
+
+pub fn Task.example(self, input: Value) -> Example {
+  output = model.output_of(@conversion, input) else panic("a conversion fits its shape")
+  Example { input, output }
+}
+
+pub fn Task.random_examples(self, count: Int, edit rng: Rng) -> List<Example> {
+  List.filled_by(count, _ => @example(@shape.random_value(edit rng)))
+}
+
+// Returns the value with a few parts missing, of the wrong kind, or spelled in another way.
+pub fn damaged(value: Value, edit rng: Rng) -> Value {
+  if rng.below(25) == 0 {
+    odd = [`null`, `"4"`, `true`, `4.5`, `[]`, `[1]`, `[1.0]`, `{}`]
+    return Value.parse(pick(odd, edit rng)) catch _ { panic("it's JSON") }
+  }
+
+  match value {
+    :number(whole) if rng.below(4) == 0 => Value.parse("{whole.source}.0") catch _ {
+      panic("the number is whole")
+    }
+    :list(items) => Value.of_list(items.filter_map(item => {
+      if rng.below(15) == 0 { none } else { damaged(item, edit rng) }
+    }))
+    :record(fields) => {
+      var kept = Map<Text, Value>()
+      for name, part in fields.value {
+        if rng.below(15) > 0 { kept[name] = damaged(part, edit rng) }
+      }
+
+      Value.of_fields(kept)
+    }
+    else => value
+  }
+}

@@ -1,0 +1,215 @@
+// A slow, plain way to run a mapping, written from README.md and NOTES.md. It calls nothing of the
+// package's that reads a value, so the tests can judge `run` and `learn` by it.
+
+import remap { Filter, Loop, Mapping, Path, Problem, RunError, Source, Step, Value }
+
+// What a name stands for: one value, or the members of a group.
+pub data Named { name: Text, values: List<Value> }
+
+// Where a part of a mapping is run: the output that it makes, and what it can read.
+pub data Place { output: List<Step> = [], names: List<Named> }
+
+pub fn Place.at_top(input: Value) -> Place {
+  Place { names: [Named { name: "input", values: [input] }] }
+}
+
+pub fn Place.inside(self, step: Step, names: List<Named> = []) -> Place {
+  Place { output: @output + [step], names: @names + names }
+}
+
+fn Place.refusal(self, source: Source, problem: Problem) -> RunError {
+  RunError { output: Path { steps: @output }, source, problem }
+}
+
+pub fn run(mapping: Mapping, input: Value) -> Value fails RunError {
+  Place.at_top(input).make(mapping)
+}
+
+pub fn output_of(mapping: Mapping, input: Value) -> Value? {
+  run(mapping, input) catch _ { none }
+}
+
+pub fn Place.make(self, mapping: Mapping) -> Value fails RunError {
+  var items = List<Value>(), fields = Map<Text, Value>()
+  match mapping {
+    :source(source) => @read(source)
+    :constant(value) => value
+    :join(pieces) => :text(
+      pieces
+        .map(piece => match piece {
+          :literal(text) => text
+          :source(source) => spelled(@read(source)) else fail @refusal(source, :not_text)
+        })
+        .join("")
+    )
+    :record(parts) => {
+      for part in parts {
+        if part.is_optional and @leaves_out(part.mapping) { continue }
+        fields[part.name] = @inside(:field(part.name)).make(part.mapping)
+      }
+
+      Value.of_fields(fields)
+    }
+    :list(parts) => {
+      for at, part in parts { items.push(@inside(:index(at)).make(part)) }
+      Value.of_list(items)
+    }
+    :for_each(head, body) => {
+      for entry in @entries(head) {
+        made = entry.make(body)
+        if entry.output.last() is some(:field(name)) {
+          fields[name] = made
+        } else {
+          items.push(made)
+        }
+      }
+
+      if head.grouping?.is_keyed == true { Value.of_fields(fields) } else { Value.of_list(items) }
+    }
+  }
+}
+
+fn Place.look(self, source: Source) -> List<Value?> {
+  named = @names.last_where(named => named.name == source.name) else return [none]
+  named.values.map(value => part_at(source.path.steps, value))
+}
+
+pub fn Place.read(self, source: Source) -> Value fails RunError {
+  found = @look(source)
+  present = found.filter_map(value => value)
+  if present.is_empty() { fail @refusal(source, :missing) }
+  if present.size < found.size or not present.all(value => is_same(value, present[0])) {
+    fail @refusal(source, :not_shared)
+  }
+
+  present[0]
+}
+
+pub fn Place.leaves_out(self, mapping: Mapping) -> Bool {
+  sources = sources_outside_loops(mapping)
+  sources.size > 0 and sources.all(source => @look(source).all(value => value is none))
+}
+
+fn sources_outside_loops(mapping: Mapping) -> List<Source> {
+  match mapping {
+    :source(source) => [source]
+    :constant(_) => []
+    :join(pieces) => pieces.filter_map(piece => if piece is :source(own) { own } else { none })
+    :record(fields) => fields.flat_map(field => sources_outside_loops(field.mapping))
+    :list(items) => items.flat_map(item => sources_outside_loops(item))
+    :for_each(head, _) => [head.over]
+  }
+}
+
+pub fn Place.items(self, head: Loop) -> List<Value> fails RunError {
+  :list(items) = @read(head.over) else fail @refusal(head.over, :not_list)
+  items.value
+}
+
+// Returns where the loop's body is run, once for each entry that it writes.
+pub fn Place.entries(self, head: Loop) -> List<Place> fails RunError {
+  var kept = List<(Size, Value)>()
+  for at, item in @items(head) {
+    if head.filter is some(filter) {
+      passed = passes(item, filter) else fail @refusal(in_item(head, at, filter.path), :not_number)
+      if not passed { continue }
+    }
+
+    kept.push((at, item))
+  }
+
+  grouping = head.grouping else return List.filled_by(kept.size, at => {
+    @inside(:index(at), [Named { name: head.name, values: [kept[at].1] }])
+  })
+
+  var keys = List<Value>(), groups = List<List<Value>>()
+  for (at, item) in kept {
+    source = in_item(head, at, grouping.key)
+    var key = part_at(grouping.key.steps, item) else fail @refusal(source, :missing)
+    if grouping.is_keyed {
+      key = :text(spelled(key) else fail @refusal(source, :not_text))
+    }
+
+    if keys.find_where(other => is_same_key(other, key)) is some(group) {
+      groups[group].push(item)
+    } else {
+      keys.push(key)
+      groups.push([item])
+    }
+  }
+
+  List.filled_by(groups.size, at => {
+    step: Step = if grouping.is_keyed and keys[at] is :text(name) {
+      :field(name)
+    } else {
+      :index(at)
+    }
+
+    members = Named { name: grouping.members, values: [Value.of_list(groups[at])] }
+    @inside(step, [members, Named { name: head.name, values: groups[at] }])
+  })
+}
+
+fn in_item(head: Loop, at: Size, path: Path) -> Source {
+  Source { ..head.over, path: Path { steps: head.over.path.steps + [:index(at)] + path.steps } }
+}
+
+// Returns none if a threshold meets something that's neither a number nor null.
+pub fn passes(item: Value, filter: Filter) -> Bool? {
+  value = part_at(filter.path.steps, item) else :null
+  match filter.test {
+    :equal(other) => is_same(value, other)
+    :not_equal(other) => not is_same(value, other)
+    :present => value != :null
+    :absent => value == :null
+    :compare(_, _) if value == :null => false
+    :compare(comparison, limit) => {
+      excess = (try amount(value)) - (try amount(:number(limit)))
+      match comparison {
+        :under => excess < 0.0
+        :at_most => excess <= 0.0
+        :at_least => excess >= 0.0
+        :over => excess > 0.0
+      }
+    }
+  }
+}
+
+pub fn part_at(steps: [Step], whole: Value) -> Value? {
+  var value = whole
+  for step in steps {
+    value = match (step, value) {
+      (:field(name), :record(fields)) => try fields.get(name)
+      (:index(at), :list(items)) => try items.get(at)
+      else => return none
+    }
+  }
+
+  value
+}
+
+fn spelled(value: Value) -> Text? {
+  match value {
+    :text(text) => text
+    :number(number) => number.source
+    else => none
+  }
+}
+
+// The tests' numbers are small enough for a float to tell them apart.
+fn amount(value: Value) -> F64? {
+  if value is :number(number) { number.source.to_float() } else { none }
+}
+
+fn is_same(a: Value, b: Value) -> Bool { a == b or (amount(a) is some(n) and amount(b) == n) }
+
+// Unlike `is_same`, this matches 1 with 1.0 inside lists and records too.
+pub fn is_same_key(a: Value, b: Value) -> Bool {
+  match (a, b) {
+    (:list(xs), :list(ys)) => xs.size == ys.size
+      and every at, x in xs.value { is_same_key(x, ys.value[at]) }
+    (:record(xs), :record(ys)) =>
+      xs.size == ys.size and xs.all((name, x) => ys.get(name) is some(y) and is_same_key(x, y))
+    else => is_same(a, b)
+  }
+}
