@@ -1,0 +1,95 @@
+// A value has to be seen twice before it's written into a mapping.
+
+import random
+import remap { Example, Filter, Loop, Mapping, Source, Value }
+import ./drawing { damaged, random_task }
+import ./helpers { examples, remembers_names }
+import ./model
+import ./parts { Part, parts_of }
+
+// Returns what the mapping has in it on too little evidence, by the rules in README.md.
+pub fn memorized(mapping: Mapping, given: [Example]) -> List<Text> {
+  parts_of(mapping, given).flat_map(part => part.lone_constants() + part.lone_choices())
+}
+
+fn Part.lone_constants(self) -> List<Text> {
+  if Set.of(@sightings.map(seen => seen.origin)).size >= 2 { return [] }
+  match @mapping {
+    :constant(value) => ["{value}"]
+    :join(pieces) => pieces.filter_map(piece => {
+      :literal(text) = piece else return none
+      if text.bytes.any(byte => byte.is_letter() or byte.is_digit()) { text } else { none }
+    })
+    else => []
+  }
+}
+
+// Positions and filters. Unlike a constant, one of these may be a rival when it was seen once.
+fn Part.lone_choices(self) -> List<Text> {
+  var found = @sources().filter(source => @is_lone_position(source)).map(source => "{source}")
+  if @mapping is :for_each(head, _) and head.filter is some(filter) and not @backs(filter, head) {
+    found.push("{filter}")
+  }
+
+  found
+}
+
+fn Part.is_lone_position(self, source: Source) -> Bool {
+  values = @sightings.map(seen => seen.value_of(:source(source)))
+  source.path.steps.any(step => step is :index(_)) and values.all(value => value == values[0])
+}
+
+fn Part.backs(self, filter: Filter, head: Loop) -> Bool {
+  // A list that's met again, in a repeated example or from another entry, shows nothing new.
+  var lists = List<(Size, List<Value>)>()
+  for seen in @sightings {
+    items = seen.items(head)
+    is_known = lists.any(((origin, known)) => {
+      origin == seen.origin and model.is_same_key(Value.of_list(known), Value.of_list(items))
+    })
+
+    if not is_known { lists.push((seen.origin, items)) }
+  }
+
+  items = lists.flat_map(((_, list)) => list)
+  passing = items.count(item => model.passes(item, filter) == true)
+  match filter.test {
+    :present | :absent | :equal(:bool(_)) | :not_equal(:bool(_)) => true
+    :equal(_) => passing >= 2
+    :not_equal(_) => items.size - passing >= 2
+    :compare(_, _) => {
+      numbers = items.count(item => model.part_at(filter.path.steps, item) is some(:number(_)))
+      passing >= 2 and numbers - passing >= 2
+    }
+  }
+}
+
+test "the check for memorized values finds each kind" {
+  once = examples([`{"id": 1, "at": [5], "xs": [{"s": "a"}, {"s": "b"}], "ns": [1, 7]} -> 0`])
+  mapping = remap.learn(examples([
+    `{"id": 1, "at": [5], "xs": [{"s": "a"}, {"s": "b"}, {"s": "c"}], "ns": [1, 7, 8]} -> [0, "No. 1", 5, [{"s": "a"}], [7, 8]]`,
+    `{"id": 2, "at": [6], "xs": [{"s": "d"}, {"s": "a"}], "ns": [9, 6]} -> [0, "No. 2", 6, [{"s": "a"}], [9]]`,
+  ])).mapping
+
+  expect memorized(mapping, once + once) == ["0", "No. ", "input.at[0]", `.s == "a"`, ". >= 7"]
+}
+
+test "nothing that was seen once is written into a mapping, at any depth" (seed: u64) {
+  var rng = random.new(seed)
+  for _ in 0..10 {
+    task = random_task(edit rng)
+    var given = task.random_examples(1 + rng.below(3), edit rng)
+
+    // What no conversion explains is the most tempting to memorize.
+    if rng.below(3) == 0 { given[0].output = damaged(given[0].output, edit rng) }
+    outputs = given.map(example => example.output)
+    repeats = given.first_items(rng.below(3))
+    learned = remap.learn(given + repeats) catch _ { continue }
+    expect memorized(learned.mapping, given) == []
+
+    for mapping in [learned.mapping] + learned.rivals() {
+      expect parts_of(mapping, given).flat_map(part => part.lone_constants()) == []
+      expect not remembers_names(mapping, outputs)
+    }
+  }
+}

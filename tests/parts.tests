@@ -1,0 +1,63 @@
+// Takes a mapping apart, and says where the examples show each part at work.
+
+import remap { Example, Loop, Mapping, Path, Source, Value }
+import ./model { Place }
+
+// One run of a part. `origin` is the first example with the same input as the one that it's in.
+pub data Sighting { origin: Size, place: Place }
+
+// The mapping that makes the output at `path`.
+pub data Part { path: Path, mapping: Mapping, sightings: List<Sighting> }
+
+// The mapping has to run on every example's input.
+pub fn parts_of(mapping: Mapping, examples: [Example]) -> List<Part> {
+  sightings = examples.map(example => {
+    origin = examples.find_where(other => model.is_same_key(other.input, example.input))
+    Sighting { origin: origin else panic("it's among them"), place: Place.at_top(example.input) }
+  })
+
+  Part { path: Path {}, mapping, sightings }.with_inner_parts()
+}
+
+fn Part.with_inner_parts(self) -> List<Part> {
+  var inner = List<Part>()
+  match @mapping {
+    :source(_) | :constant(_) | :join(_) => {}
+    :record(fields) => for field in fields {
+      sightings =
+        @sightings.filter(seen => not (field.is_optional and seen.place.leaves_out(field.mapping)))
+      inner.push(Part { path: @path.then(:field(field.name)), mapping: field.mapping, sightings })
+    }
+    :list(items) => for at, mapping in items {
+      inner.push(Part { path: @path.then(:index(at)), mapping, sightings: @sightings })
+    }
+    :for_each(head, mapping) => {
+      sightings = @sightings.flat_map(seen => seen.entries(head).map(place => Sighting { ..seen, place }))
+      inner.push(Part { path: @path.then(:any_entry), mapping, sightings })
+    }
+  }
+
+  [self] + inner.flat_map(part => part.with_inner_parts())
+}
+
+// The sources that this part reads itself, and not through the parts inside it.
+pub fn Part.sources(self) -> List<Source> {
+  match @mapping {
+    :source(source) => [source]
+    :join(pieces) => pieces.filter_map(piece => if piece is :source(own) { own } else { none })
+    :for_each(head, _) => [head.over]
+    :constant(_) | :record(_) | :list(_) => []
+  }
+}
+
+pub fn Sighting.value_of(self, mapping: Mapping) -> Value {
+  @place.make(mapping) catch e { panic("the mapping runs on its examples, but {e}") }
+}
+
+pub fn Sighting.items(self, head: Loop) -> List<Value> {
+  @place.items(head) catch e { panic("the mapping runs on its examples, but {e}") }
+}
+
+pub fn Sighting.entries(self, head: Loop) -> List<Place> {
+  @place.entries(head) catch e { panic("the mapping runs on its examples, but {e}") }
+}
