@@ -24,7 +24,8 @@
 - A record or a list that's copied whole isn't doubted for being copied part by part, and a list that a loop explains isn't doubted for being picked by position.
 - A filter is only considered if some example drops an item. A grouping into a list is only considered if some example merges items, or lists each group's members.
 - A position is the first item of a list, or any text, number, flag or null in it. In a list of fixed length it can only be the latter. Only the outermost loop can be over a list that's reached by a position, and no loop is over a list that a loop around it is already walking.
-- A loop whose body ignores its item is only picked if the examples' lengths differ, or if a rival body reads the item.
+- A filter or a key only reads a position if the item is itself a list. So `where [1] == true` is found, and `where .at[1] == true` isn't.
+- A loop whose body ignores its item is only picked if it writes a keyed record, if a rival body reads the item, or if it has no filter or key and the examples' lengths differ.
 - From a single example, a join never has two fields meet between two digits.
 - A join takes texts and numbers, and refuses anything else, including null.
 - A filter treats a missing field as null. A threshold drops null, and refuses any other value that isn't a number.
@@ -33,5 +34,6 @@
 - Filters, and the keys of a list of groups, match 1 with 1.0. A keyed record's names keep their spelling.
 - Groups come in the order that their keys first appear. An item that lacks the key is refused, and so is reading a field from a group whose members disagree on it.
 - An optional field is left out only if all of its sources are missing. Null isn't missing. An optional list that has only been seen empty isn't explained.
+- A gap is only named inside a filtered or grouped list if something else there is explained from the item, and at a position if something other than a constant is explained in that list. Otherwise the list is blamed whole. From a single input, the gap is `[*]` if any list there has the same length.
 - Examples that contradict each other give a gap at the output where they differ.
 - A question about different outputs is preferred to one where a rival only fails, and a tie goes to the earlier input. An input that every rival refuses is never asked about.

@@ -3,6 +3,7 @@
 
 import ../language/mappings { Loop, Mapping, Source }
 import ../language/values { Value }
+import ./explanations { Explanation }
 import ./goals { Case, Goal }
 import ./heads { Candidate }
 
@@ -116,6 +117,13 @@ pub fn Alignment.is_read_by(self, body: Mapping) -> Bool {
   head = @heads[0]
   grouping = head.grouping else return body.reads(head.name)
   body.reads(grouping.members) or (body.reads(head.name) and (@merges or grouping.is_keyed))
+}
+
+// The simplest body may be a constant, or a field outside the loop, with a rival that reads the
+// item.
+pub fn Alignment.may_be_read_by(self, body: Explanation) -> Bool {
+  @is_read_by(body.mapping)
+    or body.doubts.any(doubt => doubt.rivals.any(rival => @is_read_by(rival)))
 }
 
 // Whether the loop owes nothing to a filter or a key, which could give the right length by chance.

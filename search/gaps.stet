@@ -1,9 +1,9 @@
 // Says which parts of the output are to blame when a search finds nothing.
 
-import ../language/mappings { Mapping }
 import ../language/paths { Path }
 import ../language/values { Value }
 import ./alignments { alignments }
+import ./explanations { Explanation }
 import ./goals { Goal }
 import ./search { explain }
 
@@ -21,9 +21,11 @@ pub Gap is Shown {
 // The parts of an output that nothing explains, and the mappings that explain the others.
 type Diagnosis {
   gaps: List<Gap> = [],
-  explained: List<Mapping> = [],
+  explained: List<Explanation> = [],
   // How many of the examples' values are inside the gaps.
   lost: Int = 0,
+  // Whether this is of a loop that needs a filter or a key, or explains nothing from its items.
+  may_be_chance: Bool = false,
 }
 
 // Returns the smallest parts of the goal's output that nothing explains.
@@ -31,9 +33,11 @@ pub fn find_gaps(goal: Goal) -> List<Gap> { diagnose(goal, Path {}).gaps }
 
 // allow(may-not-terminate): each level is given a smaller part of the outputs.
 fn diagnose(goal: Goal, path: Path) -> Diagnosis {
-  if explain(goal) is some(found) { return Diagnosis { explained: [found.mapping] } }
+  if explain(goal) is some(found) { return Diagnosis { explained: [found] } }
 
-  inside = as_loop(goal, path) else as_record(goal, path) else as_fixed_list(goal, path)
+  inside = as_loop(goal, path).map(found => found.or_by_position(goal, path))
+    else as_record(goal, path)
+    else as_fixed_list(goal, path)
   if inside is some(found) and not found.gaps.is_empty() { return found.reconsidered(goal, path) }
   lost = goal.cases.sum(case => count_values(case.output))
   Diagnosis { gaps: [Gap { path, reason: reason_for(goal) }], lost }
@@ -64,15 +68,22 @@ fn as_loop(goal: Goal, path: Path) -> Diagnosis? {
   var best: Diagnosis? = none
   for alignment in alignments(goal) {
     var found = diagnose(alignment.body_goal(goal), path.then(:any_entry))
-    is_credible = needs_keys
-      or alignment.is_evident()
-      or found.explained.any(part => alignment.is_read_by(part))
+    reads_items = found.explained.any(part => alignment.may_be_read_by(part))
+    is_credible = needs_keys or alignment.is_evident() or reads_items
     if not is_credible or (best is some(known) and known.lost <= found.lost) { continue }
-    found.explained.push(:source(alignment.heads[0].over))
+    found.explained.push(Explanation { mapping: :source(alignment.heads[0].over) })
+    found.may_be_chance = not (alignment.is_evident() and reads_items)
     best = found
   }
 
   best
+}
+
+// Any pair in the input is as long as a pair in the output. So a loop that may fit by chance gives
+// way to positions that explain more, if a second input shows that they do.
+fn Diagnosis.or_by_position(take self, goal: Goal, path: Path) -> Diagnosis {
+  if not @may_be_chance or not goal.has_two_inputs() { return self }
+  if as_fixed_list(goal, path) is some(other) and 0 < other.lost < @lost { other } else { self }
 }
 
 fn as_record(goal: Goal, path: Path) -> Diagnosis? {
@@ -89,7 +100,7 @@ fn as_record(goal: Goal, path: Path) -> Diagnosis? {
 fn as_fixed_list(goal: Goal, path: Path) -> Diagnosis? {
   var found = Diagnosis {}
   for at, part in try goal.item_goals() { found.add(diagnose(part, path.then(:index(at)))) }
-  if found.explained.all(mapping => mapping is :constant(_)) { none } else { found }
+  if found.explained.all(part => part.mapping is :constant(_)) { none } else { found }
 }
 
 fn reason_for(goal: Goal) -> Reason {

@@ -27,9 +27,9 @@ pub data Goal {
 } where cases.size > 0
 
 // Whether text or a constant that every case shares may be written into a mapping.
-pub fn Goal.backs_constants(self) -> Bool {
-  @may_memorize or @cases.any(case => case.origin != @cases[0].origin)
-}
+pub fn Goal.backs_constants(self) -> Bool { @may_memorize or @has_two_inputs() }
+
+pub fn Goal.has_two_inputs(self) -> Bool { @cases.any(case => case.origin != @cases[0].origin) }
 
 // A position in a list is only trusted once it has predicted two different values.
 pub fn Goal.backs_source(self, source: Source) -> Bool {

@@ -132,11 +132,7 @@ fn loop_body(alignment: Alignment, goal: Goal) -> Explanation? {
   body = try explain(alignment.body_goal(goal))
   if alignment.is_read_by(body.mapping) or head.is_keyed() { return body }
   if head.grouping is not none and not alignment.merges { return none }
-
-  // The simplest body may be a constant, with a rival that does read the item.
-  if body.doubts.any(doubt => doubt.rivals.any(rival => alignment.is_read_by(rival))) {
-    return body
-  }
+  if alignment.may_be_read_by(body) { return body }
 
   length = goal.cases[0].output.part_count()
   lengths_vary = goal.cases.any(case => case.output.part_count() != length)

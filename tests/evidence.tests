@@ -13,7 +13,7 @@ pub fn memorized(mapping: Mapping, given: [Example]) -> List<Text> {
 }
 
 fn Part.lone_constants(self) -> List<Text> {
-  if Set.of(@sightings.map(seen => seen.origin)).size >= 2 { return [] }
+  if @has_two_inputs() { return [] }
   match @mapping {
     :constant(value) => ["{value}"]
     :join(pieces) => pieces.filter_map(piece => {
@@ -35,8 +35,7 @@ fn Part.lone_choices(self) -> List<Text> {
 }
 
 fn Part.is_lone_position(self, source: Source) -> Bool {
-  values = @sightings.map(seen => seen.value_of(:source(source)))
-  source.path.steps.any(step => step is :index(_)) and values.all(value => value == values[0])
+  source.path.steps.any(step => step is :index(_)) and not @sees_two_values(source)
 }
 
 fn Part.backs(self, filter: Filter, head: Loop) -> Bool {

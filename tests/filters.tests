@@ -71,3 +71,10 @@ test "a gap inside a filtered list is named, and so is a list that no filter exp
   expect gaps([first, `[{"n": "d", "on": true}] -> [{"n": "d", "t": 3}]`]) == ["[*].t no_mapping"]
   expect gaps([`[1, 2, 3, 4, 5] -> [2, 4]`, `[6, 7, 8] -> [6, 8]`]) == [". no_mapping"]
 }
+
+test "a gap inside a filtered list is named even if only a rival reads the item" {
+  expect gaps([
+    `[{"s": "paid"}, {"s": "open"}, {"s": "paid"}] -> [{"s": "paid", "t": 1}, {"s": "paid", "t": 2}]`,
+    `[{"s": "held"}, {"s": "paid"}] -> [{"s": "paid", "t": 3}]`,
+  ]) == ["[*].t no_mapping"]
+}

@@ -1,4 +1,4 @@
-import remap { Example, Learned, Mapping, Value }
+import remap { Example, Gap, Learned, Mapping, Path, Value }
 
 // Reads an example from each line, which is written as `input -> output`.
 pub fn examples(lines: [Str]) -> List<Example> {
@@ -38,6 +38,23 @@ pub fn gaps(lines: [Str]) -> List<Text> {
   }
 
   ["explained by {learned.mapping}"]
+}
+
+// Returns no gaps if a mapping is learned.
+pub fn gaps_of(given: [Example]) -> List<Gap> {
+  _ = remap.learn(given) catch e {
+    :unexplained(found) = e else panic("there are examples")
+    return found
+  }
+
+  []
+}
+
+// Whether `inner` is the output at `outer`, or is inside it. `[*]` stands for any entry.
+pub fn covers(outer: Path, inner: Path) -> Bool {
+  outer.steps.size <= inner.steps.size and every at, step in outer.steps {
+    step == inner.steps[at] or step == :any_entry or inner.steps[at] == :any_entry
+  }
 }
 
 // Returns the mapping's output for a record, or the message of its failure.

@@ -72,6 +72,20 @@ test "a list is blamed whole unless some position in it is explained" {
   expect gaps([`{"x": 1} -> [1]`, `{"x": 2} -> [2, 2]`]) == [". no_mapping"]
 }
 
+test "a pair in the input doesn't get the whole of a pair in the output blamed" {
+  first = `{"size": [4, 3], "x": 1} -> [1, {"x": 1, "t": 5}]`
+  expect gaps([first, `{"size": [8, 7], "x": 2} -> [2, {"x": 2, "t": 6}]`]) == ["[1].t no_mapping"]
+
+  // Nor does a filter that happens to keep two items, one of which has a field that fits.
+  expect gaps([
+    `{"xs": [{"on": true, "f": 0}, {"on": true}, {}], "r": {"f": 0, "n": 7}} -> [{"f": 0, "n": 7}, {"m": 7, "n": 7, "t": 5}]`,
+    `{"xs": [{"on": true, "f": 1}, {}, {"on": true}], "r": {"f": 1, "n": 8}} -> [{"f": 1, "n": 8}, {"m": 8, "n": 8, "t": 6}]`,
+  ]) == ["[1].t no_mapping"]
+
+  // In one example, a position may well be explained by chance.
+  expect gaps([`{"id": 2, "xs": [1, 2, 3]} -> [2, 4, 6]`]) == ["[*] seen_once"]
+}
+
 // Returns a tree's JSON, whose nodes are numbered from `id`. `leaf` is added to each leaf.
 fn tree(names: (Str, Str), depth: Int, width: Int, id: Int, leaf: Str = "") -> Text {
   count = if depth == 0 { 0 } else { width }

@@ -32,7 +32,8 @@ fn Part.with_inner_parts(self) -> List<Part> {
       inner.push(Part { path: @path.then(:index(at)), mapping, sightings: @sightings })
     }
     :for_each(head, mapping) => {
-      sightings = @sightings.flat_map(seen => seen.entries(head).map(place => Sighting { ..seen, place }))
+      sightings =
+        @sightings.flat_map(seen => seen.entries(head).map(place => Sighting { ..seen, place }))
       inner.push(Part { path: @path.then(:any_entry), mapping, sightings })
     }
   }
@@ -48,6 +49,13 @@ pub fn Part.sources(self) -> List<Source> {
     :for_each(head, _) => [head.over]
     :constant(_) | :record(_) | :list(_) => []
   }
+}
+
+pub fn Part.has_two_inputs(self) -> Bool { Set.of(@sightings.map(seen => seen.origin)).size >= 2 }
+
+pub fn Part.sees_two_values(self, source: Source) -> Bool {
+  values = @sightings.map(seen => seen.value_of(:source(source)))
+  values.any(value => value != values[0])
 }
 
 pub fn Sighting.value_of(self, mapping: Mapping) -> Value {

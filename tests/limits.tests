@@ -1,0 +1,101 @@
+// The limits of the search, as NOTES.md gives them. Within these, it has no excuse.
+
+import random { Rng }
+import remap { Example, Loop, Mapping, Source, Value }
+import ./drawing { Task, random_task }
+import ./evidence { memorized }
+import ./helpers { remembers_names }
+import ./parts { Part, parts_of }
+
+// A conversion, and examples of it that none of the limits stands in the way of.
+pub data Lesson { task: Task, examples: List<Example> }
+
+pub fn random_lesson(count: Int, edit rng: Rng) -> Lesson {
+  loop {
+    task = random_task(edit rng)
+    examples = task.random_examples(count, edit rng)
+    if is_within_limits(task.conversion, examples) { return Lesson { task, examples } }
+  }
+}
+
+// Whether the examples show everything in the conversion often enough for it to be picked.
+pub fn Lesson.has_enough_evidence(self) -> Bool {
+  conversion = @task.conversion
+  var outputs = List<Value>()
+  for at, example in @examples {
+    if not @examples[..at].has(example) { outputs.push(example.output) }
+  }
+
+  memorized(conversion, @examples).is_empty()
+    and not remembers_names(conversion, outputs)
+    and parts_of(conversion, @examples).all(part => removes_a_group_if_it_must(part))
+}
+
+fn removes_a_group_if_it_must(part: Part) -> Bool {
+  :for_each(head, body) = part.mapping else return true
+  grouping = head.grouping else return true
+  if head.filter is none or lists_all(Source { name: grouping.members }, body) { return true }
+  unfiltered = Loop { ..head, filter: none }
+  part.sightings.any(seen => seen.entries(head).size < seen.entries(unfiltered).size)
+}
+
+fn is_within_limits(conversion: Mapping, examples: [Example]) -> Bool {
+  parts_of(conversion, examples).all(part => {
+    if part.sightings.is_empty() { return false }
+    :for_each(head, body) = part.mapping else return true
+    has_plain_paths(head)
+      and is_tied_to_its_list(part, head, body)
+      and merges_if_it_must(part, head)
+      and may_filter(part, head, body)
+  })
+}
+
+// A filter or a key only reads a position if the item itself is a list.
+fn has_plain_paths(head: Loop) -> Bool {
+  paths = [head.filter?.path, head.grouping?.key].filter_map(path => path)
+  paths.all(path => path.steps.size < 2 or path.steps.all(step => step is :field(_)))
+}
+
+fn is_tied_to_its_list(part: Part, head: Loop, body: Mapping) -> Bool {
+  if reads_entry(head, body) { return true }
+  if head.grouping is some(grouping) { return grouping.is_keyed }
+  head.filter is none and Set.of(part.sightings.map(seen => seen.items(head).size)).size > 1
+}
+
+pub fn reads_entry(head: Loop, body: Mapping) -> Bool {
+  body.reads(head.name) or (head.grouping is some(grouping) and body.reads(grouping.members))
+}
+
+fn merges_if_it_must(part: Part, head: Loop) -> Bool {
+  if head.grouping?.is_keyed != false { return true }
+  ungrouped = Loop { ..head, grouping: none }
+  part.sightings.any(seen => seen.entries(head).size < seen.entries(ungrouped).size)
+}
+
+fn may_filter(part: Part, head: Loop, body: Mapping) -> Bool {
+  filter = head.filter else return true
+  grouping = head.grouping else return true
+  lists_all(Source { name: grouping.members }, body)
+    or (filter.test is not :compare(_, _) and not entries_have_lists(part))
+}
+
+fn lists_all(members: Source, body: Mapping) -> Bool {
+  match body {
+    :source(source) => source == members
+    :record(fields) =>
+      fields.any(field => not field.is_optional and lists_all(members, field.mapping))
+    :for_each(head, _) => head.over == members and head.filter is none and head.grouping is none
+    else => false
+  }
+}
+
+fn entries_have_lists(part: Part) -> Bool {
+  part.sightings.any(seen => match seen.value_of(part.mapping) {
+    :list(entries) => entries.any(entry => has_list(entry))
+    keyed => has_list(keyed)
+  })
+}
+
+fn has_list(value: Value) -> Bool {
+  value is :list(_) or (value is :record(fields) and fields.any((_, part) => has_list(part)))
+}
