@@ -23,7 +23,7 @@
 - A rival differs from the mapping at one doubt. Combinations of rivals aren't listed.
 - A record or a list that's copied whole isn't doubted for being copied part by part, and a list that a loop explains isn't doubted for being picked by position.
 - A filter is only considered if some example drops an item. A grouping into a list is only considered if some example merges items, or lists each group's members.
-- A position is the first item of a list, or any text, number, flag or null in it. In a list of fixed length it can only be the latter. Only the outermost loop can be over a list that's reached by a position, and no loop is over a list that a loop around it is already walking.
+- A position is the first item of a list, or any text, number, flag or null in it. In a list of fixed length it can only be the latter. Only the outermost loop can be over a list that's reached by a position, and no loop is over a list that a loop around it is already walking, or that holds that one. Nor does a loop's body pick from those lists by position.
 - A filter or a key only reads a position if the item is itself a list. So `where [1] == true` is found, and `where .at[1] == true` isn't.
 - A loop whose body ignores its item is only picked if it writes a keyed record, if a rival body reads the item, or if it has no filter or key and the examples' lengths differ.
 - From a single example, a join never has two fields meet between two digits.
@@ -33,6 +33,7 @@
 - If a grouping's entries have lists, a filter before it is only found when one of those lists, at a fixed place in the entries, has all the kept members. So one that removes a whole group from `{shelf: {kind: [skus]}}` isn't found, however many examples show it, and the gap says `no_mapping`.
 - Filters, and the keys of a list of groups, match 1 with 1.0. A keyed record's names keep their spelling.
 - Groups come in the order that their keys first appear. An item that lacks the key is refused, and so is reading a field from a group whose members disagree on it.
+- In an optional field, a constant, or a list or a record of them, is only picked if nothing that reads a source fits.
 - An optional field is left out only if all of its sources are missing. Null isn't missing. An optional list that has only been seen empty isn't explained.
 - A gap is only named inside a filtered or grouped list if something else there is explained from the item, and at a position if something other than a constant is explained in that list. Otherwise the list is blamed whole. From a single input, the gap is `[*]` if any list there has the same length.
 - Examples that contradict each other give a gap at the output where they differ.

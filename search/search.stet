@@ -55,20 +55,20 @@ pub fn explain(goal: Goal) -> Explanation? {
     candidates.push(found)
   }
 
-  if constant(goal) is some(mapping) {
-    // A constant can't say when to leave a field out, so there it's the last choice.
-    if goal.left_out.is_empty() or candidates.is_empty() {
-      candidates.push(Explanation { mapping })
-    } else {
-      unbacked.push(mapping)
-    }
-  }
+  if constant(goal) is some(mapping) { candidates.push(Explanation { mapping }) }
 
-  // Once any value may be memorized, a list or a record of constants is often the simplest. It
-  // can't say when to leave a field out, and mustn't hide a candidate that can.
-  if goal.may_memorize and not goal.left_out.is_empty() {
+  // A constant, or a list or a record of them, is often the simplest. But it can't say when to
+  // leave a field out, so there it mustn't hide a candidate that can.
+  if not goal.left_out.is_empty() {
     fitting = candidates.filter(candidate => is_left_out_rightly(candidate.mapping, goal))
-    if not fitting.is_empty() { candidates = fitting }
+    if not fitting.is_empty() {
+      for candidate in candidates {
+        if is_left_out_rightly(candidate.mapping, goal) { continue }
+        unbacked.append([candidate.mapping] + candidate.rivals())
+      }
+
+      candidates = fitting
+    }
   }
 
   chosen = try choose(candidates, unbacked)

@@ -45,3 +45,20 @@ test "an empty record isn't confused with one that's left out" {
   expect gaps([`{"a": 1} -> {"r": {"v": 1}}`, `{"b": 1} -> {"r": {}}`, `{"c": 1} -> {}`])
     == [".r no_mapping"]
 }
+
+test "a list of constants doesn't hide the loop that says when to leave it out" {
+  lines = [
+    `{"xs": ["a", "b"]} -> {"r": {"v": ["a"]}}`,
+    `{"xs": ["c", "a", "d"]} -> {"r": {"v": ["a"]}}`,
+    `{} -> {}`,
+  ]
+  expect report(lines)[0] == `{r?: {v: [for item in input.xs where . == "a": item]}}`
+}
+
+test "constants are still rivals where another field says when to leave them out" {
+  expect report([
+    `{"n": 1, "a": "x"} -> {"r": {"n": 1, "v": "x"}}`,
+    `{"n": 2, "a": "x"} -> {"r": {"n": 2, "v": "x"}}`,
+    `{} -> {}`,
+  ]) == [`{r?: {n: input.n, v: input.a}}`, `.r.v is input.a, but could be "x"`]
+}
