@@ -1,11 +1,12 @@
 // The limits of the search, as NOTES.md gives them. Within these, it has no excuse.
 
 import random { Rng }
-import remap { Example, Loop, Mapping, Source, Value }
+import remap { Example, Loop, Mapping, Path, Source, Value }
 import ./drawing { Task, random_task }
 import ./evidence { memorized }
 import ./helpers { remembers_names }
-import ./parts { Part, parts_of }
+import ./model
+import ./parts { Part, Sighting, parts_of }
 
 // A conversion, and examples of it that none of the limits stands in the way of.
 pub data Lesson { task: Task, examples: List<Example> }
@@ -31,6 +32,26 @@ pub fn Lesson.has_enough_evidence(self) -> Bool {
     and parts_of(conversion, @examples).all(part => removes_a_group_if_it_must(part))
 }
 
+// Whether the examples show each filter dropping an item, each optional field left out, and each
+// loop doing more than copy its list. If they don't, nothing suggests that there's anything to ask.
+pub fn Lesson.shows_every_choice(self) -> Bool {
+  parts_of(@task.conversion, @examples).all(part => match part.mapping {
+    :record(fields) => fields.all(field => {
+      not field.is_optional or part.sightings.any(seen => seen.place.leaves_out(field.mapping))
+    })
+    :for_each(head, _) => part.sightings.any(seen => drops_if_it_filters(head, seen))
+      and part.sightings.any(
+        seen => seen.value_of(part.mapping) != seen.value_of(:source(head.over))
+      )
+    else => true
+  })
+}
+
+fn drops_if_it_filters(head: Loop, seen: Sighting) -> Bool {
+  filter = head.filter else return true
+  seen.items(head).any(item => model.passes(item, filter) == false)
+}
+
 fn removes_a_group_if_it_must(part: Part) -> Bool {
   :for_each(head, body) = part.mapping else return true
   grouping = head.grouping else return true
@@ -42,12 +63,21 @@ fn removes_a_group_if_it_must(part: Part) -> Bool {
 fn is_within_limits(conversion: Mapping, examples: [Example]) -> Bool {
   parts_of(conversion, examples).all(part => {
     if part.sightings.is_empty() { return false }
+    if part.mapping is :list(items) { return not items.any(item => is_whole_row_of(item, part)) }
     :for_each(head, body) = part.mapping else return true
     has_plain_paths(head)
       and is_tied_to_its_list(part, head, body)
       and merges_if_it_must(part, head)
       and may_filter(part, head, body)
   })
+}
+
+// A list that happens to equal the row that it picks from is copied whole, and not part by part.
+fn is_whole_row_of(item: Mapping, part: Part) -> Bool {
+  :source(cell) = item else return false
+  [.., :index(_)] = cell.path.steps else return false
+  row = Source { ..cell, path: Path { steps: cell.path.steps[..cell.path.steps.size - 1] } }
+  part.sightings.all(seen => seen.value_of(part.mapping) == seen.value_of(:source(row)))
 }
 
 // A filter or a key only reads a position if the item itself is a list.

@@ -1,0 +1,97 @@
+// Teaches the package drawn conversions, on inputs of drawn shapes. The model judges every mapping.
+
+import random { Rng }
+import remap { Value }
+import ./drawing { damaged, random_task }
+import ./limits { Lesson, random_lesson }
+import ./model { output_of }
+
+fn random_backed_lesson(edit rng: Rng) -> Lesson {
+  loop {
+    lesson = random_lesson(2 + rng.below(4), edit rng)
+    if lesson.has_enough_evidence() { return lesson }
+  }
+}
+
+test "a conversion with enough evidence is learned, or else one that's no larger" (seed: u64) {
+  var rng = random.new(seed)
+  for _ in 0..5 {
+    lesson = random_backed_lesson(edit rng)
+    expect remap.learn(lesson.examples).mapping.size() <= lesson.task.conversion.size()
+  }
+}
+
+test "answering the questions leads to a mapping that's right on every input offered" (seed: u64) {
+  var rng = random.new(seed)
+  for _ in 0..5 {
+    lesson = random_backed_lesson(edit rng)
+    if not lesson.shows_every_choice() { continue }
+    offered = lesson.task.random_examples(15, edit rng)
+
+    var given = copy lesson.examples
+    var learned = remap.learn(given)
+    while learned.question(offered.map(example => example.input)) is some(question) {
+      expect not given.has(offered[question.index])
+      given.push(offered[question.index])
+      learned = remap.learn(given)
+    }
+
+    for example in offered {
+      expect output_of(learned.mapping, example.input) == example.output
+    }
+  }
+}
+
+test "rivals fit the examples, and an input is asked about just if they disagree on it" (
+  seed: u64,
+) {
+  var rng = random.new(seed)
+  for _ in 0..5 {
+    task = random_task(edit rng)
+    given = task.random_examples(1 + rng.below(3), edit rng)
+    learned = remap.learn(given) catch _ { continue }
+    rivals = learned.rivals()
+    for mapping in [learned.mapping] + rivals {
+      for example in given { expect output_of(mapping, example.input) == example.output }
+    }
+
+    inputs = List.filled_by(4, _ => damaged(task.shape.random_value(edit rng), edit rng))
+    disputed = inputs.filter(input => {
+      output = output_of(learned.mapping, input)
+      rivals.any(rival => output_of(rival, input) != output)
+    })
+
+    for input in inputs {
+      expect (learned.question([input]) is not none) == disputed.has(input)
+    }
+
+    match learned.question(inputs) {
+      some(question) => expect disputed.has(inputs[question.index])
+      none => expect disputed.is_empty()
+    }
+  }
+}
+
+// Returns the value with ".0" after each number, which has to be whole.
+fn respelled(value: Value) -> Value {
+  match value {
+    :number(number) => Value.parse("{number.source}.0") catch _ { panic("the number is whole") }
+    :list(items) => Value.of_list(items.map(item => respelled(item)))
+    :record(fields) =>
+      Value.of_fields(Map.of_pairs(fields.map((name, part) => (name, respelled(part)))))
+    else => value
+  }
+}
+
+test "no mapping or rival takes an input of 1.0 for an output of 1" (seed: u64) {
+  var rng = random.new(seed)
+  for _ in 0..5 {
+    lesson = random_lesson(1 + rng.below(3), edit rng)
+    given =
+      lesson.examples.map(example => remap.Example { ..example, input: respelled(example.input) })
+    learned = remap.learn(given) catch _ { continue }
+    for mapping in [learned.mapping] + learned.rivals() {
+      for example in given { expect output_of(mapping, example.input) == example.output }
+    }
+  }
+}
