@@ -60,7 +60,7 @@ fn removes_a_group_if_it_must(part: Part) -> Bool {
   part.sightings.any(seen => seen.entries(head).size < seen.entries(unfiltered).size)
 }
 
-fn is_within_limits(conversion: Mapping, examples: [Example]) -> Bool {
+pub fn is_within_limits(conversion: Mapping, examples: [Example]) -> Bool {
   parts_of(conversion, examples).all(part => {
     if part.sightings.is_empty() { return false }
     if part.mapping is :list(items) { return not items.any(item => is_whole_row_of(item, part)) }
