@@ -131,6 +131,10 @@ fn random_record(readables: [Readable], depth: Int, edit rng: Rng) -> Mapping {
       :list(_) => random_loop(only, readables, depth, edit rng)
       :scalar(kind) if kind != :flag and rng.below(2) == 0 =>
         :join([:literal("#"), :source(only.source)])
+      _ if rng.below(2) == 0 => :record([
+        Field { name: "x", mapping: :source(only.source) },
+        Field { name: "y", mapping: :constant(number(2)) },
+      ])
       else => :source(only.source)
     }
 

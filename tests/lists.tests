@@ -82,6 +82,12 @@ test "a pair in the input doesn't get the whole of a pair in the output blamed" 
     `{"xs": [{"on": true, "f": 1}, {}, {"on": true}], "r": {"f": 1, "n": 8}} -> [{"f": 1, "n": 8}, {"m": 8, "n": 8, "t": 6}]`,
   ]) == ["[1].t no_mapping"]
 
+  // Positions that explain no more than the loop does aren't blamed one by one.
+  expect gaps([
+    `{"size": [4, 3], "x": 1} -> [{"x": 1, "t": 5}, {"x": 1, "t": 6}]`,
+    `{"size": [1, 2], "x": 2} -> [{"x": 2, "t": 7}, {"x": 2, "t": 9}]`,
+  ]) == ["[*].t no_mapping"]
+
   // In one example, a position may well be explained by chance.
   expect gaps([`{"id": 2, "xs": [1, 2, 3]} -> [2, 4, 6]`]) == ["[*] seen_once"]
 }

@@ -48,3 +48,13 @@ test "a doubt inside a loop is tried on every item" {
   expect ask(lines, [`[{"a": 1, "b": 1, "n": 0}, {"a": 2, "b": 3, "n": 0}]`])
     == ["0", `[*].v: item.a gives [{"v":1},{"v":2}], but item.b gives [{"v":1},{"v":3}]`]
 }
+
+test "an optional record is tried whole, since any of its sources keeps it from being left out" {
+  lines = [
+    `{"n": 1, "a": "x"} -> {"r": {"n": 1, "v": "x"}}`,
+    `{"n": 2, "a": "x"} -> {"r": {"n": 2, "v": "x"}}`,
+    `{} -> {}`,
+  ]
+  expect ask(lines, [`{"n": 3}`])
+    == ["0", `.r.v: input.a fails, but "x" gives {"r":{"n":3,"v":"x"}}`]
+}

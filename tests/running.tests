@@ -26,6 +26,12 @@ test "a missing source is named, with the output that needed it" {
     == `can't make ."the place".point[1]: input.at.y is missing`
 }
 
+test "a source that no loop has named is missing, and so is one with [*] in its path" {
+  expect outcome(:source(Source { name: "item" }), `1`) == "can't make .: item is missing"
+  expect outcome(:source(Source { path: Path { steps: [:any_entry] } }), `[1]`)
+    == "can't make .: input[*] is missing"
+}
+
 test "a mapping is shown on one line or on several" {
   expect "{card()}" == `{kind: "pin", "the place": {point: [input.at.x, input.at.y]}}`
   expect card().pretty().lines()
