@@ -80,9 +80,17 @@ fn as_loop(goal: Goal, path: Path) -> Diagnosis? {
 }
 
 // Any pair in the input is as long as a pair in the output. So a loop that may fit by chance gives
-// way to positions that explain more, if a second input shows that they do.
+// way to positions, if a second input shows that all but one of them are explained.
 fn Diagnosis.or_by_position(take self, goal: Goal, path: Path) -> Diagnosis {
   if not @may_be_chance or not goal.has_two_inputs() { return self }
+
+  // Trying every position of a long list could take minutes, so this stops as soon as it can.
+  var unexplained = 0
+  for part in goal.item_goals() else [] {
+    if explain(part) is none { unexplained += 1 }
+    if unexplained > 1 { return self }
+  }
+
   if as_fixed_list(goal, path) is some(other) and 0 < other.lost < @lost { other } else { self }
 }
 

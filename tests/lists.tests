@@ -92,6 +92,16 @@ test "a pair in the input doesn't get the whole of a pair in the output blamed" 
   expect gaps([`{"id": 2, "xs": [1, 2, 3]} -> [2, 4, 6]`]) == ["[*] seen_once"]
 }
 
+test "long lists of one length are blamed as a loop, though a position fits by chance" {
+  lines = List.filled_by(2, id => {
+    items = List.filled_by(1_000, at => "{at * 2}").join(",")
+    pairs = List.filled_by(1_000, at => "[7, {id + at * 3}]").join(",")
+    "\{\"id\": {id}, \"xs\": [{items}]} -> [{pairs}]"
+  })
+
+  expect gaps(lines.map(line => line[..])) == ["[*] no_mapping"]
+}
+
 // Returns a tree's JSON, whose nodes are numbered from `id`. `leaf` is added to each leaf.
 fn tree(names: (Str, Str), depth: Int, width: Int, id: Int, leaf: Str = "") -> Text {
   count = if depth == 0 { 0 } else { width }
