@@ -2,6 +2,7 @@
 
 ## Open questions
 - **Is each position in a list of fixed length a place of its own, for the rule on lone names?** It's taken to be, unless a list mapping would fit but for its lone names. So the single example `{"x": 1, "y": 2}` → `[{"a": 1}, {"b": 2}]` is learned. If the positions were one place, it would be refused.
+- **Should a gap ask for another example if the examples haven't yet shown a grouping merge anything?** It's taken not to, since rule 10 is about values that were seen once. So such a gap can say `no_mapping`, though an example that merges two items would explain it.
 
 ## Rules that must always hold
 1. The mapping that I get turns each of my example inputs into exactly its output.

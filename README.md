@@ -73,10 +73,25 @@ That rule has a limit. Names that recur, or that come from the only record shown
 **Speed.** Three examples with 1,000 items each usually take under 0.2 seconds. A long list from which just one item is kept or dropped takes time in proportion to the square of its length, and can take seconds. The search has no limit of its own, and deep outputs over many lists of one length can take exponential time, so give it a CPU limit if strangers supply the examples.
 
 ## What's proved, checked and tested
-Checked on every call: `learn` runs its mapping on every example before it returns it. It's proved that no mapping is returned without passing that check.
+The proofs cover calls that return, and don't rule out a panic.
 
-Proved:
-- The step that chooses a mapping for a part of the output picks the simplest of the candidates that have enough evidence, and records a doubt if it was given any other. Finding the candidates, and passing each doubt on to you, is only tested.
+**Checked on every call.** `learn` runs its mapping on every example before it returns it. It's proved that no mapping is returned without passing that check, and that passing it means giving each example's output, by the definition below.
+
+**Proved.**
+- `run` does what [language/meaning.stet](language/meaning.stet) defines, for every mapping and record. It refuses a record just when something that the mapping needs is missing, is of the wrong kind or differs within a group. Otherwise each copy, join, optional field, filter and group comes out as defined there. The definition shares the code that says when two values match and when two keys are the same, so those are only tested. So are the order of a record's fields, and the source and the output that a refusal names.
+- A mapping's `size` is the count of its parts that NOTES.md gives.
+- The step that chooses a mapping for a part of the output picks the smallest of the candidates that have enough evidence, and the earliest of those that tie. It lists every other mapping that it was given as a rival, smallest first, and keeps the doubts inside the one that it picked. Finding the candidates, the order that they come in, and passing each doubt on to you are only tested.
 - A question names one of your inputs, and has a disagreement with at least two answers. There's no question only if no input has a disagreement. Working out the disagreements is only tested, against running each rival in full.
 
-Only tested, by examples and on random records: what a mapping does when it's run, that rivals fit the examples, that twin fields are reported, that gaps are named and not memorized, their reasons, the rule on lone names, and that answering the questions leads to the intended mapping for ten conversions that were written by hand.
+**Only tested.** Besides their examples, the tests draw conversions and the shapes of their inputs, and judge mappings by a separate, plain way of running them ([tests/model.tests](tests/model.tests)).
+
+| What | How |
+|-|-|
+| Rivals fit the examples, and 1.0 doesn't explain 1 | On drawn conversions. Rivals are also tried on random records. |
+| Twin fields are reported | Every field gets a twin, and each source, joined piece, list, filter and key has to be doubted. |
+| Nothing is memorized | Each constant, word, position, filter and name in a mapping has its sightings counted. |
+| Gaps are named | Unrelated text is put at any depth, in a record, a list, a group or a join. |
+| A gap's reason is right | A drawn conversion is never `no_mapping`, and nor is a gap in an output that's explained once every example is shown twice. Two unrelated texts at one path always are. The mapping behind a `seen_once` for the whole output has to fit. |
+| The intended mapping is found | With enough evidence, a drawn conversion or one that's no larger is learned. Once the examples show each filter and optional field at work, answering the questions makes it right on every input offered. |
+
+The tests that expect a conversion to be found keep to the limits in NOTES.md, which [tests/limits.tests](tests/limits.tests) spells out.
