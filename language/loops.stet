@@ -123,18 +123,7 @@ pub fn picks(head: Loop, items: [Value]) -> List<Pick> fails RunError {
     prove identical(values[..done + 1][..done], values[..done])
     prove groups.has(label) == labels_of(grouping, values[..done]).has(label)
     proof group_of_new_label(label, grouping, values[..done])
-    prove every other, _ in groups {
-      identical(
-        group_of(other, grouping, values[..done + 1]),
-        group_of(other, grouping, values[..done])
-          + if other == label { [values[done]] } else { [] },
-      )
-    }
-
-    prove identical(
-      group_of(label, grouping, values[..done + 1]),
-      group_of(label, grouping, values[..done]) + [values[done]],
-    )
+    proof one_more_item(grouping, values, done)
     step = if grouping.is_keyed { Step.field(label) } else { Step.index(groups.size) }
     groups.get_or_insert(label, Pick { step, positions: [] }).positions.push(at)
     prove is_group(groups[label], label, items, grouping, values[..done + 1])

@@ -5,6 +5,7 @@
 
 part of mappings
 
+// The two terms that `run` is specified by: when it succeeds, and what it gives then.
 pub spec fn Mapping.accepts(self, input: Value) -> Bool {
   @can_run([Binding { name: input_name, value: input }])
 }

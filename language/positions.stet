@@ -44,3 +44,16 @@ spec fn is_entry_for(entry: Entry, visit: Visit, head: Loop) -> Bool {
       entry.step is :index(_)
     }
 }
+
+// The next item goes at the end of its own group, and leaves the others alone.
+proof fn one_more_item(grouping: Grouping, items: [Value], done: Int) {
+  require 0 <= done < items.size
+  claim every label: Text {
+    is_its_own = label_of(grouping, items[done]) is some(own) and own == label
+    before = group_of(label, grouping, items[..done])
+    identical(
+      group_of(label, grouping, items[..done + 1]),
+      if is_its_own { before + [items[done]] } else { before },
+    )
+  }
+}
