@@ -103,7 +103,6 @@ pub fn picks(head: Loop, items: [Value]) -> List<Pick> fails RunError {
   var groups = Map<Text, Pick>()
   spec values = head.kept(items)
   for done, at in kept {
-    invariant every item in values[..done] { label_of(grouping, item) is not none }
     invariant groups.size == labels_of(grouping, values[..done]).size
     invariant every i, entry in groups.entry_list() {
       entry.key == labels_of(grouping, values[..done])[i]

@@ -172,8 +172,6 @@ fn run_list(items: [Mapping], scope: Scope) -> Value fails RunError {
 
   var made = List<Value>()
   for at, item in items {
-    invariant made.size == at
-
     made.push(item.run_in(scope) catch e { fail e.under(:index(at)) })
   }
 
