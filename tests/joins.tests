@@ -16,6 +16,13 @@ test "words around a field need two examples" {
   expect report([first, `{"id": 4} -> "Ordré 4!"`]) == [`join("Ordré ", input.id, "!")`]
 }
 
+test "stars, a flag, a fraction or a vowel sign isn't taken for a separator" {
+  expect gaps([`{"name": "tea", "rating": 3} -> "tea ★★★"`]) == [". seen_once"]
+  expect gaps([`{"name": "Al", "country": "NO"} -> "Al 🇳🇴"`]) == [". seen_once"]
+  expect gaps([`{"name": "tea", "qty": 0.5} -> "½ tea"`]) == [". seen_once"]
+  expect gaps([`{"name": "कमल"} -> "कमला"`]) == [". seen_once"]
+}
+
 test "a number isn't spelled out of digits that happen to be in one example" {
   first = `{"a": 1, "b": 0} -> "10.00"`
   expect gaps([first]) == [". seen_once"]
