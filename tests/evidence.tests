@@ -2,8 +2,9 @@
 
 import random
 import remap { Example, Filter, Loop, Mapping, Source, Value }
+import unicode
 import ./drawing { damaged, random_task }
-import ./helpers { examples, remembers_names }
+import ./helpers { examples, gaps, remembers_names, report }
 import ./model
 import ./parts { Part, parts_of }
 
@@ -90,5 +91,33 @@ test "nothing that was seen once is written into a mapping, at any depth" (seed:
       expect parts_of(mapping, given).flat_map(part => part.lone_constants()) == []
       expect not remembers_names(mapping, outputs)
     }
+  }
+}
+
+// Returns the first and the last character of each run that has a Unicode property.
+fn characters_with(property: Str) -> List<Char> {
+  codes = unicode.property_ranges(property) else panic("it's a property")
+  codes.filter_map(code => Char.of(u32(code)))
+}
+
+fn example_with(character: Char, name: Str) -> Text {
+  "{Value.text(name)} -> {Value.text("{name}{character}")}"
+}
+
+test "whatever spells, counts or pictures something needs two examples, in any script" {
+  property = each("Alphabetic", "Mark", "Number", "Emoji_Presentation", "Other_Symbol", "Co")
+  for character in characters_with(property) {
+    // A few emoji are also mathematical signs, which can be separators.
+    if unicode.category(character) == :math_symbol { continue }
+    expect gaps([example_with(character, "ab")]) == [". seen_once"]
+    expect report([example_with(character, "ab"), example_with(character, "cd")])
+      == ["join(input, {Value.text("{character}")})"]
+  }
+}
+
+test "spaces, punctuation and signs need only one" {
+  wide = ["White_Space", "Punctuation", "Sm", "Sc"].flat_map(property => characters_with(property))
+  for character in wide + "^`".char_list() {
+    expect report([example_with(character, "ab")]) == ["join(input, {Value.text("{character}")})"]
   }
 }
