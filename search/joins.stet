@@ -106,11 +106,16 @@ fn splits_number(outputs: [Text], offsets: [Int]) -> Bool {
   false
 }
 
-// Spaces and punctuation are taken for separators at first sight. Letters and digits could be data.
+// A separator is written into a join at first sight. Any other character could be data.
 fn next_character(output: Str, at: Int, is_backed: Bool) -> Text? {
   (character, _) = try output.decode_char(at)
-  is_in_word = unicode.is_letter(character) or unicode.is_digit(character)
-  if is_in_word and not is_backed { none } else { "{character}" }
+  if is_backed or is_separator(character) { "{character}" } else { none }
+}
+
+// Punctuation, spaces, controls, signs such as | and $, and the two accents that ASCII has.
+fn is_separator(character: Char) -> Bool {
+  kind = unicode.category(character).label
+  kind[..1] is "P" | "Z" or kind is "Cc" | "Cf" | "Sm" | "Sc" or character is '^' | '`'
 }
 
 // Returns the offsets past `texts`, if each of them comes next in its output.
