@@ -50,6 +50,13 @@ test "a position in a list is a rival at once, but is only picked after two valu
   expect report([`[3, 4] -> {"y": 4}`, `[5, 6] -> {"y": 6}`]) == [`{y: input[1]}`]
 }
 
+test "a cell that's null in one row and a record in another is copied, whichever comes first" {
+  blank = `["a", null] -> {"at": null}`
+  filled = `["b", {"x": 1}] -> {"at": {"x": 1}}`
+  expect report([blank, filled]) == [`{at: input[1]}`]
+  expect report([filled, blank]) == [`{at: input[1]}`]
+}
+
 test "every unexplained output is named by its path" {
   lines = [
     `{"n": 2, "s": "a"} -> {"n": 2, "more": {"double": 4}, "upper": "A"}`,
