@@ -86,3 +86,27 @@ test "no mapping or rival has fields whose names are mostly lone" (seed: u64) {
     }
   }
 }
+
+// Returns the size of the mapping that's learned, or none if there's a gap.
+fn size_learned(examples: [Example]) -> Int? {
+  remap.learn(examples).mapping.size() catch _ { none }
+}
+
+test "the examples' order doesn't decide whether a mapping is found, or how simple it is" (
+  seed: u64,
+) {
+  var rng = random.new(seed)
+  for _ in 0..20 {
+    var examples = List<Example>()
+    at = rng.below(3)
+    for _ in 0..2 + rng.below(2) {
+      cells = List.filled_by(3, _ => random_value(edit rng, 2))
+      output = if rng.below(4) == 0 { mangled(cells[at], edit rng) } else { copy cells[at] }
+      examples.push(Example { input: Value.of_list(cells), output })
+    }
+
+    size = size_learned(examples)
+    rng.shuffle(edit examples)
+    expect size_learned(examples) == size
+  }
+}
