@@ -24,7 +24,7 @@
 - A rival differs from the mapping at one doubt. Combinations of rivals aren't listed.
 - A record or a list that's copied whole isn't doubted for being copied part by part or looped over, and a list that a loop explains isn't doubted for being picked by position.
 - A filter is only considered if some example drops an item. A grouping into a list is only considered if some example merges items, or lists each group's members.
-- A position is the first item of a list, or any text, number, flag or null in it. In a list of fixed length it can only be the latter. Only the outermost loop can be over a list that's reached by a position, and no loop is over a list that a loop around it is already walking, or that holds that one. Nor does a loop's body pick from those lists by position.
+- A position is the first item of a list, or any item that some example shows as a text, a number, a flag or null. In a list of fixed length it can only be the latter. Only the outermost loop can be over a list that's reached by a position, and no loop is over a list that a loop around it is already walking, or that holds that one. Nor does a loop's body pick from those lists by position.
 - A filter or a key only reads a position if the item is itself a list. So `where [1] == true` is found, and `where .at[1] == true` isn't.
 - A loop whose body ignores its item is only picked if it writes a keyed record, if a rival body reads the item, or if it has no filter or key and the examples' lengths differ.
 - A separator is a space, a control, punctuation, or a mathematical or currency sign. Any other character in a join, such as ★, ½, an emoji or an accent, needs two examples.

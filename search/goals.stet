@@ -62,10 +62,10 @@ pub fn Goal.may_loop_over(self, list: Source) -> Bool {
   (is_outermost or not list.has_position()) and not @walked.any(walked => list.holds(walked))
 }
 
-// Returns the sources whose value in the first case passes a test, likeliest first.
-pub fn Goal.sources_where(self, passes: fn(Value) -> Bool) -> List<Source> {
+// Returns the sources whose value in one case passes a test, likeliest first.
+pub fn Goal.sources_where(self, passes: fn(Value) -> Bool, case: Size = 0) -> List<Source> {
   var found = List<Source>()
-  for binding in reverse @cases[0].scope.bindings {
+  for binding in reverse @cases[case].scope.bindings {
     // In a loop over a group's members, the group only has what the member has too.
     if binding.group_of is some(members) and @walked.has(Source { name: members }) { continue }
 

@@ -82,8 +82,11 @@ fn is_left_out_rightly(mapping: Mapping, goal: Goal) -> Bool {
 }
 
 fn copies(goal: Goal) -> List<Source> {
+  // A plain value may come from more positions than a list or a record, so it's the one to look
+  // for.
+  sample = goal.cases.find_where(case => case.output.is_scalar()) else 0
   goal
-    .sources_where(value => value == goal.cases[0].output)
+    .sources_where(value => value == goal.cases[sample].output, sample)
     .filter(source => goal.cases.all(case => case.scope.find(source) == case.output))
 }
 
