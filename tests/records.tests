@@ -70,6 +70,13 @@ test "every unexplained output is named by its path" {
   }
 }
 
+test "a list of the output's names doesn't get all of its fields blamed" {
+  expect gaps([
+    `{"show": ["name", "total"], "name": "Al"} -> {"name": "Al", "total": 9}`,
+    `{"show": ["name", "total"], "name": "Bo"} -> {"name": "Bo", "total": 7}`,
+  ]) == [".total no_mapping"]
+}
+
 test "examples that contradict each other are refused where they differ" {
   expect gaps([`{"a": 1, "b": 2} -> {"x": 1, "y": 1}`, `{"a": 1, "b": 2} -> {"x": 1, "y": 2}`])
     == [".y no_mapping"]
