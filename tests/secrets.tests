@@ -96,3 +96,35 @@ fn is_telling(lesson: Lesson) -> Bool {
       and if part.mapping is :for_each(head, body) { reads_entry(head, body) } else { true }
   })
 }
+
+// Returns an input that also has the names, as texts or in records.
+fn with_columns(input: Value, names: [Text], is_in_records: Bool) -> Value {
+  :record(fields) = input else panic("a drawn input is a record")
+  columns = names.map(name => if is_in_records {
+    Value.of_fields(Map.of_pairs([("id", Value.text(name))]))
+  } else {
+    Value.text(name)
+  })
+
+  var more = copy fields.value
+  more["columns"] = Value.of_list(columns)
+  Value.of_fields(more)
+}
+
+test "a list that explains nothing but a record's names doesn't move a gap in that record" (
+  seed: u64,
+  is_in_records: Bool,
+) {
+  var rng = random.new(seed)
+  for _ in 0..5 {
+    lesson = random_lesson(2 + rng.below(3), edit rng)
+    if not is_telling(lesson) or not lesson.task.conversion.reads("input") { continue }
+    conversion = Hiding { is_beside: true, is_joined: false }.around(lesson.task.conversion)
+    given = with_secrets(conversion, lesson).map(example => Example {
+      ..example,
+      input: with_columns(example.input, ["kept", "secret"], is_in_records),
+    })
+
+    expect gaps_of(given) == [Gap { path: Path { steps: [:field("secret")] }, reason: :no_mapping }]
+  }
+}
