@@ -38,5 +38,6 @@
 - In an optional field, a constant, or a list or a record of them, is only picked if nothing that reads a source fits.
 - An optional field is left out only if all of its sources are missing. Null isn't missing. An optional list that has only been seen empty isn't explained.
 - A gap is only named inside a filtered or grouped list if something else there is explained from the item, and at a position if something other than a constant is explained in that list. Otherwise the list is blamed whole. If a list in the input has the same length, the gap is at `[*]`, unless two inputs show that only one position is to blame.
+- If a list in the input gives a record's names, the gap is at `[*]` too, unless that list explains none of the values and two inputs show a field being made from something else.
 - Examples that contradict each other give a gap at the output where they differ.
 - A question about different outputs is preferred to one where a rival only fails, and a tie goes to the earlier input. An input that every rival refuses is never asked about.

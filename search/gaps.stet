@@ -1,5 +1,6 @@
 // Says which parts of the output are to blame when a search finds nothing.
 
+import ../language/mappings { Source }
 import ../language/paths { Path }
 import ../language/values { Value }
 import ./alignments { alignments }
@@ -69,7 +70,9 @@ fn as_loop(goal: Goal, path: Path) -> Diagnosis? {
   for alignment in alignments(goal) {
     var found = diagnose(alignment.body_goal(goal), path.then(:any_entry))
     reads_items = found.explained.any(part => alignment.may_be_read_by(part))
-    is_credible = needs_keys or alignment.is_evident() or reads_items
+    is_credible = needs_keys
+      or reads_items
+      or (alignment.is_evident() and not has_field_apart_from(alignment.heads[0].over, goal))
     if not is_credible or (best is some(known) and known.lost <= found.lost) { continue }
     found.explained.push(Explanation { mapping: :source(alignment.heads[0].over) })
     found.may_be_chance = not (alignment.is_evident() and reads_items)
@@ -77,6 +80,18 @@ fn as_loop(goal: Goal, path: Path) -> Diagnosis? {
   }
 
   best
+}
+
+// A list may give a record's names and no more, as a report's columns do. That shows if, for two
+// inputs, one of the fields is made from something else.
+fn has_field_apart_from(list: Source, goal: Goal) -> Bool {
+  if not goal.has_two_inputs() { return false }
+  var apart = goal
+  apart.use_up(list)
+  (apart.field_goals() else []).any(part => {
+    found = explain(part) else return false
+    goal.cases[0].scope.bindings.any(binding => found.mapping.reads(binding.name))
+  })
 }
 
 // Any pair in the input is as long as a pair in the output. So a loop that may fit by chance gives

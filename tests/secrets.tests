@@ -118,13 +118,16 @@ test "a list that explains nothing but a record's names doesn't move a gap in th
   var rng = random.new(seed)
   for _ in 0..5 {
     lesson = random_lesson(2 + rng.below(3), edit rng)
-    if not is_telling(lesson) or not lesson.task.conversion.reads("input") { continue }
+
+    // An output that never varies is taken for a constant, which says nothing against the list.
+    varies = lesson.examples.any(example => example.output != lesson.examples[0].output)
+    if not (is_telling(lesson) and varies) { continue }
     conversion = Hiding { is_beside: true, is_joined: false }.around(lesson.task.conversion)
-    given = with_secrets(conversion, lesson).map(example => Example {
-      ..example,
-      input: with_columns(example.input, ["kept", "secret"], is_in_records),
+    examples = lesson.examples.map(example => {
+      lesson.task.example(with_columns(example.input, ["kept", "secret"], is_in_records))
     })
 
+    given = with_secrets(conversion, Lesson { ..lesson, examples })
     expect gaps_of(given) == [Gap { path: Path { steps: [:field("secret")] }, reason: :no_mapping }]
   }
 }
