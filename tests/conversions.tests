@@ -72,6 +72,40 @@ test "rivals fit the examples, and an input is asked about just if they disagree
   }
 }
 
+fn beside(record: Value, answer: Value?) -> Value {
+  var fields = Map<Text, Value>.of_pairs([("record", record)])
+  if answer is some(value) { fields["answer"] = value }
+  Value.of_fields(fields)
+}
+
+test "a conversion that loses to a copy of its output still has its own doubts asked about" (
+  seed: u64,
+) {
+  var rng = random.new(seed)
+  for _ in 0..5 {
+    task = random_task(edit rng)
+    given = task.random_examples(2, edit rng)
+    alone = remap.learn(given.map(each => remap.Example {
+      ..each,
+      input: beside(each.input, none),
+    })) catch _ {
+      continue
+    }
+
+    beaten = remap.learn(given.map(each => remap.Example {
+      ..each,
+      input: beside(each.input, each.output),
+    }))
+
+    for _ in 0..4 {
+      record = damaged(task.shape.random_value(edit rng), edit rng)
+      answer = output_of(alone.mapping, beside(record, none)) else continue
+      if alone.question([beside(record, none)]) is none { continue }
+      expect beaten.question([beside(record, answer)]) is not none
+    }
+  }
+}
+
 // Returns the value with ".0" after each number, which has to be whole.
 fn respelled(value: Value) -> Value {
   match value {

@@ -28,3 +28,42 @@ test "copying one series of readings beside another doesn't take the cube of the
   expect "{learned.mapping}" == "input.wind"
   expect learned.bulk() <= 100 * 100
 }
+
+// Something wide, whose parts have so few values that each could be many of another one's.
+type Wide = series | fields | nested_fields
+
+fn Wide.random_value(self, width: Int, edit rng: Rng) -> Value {
+  if self == :series { return readings(width, edit rng) }
+  Value.of_fields(Map.of_pairs(List.filled_by(width, at => {
+    reading = number(rng.below(2))
+    ("f{at}", if self == :fields { reading } else { record([("v", reading)]) })
+  })))
+}
+
+type Setting = alone | optional | in_twin_lists
+
+// The output copies one wide value, and the input has another.
+fn Setting.examples(self, wide: Wide, width: Int) -> List<Example> {
+  var rng = random.new(1)
+  var examples = List.filled_by(2, _ => {
+    wanted = wide.random_value(width, edit rng)
+    input = record([("a", wanted), ("b", wide.random_value(width, edit rng))])
+    output = record([("v", wanted)])
+    if self != :in_twin_lists { return Example { input, output } }
+    items = Value.of_list([input])
+    Example { input: record([("xs", items), ("ys", items)]), output: Value.of_list([output]) }
+  })
+
+  if self == :optional {
+    examples.push(Example { input: record([]), output: record([]) })
+  }
+
+  examples
+}
+
+test "twice the width makes about four times the rivals' bulk, and not eight" {
+  wide = each(Wide.all)
+  setting = each(Setting.all)
+  narrow = remap.learn(setting.examples(wide, 60)).bulk()
+  expect 0 < narrow and remap.learn(setting.examples(wide, 120)).bulk() <= 5 * narrow
+}
