@@ -71,9 +71,7 @@ pub fn Source.size(self) -> Int { size_with(@path) }
 pub fn Source.has_position(self) -> Bool { @path.steps.any(step => step is :index(_)) }
 
 // Whether `other` is this source, or a part of it.
-pub fn Source.holds(self, other: Source) -> Bool {
-  @name == other.name and other.path.steps.first_items(@path.steps.size) == @path.steps
-}
+pub fn Source.holds(self, other: Source) -> Bool { @name == other.name and @path.holds(other.path) }
 
 pub fn Loop.size(self) -> Int {
   var size = @over.size()
@@ -94,6 +92,17 @@ pub fn Mapping.reads(self, name: Str) -> Bool {
   }
 }
 
+// Whether the mapping refuses a record that has none of its sources.
+pub fn Mapping.needs_a_source(self) -> Bool {
+  match self {
+    :source(_) | :for_each(_, _) => true
+    :constant(_) => false
+    :join(pieces) => pieces.any(piece => piece is :source(_))
+    :record(fields) => fields.any(field => not field.is_optional and field.mapping.needs_a_source())
+    :list(items) => items.any(item => item.needs_a_source())
+  }
+}
+
 // Whether any part of the mapping is a record of named fields.
 pub fn Mapping.has_named_fields(self) -> Bool {
   match self {
@@ -106,7 +115,7 @@ pub fn Mapping.has_named_fields(self) -> Bool {
 
 // Returns this mapping with `part` making the output at `path`, or none if it has no such part.
 // Use it to settle a doubt in favor of a rival.
-pub fn Mapping.replacing(self, path: Path, take part: Mapping) -> Mapping? {
+pub fn Mapping.replacing(take self, path: Path, take part: Mapping) -> Mapping? {
   var changed = self
   if changed.put(path.steps, part) { changed } else { none }
 }

@@ -46,6 +46,9 @@ pub fn Path.under(self, take step: Step) -> Path {
   Path { steps }
 }
 
+// Whether `other` leads to the same part as this path, or to something inside it.
+pub fn Path.holds(self, other: Path) -> Bool { other.steps.first_items(@steps.size) == @steps }
+
 // Returns the part of `whole` that the path leads to, if it has one.
 pub fn Path.find_in(self, whole: Value) -> Value? { follow(@steps, whole) }
 

@@ -23,21 +23,58 @@ pub fn Explanation.doubts_under(self, step: Step) -> List<Doubt> {
 
 // Returns each mapping that differs from this one by a single rival.
 pub fn Explanation.rivals(self) -> List<Mapping> {
-  @doubts.flat_map(doubt => doubt.rivals.map(rival => replaced(@mapping, doubt.path, rival)))
+  @doubts.flat_map(doubt => doubt.rivals.map(rival => replaced(copy @mapping, doubt.path, rival)))
 }
+
+// Returns a few mappings that between them have each of the rivals. A wide mapping can have as many
+// doubts as parts, and as many rivals for each, so one for every rival could take gigabytes.
+pub fn Explanation.variations(self) -> List<Mapping> {
+  var shared = List<List<Swap>>(), alone = List<List<Swap>>()
+
+  // The doubts that hold this one come before it. It can't share a variation with those, so this
+  // has their paths, and the first variation that each has left free.
+  var around = List<(Path, Size)>()
+  for doubt in @doubts {
+    around.retain(((path, _)) => path.holds(doubt.path))
+    var next = around.last()?.1 else 0
+    for rival in doubt.rivals {
+      swap = Swap { path: doubt.path, rival }
+
+      // Together, constants could leave an optional field no source to say when it's written.
+      if not rival.needs_a_source() {
+        alone.push([swap])
+        continue
+      }
+
+      shared.grow_to(next + 1, [])
+      shared[next].push(swap)
+      next += 1
+    }
+
+    around.push((doubt.path, next))
+  }
+
+  (shared + alone).map(swaps => {
+    var mapping = copy @mapping
+    for swap in swaps { mapping = replaced(mapping, swap.path, swap.rival) }
+    mapping
+  })
+}
+
+type Swap { path: Path, rival: Mapping }
 
 // Drops the rivals that would make the mapping fail a test. Returns none if it already does.
 pub fn Explanation.keeping(self, passes: fn(Mapping) -> Bool) -> Explanation? {
   if not passes(@mapping) { return none }
   doubts = @doubts.map(doubt => Doubt {
     ..doubt,
-    rivals: doubt.rivals.filter(rival => passes(replaced(@mapping, doubt.path, rival))),
+    rivals: doubt.rivals.filter(rival => passes(replaced(copy @mapping, doubt.path, rival))),
   })
 
   Explanation { mapping: @mapping, doubts: doubts.filter(doubt => not doubt.rivals.is_empty()) }
 }
 
-pub fn replaced(mapping: Mapping, path: Path, rival: Mapping) -> Mapping {
+pub fn replaced(take mapping: Mapping, path: Path, take rival: Mapping) -> Mapping {
   mapping.replacing(path, rival) else panic("a doubt's path leads to a part of its mapping")
 }
 
@@ -64,7 +101,7 @@ pub fn choose(candidates: [Explanation], take unbacked: List<Mapping>) -> Explan
 
     if at == simplest { continue }
     rivals.push(candidate.mapping)
-    rivals.append(candidate.rivals())
+    rivals.append(candidate.variations())
   }
 
   rivals.append(unbacked)

@@ -24,24 +24,19 @@ fn Answer.summary(self) -> Text {
   if @output is some(output) { "{@mappings[0]} gives {output}" } else { "{@mappings[0]} fails" }
 }
 
-// A way to settle a doubt, and a small mapping that makes just the output that it affects. Running
-// the whole mapping for each rival would take time in proportion to the square of its width.
-type Probe { part: Mapping, excerpt: Mapping }
-
-// The first probe is of the chosen mapping.
-type Trial { path: Path, probes: List<Probe> }
+// The ways to settle a doubt, with the chosen one first. `excerpt` makes just the output that they
+// affect. Running the whole mapping for each would take time in proportion to the square of its
+// width.
+type Trial { path: Path, parts: List<Mapping>, excerpt: Mapping }
 
 // A mapping and its rivals, ready to be tried on many inputs.
 pub type Rivalry { mapping: Mapping, trials: List<Trial> }
 
 pub fn Rivalry.new(mapping: Mapping, doubts: [Doubt]) -> Rivalry {
-  trials = doubts.map(doubt => {
-    excerpt = excerpt_of(mapping, doubt.path.steps)
-    parts: List<Mapping> = [doubt.chosen] + doubt.rivals
-    Trial {
-      path: doubt.path,
-      probes: parts.map(part => Probe { part, excerpt: replaced(excerpt, doubt.path, part) }),
-    }
+  trials = doubts.map(doubt => Trial {
+    path: doubt.path,
+    parts: [doubt.chosen] + doubt.rivals,
+    excerpt: excerpt_of(mapping, doubt.path.steps),
   })
 
   Rivalry { mapping, trials }
@@ -87,13 +82,14 @@ fn Rivalry.some_rival_runs(self, path: Path, answers: [Answer], input: Value) ->
 }
 
 fn Trial.answers(self, input: Value) -> List<Answer> {
-  var answers = List<Answer>()
-  for probe in @probes {
-    output = output_of(probe.excerpt, input)
+  var answers = List<Answer>(), excerpt = copy @excerpt
+  for part in @parts {
+    excerpt = replaced(excerpt, @path, part)
+    output = output_of(excerpt, input)
     if answers.find_where(answer => answer.output == output) is some(at) {
-      answers[at].mappings.push(probe.part)
+      answers[at].mappings.push(part)
     } else {
-      answers.push(Answer { output, mappings: [probe.part] })
+      answers.push(Answer { output, mappings: [part] })
     }
   }
 

@@ -64,7 +64,7 @@ pub fn explain(goal: Goal) -> Explanation? {
     if not fitting.is_empty() {
       for candidate in candidates {
         if is_left_out_rightly(candidate.mapping, goal) { continue }
-        unbacked.append([candidate.mapping] + candidate.rivals())
+        unbacked.append([candidate.mapping] + candidate.variations())
       }
 
       candidates = fitting
