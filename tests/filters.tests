@@ -78,3 +78,14 @@ test "a gap inside a filtered list is named even if only a rival reads the item"
     `[{"s": "held"}, {"s": "paid"}] -> [{"s": "paid", "t": 3}]`,
   ]) == ["[*].t no_mapping"]
 }
+
+test "a filter isn't picked if its entries all pass for copies of another list" {
+  lines = [
+    `{"a": [false, false], "b": [true]} -> []`,
+    `{"a": [true], "b": [true, true, true, true]} -> [[true, true, true, true]]`,
+    `{"a": [true, true, false, true], "b": []} -> [[], [], []]`,
+  ]
+  expect gaps(lines) == [". no_mapping"]
+  expect report(lines + [`{"a": [true], "b": [false]} -> [[true]]`])[0]
+    == `[for item in input.a where . == true: [for item2 in input.b: item]]`
+}

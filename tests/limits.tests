@@ -67,6 +67,7 @@ pub fn is_within_limits(conversion: Mapping, examples: [Example]) -> Bool {
     :for_each(head, body) = part.mapping else return true
     has_plain_paths(head)
       and is_tied_to_its_list(part, head, body)
+      and not passes_for_a_copy(part, head, body)
       and merges_if_it_must(part, head)
       and may_filter(part, head, body)
   })
@@ -78,6 +79,13 @@ fn is_whole_row_of(item: Mapping, part: Part) -> Bool {
   [.., :index(_)] = cell.path.steps else return false
   row = Source { ..cell, path: Path { steps: cell.path.steps[..cell.path.steps.size - 1] } }
   part.sightings.all(seen => seen.value_of(part.mapping) == seen.value_of(:source(row)))
+}
+
+// A list that's copied whole isn't doubted for being looped over. So if a loop only repeats another
+// loop's item, and that happens to give its own list, nothing shows the other item being read.
+fn passes_for_a_copy(part: Part, head: Loop, body: Mapping) -> Bool {
+  not reads_entry(head, body)
+    and part.sightings.all(seen => seen.value_of(part.mapping) == seen.value_of(:source(head.over)))
 }
 
 // A filter or a key only reads a position if the item itself is a list.
