@@ -67,3 +67,20 @@ test "twice the width makes about four times the rivals' bulk, and not eight" {
   narrow = remap.learn(setting.examples(wide, 60)).bulk()
   expect 0 < narrow and remap.learn(setting.examples(wide, 120)).bulk() <= 5 * narrow
 }
+
+// Returns 1,000 lines as JSON, and the skus on each of their shelves.
+fn shelved(shelves: Int) -> (Text, List<Text>) {
+  lines = List.filled_by(1_000, at => "\{\"sku\": \"s{at}\", \"shelf\": \"h{at % shelves}\"}")
+  skus = List.filled_by(shelves, shelf => {
+    "[{List.filled_by(1_000 / shelves, row => "\"s{row * shelves + shelf}\"").join(",")}]"
+  })
+
+  ("[{lines.join(",")}]", skus)
+}
+
+test "1,000 lines are grouped under 500 names in good time" {
+  (input, skus) = shelved(500)
+  output = "\{{List.filled_by(500, at => "\"h{at}\": {skus[at]}").join(",")}}"
+  expect "{remap.learn([Example.parse(input, output)]).mapping}"
+    == "\{for group, members in input by .shelf: [for item in members: item.sku]}"
+}
