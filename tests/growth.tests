@@ -3,6 +3,7 @@
 import random { Rng }
 import remap { Example, Learned, Value }
 import ./drawing { number }
+import ./helpers { gaps }
 
 fn record(fields: [(Str, Value)]) -> Value {
   Value.of_fields(Map.of(fields, ((name, value)) => (Text(name), value)))
@@ -83,4 +84,27 @@ test "1,000 lines are grouped under 500 names in good time" {
   output = "\{{List.filled_by(500, at => "\"h{at}\": {skus[at]}").join(",")}}"
   expect "{remap.learn([Example.parse(input, output)]).mapping}"
     == "\{for group, members in input by .shelf: [for item in members: item.sku]}"
+}
+
+type Layout = keyed | listed | labeled
+
+fn Layout.of(self, skus: [Text]) -> Text {
+  entries = List.filled_by(skus.size, at => match self {
+    :keyed => "\"h{at}\": {skus[at]}"
+    :listed => skus[at]
+    :labeled => "\{\"shelf\": \"h{at}\", \"skus\": {skus[at]}}"
+  })
+
+  if self == :keyed { "\{{entries.join(",")}}" } else { "[{entries.join(",")}]" }
+}
+
+// The test's own time limit is the check. These take a few seconds each, and cubic time takes
+// minutes.
+test "many small groups are learned or refused in good time, however they're laid out" {
+  (input, skus) = shelved(500)
+  layout = each(Layout.all)
+  expect gaps(["{input} -> {layout.of(skus)}"])[0].starts_with("explained by")
+
+  unrelated = skus.map(own => own.replace("s", "S"))
+  expect gaps(["{input} -> {layout.of(unrelated)}"])[0].ends_with("[*] seen_once")
 }
