@@ -152,22 +152,32 @@ pub fn Scope.entries(self, head: Loop) -> List<Entry> fails RunError {
     invariant entries.size == done
     invariant every at, entry in entries { is_entry_for(entry, visits[at], head) }
 
-    var scope = self
     if head.grouping is some(grouping) {
-      spec label = labels_of(grouping, kept)[done]
-      prove is_group(pick, label, items, grouping, kept)
-      members = Value.of_list(pick.positions.map(at => items[at]))
-      prove members is :list(own) and identical(own.value, group_of(label, grouping, kept))
-      scope.bindings.push(Binding { name: grouping.members, value: members })
-      scope.bindings.push(Binding { name: head.name, value: members, group_of: grouping.members })
-    } else {
-      scope.bindings.push(Binding { name: head.name, value: items[pick.positions[0]] })
+      prove is_group(pick, labels_of(grouping, kept)[done], items, grouping, kept)
+      prove identical(
+        pick.positions.map(at => items[at]),
+        group_of(labels_of(grouping, kept)[done], grouping, kept),
+      )
     }
 
-    entries.push(Entry { step: pick.step, scope })
+    entries.push(@entry(head, items, pick))
   }
 
   entries
+}
+
+// `pick` is one of those that the loop makes from `items`.
+pub inline fn Scope.entry(self, head: Loop, items: [Value], pick: Pick) -> Entry {
+  var scope = self
+  if head.grouping is some(grouping) {
+    members = Value.of_list(pick.positions.map(at => items[at]))
+    scope.bindings.push(Binding { name: grouping.members, value: members })
+    scope.bindings.push(Binding { name: head.name, value: members, group_of: grouping.members })
+  } else {
+    scope.bindings.push(Binding { name: head.name, value: items[pick.positions[0]] })
+  }
+
+  Entry { step: pick.step, scope }
 }
 
 fn Loop.run(self, body: Mapping, outer: Scope) -> Value fails RunError {

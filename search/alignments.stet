@@ -1,7 +1,7 @@
 // Finds the loops that would write the entries that the outputs have, and pairs each entry with the
 // part of the input that it would come from.
 
-import ../language/mappings { Loop, Mapping, Source }
+import ../language/mappings { Loop, Mapping, Pick, Source }
 import ../language/values { Value }
 import ./explanations { Explanation }
 import ./goals { Case, Goal }
@@ -14,6 +14,8 @@ pub data Alignment {
   unbacked: List<Loop>,
   // Whether some entry is made from several items.
   merges: Bool,
+  // The only items that the loops could keep, as in a Candidate.
+  among: List<Size>? = none,
 } where heads.size > 0
 
 // The positions of the items behind each entry, in the outputs' order.
@@ -58,7 +60,7 @@ fn alignments_over(over: Source, goal: Goal) -> List<Alignment> {
 
   var alike = Map<Pairing, List<Candidate>>()
   for candidate in heads.candidates(over, lists, goal) {
-    pairing = pairing_of(candidate.head, lists, goal) else continue
+    pairing = pairing_of(candidate, lists, goal) else continue
     alike.get_or_insert(pairing, []).push(candidate)
   }
 
@@ -67,15 +69,18 @@ fn alignments_over(over: Source, goal: Goal) -> List<Alignment> {
     if backed.is_empty() { return none }
     backed.sort_by_int(head => head.size())
     unbacked = same.filter(each => not each.is_backed).map(each => each.head)
-    Alignment { heads: backed, unbacked, merges: pairing.entries.any(items => items.size > 1) }
+    merges = pairing.entries.any(items => items.size > 1)
+    Alignment { heads: backed, unbacked, merges, among: same[0].among }
   })
 }
 
 // Returns none if the loop's entries aren't those of some output.
-pub fn pairing_of(head: Loop, lists: [List<Value>], goal: Goal) -> Pairing? {
-  var entries = List<List<Size>>()
+pub fn pairing_of(candidate: Candidate, lists: [List<Value>], goal: Goal) -> Pairing? {
+  head = candidate.head
+  var entries = List<List<Size>>(), start = 0
   for at, case in goal.cases {
-    var picks = mappings.picks(head, lists[at]) catch _ { return none }
+    var picks = picks_among(candidate.among, start, head, lists[at]) catch _ { return none }
+    start += lists[at].size
     if picks.size != case.output.part_count() { return none }
     if not picks.all(pick => pick.step.find_in(case.output) is not none) { return none }
 
@@ -87,13 +92,29 @@ pub fn pairing_of(head: Loop, lists: [List<Value>], goal: Goal) -> Pairing? {
   Pairing { is_grouped: head.grouping is not none, entries }
 }
 
+// Like `mappings.picks`, for a list that begins at `start` in `among`'s count. Each of an output's
+// fields may try a filter for each value, so going through the whole list would take cubic time.
+fn picks_among(among: List<Size>?, start: Int, head: Loop, items: [Value]) -> List<Pick> {
+  all = among else return mappings.picks(head, items)
+  first = all.partition_point(at => at < start)
+  own = all[first..all.partition_point(at => at < start + items.size)].map(at => Size(at - start))
+  mappings.picks(head, own.map(at => items[at]))
+    .map(pick => Pick { step: pick.step, positions: pick.positions.map(at => own[at]) })
+}
+
 // Returns what the loop's body has to explain.
 pub fn Alignment.body_goal(self, goal: Goal) -> Goal {
   head = @heads[0]
-  var cases = List<Case>()
+  var cases = List<Case>(), start = 0
   for case in goal.cases {
-    entries = case.scope.entries(head) catch _ { panic("an aligned loop runs on every case") }
-    for entry in take entries {
+    :list(items) = case.scope.find(head.over) else panic("an aligned loop is over a list")
+    picks = picks_among(@among, start, head, items.value) catch _ {
+      panic("an aligned loop runs on every case")
+    }
+
+    start += items.size
+    for pick in picks {
+      entry = case.scope.entry(head, items.value, pick)
       output = entry.step.find_in(case.output) else panic("an aligned output has each entry")
       cases.push(Case {
         origin: case.origin,

@@ -9,32 +9,39 @@ import ../language/values { Value }
 pub data Item { value: Value, sighting: Size }
 
 // A filter is backed unless its value could just be memorizing a single item.
-pub data Proposal { filter: Filter, is_backed: Bool, kept: Int }
+// `among` has the positions of the only items that it could keep, if the tallies show them.
+pub data Proposal { filter: Filter, is_backed: Bool, kept: Int, among: List<Size>? = none }
 
 // The items that have one value at some path.
-pub data Tally { value: Value, count: Int = 0, sightings: Set<Size> = Set() }
+pub data Tally { value: Value, positions: List<Size> = [], sightings: Set<Size> = Set() }
 
 // The values that the items have at a path, other than null.
 pub data Column { path: Path, tallies: List<Tally>, present: Int, is_scalar: Bool }
 
 pub fn columns(items: [Item]) -> List<Column> {
   var found = Map<Path, ColumnSoFar>()
-  for item in items {
+  for at, item in items {
     var path = Path {}
-    tally(item.value, item.sighting, edit path, edit found)
+    tally(item.value, at, item.sighting, edit path, edit found)
   }
 
   found.map((path, column) => Column {
     path,
     tallies: column.tallies.values(),
     present: column.present,
-    is_scalar: column.tallies.values().sum(each => each.count) == column.present,
+    is_scalar: column.tallies.values().sum(each => each.positions.size) == column.present,
   })
 }
 
 type ColumnSoFar { tallies: Map<Text, Tally> = Map(), present: Int = 0 }
 
-fn tally(value: Value, sighting: Size, edit path: Path, edit found: Map<Path, ColumnSoFar>) {
+fn tally(
+  value: Value,
+  position: Size,
+  sighting: Size,
+  edit path: Path,
+  edit found: Map<Path, ColumnSoFar>,
+) {
   if value is :null { return }
   edit column = found.get_or_insert(path, ColumnSoFar {})
   column.present += 1
@@ -42,20 +49,20 @@ fn tally(value: Value, sighting: Size, edit path: Path, edit found: Map<Path, Co
   match value {
     :record(fields) => for name, part in fields.value {
       path.steps.push(:field(name))
-      tally(part, sighting, edit path, edit found)
+      tally(part, position, sighting, edit path, edit found)
       _ = path.steps.pop()
     }
     // An item that's a list is a row, and its positions are its fields.
     :list(cells) => if path.steps.is_empty() {
       for at, cell in cells.value {
         path.steps.push(:index(at))
-        tally(cell, sighting, edit path, edit found)
+        tally(cell, position, sighting, edit path, edit found)
         _ = path.steps.pop()
       }
     }
     else => {
       edit same = column.tallies.get_or_insert(value.identity(), Tally { value })
-      same.count += 1
+      same.positions.push(position)
       same.sightings.add(sighting)
     }
   }
@@ -95,14 +102,16 @@ fn Column.presence_tests(self, total: Int) -> List<Proposal> {
 
 fn Column.value_tests(self, total: Int) -> List<Proposal> {
   // For a field that's always a flag, "isn't false" would only repeat "is true".
-  is_flag = @tallies.sum(each => if each.value is :bool(_) { each.count } else { 0 }) == total
+  is_flag =
+    @tallies.sum(each => if each.value is :bool(_) { each.positions.size } else { 0 }) == total
 
   var found = List<Proposal>()
   for each in @tallies {
     is_backed = each.value is :bool(_) or each.sightings.size >= 2
-    found.push(@propose(:equal(each.value), each.count, is_backed))
+    count = each.positions.size
+    found.push(Proposal { ..@propose(:equal(each.value), count, is_backed), among: each.positions })
     if not is_flag {
-      found.push(@propose(:not_equal(each.value), total - each.count, is_backed))
+      found.push(@propose(:not_equal(each.value), total - count, is_backed))
     }
   }
 
@@ -119,7 +128,7 @@ fn Column.levels(self) -> List<Level>? {
   for each in @tallies {
     :number(number) = each.value else return none
     _ = try number.compare(number)
-    levels.push(Level { number, count: each.count, sightings: each.sightings.size })
+    levels.push(Level { number, count: each.positions.size, sightings: each.sightings.size })
   }
 
   levels.sort_with((a, b) => a.number.compare(b.number) == -1)

@@ -7,7 +7,9 @@ import ./filters { Item, Proposal }
 import ./goals { Goal }
 import ./suspects { suspects }
 
-pub data Candidate { head: Loop, is_backed: Bool = true }
+// If it's known, `among` has the only items that the loop could keep, by their positions in all the
+// cases' lists together.
+pub data Candidate { head: Loop, is_backed: Bool = true, among: List<Size>? = none }
 
 // What the cases' lists and outputs add up to.
 type Totals {
@@ -47,13 +49,15 @@ pub fn candidates(over: Source, lists: [List<Value>], goal: Goal) -> List<Candid
 
   for key in columns {
     if not key.is_scalar { continue }
-    groups = count_groups(key.path, lists, goal) else continue
+    sizes = group_sizes(key.path, lists, goal) else continue
     grouping = Grouping { key: key.path, members: scope.unused_name("members"), is_keyed }
     head = Loop { name: scope.unused_name("group"), over: copy over, grouping }
-    found.append(grouped(head, groups, proposals, totals, goal))
+    found.append(grouped(head, sizes, proposals, totals, goal))
 
     // A filter that leaves every group is never chosen here, but may be why a search failed.
-    if goal.may_memorize and totals.nested.is_empty() and groups == totals.entries < totals.items {
+    if goal.may_memorize
+        and totals.nested.is_empty()
+        and sizes.size == totals.entries < totals.items {
       merging = proposals.filter(proposal => proposal.kept > totals.entries)
       found.append(dropping_any(suspects(head, lists, columns, goal), head, merging))
     }
@@ -63,7 +67,11 @@ pub fn candidates(over: Source, lists: [List<Value>], goal: Goal) -> List<Candid
 }
 
 fn filtered(head: Loop, proposal: Proposal) -> Candidate {
-  Candidate { head: Loop { ..head, filter: proposal.filter }, is_backed: proposal.is_backed }
+  Candidate {
+    head: Loop { ..head, filter: proposal.filter },
+    is_backed: proposal.is_backed,
+    among: proposal.among,
+  }
 }
 
 // Returns the grouping with each filter that drops one of the items, other than thresholds.
@@ -74,23 +82,26 @@ fn dropping_any(items: [Value], head: Loop, proposals: [Proposal]) -> List<Candi
     .map(proposal => filtered(head, proposal))
 }
 
-// `groups` is how many groups the key makes of all the items.
+// `sizes` are those of the groups that the key makes of all the items.
 fn grouped(
   head: Loop,
-  groups: Int,
+  sizes: [Int],
   proposals: [Proposal],
   totals: Totals,
   goal: Goal,
 ) -> List<Candidate> {
+  groups = sizes.size
   merges = groups < totals.items
   lists_lone_members = totals.nested.has(totals.entries)
   if groups < totals.entries or not (merges or lists_lone_members or head.is_keyed()) { return [] }
 
+  // A filter has to drop every member of each group that has no entry, and those may be the
+  // smallest.
+  most_kept = sizes.sorted().last_items(totals.entries).sum()
+
   var found: List<Candidate> = [Candidate { head }]
   for proposal in proposals {
-    // Dropping an item removes one group at most.
-    dropped = totals.items - proposal.kept
-    if proposal.kept < totals.entries or groups - dropped > totals.entries { continue }
+    if not (totals.entries <= proposal.kept <= most_kept) { continue }
 
     is_counted =
       totals.nested.has(proposal.kept) or (head.is_keyed() and proposal.kept == totals.entries)
@@ -107,23 +118,27 @@ fn grouped(
   found
 }
 
-// Counts the groups that a key makes in all the cases, or returns none if some output has a name
-// that the key doesn't give. Items that lack the key count as one group, which a filter has to
+// Returns the size of each group that a key makes in all the cases, or none if some output has a
+// name that the key doesn't give. Items that lack the key count as one group, which a filter has to
 // drop.
-fn count_groups(key: Path, lists: [List<Value>], goal: Goal) -> Int? {
-  var total = 0
+fn group_sizes(key: Path, lists: [List<Value>], goal: Goal) -> List<Int>? {
+  var sizes = List<Int>()
   for at, case in goal.cases {
+    var counts = Map<Text, Int>()
     keys = lists[at].map(item => key.find_in(item) else :null)
     if case.output is :record(fields) {
-      names = Set.of(keys.filter_map(value => Text(try value.spelling())))
-      if not fields.all((name, _) => names.has(name)) { return none }
-      total += names.size + (if keys.any(value => value.spelling() is none) { 1 } else { 0 })
+      names = keys.filter_map(value => Text(try value.spelling()))
+      for name in names { counts.increment(name) }
+      if not fields.all((name, _) => counts.has(name)) { return none }
+      if names.size < keys.size { sizes.push(keys.size - names.size) }
     } else {
-      total += Set.of(keys.map(value => value.identity())).size
+      for value in keys { counts.increment(value.identity()) }
     }
+
+    sizes.append(counts.values())
   }
 
-  total
+  sizes
 }
 
 fn nested_totals(goal: Goal) -> Set<Int> {

@@ -9,6 +9,7 @@ import ../language/values { Value }
 import ./alignments { Alignment, pairing_of }
 import ./filters { Column }
 import ./goals { Goal }
+import ./heads { Candidate }
 import ./search { explain }
 
 // `head` is a grouping with no filter, whose entries don't list their members. Such an entry only
@@ -30,7 +31,7 @@ pub fn suspects(head: Loop, lists: [List<Value>], columns: [Column], goal: Goal)
 
 // Returns the members of the first few groups, enough of them that no body explains their entries.
 fn failing_groups(head: Loop, lists: [List<Value>], goal: Goal) -> List<List<Value>> {
-  if pairing_of(head, lists, goal) is none { return [] }
+  if pairing_of(Candidate { head }, lists, goal) is none { return [] }
   grouping = head.grouping else panic("the head is a grouping")
   body = Alignment { heads: [head], unbacked: [], merges: true }.body_goal(goal)
 
