@@ -93,6 +93,16 @@ test "fixed fields that filter the list are a rival to a keyed record" {
   )
 }
 
+test "fixed positions that each filter the list are a rival to a list of groups" {
+  learned = learn([
+    `[{"n": "a", "paid": true}, {"n": "b", "paid": false}, {"n": "c", "paid": true}] -> [["a", "c"], ["b"]]`,
+    `[{"n": "d", "paid": true}, {"n": "e", "paid": false}, {"n": "f", "paid": false}] -> [["d"], ["e", "f"]]`,
+  ])
+  unpaid_first = `[{"n": "x", "paid": false}, {"n": "y", "paid": true}]`
+  expect outcome(learned.mapping, unpaid_first) == `[["x"],["y"]]`
+  expect learned.rivals().any(rival => outcome(rival, unpaid_first) == `[["y"],["x"]]`)
+}
+
 test "a total for each group isn't explained" {
   nuts = `[{"kind": "nut", "n": "pecan"}]`
   keyed = produce + ` -> {"fruit": 2, "veg": 1}`

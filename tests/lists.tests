@@ -36,6 +36,17 @@ test "with one item in each list, the other list's first item is a rival too" {
   expect "{learned.doubts[1]}" == "[*] is item.a, but could be input.ys[0].b"
 }
 
+test "with one item in each list, it's a doubt whether the loop is outside or inside the entry" {
+  expect report([
+    `[{"sku": "tea"}] -> [{"skus": ["tea"]}]`,
+    `[{"sku": "jam"}] -> [{"skus": ["jam"]}]`,
+  ])
+    == [
+      `[for item in input: {skus: [item.sku]}]`,
+      `. is [for item in input: {skus: [item.sku]}], but could be [{skus: [for item in input: item.sku]}]`,
+    ]
+}
+
 test "a copied list isn't doubted for being a loop too" {
   expect report([`{"xs": [1, 2]} -> [1, 2]`, `{"xs": [3, 4]} -> [3, 4]`]) == [`input.xs`]
 }
