@@ -1,9 +1,9 @@
 // Teaches the package drawn conversions, on inputs of drawn shapes. The model judges every mapping.
 
 import random { Rng }
-import remap { Value }
-import ./drawing { damaged, random_task }
-import ./limits { Lesson, random_lesson }
+import remap { Example, Mapping, Value }
+import ./drawing { damaged, random_task, random_task_of_loops }
+import ./limits { Lesson, is_within_limits, random_lesson }
 import ./model { output_of }
 
 fn random_backed_lesson(edit rng: Rng) -> Lesson {
@@ -27,17 +27,39 @@ test "answering the questions leads to a mapping that's right on every input off
     lesson = random_backed_lesson(edit rng)
     if not lesson.shows_every_choice() { continue }
     offered = lesson.task.random_examples(15, edit rng)
+    mapping = taught(lesson, offered)
+    for example in offered { expect output_of(mapping, example.input) == example.output }
+  }
+}
 
-    var given = copy lesson.examples
-    var learned = remap.learn(given)
-    while learned.question(offered.map(example => example.input)) is some(question) {
-      expect not given.has(offered[question.index])
-      given.push(offered[question.index])
-      learned = remap.learn(given)
-    }
+// Returns the mapping that's left once each question about the offered inputs has been answered.
+fn taught(lesson: Lesson, offered: [Example]) -> Mapping {
+  var given = copy lesson.examples
+  var learned = remap.learn(given)
+  while learned.question(offered.map(example => example.input)) is some(question) {
+    expect not given.has(offered[question.index])
+    given.push(offered[question.index])
+    learned = remap.learn(given)
+  }
 
+  learned.mapping
+}
+
+test "a fixed list of loops is never got wrong in silence, though one loop may fit at first" (
+  seed: u64,
+) {
+  var rng = random.new(seed)
+  for _ in 0..50 {
+    task = random_task_of_loops(edit rng)
+    lesson = Lesson { task, examples: task.random_examples(1 + rng.below(2), edit rng) }
+    if not is_within_limits(task.conversion, lesson.examples) { continue }
+    if not (lesson.has_enough_evidence() and lesson.shows_every_choice()) { continue }
+    offered = task.random_examples(15, edit rng)
+    mapping = taught(lesson, offered)
+
+    // If both loops have the wrong key, no single rival runs, so the input is refused unasked.
     for example in offered {
-      expect output_of(learned.mapping, example.input) == example.output
+      if output_of(mapping, example.input) is some(output) { expect output == example.output }
     }
   }
 }
@@ -85,17 +107,15 @@ test "a conversion that loses to a copy of its output still has its own doubts a
   for _ in 0..5 {
     task = random_task(edit rng)
     given = task.random_examples(2, edit rng)
-    alone = remap.learn(given.map(each => remap.Example {
+    alone = remap.learn(given.map(each => Example {
       ..each,
       input: beside(each.input, none),
     })) catch _ {
       continue
     }
 
-    beaten = remap.learn(given.map(each => remap.Example {
-      ..each,
-      input: beside(each.input, each.output),
-    }))
+    beaten =
+      remap.learn(given.map(each => Example { ..each, input: beside(each.input, each.output) }))
 
     for _ in 0..4 {
       record = damaged(task.shape.random_value(edit rng), edit rng)
@@ -121,8 +141,7 @@ test "no mapping or rival takes an input of 1.0 for an output of 1" (seed: u64) 
   var rng = random.new(seed)
   for _ in 0..5 {
     lesson = random_lesson(1 + rng.below(3), edit rng)
-    given =
-      lesson.examples.map(example => remap.Example { ..example, input: respelled(example.input) })
+    given = lesson.examples.map(example => Example { ..example, input: respelled(example.input) })
     learned = remap.learn(given) catch _ { continue }
     for mapping in [learned.mapping] + learned.rivals() {
       for example in given { expect output_of(mapping, example.input) == example.output }

@@ -195,6 +195,15 @@ pub fn random_task(edit rng: Rng) -> Task {
   Task { shape, conversion: random_mapping(readables, 3, edit rng) }
 }
 
+// Draws a list of fixed length whose entries are loops, which are likely to be over the same list.
+pub fn random_task_of_loops(edit rng: Rng) -> Task {
+  item = random_record_shape(edit rng, 0)
+  shape = Shape.record([Slot { name: "e", shape: :list(item), is_optional: false }])
+  readables = Readable { source: Source {}, shape }.parts()
+  loops = List.filled_by(1 + rng.below(2), _ => random_loop(readables[1], readables, 1, edit rng))
+  Task { shape, conversion: :list(loops) }
+}
+
 pub fn Task.example(self, input: Value) -> Example {
   output = model.output_of(@conversion, input) else panic("a conversion fits its shape")
   Example { input, output }
