@@ -22,7 +22,7 @@
 - The simplest mapping has the fewest sources, constants, literal texts, positions, joins, records, lists, loops, filters and keys. A tie goes to a source over a constant, and then to the innermost loop's item, a field with the output's name, the shorter path and the earlier field.
 - A copy from a position that was seen too seldom to be picked is still shown as a rival, and so is such a filter if it keeps the same items as one with enough evidence. A constant that was seen once isn't.
 - A rival differs from the mapping at one doubt. Combinations of rivals aren't listed. A rival that has doubts of its own is listed a few times over, so that each of its own rivals appears once, beside those of its other parts.
-- A record or a list that's copied whole isn't doubted for being copied part by part or looped over, and a list that a loop explains isn't doubted for being picked by position.
+- A record or a list that's copied whole isn't doubted for being copied part by part or looped over, and a list that a loop explains isn't doubted for being picked by position. It is doubted for being looped over inside fixed fields or positions, except that an ungrouped loop that's already in a list of fixed length isn't.
 - A filter is only considered if some example drops an item. A grouping into a list is only considered if some example merges items, or lists each group's members.
 - A position is the first item of a list, or any item that some example shows as a text, a number, a flag or null. In a list of fixed length it can only be the latter. Only the outermost loop can be over a list that's reached by a position, and no loop is over a list that a loop around it is already walking, or that holds that one. Nor does a loop's body pick from those lists by position.
 - A filter or a key only reads a position if the item is itself a list. So `where [1] == true` is found, and `where .at[1] == true` isn't.

@@ -43,10 +43,13 @@ pub fn explain(goal: Goal) -> Explanation? {
   }
 
   // An output that a loop explains isn't explained again by taking the same list apart by position.
-  // But fixed fields that each filter the list are a real rival to a record that's keyed by data.
+  // But fixed fields or positions that each loop over the list are a real rival. Inside a fixed
+  // list, that's only asked of a grouping, or a chain of one-item lists would take exponential
+  // time.
   for candidate in candidates {
     :for_each(head, _) = candidate.mapping else continue
-    if head.is_keyed() { rest.spent.push_unique(head.over) } else { rest.use_up(head.over) }
+    rest.spent.push_unique(head.over)
+    if goal.is_in_fixed_list and head.grouping is none { rest.walked.push_unique(head.over) }
   }
 
   for mapping in joins(goal) { candidates.push(Explanation { mapping }) }

@@ -51,13 +51,26 @@ test "two keys that name the same groups differently are told apart" {
 test "two keys that make the same groups are a doubt" {
   expect rivals([
     `[{"a": 1, "b": 5, "n": "x"}, {"a": 2, "b": 6, "n": "y"}, {"a": 1, "b": 5, "n": "z"}] -> [["x", "z"], ["y"]]`,
-  ]) == [`[for group, members in input by .b: [for item in members: item.n]]`]
+  ])
+    == [
+      `[for group, members in input by .b: [for item in members: item.n]]`,
+      `[[for item in input where .a == 1: item.n], [for item in input where .a != 1: item.n]]`,
+      `[[for item in input where .b == 5: item.n], [for item in input where .b != 5: item.n]]`,
+      `[[for item in input where .a != 2: item.n], [for item in input where .a == 2: item.n]]`,
+      `[[for item in input where .b != 6: item.n], [for item in input where .b == 6: item.n]]`,
+      `[[for item in input where .n != "y": item.n], [for item in input where .n == "y": item.n]]`,
+      `[[for item in input where .a <= 1: item.n], [for item in input where .a >= 2: item.n]]`,
+      `[[for item in input where .b <= 5: item.n], [for item in input where .b >= 6: item.n]]`,
+    ]
 }
 
 test "groups of one are a rival to a plain loop" {
   lines = [`[{"k": "a"}, {"k": "b"}] -> [["a"], ["b"]]`]
   expect report(lines)[0] == `[for item in input: [item.k]]`
-  expect rivals(lines) == [`[for group, members in input by .k: [for item in members: item.k]]`]
+  expect rivals(lines) == [
+    `[for group, members in input by .k: [for item in members: item.k]]`,
+    `[for group, members in input by .k: [group.k]]`,
+  ]
 }
 
 test "repeated values are merged" {

@@ -127,7 +127,7 @@ fn renamed_tree(depth: Int, width: Int, id: Int, leaf: Str = "") -> Text {
 
 test "a deep chain of one-item lists has few rivals" {
   learned = learn([renamed_tree(12, 1, 1), renamed_tree(12, 1, 2)])
-  expect learned.rivals().size == 13
+  expect learned.rivals().size == 73
 }
 
 test "the outermost loop may be over a list inside a first item" {
