@@ -1,7 +1,7 @@
 // The limits of the search, as NOTES.md gives them. Within these, it has no excuse.
 
 import random { Rng }
-import remap { Example, Loop, Mapping, Path, Source, Value }
+import remap { Example, Loop, Mapping, Path, Source, Step, Value }
 import ./drawing { Task, random_task }
 import ./evidence { memorized }
 import ./helpers { remembers_names }
@@ -43,8 +43,18 @@ pub fn Lesson.shows_every_choice(self) -> Bool {
       and part.sightings.any(
         seen => seen.value_of(part.mapping) != seen.value_of(:source(head.over))
       )
+    :list(items) => not goes_along_a_row(part, items)
     else => true
   })
+}
+
+// If each entry reads its own position, a loop may fit, and isn't doubted for being picked by
+// position.
+fn goes_along_a_row(part: Part, items: [Mapping]) -> Bool {
+  every at, item in items {
+    Part { ..part, mapping: item }.sources()
+      .any(source => source.path.steps.last() == Step.index(at))
+  }
 }
 
 fn drops_if_it_filters(head: Loop, seen: Sighting) -> Bool {

@@ -57,6 +57,13 @@ test "a list of fixed length is made from fields, constants or a row's positions
   expect report([`[1, 2] -> [2, 1]`, `[3, 4] -> [4, 3]`]) == [`[input[1], input[0]]`]
 }
 
+test "a row that a loop explains isn't doubted for being picked by position" {
+  expect report([
+    `{"b": "p", "c": ["p", "q"]} -> ["p/p", "p/q"]`,
+    `{"b": "r", "c": ["r", "s"]} -> ["r/r", "r/s"]`,
+  ]) == [`[for item in input.c: join(input.b, "/", item)]`]
+}
+
 test "a loop that ignores its item needs lists of different lengths" {
   expect report([`[1] -> [0]`, `[2] -> [0]`]) == [`[0]`]
   expect report([`[1] -> [0]`, `[2, 3] -> [0, 0]`]) == [`[for item in input: 0]`]

@@ -1,5 +1,5 @@
 import remap { Value }
-import ./helpers { learn }
+import ./helpers { learn, outcome }
 
 // Returns the position of the input that's asked about, followed by each disagreement.
 fn ask(lines: [Str], inputs: [Str]) -> List<Text> {
@@ -57,4 +57,10 @@ test "an optional record is tried whole, since any of its sources keeps it from 
   ]
   expect ask(lines, [`{"n": 3}`])
     == ["0", `.r.v: input.a fails, but "x" gives {"r":{"n":3,"v":"x"}}`]
+}
+
+test "an input that only two rivals together could convert is refused, and isn't asked about" {
+  lines = [`{"a": "x", "b": "x"} -> {"v": "x", "w": "x"}`]
+  expect ask(lines, [`{"b": "q"}`]) == []
+  expect outcome(learn(lines).mapping, `{"b": "q"}`) == "can't make .v: input.a is missing"
 }
