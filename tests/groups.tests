@@ -100,6 +100,14 @@ test "groups nest" {
     == `{for group, members in input by .y: {for group2, members2 in members by .m: [for item in members2: item.n]}}`
 }
 
+test "a filter may come before groups that nest, or that list something other than their members" {
+  input = `[{"y": 1, "m": "a", "n": 5, "ok": true}, {"y": 2, "m": "a", "n": 6, "ok": false}, {"y": 1, "m": "b", "n": 7, "ok": true}, {"y": 1, "m": "a", "n": 8, "ok": true}, {"y": 3, "m": "b", "n": 9, "ok": true}, {"y": 4, "m": "c", "n": 0, "ok": false}]`
+  expect report([input + ` -> {"1": {"a": [5, 8], "b": [7]}, "3": {"b": [9]}}`])[0]
+    == `{for group, members in input where .ok == true by .y: {for group2, members2 in members by .m: [for item in members2: item.n]}}`
+  expect report([input + ` -> {"1": ["a", "b"], "3": ["b"]}`])[0]
+    == `{for group, members in input where .ok == true by .y: [for group2, members2 in members by .m: group2.m]}`
+}
+
 test "fixed fields that filter the list are a rival to a keyed record" {
   expect rivals([produce + ` -> {"fruit": ["fig", "pear"], "veg": ["kale"]}`]).has(
     `{fruit: [for item in input where .kind == "fruit": item.n], veg: [for item in input where .kind != "fruit": item.n]}`
