@@ -124,7 +124,8 @@ fn may_filter(part: Part, head: Loop, body: Mapping) -> Bool {
   filter = head.filter else return true
   grouping = head.grouping else return true
   lists_all(Source { name: grouping.members }, body)
-    or (filter.test is not :compare(_, _) and not entries_have_lists(part))
+    or (filter.test is not :compare(_, _)
+      and (not entries_have_lists(part) or removes_a_group_if_it_must(part)))
 }
 
 fn lists_all(members: Source, body: Mapping) -> Bool {
