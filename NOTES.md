@@ -31,8 +31,7 @@
 - From a single example, a join never has two fields meet between two digits.
 - A join takes texts and numbers, and refuses anything else, including null.
 - A filter treats a missing field as null. A threshold drops null, and refuses any other value that isn't a number.
-- A filter has one test. Before a grouping whose entries don't list their members, it can't be a threshold, unless each key is left with one item. Nor is it picked there until some example shows it removing a whole group, and until then the gap says `seen_once`.
-- If a grouping's entries have lists, a filter before it is only found when one of those lists, at a fixed place in the entries, has all the kept members. So one that removes a whole group from `{shelf: {kind: [skus]}}` isn't found, however many examples show it, and the gap says `no_mapping`.
+- A filter has one test. Before a grouping whose entries don't list all their members at one fixed place, it can't be a threshold, unless each key is left with one item. Nor is it picked or shown as a rival there until some example shows it removing a whole group. Until then the gap says `seen_once`, or may say `no_mapping` if the entries have other lists.
 - Filters, and the keys of a list of groups, match 1 with 1.0. A keyed record's names keep their spelling.
 - Groups come in the order that their keys first appear. An item that lacks the key is refused, and so is reading a field from a group whose members disagree on it.
 - In an optional field, a constant, or a list or a record of them, is only picked if nothing that reads a source fits.

@@ -106,9 +106,8 @@ fn grouped(
     is_counted =
       totals.nested.has(proposal.kept) or (head.is_keyed() and proposal.kept == totals.entries)
 
-    // If the entries don't list their members, nothing says how many items were kept.
-    is_worth_trying = totals.nested.is_empty()
-      and merges
+    // Unless the entries list their members at one place, nothing says how many items were kept.
+    is_worth_trying = merges
       and groups > totals.entries
       and (proposal.is_backed or goal.may_memorize)
       and proposal.filter.test is not :compare(_, _)
