@@ -110,6 +110,13 @@ test "a pair in the input doesn't get the whole of a pair in the output blamed" 
   expect gaps([`{"id": 2, "xs": [1, 2, 3]} -> [2, 4, 6]`]) == ["[*] seen_once"]
 }
 
+test "a pair that explains one field by chance doesn't get explained fields blamed" {
+  expect gaps([
+    `{"xs": [{"on": true}, {"on": false}], "r": {"on": true, "n": 7}, "m": 1} -> [{"on": true, "n": 7}, {"on": false, "m": 1, "t": 5}]`,
+    `{"xs": [{"on": false}, {"on": false}], "r": {"on": false, "n": 8}, "m": 2} -> [{"on": false, "n": 8}, {"on": false, "m": 2, "t": 6}]`,
+  ]) == ["[1].t no_mapping"]
+}
+
 test "long lists of one length are blamed as a loop, though a position fits by chance" {
   lines = List.filled_by(2, id => {
     items = List.filled_by(1_000, at => "{at * 2}").join(",")
