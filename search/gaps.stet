@@ -94,10 +94,12 @@ fn has_field_apart_from(list: Source, goal: Goal) -> Bool {
   })
 }
 
-// Any pair in the input is as long as a pair in the output. So a loop that may fit by chance gives
-// way to positions, if a second input shows that all but one of them are explained.
+// Any pair in the input is as long as a pair in the output. So a loop gives way to positions, if a
+// second input shows that all but one of them are explained. A list of one entry has no others, so
+// there the loop has to look like chance too.
 fn Diagnosis.or_by_position(take self, goal: Goal, path: Path) -> Diagnosis {
-  if not @may_be_chance or not goal.has_two_inputs() { return self }
+  has_others = goal.cases[0].output.part_count() > 1
+  if not (goal.has_two_inputs() and (has_others or @may_be_chance)) { return self }
 
   // Trying every position of a long list could take minutes, so this stops as soon as it can.
   var unexplained = 0
