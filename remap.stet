@@ -105,6 +105,7 @@ pub fn Learned.question(self, inputs: [Value]) -> Question? {
   claim (result is none) == inputs.all(input => rivalry.disagreements(input).is_empty())
   claim if result is some(question) {
     question.index < inputs.size
+      and identical(question.disagreements, rivalry.disagreements(inputs[question.index]))
       and not question.disagreements.is_empty()
       and question.disagreements.all(disagreement => disagreement.answers.size >= 2)
   }
