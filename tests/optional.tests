@@ -62,3 +62,12 @@ test "constants are still rivals where another field says when to leave them out
     `{} -> {}`,
   ]) == [`{r?: {n: input.n, v: input.a}}`, `.r.v is input.a, but could be "x"`]
 }
+
+test "constants that a loop beats are a rival, and so are their own rivals" {
+  expect report([
+    `{"n": 1, "xs": ["a"], "ys": ["z"]} -> {"r": {"n": 1, "v": {"a": "z"}}}`,
+    `{"n": 2, "xs": ["a"], "ys": ["z"]} -> {"r": {"n": 2, "v": {"a": "z"}}}`,
+    `{} -> {}`,
+  ])[1]
+    == `.r.v is {for group, members in input.xs by .: "z"}, but could be {a: "z"} or {a: input.ys[0]}`
+}
