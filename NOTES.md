@@ -3,6 +3,12 @@
 ## Open questions
 - **Is each position in a list of fixed length a place of its own, for the rule on lone names?** It's taken to be, unless a list mapping would fit but for its lone names. So the single example `{"x": 1, "y": 2}` → `[{"a": 1}, {"b": 2}]` is learned. If the positions were one place, it would be refused.
 - **Should a gap ask for another example if the examples haven't yet shown a grouping merge anything?** It's taken not to, since rule 10 is about values that were seen once. So such a gap can say `no_mapping`, though an example that merges two items would explain it.
+- **Should a whole copy be doubted for being copied part by part?** It's taken not to be, since every copied record would then draw questions. So `{"user": {"id": 1}}` → `{"who": {"id": 1}}` copies `user`, and passes on a `password` that a new record has there, with no question. Nor is another field reported that equals just one part of the copy.
+- **Should a loop be doubted for being picked by position, or its body for picking from that list?** It's taken not to be. So if `lead` always equals `names[0]`, a body that reads `lead` has no doubt, and without `lead` the gap says `no_mapping`.
+- **Should an input be asked about if it takes two rivals at once to convert it?** It's taken not to be, so `run` refuses it with no question first. That happens if a field with a twin is used twice, and a new record has only the twin.
+- **Are a currency sign and a minus sign separators?** They're taken to be, so the single example `5` → `"€5"` or `"-5"` is learned. Otherwise each would need a second example.
+- **Should a filter refuse an item that lacks its field, if no example's item did?** It's taken not to, despite rule 6. So if `qty` is renamed, `where .qty >= 5` drops every line without a word.
+- **Should the search go further, at the price of more fits by chance?** It's taken not to. So `no_mapping` is said of a threshold before groups that don't list their members, a filter on `.at[1]`, a copy of `phones[1].number`, and a filtered loop that ignores its item. Two filters can already fit by chance, one before a grouping and one on its members.
 
 ## Rules that must always hold
 1. The mapping that I get turns each of my example inputs into exactly its output.
@@ -19,10 +25,11 @@
 ## Other rules
 - The order of a record's fields doesn't matter.
 - An example is repeated if an earlier one has its input and its output, however their numbers are spelled. An empty record counts as a record that's shown, and one that's left out doesn't.
-- The simplest mapping has the fewest sources, constants, literal texts, positions, joins, records, lists, loops, filters and keys. A tie goes to a source over a constant, and then to the innermost loop's item, a field with the output's name, the shorter path and the earlier field.
+- The simplest mapping has the fewest sources, constants, literal texts, positions, joins, records, lists, loops, filters and keys. A tie goes to a source over a constant, and then to the innermost loop's item, a field with the output's name, the shorter path and the earlier field. A tie between loops goes by their lists and filters, and not by their bodies.
 - A copy from a position that was seen too seldom to be picked is still shown as a rival, and so is such a filter if it keeps the same items as one with enough evidence. A constant that was seen once isn't.
 - A rival differs from the mapping at one doubt. Combinations of rivals aren't listed. A rival that has doubts of its own is listed a few times over, so that each of its own rivals appears once, beside those of its other parts.
 - A record or a list that's copied whole isn't doubted for being copied part by part or looped over, and a list that a loop explains isn't doubted for being picked by position. It is doubted for being looped over inside fixed fields or positions, except that an ungrouped loop that's already in a list of fixed length isn't.
+- `> 17` isn't a rival to `>= 18` if the examples only have whole numbers there, and nor is `!= false` to `== true` if they only have flags. A join has no rival with a field that was always empty, or a position that was seen once. A list that was always empty has no loop as a rival.
 - A filter is only considered if some example drops an item. A grouping into a list is only considered if some example merges items, or lists each group's members.
 - A position is the first item of a list, or any item that some example shows as a text, a number, a flag or null. In a list of fixed length it can only be the latter. Only the outermost loop can be over a list that's reached by a position, and no loop is over a list that a loop around it is already walking, or that holds that one. Nor does a loop's body pick from those lists by position.
 - A filter or a key only reads a position if the item is itself a list. So `where [1] == true` is found, and `where .at[1] == true` isn't.
@@ -32,7 +39,7 @@
 - A join takes texts and numbers, and refuses anything else, including null.
 - A filter treats a missing field as null. A threshold drops null, and refuses any other value that isn't a number.
 - A filter has one test. Before a grouping whose entries don't list all their members at one fixed place, it can't be a threshold, unless each key is left with one item. Nor is it picked or shown as a rival there until some example shows it removing a whole group. Until then the gap says `seen_once`, or may say `no_mapping` if the entries have other lists.
-- Filters, and the keys of a list of groups, match 1 with 1.0. A keyed record's names keep their spelling.
+- Filters, and the keys of a list of groups, match 1 with 1.0. Inside a list or a record only a key does, and members that spell it differently then disagree on it. A keyed record's names keep their spelling.
 - Groups come in the order that their keys first appear. An item that lacks the key is refused, and so is reading a field from a group whose members disagree on it.
 - In an optional field, a constant, or a list or a record of them, is only picked if nothing that reads a source fits.
 - An optional field is left out only if all of its sources are missing. Null isn't missing. An optional list that has only been seen empty isn't explained.

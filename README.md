@@ -43,7 +43,7 @@ Add that input to the examples with its right output, and learn again. [demo/mai
 | `learned.doubts` | Each has an output's `path`, the `chosen` mapping for it, and its `rivals`. `learned.rivals()` gives those as whole mappings. |
 | `learned.question(inputs)` | Picks the input on which rivals disagree most, and says what each would give. It's none if they agree on all. |
 | `mapping.run(input)` | Converts a record. If something that it needs is missing or of the wrong kind, it fails, and names that source and the output. |
-| `mapping.replacing(path, rival)` | Settles a doubt by hand. |
+| `mapping.replacing(path, rival)` | Settles a doubt by hand. Each rival fits the examples, but two together may not, so check those with `reproduces`. |
 | `reproduces(mapping, examples)` | Checks any mapping against examples. |
 | `Value.parse`, `Value.of_tree`, `value.tree()` | Convert from JSON text, and from and to a `json.Tree`. A Value prints as JSON. |
 
@@ -70,7 +70,14 @@ These nest. Arithmetic, counts, sorting, flattening, splitting text, changing ca
 
 That rule has a limit. Names that recur, or that come from the only record shown, are taken for fixed fields, and other names in a new record are then ignored. Where no list mapping fits, each position in a list of fixed length is a place of its own.
 
-**Speed.** Three examples with 1,000 items each usually take under 0.2 seconds. A long list from which just one item is kept or dropped takes time in proportion to the square of its length, and can take seconds. The search has no limit of its own, and deep outputs over many lists of one length can take exponential time, so give it a CPU limit if strangers supply the examples.
+**Speed.** Three examples with 1,000 items each usually take under 0.2 seconds. Some take seconds, since their time grows with the square of their size:
+- A long list from which just one item is kept or dropped.
+- Hundreds of groups, if there's one example or all have the same groups.
+- A wide record or list with few different values, or a long text that never varies and has a field's value all through it. Memory grows that way too.
+
+`rivals()` makes a whole mapping for each rival, and a question about a list of fixed length or an optional field runs all of it for each rival. With 200 flags in one, `rivals()` takes over a gigabyte, and a question takes 0.3 seconds for each input.
+
+The search has no limit of its own. Deep outputs over many lists of one length, and one-item lists that nest more than about 12 deep, can take exponential time. So give it a CPU limit if strangers supply the examples.
 
 ## What's proved, checked and tested
 The proofs cover calls that return, and don't rule out a panic.
@@ -78,10 +85,10 @@ The proofs cover calls that return, and don't rule out a panic.
 **Checked on every call.** `learn` runs its mapping on every example before it returns it. It's proved that no mapping is returned without passing that check, and that passing it means giving each example's output, by the definition below.
 
 **Proved.**
-- `run` does what [language/meaning.stet](language/meaning.stet) defines, for every mapping and record. It refuses a record just when something that the mapping needs is missing, is of the wrong kind or differs within a group. Otherwise each copy, join, optional field, filter and group comes out as defined there. The definition shares the code that says when two values match and when two keys are the same, so those are only tested. So are the order of a record's fields, and the source and the output that a refusal names.
+- `run` does what [language/meaning.stet](language/meaning.stet) defines, for every mapping and record. It refuses a record just when something that the mapping needs is missing, is of the wrong kind or differs within a group. Otherwise each copy, join, optional field, filter and group comes out as defined there. The definition shares the code that says when two keys are the same, and when two values match. For keys, lists and records, that's only tested. So are the order of a record's fields, which one wins if a mapping that you built repeats a name, and the source and the output that a refusal names.
 - A mapping's `size` is the count of its parts that NOTES.md gives.
-- The step that chooses a mapping for a part of the output picks the smallest of the candidates that have enough evidence, and the earliest of those that tie. It lists every other mapping that it was given as a rival, smallest first, and keeps the doubts inside the one that it picked. Finding the candidates, the order that they come in, and passing each doubt on to you are only tested.
-- A question names one of your inputs, and has a disagreement with at least two answers. There's no question only if no input has a disagreement. Working out the disagreements is only tested, against running each rival in full.
+- The step that chooses a mapping for a part of the output picks the smallest of the candidates that have enough evidence, and the earliest of those that tie. It lists every other mapping that it was given as a rival, smallest first, and keeps the doubts inside the one that it picked. Finding the candidates, the order that they come in, showing the doubts inside the others, and passing each doubt on to you are only tested.
+- A question names one of your inputs, and has that input's disagreements. There's at least one, and each has at least two answers. There's no question only if no input has a disagreement. Working out the disagreements is only tested, against running each rival in full.
 
 **Only tested.** Besides their examples, the tests draw conversions and the shapes of their inputs, and judge mappings by a separate, plain way of running them ([tests/model.tests](tests/model.tests)).
 
@@ -89,9 +96,11 @@ The proofs cover calls that return, and don't rule out a panic.
 |-|-|
 | Rivals fit the examples, and 1.0 doesn't explain 1 | On drawn conversions. Rivals are also tried on random records. |
 | Twin fields are reported | Every field gets a twin, and each source, joined piece, list, filter and key has to be doubted. |
-| Nothing is memorized | Each constant, word, position, filter and name in a mapping has its sightings counted. |
+| Nothing is memorized | Each constant, word, position, filter and name in a mapping has its sightings counted. What counts as a separator is tried across Unicode. |
 | Gaps are named | Unrelated text is put at any depth, in a record, a list, a group or a join. |
 | A gap's reason is right | A drawn conversion is never `no_mapping`, and nor is a gap in an output that's explained once every example is shown twice. Two unrelated texts at one path always are. The mapping behind a `seen_once` for the whole output has to fit. |
-| The intended mapping is found | With enough evidence, a drawn conversion or one that's no larger is learned. Once the examples show each filter and optional field at work, answering the questions makes it right on every input offered. |
+| The examples' order doesn't matter | Shuffling them changes neither whether a mapping is found nor its size. |
+| Rivals don't swamp memory or time | On wide lists and records, and on 500 groups. |
+| The intended mapping is found | With enough evidence, a drawn conversion or one that's no larger is learned. Once the examples show each filter and optional field at work, answering the questions makes it right on every input offered. For a fixed list of loops, it's right or it refuses. |
 
 The tests that expect a conversion to be found keep to the limits in NOTES.md, which [tests/limits.tests](tests/limits.tests) spells out.
