@@ -101,7 +101,7 @@ pub fn Value.matches(self, other: Value) -> Bool {
     if result { self == other }
   }
 
-  claim if self.is_scalar() and identical(self, other) { result }
+  claim if @is_scalar() and identical(self, other) { result }
 
   self == other or (self is :number(a) and other is :number(b) and a.compare(b) == 0)
 }
