@@ -89,3 +89,46 @@ test "a filter isn't picked if its entries all pass for copies of another list" 
   expect report(lines + [`{"a": [true], "b": [false]} -> [[true]]`])[0]
     == `[for item in input.a where . == true: [for item2 in input.b: item]]`
 }
+
+test "a filter refuses an item that lacks its field, and judges one that has null there" {
+  mapping = learn([
+    `{"l": [{"id": "a", "status": "void"}, {"id": "b", "status": "open"}, {"id": "c", "status": "paid"}]} -> ["b", "c"]`,
+    `{"l": [{"id": "d", "status": "sent"}, {"id": "e", "status": "void"}]} -> ["d"]`,
+  ]).mapping
+  expect "{mapping}" == `[for item in input.l where .status != "void": item.id]`
+  expect outcome(mapping, `{"l": [{"id": "f", "state": "void"}]}`)
+    == "can't make .: input.l[0].status is missing"
+  expect outcome(mapping, `{"l": [{"id": "f", "status": null}]}`) == `["f"]`
+  expect outcome(mapping, `{"l": []}`) == `[]`
+}
+
+test "a filter that met an item without its field takes that for null, and is marked" {
+  lines = [
+    `{"l": [{"id": "a", "gift": true}, {"id": "b"}, {"id": "c", "gift": false}]} -> ["a"]`,
+    `{"l": [{"id": "d"}, {"id": "e", "gift": true}]} -> ["e"]`,
+  ]
+  expect report(lines) == [`[for item in input.l where .gift? == true: item.id]`]
+  expect outcome(learn(lines).mapping, `{"l": [{"id": "f"}, {"id": "g", "gift": true}]}`) == `["g"]`
+}
+
+test "presence is only tested if some item lacked the field, and otherwise null is" {
+  first = `{"l": [{"id": "a", "gone": null}, {"id": "b", "gone": "May"}]} -> ["a"]`
+  second = `{"l": [{"id": "c", "gone": "June"}, {"id": "d", "gone": null}]} -> ["d"]`
+  renamed = `{"l": [{"id": "e", "deleted": "July"}]}`
+
+  by_null = learn([first, second]).mapping
+  expect "{by_null}" == `[for item in input.l where .gone == null: item.id]`
+  expect outcome(by_null, renamed) == "can't make .: input.l[0].gone is missing"
+
+  by_presence = learn([first.replace(`, "gone": null`, ""), second]).mapping
+  expect "{by_presence}" == `[for item in input.l where .gone is absent: item.id]`
+  expect outcome(by_presence, renamed) == `["e"]`
+}
+
+test "a test of null needs one example, and ranks where a test of presence does" {
+  input =
+    `[{"n": "a", "m": null, "s": "x"}, {"n": "b", "m": 1, "s": "y"}, {"n": "c", "m": 2, "s": "y"}]`
+  expect report([input + ` -> ["b", "c"]`])[0] == `[for item in input where .s == "y": item.n]`
+  expect rivals([input + ` -> ["b", "c"]`])[0] == `[for item in input where .m != null: item.n]`
+  expect report([input + ` -> ["a"]`])[0] == `[for item in input where .m == null: item.n]`
+}
