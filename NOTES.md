@@ -7,7 +7,6 @@
 - **Should a loop be doubted for being picked by position, or its body for picking from that list?** It's taken not to be. So if `lead` always equals `names[0]`, a body that reads `lead` has no doubt, and without `lead` the gap says `no_mapping`.
 - **Should an input be asked about if it takes two rivals at once to convert it?** It's taken not to be, so `run` refuses it with no question first. That happens if a field with a twin is used twice, and a new record has only the twin.
 - **Are a currency sign and a minus sign separators?** They're taken to be, so the single example `5` → `"€5"` or `"-5"` is learned. Otherwise each would need a second example.
-- **Should a filter refuse an item that lacks its field, if no example's item did?** It's taken not to, despite rule 6. So if `qty` is renamed, `where .qty >= 5` drops every line without a word.
 - **Should the search go further, at the price of more fits by chance?** It's taken not to. So `no_mapping` is said of a threshold before groups that don't list their members, a filter on `.at[1]`, a copy of `phones[1].number`, and a filtered loop that ignores its item. Two filters can already fit by chance, one before a grouping and one on its members.
 
 ## Rules that must always hold
@@ -21,6 +20,7 @@
 8. An input of 1.0 doesn't explain an output of 1.
 9. I never get a mapping whose field names are mostly ones that it saw in just one of several records.
 10. I'm told `no_mapping` only when allowing what was seen once wouldn't have explained that output, alone or as part of the output around it.
+11. If an item lacks the field that a filter tests, and no item that it met in my examples did, the record is refused.
 
 ## Other rules
 - The order of a record's fields doesn't matter.
@@ -37,7 +37,8 @@
 - A separator is a space, a control, punctuation, or a mathematical or currency sign. Any other character in a join, such as ★, ½, an emoji or an accent, needs two examples.
 - From a single example, a join never has two fields meet between two digits.
 - A join takes texts and numbers, and refuses anything else, including null.
-- A filter treats a missing field as null. A threshold drops null, and refuses any other value that isn't a number.
+- A filter's field is missing if the item, or a record on the way to the field, is null. A filter with a mark is the same size as one without, and they aren't each other's rivals.
+- A threshold drops null, and refuses any other value that isn't a number.
 - A filter has one test. Before a grouping whose entries don't list all their members at one fixed place, it can't be a threshold, unless each key is left with one item. Nor is it picked or shown as a rival there until some example shows it removing a whole group. Until then the gap says `seen_once`, or may say `no_mapping` if the entries have other lists.
 - Filters, and the keys of a list of groups, match 1 with 1.0. Inside a list or a record only a key does, and members that spell it differently then disagree on it. A keyed record's names keep their spelling.
 - Groups come in the order that their keys first appear. An item that lacks the key is refused, and so is reading a field from a group whose members disagree on it.

@@ -64,7 +64,9 @@ A `Mapping` is a plain variant that you can match on or build ([language/mapping
 
 These nest. Arithmetic, counts, sorting, flattening, splitting text, changing case and lookup tables aren't among them, so an output that needs one is reported as a gap. Doubts only cover what's in the table, and [NOTES.md](NOTES.md) lists the rivals that are left out, and the filters that aren't found before a grouping.
 
-**It doesn't memorize.** A value is only written into a mapping once it has been seen twice. A constant or a word in a join needs two different example inputs, a position in a list needs two different values, a filter's value needs two items, and a threshold needs two items on each side. Separators such as `", "`, and tests of flags or presence, need only one example. A gap's reason is `:seen_once` if allowing what was seen once would explain that output, alone or as part of the output around it, and otherwise `:no_mapping`. A single example could be all constants, so it takes two to show that an output is beyond the package.
+**A filter doesn't guess.** If an item lacks the field that a filter tests, the record is refused, and that source is named as missing. Null isn't missing. The exception is a filter that met such an item in the examples. It takes a missing field for null, and prints with a mark, as in `where .gift? == true`. `is present` and `is absent` never refuse and have no mark, so they're only learned if some example's item lacks the field. Otherwise you get `!= null` and `== null`. A `Filter` that you build takes a missing field for null, unless you set `is_strict`.
+
+**It doesn't memorize.** A value is only written into a mapping once it has been seen twice. A constant or a word in a join needs two different example inputs, a position in a list needs two different values, a filter's value needs two items, and a threshold needs two items on each side. Separators such as `", "`, and tests of flags, null or presence, need only one example. A gap's reason is `:seen_once` if allowing what was seen once would explain that output, alone or as part of the output around it, and otherwise `:no_mapping`. A single example could be all constants, so it takes two to show that an output is beyond the package.
 
 **Names can be data too.** Take all the records that the examples show at one place in the output. Each entry of a list mapping or a grouping shows one, and a repeated example counts once. If there are two or more records, a name that's in just one of them is *lone*. If at least two names are lone, and they're more than half of the different names there, that place isn't learned as a record of named fields, even as a rival. A whole copy, or a record keyed by a list's data, can still explain it. Otherwise it's one gap at the record's own path, or inside its entries if a keyed grouping fits. Lone names count as seen once.
 
@@ -86,6 +88,7 @@ The proofs cover calls that return, and don't rule out a panic.
 
 **Proved.**
 - `run` does what [language/meaning.stet](language/meaning.stet) defines, for every mapping and record. It refuses a record just when something that the mapping needs is missing, is of the wrong kind or differs within a group. Otherwise each copy, join, optional field, filter and group comes out as defined there. The definition shares the code that says when two keys are the same, and when two values match. For keys, lists and records, that's only tested. So are the order of a record's fields, which one wins if a mapping that you built repeats a name, and the source and the output that a refusal names.
+- A strict filter, other than a test of presence, refuses a list in which any item lacks its field. Learning which filters are strict is only tested.
 - A mapping's `size` is the count of its parts that NOTES.md gives.
 - The step that chooses a mapping for a part of the output picks the smallest of the candidates that have enough evidence, and the earliest of those that tie. It lists every other mapping that it was given as a rival, smallest first, and keeps the doubts inside the one that it picked. Finding the candidates, the order that they come in, showing the doubts inside the others, and passing each doubt on to you are only tested.
 - A question names one of your inputs, and has that input's disagreements. There's at least one, and each has at least two answers. There's no question only if no input has a disagreement. Working out the disagreements is only tested, against running each rival in full.
@@ -96,11 +99,12 @@ The proofs cover calls that return, and don't rule out a panic.
 |-|-|
 | Rivals fit the examples, and 1.0 doesn't explain 1 | On drawn conversions. Rivals are also tried on random records. |
 | Twin fields are reported | Every field gets a twin, and each source, joined piece, list, filter and key has to be doubted. |
+| A filter doesn't guess | On drawn records with holes, no mapping or rival judges an item that lacks a filter's field, unless that filter met one in the examples. Just those filters are marked, or test presence. |
 | Nothing is memorized | Each constant, word, position, filter and name in a mapping has its sightings counted. What counts as a separator is tried across Unicode. |
 | Gaps are named | Unrelated text is put at any depth, in a record, a list, a group or a join. |
 | A gap's reason is right | A drawn conversion is never `no_mapping`, and nor is a gap in an output that's explained once every example is shown twice. Two unrelated texts at one path always are. The mapping behind a `seen_once` for the whole output has to fit. |
 | The examples' order doesn't matter | Shuffling them changes neither whether a mapping is found nor its size. |
 | Rivals don't swamp memory or time | On wide lists and records, and on 500 groups. |
-| The intended mapping is found | With enough evidence, a drawn conversion or one that's no larger is learned. Once the examples show each filter and optional field at work, answering the questions makes it right on every input offered. For a fixed list of loops, it's right or it refuses. |
+| The intended mapping is found | With enough evidence, a drawn conversion or one that's no larger is learned. Once the examples show each filter and optional field at work, answering the questions makes it right on every input offered, other than one that a filter has to refuse. For a fixed list of loops, it's right or it refuses. |
 
 The tests that expect a conversion to be found keep to the limits in NOTES.md, which [tests/limits.tests](tests/limits.tests) spells out.

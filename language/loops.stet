@@ -11,8 +11,9 @@ pub data Loop { name: Text, over: Source, filter: Filter? = none, grouping: Grou
 // fields are named by the keys, and not a list.
 pub data Grouping { key: Path, members: Text, is_keyed: Bool = false }
 
-// Tests the part of an item that's at `path`. A part that's missing counts as null.
-pub data Filter { path: Path, test: Test }
+// Tests the part of an item that's at `path`. A part that's missing counts as null, unless the
+// filter `is_strict`, and then the record is refused. A test of presence never refuses one.
+pub data Filter { path: Path, test: Test, is_strict: Bool = false }
 
 pub type Test =
   | equal(Value)
@@ -38,10 +39,17 @@ fn Comparison.holds(self, order: Int) -> Bool {
   }
 }
 
-// Returns none if the test needs a number and the item has something else, other than null.
+// Whether the filter needs a part that the item lacks.
+fn Filter.misses(self, item: Value) -> Bool {
+  @is_strict and @test is not :present | :absent and @path.find_in(item) is none
+}
+
+// Returns none if the item lacks a part that the filter needs, or if the test needs a number and
+// the item has something else, other than null.
 pub fn Filter.keeps(self, item: Value) -> Bool? {
   claim result == verdict(self, item)
 
+  if @misses(item) { return none }
   value = @path.find_in(item) else :null
   match @test {
     :equal(other) => value.matches(other)
@@ -64,7 +72,11 @@ fn Loop.kept_positions(self, items: [Value]) -> List<Size> fails RunError {
   var kept = List<Size>()
   for at, item in items {
     if @filter is some(filter) {
-      keeps = filter.keeps(item) else fail @item_error(at, filter.path, :not_number)
+      keeps = filter.keeps(item) else fail @item_error(
+        at,
+        filter.path,
+        if filter.misses(item) { :missing } else { :not_number },
+      )
       if not keeps { continue }
     }
 

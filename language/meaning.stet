@@ -181,12 +181,14 @@ spec fn Loop.kept(self, items: [Value]) -> [Value] {
 
 // Whether an item passes a filter, or none if the filter can't tell.
 spec fn verdict(filter: Filter, item: Value) -> Bool? {
-  value = part_at(filter.path.steps, item) else Value.null
+  found = part_at(filter.path.steps, item)
+  value = found else Value.null
   match (filter.test, value) {
-    (:equal(other), _) => value.matches(other)
-    (:not_equal(other), _) => not value.matches(other)
     (:present, _) => value is not :null
     (:absent, _) => value is :null
+    _ if filter.is_strict and found is none => none
+    (:equal(other), _) => value.matches(other)
+    (:not_equal(other), _) => not value.matches(other)
     (:compare(_, _), :null) => false
     (:compare(:under, limit), :number(number)) => (try number.compare(limit)) < 0
     (:compare(:at_most, limit), :number(number)) => (try number.compare(limit)) <= 0
@@ -223,6 +225,18 @@ spec fn group_of(label: [u8], grouping: Grouping, items: [Value]) -> [Value] {
 pub proof fn a_missing_source_is_refused(mapping: Mapping, path: Path, input: Value) {
   claim if mapping.insists_on(Source { path }) and part_at(path.steps, input) is none {
     not mapping.accepts(input)
+  }
+}
+
+// Nor does a strict filter pass or drop an item whose field is gone, at any depth in a mapping.
+pub proof fn a_strict_filter_never_guesses(head: Loop, body: Mapping, names: [Binding], at: Size) {
+  claim if head.filter is some(filter)
+      and filter.is_strict
+      and filter.test is not :present | :absent
+      and value_of(head.over, names) is some(:list(items))
+      and at < items.size
+      and part_at(filter.path.steps, items.value[at]) is none {
+    not Mapping.for_each(head, body).can_run(names)
   }
 }
 

@@ -19,12 +19,13 @@ pub Loop is Shown {
 
 pub Filter is Shown {
   fn text(self) -> Text {
+    mark = if @is_strict { "" } else { "?" }
     match @test {
-      :equal(value) => "{@path} == {value}"
-      :not_equal(value) => "{@path} != {value}"
+      :equal(value) => "{@path}{mark} == {value}"
+      :not_equal(value) => "{@path}{mark} != {value}"
       :present => "{@path} is present"
       :absent => "{@path} is absent"
-      :compare(comparison, limit) => "{@path} {comparison.symbol} {limit.source}"
+      :compare(comparison, limit) => "{@path}{mark} {comparison.symbol} {limit.source}"
     }
   }
 }

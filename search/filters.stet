@@ -15,8 +15,9 @@ pub data Proposal { filter: Filter, is_backed: Bool, kept: Int, among: List<Size
 // The items that have one value at some path.
 pub data Tally { value: Value, positions: List<Size> = [], sightings: Set<Size> = Set() }
 
-// The values that the items have at a path, other than null.
-pub data Column { path: Path, tallies: List<Tally>, present: Int, is_scalar: Bool }
+// The values that the items have at a path, other than null. `has_holes` says that some item has
+// nothing there, not even null.
+pub data Column { path: Path, tallies: List<Tally>, present: Int, is_scalar: Bool, has_holes: Bool }
 
 pub fn columns(items: [Item]) -> List<Column> {
   var found = Map<Path, ColumnSoFar>()
@@ -30,6 +31,7 @@ pub fn columns(items: [Item]) -> List<Column> {
     tallies: column.tallies.values(),
     present: column.present,
     is_scalar: column.tallies.values().sum(each => each.positions.size) == column.present,
+    has_holes: items.any(item => path.find_in(item.value) is none),
   })
 }
 
@@ -85,19 +87,24 @@ pub fn proposals(columns: [Column], total: Int) -> List<Proposal> {
 fn rank(test: Test) -> Int {
   match test {
     :equal(:bool(_)) => 0
+    :present | :absent | :equal(:null) | :not_equal(:null) => 2
     :equal(_) => 1
-    :present | :absent => 2
     :not_equal(_) => 3
     :compare(_, _) => 4
   }
 }
 
+// Only an item that lacks the field shows what a filter should do with one.
 fn Column.propose(self, take test: Test, kept: Int, is_backed: Bool) -> Proposal {
-  Proposal { filter: Filter { path: @path, test }, is_backed, kept }
+  Proposal { filter: Filter { path: @path, test, is_strict: not @has_holes }, is_backed, kept }
 }
 
+// `present` and `absent` never refuse an item, so without holes these are tests of null.
 fn Column.presence_tests(self, total: Int) -> List<Proposal> {
-  [@propose(:present, @present, true), @propose(:absent, total - @present, true)]
+  [
+    @propose(if @has_holes { :present } else { :not_equal(:null) }, @present, true),
+    @propose(if @has_holes { :absent } else { :equal(:null) }, total - @present, true),
+  ]
 }
 
 fn Column.value_tests(self, total: Int) -> List<Proposal> {

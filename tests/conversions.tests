@@ -3,6 +3,7 @@
 import random { Rng }
 import remap { Example, Mapping, Value }
 import ./drawing { damaged, random_task, random_task_of_loops }
+import ./holes { guesses }
 import ./limits { Lesson, is_within_limits, random_lesson }
 import ./model { output_of }
 
@@ -26,7 +27,10 @@ test "answering the questions leads to a mapping that's right on every input off
   for _ in 0..5 {
     lesson = random_backed_lesson(edit rng)
     if not lesson.shows_every_choice() { continue }
+
+    // A record is refused if it lacks a filter's field, and the examples never did.
     offered = lesson.task.random_examples(15, edit rng)
+      .filter(example => not guesses(lesson.task.conversion, lesson.examples, example.input))
     mapping = taught(lesson, offered)
     for example in offered { expect output_of(mapping, example.input) == example.output }
   }

@@ -183,7 +183,8 @@ fn random_filter(column: Readable, edit rng: Rng) -> Filter {
     else => :not_equal(:text("w1"))
   }
 
-  Filter { path: column.source.path, test }
+  // Every item has a column that isn't optional, so a filter on it can be of either kind.
+  Filter { path: column.source.path, test, is_strict: not column.is_optional and rng.below(2) == 0 }
 }
 
 // A conversion that someone might want, and the shape of the records that it's for.

@@ -54,7 +54,7 @@ fn Part.backs(self, filter: Filter, head: Loop) -> Bool {
   items = lists.flat_map(((_, list)) => list)
   passing = items.count(item => model.passes(item, filter) == true)
   match filter.test {
-    :present | :absent | :equal(:bool(_)) | :not_equal(:bool(_)) => true
+    :present | :absent | :equal(:bool(_) | :null) | :not_equal(:bool(_) | :null) => true
     :equal(_) => passing >= 2
     :not_equal(_) => items.size - passing >= 2
     :compare(_, _) => {

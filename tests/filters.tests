@@ -5,7 +5,10 @@ test "a flag picks the items" {
     `[{"n": "a", "on": false}, {"n": "b", "on": true}, {"n": "c", "on": true}, {"n": "d", "on": false}] -> ["b", "c"]`,
   ]
   expect report(lines) == [`[for item in input where .on == true: item.n]`]
-  expect outcome(learn(lines).mapping, `[{"n": 1}, {"n": 2, "on": true}]`) == `[2]`
+  mapping = learn(lines).mapping
+  expect outcome(mapping, `[{"n": 1, "on": null}, {"n": 2, "on": true}]`) == `[2]`
+  expect outcome(mapping, `[{"n": 1}, {"n": 2, "on": true}]`)
+    == "can't make .: input[0].on is missing"
 }
 
 test "keeping one value and dropping the other are rivals, until a third value is seen" {

@@ -111,7 +111,9 @@ pub fn Place.entries(self, head: Loop) -> List<Place> fails RunError {
   var kept = List<(Size, Value)>()
   for at, item in @items(head) {
     if head.filter is some(filter) {
-      passed = passes(item, filter) else fail @refusal(in_item(head, at, filter.path), :not_number)
+      source = in_item(head, at, filter.path)
+      if is_refused_as_missing(item, filter) { fail @refusal(source, :missing) }
+      passed = passes(item, filter) else fail @refusal(source, :not_number)
       if not passed { continue }
     }
 
@@ -152,6 +154,11 @@ pub fn Place.entries(self, head: Loop) -> List<Place> fails RunError {
 
 fn in_item(head: Loop, at: Size, path: Path) -> Source {
   Source { ..head.over, path: Path { steps: head.over.path.steps + [:index(at)] + path.steps } }
+}
+
+fn is_refused_as_missing(item: Value, filter: Filter) -> Bool {
+  if filter.test == :present or filter.test == :absent { return false }
+  filter.is_strict and part_at(filter.path.steps, item) is none
 }
 
 // Returns none if a threshold meets something that's neither a number nor null.

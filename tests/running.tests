@@ -1,5 +1,5 @@
 import random
-import remap { Field, Mapping, Path, Source, Value }
+import remap { Field, Filter, Loop, Mapping, Path, Source, Value }
 import ./drawing { damaged, random_task }
 import ./helpers { outcome }
 import ./model
@@ -39,6 +39,28 @@ test "a mapping is shown on one line or on several" {
 }
 
 expect card().size() == 6
+
+fn keeping(filter: Filter) -> Mapping {
+  :for_each(Loop { name: "item", over: Source {}, filter }, :source(Source { name: "item" }))
+}
+
+test "a filter that's built by hand takes a missing field for null, unless it's strict" {
+  lenient = Filter { path: path(["n"]), test: :not_equal(:text("x")) }
+  strict = Filter { ..lenient, is_strict: true }
+  expect ["{lenient}", "{strict}"] == [`.n? != "x"`, `.n != "x"`]
+  expect keeping(lenient).size() == keeping(strict).size()
+  expect outcome(keeping(lenient), `[{"n": "x"}, {}]`) == `[{}]`
+  expect outcome(keeping(strict), `[{"n": "x"}, {}]`) == "can't make .: input[1].n is missing"
+}
+
+test "a test of presence never refuses, and has no mark, even if it's strict" {
+  is_strict = each(false, true)
+  present = Filter { path: path(["n"]), test: :present, is_strict }
+  absent = Filter { ..present, test: :absent }
+  expect ["{present}", "{absent}"] == [".n is present", ".n is absent"]
+  expect outcome(keeping(present), `[{"n": 1}, {}, {"n": null}]`) == `[{"n":1}]`
+  expect outcome(keeping(absent), `[{"n": 1}, {}, {"n": null}]`) == `[{},{"n":null}]`
+}
 
 fn outcome_by_model(mapping: Mapping, input: Value) -> Text {
   output = model.run(mapping, input) catch e { return "{e}" }
