@@ -29,10 +29,14 @@ test "items are grouped into a record that's keyed by their values" {
     == "can't make .: input[0].kind isn't a text or a number"
 }
 
-test "a group's members can be copied whole" {
+test "a group's members can be copied whole, with a rival that spells them out" {
   expect report([
     `[{"k": 1}, {"k": 2}, {"k": 1}] -> [{"id": 1, "all": [{"k": 1}, {"k": 1}]}, {"id": 2, "all": [{"k": 2}]}]`,
-  ]) == [`[for group, members in input by .k: {id: group.k, all: members}]`]
+  ])
+    == [
+      `[for group, members in input by .k: {id: group.k, all: members}]`,
+      `[*].all is members, but could be [for item in members: {k: item.k}]`,
+    ]
 }
 
 test "an index by key refuses to drop one of two different values" {

@@ -37,10 +37,11 @@ test "a field that never varied could be a constant" {
     == [`input.in`, `. is input.in, but could be "UK"`]
 }
 
-test "a record is copied whole, and only other sources are its rivals" {
-  expect report([`{"at": {"x": 1, "y": 2}} -> {"y": 2, "x": 1}`]) == [`input.at`]
+test "a record is copied whole, and its rivals are other sources and itself spelled out" {
+  expect report([`{"at": {"x": 1, "y": 2}} -> {"y": 2, "x": 1}`])
+    == [`input.at`, `. is input.at, but could be {y: input.at.y, x: input.at.x}`]
   expect report([`{"at": {"x": 1}, "n": 1} -> {"x": 1}`])
-    == [`input.at`, `. is input.at, but could be {x: input.n}`]
+    == [`input.at`, `. is input.at, but could be {x: input.n} or {x: input.at.x}`]
 }
 
 test "a position in a list is a rival at once, but is only picked after two values" {
