@@ -4,7 +4,7 @@ import random
 import remap { Example, Value }
 import ./helpers { remembers_names }
 
-fn random_value(edit rng: random.Rng, depth: Int) -> Value {
+pub fn random_value(edit rng: random.Rng, depth: Int) -> Value {
   scalars = [`null`, `true`, `false`, `0`, `1`, `1.0`, `2`, `""`, `"a"`, `"b"`, `"a-1"`, `"é"`]
   match if depth == 0 { 0 } else { rng.below(4) } {
     0 => Value.parse(scalars[rng.below(scalars.size)]) catch _ { panic("it's JSON") }
@@ -25,7 +25,7 @@ fn random_value(edit rng: random.Rng, depth: Int) -> Value {
 }
 
 // Returns the value with some parts dropped, and a few replaced.
-fn mangled(value: Value, edit rng: random.Rng) -> Value {
+pub fn mangled(value: Value, edit rng: random.Rng) -> Value {
   if rng.below(12) == 0 { return random_value(edit rng, 1) }
   match value {
     :list(items) => Value.of_list(items.filter_map(item => if rng.below(4) == 0 {
