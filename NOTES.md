@@ -1,9 +1,9 @@
 # Notes
 
 ## Open questions
+- **Should a mapping be able to say "an empty record, if this source is there"?** It can't, so rules 3 and 12 clash on a copied record that's sometimes `{}` and sometimes missing. Spelled out, `{meta?: {x?: input.meta.x}}` would leave `meta` out where an example has `{}`. Rule 3 is taken to win, so just that record stays a copy, and a new field inside it is passed on with no question. Closing this takes a new kind of `Mapping`, which callers who match on one would have to handle.
 - **Is each position in a list of fixed length a place of its own, for the rule on lone names?** It's taken to be, unless a list mapping would fit but for its lone names. So the single example `{"x": 1, "y": 2}` → `[{"a": 1}, {"b": 2}]` is learned. If the positions were one place, it would be refused.
 - **Should a gap ask for another example if the examples haven't yet shown a grouping merge anything?** It's taken not to, since rule 10 is about values that were seen once. So such a gap can say `no_mapping`, though an example that merges two items would explain it.
-- **Should a whole copy be doubted for being copied part by part?** It's taken not to be, since every copied record would then draw questions. So `{"user": {"id": 1}}` → `{"who": {"id": 1}}` copies `user`, and passes on a `password` that a new record has there, with no question. Nor is another field reported that equals just one part of the copy.
 - **Should a loop be doubted for being picked by position, or its body for picking from that list?** It's taken not to be. So if `lead` always equals `names[0]`, a body that reads `lead` has no doubt, and without `lead` the gap says `no_mapping`.
 - **Should an input be asked about if it takes two rivals at once to convert it?** It's taken not to be, so `run` refuses it with no question first. That happens if a field with a twin is used twice, and a new record has only the twin.
 - **Are a currency sign and a minus sign separators?** They're taken to be, so the single example `5` → `"€5"` or `"-5"` is learned. Otherwise each would need a second example.
@@ -21,6 +21,7 @@
 9. I never get a mapping whose field names are mostly ones that it saw in just one of several records.
 10. I'm told `no_mapping` only when allowing what was seen once wouldn't have explained that output, alone or as part of the output around it.
 11. If an item lacks the field that a filter tests, and no item that it met in my examples did, the record is refused.
+12. Within README.md's limit, if I offer an input from which a copy would pass on a field that no example showed there, I'm asked.
 
 ## Other rules
 - The order of a record's fields doesn't matter.
@@ -28,7 +29,8 @@
 - The simplest mapping has the fewest sources, constants, literal texts, positions, joins, records, lists, loops, filters and keys. A tie goes to a source over a constant, and then to the innermost loop's item, a field with the output's name, the shorter path and the earlier field. A tie between loops goes by their lists and filters, and not by their bodies.
 - A copy from a position that was seen too seldom to be picked is still shown as a rival, and so is such a filter if it keeps the same items as one with enough evidence. A constant that was seen once isn't.
 - A rival differs from the mapping at one doubt. Combinations of rivals aren't listed. A rival that has doubts of its own is listed a few times over, so that each of its own rivals appears once, beside those of its other parts.
-- A record or a list that's copied whole isn't doubted for being copied part by part or looped over, and a list that a loop explains isn't doubted for being picked by position. It is doubted for being looped over inside fixed fields or positions, except that an ungrouped loop that's already in a list of fixed length isn't.
+- A copy's parts are only read by the rival that spells it out, so another field that equals just one of them isn't reported. That rival has the names in the order that the outputs first show them, and comes after other rivals of its size. The copies inside a rival aren't spelled out.
+- A list that a loop explains isn't doubted for being picked by position. It is doubted for being looped over inside fixed fields or positions, except that an ungrouped loop that's already in a list of fixed length isn't.
 - `> 17` isn't a rival to `>= 18` if the examples only have whole numbers there, and nor is `!= false` to `== true` if they only have flags. A join has no rival with a field that was always empty, or a position that was seen once. A list that was always empty has no loop as a rival.
 - A filter is only considered if some example drops an item. A grouping into a list is only considered if some example merges items, or lists each group's members.
 - A position is the first item of a list, or any item that some example shows as a text, a number, a flag or null. In a list of fixed length it can only be the latter. Only the outermost loop can be over a list that's reached by a position, and no loop is over a list that a loop around it is already walking, or that holds that one. Nor does a loop's body pick from those lists by position.

@@ -66,6 +66,15 @@ These nest. Arithmetic, counts, sorting, flattening, splitting text, changing ca
 
 **A filter doesn't guess.** If an item lacks the field that a filter tests, the record is refused, and that source is named as missing. Null isn't missing. The exception is a filter that met such an item in the examples. It takes a missing field for null, and prints with a mark, as in `where .gift? == true`. `is present` and `is absent` never refuse and have no mark, so they're only learned if some example's item lacks the field. Otherwise you get `!= null` and `== null`. A `Filter` that you build takes a missing field for null, unless you set `is_strict`.
 
+**A copy is doubted if it could leak.** `input.user` would pass on a `password` that no example showed. So each copy in the chosen mapping that holds a record, at any depth, has one rival that spells it out, such as `{name: input.user.name, city: input.user.city}`. A list of records is spelled out by a list mapping, and a name that only some records had is optional. `question` then picks an input that has a new field there, and `replacing` with that rival keeps such fields out. `run` alone still copies them.
+
+That has a limit. Inside the rival a place stays a copy, and passes on new fields with no question, if:
+- Its names are mostly lone (see below).
+- It wasn't always a record, or always a list. That includes one that was sometimes null, and the items of a list that was always empty.
+- It's a record that was once empty, in an optional field that then had nothing else in it. No other mapping could tell that from the field being left out.
+
+If nothing is left to spell out, there's no rival.
+
 **It doesn't memorize.** A value is only written into a mapping once it has been seen twice. A constant or a word in a join needs two different example inputs, a position in a list needs two different values, a filter's value needs two items, and a threshold needs two items on each side. Separators such as `", "`, and tests of flags, null or presence, need only one example. A gap's reason is `:seen_once` if allowing what was seen once would explain that output, alone or as part of the output around it, and otherwise `:no_mapping`. A single example could be all constants, so it takes two to show that an output is beyond the package.
 
 **Names can be data too.** Take all the records that the examples show at one place in the output. Each entry of a list mapping or a grouping shows one, and a repeated example counts once. If there are two or more records, a name that's in just one of them is *lone*. If at least two names are lone, and they're more than half of the different names there, that place isn't learned as a record of named fields, even as a rival. A whole copy, or a record keyed by a list's data, can still explain it. Otherwise it's one gap at the record's own path, or inside its entries if a keyed grouping fits. Lone names count as seen once.
@@ -100,6 +109,7 @@ The proofs cover calls that return, and don't rule out a panic.
 | Rivals fit the examples, and 1.0 doesn't explain 1 | On drawn conversions. Rivals are also tried on random records. |
 | Twin fields are reported | Every field gets a twin, and each source, joined piece, list, filter and key has to be doubted. |
 | A filter doesn't guess | On drawn records with holes, no mapping or rival judges an item that lacks a filter's field, unless that filter met one in the examples. Just those filters are marked, or test presence. |
+| A copy doesn't leak unasked | Passwords are put at any depth in drawn inputs. If a copy passes one on, within the limit above, the input has to be asked about. |
 | Nothing is memorized | Each constant, word, position, filter and name in a mapping has its sightings counted. What counts as a separator is tried across Unicode. |
 | Gaps are named | Unrelated text is put at any depth, in a record, a list, a group or a join. |
 | A gap's reason is right | A drawn conversion is never `no_mapping`, and nor is a gap in an output that's explained once every example is shown twice. Two unrelated texts at one path always are. The mapping behind a `seen_once` for the whole output has to fit. |

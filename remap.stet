@@ -6,6 +6,7 @@ import json
 import ./language/mappings
 import ./language/paths
 import ./language/values
+import ./search/copies
 import ./search/explanations
 import ./search/gaps
 import ./search/goals
@@ -68,7 +69,9 @@ pub fn learn(examples: [Example]) -> Learned fails LearnError {
   found = search.explain(goal) else fail :unexplained(gaps.find_gaps(goal))
   if not reproduces(found.mapping, examples) { panic("the search's mapping fits every example") }
 
-  Learned { mapping: found.mapping, doubts: found.doubts }
+  mapping = copy found.mapping
+  doubts = copies.doubts_with_copies(found, goal, rival => reproduces(rival, examples))
+  Learned { mapping, doubts }
 }
 
 // Whether the mapping turns every example's input into exactly its output.

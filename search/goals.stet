@@ -38,21 +38,25 @@ pub fn Goal.backs_source(self, source: Source) -> Bool {
   @cases.any(case => case.scope.find(source) != first)
 }
 
-// Whether the outputs' names may be written into a mapping. A name is lone if it's in just one of
-// several records. If most are, they're taken for data, and a new record would have other ones.
-pub fn Goal.backs_names(self) -> Bool {
-  if @allows_lone_names { return true }
+// Returns the outputs, with a repeated example's counted once.
+pub fn Goal.shown(self) -> List<Value> {
+  @cases.filter_map(case => if case.is_repeat { none } else { case.output })
+}
 
-  var records = 0, counts = Map<Text, Int>()
-  for case in @cases {
-    if case.is_repeat { continue }
-    :record(fields) = case.output else return true
-    records += 1
+// Whether the outputs' names may be written into a mapping.
+pub fn Goal.backs_names(self) -> Bool { @allows_lone_names or not are_mostly_lone(@shown()) }
+
+// A name is lone if it's in just one of several records. If most are, they're taken for data, and a
+// new record would have other ones.
+pub fn are_mostly_lone(records: [Value]) -> Bool {
+  var counts = Map<Text, Int>()
+  for record in records {
+    :record(fields) = record else return false
     for name, _ in fields.value { counts.increment(name) }
   }
 
   lone = counts.count((_, count) => count == 1)
-  records < 2 or lone < 2 or lone * 2 <= counts.size
+  records.size >= 2 and lone >= 2 and lone * 2 > counts.size
 }
 
 // A list that's reached by a position, as in `results[0].rows`, is only for the outermost loop. If

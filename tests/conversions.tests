@@ -1,9 +1,10 @@
 // Teaches the package drawn conversions, on inputs of drawn shapes. The model judges every mapping.
 
 import random { Rng }
-import remap { Example, Mapping, Value }
+import remap { Disagreement, Example, Mapping, Value }
 import ./drawing { damaged, random_task, random_task_of_loops }
 import ./holes { guesses }
+import ./leaks { spells_out }
 import ./limits { Lesson, is_within_limits, random_lesson }
 import ./model { output_of }
 
@@ -104,6 +105,12 @@ fn beside(record: Value, answer: Value?) -> Value {
   Value.of_fields(fields)
 }
 
+// Only the chosen mapping's copies are spelled out, so a mapping that loses has no such doubts.
+fn is_only_about_spelling_out(disagreement: Disagreement) -> Bool {
+  :source(copied) = disagreement.answers[0].mappings[0] else return false
+  disagreement.answers[1..].all(answer => answer.mappings.all(rival => spells_out(rival, copied)))
+}
+
 test "a conversion that loses to a copy of its output still has its own doubts asked about" (
   seed: u64,
 ) {
@@ -124,7 +131,8 @@ test "a conversion that loses to a copy of its output still has its own doubts a
     for _ in 0..4 {
       record = damaged(task.shape.random_value(edit rng), edit rng)
       answer = output_of(alone.mapping, beside(record, none)) else continue
-      if alone.question([beside(record, none)]) is none { continue }
+      question = alone.question([beside(record, none)]) else continue
+      if question.disagreements.all(each => is_only_about_spelling_out(each)) { continue }
       expect beaten.question([beside(record, answer)]) is not none
     }
   }

@@ -105,7 +105,7 @@ test "an input is asked about if a copy would pass on a field that no example sh
 }
 
 // Whether the mapping takes `copied` apart, and reads nothing else but the items of its own loops.
-fn spells_out(mapping: Mapping, copied: Source) -> Bool {
+pub fn spells_out(mapping: Mapping, copied: Source) -> Bool {
   match mapping {
     :record(fields) => fields.all(field => {
       part = Source { ..copied, path: copied.path.then(:field(field.name)) }

@@ -91,7 +91,7 @@ fn is_whole_row_of(item: Mapping, part: Part) -> Bool {
   part.sightings.all(seen => seen.value_of(part.mapping) == seen.value_of(:source(row)))
 }
 
-// A list that's copied whole isn't doubted for being looped over. So if a loop only repeats another
+// A list that's copied whole is only looped over to spell it out. So if a loop only repeats another
 // loop's item, and that happens to give its own list, nothing shows the other item being read.
 fn passes_for_a_copy(part: Part, head: Loop, body: Mapping) -> Bool {
   not reads_entry(head, body)
