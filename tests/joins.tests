@@ -23,6 +23,17 @@ test "stars, a flag, a fraction or a vowel sign isn't taken for a separator" {
   expect gaps([`{"name": "कमल"} -> "कमला"`]) == [". seen_once"]
 }
 
+test "a currency sign needs two examples, and a minus sign doesn't" {
+  first = `{"amount": 5, "cur": "EUR"} -> {"price": "€5"}`
+  expect gaps([first]) == [".price seen_once"]
+  expect report([first, `{"amount": 9, "cur": "EUR"} -> {"price": "€9"}`])
+    == [`{price: join("€", input.amount)}`]
+  expect gaps([`5 -> "$5"`]) == [". seen_once"]
+  expect report([`{"n": 5, "sign": "$"} -> "$5"`]) == [`join(input.sign, input.n)`]
+  expect report([`5 -> "-5"`]) == [`join("-", input)`]
+  expect report([`5 -> "−5"`]) == [`join("−", input)`]
+}
+
 test "a number isn't spelled out of digits that happen to be in one example" {
   first = `{"a": 1, "b": 0} -> "10.00"`
   expect gaps([first]) == [". seen_once"]
