@@ -103,7 +103,7 @@ fn random_mapping(readables: [Readable], depth: Int, edit rng: Rng) -> Mapping {
     0 => :constant(pick([Value.text("v"), number(2), Value.null], edit rng))
     1 | 2 if not spellable.is_empty() => {
       var pieces: List<Piece> = [:source(pick_readable(spellable, edit rng).source)]
-      pieces.push(:literal(pick(["-", ", ", " of "], edit rng)))
+      pieces.push(:literal(pick(["-", ", ", " of ", " $"], edit rng)))
       if rng.below(3) > 0 {
         pieces.push(:source(pick_readable(spellable, edit rng).source))
       }

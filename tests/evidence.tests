@@ -19,7 +19,11 @@ fn Part.lone_constants(self) -> List<Text> {
     :constant(value) => ["{value}"]
     :join(pieces) => pieces.filter_map(piece => {
       :literal(text) = piece else return none
-      if text.bytes.any(byte => byte.is_letter() or byte.is_digit()) { text } else { none }
+      if text.bytes.any(byte => byte.is_letter() or byte.is_digit() or byte == '$') {
+        text
+      } else {
+        none
+      }
     })
     else => []
   }
@@ -104,8 +108,8 @@ fn example_with(character: Char, name: Str) -> Text {
   "{Value.text(name)} -> {Value.text("{name}{character}")}"
 }
 
-test "whatever spells, counts or pictures something needs two examples, in any script" {
-  property = each("Alphabetic", "Mark", "Number", "Emoji_Presentation", "Other_Symbol", "Co")
+test "whatever spells, counts, prices or pictures something needs two examples, in any script" {
+  property = each("Alphabetic", "Mark", "Number", "Sc", "Emoji_Presentation", "Other_Symbol", "Co")
   for character in characters_with(property) {
     // A few emoji are also mathematical signs, which can be separators.
     if unicode.category(character) == :math_symbol { continue }
@@ -115,8 +119,8 @@ test "whatever spells, counts or pictures something needs two examples, in any s
   }
 }
 
-test "spaces, punctuation and signs need only one" {
-  wide = ["White_Space", "Punctuation", "Sm", "Sc"].flat_map(property => characters_with(property))
+test "spaces, punctuation and mathematical signs need only one" {
+  wide = ["White_Space", "Punctuation", "Sm"].flat_map(property => characters_with(property))
   for character in wide + "^`".char_list() {
     expect report([example_with(character, "ab")]) == ["join(input, {Value.text("{character}")})"]
   }
