@@ -6,7 +6,6 @@
 - **Should a gap ask for another example if the examples haven't yet shown a grouping merge anything?** It's taken not to, since rule 10 is about values that were seen once. So such a gap can say `no_mapping`, though an example that merges two items would explain it.
 - **Should a loop be doubted for being picked by position, or its body for picking from that list?** It's taken not to be. So if `lead` always equals `names[0]`, a body that reads `lead` has no doubt, and without `lead` the gap says `no_mapping`.
 - **Should an input be asked about if it takes two rivals at once to convert it?** It's taken not to be, so `run` refuses it with no question first. That happens if a field with a twin is used twice, and a new record has only the twin.
-- **Are a currency sign and a minus sign separators?** They're taken to be, so the single example `5` → `"€5"` or `"-5"` is learned. Otherwise each would need a second example.
 - **Should the search go further, at the price of more fits by chance?** It's taken not to. So `no_mapping` is said of a threshold before groups that don't list their members, a filter on `.at[1]`, a copy of `phones[1].number`, and a filtered loop that ignores its item. Two filters can already fit by chance, one before a grouping and one on its members.
 
 ## Rules that must always hold
@@ -36,7 +35,7 @@
 - A position is the first item of a list, or any item that some example shows as a text, a number, a flag or null. In a list of fixed length it can only be the latter. Only the outermost loop can be over a list that's reached by a position, and no loop is over a list that a loop around it is already walking, or that holds that one. Nor does a loop's body pick from those lists by position.
 - A filter or a key only reads a position if the item is itself a list. So `where [1] == true` is found, and `where .at[1] == true` isn't.
 - A loop whose body ignores its item is only picked if it writes a keyed record, if a rival body reads the item, or if it has no filter or key and the examples' lengths differ.
-- A separator is a space, a control, punctuation, or a mathematical or currency sign. Any other character in a join, such as ★, ½, an emoji or an accent, needs two examples.
+- A separator is a space, a control, punctuation, or a mathematical sign, so the single example `5` → `"-5"` is learned. Any other character in a join, such as `$`, `€`, ★, ½, an emoji or an accent, needs two examples.
 - From a single example, a join never has two fields meet between two digits.
 - A join takes texts and numbers, and refuses anything else, including null.
 - A filter's field is missing if the item, or a record on the way to the field, is null. A filter with a mark is the same size as one without, and they aren't each other's rivals.

@@ -75,7 +75,7 @@ That has a limit. Inside the rival a place stays a copy, and passes on new field
 
 If nothing is left to spell out, there's no rival.
 
-**It doesn't memorize.** A value is only written into a mapping once it has been seen twice. A constant or a word in a join needs two different example inputs, a position in a list needs two different values, a filter's value needs two items, and a threshold needs two items on each side. Separators such as `", "`, and tests of flags, null or presence, need only one example. A gap's reason is `:seen_once` if allowing what was seen once would explain that output, alone or as part of the output around it, and otherwise `:no_mapping`. A single example could be all constants, so it takes two to show that an output is beyond the package.
+**It doesn't memorize.** A value is only written into a mapping once it has been seen twice. A constant, or a word or a currency sign in a join, needs two different example inputs, a position in a list needs two different values, a filter's value needs two items, and a threshold needs two items on each side. Separators such as `", "`, and tests of flags, null or presence, need only one example. A gap's reason is `:seen_once` if allowing what was seen once would explain that output, alone or as part of the output around it, and otherwise `:no_mapping`. A single example could be all constants, so it takes two to show that an output is beyond the package.
 
 **Names can be data too.** Take all the records that the examples show at one place in the output. Each entry of a list mapping or a grouping shows one, and a repeated example counts once. If there are two or more records, a name that's in just one of them is *lone*. If at least two names are lone, and they're more than half of the different names there, that place isn't learned as a record of named fields, even as a rival. A whole copy, or a record keyed by a list's data, can still explain it. Otherwise it's one gap at the record's own path, or inside its entries if a keyed grouping fits. Lone names count as seen once.
 

@@ -112,10 +112,10 @@ fn next_character(output: Str, at: Int, is_backed: Bool) -> Text? {
   if is_backed or is_separator(character) { "{character}" } else { none }
 }
 
-// Punctuation, spaces, controls, signs such as | and $, and the two accents that ASCII has.
+// Punctuation, spaces, controls, mathematical signs such as |, and the two accents that ASCII has.
 fn is_separator(character: Char) -> Bool {
   kind = unicode.category(character).label
-  kind[..1] is "P" | "Z" or kind is "Cc" | "Cf" | "Sm" | "Sc" or character is '^' | '`'
+  kind[..1] is "P" | "Z" or kind is "Cc" | "Cf" | "Sm" or character is '^' | '`'
 }
 
 // Returns the offsets past `texts`, if each of them comes next in its output.
