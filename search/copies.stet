@@ -116,7 +116,7 @@ fn Place.spelled_out(self, source: Source) -> Mapping {
     return :record(by_name(@shown).map((name, shown) => {
       part = field_of(source, name)
       is_optional = shown.size < @shown.size
-      full = @at(:field(name), shown, is_optional).spelled_out(part)
+      full = @at(:field(name), copy shown, is_optional).spelled_out(part)
       Field {
         name,
         mapping: if is_optional { anchored(full, part, shown) } else { full },
