@@ -3,7 +3,7 @@
 import random { Rng }
 import remap { Example, Learned, Value }
 import ./drawing { number }
-import ./helpers { gaps }
+import ./helpers { gaps, report }
 
 fn record(fields: [(Str, Value)]) -> Value {
   Value.of_fields(Map.of(fields, ((name, value)) => (Text(name), value)))
@@ -107,4 +107,28 @@ test "many small groups are learned or refused in good time, however they're lai
 
   unrelated = skus.map(own => own.replace("s", "S"))
   expect gaps(["{input} -> {layout.of(unrelated)}"])[0].ends_with("[*] seen_once")
+}
+
+// Returns an example whose rows are dealt out to the orders in turn. `more` adds to each row.
+fn export_of(rows: Int, orders: Int, layout: Layout, more: fn(Int) -> Text) -> Text {
+  input = List.filled_by(rows, n => "\{\"order\": \"o{n % orders}\", \"sku\": \"s{n}\"{more(n)}}")
+  entries = List.filled_by(orders, order => {
+    skus = List.filled_by((rows - order).ceil_div(orders), row => "\"s{row * orders + order}\"")
+    match layout {
+      :keyed => "\"o{order}\": [{skus.join(",")}]"
+      :listed => "[{skus.join(",")}]"
+      :labeled => "\{\"order\": \"o{order}\", \"skus\": [{skus.join(",")}]}"
+    }
+  })
+
+  output = if layout == :keyed { "\{{entries.join(",")}}" } else { "[{entries.join(",")}]" }
+  "\{\"rows\": [{input.join(",")}]} -> {output}"
+}
+
+test "3,000 rows are grouped into 1,000 orders, with no doubt" {
+  has_third = each(false, true)
+  layout = each(Layout.keyed, :listed)
+  line = export_of(3_000, 1_000, layout, n => if has_third { ", \"qty\": {n % 7}" } else { "" })
+  groups = "for group, members in input.rows by .order: [for item in members: item.sku]"
+  expect report([line]) == [if layout == :keyed { "\{{groups}}" } else { "[{groups}]" }]
 }
