@@ -1,9 +1,9 @@
 // What's learned mustn't grow much faster than the examples do.
 
 import random { Rng }
-import remap { Example, Learned, Value }
+import remap { Example, Learned, Mapping, Value }
 import ./drawing { number }
-import ./helpers { gaps, report }
+import ./helpers { gaps, learn, report }
 
 fn record(fields: [(Str, Value)]) -> Value {
   Value.of_fields(Map.of(fields, ((name, value)) => (Text(name), value)))
@@ -131,4 +131,48 @@ test "3,000 rows are grouped into 1,000 orders, with no doubt" {
   line = export_of(3_000, 1_000, layout, n => if has_third { ", \"qty\": {n % 7}" } else { "" })
   groups = "for group, members in input.rows by .order: [for item in members: item.sku]"
   expect report([line]) == [if layout == :keyed { "\{{groups}}" } else { "[{groups}]" }]
+}
+
+// Returns the most fields or positions that any one part of the mapping has.
+fn widest(mapping: Mapping) -> Int {
+  match mapping {
+    :record(fields) => max(fields.size, fields.map(field => widest(field.mapping)).max() else 0)
+    :list(items) => max(items.size, items.map(item => widest(item)).max() else 0)
+    :for_each(_, body) => widest(body)
+    :source(_) | :constant(_) | :join(_) => 0
+  }
+}
+
+// Where the groups are in the examples.
+type Around = alone | in_a_field | in_a_loop | optional | with_other_skus | beside_a_copy
+
+fn Around.lines(self, line: Str) -> List<Text> {
+  (input, after) = line.cut_text(" -> ")
+  output = after else panic("an example has an arrow")
+  match self {
+    :alone => [line]
+    :in_a_field => ["{input} -> \{\"all\": {output}}"]
+    :in_a_loop => ["[{input}] -> [{output}]"]
+    :optional => ["{input} -> \{\"all\": {output}}", `{} -> {}`]
+    :with_other_skus => [line, line.replace("s1", "t1")]
+    :beside_a_copy => ["\{\"export\": {input}, \"done\": [{output}]} -> [{output}]"]
+  }
+}
+
+test "a rival has a field or a position for each group just if there are at most 50" (
+  seed: u64,
+  around: Around,
+  is_keyed: Bool,
+) {
+  var rng = random.new(seed)
+  orders = [3 + rng.below(47), 50, 51, 52 + rng.below(30)][rng.below(4)]
+  rows = 2 * orders + rng.below(orders)
+  layout: Layout = if is_keyed { :keyed } else { :listed }
+  line = export_of(rows, orders, layout, _ => "")
+  learned = learn(around.lines(line).map(each => each[..]))
+
+  // Each fixed field or position has a filter. A copy is spelled out however wide it is.
+  fixed = learned.rivals().filter(rival => "{rival}".contains(" where "))
+  expect fixed.all(rival => widest(rival) == orders)
+  expect fixed.is_empty() == (orders > 50)
 }
