@@ -30,6 +30,7 @@
 - A rival differs from the mapping at one doubt. Combinations of rivals aren't listed. A rival that has doubts of its own is listed a few times over, so that each of its own rivals appears once, beside those of its other parts.
 - A copy's parts are only read by the rival that spells it out, so another field that equals just one of them isn't reported. That rival has the names in the order that the outputs first show them, and comes after other rivals of its size. The copies inside a rival aren't spelled out.
 - A list that a loop explains isn't doubted for being picked by position. It is doubted for being looped over inside fixed fields or positions, except that an ungrouped loop that's already in a list of fixed length isn't.
+- Past 50 groups, fixed fields or positions are no rival to a grouping, whatever they read. They're still picked if they're the simplest.
 - `> 17` isn't a rival to `>= 18` if the examples only have whole numbers there, and nor is `!= false` to `== true` if they only have flags. A join has no rival with a field that was always empty, or a position that was seen once. A list that was always empty has no loop as a rival.
 - A filter is only considered if some example drops an item. A grouping into a list is only considered if some example merges items, or lists each group's members.
 - A position is the first item of a list, or any item that some example shows as a text, a number, a flag or null. In a list of fixed length it can only be the latter. Only the outermost loop can be over a list that's reached by a position, and no loop is over a list that a loop around it is already walking, or that holds that one. Nor does a loop's body pick from those lists by position.

@@ -81,9 +81,12 @@ If nothing is left to spell out, there's no rival.
 
 That rule has a limit. Names that recur, or that come from the only record shown, are taken for fixed fields, and other names in a new record are then ignored. Where no list mapping fits, each position in a list of fixed length is a place of its own.
 
-**Speed.** Three examples with 1,000 items each usually take under 0.2 seconds. Some take seconds, since their time grows with the square of their size:
+**Many groups have one rival fewer.** A grouping into `[paid, unpaid]` has a rival with a fixed position, and a filter, for each group, and a keyed record has one with fixed fields. If any example shows more than 50 groups there, that rival is dropped.
+
+**Speed.** Three examples with 1,000 items each usually take under 0.2 seconds, and so does one of 3,000 rows in 1,000 groups. Some take seconds, since their time grows with the square of their size:
 - A long list from which just one item is kept or dropped.
-- Hundreds of groups, if there's one example or all have the same groups.
+- Hundreds of groups that are refused, if there's one example or all have the same groups. One wrong cell in those 3,000 rows takes 25 seconds to report.
+- A list of hundreds of groups, if another column has one to three more different values than there are groups. Each filter that could drop the extra ones is tried.
 - A wide record or list with few different values, or a long text that never varies and has a field's value all through it. Memory grows that way too.
 
 `rivals()` makes a whole mapping for each rival, and a question about a list of fixed length or an optional field runs all of it for each rival. With 200 flags in one, `rivals()` takes over a gigabyte, and a question takes 0.3 seconds for each input.
@@ -114,7 +117,7 @@ The proofs cover calls that return, and don't rule out a panic.
 | Gaps are named | Unrelated text is put at any depth, in a record, a list, a group or a join. |
 | A gap's reason is right | A drawn conversion is never `no_mapping`, and nor is a gap in an output that's explained once every example is shown twice. Two unrelated texts at one path always are. The mapping behind a `seen_once` for the whole output has to fit. |
 | The examples' order doesn't matter | Shuffling them changes neither whether a mapping is found nor its size. |
-| Rivals don't swamp memory or time | On wide lists and records, and on 500 groups. |
+| Rivals don't swamp memory or time | On wide lists and records, and on each side of 50 groups. [test/groups.sh](test/groups.sh) gives the built package a second for 1,000 groups. |
 | The intended mapping is found | With enough evidence, a drawn conversion or one that's no larger is learned. Once the examples show each filter and optional field at work, answering the questions makes it right on every input offered, other than one that a filter has to refuse. For a fixed list of loops, it's right or it refuses. |
 
 The tests that expect a conversion to be found keep to the limits in NOTES.md, which [tests/limits.tests](tests/limits.tests) spells out.

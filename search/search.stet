@@ -6,6 +6,9 @@ import ./explanations { Doubt, Explanation, choose }
 import ./goals { Goal }
 import ./joins { joins }
 
+// A fixed field or position for each group takes a search through the whole list for each of them.
+const most_fixed_groups = 50
+
 // allow(may-not-terminate): each level is given a smaller part of the outputs.
 pub fn explain(goal: Goal) -> Explanation? {
   var candidates = List<Explanation>(), unbacked = List<Mapping>()
@@ -53,11 +56,7 @@ pub fn explain(goal: Goal) -> Explanation? {
   }
 
   for mapping in joins(goal) { candidates.push(Explanation { mapping }) }
-  if record(rest) is some(found) { candidates.push(found) }
-  if fixed_list(rest) is some(found) and not hides_lone_names(found.mapping, refused, rest) {
-    candidates.push(found)
-  }
-
+  if fixed_parts(rest, candidates, refused) is some(found) { candidates.push(found) }
   if constant(goal) is some(mapping) { candidates.push(Explanation { mapping }) }
 
   // A constant, or a list or a record of them, is often the simplest. But it can't say when to
@@ -98,6 +97,22 @@ fn constant(goal: Goal) -> Mapping? {
   value = goal.cases[0].output
   is_shared = value.part_count() == 0 and goal.cases.all(case => case.output == value)
   if is_shared and goal.backs_constants() { Mapping.constant(value) } else { none }
+}
+
+// Explains the outputs a field or a position at a time. Past `most_fixed_groups`, that's no rival
+// to a grouping, and is only wanted if it's simpler than every other candidate.
+fn fixed_parts(goal: Goal, others: [Explanation], refused: [Alignment]) -> Explanation? {
+  width = goal.cases.map(case => case.output.part_count()).max() else 0
+  has_many_groups = width > most_fixed_groups
+    and others.any(other => other.mapping is :for_each(head, _) and head.grouping is not none)
+  to_beat = if has_many_groups { others.map(other => other.mapping.size()).min() } else { none }
+
+  // Each field or position has at least one part, so this seldom has to be searched for.
+  if to_beat is some(size) and 1 + width >= size { return none }
+  found = try (record(goal) else fixed_list(goal))
+  if to_beat is some(size) and found.mapping.size() >= size { return none }
+  if found.mapping is :list(_) and hides_lone_names(found.mapping, refused, goal) { return none }
+  found
 }
 
 fn record(goal: Goal) -> Explanation? {

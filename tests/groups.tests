@@ -128,6 +128,31 @@ test "fixed positions that each filter the list are a rival to a list of groups"
   expect learned.rivals().any(rival => outcome(rival, unpaid_first) == `[["y"],["x"]]`)
 }
 
+test "two bare lists, paid and unpaid, keep the rival that filters for each" {
+  expect rivals([
+    `[{"n": "a", "paid": true}, {"n": "b", "paid": false}, {"n": "c", "paid": true}] -> [["a", "c"], ["b"]]`,
+  ])[0]
+    == `[[for item in input where .paid == true: item.n], [for item in input where .paid == false: item.n]]`
+}
+
+// Returns an example of 51 rows that are indexed by name. The input has each entry whole as well.
+fn indexed(columns: Int) -> Text {
+  cells = List.filled_by(51, row => {
+    List.filled_by(columns, at => "\"f{at}\": \"{row}/{at}\"").join(", ")
+  })
+
+  rows = List.filled_by(51, row => "\{\"k\": \"h{row}\", {cells[row]}}").join(", ")
+  entries = List.filled_by(51, row => "\"h{row}\": \{{cells[row]}}").join(", ")
+  "\{\"rows\": [{rows}], {entries}} -> \{{entries}}"
+}
+
+test "past 50 groups, fixed fields are still picked if they're simpler than the grouping" {
+  expect report([indexed(50)])[0].starts_with(`{h0: input.h0, h1: input.h1,`)
+
+  tied = report([indexed(49)])
+  expect tied.size == 1 and tied[0].starts_with(`{for group, members in input.rows by .k:`)
+}
+
 test "a total for each group isn't explained" {
   nuts = `[{"kind": "nut", "n": "pecan"}]`
   keyed = produce + ` -> {"fruit": 2, "veg": 1}`

@@ -98,7 +98,7 @@ fn Layout.of(self, skus: [Text]) -> Text {
   if self == :keyed { "\{{entries.join(",")}}" } else { "[{entries.join(",")}]" }
 }
 
-// The test's own time limit is the check. These take a few seconds each, and cubic time takes
+// The test's own time limit is the check. A refusal takes a few seconds, and cubic time takes
 // minutes.
 test "many small groups are learned or refused in good time, however they're laid out" {
   (input, skus) = shelved(500)
