@@ -2,11 +2,6 @@
 
 ## Open questions
 - **Should a mapping be able to say "an empty record, if this source is there"?** It can't, so rules 3 and 12 clash on a copied record that's sometimes `{}` and sometimes missing. Spelled out, `{meta?: {x?: input.meta.x}}` would leave `meta` out where an example has `{}`. Rule 3 is taken to win, so just that record stays a copy, and a new field inside it is passed on with no question. Closing this takes a new kind of `Mapping`, which callers who match on one would have to handle.
-- **Is each position in a list of fixed length a place of its own, for the rule on lone names?** It's taken to be, unless a list mapping would fit but for its lone names. So the single example `{"x": 1, "y": 2}` → `[{"a": 1}, {"b": 2}]` is learned. If the positions were one place, it would be refused.
-- **Should a gap ask for another example if the examples haven't yet shown a grouping merge anything?** It's taken not to, since rule 10 is about values that were seen once. So such a gap can say `no_mapping`, though an example that merges two items would explain it.
-- **Should a loop be doubted for being picked by position, or its body for picking from that list?** It's taken not to be. So if `lead` always equals `names[0]`, a body that reads `lead` has no doubt, and without `lead` the gap says `no_mapping`.
-- **Should an input be asked about if it takes two rivals at once to convert it?** It's taken not to be, so `run` refuses it with no question first. That happens if a field with a twin is used twice, and a new record has only the twin.
-- **Should the search go further, at the price of more fits by chance?** It's taken not to. So `no_mapping` is said of a threshold before groups that don't list their members, a filter on `.at[1]`, a copy of `phones[1].number`, and a filtered loop that ignores its item. Two filters can already fit by chance, one before a grouping and one on its members.
 
 ## Rules that must always hold
 1. The mapping that I get turns each of my example inputs into exactly its output.
@@ -25,14 +20,16 @@
 ## Other rules
 - The order of a record's fields doesn't matter.
 - An example is repeated if an earlier one has its input and its output, however their numbers are spelled. An empty record counts as a record that's shown, and one that's left out doesn't.
+- For the rule on lone names, each position in a list of fixed length is a place of its own, unless a list mapping would fit but for its lone names. So the single example `{"x": 1, "y": 2}` → `[{"a": 1}, {"b": 2}]` is learned.
 - The simplest mapping has the fewest sources, constants, literal texts, positions, joins, records, lists, loops, filters and keys. A tie goes to a source over a constant, and then to the innermost loop's item, a field with the output's name, the shorter path and the earlier field. A tie between loops goes by their lists and filters, and not by their bodies.
 - A copy from a position that was seen too seldom to be picked is still shown as a rival, and so is such a filter if it keeps the same items as one with enough evidence. A constant that was seen once isn't.
 - A rival differs from the mapping at one doubt. Combinations of rivals aren't listed. A rival that has doubts of its own is listed a few times over, so that each of its own rivals appears once, beside those of its other parts.
 - A copy's parts are only read by the rival that spells it out, so another field that equals just one of them isn't reported. That rival has the names in the order that the outputs first show them, and comes after other rivals of its size. The copies inside a rival aren't spelled out.
-- A list that a loop explains isn't doubted for being picked by position. It is doubted for being looped over inside fixed fields or positions, except that an ungrouped loop that's already in a list of fixed length isn't.
+- A list that a loop explains isn't doubted for being picked by position, and nor is the loop's body for picking from that list. So if `lead` always equals `names[0]`, a body that reads `lead` has no doubt. The list is doubted for being looped over inside fixed fields or positions, except that an ungrouped loop that's already in a list of fixed length isn't.
 - Past 50 groups, fixed fields or positions are no rival to a grouping, whatever they read. They're still picked if they're the simplest.
 - `> 17` isn't a rival to `>= 18` if the examples only have whole numbers there, and nor is `!= false` to `== true` if they only have flags. A join has no rival with a field that was always empty, or a position that was seen once. A list that was always empty has no loop as a rival.
-- A filter is only considered if some example drops an item. A grouping into a list is only considered if some example merges items, or lists each group's members.
+- A filter is only considered if some example drops an item. A grouping into a list is only considered if some example merges items, or lists each group's members. Until then its gap can say `no_mapping`, since rule 10 is only about values that were seen once.
+- The search goes no further than README.md says. Two filters can still fit by chance, one before a grouping and one on its members.
 - A position is the first item of a list, or any item that some example shows as a text, a number, a flag or null. In a list of fixed length it can only be the latter. Only the outermost loop can be over a list that's reached by a position, and no loop is over a list that a loop around it is already walking, or that holds that one. Nor does a loop's body pick from those lists by position.
 - A filter or a key only reads a position if the item is itself a list. So `where [1] == true` is found, and `where .at[1] == true` isn't.
 - A loop whose body ignores its item is only picked if it writes a keyed record, if a rival body reads the item, or if it has no filter or key and the examples' lengths differ.
@@ -41,7 +38,7 @@
 - A join takes texts and numbers, and refuses anything else, including null.
 - A filter's field is missing if the item, or a record on the way to the field, is null. A filter with a mark is the same size as one without, and they aren't each other's rivals.
 - A threshold drops null, and refuses any other value that isn't a number.
-- A filter has one test. Before a grouping whose entries don't list all their members at one fixed place, it can't be a threshold, unless each key is left with one item. Nor is it picked or shown as a rival there until some example shows it removing a whole group. Until then the gap says `seen_once`, or may say `no_mapping` if the entries have other lists.
+- A filter has one test. Before a grouping whose entries don't list all their members at one fixed place, it can't be a threshold, unless each key is left with one item. Nor is it picked or shown as a rival there until some example shows it removing a whole group. Until then the gap says `seen_once`, or may say `no_mapping` if the entries have other lists or never vary.
 - Filters, and the keys of a list of groups, match 1 with 1.0. Inside a list or a record only a key does, and members that spell it differently then disagree on it. A keyed record's names keep their spelling.
 - Groups come in the order that their keys first appear. An item that lacks the key is refused, and so is reading a field from a group whose members disagree on it.
 - In an optional field, a constant, or a list or a record of them, is only picked if nothing that reads a source fits.
@@ -49,4 +46,4 @@
 - A gap is only named inside a filtered or grouped list if something else there is explained from the item, and at a position if something other than a constant is explained in that list. Otherwise the list is blamed whole. If a list in the input has the same length, the gap is at `[*]`, unless two inputs show that only one position is to blame.
 - If a list in the input gives a record's names, the gap is at `[*]` too, unless that list explains none of the values and two inputs show a field being made from something else.
 - Examples that contradict each other give a gap at the output where they differ.
-- A question about different outputs is preferred to one where a rival only fails, and a tie goes to the earlier input. An input that every rival refuses is never asked about.
+- A question about different outputs is preferred to one where a rival only fails, and a tie goes to the earlier input. An input that every rival refuses is never asked about, even if two rivals at once would convert it. That happens if a field with a twin is used twice, and a new record has only the twin.

@@ -62,7 +62,7 @@ A `Mapping` is a plain variant that you can match on or build ([language/mapping
 | A list of groups | `[for group, members in input.lines by .shelf: {shelf: group.shelf, lines: members}]` |
 | A record keyed by data | `{for group, members in input.users by .id: group.name}` |
 
-These nest. Arithmetic, counts, sorting, flattening, splitting text, changing case and lookup tables aren't among them, so an output that needs one is reported as a gap. Doubts only cover what's in the table, and [NOTES.md](NOTES.md) lists the rivals that are left out, and the filters that aren't found before a grouping.
+These nest. Arithmetic, counts, sorting, flattening, splitting text, changing case and lookup tables aren't among them, so an output that needs one is reported as a gap. Doubts only cover what's in the table, and [NOTES.md](NOTES.md) lists the rivals that are left out.
 
 **A filter doesn't guess.** If an item lacks the field that a filter tests, the record is refused, and that source is named as missing. Null isn't missing. The exception is a filter that met such an item in the examples. It takes a missing field for null, and prints with a mark, as in `where .gift? == true`. `is present` and `is absent` never refuse and have no mark, so they're only learned if some example's item lacks the field. Otherwise you get `!= null` and `== null`. A `Filter` that you build takes a missing field for null, unless you set `is_strict`.
 
@@ -80,6 +80,20 @@ If nothing is left to spell out, there's no rival.
 **Names can be data too.** Take all the records that the examples show at one place in the output. Each entry of a list mapping or a grouping shows one, and a repeated example counts once. If there are two or more records, a name that's in just one of them is *lone*. If at least two names are lone, and they're more than half of the different names there, that place isn't learned as a record of named fields, even as a rival. A whole copy, or a record keyed by a list's data, can still explain it. Otherwise it's one gap at the record's own path, or inside its entries if a keyed grouping fits. Lone names count as seen once.
 
 That rule has a limit. Names that recur, or that come from the only record shown, are taken for fixed fields, and other names in a new record are then ignored. Where no list mapping fits, each position in a list of fixed length is a place of its own.
+
+**The search stops short of the table,** since going further would find more fits by chance. So `no_mapping` is also said if the only mapping that fits has one of these:
+- A record or a list that's picked by a position other than the first, as in `phones[1].number`, or by any position inside a list of fixed length.
+- A loop's body that picks by position from the list that it's walking, such as `input.names[0]` or `members[0]`.
+- An inner loop over a list that's reached by a position, that a loop around it is walking, or that holds that one.
+- A filter or a key that reads a position inside a field or a cell, as in `where .at[1] == true`.
+- A filter that compares with a list or a record, or a key that is one.
+- A loop that writes a list and ignores its item, if it has a filter or a key, or if the examples' lists all have one length. It counts as ignoring its item if its entries all pass for copies of another list.
+- A list of groups that no example shows merging two items, or listing each group's members.
+- A threshold before groups that don't list their members, unless each key is left with one item.
+- Any other filter before such groups, until an example shows it removing a whole group, if the entries have other lists or never vary.
+- A loop over a group's members that reads a number from the group, if they spell it differently.
+- A join of a field that was always empty.
+- An optional list that was always empty.
 
 **Many groups have one rival fewer.** A grouping into `[paid, unpaid]` has a rival with a fixed position, and a filter, for each group, and a keyed record has one with fixed fields. If any example shows more than 50 groups there, that rival is dropped.
 
@@ -120,4 +134,4 @@ The proofs cover calls that return, and don't rule out a panic.
 | Rivals don't swamp memory or time | On wide lists and records, and on each side of 50 groups. [test/groups.sh](test/groups.sh) gives the built package a second for 1,000 groups. |
 | The intended mapping is found | With enough evidence, a drawn conversion or one that's no larger is learned. Once the examples show each filter and optional field at work, answering the questions makes it right on every input offered, other than one that a filter has to refuse. For a fixed list of loops, it's right or it refuses. |
 
-The tests that expect a conversion to be found keep to the limits in NOTES.md, which [tests/limits.tests](tests/limits.tests) spells out.
+The tests that expect a conversion to be found keep to the limits in NOTES.md, which [tests/limits.tests](tests/limits.tests) spells out. [tests/beyond.tests](tests/beyond.tests) has an example of each place where the search stops short. That list was drawn up by reading the search and trying random mappings, and isn't proved complete.
