@@ -21,6 +21,9 @@ pub type Step = paths.Step
 
 pub type Mapping = mappings.Mapping
 pub type Source = mappings.Source
+pub type Conversion = mappings.Conversion
+pub type Split = mappings.Split
+pub type Row = mappings.Row
 pub type Piece = mappings.Piece
 pub type Field = mappings.Field
 pub type Loop = mappings.Loop

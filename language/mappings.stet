@@ -1,8 +1,9 @@
 // What a mapping can say. It's plain data, so a caller can inspect one, or build one by hand.
 
-part loops, meaning, positions, printing, running
+part conversions, loops, meaning, positions, printing, running
 
 import json
+import unicode
 import ./paths { Path, Step, part_at }
 import ./values { Value }
 
@@ -11,6 +12,7 @@ pub const input_name = "input"
 
 pub type Mapping =
   | source(Source)
+  | converted(Source, Conversion)
   | constant(Value)
   | join(List<Piece>)
   | record(List<Field>)
@@ -27,10 +29,12 @@ pub type Piece = literal(Text) | source(Source)
 pub data Field { name: Text, mapping: Mapping, is_optional: Bool = false }
 
 // What counts against a mapping's simplicity: each source, constant, literal text, position, join,
-// record, list, loop, filter and key.
+// record, list, loop, filter, key, conversion and row of a table.
 pub spec fn Mapping.parts(self) -> Int {
   match self {
     :source(source) => 1 + positions_in(source.path)
+    :converted(source, :lookup(rows)) => 2 + positions_in(source.path) + rows.size
+    :converted(source, _) => 2 + positions_in(source.path)
     :constant(_) => 1
     :join(pieces) => 1 + pieces.sum(piece => match piece {
       :literal(_) => 1
@@ -54,6 +58,7 @@ pub fn Mapping.size(self) -> Int {
 
   match self {
     :source(source) => source.size()
+    :converted(source, conversion) => source.size() + conversion.size()
     :constant(_) => 1
     :join(pieces) =>
       1 + pieces.sum(piece => if piece is :source(source) { source.size() } else { 1 })
@@ -83,7 +88,7 @@ pub fn Loop.size(self) -> Int {
 // Whether any source in the mapping starts at `name`.
 pub fn Mapping.reads(self, name: Str) -> Bool {
   match self {
-    :source(source) => source.name == name
+    :source(source) | :converted(source, _) => source.name == name
     :constant(_) => false
     :join(pieces) => pieces.any(piece => piece is :source(source) and source.name == name)
     :record(fields) => fields.any(field => field.mapping.reads(name))
@@ -95,7 +100,7 @@ pub fn Mapping.reads(self, name: Str) -> Bool {
 // Whether the mapping refuses a record that has none of its sources.
 pub fn Mapping.needs_a_source(self) -> Bool {
   match self {
-    :source(_) | :for_each(_, _) => true
+    :source(_) | :converted(_, _) | :for_each(_, _) => true
     :constant(_) => false
     :join(pieces) => pieces.any(piece => piece is :source(_))
     :record(fields) => fields.any(field => not field.is_optional and field.mapping.needs_a_source())
@@ -106,7 +111,7 @@ pub fn Mapping.needs_a_source(self) -> Bool {
 // Whether any part of the mapping is a record of named fields.
 pub fn Mapping.has_named_fields(self) -> Bool {
   match self {
-    :source(_) | :constant(_) | :join(_) => false
+    :source(_) | :converted(_, _) | :constant(_) | :join(_) => false
     :record(_) => true
     :list(items) => items.any(item => item.has_named_fields())
     :for_each(_, body) => body.has_named_fields()

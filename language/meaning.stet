@@ -18,6 +18,8 @@ pub spec fn Mapping.turns(self, input: Value, output: Value) -> Bool {
 spec fn Mapping.can_run(self, names: [Binding]) -> Bool {
   match self {
     :source(source) => value_of(source, names) is not none
+    :converted(source, conversion) =>
+      value_of(source, names) is some(value) and conversion.takes(value)
     :constant(_) => true
     :join(pieces) => every piece in pieces { text_of(piece, names) is not none }
     :record(fields) => every field in fields {
@@ -33,6 +35,8 @@ spec fn Mapping.can_run(self, names: [Binding]) -> Bool {
 spec fn Mapping.makes(self, output: Value, names: [Binding]) -> Bool {
   match self {
     :source(source) => value_of(source, names) is some(value) and identical(output, value)
+    :converted(source, conversion) =>
+      value_of(source, names) is some(value) and conversion.gives(output, value)
     :constant(value) => identical(output, value)
     :join(pieces) =>
       output is :text(text) and text == pieces.flat_map(piece => text_of(piece, names) else [])
@@ -63,6 +67,35 @@ spec fn Mapping.makes(self, output: Value, names: [Binding]) -> Bool {
       }
     }
   }
+}
+
+spec fn Conversion.takes(self, value: Value) -> Bool {
+  if self is :lookup(rows) {
+    return any row in rows { value.matches(row.code) }
+  }
+
+  :text(text) = value else return value is :null
+  if self is :number { json.Number.of(text) is not none } else { @rewrites(text) is not none }
+}
+
+spec fn Conversion.gives(self, output: Value, value: Value) -> Bool {
+  if self is :lookup(rows) {
+    at = rows.find_where(row => value.matches(row.code)) else return false
+    return identical(output, rows[at].result)
+  }
+
+  :text(text) = value else return value is :null and output is :null
+  if self is :number { return output is :number(number) and number.source == text }
+  output is :text(made) and @rewrites(text) is some(expected) and made == expected
+}
+
+// What becomes of a text, for the conversions that give a text.
+spec fn Conversion.rewrites(self, text: Text) -> [u8]? {
+  if self is :upper and unicode.upper(text) returns upper { return upper }
+  if self is :lower and unicode.lower(text) returns lower { return lower }
+  :part(split) = self else return none
+  parts = text.bytes.text_parts("{split.cut}")
+  if parts.size == split.count { parts[split.nth - 1] } else { none }
 }
 
 // The value that a source stands for. In a group, all the members have to agree on it.
@@ -120,7 +153,7 @@ spec fn Mapping.has_nothing_in(self, names: [Binding]) -> Bool {
 // The sources that are read outside the bodies of loops.
 spec fn Mapping.needs(self) -> [Source] {
   match self {
-    :source(source) => [source]
+    :source(source) | :converted(source, _) => [source]
     :constant(_) => []
     :join(pieces) =>
       pieces.filter_map(piece => if piece is :source(source) { source } else { none })
@@ -240,10 +273,11 @@ pub proof fn a_strict_filter_never_guesses(head: Loop, body: Mapping, names: [Bi
   }
 }
 
-// Whether the source is copied, joined or looped over, outside any optional field or loop's body.
+// Whether the source is copied, converted, joined or looped over, outside any optional field or
+// loop's body.
 pub spec fn Mapping.insists_on(self, source: Source) -> Bool {
   match self {
-    :source(own) => own == source
+    :source(own) | :converted(own, _) => own == source
     :constant(_) => false
     :join(pieces) => any piece in pieces { piece is :source(own) and own == source }
     :record(fields) => any field in fields {

@@ -41,6 +41,7 @@ pub fn Mapping.pretty(self) -> Text { @written("") }
 fn Mapping.written(self, indent: Str?) -> Text {
   match self {
     :source(source) => "{source}"
+    :converted(source, conversion) => conversion.written(source)
     :constant(value) => "{value}"
     :join(pieces) => "join({pieces.map(piece => piece.written()).join(", ")})"
     :record(fields) => written_record(fields, indent)
@@ -58,6 +59,16 @@ fn written_record(fields: [Field], indent: Str?) -> Text {
 
 fn Field.written(self, indent: Str?) -> Text {
   "{paths.written_name(@name)}{if @is_optional { "?" } else { "" }}: {@mapping.written(indent)}"
+}
+
+fn Conversion.written(self, source: Source) -> Text {
+  match self {
+    :upper => "upper({source})"
+    :lower => "lower({source})"
+    :number => "number({source})"
+    :part(split) => "part({source}, {json.quote("{split.cut}")}, {split.nth} of {split.count})"
+    :lookup(rows) => "lookup({source}{rows.map(row => ", {row.code} => {row.result}").join("")})"
+  }
 }
 
 fn Piece.written(self) -> Text {

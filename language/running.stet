@@ -5,12 +5,16 @@ part of mappings
 // Says which part of the output couldn't be made, and why.
 pub data RunError { output: Path = Path {}, source: Source, problem: Problem }
 
-pub table Problem | description: Str {
-  missing         | "is missing"
-  not_text        | "isn't a text or a number"
-  not_list        | "isn't a list"
-  not_number      | "isn't a number that can be compared"
-  not_shared      | "differs among the members of its group"
+pub table Problem  | description: Str {
+  missing          | "is missing"
+  not_text         | "isn't a text or a number"
+  not_list         | "isn't a list"
+  not_number       | "isn't a number that can be compared"
+  not_shared       | "differs among the members of its group"
+  not_plain_text   | "isn't a text"
+  not_numeral      | "doesn't spell a number"
+  wrong_part_count | "has the wrong number of parts"
+  no_row           | "has no row in the table"
 }
 
 pub RunError is Shown {
@@ -82,7 +86,7 @@ fn Mapping.outer_sources(self) -> List<Source> {
   claim identical(result, @needs())
 
   match self {
-    :source(source) => [source]
+    :source(source) | :converted(source, _) => [source]
     :constant(_) => []
     :join(pieces) =>
       pieces.filter_map(piece => if piece is :source(source) { source } else { none })
@@ -95,6 +99,11 @@ fn Mapping.outer_sources(self) -> List<Source> {
 fn Scope.need(self, source: Source) -> Value fails RunError {
   @find(source)
     else fail RunError { source, problem: if @has(source) { :not_shared } else { :missing } }
+}
+
+fn Scope.convert(self, source: Source, conversion: Conversion) -> Value fails RunError {
+  value = @need(source)
+  conversion.apply(value) else fail RunError { source, problem: conversion.problem_with(value) }
 }
 
 // Converts a record. It fails if the record lacks something that the mapping needs.
@@ -111,6 +120,7 @@ fn Mapping.run_in(self, scope: Scope) -> Value fails RunError {
 
   match self {
     :source(source) => scope.need(source)
+    :converted(source, conversion) => scope.convert(source, conversion)
     :constant(value) => value
     :join(pieces) => run_join(pieces, scope)
     :record(fields) => run_record(fields, scope)

@@ -59,7 +59,7 @@ fn Place.visit(self, mapping: Mapping, act: fn(Place, Mapping)) {
       @at(step, @shown.filter_map(list => copy step.find_in(list)), false).visit(item, act)
     }
     :for_each(head, body) => @entries(head.name).visit(body, act)
-    :source(_) | :constant(_) | :join(_) => {}
+    :source(_) | :converted(_, _) | :constant(_) | :join(_) => {}
   }
 }
 

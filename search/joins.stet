@@ -5,8 +5,7 @@
 // from the start to the end is a join that fits. There can be exponentially many, so the search
 // returns just enough of them to show each edge.
 
-import unicode
-import ../language/mappings { Mapping, Piece, Source }
+import ../language/mappings { Mapping, Piece, Source, is_separator }
 import ./goals { Goal }
 
 // A field that could be joined, with its text in each case.
@@ -110,12 +109,6 @@ fn splits_number(outputs: [Text], offsets: [Int]) -> Bool {
 fn next_character(output: Str, at: Int, is_backed: Bool) -> Text? {
   (character, _) = try output.decode_char(at)
   if is_backed or is_separator(character) { "{character}" } else { none }
-}
-
-// Punctuation, spaces, controls, mathematical signs such as |, and the two accents that ASCII has.
-fn is_separator(character: Char) -> Bool {
-  kind = unicode.category(character).label
-  kind[..1] is "P" | "Z" or kind is "Cc" | "Cf" | "Sm" or character is '^' | '`'
 }
 
 // Returns the offsets past `texts`, if each of them comes next in its output.

@@ -139,7 +139,7 @@ fn widest(mapping: Mapping) -> Int {
     :record(fields) => max(fields.size, fields.map(field => widest(field.mapping)).max() else 0)
     :list(items) => max(items.size, items.map(item => widest(item)).max() else 0)
     :for_each(_, body) => widest(body)
-    :source(_) | :constant(_) | :join(_) => 0
+    :source(_) | :converted(_, _) | :constant(_) | :join(_) => 0
   }
 }
 

@@ -89,7 +89,7 @@ pub fn remembers_names(mapping: Mapping, outputs: [Value]) -> Bool {
       false
     }
     :for_each(_, body) => remembers_names(body, outputs.flat_map(output => parts_of(output)))
-    :source(_) | :constant(_) | :join(_) => false
+    :source(_) | :converted(_, _) | :constant(_) | :join(_) => false
   }
 }
 

@@ -1,7 +1,8 @@
 // A slow, plain way to run a mapping, written from README.md and NOTES.md. It calls nothing of the
 // package's that reads a value, so the tests can judge `run` and `learn` by it.
 
-import remap { Filter, Loop, Mapping, Path, Problem, RunError, Source, Step, Value }
+import remap { Conversion, Filter, Loop, Mapping, Path, Problem, RunError, Source, Step, Value }
+import unicode
 
 // What a name stands for: one value, or the members of a group.
 pub data Named { name: Text, values: List<Value> }
@@ -33,6 +34,7 @@ pub fn Place.make(self, mapping: Mapping) -> Value fails RunError {
   var items = List<Value>(), fields = Map<Text, Value>()
   match mapping {
     :source(source) => @read(source)
+    :converted(source, conversion) => @convert(source, conversion)
     :constant(value) => value
     :join(pieces) => :text(
       pieces
@@ -69,6 +71,41 @@ pub fn Place.make(self, mapping: Mapping) -> Value fails RunError {
   }
 }
 
+fn Place.convert(self, source: Source, conversion: Conversion) -> Value fails RunError {
+  value = @read(source)
+  if conversion is :lookup(rows) {
+    for row in rows {
+      if is_same(row.code, value) { return row.result }
+    }
+
+    fail @refusal(source, :no_row)
+  }
+
+  if value == :null { return :null }
+  :text(text) = value else fail @refusal(source, :not_plain_text)
+  if conversion is :part(split) {
+    var parts: List<Text> = [""]
+    for character in text.chars {
+      if character == split.cut {
+        parts.push("")
+      } else {
+        parts[parts.size - 1].push_char(character)
+      }
+    }
+
+    if parts.size != split.count { fail @refusal(source, :wrong_part_count) }
+    return :text(parts[split.nth - 1])
+  }
+
+  if conversion == :number {
+    parsed = Value.parse(text) catch _ { Value.null }
+    if parsed is :number(number) and number.source == text { return parsed }
+    fail @refusal(source, :not_numeral)
+  }
+
+  :text(if conversion == :upper { unicode.upper(text) } else { unicode.lower(text) })
+}
+
 fn Place.look(self, source: Source) -> List<Value?> {
   named = @names.last_where(named => named.name == source.name) else return [none]
   named.values.map(value => part_at(source.path.steps, value))
@@ -92,7 +129,7 @@ pub fn Place.leaves_out(self, mapping: Mapping) -> Bool {
 
 fn sources_outside_loops(mapping: Mapping) -> List<Source> {
   match mapping {
-    :source(source) => [source]
+    :source(source) | :converted(source, _) => [source]
     :constant(_) => []
     :join(pieces) => pieces.filter_map(piece => if piece is :source(own) { own } else { none })
     :record(fields) => fields.flat_map(field => sources_outside_loops(field.mapping))

@@ -22,7 +22,7 @@ pub fn parts_of(mapping: Mapping, examples: [Example]) -> List<Part> {
 fn Part.with_inner_parts(self) -> List<Part> {
   var inner = List<Part>()
   match @mapping {
-    :source(_) | :constant(_) | :join(_) => {}
+    :source(_) | :converted(_, _) | :constant(_) | :join(_) => {}
     :record(fields) => for field in fields {
       sightings =
         @sightings.filter(seen => not (field.is_optional and seen.place.leaves_out(field.mapping)))
@@ -44,7 +44,7 @@ fn Part.with_inner_parts(self) -> List<Part> {
 // The sources that this part reads itself, and not through the parts inside it.
 pub fn Part.sources(self) -> List<Source> {
   match @mapping {
-    :source(source) => [source]
+    :source(source) | :converted(source, _) => [source]
     :join(pieces) => pieces.filter_map(piece => if piece is :source(own) { own } else { none })
     :for_each(head, _) => [head.over]
     :constant(_) | :record(_) | :list(_) => []

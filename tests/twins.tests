@@ -79,6 +79,8 @@ fn unreported(part: Mapping, rivals: [Mapping], walked: [Source]) -> List<Text> 
   var twins = List<Mapping>()
   match part {
     :source(source) => twins = twin_sources(source, walked).map(twin => :source(twin))
+    :converted(source, conversion) =>
+      twins = twin_sources(source, walked).map(twin => :converted(twin, conversion))
     :join(pieces) => twins = twin_joins(pieces, walked)
     :for_each(head, _) => {
       heads = rivals.filter_map(rival => if rival is :for_each(own, _) { own } else { none })

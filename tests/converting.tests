@@ -1,0 +1,83 @@
+// Runs conversions that are built by hand.
+
+import remap { Conversion, Field, Mapping, Path, Row, Source, Split, Value }
+import ./helpers { outcome }
+
+fn field(name: Str) -> Source { Source { path: Path { steps: [:field(name)] } } }
+
+// Returns what the conversion makes of a JSON value, or what's wrong with it.
+fn converted(conversion: Conversion, value: Str) -> Text {
+  outcome(:converted(Source {}, conversion), value).trim_prefix("can't make .: input ")
+}
+
+fn day() -> Conversion { :part(Split { cut: 'T', nth: 1, count: 2 }) }
+
+fn lookup(pairs: [(Str, Str)]) -> Conversion {
+  :lookup(pairs.map(((code, result)) => Row {
+    code: Value.parse(code),
+    result: Value.parse(result),
+  }))
+}
+
+test "case changes by Unicode's full rules" {
+  expect converted(:upper, `"straße ǆ ﬁn"`) == `"STRASSE Ǆ FIN"`
+  expect converted(:lower, `"ΟΔΟΣ Σ İ"`) == `"οδος σ i̇"`
+  expect converted(each(Conversion.upper, :lower), `""`) == `""`
+}
+
+test "a text that's exactly a JSON number becomes one, and keeps its spelling" {
+  good = each("12", "0.50", "-0", "1E+400", "123456789012345678901234567890")
+  expect converted(:number, "\"{good}\"") == good
+}
+
+test "any other text isn't a number" {
+  bad = each("012", " 12", "12 ", "12\\n", "12 kg", "", "+1", "1.", ".5", "-", "1e", "NaN", "١٢")
+  expect converted(:number, "\"{bad}\"") == "doesn't spell a number"
+}
+
+test "a text is split at every cut, and has to have just that many parts" {
+  expect converted(day(), `"2026-03-15T10:00:00Z"`) == `"2026-03-15"`
+  expect converted(day(), each(`"2026-03-15"`, `"aTbTc"`, `""`)) == "has the wrong number of parts"
+
+  middle = Conversion.part(Split { cut: '—', nth: 2, count: 3 })
+  expect converted(middle, `"é—ü–x—ö"`) == `"ü–x"`
+  expect converted(middle, `"——"`) == `""`
+}
+
+test "the first four leave null as it is, and refuse anything else that isn't a text" {
+  conversion = each(Conversion.upper, :lower, :number, day())
+  expect converted(conversion, `null`) == `null`
+  expect converted(conversion, each(`12`, `true`, `["a"]`, `{}`)) == "isn't a text"
+}
+
+test "a table matches codes as a filter does, and refuses one with no row" {
+  codes = lookup([(`1`, `1.50`), (`"1"`, `null`), (`true`, `"y"`), (`1.0`, `"late"`)])
+  expect [`1`, `1.0`, `"1"`, `true`].map(code => converted(codes, code))
+    == [`1.50`, `1.50`, `null`, `"y"`]
+  expect converted(codes, each(`2`, `"1.0"`, `false`, `null`, `[1]`)) == "has no row in the table"
+  expect converted(lookup([(`null`, `0`)]), `null`) == `0`
+}
+
+fn card() -> Mapping {
+  :record([
+    Field { name: "c", mapping: :converted(field("cur"), :upper), is_optional: true },
+    Field { name: "d", mapping: :converted(field("at"), day()) },
+    Field {
+      name: "s",
+      mapping: :converted(field("st"), lookup([(`"paid"`, `"P"`), (`0`, `null`)])),
+    },
+  ])
+}
+
+test "a conversion is shown as a call, and counts as a part, as does each row" {
+  expect "{card()}"
+    == `{c?: upper(input.cur), d: part(input.at, "T", 1 of 2), s: lookup(input.st, "paid" => "P", 0 => null)}`
+  expect card().size() == 9
+}
+
+test "a refusal names the source and the output, and only a missing source leaves a field out" {
+  expect outcome(card(), `{"at": "aTb", "st": 0}`) == `{"d":"a","s":null}`
+  expect outcome(card(), `{"cur": null, "at": "aTb", "st": 0}`) == `{"c":null,"d":"a","s":null}`
+  expect outcome(card(), `{"cur": 1}`) == "can't make .c: input.cur isn't a text"
+  expect outcome(card(), `{"at": "aTb"}`) == "can't make .s: input.st is missing"
+}
