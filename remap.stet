@@ -13,6 +13,8 @@ import ./search/goals
 import ./search/questions
 import ./search/search
 
+pub type TextConversion = mappings.TextConversion
+
 pub type Grouping = mappings.Grouping
 
 pub type Value = values.Value

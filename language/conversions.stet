@@ -5,6 +5,9 @@ part of mappings
 // All but `lookup` take a text, and leave null as it is.
 pub type Conversion = upper | lower | number | part(Split) | lookup(List<Row>)
 
+// Only these can be pieces of a join.
+pub type TextConversion = Conversion where it is :upper | :lower | :part(_)
+
 // A text has to have `count` parts between its cuts, and this takes the `nth`, counting from 1.
 pub data Split { cut: Char, nth: Size, count: Size } where is_cut(cut) and 1 <= nth <= count
 

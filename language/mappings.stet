@@ -22,8 +22,8 @@ pub type Mapping =
 // A part of the input, or of what an enclosing loop has named.
 pub data Source { name: Text = input_name, path: Path = Path {} }
 
-// A joined source has to be a text or a number.
-pub type Piece = literal(Text) | source(Source)
+// A joined source has to be a text or a number, and one that's converted has to be a text.
+pub type Piece = literal(Text) | source(Source) | converted(Source, TextConversion)
 
 // An optional field is left out if none of the sources that it reads is there.
 pub data Field { name: Text, mapping: Mapping, is_optional: Bool = false }
@@ -39,6 +39,7 @@ pub spec fn Mapping.parts(self) -> Int {
     :join(pieces) => 1 + pieces.sum(piece => match piece {
       :literal(_) => 1
       :source(source) => 1 + positions_in(source.path)
+      :converted(source, _) => 2 + positions_in(source.path)
     })
     :record(fields) => 1 + fields.sum(field => field.mapping.parts())
     :list(items) => 1 + items.sum(item => item.parts())
@@ -60,11 +61,18 @@ pub fn Mapping.size(self) -> Int {
     :source(source) => source.size()
     :converted(source, conversion) => source.size() + conversion.size()
     :constant(_) => 1
-    :join(pieces) =>
-      1 + pieces.sum(piece => if piece is :source(source) { source.size() } else { 1 })
+    :join(pieces) => 1 + pieces.sum(piece => piece.size())
     :record(fields) => 1 + fields.sum(field => field.mapping.size())
     :list(items) => 1 + items.sum(item => item.size())
     :for_each(head, body) => head.size() + body.size()
+  }
+}
+
+pub fn Piece.size(self) -> Int {
+  match self {
+    :literal(_) => 1
+    :source(source) => source.size()
+    :converted(source, _) => source.size() + 1
   }
 }
 
@@ -90,7 +98,8 @@ pub fn Mapping.reads(self, name: Str) -> Bool {
   match self {
     :source(source) | :converted(source, _) => source.name == name
     :constant(_) => false
-    :join(pieces) => pieces.any(piece => piece is :source(source) and source.name == name)
+    :join(pieces) =>
+      pieces.any(piece => piece is :source(source) | :converted(source, _) and source.name == name)
     :record(fields) => fields.any(field => field.mapping.reads(name))
     :list(items) => items.any(item => item.reads(name))
     :for_each(head, body) => head.over.name == name or body.reads(name)
@@ -102,7 +111,7 @@ pub fn Mapping.needs_a_source(self) -> Bool {
   match self {
     :source(_) | :converted(_, _) | :for_each(_, _) => true
     :constant(_) => false
-    :join(pieces) => pieces.any(piece => piece is :source(_))
+    :join(pieces) => pieces.any(piece => piece is not :literal(_))
     :record(fields) => fields.any(field => not field.is_optional and field.mapping.needs_a_source())
     :list(items) => items.any(item => item.needs_a_source())
   }

@@ -130,6 +130,11 @@ spec fn text_of(piece: Piece, names: [Binding]) -> [u8]? {
   match piece {
     :literal(text) => text
     :source(source) => spelling_of(try value_of(source, names))
+    :converted(source, conversion) => if value_of(source, names) is some(:text(text)) {
+      conversion.rewrites(text)
+    } else {
+      none
+    }
   }
 }
 
@@ -155,8 +160,9 @@ spec fn Mapping.needs(self) -> [Source] {
   match self {
     :source(source) | :converted(source, _) => [source]
     :constant(_) => []
-    :join(pieces) =>
-      pieces.filter_map(piece => if piece is :source(source) { source } else { none })
+    :join(pieces) => pieces.filter_map(
+      piece => if piece is :source(source) | :converted(source, _) { source } else { none }
+    )
     :record(fields) => fields.flat_map(field => field.mapping.needs())
     :list(items) => items.flat_map(item => item.needs())
     :for_each(head, _) => [head.over]
@@ -279,7 +285,9 @@ pub spec fn Mapping.insists_on(self, source: Source) -> Bool {
   match self {
     :source(own) | :converted(own, _) => own == source
     :constant(_) => false
-    :join(pieces) => any piece in pieces { piece is :source(own) and own == source }
+    :join(pieces) => any piece in pieces {
+      piece is :source(own) | :converted(own, _) and own == source
+    }
     :record(fields) => any field in fields {
       not field.is_optional and field.mapping.insists_on(source)
     }

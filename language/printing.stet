@@ -75,5 +75,6 @@ fn Piece.written(self) -> Text {
   match self {
     :literal(text) => json.quote(text)
     :source(source) => "{source}"
+    :converted(source, conversion) => conversion.written(source)
   }
 }

@@ -88,8 +88,9 @@ fn Mapping.outer_sources(self) -> List<Source> {
   match self {
     :source(source) | :converted(source, _) => [source]
     :constant(_) => []
-    :join(pieces) =>
-      pieces.filter_map(piece => if piece is :source(source) { source } else { none })
+    :join(pieces) => pieces.filter_map(
+      piece => if piece is :source(source) | :converted(source, _) { source } else { none }
+    )
     :record(fields) => fields.flat_map(field => field.mapping.outer_sources())
     :list(items) => items.flat_map(item => item.outer_sources())
     :for_each(head, _) => [head.over]
@@ -143,6 +144,11 @@ fn run_join(pieces: [Piece], scope: Scope) -> Value fails RunError {
       :source(source) => {
         value = scope.need(source)
         made.add(value.spelling() else fail RunError { source, problem: :not_text })
+      }
+      :converted(source, conversion) => {
+        :text(text) = scope.convert(source, conversion)
+          else fail RunError { source, problem: :not_plain_text }
+        made.add(text)
       }
     }
   }

@@ -81,3 +81,19 @@ test "a refusal names the source and the output, and only a missing source leave
   expect outcome(card(), `{"cur": 1}`) == "can't make .c: input.cur isn't a text"
   expect outcome(card(), `{"at": "aTb"}`) == "can't make .s: input.st is missing"
 }
+
+test "a join's pieces can be converted, and it still refuses null" {
+  label =
+    Mapping.join([:converted(field("cur"), :upper), :literal(" "), :converted(field("at"), day())])
+  expect "{label}" == `join(upper(input.cur), " ", part(input.at, "T", 1 of 2))`
+  expect label.size() == 6
+  expect outcome(label, `{"cur": "usd", "at": "aTb"}`) == `"USD a"`
+  expect outcome(label, each(`{"cur": null}`, `{"cur": 1}`))
+    == "can't make .: input.cur isn't a text"
+  expect outcome(label, `{"cur": "usd", "at": "a"}`)
+    == "can't make .: input.at has the wrong number of parts"
+
+  optional = Mapping.record([Field { name: "v", mapping: label, is_optional: true }])
+  expect outcome(optional, `{}`) == `{}`
+  expect outcome(optional, `{"at": "aTb"}`) == "can't make .v: input.cur is missing"
+}

@@ -41,6 +41,8 @@ pub fn Place.make(self, mapping: Mapping) -> Value fails RunError {
         .map(piece => match piece {
           :literal(text) => text
           :source(source) => spelled(@read(source)) else fail @refusal(source, :not_text)
+          :converted(source, conversion) =>
+            spelled(@convert(source, conversion)) else fail @refusal(source, :not_plain_text)
         })
         .join("")
     )
@@ -131,7 +133,11 @@ fn sources_outside_loops(mapping: Mapping) -> List<Source> {
   match mapping {
     :source(source) | :converted(source, _) => [source]
     :constant(_) => []
-    :join(pieces) => pieces.filter_map(piece => if piece is :source(own) { own } else { none })
+    :join(pieces) => pieces.filter_map(piece => if piece is :source(own) | :converted(own, _) {
+      own
+    } else {
+      none
+    })
     :record(fields) => fields.flat_map(field => sources_outside_loops(field.mapping))
     :list(items) => items.flat_map(item => sources_outside_loops(item))
     :for_each(head, _) => [head.over]

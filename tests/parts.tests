@@ -45,7 +45,11 @@ fn Part.with_inner_parts(self) -> List<Part> {
 pub fn Part.sources(self) -> List<Source> {
   match @mapping {
     :source(source) | :converted(source, _) => [source]
-    :join(pieces) => pieces.filter_map(piece => if piece is :source(own) { own } else { none })
+    :join(pieces) => pieces.filter_map(piece => if piece is :source(own) | :converted(own, _) {
+      own
+    } else {
+      none
+    })
     :for_each(head, _) => [head.over]
     :constant(_) | :record(_) | :list(_) => []
   }
