@@ -82,7 +82,7 @@ pub fn Scope.lacks_all_of(self, mapping: Mapping) -> Bool {
 }
 
 // Returns the sources that are read outside the bodies of loops.
-fn Mapping.outer_sources(self) -> List<Source> {
+pub fn Mapping.outer_sources(self) -> List<Source> {
   claim identical(result, @needs())
 
   match self {

@@ -38,6 +38,11 @@ pub fn Goal.backs_source(self, source: Source) -> Bool {
   @cases.any(case => case.scope.find(source) != first)
 }
 
+// Nor is a part, until it has been cut from two different texts.
+pub fn Goal.backs_parts(self, texts: [Text]) -> Bool {
+  @may_memorize or texts.any(text => text != texts[0])
+}
+
 // Returns the outputs, with a repeated example's counted once.
 pub fn Goal.shown(self) -> List<Value> {
   @cases.filter_map(case => if case.is_repeat { none } else { case.output })

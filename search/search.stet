@@ -2,6 +2,7 @@
 
 import ../language/mappings { Field, Mapping, Source }
 import ./alignments { Alignment, alignments }
+import ./conversions { conversions }
 import ./explanations { Doubt, Explanation, choose }
 import ./goals { Goal }
 import ./joins { joins }
@@ -56,6 +57,7 @@ pub fn explain(goal: Goal) -> Explanation? {
   }
 
   for mapping in joins(goal) { candidates.push(Explanation { mapping }) }
+  add_conversions(goal, edit candidates, edit unbacked)
   if fixed_parts(rest, candidates, refused) is some(found) { candidates.push(found) }
   if constant(goal) is some(mapping) { candidates.push(Explanation { mapping }) }
 
@@ -90,6 +92,36 @@ fn copies(goal: Goal) -> List<Source> {
   goal
     .sources_where(value => value == goal.cases[sample].output, sample)
     .filter(source => goal.cases.all(case => case.scope.find(source) == case.output))
+}
+
+// A tie with a copy or a join goes to the likelier source, so some come before those and some
+// after.
+fn add_conversions(goal: Goal, edit candidates: List<Explanation>, edit unbacked: List<Mapping>) {
+  found = conversions(goal)
+  if found.is_empty() { return }
+
+  var likelier = Set<Source>()
+  if candidates.min_by(candidate => candidate.mapping.size()) is some(simplest) {
+    first = simplest.mapping.outer_sources()[0]
+    for source in goal.sources_where(value => value.is_scalar()) {
+      if source == first { break }
+      likelier.add(source)
+    }
+  }
+
+  var before = List<Explanation>()
+  for each in found {
+    mapping = Mapping.converted(each.source, each.conversion)
+    if not each.is_backed {
+      unbacked.push(mapping)
+    } else if likelier.has(each.source) {
+      before.push(Explanation { mapping })
+    } else {
+      candidates.push(Explanation { mapping })
+    }
+  }
+
+  candidates = before + candidates
 }
 
 // A constant with parts is found a part at a time, so that each part can have its own rivals.

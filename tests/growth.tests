@@ -105,7 +105,7 @@ test "many small groups are learned or refused in good time, however they're lai
   layout = each(Layout.all)
   expect gaps(["{input} -> {layout.of(skus)}"])[0].starts_with("explained by")
 
-  unrelated = skus.map(own => own.replace("s", "S"))
+  unrelated = skus.map(own => own.replace("s", "t"))
   expect gaps(["{input} -> {layout.of(unrelated)}"])[0].ends_with("[*] seen_once")
 }
 

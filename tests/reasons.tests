@@ -60,8 +60,8 @@ test "an optional output whose filter was seen once only needs another example" 
 
 test "entries that nothing would explain still say so" {
   expect gaps([
-    shelf_dropped + ` -> {"pick": {"A": ["TEA", "RYE"], "B": ["JAM"], "C": ["OAT"]}}`,
-    none_dropped + ` -> {"pick": {"D": ["FIG"]}}`,
+    shelf_dropped + ` -> {"pick": {"A": ["aet", "eyr"], "B": ["maj"], "C": ["tao"]}}`,
+    none_dropped + ` -> {"pick": {"D": ["gif"]}}`,
   ]) == [".pick[*][*] no_mapping"]
 }
 

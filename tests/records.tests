@@ -60,14 +60,14 @@ test "a cell that's null in one row and a record in another is copied, whichever
 
 test "every unexplained output is named by its path" {
   lines = [
-    `{"n": 2, "s": "a"} -> {"n": 2, "more": {"double": 4}, "upper": "A"}`,
-    `{"n": 3, "s": "b"} -> {"n": 3, "more": {"double": 6}, "upper": "B"}`,
+    `{"n": 2, "s": "a"} -> {"n": 2, "more": {"double": 4}, "next": "b"}`,
+    `{"n": 3, "s": "b"} -> {"n": 3, "more": {"double": 6}, "next": "c"}`,
   ]
-  expect gaps(lines) == [".more.double no_mapping", ".upper no_mapping"]
+  expect gaps(lines) == [".more.double no_mapping", ".next no_mapping"]
 
   given = examples(lines)
   _ = remap.learn(given) catch e {
-    expect "{e}" == "can't explain .more.double: nothing explains it; .upper: nothing explains it"
+    expect "{e}" == "can't explain .more.double: nothing explains it; .next: nothing explains it"
   }
 }
 
