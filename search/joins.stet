@@ -6,10 +6,11 @@
 // returns just enough of them to show each edge.
 
 import ../language/mappings { Mapping, Piece, Source, is_separator }
+import ./conversions { recasings }
 import ./goals { Goal }
 
-// A field that could be joined, with its text in each case.
-type Column { source: Source, texts: List<Text> }
+// A field that could be joined, perhaps converted, with its text in each case.
+type Column { piece: Piece, texts: List<Text> }
 
 // A character that follows another one extends the same piece, so a node remembers that.
 data Spot { offsets: List<Int>, is_in_literal: Bool }
@@ -36,24 +37,49 @@ pub fn joins(goal: Goal) -> List<Mapping> {
   graph.covering_routes().filter(pieces => is_a_join(pieces, goal)).map(pieces => :join(pieces))
 }
 
-// Literal text alone is a constant, and a text field alone is a copy.
+// Literal text alone is a constant, and a text field alone is a copy or a conversion.
 fn is_a_join(pieces: [Piece], goal: Goal) -> Bool {
   match pieces {
     [:source(only)] => goal.cases.any(case => case.scope.find(only) is not some(:text(_)))
-    else => pieces.any(piece => piece is :source(_))
+    [:converted(_, _)] => false
+    else => pieces.any(piece => piece is not :literal(_))
   }
 }
 
 fn columns_within(goal: Goal, outputs: [Text]) -> List<Column> {
-  sources =
-    goal.sources_where(value => value.spelling() is some(text) and outputs[0].contains(text))
-  sources.filter(source => goal.backs_source(source)).filter_map(source => {
-    var texts = List<Text>()
-    for case in goal.cases { texts.push(try (try case.scope.find(source)).spelling()) }
-
-    // A field that was always empty would fit anywhere, any number of times.
-    if texts.all(text => text.is_empty()) { none } else { Column { source, texts } }
+  lowered = outputs[0].lower_ascii()
+  sources = goal.sources_where(value => match value {
+    :text(text) =>
+      not text.is_ascii() or (text.size <= lowered.size and lowered.contains(text.lower_ascii()))
+    :number(number) => outputs[0].contains(number.source)
+    else => false
   })
+
+  sources
+    .filter(source => goal.backs_source(source))
+    .flat_map(source => columns_of(source, goal, outputs))
+    // A field that was always empty would fit anywhere, any number of times.
+    .filter(column => column.texts.any(text => not text.is_empty()))
+}
+
+// Returns the source as it is, and then as each conversion makes it.
+fn columns_of(source: Source, goal: Goal, outputs: [Text]) -> List<Column> {
+  var texts = List<Text>(), has_numbers = false
+  for case in goal.cases {
+    value = case.scope.find(source) else return []
+    texts.push(value.spelling() else return [])
+    if value is :number(_) { has_numbers = true }
+  }
+
+  var found = List<Column>()
+  if outputs[0].contains(texts[0]) { found.push(Column { piece: :source(source), texts }) }
+  if has_numbers { return found }
+
+  for each in recasings(texts, outputs, (made, output) => output.contains(made)) {
+    found.push(Column { piece: :converted(source, each.conversion), texts: each.texts })
+  }
+
+  found
 }
 
 // `is_backed` says that the outputs come from more than one example.
@@ -70,7 +96,7 @@ fn Graph.of(outputs: [Text], columns: [Column], is_backed: Bool) -> Graph {
       if not is_backed and splits_number(outputs, spot.offsets) { break }
       offsets = spot.after(outputs, column.texts) else continue
       to = graph.id_of(Spot { offsets, is_in_literal: false }, edit ids)
-      graph.edges.push(Edge { from, to, piece: :source(column.source), cost: column.source.size() })
+      graph.edges.push(Edge { from, to, piece: column.piece, cost: column.piece.size() })
     }
 
     if next_character(outputs[0], spot.offsets[0], is_backed) is some(text)

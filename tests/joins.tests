@@ -75,3 +75,31 @@ test "a text with very many ways to be joined is quick" {
   learned = learn([`{"a": "x", "b": "x", "c": "xx"} -> "` + "x".repeat(60) + `"`])
   expect learned.mapping.size() == 31
 }
+
+test "a joined field can be in another case" {
+  lines = [
+    `{"last": "Byron", "first": "Ada", "vat": "gb1"} -> {"name": "BYRON, Ada", "vat": "GB1"}`,
+    `{"last": "Born", "first": "Max"} -> {"name": "BORN, Max"}`,
+  ]
+  expect report(lines)
+    == [`{name: join(upper(input.last), ", ", input.first), vat?: upper(input.vat)}`]
+
+  mapping = learn(lines).mapping
+  expect outcome(mapping, `{"last": "Lin", "first": "Tu", "vat": null}`)
+    == `{"name":"LIN, Tu","vat":null}`
+  expect outcome(mapping, `{"last": null, "first": "Tu"}`)
+    == "can't make .name: input.last isn't a text"
+}
+
+test "a piece is only converted if that changes it, and if it was always a text" {
+  expect report([`{"a": "X", "b": "Éß"} -> "X-ÉSS"`]) == [`join(input.a, "-", upper(input.b))`]
+  expect report([`"x" -> "#x"`, `"Y" -> "#y"`]) == [`join("#", lower(input))`]
+  expect gaps([`"x" -> "#X"`, `1 -> "#1"`]) == [". no_mapping"]
+}
+
+test "a converted piece has its twins as rivals, and loses to one that needs no converting" {
+  expect report([`{"a": "x", "b": "x"} -> "#X"`])[1]
+    == `. is join("#", upper(input.a)), but could be join("#", upper(input.b))`
+  expect report([`{"a": "x", "b": "X"} -> "#X"`])[1]
+    == `. is join("#", input.b), but could be join("#", upper(input.a))`
+}
