@@ -127,6 +127,7 @@ pub fn Alignment.body_goal(self, goal: Goal) -> Goal {
 
   var body = goal.with_cases(cases)
   body.left_out.clear()
+  body.needs_a_source = false
   body.use_up(head.over)
   if head.grouping is some(grouping) { body.spent.push(Source { name: grouping.members }) }
   body

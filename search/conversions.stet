@@ -9,6 +9,7 @@ pub data Converted { source: Source, conversion: Conversion, is_backed: Bool }
 
 // Returns them with the likeliest source first. Each changes some example's value.
 pub fn conversions(goal: Goal) -> List<Converted> {
+  if goal.reach is :plain { return [] }
   are_numbers = goal.cases.all(case => case.output is :number(_) | :null)
   if not (are_numbers or goal.cases.all(case => case.output is :text(_) | :null)) { return [] }
   sample = goal.cases.find_where(case => case.output is not :null) else return []

@@ -2,6 +2,7 @@
 
 import ../language/mappings { Mapping }
 import ../language/paths { Path, Step }
+import ./reach { reach_of }
 
 // A part of the output that the examples let more than one mapping make. Each rival, simplest
 // first, could replace `chosen` at `path`.
@@ -62,6 +63,26 @@ pub fn Explanation.variations(self) -> List<Mapping> {
 }
 
 type Swap { path: Path, rival: Mapping }
+
+// Whether the mapping or any of its rivals has a conversion.
+pub fn Explanation.converts(self) -> Bool {
+  reach_of(@mapping) is not :plain
+    or @doubts.any(doubt => doubt.rivals.any(rival => reach_of(rival) is not :plain))
+}
+
+// Makes rivals of another explanation of the same output, and of its rivals.
+pub fn Explanation.doubted_for(take self, other: Explanation) -> Explanation {
+  known = [@mapping] + @rivals()
+  var rivals = ([other.mapping] + other.variations()).filter(rival => not known.has(rival))
+  var doubts = copy @doubts
+  if doubts.first()?.path == Path {} { rivals = doubts.remove(0).rivals + rivals }
+  rivals.sort_by_int(rival => rival.size())
+  if not rivals.is_empty() {
+    doubts.insert(0, Doubt { path: Path {}, chosen: @mapping, rivals })
+  }
+
+  Explanation { mapping: @mapping, doubts }
+}
 
 // Drops the rivals that would make the mapping fail a test. Returns none if it already does.
 pub fn Explanation.keeping(self, passes: fn(Mapping) -> Bool) -> Explanation? {

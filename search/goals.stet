@@ -2,6 +2,7 @@
 
 import ../language/mappings { Scope, Source }
 import ../language/values { Value }
+import ./reach { Reach }
 
 // One sighting of an output part. Examples with equal inputs share an `origin`, since repeating an
 // example adds no evidence. `is_repeat` says that an earlier example has its output too.
@@ -13,6 +14,9 @@ pub data Goal {
   left_out: List<Scope> = [],
   // Whether this part is itself a field that was left out.
   is_optional: Bool = false,
+  // Whether constants alone have left that field no source to say when it's written.
+  needs_a_source: Bool = false,
+  reach: Reach = :conversions,
   // The name of the output field, which only breaks ties.
   name: Text = "",
   // Sources that are already used whole, so that picking their parts would only say the same again.
@@ -42,6 +46,9 @@ pub fn Goal.backs_source(self, source: Source) -> Bool {
 pub fn Goal.backs_parts(self, texts: [Text]) -> Bool {
   @may_memorize or texts.any(text => text != texts[0])
 }
+
+// Counts the fields or the items of the widest output.
+pub fn Goal.width(self) -> Size { @cases.map(case => case.output.part_count()).max() else 0 }
 
 // Returns the outputs, with a repeated example's counted once.
 pub fn Goal.shown(self) -> List<Value> {
@@ -137,6 +144,7 @@ pub fn Goal.field_goals(self) -> List<Goal>? {
       if case.output.field(name) is not none { continue }
       goal.left_out.push(case.scope)
       goal.is_optional = true
+      goal.needs_a_source = false
     }
 
     goals.push(goal)
@@ -162,6 +170,8 @@ pub fn Goal.memorizing(self) -> Goal {
   Goal { ..self, may_memorize: true, allows_lone_names: true }
 }
 
+pub fn Goal.within(self, reach: Reach) -> Goal { Goal { ..self, reach } }
+
 pub fn Goal.use_up(edit self, source: Source) {
   @spent.push_unique(source)
   @walked.push_unique(source)
@@ -173,6 +183,8 @@ pub fn Goal.with_cases(self, take cases: List<Case>) -> Goal {
   Goal {
     cases,
     left_out: @left_out,
+    needs_a_source: @needs_a_source,
+    reach: @reach,
     name: @name,
     spent: @spent,
     walked: @walked,

@@ -73,7 +73,7 @@ fn columns_of(source: Source, goal: Goal, outputs: [Text]) -> List<Column> {
 
   var found = List<Column>()
   if outputs[0].contains(texts[0]) { found.push(Column { piece: :source(source), texts }) }
-  if has_numbers { return found }
+  if has_numbers or goal.reach is :plain { return found }
 
   for each in recasings(texts, outputs, (made, output) => output.contains(made)) {
     found.push(Column { piece: :converted(source, each.conversion), texts: each.texts })

@@ -46,6 +46,8 @@ pub fn explain(goal: Goal) -> Explanation? {
     for head in alignment.unbacked { unbacked.push(:for_each(head, body.mapping)) }
   }
 
+  has_loops = candidates.any(candidate => candidate.mapping is :for_each(_, _))
+
   // An output that a loop explains isn't explained again by taking the same list apart by position.
   // But fixed fields or positions that each loop over the list are a real rival. Inside a fixed
   // list, that's only asked of a grouping, or a chain of one-item lists would take exponential
@@ -75,9 +77,21 @@ pub fn explain(goal: Goal) -> Explanation? {
     }
   }
 
-  chosen = try choose(candidates, unbacked)
+  var chosen = try choose(candidates, unbacked)
+  if has_loops or not goal.left_out.is_empty() { chosen = or_simpler_plain(chosen, goal) }
   if not goal.is_optional { return chosen }
-  chosen.keeping(mapping => is_left_out_rightly(mapping, goal))
+  if chosen.keeping(mapping => is_left_out_rightly(mapping, goal)) is some(kept) { return kept }
+  if goal.needs_a_source or not chosen.converts() { return none }
+  explain(Goal { ..goal, needs_a_source: true })
+}
+
+// A loop hides the positions in its list, and in an optional field a source hides a constant. But
+// a conversion mustn't make a mapping larger than it would be without any.
+fn or_simpler_plain(take found: Explanation, goal: Goal) -> Explanation {
+  size = found.mapping.size()
+  if goal.needs_a_source or 1 + goal.width() >= size or not found.converts() { return found }
+  plain = explain(goal.within(:plain)) else return found
+  if plain.mapping.size() < size { plain.doubted_for(found) } else { found }
 }
 
 fn is_left_out_rightly(mapping: Mapping, goal: Goal) -> Bool {
@@ -134,7 +148,7 @@ fn constant(goal: Goal) -> Mapping? {
 // Explains the outputs a field or a position at a time. Past `most_fixed_groups`, that's no rival
 // to a grouping, and is only wanted if it's simpler than every other candidate.
 fn fixed_parts(goal: Goal, others: [Explanation], refused: [Alignment]) -> Explanation? {
-  width = goal.cases.map(case => case.output.part_count()).max() else 0
+  width = goal.width()
   has_many_groups = width > most_fixed_groups
     and others.any(other => other.mapping is :for_each(head, _) and head.grouping is not none)
   to_beat = if has_many_groups { others.map(other => other.mapping.size()).min() } else { none }
@@ -143,7 +157,15 @@ fn fixed_parts(goal: Goal, others: [Explanation], refused: [Alignment]) -> Expla
   if to_beat is some(size) and 1 + width >= size { return none }
   found = try (record(goal) else fixed_list(goal))
   if to_beat is some(size) and found.mapping.size() >= size { return none }
-  if found.mapping is :list(_) and hides_lone_names(found.mapping, refused, goal) { return none }
+  if found.mapping is :list(_) and hides_lone_names(found.mapping, refused, goal) {
+    // The loop that stands in its way may only be there because of a conversion.
+    return if goal.reach is :plain {
+      none
+    } else {
+      fixed_parts(goal.within(:plain), others, refused)
+    }
+  }
+
   found
 }
 
@@ -179,15 +201,22 @@ fn hides_lone_names(list: Mapping, refused: [Alignment], goal: Goal) -> Bool {
   refused.any(alignment => loop_body(alignment, lenient) is not none)
 }
 
-// A loop whose body ignores its item has only its shape to recommend it, so that has to be telling.
 fn loop_body(alignment: Alignment, goal: Goal) -> Explanation? {
-  head = alignment.heads[0]
   body = try explain(alignment.body_goal(goal))
-  if alignment.is_read_by(body.mapping) or head.is_keyed() { return body }
-  if head.grouping is not none and not alignment.merges { return none }
-  if alignment.may_be_read_by(body) { return body }
+  if is_telling(alignment, body, goal) { return body }
+
+  // A conversion may have taken the place of what reads the item.
+  if body.converts() { loop_body(alignment, goal.within(:plain)) } else { none }
+}
+
+// A loop whose body ignores its item has only its shape to recommend it, so that has to be telling.
+fn is_telling(alignment: Alignment, body: Explanation, goal: Goal) -> Bool {
+  head = alignment.heads[0]
+  if alignment.is_read_by(body.mapping) or head.is_keyed() { return true }
+  if head.grouping is not none and not alignment.merges { return false }
+  if alignment.may_be_read_by(body) { return true }
 
   length = goal.cases[0].output.part_count()
   lengths_vary = goal.cases.any(case => case.output.part_count() != length)
-  if alignment.is_evident() and lengths_vary { body } else { none }
+  alignment.is_evident() and lengths_vary
 }
