@@ -6,7 +6,7 @@
 // returns just enough of them to show each edge.
 
 import ../language/mappings { Mapping, Piece, Source, is_separator }
-import ./conversions { recasings }
+import ./conversions { parts, recasings }
 import ./goals { Goal }
 
 // A field that could be joined, perhaps converted, with its text in each case.
@@ -23,14 +23,14 @@ type Graph { spots: List<Spot>, edges: List<Edge>, ends: List<Size> }
 // The cheapest way between a spot and one end of the graph, and its edge at that spot.
 type Route { cost: Int, edge: Size? }
 
-pub fn joins(goal: Goal) -> List<Mapping> {
+pub fn joins(goal: Goal, may_have_parts: Bool = false) -> List<Mapping> {
   var outputs = List<Text>()
   for case in goal.cases {
     :text(text) = case.output else return []
     outputs.push(text)
   }
 
-  columns = columns_within(goal, outputs)
+  columns = columns_within(goal, outputs, may_have_parts)
   if columns.is_empty() { return [] }
 
   graph = Graph.of(outputs, columns, goal.backs_constants())
@@ -46,24 +46,25 @@ fn is_a_join(pieces: [Piece], goal: Goal) -> Bool {
   }
 }
 
-fn columns_within(goal: Goal, outputs: [Text]) -> List<Column> {
+fn columns_within(goal: Goal, outputs: [Text], may_have_parts: Bool) -> List<Column> {
   lowered = outputs[0].lower_ascii()
   sources = goal.sources_where(value => match value {
-    :text(text) =>
-      not text.is_ascii() or (text.size <= lowered.size and lowered.contains(text.lower_ascii()))
+    :text(text) => may_have_parts
+      or not text.is_ascii()
+      or (text.size <= lowered.size and lowered.contains(text.lower_ascii()))
     :number(number) => outputs[0].contains(number.source)
     else => false
   })
 
   sources
     .filter(source => goal.backs_source(source))
-    .flat_map(source => columns_of(source, goal, outputs))
+    .flat_map(source => columns_of(source, goal, outputs, may_have_parts))
     // A field that was always empty would fit anywhere, any number of times.
     .filter(column => column.texts.any(text => not text.is_empty()))
 }
 
 // Returns the source as it is, and then as each conversion makes it.
-fn columns_of(source: Source, goal: Goal, outputs: [Text]) -> List<Column> {
+fn columns_of(source: Source, goal: Goal, outputs: [Text], may_have_parts: Bool) -> List<Column> {
   var texts = List<Text>(), has_numbers = false
   for case in goal.cases {
     value = case.scope.find(source) else return []
@@ -75,7 +76,12 @@ fn columns_of(source: Source, goal: Goal, outputs: [Text]) -> List<Column> {
   if outputs[0].contains(texts[0]) { found.push(Column { piece: :source(source), texts }) }
   if has_numbers or goal.reach is :plain { return found }
 
-  for each in recasings(texts, outputs, (made, output) => output.contains(made)) {
+  var rewritings = recasings(texts, outputs, (made, output) => output.contains(made))
+  if may_have_parts and goal.backs_parts(texts) {
+    rewritings.append(parts(texts, outputs, (made, output) => output.contains(made)))
+  }
+
+  for each in take rewritings {
     found.push(Column { piece: :converted(source, each.conversion), texts: each.texts })
   }
 

@@ -6,6 +6,7 @@ import ./conversions { conversions }
 import ./explanations { Doubt, Explanation, choose }
 import ./goals { Goal }
 import ./joins { joins }
+import ./reach { Reach, furthest, reach_of }
 
 // A fixed field or position for each group takes a search through the whole list for each of them.
 const most_fixed_groups = 50
@@ -30,6 +31,8 @@ pub fn explain(goal: Goal) -> Explanation? {
     if goal.backs_source(source) { rest.use_up(source) }
   }
 
+  rest.reach = reach_beside(candidates, goal)
+
   var refused = List<Alignment>()
   for alignment in alignments(rest) {
     body = loop_body(alignment, rest) else {
@@ -46,6 +49,13 @@ pub fn explain(goal: Goal) -> Explanation? {
     for head in alignment.unbacked { unbacked.push(:for_each(head, body.mapping)) }
   }
 
+  // A last resort inside a loop gives way to whatever explains this whole output with less.
+  needed = furthest(candidates.map(candidate => reach_of(candidate.mapping)))
+  if needed.is_last_resort() and explain(goal.within(needed.previous())) is some(found) {
+    return found
+  }
+
+  rest.reach = reach_beside(candidates, goal)
   has_loops = candidates.any(candidate => candidate.mapping is :for_each(_, _))
 
   // An output that a loop explains isn't explained again by taking the same list apart by position.
@@ -62,6 +72,10 @@ pub fn explain(goal: Goal) -> Explanation? {
   add_conversions(goal, edit candidates, edit unbacked)
   if fixed_parts(rest, candidates, refused) is some(found) { candidates.push(found) }
   if constant(goal) is some(mapping) { candidates.push(Explanation { mapping }) }
+
+  if not candidates.any(each => not goal.is_optional or is_left_out_rightly(each.mapping, goal)) {
+    for mapping in last_resorts(goal) { candidates.push(Explanation { mapping }) }
+  }
 
   // A constant, or a list or a record of them, is often the simplest. But it can't say when to
   // leave a field out, so there it mustn't hide a candidate that can.
@@ -92,6 +106,17 @@ fn or_simpler_plain(take found: Explanation, goal: Goal) -> Explanation {
   if goal.needs_a_source or 1 + goal.width() >= size or not found.converts() { return found }
   plain = explain(goal.within(:plain)) else return found
   if plain.mapping.size() < size { plain.doubted_for(found) } else { found }
+}
+
+// Once there are candidates, a rival may only use a last resort if they do.
+fn reach_beside(candidates: [Explanation], goal: Goal) -> Reach {
+  if candidates.is_empty() or not goal.reach.is_last_resort() { return goal.reach }
+  furthest(candidates.map(candidate => reach_of(candidate.mapping)) + [:conversions])
+}
+
+fn last_resorts(goal: Goal) -> List<Mapping> {
+  if not goal.reach.allows(:part_joins) { return [] }
+  joins(goal, may_have_parts: true).filter(join => reach_of(join) is :part_joins)
 }
 
 fn is_left_out_rightly(mapping: Mapping, goal: Goal) -> Bool {
