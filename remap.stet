@@ -121,7 +121,7 @@ pub fn Learned.question(self, inputs: [Value]) -> Question? {
   questions.Rivalry.new(@mapping, @doubts).question(inputs)
 }
 
-fn cases_of(examples: [Example]) -> List<goals.Case> {
+internal fn cases_of(examples: [Example]) -> List<goals.Case> {
   var origins = Map<Text, Size>(), seen = Set<(Size, Text)>(), cases = List<goals.Case>()
   for at, example in examples {
     origin = origins.get_or_insert(example.input.identity(), at)

@@ -16,7 +16,7 @@ pub data Goal {
   is_optional: Bool = false,
   // Whether constants alone have left that field no source to say when it's written.
   needs_a_source: Bool = false,
-  reach: Reach = :part_joins,
+  reach: Reach = :tables,
   // The name of the output field, which only breaks ties.
   name: Text = "",
   // Sources that are already used whole, so that picking their parts would only say the same again.

@@ -3,7 +3,7 @@
 import ../language/mappings { Mapping }
 
 // Each allows what those before it do. A `plain` mapping has no conversions.
-pub type Reach = plain | conversions | part_joins
+pub type Reach = plain | conversions | part_joins | tables
 
 pub fn Reach.allows(self, other: Reach) -> Bool { Int(self) >= Int(other) }
 
@@ -17,6 +17,7 @@ pub fn furthest(reaches: [Reach]) -> Reach { reaches.max_by(reach => Int(reach))
 pub fn reach_of(mapping: Mapping) -> Reach {
   match mapping {
     :source(_) | :constant(_) => :plain
+    :converted(_, :lookup(_)) => :tables
     :converted(_, _) => :conversions
     :join(pieces) => furthest(pieces.map(piece => match piece {
       :literal(_) | :source(_) => Reach.plain

@@ -7,6 +7,7 @@ import ./explanations { Doubt, Explanation, choose }
 import ./goals { Goal }
 import ./joins { joins }
 import ./reach { Reach, furthest, reach_of }
+import ./tables { tables }
 
 // A fixed field or position for each group takes a search through the whole list for each of them.
 const most_fixed_groups = 50
@@ -116,7 +117,8 @@ fn reach_beside(candidates: [Explanation], goal: Goal) -> Reach {
 
 fn last_resorts(goal: Goal) -> List<Mapping> {
   if not goal.reach.allows(:part_joins) { return [] }
-  joins(goal, may_have_parts: true).filter(join => reach_of(join) is :part_joins)
+  found = joins(goal, may_have_parts: true).filter(join => reach_of(join) is :part_joins)
+  if found.is_empty() and goal.reach.allows(:tables) { tables(goal) } else { found }
 }
 
 fn is_left_out_rightly(mapping: Mapping, goal: Goal) -> Bool {

@@ -1,7 +1,9 @@
 // Checks the gaps' reasons on drawn conversions, by showing every example twice.
 
 import random
-import remap { Example, Gap, Path, Value }
+import ../remap { Example, Gap, Path, Value, cases_of }
+import ../search/gaps { find_gaps }
+import ../search/goals { Goal }
 import ./drawing { damaged, random_task }
 import ./helpers { covers, gaps_of }
 import ./limits { random_lesson }
@@ -32,6 +34,10 @@ fn outside_lists(gap: Gap) -> Path {
   Path { steps: gap.path.steps[..size] }
 }
 
+fn gaps_without_tables(given: [Example]) -> List<Gap> {
+  find_gaps(Goal { cases: cases_of(given), reach: :part_joins })
+}
+
 test "no_mapping is never put right by seeing it all twice, and seen_once never turns into it" (
   seed: u64,
 ) {
@@ -39,14 +45,20 @@ test "no_mapping is never put right by seeing it all twice, and seen_once never 
   for _ in 0..5 {
     var given = random_task(edit rng).random_examples(1 + rng.below(3), edit rng)
     if rng.below(2) == 0 { given[0].output = damaged(given[0].output, edit rng) }
-    remaining = gaps_of(doubled(given))
-    for gap in gaps_of(given) {
+
+    // Once everything is shown twice, a table on any id fits. Rule 10 doesn't count that.
+    found = gaps_of(given)
+    remaining = gaps_without_tables(doubled(given))
+    for gap in found.filter(gap => gap.reason == :no_mapping) {
       outer = outside_lists(gap)
-      match gap.reason {
-        :no_mapping =>
-          expect remaining.any(other => covers(outer, other.path) or covers(other.path, outer))
-        :seen_once => expect not remaining.has(Gap { ..gap, reason: :no_mapping })
-      }
+      expect remaining.any(other => covers(outer, other.path) or covers(other.path, outer))
     }
+
+    expect not turns_into_no_mapping(found, gaps_of(doubled(given)))
+    expect not turns_into_no_mapping(gaps_without_tables(given), remaining)
   }
+}
+
+fn turns_into_no_mapping(before: [Gap], after: [Gap]) -> Bool {
+  before.any(gap => gap.reason == :seen_once and after.has(Gap { ..gap, reason: :no_mapping }))
 }

@@ -10,7 +10,36 @@ import ./parts { Part, parts_of }
 
 // Returns what the mapping has in it on too little evidence, by the rules in README.md.
 pub fn memorized(mapping: Mapping, given: [Example]) -> List<Text> {
-  parts_of(mapping, given).flat_map(part => part.lone_constants() + part.lone_choices())
+  parts_of(mapping, given).flat_map(part => part.lone_values() + part.lone_choices())
+}
+
+// What even a rival can't have.
+fn Part.lone_values(self) -> List<Text> {
+  @lone_constants() + @lone_rows() + if @mapping is :join(_) { @lone_parts() } else { [] }
+}
+
+fn Part.lone_rows(self) -> List<Text> {
+  :converted(source, :lookup(rows)) = @mapping else return []
+  rows.filter_map(row => {
+    showing = @sightings.filter(seen => model.is_same_key(seen.value_of(:source(source)), row.code))
+    if Set.of(showing.map(seen => seen.origin)).size >= 2 {
+      none
+    } else {
+      "{row.code} => {row.result}"
+    }
+  })
+}
+
+fn Part.lone_parts(self) -> List<Text> {
+  @conversions().filter_map(((source, conversion)) => {
+    values = @sightings.map(seen => seen.value_of(:source(source)))
+    texts = Set.of(values.filter_map(value => if value is :text(text) { text } else { none }))
+    if conversion is :part(_) and texts.size < 2 {
+      "{Mapping.converted(source, conversion)}"
+    } else {
+      none
+    }
+  })
 }
 
 fn Part.lone_constants(self) -> List<Text> {
@@ -29,13 +58,15 @@ fn Part.lone_constants(self) -> List<Text> {
   }
 }
 
-// Positions and filters. Unlike a constant, one of these may be a rival when it was seen once.
+// Positions, filters and parts. Unlike a constant, one of these may be a rival when it was seen
+// once.
 fn Part.lone_choices(self) -> List<Text> {
   var found = @sources().filter(source => @is_lone_position(source)).map(source => "{source}")
   if @mapping is :for_each(head, _) and head.filter is some(filter) and not @backs(filter, head) {
     found.push("{filter}")
   }
 
+  if @mapping is :converted(_, _) { found.append(@lone_parts()) }
   found
 }
 
@@ -78,6 +109,18 @@ test "the check for memorized values finds each kind" {
   expect memorized(mapping, once + once) == ["0", "No. ", "input.at[0]", `.s == "a"`, ". >= 7"]
 }
 
+test "it finds a part of one text, and a row that one input showed" {
+  given = examples([
+    `{"id": 1, "c": "a", "d": "x-y"} -> [7, "x", "y!"]`,
+    `{"id": 2, "c": "a", "d": "x-y"} -> [7, "x", "y!"]`,
+    `{"id": 3, "c": "b", "d": "x-y"} -> [8, "x", "y!"]`,
+    `{"id": 4, "c": "b", "d": "z-w"} -> [8, "z", "w!"]`,
+  ])
+
+  expect memorized(remap.learn(given).mapping, given[..3])
+    == [`"b" => 8`, `part(input.d, "-", 1 of 2)`, `part(input.d, "-", 2 of 2)`]
+}
+
 test "nothing that was seen once is written into a mapping, at any depth" (seed: u64) {
   var rng = random.new(seed)
   for _ in 0..10 {
@@ -92,7 +135,7 @@ test "nothing that was seen once is written into a mapping, at any depth" (seed:
     expect memorized(learned.mapping, given) == []
 
     for mapping in [learned.mapping] + learned.rivals() {
-      expect parts_of(mapping, given).flat_map(part => part.lone_constants()) == []
+      expect parts_of(mapping, given).flat_map(part => part.lone_values()) == []
       expect not remembers_names(mapping, outputs)
     }
   }

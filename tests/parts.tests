@@ -1,6 +1,6 @@
 // Takes a mapping apart, and says where the examples show each part at work.
 
-import remap { Example, Loop, Mapping, Path, Source, Value }
+import remap { Conversion, Example, Loop, Mapping, Path, Source, Value }
 import ./model { Place }
 
 // One run of a part. `origin` is the first example with the same input as the one that it's in.
@@ -53,6 +53,17 @@ pub fn Part.sources(self) -> List<Source> {
     :for_each(head, _) => [head.over]
     :constant(_) | :record(_) | :list(_) => []
   }
+}
+
+// The conversions that this part makes itself, alone or as pieces of a join.
+pub fn Part.conversions(self) -> List<(Source, Conversion)> {
+  if @mapping is :converted(source, conversion) { return [(source, conversion)] }
+  :join(pieces) = @mapping else return []
+  pieces.filter_map(piece => if piece is :converted(source, conversion) {
+    (source, conversion)
+  } else {
+    none
+  })
 }
 
 pub fn Part.has_two_inputs(self) -> Bool { Set.of(@sightings.map(seen => seen.origin)).size >= 2 }

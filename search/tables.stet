@@ -1,0 +1,45 @@
+// Finds the lookup tables that make the outputs from the codes at one source.
+
+import ../language/mappings { Mapping, Row, Source }
+import ./goals { Case, Goal }
+
+// Returns them with the likeliest source first. A table that changes nothing isn't ruled out here,
+// since it's a last resort and a copy would fit too.
+pub fn tables(goal: Goal) -> List<Mapping> {
+  results_vary = goal.cases.any(case => case.output != goal.cases[0].output)
+  if not (results_vary and goal.has_two_inputs()) { return [] }
+  if not goal.cases.all(case => case.output.is_scalar()) { return [] }
+
+  goal
+    .sources_where(value => value.is_scalar())
+    .filter_map(source => Mapping.converted(source, :lookup(try rows_for(source, goal))))
+}
+
+// `first` is the case that met the row's code, and `second` is one with another input that did too.
+type Sighted { row: Row, first: Size, second: Size? = none }
+
+// Returns none if no table fits, or if it would remember what just one input showed.
+fn rows_for(source: Source, goal: Goal) -> List<Row>? {
+  var found = Map<Text, Sighted>()
+  for at, case in goal.cases {
+    code = try case.scope.find(source)
+    if not code.is_scalar() { return none }
+
+    // An input of 1.0 doesn't explain an output of 1.
+    if code != case.output and code.matches(case.output) { return none }
+
+    edit known = found.get_or_insert(code.identity(), Sighted {
+      row: Row { code, result: case.output },
+      first: at,
+    })
+
+    if not (code.matches(known.row.code) and case.output == known.row.result) { return none }
+    if case.origin != goal.cases[known.first].origin { known.second = at }
+  }
+
+  // Even to tell why a search failed, half of the rows have to be backed, or an id would explain
+  // anything.
+  backed = found.count((_, each) => each.second is not none)
+  is_enough = if goal.may_memorize { 2 * backed >= found.size } else { backed == found.size }
+  if is_enough { found.map((_, each) => each.row) } else { none }
+}
