@@ -49,6 +49,16 @@ pub fn Path.under(self, take step: Step) -> Path {
 // Whether `other` leads to the same part as this path, or to something inside it.
 pub fn Path.holds(self, other: Path) -> Bool { other.steps.first_items(@steps.size) == @steps }
 
+// Whether one output is the other, or is inside it.
+pub fn Path.overlaps(self, other: Path) -> Bool {
+  for at, step in @steps {
+    theirs = other.steps.get(at) else break
+    if step != theirs and step is not :any_entry and theirs is not :any_entry { return false }
+  }
+
+  true
+}
+
 // Returns the part of `whole` that the path leads to, if it has one.
 pub fn Path.find_in(self, whole: Value) -> Value? { follow(@steps, whole) }
 

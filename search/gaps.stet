@@ -139,7 +139,7 @@ fn Diagnosis.reconsidered(take self, goal: Goal, path: Path) -> Diagnosis {
 
   remaining = unexplained_even_so(goal.memorizing(), path)
   for edit gap in @gaps {
-    if not remaining.any(other => overlap(other, gap.path)) { gap.reason = :seen_once }
+    if not remaining.any(other => other.overlaps(gap.path)) { gap.reason = :seen_once }
   }
 
   self
@@ -154,14 +154,4 @@ fn unexplained_even_so(goal: Goal, path: Path) -> List<Path> {
   } else {
     [path]
   }
-}
-
-// Whether one output is the other, or is inside it.
-fn overlap(a: Path, b: Path) -> Bool {
-  for at, step in a.steps {
-    other = b.steps.get(at) else break
-    if step != other and step is not :any_entry and other is not :any_entry { return false }
-  }
-
-  true
 }

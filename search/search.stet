@@ -6,7 +6,7 @@ import ./conversions { conversions }
 import ./explanations { Doubt, Explanation, choose }
 import ./goals { Goal }
 import ./joins { joins }
-import ./reach { Reach, furthest, reach_of }
+import ./reach { Reach, fewest, furthest, reach_of, resorts_in }
 import ./tables { tables }
 
 // A fixed field or position for each group takes a search through the whole list for each of them.
@@ -73,6 +73,13 @@ pub fn explain(goal: Goal) -> Explanation? {
   add_conversions(goal, edit candidates, edit unbacked)
   if fixed_parts(rest, candidates, refused) is some(found) { candidates.push(found) }
   if constant(goal) is some(mapping) { candidates.push(Explanation { mapping }) }
+
+  if needed.is_last_resort() {
+    // A last resort isn't used at an output inside if another candidate does without it there.
+    allowed = fewest(candidates.map(candidate => resorts_in(candidate.mapping)))
+    candidates.retain(candidate => allowed.has(resorts_in(candidate.mapping)))
+    unbacked.retain(mapping => allowed.has(resorts_in(mapping)))
+  }
 
   if not candidates.any(each => not goal.is_optional or is_left_out_rightly(each.mapping, goal)) {
     for mapping in last_resorts(goal) { candidates.push(Explanation { mapping }) }
@@ -189,7 +196,7 @@ fn fixed_parts(goal: Goal, others: [Explanation], refused: [Alignment]) -> Expla
     return if goal.reach is :plain {
       none
     } else {
-      fixed_parts(goal.within(:plain), others, refused)
+      fixed_parts(goal.within(goal.reach.previous()), others, refused)
     }
   }
 

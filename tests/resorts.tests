@@ -1,7 +1,7 @@
 // A last resort is neither picked nor a rival if something else explains its output.
 
 import remap { Value }
-import ./helpers { gaps, learn, report }
+import ./helpers { gaps, learn, report, rivals }
 
 test "a date is put in another order by a join of its parts" {
   lines = [`{"d": "2026-03-15"} -> "15/03/2026"`, `{"d": "2026-11-28"} -> "28/11/2026"`]
@@ -58,4 +58,31 @@ test "a joined part gives way to what explains an output around it" {
     `{"v": {"n": "#x"}, "a": "x-1"} -> {"v": {"n": "#x"}, "w": "1!"}`,
     `{"v": {"n": "#y"}, "a": "y-2"} -> {"v": {"n": "#y"}, "w": "2!"}`,
   ])[1..] == [`.v is input.v, but could be {n: input.v.n}`]
+}
+
+// Returns two examples that have the same pair of lists, with their entries in either order.
+fn both_ways(xs: [Str], ys: [Str], outputs: [Str]) -> List<Text> {
+  [(0, 1), (1, 0)].map(((a, b)) => {
+    "\{\"xs\": [{xs[a]}, {xs[b]}], \"ys\": [{ys[a]}, {ys[b]}]} -> [{outputs[a]}, {outputs[b]}]"
+  })
+}
+
+test "a loop that needs one table hides a loop that needs that one and another" {
+  lines = both_ways(
+    [`{"c": 1}`, `{"c": 2}`],
+    [`{"n": "x"}`, `{"n": "y"}`],
+    [`{"n": "x", "t": 7}`, `{"n": "y", "t": 8}`],
+  )
+  expect report(lines.map(line => line[..]))
+    == [`[for item in input.ys: {n: item.n, t: lookup(item.n, "x" => 7, "y" => 8)}]`]
+}
+
+test "two loops that each need a table where the other doesn't are rivals" {
+  lines = both_ways(
+    [`{"t": 7}`, `{"t": 8}`],
+    [`{"n": "x"}`, `{"n": "y"}`],
+    [`{"n": "x", "t": 7}`, `{"n": "y", "t": 8}`],
+  )
+  expect rivals(lines.map(line => line[..]))
+    == [`[for item in input.ys: {n: item.n, t: lookup(item.n, "x" => 7, "y" => 8)}]`]
 }
