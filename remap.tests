@@ -9,10 +9,11 @@ import ./tests/model
 
 test "a mapping that's said to lack only evidence does fit the examples, and does lack it" (
   seed: u64,
+  converts: Bool,
 ) {
   var rng = random.new(seed)
   for _ in 0..5 {
-    task = random_task(edit rng)
+    task = random_task(edit rng, converts)
     var examples = task.random_examples(1 + rng.below(3), edit rng)
     if rng.below(2) == 0 { examples[0].output = damaged(examples[0].output, edit rng) }
     found = gaps_of(examples)

@@ -3,31 +3,41 @@
 import random { Rng }
 import remap { Disagreement, Example, Mapping, Value }
 import ./drawing { damaged, random_task, random_task_of_loops }
+import ./helpers { has_last_resort }
 import ./holes { guesses }
 import ./leaks { spells_out }
 import ./limits { Lesson, is_within_limits, random_lesson }
 import ./model { output_of }
 
-fn random_backed_lesson(edit rng: Rng) -> Lesson {
+fn random_backed_lesson(edit rng: Rng, converts: Bool) -> Lesson {
   loop {
-    lesson = random_lesson(2 + rng.below(4), edit rng)
+    lesson = random_lesson(2 + rng.below(4), edit rng, converts)
     if lesson.has_enough_evidence() { return lesson }
   }
 }
 
-test "a conversion with enough evidence is learned, or else one that's no larger" (seed: u64) {
+test "a conversion with enough evidence is learned, or else one that's no larger" (
+  seed: u64,
+  converts: Bool,
+) {
   var rng = random.new(seed)
   for _ in 0..5 {
-    lesson = random_backed_lesson(edit rng)
-    expect remap.learn(lesson.examples).mapping.size() <= lesson.task.conversion.size()
+    lesson = random_backed_lesson(edit rng, converts)
+    size = remap.learn(lesson.examples).mapping.size()
+
+    // A last resort gives way to anything else, however large.
+    expect size <= lesson.task.conversion.size() or has_last_resort(lesson.task.conversion)
   }
 }
 
-test "answering the questions leads to a mapping that's right on every input offered" (seed: u64) {
+test "answering the questions leads to a mapping that's right on every input offered" (
+  seed: u64,
+  converts: Bool,
+) {
   var rng = random.new(seed)
   for _ in 0..5 {
-    lesson = random_backed_lesson(edit rng)
-    if not lesson.shows_every_choice() { continue }
+    lesson = random_backed_lesson(edit rng, converts)
+    if not lesson.shows_every_choice() or has_last_resort(lesson.task.conversion) { continue }
 
     // A record is refused if it lacks a filter's field, and the examples never did.
     offered = lesson.task.random_examples(15, edit rng)
@@ -71,10 +81,11 @@ test "a fixed list of loops is never got wrong in silence, though one loop may f
 
 test "rivals fit the examples, and an input is asked about just if they disagree on it" (
   seed: u64,
+  converts: Bool,
 ) {
   var rng = random.new(seed)
   for _ in 0..5 {
-    task = random_task(edit rng)
+    task = random_task(edit rng, converts)
     given = task.random_examples(1 + rng.below(3), edit rng)
     learned = remap.learn(given) catch _ { continue }
     rivals = learned.rivals()
@@ -113,10 +124,11 @@ fn is_only_about_spelling_out(disagreement: Disagreement) -> Bool {
 
 test "a conversion that loses to a copy of its output still has its own doubts asked about" (
   seed: u64,
+  converts: Bool,
 ) {
   var rng = random.new(seed)
   for _ in 0..5 {
-    task = random_task(edit rng)
+    task = random_task(edit rng, converts)
     given = task.random_examples(2, edit rng)
     alone = remap.learn(given.map(each => Example {
       ..each,
@@ -125,6 +137,8 @@ test "a conversion that loses to a copy of its output still has its own doubts a
       continue
     }
 
+    // A last resort is no rival to the copy.
+    if has_last_resort(alone.mapping) { continue }
     beaten =
       remap.learn(given.map(each => Example { ..each, input: beside(each.input, each.output) }))
 
@@ -149,10 +163,10 @@ fn respelled(value: Value) -> Value {
   }
 }
 
-test "no mapping or rival takes an input of 1.0 for an output of 1" (seed: u64) {
+test "no mapping or rival takes an input of 1.0 for an output of 1" (seed: u64, converts: Bool) {
   var rng = random.new(seed)
   for _ in 0..5 {
-    lesson = random_lesson(1 + rng.below(3), edit rng)
+    lesson = random_lesson(1 + rng.below(3), edit rng, converts)
     given = lesson.examples.map(example => Example { ..example, input: respelled(example.input) })
     learned = remap.learn(given) catch _ { continue }
     for mapping in [learned.mapping] + learned.rivals() {

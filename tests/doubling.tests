@@ -10,10 +10,11 @@ import ./limits { random_lesson }
 
 test "a conversion within the limits is learned, or else every gap asks for another example" (
   seed: u64,
+  converts: Bool,
 ) {
   var rng = random.new(seed)
   for _ in 0..10 {
-    lesson = random_lesson(1 + rng.below(3), edit rng)
+    lesson = random_lesson(1 + rng.below(3), edit rng, converts)
     expect gaps_of(lesson.examples).all(gap => gap.reason == :seen_once)
   }
 }
@@ -40,10 +41,11 @@ fn gaps_without_tables(given: [Example]) -> List<Gap> {
 
 test "no_mapping is never put right by seeing it all twice, and seen_once never turns into it" (
   seed: u64,
+  converts: Bool,
 ) {
   var rng = random.new(seed)
   for _ in 0..5 {
-    var given = random_task(edit rng).random_examples(1 + rng.below(3), edit rng)
+    var given = random_task(edit rng, converts).random_examples(1 + rng.below(3), edit rng)
     if rng.below(2) == 0 { given[0].output = damaged(given[0].output, edit rng) }
 
     // Once everything is shown twice, a table on any id fits. Rule 10 doesn't count that.

@@ -2,11 +2,17 @@
 
 import json
 import random { Rng }
-import remap { Example, Field, Filter, Grouping, Loop, Mapping, Path, Piece, Source, Step, Value }
+import remap {
+  Example, Field, Filter, Grouping, Loop, Mapping, Path, Piece, Row, Source, Split, Step,
+  TextConversion, Value,
+}
 import ./model
 
 // There are few values of each kind, so that wrong mappings often fit the first examples.
-type Kind = word | label | number | flag
+type Kind = word | label | number | flag | stamp | digits | code
+
+// Only the other kinds are converted on their way to the output.
+const plain_kinds: List<Kind> = [:word, :label, :number, :flag]
 
 pub type Shape = scalar(Kind) | record(List<Slot>) | list(Shape) | row(List<Kind>)
 
@@ -16,15 +22,15 @@ fn pick<T: Copy>(choices: [T], edit rng: Rng) -> T { choices[rng.below(choices.s
 
 pub fn number(n: Int) -> Value { :number(json.Number.from_int(n)) }
 
-fn random_record_shape(edit rng: Rng, depth: Int) -> Shape {
+fn random_record_shape(kinds: [Kind], edit rng: Rng, depth: Int) -> Shape {
   var slots = List<Slot>()
   for name in ["a", "b", "c", "d"].first_items(2 + rng.below(3)) {
     shape: Shape = match if depth == 0 { 9 } else { rng.below(10) } {
-      0 => random_record_shape(edit rng, depth - 1)
-      1 => :row([pick(Kind.all, edit rng), pick(Kind.all, edit rng)])
-      2 => :list(:scalar(pick(Kind.all, edit rng)))
-      3 => :list(random_record_shape(edit rng, depth - 1))
-      else => :scalar(pick(Kind.all, edit rng))
+      0 => random_record_shape(kinds, edit rng, depth - 1)
+      1 => :row([pick(kinds, edit rng), pick(kinds, edit rng)])
+      2 => :list(:scalar(pick(kinds, edit rng)))
+      3 => :list(random_record_shape(kinds, edit rng, depth - 1))
+      else => :scalar(pick(kinds, edit rng))
     }
 
     slots.push(Slot { name, shape, is_optional: rng.below(6) == 0 })
@@ -34,7 +40,7 @@ fn random_record_shape(edit rng: Rng, depth: Int) -> Shape {
   if depth == 2 {
     slots.push(Slot {
       name: "e",
-      shape: :list(random_record_shape(edit rng, 1)),
+      shape: :list(random_record_shape(kinds, edit rng, 1)),
       is_optional: false,
     })
   }
@@ -48,6 +54,9 @@ fn Kind.random_value(self, edit rng: Rng) -> Value {
     :label => :text("k{rng.below(3)}")
     :number => number(rng.below(10))
     :flag => :bool(rng.below(2) == 0)
+    :stamp => :text("a{rng.below(3)}-Ü{rng.below(10)}")
+    :digits => :text("{rng.below(10)}.50")
+    :code => :text("c{rng.below(3)}")
   }
 }
 
@@ -95,6 +104,38 @@ fn pick_readable(among: [Readable], edit rng: Rng) -> Readable {
   among[max(rng.below(among.size), rng.below(among.size))]
 }
 
+fn random_text_conversion(edit rng: Rng) -> TextConversion {
+  match rng.below(4) {
+    0 => :upper
+    1 => :lower
+    else => :part(Split { cut: '-', nth: 1 + rng.below(2), count: 2 })
+  }
+}
+
+// Returns a copy, or else a conversion that suits the kind.
+fn Readable.random_reading(self, edit rng: Rng) -> Mapping {
+  match @shape {
+    :scalar(:stamp) => :converted(@source, random_text_conversion(edit rng))
+    :scalar(:digits) => :converted(@source, :number)
+    :scalar(:code) => {
+      results: List<Value> = [:text("on"), :null, pick([Value.null, number(7)], edit rng)]
+      :converted(@source, :lookup(List.filled_by(3, at => Row {
+        code: :text("c{at}"),
+        result: results[at],
+      })))
+    }
+    else => :source(@source)
+  }
+}
+
+fn Readable.random_piece(self, edit rng: Rng) -> Piece {
+  if @shape is :scalar(:stamp) {
+    :converted(@source, random_text_conversion(edit rng))
+  } else {
+    :source(@source)
+  }
+}
+
 fn random_mapping(readables: [Readable], depth: Int, edit rng: Rng) -> Mapping {
   sure = readables.filter(each => not each.is_optional)
   spellable = sure.filter(each => each.shape is :scalar(kind) and kind != :flag)
@@ -102,10 +143,10 @@ fn random_mapping(readables: [Readable], depth: Int, edit rng: Rng) -> Mapping {
   match rng.below(if depth == 0 { 6 } else { 16 }) {
     0 => :constant(pick([Value.text("v"), number(2), Value.null], edit rng))
     1 | 2 if not spellable.is_empty() => {
-      var pieces: List<Piece> = [:source(pick_readable(spellable, edit rng).source)]
+      var pieces: List<Piece> = [pick_readable(spellable, edit rng).random_piece(edit rng)]
       pieces.push(:literal(pick(["-", ", ", " of ", " $"], edit rng)))
       if rng.below(3) > 0 {
-        pieces.push(:source(pick_readable(spellable, edit rng).source))
+        pieces.push(pick_readable(spellable, edit rng).random_piece(edit rng))
       }
 
       :join(pieces)
@@ -114,7 +155,7 @@ fn random_mapping(readables: [Readable], depth: Int, edit rng: Rng) -> Mapping {
     7..=9 => random_record(readables, depth, edit rng)
     10..=15 if not lists.is_empty() =>
       random_loop(pick_readable(lists, edit rng), readables, depth, edit rng)
-    else => :source(pick_readable(sure, edit rng).source)
+    else => pick_readable(sure, edit rng).random_reading(edit rng)
   }
 }
 
@@ -130,12 +171,12 @@ fn random_record(readables: [Readable], depth: Int, edit rng: Rng) -> Mapping {
     mapping = match only.shape {
       :list(_) => random_loop(only, readables, depth, edit rng)
       :scalar(kind) if kind != :flag and rng.below(2) == 0 =>
-        :join([:literal("#"), :source(only.source)])
+        :join([:literal("#"), only.random_piece(edit rng)])
       _ if rng.below(2) == 0 => :record([
-        Field { name: "x", mapping: :source(only.source) },
+        Field { name: "x", mapping: only.random_reading(edit rng) },
         Field { name: "y", mapping: :constant(number(2)) },
       ])
-      else => :source(only.source)
+      else => only.random_reading(edit rng)
     }
 
     fields.push(Field { name: "maybe", mapping, is_optional: true })
@@ -190,15 +231,16 @@ fn random_filter(column: Readable, edit rng: Rng) -> Filter {
 // A conversion that someone might want, and the shape of the records that it's for.
 pub data Task { shape: Shape, conversion: Mapping }
 
-pub fn random_task(edit rng: Rng) -> Task {
-  shape = random_record_shape(edit rng, 2)
+pub fn random_task(edit rng: Rng, converts: Bool = false) -> Task {
+  kinds: List<Kind> = if converts { Kind.all } else { plain_kinds }
+  shape = random_record_shape(kinds, edit rng, 2)
   readables = Readable { source: Source {}, shape }.parts()
   Task { shape, conversion: random_mapping(readables, 3, edit rng) }
 }
 
 // Draws a list of fixed length whose entries are loops, which are likely to be over the same list.
 pub fn random_task_of_loops(edit rng: Rng) -> Task {
-  item = random_record_shape(edit rng, 0)
+  item = random_record_shape(plain_kinds, edit rng, 0)
   shape = Shape.record([Slot { name: "e", shape: :list(item), is_optional: false }])
   readables = Readable { source: Source {}, shape }.parts()
   loops = List.filled_by(1 + rng.below(2), _ => random_loop(readables[1], readables, 1, edit rng))
@@ -222,8 +264,9 @@ pub fn damaged(value: Value, edit rng: Rng) -> Value {
   }
 
   match value {
-    :number(whole) if rng.below(4) == 0 => Value.parse("{whole.source}.0") catch _ {
-      panic("the number is whole")
+    :number(own) if rng.below(4) == 0 => {
+      longer = own.source + if own.source.contains(".") { "0" } else { ".0" }
+      Value.parse(longer) catch _ { panic("the number has no exponent") }
     }
     :list(items) => Value.of_list(items.filter_map(item => {
       if rng.below(15) == 0 { none } else { damaged(item, edit rng) }

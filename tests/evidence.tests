@@ -121,10 +121,13 @@ test "it finds a part of one text, and a row that one input showed" {
     == [`"b" => 8`, `part(input.d, "-", 1 of 2)`, `part(input.d, "-", 2 of 2)`]
 }
 
-test "nothing that was seen once is written into a mapping, at any depth" (seed: u64) {
+test "nothing that was seen once is written into a mapping, at any depth" (
+  seed: u64,
+  converts: Bool,
+) {
   var rng = random.new(seed)
   for _ in 0..10 {
-    task = random_task(edit rng)
+    task = random_task(edit rng, converts)
     var given = task.random_examples(1 + rng.below(3), edit rng)
 
     // What no conversion explains is the most tempting to memorize.

@@ -64,6 +64,18 @@ pub fn outcome(mapping: Mapping, record: Str) -> Text {
   "{output}"
 }
 
+// Whether the mapping has a table, or a join that has a part.
+pub fn has_last_resort(mapping: Mapping) -> Bool {
+  match mapping {
+    :source(_) | :constant(_) => false
+    :converted(_, conversion) => conversion is :lookup(_)
+    :join(pieces) => pieces.any(piece => piece is :converted(_, :part(_)))
+    :record(fields) => fields.any(field => has_last_resort(field.mapping))
+    :list(items) => items.any(item => has_last_resort(item))
+    :for_each(_, body) => has_last_resort(body)
+  }
+}
+
 // The rule on lone names, in the owner's words. `records` are all that are shown at one place.
 pub fn are_mostly_lone(records: [Value]) -> Bool {
   var names = Set<Text>()

@@ -11,9 +11,9 @@ import ./parts { Part, Sighting, parts_of }
 // A conversion, and examples of it that none of the limits stands in the way of.
 pub data Lesson { task: Task, examples: List<Example> }
 
-pub fn random_lesson(count: Int, edit rng: Rng) -> Lesson {
+pub fn random_lesson(count: Int, edit rng: Rng, converts: Bool = false) -> Lesson {
   loop {
-    task = random_task(edit rng)
+    task = random_task(edit rng, converts)
     examples = task.random_examples(count, edit rng)
     if is_within_limits(task.conversion, examples) { return Lesson { task, examples } }
   }
@@ -73,6 +73,7 @@ fn removes_a_group_if_it_must(part: Part) -> Bool {
 pub fn is_within_limits(conversion: Mapping, examples: [Example]) -> Bool {
   parts_of(conversion, examples).all(part => {
     if part.sightings.is_empty() { return false }
+    if not part.backs_half_of_its_rows() { return false }
     if part.mapping is :list(items) { return not items.any(item => is_whole_row_of(item, part)) }
     :for_each(head, body) = part.mapping else return true
     has_plain_paths(head)
@@ -81,6 +82,15 @@ pub fn is_within_limits(conversion: Mapping, examples: [Example]) -> Bool {
       and merges_if_it_must(part, head)
       and may_filter(part, head, body)
   })
+}
+
+// A table that met a code has to have two results, and two inputs for at least half of its rows.
+fn Part.backs_half_of_its_rows(self) -> Bool {
+  :converted(source, :lookup(_)) = @mapping else return true
+  rows = @sightings.group_by(seen => seen.value_of(:source(source)).identity())
+  backed = rows.count((_, showing) => showing.any(seen => seen.origin != showing[0].origin))
+  results = @sightings.map(seen => seen.value_of(@mapping))
+  2 * backed >= rows.size and results.any(result => result != results[0])
 }
 
 // A list that happens to equal the row that it picks from is copied whole, and not part by part.

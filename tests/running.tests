@@ -69,9 +69,10 @@ fn outcome_by_model(mapping: Mapping, input: Value) -> Text {
 
 test "a mapping gives the model's output or its very refusal, whether it's built or learned" (
   seed: u64,
+  converts: Bool,
 ) {
   var rng = random.new(seed)
-  task = random_task(edit rng)
+  task = random_task(edit rng, converts)
   var mappings: List<Mapping> = [task.conversion]
   examples = task.random_examples(3, edit rng)
   if (remap.learn(examples) catch _ { none }) is some(learned) {

@@ -46,9 +46,15 @@ fn twin_sources(source: Source, walked: [Source]) -> List<Source> {
 fn twin_joins(pieces: [Piece], walked: [Source]) -> List<Mapping> {
   var found = List<Mapping>()
   for at, piece in pieces {
-    :source(source) = piece else continue
+    :source(source) | :converted(source, _) = piece else continue
     for twin in twin_sources(source, walked) {
-      found.push(:join(pieces[..at] + [:source(twin)] + pieces[at + 1..]))
+      own: Piece = if piece is :converted(_, conversion) {
+        :converted(twin, conversion)
+      } else {
+        :source(twin)
+      }
+
+      found.push(:join(pieces[..at] + [own] + pieces[at + 1..]))
     }
   }
 
@@ -92,9 +98,12 @@ fn unreported(part: Mapping, rivals: [Mapping], walked: [Source]) -> List<Text> 
   twins.filter(twin => not rivals.has(twin)).map(twin => "{twin}")
 }
 
-test "each source, joined piece, list, filter and key that has a twin is doubted" (seed: u64) {
+test "each source, joined piece, list, filter and key that has a twin is doubted" (
+  seed: u64,
+  converts: Bool,
+) {
   var rng = random.new(seed)
-  lesson = random_lesson(2 + rng.below(3), edit rng)
+  lesson = random_lesson(2 + rng.below(3), edit rng, converts)
   given = lesson.examples.map(example => lesson.task.example(with_twins(example.input)))
   learned = remap.learn(given) catch _ {
     expect not lesson.has_enough_evidence()
