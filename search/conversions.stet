@@ -13,95 +13,100 @@ pub fn conversions(goal: Goal) -> List<Converted> {
   are_numbers = goal.cases.all(case => case.output is :number(_) | :null)
   if not (are_numbers or goal.cases.all(case => case.output is :text(_) | :null)) { return [] }
   sample = goal.cases.find_where(case => case.output is not :null) else return []
-  outputs = goal.cases.filter_map(case => Text(try case.output.spelling()))
+  wanted = goal.cases[sample].output.spelling() else panic("it's a text or a number")
 
-  var found = List<Converted>()
-  for source in goal.sources_where(
-    value => value is :text(text) and may_give(text, outputs[0]),
-    sample,
-  ) {
-    texts = texts_behind_outputs(source, goal) else continue
-    is_backed = goal.backs_source(source)
-    if are_numbers {
-      if texts == outputs {
-        found.push(Converted { source, conversion: :number, is_backed })
-      }
-
-      continue
-    }
-
-    for each in recasings(texts, outputs, (made, output) => made == output) {
-      found.push(Converted { source, conversion: each.conversion, is_backed })
-    }
-
-    for each in parts(texts, outputs, (made, output) => made == output) {
-      found.push(Converted {
+  if are_numbers {
+    return goal
+      .sources_where(value => value is :text(text) and text == wanted, sample)
+      .filter(source => all_texts(source, goal, (text, output) => text == output))
+      .map(source => Converted {
         source,
-        conversion: each.conversion,
-        is_backed: goal.backs_parts(texts),
+        conversion: :number,
+        is_backed: goal.backs_source(source),
       })
-    }
   }
 
-  found
-}
-
-// Rules out most texts without converting them.
-fn may_give(text: Str, output: Str) -> Bool {
-  text.equals_no_case_ascii(output) or text.contains(output) or not text.is_ascii()
-}
-
-// Returns none unless the source is null just where the output is, and is otherwise a text.
-fn texts_behind_outputs(source: Source, goal: Goal) -> List<Text>? {
-  var texts = List<Text>()
-  for case in goal.cases {
-    match try case.scope.find(source) {
-      :null if case.output is :null => {}
-      :text(text) if case.output is not :null => texts.push(text)
-      else => return none
-    }
-  }
-
-  texts
-}
-
-// What a conversion makes of each of a source's texts.
-pub data Rewriting { conversion: TextConversion, texts: List<Text> }
-
-// Returns the changes of case that alter some text, and leave each one fitting its output.
-pub fn recasings(texts: [Text], outputs: [Text], fits: fn(Str, Str) -> Bool) -> List<Rewriting> {
-  [Conversion.upper, :lower].filter_map(conversion => {
-    var made = List<Text>()
-    for at, text in texts {
-      own = if conversion is :upper { unicode.upper(text) } else { unicode.lower(text) }
-      if not fits(own, outputs[at]) { return none }
-      made.push(own)
-    }
-
-    if made == texts { none } else { Rewriting { conversion, texts: made } }
+  sources = goal.sources_where(
+    value => value is :text(text) and (text.contains(wanted) or may_recase_within(text, wanted)),
+    sample,
+  )
+  sources.flat_map(source => {
+    found = recasings(source, goal, (made, output) => made == output)
+      + parts(source, goal, (made, output) => made == output)
+    found.map(each => Converted { source, conversion: each.conversion, is_backed: each.is_backed })
   })
 }
 
-// Returns the parts that all the texts have, and that fit their outputs.
-pub fn parts(texts: [Text], outputs: [Text], fits: fn(Str, Str) -> Bool) -> List<Rewriting> {
+// Rules out most texts without converting them: those whose ASCII isn't in the output, in order and
+// in either case.
+pub fn may_recase_within(text: Str, output: Str) -> Bool {
+  var at = 0
+  for byte in text.bytes {
+    if byte >= 0x80 { continue }
+    skipped = output.bytes[at..].find_where(own => own.lower_ascii() == byte.lower_ascii())
+      else return false
+    at += skipped + 1
+  }
+
+  true
+}
+
+// Whether the source is null just where the output is, and otherwise has a text that passes a test
+// along with the output's. Most sources fail on the first few cases, so this stops there.
+fn all_texts(source: Source, goal: Goal, passes: fn(Str, Str) -> Bool) -> Bool {
+  goal.cases.all(case => {
+    value = case.scope.find(source) else return false
+    output = case.output.spelling() else return value is :null
+    value is :text(text) and passes(text, output)
+  })
+}
+
+// What a conversion makes of a source's text, in each case whose output isn't null.
+pub data Rewriting { conversion: TextConversion, texts: List<Text>, is_backed: Bool }
+
+// Returns the changes of case that alter some text, and leave each one fitting its output.
+pub fn recasings(source: Source, goal: Goal, fits: fn(Str, Str) -> Bool) -> List<Rewriting> {
+  [Conversion.upper, :lower].filter_map(conversion => {
+    var texts = List<Text>(), changes = false
+    all_fit = all_texts(source, goal, (text, output) => {
+      made = if conversion is :upper { unicode.upper(text) } else { unicode.lower(text) }
+      if not fits(made, output) { return false }
+      if made != text { changes = true }
+      texts.push(made)
+      true
+    })
+
+    if not (all_fit and changes) { return none }
+    Rewriting { conversion, texts, is_backed: goal.backs_source(source) }
+  })
+}
+
+// Returns the parts that all the source's texts have, and that fit their outputs. A part is only
+// trusted once it has been cut from two different texts.
+pub fn parts(source: Source, goal: Goal, fits: fn(Str, Str) -> Bool) -> List<Rewriting> {
+  sample = goal.cases.first_where(case => case.output is not :null) else return []
+  :text(first) = sample.scope.find(source) else return []
   var cuts = Set<Char>()
-  for character in texts[0].chars {
+  for character in first.chars {
     if is_cut(character) { cuts.add(character) }
   }
 
   cuts.keys().flat_map(cut => {
-    count = texts[0].count("{cut}") + 1
-    var fitting = List<Size>.filled_by(count, nth => nth), rows = List<List<Str>>()
-    for at, text in texts {
+    count = first.count("{cut}") + 1
+    var fitting = List<(Size, List<Text>)>.filled_by(count, at => (at, [])), varies = false
+    all_fit = all_texts(source, goal, (text, output) => {
       row = text.split_text("{cut}")
-      fitting.retain(nth => row.size == count and fits(row[nth], outputs[at]))
-      if fitting.is_empty() { break }
-      rows.push(row)
-    }
+      fitting.retain(((at, _)) => row.size == count and fits(row[at], output))
+      for edit each in fitting { each.1.push(row[each.0]) }
+      if text != first { varies = true }
+      not fitting.is_empty()
+    })
 
-    fitting.map(nth => Rewriting {
-      conversion: :part(Split { cut, nth: nth + 1, count }),
-      texts: rows.map(row => Text(row[nth])),
+    if not all_fit { return [] }
+    fitting.map(((at, texts)) => Rewriting {
+      conversion: :part(Split { cut, nth: at + 1, count }),
+      texts,
+      is_backed: varies or goal.may_memorize,
     })
   })
 }

@@ -42,11 +42,6 @@ pub fn Goal.backs_source(self, source: Source) -> Bool {
   @cases.any(case => case.scope.find(source) != first)
 }
 
-// Nor is a part, until it has been cut from two different texts.
-pub fn Goal.backs_parts(self, texts: [Text]) -> Bool {
-  @may_memorize or texts.any(text => text != texts[0])
-}
-
 // Counts the fields or the items of the widest output.
 pub fn Goal.width(self) -> Size { @cases.map(case => case.output.part_count()).max() else 0 }
 

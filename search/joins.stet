@@ -6,7 +6,7 @@
 // returns just enough of them to show each edge.
 
 import ../language/mappings { Mapping, Piece, Source, is_separator }
-import ./conversions { parts, recasings }
+import ./conversions { may_recase_within, parts, recasings }
 import ./goals { Goal }
 
 // A field that could be joined, perhaps converted, with its text in each case.
@@ -46,46 +46,44 @@ fn is_a_join(pieces: [Piece], goal: Goal) -> Bool {
   }
 }
 
+// Each source comes as it is, and then as each conversion makes it.
 fn columns_within(goal: Goal, outputs: [Text], may_have_parts: Bool) -> List<Column> {
-  lowered = outputs[0].lower_ascii()
+  may_convert = goal.reach is not :plain
   sources = goal.sources_where(value => match value {
-    :text(text) => may_have_parts
-      or not text.is_ascii()
-      or (text.size <= lowered.size and lowered.contains(text.lower_ascii()))
-    :number(number) => outputs[0].contains(number.source)
-    else => false
+    :text(text) if may_convert => may_have_parts or may_recase_within(text, outputs[0])
+    else => value.spelling() is some(text) and outputs[0].contains(text)
   })
 
-  sources
-    .filter(source => goal.backs_source(source))
-    .flat_map(source => columns_of(source, goal, outputs, may_have_parts))
-    // A field that was always empty would fit anywhere, any number of times.
-    .filter(column => column.texts.any(text => not text.is_empty()))
+  var found = List<Column>()
+  for source in sources {
+    if plain_column(source, goal, outputs) is some(column) { found.push(column) }
+    if not may_convert { continue }
+
+    var rewritings = recasings(source, goal, (made, output) => output.contains(made))
+    if may_have_parts {
+      rewritings.append(parts(source, goal, (made, output) => output.contains(made)))
+    }
+
+    for each in take rewritings {
+      if each.is_backed {
+        found.push(Column { piece: :converted(source, each.conversion), texts: each.texts })
+      }
+    }
+  }
+
+  // A field that was always empty would fit anywhere, any number of times.
+  found.retain(column => column.texts.any(text => not text.is_empty()))
+  found
 }
 
-// Returns the source as it is, and then as each conversion makes it.
-fn columns_of(source: Source, goal: Goal, outputs: [Text], may_have_parts: Bool) -> List<Column> {
-  var texts = List<Text>(), has_numbers = false
-  for case in goal.cases {
-    value = case.scope.find(source) else return []
-    texts.push(value.spelling() else return [])
-    if value is :number(_) { has_numbers = true }
+fn plain_column(source: Source, goal: Goal, outputs: [Text]) -> Column? {
+  var texts = List<Text>()
+  for at, case in goal.cases {
+    texts.push(try (try case.scope.find(source)).spelling())
+    if not outputs[at].contains(texts[at]) { return none }
   }
 
-  var found = List<Column>()
-  if outputs[0].contains(texts[0]) { found.push(Column { piece: :source(source), texts }) }
-  if has_numbers or goal.reach is :plain { return found }
-
-  var rewritings = recasings(texts, outputs, (made, output) => output.contains(made))
-  if may_have_parts and goal.backs_parts(texts) {
-    rewritings.append(parts(texts, outputs, (made, output) => output.contains(made)))
-  }
-
-  for each in take rewritings {
-    found.push(Column { piece: :converted(source, each.conversion), texts: each.texts })
-  }
-
-  found
+  if goal.backs_source(source) { Column { piece: :source(source), texts } } else { none }
 }
 
 // `is_backed` says that the outputs come from more than one example.
