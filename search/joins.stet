@@ -24,17 +24,33 @@ type Graph { spots: List<Spot>, edges: List<Edge>, ends: List<Size> }
 type Route { cost: Int, edge: Size? }
 
 pub fn joins(goal: Goal, may_have_parts: Bool = false) -> List<Mapping> {
-  var outputs = List<Text>()
-  for case in goal.cases {
-    :text(text) = case.output else return []
-    outputs.push(text)
-  }
-
+  outputs = texts_wanted(goal) else return []
+  if may_have_parts and fails_early(goal, outputs) { return [] }
   columns = columns_within(goal, outputs, may_have_parts)
   if columns.is_empty() { return [] }
 
   graph = Graph.of(outputs, columns, goal.backs_constants())
   graph.covering_routes().filter(pieces => is_a_join(pieces, goal)).map(pieces => :join(pieces))
+}
+
+fn texts_wanted(goal: Goal) -> List<Text>? {
+  var outputs = List<Text>()
+  for case in goal.cases {
+    :text(text) = case.output else return none
+    outputs.push(text)
+  }
+
+  outputs
+}
+
+// Thousands of parts can be in every output, as a year is. Cutting them all out takes seconds, and
+// the first few cases usually show that no join fits, on any evidence.
+fn fails_early(goal: Goal, outputs: [Text]) -> Bool {
+  count = 8
+  if goal.cases.size <= count { return false }
+  first = goal.with_cases(goal.cases[..count]).memorizing()
+  columns = columns_within(first, outputs[..count], may_have_parts: true)
+  Graph.of(outputs[..count], columns, is_backed: true).ends.is_empty()
 }
 
 // Literal text alone is a constant, and a text field alone is a copy or a conversion.

@@ -12,13 +12,30 @@ import ./tables { tables }
 // A fixed field or position for each group takes a search through the whole list for each of them.
 const most_fixed_groups = 50
 
+// What the input offers for an output, however far the search reaches. It's slow to find for a long
+// list, so it's kept for when the output is tried again.
+type Leads { copied: List<Source>, alignments: List<Alignment> }
+
 // allow(may-not-terminate): each level is given a smaller part of the outputs.
 pub fn explain(goal: Goal) -> Explanation? {
+  copied = copies(goal)
+  explain_from(Leads { copied, alignments: alignments(apart_from(copied, goal)) }, goal)
+}
+
+fn apart_from(copied: [Source], goal: Goal) -> Goal {
+  var rest = goal
+  for source in copied {
+    if goal.backs_source(source) { rest.use_up(source) }
+  }
+
+  rest
+}
+
+fn explain_from(leads: Leads, goal: Goal) -> Explanation? {
   var candidates = List<Explanation>(), unbacked = List<Mapping>()
 
   // Ties go to the earliest candidate, so those that read the input come before a constant.
-  copied = copies(goal)
-  for source in copied {
+  for source in leads.copied {
     mapping = Mapping.source(source)
     if goal.backs_source(source) {
       candidates.push(Explanation { mapping })
@@ -27,15 +44,11 @@ pub fn explain(goal: Goal) -> Explanation? {
     }
   }
 
-  var rest = goal
-  for source in copied {
-    if goal.backs_source(source) { rest.use_up(source) }
-  }
-
+  var rest = apart_from(leads.copied, goal)
   rest.reach = reach_beside(candidates, goal)
 
   var refused = List<Alignment>()
-  for alignment in alignments(rest) {
+  for alignment in leads.alignments {
     body = loop_body(alignment, rest) else {
       refused.push(alignment)
       continue
@@ -52,7 +65,8 @@ pub fn explain(goal: Goal) -> Explanation? {
 
   // A last resort inside a loop gives way to whatever explains this whole output with less.
   needed = furthest(candidates.map(candidate => reach_of(candidate.mapping)))
-  if needed.is_last_resort() and explain(goal.within(needed.previous())) is some(found) {
+  if needed.is_last_resort()
+      and explain_from(leads, goal.within(needed.previous())) is some(found) {
     return found
   }
 
@@ -100,19 +114,19 @@ pub fn explain(goal: Goal) -> Explanation? {
   }
 
   var chosen = try choose(candidates, unbacked)
-  if has_loops or not goal.left_out.is_empty() { chosen = or_simpler_plain(chosen, goal) }
+  if has_loops or not goal.left_out.is_empty() { chosen = or_simpler_plain(chosen, leads, goal) }
   if not goal.is_optional { return chosen }
   if chosen.keeping(mapping => is_left_out_rightly(mapping, goal)) is some(kept) { return kept }
   if goal.needs_a_source or not chosen.converts() { return none }
-  explain(Goal { ..goal, needs_a_source: true })
+  explain_from(leads, Goal { ..goal, needs_a_source: true })
 }
 
 // A loop hides the positions in its list, and in an optional field a source hides a constant. But
 // a conversion mustn't make a mapping larger than it would be without any.
-fn or_simpler_plain(take found: Explanation, goal: Goal) -> Explanation {
+fn or_simpler_plain(take found: Explanation, leads: Leads, goal: Goal) -> Explanation {
   size = found.mapping.size()
   if goal.needs_a_source or 1 + goal.width() >= size or not found.converts() { return found }
-  plain = explain(goal.within(:plain)) else return found
+  plain = explain_from(leads, goal.within(:plain)) else return found
   if plain.mapping.size() < size { plain.doubted_for(found) } else { found }
 }
 

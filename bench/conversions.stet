@@ -1,0 +1,56 @@
+// Times learning from three examples of 1,000 items that use all five conversions, in several
+// layouts. It fails as soon as one takes a second.
+
+import remap { Example }
+
+type Layout = records | filtered | columns
+
+const names: List<Text> = ["sku", "mail", "qty", "at", "status"]
+
+// The values of item `n`, as JSON, and what they become.
+fn given(n: Int) -> List<Text> {
+  ["\"s{n}\"", "\"U{n}@X.org\"", "\"{n % 499}.50\"", "\"{day(n)}T10:00Z\"", "\"c{n % 9}\""]
+}
+
+fn wanted(n: Int) -> List<Text> {
+  ["\"S{n}\"", "\"u{n}@x.org\"", "{n % 499}.50", "\"{day(n)}\"", "\"R{n * 7 % 9}\""]
+}
+
+fn day(n: Int) -> Text { "2026-{(1 + n % 12).zero_pad(2)}-{(1 + n % 28).zero_pad(2)}" }
+
+fn list(items: [Text]) -> Text { "[{items.join(",")}]" }
+
+fn fields(values: [Text]) -> Text {
+  List.filled_by(names.size, at => "\"{names[at]}\": {values[at]}").join(",")
+}
+
+fn records(items: [Int]) -> Text { list(items.map(n => "\{{fields(wanted(n))}}")) }
+
+fn columns(rows: [List<Text>]) -> Text {
+  "\{{fields(List.filled_by(names.size, at => list(rows.map(row => row[at]))))}}"
+}
+
+fn Layout.example(self, items: [Int]) -> Example {
+  input = list(items.map(n => "\{{fields(given(n))}, \"ok\": {n % 5 > 0}}"))
+  match self {
+    :records => Example.parse(input, records(items))
+    :filtered => Example.parse(input, records(items.filter(n => n % 5 > 0)))
+    :columns => Example.parse(columns(items.map(n => given(n))), columns(items.map(n => wanted(n))))
+  }
+}
+
+fn main() -> u8 {
+  for layout in Layout.all {
+    examples = List.filled_by(3, at => layout.example(List.filled_by(1_000, n => 1_000 * at + n)))
+    start = Clock.monotonic()
+    learned = remap.learn(examples)
+    time = Clock.monotonic() - start
+    Console.print("{layout.name}: {time}")
+
+    shown = "{learned.mapping}"
+    uses_all = ["upper(", "lower(", "number(", "part(", "lookup("].all(call => shown.contains(call))
+    if time >= 1s or not uses_all { return 1 }
+  }
+
+  0
+}
