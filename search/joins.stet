@@ -25,7 +25,7 @@ type Route { cost: Int, edge: Size? }
 
 pub fn joins(goal: Goal, may_have_parts: Bool = false) -> List<Mapping> {
   outputs = texts_wanted(goal) else return []
-  if may_have_parts and fails_early(goal, outputs) { return [] }
+  if may_have_parts and fails_early(goal) { return [] }
   columns = columns_within(goal, outputs, may_have_parts)
   if columns.is_empty() { return [] }
 
@@ -44,13 +44,15 @@ fn texts_wanted(goal: Goal) -> List<Text>? {
 }
 
 // Thousands of parts can be in every output, as a year is. Cutting them all out takes seconds, and
-// the first few cases usually show that no join fits, on any evidence.
-fn fails_early(goal: Goal, outputs: [Text]) -> Bool {
-  count = 8
+// a few scattered cases usually show that no join fits, on any evidence.
+fn fails_early(goal: Goal) -> Bool {
+  count = 16
   if goal.cases.size <= count { return false }
-  first = goal.with_cases(goal.cases[..count]).memorizing()
-  columns = columns_within(first, outputs[..count], may_have_parts: true)
-  Graph.of(outputs[..count], columns, is_backed: true).ends.is_empty()
+  cases = List.filled_by(count, at => goal.cases[at * (goal.cases.size - 1) / (count - 1)])
+  sample = goal.with_cases(cases).memorizing()
+  outputs = texts_wanted(sample) else return true
+  Graph.of(outputs, columns_within(sample, outputs, may_have_parts: true), is_backed: true).ends
+    .is_empty()
 }
 
 // Literal text alone is a constant, and a text field alone is a copy or a conversion.
