@@ -3,7 +3,7 @@
 
 import remap { Example }
 
-type Layout = records | filtered | columns
+type Layout = records | filtered | keyed | columns
 
 const names: List<Text> = ["sku", "mail", "qty", "at", "status"]
 
@@ -31,10 +31,15 @@ fn columns(rows: [List<Text>]) -> Text {
 }
 
 fn Layout.example(self, items: [Int]) -> Example {
-  input = list(items.map(n => "\{{fields(given(n))}, \"ok\": {n % 5 > 0}}"))
+  input =
+    list(items.map(n => "\{{fields(given(n))}, \"ok\": {n % 5 > 0}, \"shelf\": \"h{n % 17}\"}"))
   match self {
     :records => Example.parse(input, records(items))
     :filtered => Example.parse(input, records(items.filter(n => n % 5 > 0)))
+    :keyed => {
+      shelves = items.group_by(n => n % 17).map((shelf, own) => "\"h{shelf}\": {records(own)}")
+      Example.parse(input, "\{{shelves.join(",")}}")
+    }
     :columns => Example.parse(columns(items.map(n => given(n))), columns(items.map(n => wanted(n))))
   }
 }

@@ -5,7 +5,7 @@ import ../language/mappings { Loop, Mapping, Pick, Source }
 import ../language/values { Value }
 import ./explanations { Explanation }
 import ./goals { Case, Goal }
-import ./heads { Candidate }
+import ./heads { Candidate, Survey }
 
 // Loops that pick the same items in every case, so that one search for a body serves them all.
 // `heads` has the simplest first, and `unbacked` has those with too little evidence to be chosen.
@@ -21,7 +21,7 @@ pub data Alignment {
 // The positions of the items behind each entry, in the outputs' order.
 pub data Pairing { is_grouped: Bool, entries: List<List<Size>> }
 
-pub fn alignments(goal: Goal) -> List<Alignment> {
+pub fn alignments(goal: Goal, edit surveys: List<Frozen<Survey>>) -> List<Alignment> {
   are_lists = goal.cases.all(case => case.output is :list(_))
   if not (are_lists or goal.cases.all(case => case.output is :record(_))) { return [] }
 
@@ -32,7 +32,7 @@ pub fn alignments(goal: Goal) -> List<Alignment> {
     .sources_where(value => value is :list(_))
     .filter(source => goal.may_loop_over(source) and may_supply_names(source, sample))
     .filter(source => goal.backs_source(source))
-    .flat_map(over => alignments_over(over, goal))
+    .flat_map(over => alignments_over(over, goal, edit surveys))
 }
 
 // Few records are keyed by data, and this says so without tallying every list in the input.
@@ -50,7 +50,11 @@ fn mentions(value: Value, name: Str) -> Bool {
   }
 }
 
-fn alignments_over(over: Source, goal: Goal) -> List<Alignment> {
+fn alignments_over(
+  over: Source,
+  goal: Goal,
+  edit surveys: List<Frozen<Survey>>,
+) -> List<Alignment> {
   var lists = List<List<Value>>()
   for case in goal.cases {
     :list(items) = case.scope.find(over) else return []
@@ -59,7 +63,7 @@ fn alignments_over(over: Source, goal: Goal) -> List<Alignment> {
   }
 
   var alike = Map<Pairing, List<Candidate>>()
-  for candidate in heads.candidates(over, lists, goal) {
+  for candidate in heads.candidates(over, lists, goal, edit surveys) {
     pairing = pairing_of(candidate, lists, goal) else continue
     alike.get_or_insert(pairing, []).push(candidate)
   }
@@ -127,6 +131,7 @@ pub fn Alignment.body_goal(self, goal: Goal) -> Goal {
 
   var body = goal.with_cases(cases)
   body.left_out.clear()
+  body.surveys.clear()
   body.needs_a_source = false
   body.use_up(head.over)
   if head.grouping is some(grouping) { body.spent.push(Source { name: grouping.members }) }

@@ -6,6 +6,7 @@ import ../language/values { Value }
 import ./alignments { alignments }
 import ./explanations { Explanation }
 import ./goals { Goal }
+import ./heads
 import ./search { explain }
 
 pub data Gap { path: Path, reason: Reason }
@@ -67,7 +68,8 @@ fn Diagnosis.add(edit self, take other: Diagnosis) {
 fn as_loop(goal: Goal, path: Path) -> Diagnosis? {
   needs_keys = not goal.backs_names()
   var best: Diagnosis? = none
-  for alignment in alignments(goal) {
+  var surveys = List<Frozen<heads.Survey>>()
+  for alignment in alignments(goal, edit surveys) {
     var found = diagnose(alignment.body_goal(goal), path.then(:any_entry))
     reads_items = found.explained.any(part => alignment.may_be_read_by(part))
     is_credible = needs_keys

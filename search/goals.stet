@@ -2,6 +2,7 @@
 
 import ../language/mappings { Scope, Source }
 import ../language/values { Value }
+import ./heads { Survey }
 import ./reach { Reach }
 
 // One sighting of an output part. Examples with equal inputs share an `origin`, since repeating an
@@ -25,6 +26,8 @@ pub data Goal {
   walked: List<Source> = [],
   // Inside a list of fixed length, picking records by position would just memorize the examples.
   is_in_fixed_list: Bool = false,
+  // Lists that were surveyed for an output around this one, inside the same loop.
+  surveys: List<Frozen<Survey>> = [],
   // These let in a value, or names, that were seen once. They only tell why a search failed.
   may_memorize: Bool = false,
   allows_lone_names: Bool = false,
@@ -184,6 +187,7 @@ pub fn Goal.with_cases(self, take cases: List<Case>) -> Goal {
     spent: @spent,
     walked: @walked,
     is_in_fixed_list: @is_in_fixed_list,
+    surveys: @surveys,
     may_memorize: @may_memorize,
     allows_lone_names: @allows_lone_names,
   }

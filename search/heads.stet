@@ -3,7 +3,7 @@
 import ../language/mappings { Grouping, Loop, Source }
 import ../language/paths { Path }
 import ../language/values { Value }
-import ./filters { Item, Proposal }
+import ./filters { Column, Item, Proposal }
 import ./goals { Goal }
 import ./suspects { suspects }
 
@@ -19,9 +19,38 @@ type Totals {
   nested: Set<Int>,
 }
 
+// What the items of a list offer to filter and group by. Each fixed field or position that loops
+// over the list would find the same, and on a long list that's most of its work.
+pub type Survey {
+  over: Source,
+  origins: List<Size>,
+  columns: List<Column>,
+  proposals: List<Proposal>,
+}
+
+// A goal's cases are among those of a goal around it, unless a loop is between them. So the same
+// origins mean the same cases, and the same lists.
+fn survey_of(over: Source, lists: [List<Value>], goal: Goal) -> Frozen<Survey> {
+  origins = goal.cases.map(case => case.origin)
+  if goal.surveys.first_where(each => each.over == over and each.origins == origins)
+      is some(known) {
+    return known
+  }
+
+  columns = filters.columns(sighted(lists, goal))
+  proposals = filters.proposals(columns, lists.sum(items => items.size))
+  Frozen.of(Survey { over, origins, columns, proposals })
+}
+
 // `lists` has the value of `over` in each case. A filter is only considered if some item was
-// dropped, since any number of them would keep all.
-pub fn candidates(over: Source, lists: [List<Value>], goal: Goal) -> List<Candidate> {
+// dropped, since any number of them would keep all. The list is added to `surveys` if it needed
+// one.
+pub fn candidates(
+  over: Source,
+  lists: [List<Value>],
+  goal: Goal,
+  edit surveys: List<Frozen<Survey>>,
+) -> List<Candidate> {
   totals = Totals {
     items: lists.sum(items => items.size),
     entries: goal.cases.sum(case => case.output.part_count()),
@@ -38,8 +67,10 @@ pub fn candidates(over: Source, lists: [List<Value>], goal: Goal) -> List<Candid
     if not totals.nested.has(totals.entries) { return found }
   }
 
-  columns = filters.columns(sighted(lists, goal))
-  proposals = filters.proposals(columns, totals.items)
+  survey = survey_of(over, lists, goal)
+  surveys.push(survey)
+  columns = survey.columns
+  proposals = survey.proposals
   for proposal in proposals {
     if not is_keyed and proposal.kept == totals.entries { found.push(filtered(plain, proposal)) }
   }

@@ -19,7 +19,9 @@ type Leads { copied: List<Source>, alignments: List<Alignment> }
 // allow(may-not-terminate): each level is given a smaller part of the outputs.
 pub fn explain(goal: Goal) -> Explanation? {
   copied = copies(goal)
-  explain_from(Leads { copied, alignments: alignments(apart_from(copied, goal)) }, goal)
+  var surveys = copy goal.surveys
+  leads = Leads { copied, alignments: alignments(apart_from(copied, goal), edit surveys) }
+  explain_from(leads, Goal { ..goal, surveys })
 }
 
 fn apart_from(copied: [Source], goal: Goal) -> Goal {
