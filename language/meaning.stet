@@ -279,6 +279,13 @@ pub proof fn a_strict_filter_never_guesses(head: Loop, body: Mapping, names: [Bi
   }
 }
 
+// Nor does a table make up a result for a code that it has no row for.
+pub proof fn a_code_with_no_row_is_refused(source: Source, rows: List<Row>, names: [Binding]) {
+  claim if value_of(source, names) is some(code) and not rows.any(row => code.matches(row.code)) {
+    not Mapping.converted(source, :lookup(rows)).can_run(names)
+  }
+}
+
 // Whether the source is copied, converted, joined or looped over, outside any optional field or
 // loop's body.
 pub spec fn Mapping.insists_on(self, source: Source) -> Bool {

@@ -20,8 +20,28 @@ type Sighted { row: Row, first: Size, second: Size? = none }
 
 // Returns none if no table fits, or if it would remember what just one input showed.
 fn rows_for(source: Source, goal: Goal) -> List<Row>? {
+  claim if result is some(rows) and not goal.may_memorize {
+    every row in rows {
+      any one in goal.cases {
+        any other in goal.cases {
+          one.origin != other.origin and shows(one, source, row) and shows(other, source, row)
+        }
+      }
+    }
+  }
+
   var found = Map<Text, Sighted>()
   for at, case in goal.cases {
+    invariant every _, each in found {
+      each.first < goal.cases.size
+        and shows(goal.cases[each.first], source, each.row)
+        and if each.second is some(second) {
+          second < goal.cases.size
+            and shows(goal.cases[second], source, each.row)
+            and goal.cases[second].origin != goal.cases[each.first].origin
+        }
+    }
+
     code = try case.scope.find(source)
     if not code.is_scalar() { return none }
 
@@ -42,4 +62,8 @@ fn rows_for(source: Source, goal: Goal) -> List<Row>? {
   backed = found.count((_, each) => each.second is not none)
   is_enough = if goal.may_memorize { 2 * backed >= found.size } else { backed == found.size }
   if is_enough { found.map((_, each) => each.row) } else { none }
+}
+
+spec fn shows(case: Case, source: Source, row: Row) -> Bool {
+  case.scope.find(source) is some(code) and code.matches(row.code) and case.output == row.result
 }
