@@ -170,6 +170,8 @@ pub fn Goal.memorizing(self) -> Goal {
 
 pub fn Goal.within(self, reach: Reach) -> Goal { Goal { ..self, reach } }
 
+pub fn Goal.needing_a_source(self) -> Goal { Goal { ..self, needs_a_source: true } }
+
 pub fn Goal.use_up(edit self, source: Source) {
   @spent.push_unique(source)
   @walked.push_unique(source)

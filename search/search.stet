@@ -5,6 +5,7 @@ import ./alignments { Alignment, alignments }
 import ./conversions { conversions }
 import ./explanations { Doubt, Explanation, choose }
 import ./goals { Goal }
+import ./heads { Survey }
 import ./joins { joins }
 import ./reach { Reach, fewest, furthest, reach_of, resorts_in }
 import ./tables { tables }
@@ -14,14 +15,14 @@ const most_fixed_groups = 50
 
 // What the input offers for an output, however far the search reaches. It's slow to find for a long
 // list, so it's kept for when the output is tried again.
-type Leads { copied: List<Source>, alignments: List<Alignment> }
+type Leads { copied: List<Source>, alignments: List<Alignment>, surveys: List<Frozen<Survey>> }
 
 // allow(may-not-terminate): each level is given a smaller part of the outputs.
 pub fn explain(goal: Goal) -> Explanation? {
   copied = copies(goal)
   var surveys = copy goal.surveys
-  leads = Leads { copied, alignments: alignments(apart_from(copied, goal), edit surveys) }
-  explain_from(leads, Goal { ..goal, surveys })
+  found = alignments(apart_from(copied, goal), edit surveys)
+  explain_from(Leads { copied, alignments: found, surveys }, goal)
 }
 
 fn apart_from(copied: [Source], goal: Goal) -> Goal {
@@ -47,6 +48,7 @@ fn explain_from(leads: Leads, goal: Goal) -> Explanation? {
   }
 
   var rest = apart_from(leads.copied, goal)
+  rest.surveys = copy leads.surveys
   rest.reach = reach_beside(candidates, goal)
 
   var refused = List<Alignment>()
@@ -119,8 +121,10 @@ fn explain_from(leads: Leads, goal: Goal) -> Explanation? {
   if has_loops or not goal.left_out.is_empty() { chosen = or_simpler_plain(chosen, leads, goal) }
   if not goal.is_optional { return chosen }
   if chosen.keeping(mapping => is_left_out_rightly(mapping, goal)) is some(kept) { return kept }
+
+  // Constants that beat conversions may have left the field no source.
   if goal.needs_a_source or not chosen.converts() { return none }
-  explain_from(leads, Goal { ..goal, needs_a_source: true })
+  explain_from(leads, goal.needing_a_source())
 }
 
 // A loop hides the positions in its list, and in an optional field a source hides a constant. But
