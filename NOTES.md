@@ -45,7 +45,7 @@
 - A join takes texts and numbers, and refuses anything else, including null. Its converted pieces take only texts.
 - A filter's field is missing if the item, or a record on the way to the field, is null. A filter with a mark is the same size as one without, and they aren't each other's rivals.
 - A threshold drops null, and refuses any other value that isn't a number.
-- A filter has one test. Before a grouping whose entries don't list all their members at one fixed place, it can't be a threshold, unless each key is left with one item. Nor is it picked or shown as a rival there until some example shows it removing a whole group. Until then the gap says `seen_once`, or may say `no_mapping` if the entries have other lists or never vary.
+- A filter has one test. Before a grouping whose entries don't list all their members at one fixed place, it can't be a threshold, unless each key is left with one item. Nor is it picked or shown as a rival there until some example shows it removing a whole group. Until then the gap says `seen_once`, or may say `no_mapping` if the entries have other lists, never vary or need a table.
 - Filters, and the keys of a list of groups, match 1 with 1.0. Inside a list or a record only a key does, and members that spell it differently then disagree on it. A keyed record's names keep their spelling.
 - Groups come in the order that their keys first appear. An item that lacks the key is refused, and so is reading a field from a group whose members disagree on it.
 - In an optional field, a constant, or a list or a record of them, is only picked if nothing that reads a source fits. But by rule 14 a conversion has to be simpler, unless the field would otherwise read no source.

@@ -53,8 +53,12 @@ A `Mapping` is a plain variant that you can match on or build ([language/mapping
 | Kind | Example |
 |-|-|
 | A copy | `input.customer.id`, `input.phones[0]` |
+| A text in another case, by Unicode's full rules | `upper(input.cur)`, `lower(input.mail)` |
+| The number in a text that's exactly a JSON number, as it's spelled | `number(input.qty)` |
+| A part of a text, which is split at every cut | `part(input.at, "T", 1 of 2)` |
+| The result in a code's row of a table | `lookup(input.st, "paid" => "P", "open" => "O")` |
 | A constant | `"slip"` |
-| Joined fields | `join("No. ", input.id, "/", input.year)` |
+| Joined fields | `join("No. ", input.id, "/", upper(input.site))` |
 | A record, with fields that are left out when their source is | `{id: input.id, alias?: input.nick}` |
 | A list of fixed length | `[input.lng, input.lat]` |
 | A list mapping | `[for item in input.lines: {sku: item.sku, order: input.id}]` |
@@ -62,7 +66,18 @@ A `Mapping` is a plain variant that you can match on or build ([language/mapping
 | A list of groups | `[for group, members in input.lines by .shelf: {shelf: group.shelf, lines: members}]` |
 | A record keyed by data | `{for group, members in input.users by .id: group.name}` |
 
-These nest. Arithmetic, counts, sorting, flattening, splitting text, changing case and lookup tables aren't among them, so an output that needs one is reported as a gap. Doubts only cover what's in the table, and [NOTES.md](NOTES.md) lists the rivals that are left out.
+These nest. Arithmetic, counts, sorting, flattening and splitting a text into a list aren't among them, so an output that needs one is reported as a gap. Doubts only cover what's in the table, and [NOTES.md](NOTES.md) lists the rivals that are left out.
+
+**Conversions** are `upper`, `lower`, `number`, `part` and `lookup`. Build one as `Mapping.converted(source, :upper)` ([language/conversions.stet](language/conversions.stet)). Each reads one source, and can stand wherever a copy can. They don't nest, and filters and keys don't use them.
+- The first four take a text. Null stays null, and anything else is refused. `upper`, `lower` and `part` can also be pieces of a join, which refuses null.
+- A cut is `T` or one separator, which is a single character. A text with any other count of parts is refused.
+- A table's codes and results are texts, numbers, flags or null. Codes match as a filter's values do, and one with no row is refused.
+- A conversion is only considered if it changes some example's value. It adds one to its source's size, and a table adds one more for each row.
+- A part needs two different texts at its source. With just one it's still shown as a rival, though not in a join.
+- A table needs two different results, and each row has to be shown by two different example inputs. Two items of one example aren't enough. No row may only respell a number, as `1.0 => 1` does.
+- A join that has a part is a last resort, and a table is one after that. Neither is picked or shown as a rival if something else explains that output, or an output around it. So you aren't asked about them either.
+
+**A table can still fit by chance.** With few examples, an unrelated field that has two or three values may happen to line up with an output. Read each table that you get.
 
 **A filter doesn't guess.** If an item lacks the field that a filter tests, the record is refused, and that source is named as missing. Null isn't missing. The exception is a filter that met such an item in the examples. It takes a missing field for null, and prints with a mark, as in `where .gift? == true`. `is present` and `is absent` never refuse and have no mark, so they're only learned if some example's item lacks the field. Otherwise you get `!= null` and `== null`. A `Filter` that you build takes a missing field for null, unless you set `is_strict`.
 
@@ -75,7 +90,7 @@ That has a limit. Inside the rival a place stays a copy, and passes on new field
 
 If nothing is left to spell out, there's no rival.
 
-**It doesn't memorize.** A value is only written into a mapping once it has been seen twice. A constant, or a word or a currency sign in a join, needs two different example inputs, a position in a list needs two different values, a filter's value needs two items, and a threshold needs two items on each side. Separators such as `", "`, and tests of flags, null or presence, need only one example. A gap's reason is `:seen_once` if allowing what was seen once would explain that output, alone or as part of the output around it, and otherwise `:no_mapping`. A single example could be all constants, so it takes two to show that an output is beyond the package.
+**It doesn't memorize.** A value is only written into a mapping once it has been seen twice. A constant, or a word or a currency sign in a join, needs two different example inputs, a position in a list needs two different values, a filter's value needs two items, and a threshold needs two items on each side. Separators such as `", "`, and tests of flags, null or presence, need only one example. A gap's reason is `:seen_once` if allowing what was seen once would explain that output, alone or as part of the output around it, and otherwise `:no_mapping`. For that, a table only counts if at least half of its rows have their two inputs, since any id would otherwise explain anything. A single example could be all constants, so it takes two to show that an output is beyond the package.
 
 **Names can be data too.** Take all the records that the examples show at one place in the output. Each entry of a list mapping or a grouping shows one, and a repeated example counts once. If there are two or more records, a name that's in just one of them is *lone*. If at least two names are lone, and they're more than half of the different names there, that place isn't learned as a record of named fields, even as a rival. A whole copy, or a record keyed by a list's data, can still explain it. Otherwise it's one gap at the record's own path, or inside its entries if a keyed grouping fits. Lone names count as seen once.
 
@@ -90,18 +105,22 @@ That rule has a limit. Names that recur, or that come from the only record shown
 - A loop that writes a list and ignores its item, if it has a filter or a key, or if the examples' lists all have one length. It counts as ignoring its item if its entries all pass for copies of another list.
 - A list of groups that no example shows merging two items, or listing each group's members.
 - A threshold before groups that don't list their members, unless each key is left with one item.
-- Any other filter before such groups, until an example shows it removing a whole group, if the entries have other lists or never vary.
+- Any other filter before such groups, until an example shows it removing a whole group, if the entries have other lists, never vary or need a table.
 - A loop over a group's members that reads a number from the group, if they spell it differently.
 - A join of a field that was always empty.
 - An optional list that was always empty.
+- A last resort for an output that something simpler fits, if that leaves an optional record or list around it no source, or a loop ignoring its item.
 
 **Many groups have one rival fewer.** A grouping into `[paid, unpaid]` has a rival with a fixed position, and a filter, for each group, and a keyed record has one with fixed fields. If any example shows more than 50 groups there, that rival is dropped.
 
-**Speed.** Three examples with 1,000 items each usually take under 0.2 seconds, and so does one of 3,000 rows in 1,000 groups. Some take seconds, since their time grows with the square of their size:
+**Speed.** Three examples with 1,000 items each usually take under 0.2 seconds, and so does one of 3,000 rows in 1,000 groups. With all five conversions they take under a second, and come closest to it as a record keyed by nearly 50 groups. Some take seconds, since their time grows with the square of their size:
 - A long list from which just one item is kept or dropped.
 - Hundreds of groups that are refused, if there's one example or all have the same groups. One wrong cell in those 3,000 rows takes 25 seconds to report.
 - A list of hundreds of groups, if another column has one to three more different values than there are groups. Each filter that could drop the extra ones is tried.
 - A wide record or list with few different values, or a long text that never varies and has a field's value all through it. Memory grows that way too.
+- Long lists of one length that no loop explains, if they have few different values. A table is tried between each pair of positions.
+
+A text of hundreds of words, with few different ones, is worse if nothing else explains it and its source always has the same number of words. Joins of its parts then fit by chance in very many ways. 300 words take a second, and 3,000 can run out of memory.
 
 `rivals()` makes a whole mapping for each rival, and a question about a list of fixed length or an optional field runs all of it for each rival. With 200 flags in one, `rivals()` takes over a gigabyte, and a question takes 0.3 seconds for each input.
 
@@ -113,25 +132,28 @@ The proofs cover calls that return, and don't rule out a panic.
 **Checked on every call.** `learn` runs its mapping on every example before it returns it. It's proved that no mapping is returned without passing that check, and that passing it means giving each example's output, by the definition below.
 
 **Proved.**
-- `run` does what [language/meaning.stet](language/meaning.stet) defines, for every mapping and record. It refuses a record just when something that the mapping needs is missing, is of the wrong kind or differs within a group. Otherwise each copy, join, optional field, filter and group comes out as defined there. The definition shares the code that says when two keys are the same, and when two values match. For keys, lists and records, that's only tested. So are the order of a record's fields, which one wins if a mapping that you built repeats a name, and the source and the output that a refusal names.
+- `run` does what [language/meaning.stet](language/meaning.stet) defines, for every mapping and record. It refuses a record just when something that the mapping needs is missing, is of the wrong kind or differs within a group. Otherwise each copy, conversion, join, optional field, filter and group comes out as defined there. The definition shares the code that says when two keys are the same, and when two values match, and it relies on Stet's libraries for Unicode's cases and JSON's numbers. For keys, lists and records, that's only tested. So are the order of a record's fields, which one wins if a mapping that you built repeats a name, and the source and the output that a refusal names.
 - A strict filter, other than a test of presence, refuses a list in which any item lacks its field. Learning which filters are strict is only tested.
+- A table refuses a code that has no row.
+- The step that builds a table, other than to give a gap its reason, only returns one if each row is shown at two places that are marked as coming from different inputs. Marking them, and that you're shown no other table, are only tested.
 - A mapping's `size` is the count of its parts that NOTES.md gives.
 - The step that chooses a mapping for a part of the output picks the smallest of the candidates that have enough evidence, and the earliest of those that tie. It lists every other mapping that it was given as a rival, smallest first, and keeps the doubts inside the one that it picked. Finding the candidates, the order that they come in, showing the doubts inside the others, and passing each doubt on to you are only tested.
 - A question names one of your inputs, and has that input's disagreements. There's at least one, and each has at least two answers. There's no question only if no input has a disagreement. Working out the disagreements is only tested, against running each rival in full.
 
-**Only tested.** Besides their examples, the tests draw conversions and the shapes of their inputs, and judge mappings by a separate, plain way of running them ([tests/model.tests](tests/model.tests)).
+**Only tested.** Besides their examples, the tests draw mappings, with and without conversions, and the shapes of their inputs, and judge mappings by a separate, plain way of running them ([tests/model.tests](tests/model.tests)).
 
 | What | How |
 |-|-|
-| Rivals fit the examples, and 1.0 doesn't explain 1 | On drawn conversions. Rivals are also tried on random records. |
-| Twin fields are reported | Every field gets a twin, and each source, joined piece, list, filter and key has to be doubted. |
+| Rivals fit the examples, and 1.0 doesn't explain 1 | On drawn mappings. Rivals are also tried on random records. |
+| Twin fields are reported | Every field gets a twin, and each source, conversion, joined piece, list, filter and key has to be doubted. |
 | A filter doesn't guess | On drawn records with holes, no mapping or rival judges an item that lacks a filter's field, unless that filter met one in the examples. Just those filters are marked, or test presence. |
 | A copy doesn't leak unasked | Passwords are put at any depth in drawn inputs. If a copy passes one on, within the limit above, the input has to be asked about. |
-| Nothing is memorized | Each constant, word, position, filter and name in a mapping has its sightings counted. What counts as a separator is tried across Unicode. |
+| Nothing is memorized | Each constant, word, position, part, row, filter and name in a mapping has its sightings counted. What counts as a separator is tried across Unicode. |
 | Gaps are named | Unrelated text is put at any depth, in a record, a list, a group or a join. |
-| A gap's reason is right | A drawn conversion is never `no_mapping`, and nor is a gap in an output that's explained once every example is shown twice. Two unrelated texts at one path always are. The mapping behind a `seen_once` for the whole output has to fit. |
+| Conversions crowd nothing out | Drawn examples that are learned without conversions are learned with them, by a mapping that's no larger. If they're learned without a last resort, no rival has one. |
+| A gap's reason is right | A drawn mapping is never `no_mapping`, and nor is a gap in an output that's explained without a table once every example is shown twice. Two unrelated texts at one path always are. The mapping behind a `seen_once` for the whole output has to fit. |
 | The examples' order doesn't matter | Shuffling them changes neither whether a mapping is found nor its size. |
-| Rivals don't swamp memory or time | On wide lists and records, and on each side of 50 groups. [test/groups.sh](test/groups.sh) gives the built package a second for 1,000 groups. |
-| The intended mapping is found | With enough evidence, a drawn conversion or one that's no larger is learned. Once the examples show each filter and optional field at work, answering the questions makes it right on every input offered, other than one that a filter has to refuse. For a fixed list of loops, it's right or it refuses. |
+| Rivals don't swamp memory or time | On wide lists and records, and on each side of 50 groups. [test/groups.sh](test/groups.sh) gives the built package a second for 1,000 groups, and [test/conversions.sh](test/conversions.sh) gives it one for 3,000 items with all five conversions. |
+| The intended mapping is found | With enough evidence, a drawn mapping or one that's no larger is learned. Once the examples show each filter and optional field at work, answering the questions makes it right on every input offered, other than one that a filter has to refuse. For a fixed list of loops, it's right or it refuses. If the drawn mapping has a last resort, something has to be learned, but it needn't be as small or be right on new inputs. |
 
-The tests that expect a conversion to be found keep to the limits in NOTES.md, which [tests/limits.tests](tests/limits.tests) spells out. [tests/beyond.tests](tests/beyond.tests) has an example of each place where the search stops short. That list was drawn up by reading the search and trying random mappings, and isn't proved complete.
+The tests that expect a mapping to be found keep to the limits in NOTES.md, which [tests/limits.tests](tests/limits.tests) spells out. [tests/beyond.tests](tests/beyond.tests) has an example of each place where the search stops short. That list was drawn up by reading the search and trying random mappings, and isn't proved complete.

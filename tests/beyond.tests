@@ -92,3 +92,22 @@ test "an optional list that was always empty isn't explained" {
   expect gaps([`{"xs": [1]} -> {"ys": []}`, `{"xs": [2]} -> {"ys": []}`, `{} -> {}`])
     == [".ys no_mapping"]
 }
+
+test "a filter that leaves every group may not be found if the entries need a table" {
+  expect gaps([
+    `[{"k": "a", "z": 1, "on": true}, {"k": "b", "z": 2, "on": true}, {"k": "c", "z": 1, "on": true}, {"k": "c", "z": 2, "on": false}, {"k": "c", "z": 1, "on": true}] -> {"a": "x", "b": "y", "c": "x"}`,
+    `[{"k": "d", "z": 2, "on": true}, {"k": "e", "z": 1, "on": true}] -> {"d": "y", "e": "x"}`,
+  ]) == ["[*] no_mapping"]
+}
+
+test "a last resort gives way to a constant, even if a field or a loop around it then fails" {
+  expect gaps([
+    `{"a": "x-1"} -> {"r": {"v": "#x"}}`,
+    `{"a": "x-2"} -> {"r": {"v": "#x"}}`,
+    `{} -> {}`,
+  ]) == [".r no_mapping"]
+  expect gaps([
+    `[{"a": "x-1", "on": true}, {"a": "y-1", "on": false}, {"a": "x-2", "on": true}] -> ["#x", "#x"]`,
+    `[{"a": "x-3", "on": true}] -> ["#x"]`,
+  ]) == [". no_mapping"]
+}
