@@ -92,13 +92,6 @@ fn explain_from(leads: Leads, goal: Goal) -> Explanation? {
   if fixed_parts(rest, candidates, refused) is some(found) { candidates.push(found) }
   if constant(goal) is some(mapping) { candidates.push(Explanation { mapping }) }
 
-  if needed.is_last_resort() {
-    // A last resort isn't used at an output inside if another candidate does without it there.
-    allowed = fewest(candidates.map(candidate => resorts_in(candidate.mapping)))
-    candidates.retain(candidate => allowed.has(resorts_in(candidate.mapping)))
-    unbacked.retain(mapping => allowed.has(resorts_in(mapping)))
-  }
-
   if not candidates.any(each => not goal.is_optional or is_left_out_rightly(each.mapping, goal)) {
     for mapping in last_resorts(goal) { candidates.push(Explanation { mapping }) }
   }
@@ -115,6 +108,13 @@ fn explain_from(leads: Leads, goal: Goal) -> Explanation? {
 
       candidates = fitting
     }
+  }
+
+  if needed.is_last_resort() {
+    // A last resort isn't used at an output inside if another candidate does without it there.
+    allowed = fewest(candidates.map(candidate => resorts_in(candidate.mapping)))
+    candidates.retain(candidate => allowed.has(resorts_in(candidate.mapping)))
+    unbacked.retain(mapping => allowed.has(resorts_in(mapping)))
   }
 
   var chosen = try choose(candidates, unbacked)

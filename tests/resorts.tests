@@ -86,3 +86,19 @@ test "two loops that each need a table where the other doesn't are rivals" {
   expect rivals(lines.map(line => line[..]))
     == [`[for item in input.ys: {n: item.n, t: lookup(item.n, "x" => 7, "y" => 8)}]`]
 }
+
+// Each group's zone could be a constant, a table on its key, or its own zone after a filter.
+fn zones(around: Str) -> List<Text> {
+  output = around.replace("*", `{"a": "x", "b": "y"}`)
+  [
+    `{"l": [{"k": "a", "z": "x", "n": 1}, {"k": "b", "z": "y", "n": 2}]} -> ` + output,
+    `{"l": [{"k": "a", "z": "y", "n": 0}, {"k": "b", "z": "y", "n": 3}, {"k": "a", "z": "x", "n": 4}]} -> `
+      + output,
+    `{} -> {}`,
+  ]
+}
+
+test "constants that can't say when to leave a field out don't hide a loop with a table" {
+  expect report(zones(`{"v": *}`).map(line => line[..]))[0]
+    == `{v?: {for group, members in input.l by .k: lookup(group.k, "a" => "x", "b" => "y")}}`
+}
