@@ -37,8 +37,14 @@ fn failing_groups(head: Loop, lists: [List<Value>], goal: Goal) -> List<List<Val
 
   var count = 1
   while explain(body.with_cases(body.cases.first_items(count))) is not none {
-    if count >= body.cases.size { return [] }
-    count *= 2
+    if count < body.cases.size {
+      count *= 2
+    } else if goal.reach.is_last_resort() {
+      // A last resort may give way to something else, and then the filter is still wanted.
+      return failing_groups(head, lists, goal.within(goal.reach.previous()))
+    } else {
+      return []
+    }
   }
 
   body.cases.first_items(count).map(case => {

@@ -91,7 +91,8 @@ test "two loops that each need a table where the other doesn't are rivals" {
 fn zones(around: Str) -> List<Text> {
   output = around.replace("*", `{"a": "x", "b": "y"}`)
   [
-    `{"l": [{"k": "a", "z": "x", "n": 1}, {"k": "b", "z": "y", "n": 2}]} -> ` + output,
+    `{"l": [{"k": "a", "z": "x", "n": 1}, {"k": "b", "z": "y", "n": 2}, {"k": "b", "z": "y", "n": 5}]} -> `
+      + output,
     `{"l": [{"k": "a", "z": "y", "n": 0}, {"k": "b", "z": "y", "n": 3}, {"k": "a", "z": "x", "n": 4}]} -> `
       + output,
     `{} -> {}`,
@@ -101,4 +102,8 @@ fn zones(around: Str) -> List<Text> {
 test "constants that can't say when to leave a field out don't hide a loop with a table" {
   expect report(zones(`{"v": *}`).map(line => line[..]))[0]
     == `{v?: {for group, members in input.l by .k: lookup(group.k, "a" => "x", "b" => "y")}}`
+}
+
+test "a table that gives way doesn't hide a filter that only needs another example" {
+  expect gaps(zones(`{"r": {"v": *}}`).map(line => line[..])) == [".r seen_once"]
 }
