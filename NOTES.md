@@ -27,7 +27,7 @@
 - The simplest mapping has the fewest sources, constants, literal texts, positions, joins, records, lists, loops, filters, keys, conversions and rows of tables. A tie goes to a source over a constant, and then to the innermost loop's item, a field with the output's name, the shorter path and the earlier field. Those decide between a conversion and a copy or a join too, by the first source of each, and after them the order is `upper`, `lower`, `number`, `part`, `lookup`. A tie between loops goes by their lists and filters, and not by their bodies.
 - A copy from a position that was seen too seldom to be picked is still shown as a rival, and so is such a filter if it keeps the same items as one with enough evidence. A constant that was seen once isn't.
 - A conversion is only considered if it changes some example's value. One of a position that was seen too seldom is still shown as a rival, and so is a part of just one text, though neither is in a join.
-- A join that has a part is a last resort, and a table is one after that. Neither is picked or shown if something else explains that output, or an output around it. If two loops each need one at an output where the other doesn't, both stand.
+- A join that has a part is a last resort, and a table is one after that. Neither is picked or shown if something else explains that output, or an output around it. If two loops each need one at an output where the other doesn't, both stand. One gives way even to a constant that leaves a loop ignoring its item, or an optional record with no source, and the gap then says `no_mapping`.
 - A table has a row for each code that it met, in the order first met, and at least two different results. Its codes match 1 with 1.0, and its results keep their spelling. In one that you build, the first row that matches wins.
 - A rival differs from the mapping at one doubt. Combinations of rivals aren't listed. A rival that has doubts of its own is listed a few times over, so that each of its own rivals appears once, beside those of its other parts.
 - A copied record that's sometimes `{}` and sometimes missing stays a copy in the rival that spells it out, since rule 3 outranks rule 12.

@@ -4,7 +4,7 @@ import random { Rng }
 import remap { Example, Loop, Mapping, Path, Source, Step, Value }
 import ./drawing { Task, random_task }
 import ./evidence { memorized }
-import ./helpers { remembers_names }
+import ./helpers { has_last_resort, remembers_names }
 import ./model
 import ./parts { Part, Sighting, parts_of }
 
@@ -79,6 +79,7 @@ pub fn is_within_limits(conversion: Mapping, examples: [Example]) -> Bool {
     has_plain_paths(head)
       and is_tied_to_its_list(part, head, body)
       and not passes_for_a_copy(part, head, body)
+      and not may_lose_its_last_resort(part, head, body)
       and merges_if_it_must(part, head)
       and may_filter(part, head, body)
   })
@@ -106,6 +107,15 @@ fn is_whole_row_of(item: Mapping, part: Part) -> Bool {
 fn passes_for_a_copy(part: Part, head: Loop, body: Mapping) -> Bool {
   not reads_entry(head, body)
     and part.sightings.all(seen => seen.value_of(part.mapping) == seen.value_of(:source(head.over)))
+}
+
+// If a list's entries are all alike, something that ignores the item may explain them. A last
+// resort then gives way, and a loop with a filter or a key can't ignore its item.
+fn may_lose_its_last_resort(part: Part, head: Loop, body: Mapping) -> Bool {
+  if not has_last_resort(body) or (head.filter is none and head.grouping is none) { return false }
+  part.sightings.all(seen => {
+    seen.value_of(part.mapping) is :list(entries) and entries.all(entry => entry == entries[0])
+  })
 }
 
 // A filter or a key only reads a position if the item itself is a list.
