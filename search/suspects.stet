@@ -31,9 +31,9 @@ pub fn suspects(head: Loop, lists: [List<Value>], columns: [Column], goal: Goal)
 
 // Returns the members of the first few groups, enough of them that no body explains their entries.
 fn failing_groups(head: Loop, lists: [List<Value>], goal: Goal) -> List<List<Value>> {
-  if pairing_of(Candidate { head }, lists, goal) is none { return [] }
+  if pairing_of(Candidate { head: copy head }, lists, goal) is none { return [] }
   grouping = head.grouping else panic("the head is a grouping")
-  body = Alignment { heads: [head], unbacked: [], merges: true }.body_goal(goal)
+  body = Alignment { heads: [copy head], unbacked: [], merges: true }.body_goal(goal)
 
   var count = 1
   while explain(body.with_cases(body.cases.first_items(count))) is not none {
