@@ -1,8 +1,7 @@
 # Notes
 
 ## Open questions
-- **Does rule 8 keep out a table that has just one row like `1.0 => 1`?** It's taken to, in either direction. So `1 => 1.0, 2 => 0.9` isn't learned, though you can build it. A text such as `"1.0"` is a code like any other.
-- **Does a table pay for being a conversion, as well as for its rows?** It's taken to, so `lookup(input.st, "paid" => "P", "open" => "O")` has size 4.
+- **Should `amount` be learned from an example in which a number loses zeros, as in `{"p": 7.0}` → `{"n": 7}`?** Rule 8 forbids it, and the ticket that added `amount` didn't name that rule, so it's taken not to be. As with a table's rows, one such value keeps it out, even beside texts that fit, and `12.50` → `12.5` is one too. A text such as `"7.0"` is fine. An `amount` that was learned from other examples, or that you build, still turns a new record's `7.0` into `7`.
 
 ## Rules that must always hold
 1. The mapping that I get turns each of my example inputs into exactly its output.
@@ -19,16 +18,20 @@
 12. Within README.md's limit, if I offer an input from which a copy would pass on a field that no example showed there, I'm asked.
 13. Every row of a table that I'm shown was seen in two different example inputs, and a code with no row is refused.
 14. Examples that would be learned without conversions are still learned, by a mapping that's no larger.
+15. An amount has exactly the value of its source, however many digits that has. Nothing is rounded.
 
 ## Other rules
 - The order of a record's fields doesn't matter.
 - An example is repeated if an earlier one has its input and its output, however their numbers are spelled. An empty record counts as a record that's shown, and one that's left out doesn't.
 - For the rule on lone names, each position in a list of fixed length is a place of its own, unless a list mapping would fit but for its lone names. So the single example `{"x": 1, "y": 2}` → `[{"a": 1}, {"b": 2}]` is learned.
-- The simplest mapping has the fewest sources, constants, literal texts, positions, joins, records, lists, loops, filters, keys, conversions and rows of tables. A tie goes to a source over a constant, and then to the innermost loop's item, a field with the output's name, the shorter path and the earlier field. Those decide between a conversion and a copy or a join too, by the first source of each, and after them the order is `upper`, `lower`, `number`, `part`, `lookup`. A tie between loops goes by their lists and filters, and not by their bodies.
+- The simplest mapping has the fewest sources, constants, literal texts, positions, joins, records, lists, loops, filters, keys, conversions and rows of tables. A tie goes to a source over a constant, and then to the innermost loop's item, a field with the output's name, the shorter path and the earlier field. Those decide between a conversion and a copy or a join too, by the first source of each, and after them the order is `upper`, `lower`, `number`, `amount`, `part`, `lookup`. A tie between loops goes by their lists and filters, and not by their bodies.
 - A copy from a position that was seen too seldom to be picked is still shown as a rival, and so is such a filter if it keeps the same items as one with enough evidence. A constant that was seen once isn't.
 - A conversion is only considered if it changes some example's value. One of a position that was seen too seldom is still shown as a rival, and so is a part of just one text, though neither is in a join.
+- An `amount` is only considered if neither a copy nor `number` of the same source fits, so it's never their rival. It keeps the sign, the whole part and any exponent as they're spelled, so `"-0.0"` gives `-0`, and `"10.0E+10"` gives `10E+10`.
 - A join that has a part is a last resort, and a table is one after that. Neither is picked or shown if something else explains that output, or an output around it. If two loops each need one at an output where the other doesn't, both stand. One gives way even to a constant that leaves a loop ignoring its item, or an optional record with no source, and the gap then says `no_mapping`.
 - A table has a row for each code that it met, in the order first met, and at least two different results. Its codes match 1 with 1.0, and its results keep their spelling. In one that you build, the first row that matches wins.
+- By rule 8, one row that only respells a number keeps a table out, in either direction. So `1 => 1.0, 2 => 0.9` isn't learned, though you can build it. A text such as `"1.0"` is a code like any other.
+- A table pays for being a conversion as well as for its rows, so `lookup(input.st, "paid" => "P", "open" => "O")` has size 4.
 - A rival differs from the mapping at one doubt. Combinations of rivals aren't listed. A rival that has doubts of its own is listed a few times over, so that each of its own rivals appears once, beside those of its other parts.
 - A copied record that's sometimes `{}` and sometimes missing stays a copy in the rival that spells it out, since rule 3 outranks rule 12.
 - A copy's parts are only read by the rival that spells it out, so another field that equals just one of them isn't reported. That rival has the names in the order that the outputs first show them, and comes after other rivals of its size. The copies inside a rival aren't spelled out.
