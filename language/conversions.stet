@@ -2,8 +2,8 @@
 
 part of mappings
 
-// All but `lookup` take a text, and leave null as it is.
-pub type Conversion = upper | lower | number | part(Split) | lookup(List<Row>)
+// All but `lookup` take a text, and leave null as it is. `amount` also takes a number.
+pub type Conversion = upper | lower | number | amount | part(Split) | lookup(List<Row>)
 
 // Only these can be pieces of a join.
 pub type TextConversion = Conversion where it is :upper | :lower | :part(_)
@@ -36,6 +36,8 @@ pub fn Conversion.apply(self, value: Value) -> Value? {
     (:upper, :text(text)) => :text(unicode.upper(text))
     (:lower, :text(text)) => :text(unicode.lower(text))
     (:number, :text(text)) => :number(try json.Number.of(text))
+    (:amount, :text(text)) => :number(without_last_zeros(try json.Number.of(text)))
+    (:amount, :number(number)) => :number(without_last_zeros(number))
     (:part(split), :text(text)) => {
       parts = text.split_text("{split.cut}")
       if parts.size == split.count { :text(parts[split.nth - 1]) } else { none }
@@ -44,12 +46,25 @@ pub fn Conversion.apply(self, value: Value) -> Value? {
   }
 }
 
+// Drops the zeros at the end of the fraction, and the point if no digit is left after it.
+fn without_last_zeros(number: json.Number) -> json.Number {
+  spelled = number.source.bytes
+  exponent = spelled.find_where(byte => byte is 'e' | 'E') else spelled.size
+  point = spelled[..exponent].find('.') else return number
+
+  var end = exponent
+  while spelled[end - 1] == '0' { end -= 1 }
+  if end - 1 == point { end = point }
+  json.Number.of(number.source[..end] + number.source[exponent..]) else panic("it's still a number")
+}
+
 // Says what's wrong with a value that the conversion refuses.
 fn Conversion.problem_with(self, value: Value) -> Problem {
   match self {
     :lookup(_) => :no_row
+    :amount if value is not :text(_) => :not_text
     _ if value is not :text(_) => :not_plain_text
-    :number => :not_numeral
+    :number | :amount => :not_numeral
     else => :wrong_part_count
   }
 }

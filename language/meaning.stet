@@ -74,8 +74,10 @@ spec fn Conversion.takes(self, value: Value) -> Bool {
     return any row in rows { value.matches(row.code) }
   }
 
+  if self is :amount and value is :number(_) { return true }
   :text(text) = value else return value is :null
-  if self is :number { json.Number.of(text) is not none } else { @rewrites(text) is not none }
+  if self is :number | :amount { return json.Number.of(text) is not none }
+  @rewrites(text) is not none
 }
 
 spec fn Conversion.gives(self, output: Value, value: Value) -> Bool {
@@ -84,9 +86,31 @@ spec fn Conversion.gives(self, output: Value, value: Value) -> Bool {
     return identical(output, rows[at].result)
   }
 
+  if self is :amount and spelling_of(value) is some(spelled) {
+    return output is :number(number) and number.source == amount_of(spelled)
+  }
+
   :text(text) = value else return value is :null and output is :null
   if self is :number { return output is :number(number) and number.source == text }
   output is :text(made) and @rewrites(text) is some(expected) and made == expected
+}
+
+// How an amount is spelled, given how its source is.
+spec fn amount_of(number: [u8]) -> [u8] {
+  exponent = exponent_at(number)
+  point = point_at(number)
+  last = number[point..exponent].find_last_where(byte => byte != '0') else 0
+  number[..if last == 0 { point } else { point + last + 1 }] + number[exponent..]
+}
+
+// Where a number's exponent begins, or else where the number ends.
+spec fn exponent_at(number: [u8]) -> Int {
+  number.find_where(byte => byte is 'e' | 'E') else number.size
+}
+
+// Where a number's point is, or would be.
+spec fn point_at(number: [u8]) -> Int {
+  number[..exponent_at(number)].find('.') else exponent_at(number)
 }
 
 // What becomes of a text, for the conversions that give a text.

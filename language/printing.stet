@@ -66,6 +66,7 @@ fn Conversion.written(self, source: Source) -> Text {
     :upper => "upper({source})"
     :lower => "lower({source})"
     :number => "number({source})"
+    :amount => "amount({source})"
     :part(split) => "part({source}, {json.quote("{split.cut}")}, {split.nth} of {split.count})"
     :lookup(rows) => "lookup({source}{rows.map(row => ", {row.code} => {row.result}").join("")})"
   }

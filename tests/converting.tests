@@ -1,7 +1,9 @@
 // Runs conversions that are built by hand.
 
+import json
 import remap { Conversion, Field, Mapping, Path, Row, Source, Split, Value }
 import ./helpers { outcome }
+import ./model
 
 fn field(name: Str) -> Source { Source { path: Path { steps: [:field(name)] } } }
 
@@ -32,7 +34,60 @@ test "a text that's exactly a JSON number becomes one, and keeps its spelling" {
 
 test "any other text isn't a number" {
   bad = each("012", " 12", "12 ", "12\\n", "12 kg", "", "+1", "1.", ".5", "-", "1e", "NaN", "١٢")
-  expect converted(:number, "\"{bad}\"") == "doesn't spell a number"
+  expect converted(each(Conversion.number, :amount), "\"{bad}\"") == "doesn't spell a number"
+}
+
+test "an amount loses the zeros that end its fraction, whether it's a text or a number" {
+  (given, wanted) = each(
+    ("12.50", "12.5"),
+    ("7.00", "7"),
+    ("100", "100"),
+    ("100.0", "100"),
+    ("0.0010", "0.001"),
+    ("-0.0", "-0"),
+    ("1.50e10", "1.5e10"),
+    ("10.0E+010", "10E+010"),
+    ("10e-10", "10e-10"),
+    ("1.10e1000000000000000", "1.1e1000000000000000"),
+  )
+  expect converted(:amount, each("{given}", "\"{given}\"")) == wanted
+}
+
+test "an amount leaves null as it is, and refuses what's neither a text nor a number" {
+  expect converted(:amount, `null`) == `null`
+  expect converted(:amount, each(`true`, `["1"]`, `{}`)) == "isn't a text or a number"
+}
+
+test "an amount is shown as a call, and is the size of a number" {
+  price = Mapping.converted(field("price"), :amount)
+  expect "{price}" == "amount(input.price)"
+  expect price.size() == Mapping.converted(field("price"), :number).size()
+}
+
+test "an amount of 200,000 digits isn't rounded" {
+  digits = "1234567809".repeat(10_000)
+  given = "{digits}.{digits}{"0".repeat(100_000)}"
+  expect converted(:amount, each("{given}", "\"{given}\"")) == "{digits}.{digits}"
+}
+
+// Half of these are zeros.
+fn digits_from(bytes: [u8]) -> Text { bytes.map(byte => "{max(Int(byte) % 18 - 8, 0)}").join("") }
+
+test "an amount has its source's value, and is spelled as the model spells it" (
+  is_negative: Bool,
+  whole: List<u8>,
+  fraction: List<u8>,
+) {
+  var given = if is_negative { "-" } else { "" }
+  given.add(if whole.is_empty() { "0" } else { "1" + digits_from(whole) })
+  if not fraction.is_empty() { given.add("." + digits_from(fraction)) }
+  given.add(each("", "e0", "E+100", "e-020"))
+
+  mapping = Mapping.converted(Source {}, :amount)
+  input = each(Value.text(given), Value.parse(given))
+  made = mapping.run(input)
+  expect json.normalize("{made}") == json.normalize(given)
+  expect made == model.run(mapping, input)
 }
 
 test "a text is split at every cut, and has to have just that many parts" {
@@ -44,7 +99,7 @@ test "a text is split at every cut, and has to have just that many parts" {
   expect converted(middle, `"——"`) == `""`
 }
 
-test "the first four leave null as it is, and refuse anything else that isn't a text" {
+test "a case, a number and a part leave null as it is, and refuse anything else that isn't a text" {
   conversion = each(Conversion.upper, :lower, :number, day())
   expect converted(conversion, `null`) == `null`
   expect converted(conversion, each(`12`, `true`, `["a"]`, `{}`)) == "isn't a text"

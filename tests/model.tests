@@ -84,6 +84,12 @@ fn Place.convert(self, source: Source, conversion: Conversion) -> Value fails Ru
   }
 
   if value == :null { return :null }
+  if conversion == :amount {
+    given = spelled(value) else fail @refusal(source, :not_text)
+    if number_in(given) is none { fail @refusal(source, :not_numeral) }
+    return number_in(shortened(given)) else panic("an amount is a number")
+  }
+
   :text(text) = value else fail @refusal(source, :not_plain_text)
   if conversion is :part(split) {
     var parts: List<Text> = [""]
@@ -100,12 +106,33 @@ fn Place.convert(self, source: Source, conversion: Conversion) -> Value fails Ru
   }
 
   if conversion == :number {
-    parsed = Value.parse(text) catch _ { Value.null }
-    if parsed is :number(number) and number.source == text { return parsed }
-    fail @refusal(source, :not_numeral)
+    return number_in(text) else fail @refusal(source, :not_numeral)
   }
 
   :text(if conversion == :upper { unicode.upper(text) } else { unicode.lower(text) })
+}
+
+fn number_in(text: Str) -> Value? {
+  parsed = Value.parse(text) catch _ { return none }
+  if parsed is :number(number) and number.source == text { parsed } else { none }
+}
+
+// Takes the zeros off the end of a number's fraction, and then a point that nothing follows.
+fn shortened(number: Str) -> Text {
+  var digits = "", exponent = ""
+  for character in number.chars {
+    if character is 'e' | 'E' or not exponent.is_empty() {
+      exponent.push_char(character)
+    } else {
+      digits.push_char(character)
+    }
+  }
+
+  while digits.contains(".") and (digits.ends_with("0") or digits.ends_with(".")) {
+    _ = digits.pop()
+  }
+
+  digits + exponent
 }
 
 fn Place.look(self, source: Source) -> List<Value?> {
