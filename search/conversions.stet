@@ -1,4 +1,4 @@
-// Finds the conversions that make the outputs from the texts at one source.
+// Finds the conversions that make the outputs from the values at one source.
 
 import unicode
 import ../language/mappings { Conversion, Source, Split, TextConversion, is_cut }
@@ -17,11 +17,10 @@ pub fn conversions(goal: Goal) -> List<Converted> {
 
   if are_numbers {
     return goal
-      .sources_where(value => value is :text(text) and text == wanted, sample)
-      .filter(source => all_texts(source, goal, (text, output) => text == output))
-      .map(source => Converted {
+      .sources_where(value => value.spelling() is some(own) and may_shorten_to(own, wanted), sample)
+      .filter_map(source => Converted {
         source,
-        conversion: :number,
+        conversion: try number_or_amount(source, goal),
         is_backed: goal.backs_source(source),
       })
   }
@@ -35,6 +34,36 @@ pub fn conversions(goal: Goal) -> List<Converted> {
       + parts(source, goal, (made, output) => made == output)
     found.map(each => Converted { source, conversion: each.conversion, is_backed: each.is_backed })
   })
+}
+
+// Rules out most values without converting them: all but those that are the output, apart from one
+// run of zeros and points.
+fn may_shorten_to(given: [u8], output: [u8]) -> Bool {
+  extra = given.size - output.size
+  if extra <= 0 { return given == output }
+  var at = 0
+  while at < output.size and given[at] == output[at] { at += 1 }
+  given[at..at + extra].all(byte => byte is '0' | '.') and given[at + extra..] == output[at..]
+}
+
+// An amount is only considered if neither a copy nor `number` fits, or every quantity would be
+// doubted.
+fn number_or_amount(source: Source, goal: Goal) -> Conversion? {
+  if all_texts(source, goal, (text, output) => text == output) { return :number }
+
+  var changes = false
+  for case in goal.cases {
+    value = try case.scope.find(source)
+    if value != case.output {
+      // An input of 1.0 doesn't explain an output of 1.
+      if value is not :text(_) { return none }
+      changes = true
+    }
+
+    if Conversion.amount.apply(value) != case.output { return none }
+  }
+
+  if changes { :amount } else { none }
 }
 
 // Rules out most texts without converting them: those whose ASCII isn't in the output, in order and

@@ -46,9 +46,11 @@ test "null in the examples has to stay null" {
   expect gaps([`"a" -> null`, `"b" -> "B"`]) == [". no_mapping"]
 }
 
-test "a text doesn't explain a number that's spelled in another way, and nor does a number" {
-  expect gaps([`"1.0" -> 1`, `"2.0" -> 2`]) == [". no_mapping"]
-  expect gaps([`"1" -> 1`, `2 -> 2`]) == [". no_mapping"]
+test "a text doesn't explain a number that's spelled in another way, unless it's an amount" {
+  expect gaps([`"1" -> 1.0`, `"2" -> 2.0`]) == [". no_mapping"]
+  expect gaps([`"1e1" -> 10`, `"2e1" -> 20`]) == [". no_mapping"]
+  expect report([`"1.0" -> 1`, `"2.0" -> 2`]) == [`amount(input)`]
+  expect report([`"1" -> 1`, `2 -> 2`]) == [`amount(input)`]
 }
 
 test "a part needs two different texts" {
