@@ -1,7 +1,8 @@
 // Learns prices that lose their last zeros.
 
-import remap { Value }
+import remap { Example, Mapping, Source, Value }
 import ./helpers { gaps, learn, outcome, report }
+import ./model { is_same_key, output_of }
 
 const price = `{"p": "12.50"} -> {"n": 12.5}`
 
@@ -100,4 +101,22 @@ test "a number that loses its zeros doesn't show an amount, even beside a text t
   expect gaps([`{"p": 7.0} -> {"n": 7}`, `{"p": 2.50} -> {"n": 2.5}`]) == [".n no_mapping"]
   expect gaps([price, `{"p": 7.0} -> {"n": 7}`]) == [".n no_mapping"]
   expect report([`{"a": 1.0, "b": "1.0"} -> 1`]) == [`amount(input.b)`]
+}
+
+test "for any two spellings, the first of a copy, a number and an amount that fits is learned" {
+  spellings = ["0", "0.0", "-0.00", "10", "10.00", "1.010", "1.01", "1.0e10", "1e10", "1.50E+0"]
+  values = spellings.flat_map(own => [Value.text(own), Value.parse(own)]) + [Value.null]
+  amount = Mapping.converted(Source {}, :amount)
+  given = [each(values), each(values)].map(input => Example {
+    input,
+    output: output_of(amount, input) else panic("each is a number or null"),
+  })
+
+  breaks_rule_8 = given.any(own => own.input != own.output and is_same_key(own.input, own.output))
+  expected = [Mapping.source(Source {}), :converted(Source {}, :number), amount].first_where(
+    mapping => given.all(own => output_of(mapping, own.input) == own.output)
+  )
+  found = (remap.learn(given) catch _ { none }).map(learned => [learned.mapping] + learned.rivals())
+  reading = (found else []).filter(mapping => mapping.reads("input"))
+  expect reading == if expected is some(mapping) and not breaks_rule_8 { [mapping] } else { [] }
 }

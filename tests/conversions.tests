@@ -7,7 +7,8 @@ import ./helpers { has_last_resort }
 import ./holes { guesses }
 import ./leaks { spells_out }
 import ./limits { Lesson, is_within_limits, random_lesson }
-import ./model { output_of }
+import ./model { is_same_key, output_of }
+import ./parts { Part, parts_of }
 
 fn random_backed_lesson(edit rng: Rng, converts: Bool) -> Lesson {
   loop {
@@ -163,6 +164,16 @@ fn respelled(value: Value) -> Value {
   }
 }
 
+// Whether a conversion is seen to give a number that it was given, in another spelling.
+fn respells_a_number(part: Part) -> Bool {
+  :converted(source, _) = part.mapping else return false
+  part.sightings.any(seen => {
+    given = seen.value_of(:source(source))
+    made = seen.value_of(part.mapping)
+    given != made and is_same_key(given, made)
+  })
+}
+
 test "no mapping or rival takes an input of 1.0 for an output of 1" (seed: u64, converts: Bool) {
   var rng = random.new(seed)
   for _ in 0..5 {
@@ -171,6 +182,20 @@ test "no mapping or rival takes an input of 1.0 for an output of 1" (seed: u64, 
     learned = remap.learn(given) catch _ { continue }
     for mapping in [learned.mapping] + learned.rivals() {
       for example in given { expect output_of(mapping, example.input) == example.output }
+      expect not parts_of(mapping, given).any(part => respells_a_number(part))
+    }
+  }
+}
+
+test "no mapping or rival has an amount where a copy or a number of its source fits" (seed: u64) {
+  var rng = random.new(seed)
+  for _ in 0..5 {
+    given = random_task(edit rng, converts: true).random_examples(1 + rng.below(3), edit rng)
+    learned = remap.learn(given) catch _ { continue }
+    for mapping in [learned.mapping] + learned.rivals() {
+      for part in parts_of(mapping, given) {
+        if part.mapping is :converted(source, :amount) { expect part.needs_an_amount_of(source) }
+      }
     }
   }
 }

@@ -9,7 +9,7 @@ import remap {
 import ./model
 
 // There are few values of each kind, so that wrong mappings often fit the first examples.
-type Kind = word | label | number | flag | stamp | digits | code
+type Kind = word | label | number | flag | stamp | digits | price | code
 
 // Only the other kinds are converted on their way to the output.
 const plain_kinds: List<Kind> = [:word, :label, :number, :flag]
@@ -56,6 +56,8 @@ fn Kind.random_value(self, edit rng: Rng) -> Value {
     :flag => :bool(rng.below(2) == 0)
     :stamp => :text("a{rng.below(3)}-Ü{rng.below(10)}")
     :digits => :text("{rng.below(10)}.50")
+    :price if rng.below(4) == 0 => number(rng.below(10))
+    :price => :text("{rng.below(10)}{pick(["", ".00", ".50", ".25"], edit rng)}")
     :code => :text("c{rng.below(3)}")
   }
 }
@@ -117,6 +119,7 @@ fn Readable.random_reading(self, edit rng: Rng) -> Mapping {
   match @shape {
     :scalar(:stamp) => :converted(@source, random_text_conversion(edit rng))
     :scalar(:digits) => :converted(@source, :number)
+    :scalar(:price) => :converted(@source, :amount)
     :scalar(:code) => {
       results: List<Value> = [:text("on"), :null, pick([Value.null, number(7)], edit rng)]
       :converted(@source, :lookup(List.filled_by(3, at => Row {

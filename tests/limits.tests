@@ -32,8 +32,9 @@ pub fn Lesson.has_enough_evidence(self) -> Bool {
     and parts_of(conversion, @examples).all(part => removes_a_group_if_it_must(part))
 }
 
-// Whether the examples show each filter dropping an item, each optional field left out, and each
-// loop doing more than copy its list. If they don't, nothing suggests that there's anything to ask.
+// Whether the examples show each filter dropping an item, each optional field left out, each loop
+// doing more than copy its list, and each amount doing what neither a copy nor a number would. If
+// they don't, nothing suggests that there's anything to ask.
 pub fn Lesson.shows_every_choice(self) -> Bool {
   parts_of(@task.conversion, @examples).all(part => match part.mapping {
     :record(fields) => fields.all(field => {
@@ -43,6 +44,7 @@ pub fn Lesson.shows_every_choice(self) -> Bool {
       and part.sightings.any(
         seen => seen.value_of(part.mapping) != seen.value_of(:source(head.over))
       )
+    :converted(source, :amount) => part.needs_an_amount_of(source)
     :list(items) => not goes_along_a_row(part, items)
     else => true
   })

@@ -73,6 +73,13 @@ pub fn Part.sees_two_values(self, source: Source) -> Bool {
   values.any(value => value != values[0])
 }
 
+// Whether neither a copy nor `number` of the source would make what this part does.
+pub fn Part.needs_an_amount_of(self, source: Source) -> Bool {
+  [Mapping.source(source), :converted(source, :number)].all(other => {
+    @sightings.any(seen => (seen.place.make(other) catch _ { none }) != seen.value_of(@mapping))
+  })
+}
+
 pub fn Sighting.value_of(self, mapping: Mapping) -> Value {
   @place.make(mapping) catch e { panic("the mapping runs on its examples, but {e}") }
 }
