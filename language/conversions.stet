@@ -48,6 +48,8 @@ pub fn Conversion.apply(self, value: Value) -> Value? {
 
 // Drops the zeros at the end of the fraction, and the point if no digit is left after it.
 fn without_last_zeros(number: json.Number) -> json.Number {
+  claim result.source == amount_of(number.source)
+
   spelled = number.source.bytes
   exponent = spelled.find_where(byte => byte is 'e' | 'E') else spelled.size
   point = spelled[..exponent].find('.') else return number

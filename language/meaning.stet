@@ -310,6 +310,30 @@ pub proof fn a_code_with_no_row_is_refused(source: Source, rows: List<Row>, name
   }
 }
 
+// Nor is an amount ever rounded, however many digits it has.
+pub proof fn an_amount_keeps_its_value(source: Source, output: Value, names: [Binding]) {
+  claim if Mapping.converted(source, :amount).makes(output, names)
+      and value_of(source, names) is some(value)
+      and spelling_of(value) is some(given) {
+    output is :number(made) and has_the_same_digits(made.source, given)
+  }
+}
+
+// Whether two numbers have the same sign, whole part and exponent, and the same digit at each place
+// after the point.
+spec fn has_the_same_digits(a: [u8], b: [u8]) -> Bool {
+  a[..point_at(a)] == b[..point_at(b)]
+    and a[exponent_at(a)..] == b[exponent_at(b)..]
+    and every place: Int {
+      if place >= 1 { decimal_at(place, a) == decimal_at(place, b) }
+    }
+}
+
+// A place that isn't written holds a zero.
+spec fn decimal_at(place: Int, number: [u8]) -> u8 {
+  number[..exponent_at(number)].get(point_at(number) + place) else '0'
+}
+
 // Whether the source is copied, converted, joined or looped over, outside any optional field or
 // loop's body.
 pub spec fn Mapping.insists_on(self, source: Source) -> Bool {

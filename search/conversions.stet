@@ -2,6 +2,7 @@
 
 import unicode
 import ../language/mappings { Conversion, Source, Split, TextConversion, is_cut }
+import ../language/values { Value }
 import ./goals { Goal }
 
 // A conversion that fits. It's backed if there's enough evidence to pick it.
@@ -49,6 +50,12 @@ fn may_shorten_to(given: [u8], output: [u8]) -> Bool {
 // An amount is only considered if neither a copy nor `number` fits, or every quantity would be
 // doubted.
 fn number_or_amount(source: Source, goal: Goal) -> Conversion? {
+  claim if result is some(:amount) {
+    every case in goal.cases {
+      if case.scope.find(source) is some(:number(given)) { case.output == Value.number(given) }
+    }
+  }
+
   if all_texts(source, goal, (text, output) => text == output) { return :number }
 
   var changes = false
