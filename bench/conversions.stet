@@ -1,19 +1,30 @@
-// Times learning from three examples of 1,000 items that use all five conversions, in several
+// Times learning from three examples of 1,000 items that use all six conversions, in several
 // layouts. It fails as soon as one takes a second.
 
 import remap { Example }
 
 type Layout = records | filtered | keyed | columns
 
-const names: List<Text> = ["sku", "mail", "qty", "at", "status"]
+const names: List<Text> = ["sku", "mail", "qty", "at", "status", "price"]
 
 // The values of item `n`, as JSON, and what they become.
 fn given(n: Int) -> List<Text> {
-  ["\"s{n}\"", "\"U{n}@X.org\"", "\"{n % 499}.50\"", "\"{day(n)}T10:00Z\"", "\"c{n % 9}\""]
+  [
+    "\"s{n}\"",
+    "\"U{n}@X.org\"",
+    "\"{n % 499}.50\"",
+    "\"{day(n)}T10:00Z\"",
+    "\"c{n % 9}\"",
+    price(n),
+  ]
 }
 
 fn wanted(n: Int) -> List<Text> {
-  ["\"S{n}\"", "\"u{n}@x.org\"", "{n % 499}.50", "\"{day(n)}\"", "\"R{n * 7 % 9}\""]
+  ["\"S{n}\"", "\"u{n}@x.org\"", "{n % 499}.50", "\"{day(n)}\"", "\"R{n * 7 % 9}\"", "{n % 311}"]
+}
+
+fn price(n: Int) -> Text {
+  if n % 7 == 0 { "{n % 311}" } else { "\"{n % 311}.00\"" }
 }
 
 fn day(n: Int) -> Text { "2026-{(1 + n % 12).zero_pad(2)}-{(1 + n % 28).zero_pad(2)}" }
@@ -53,7 +64,8 @@ fn main() -> u8 {
     Console.print("{layout.name}: {time}")
 
     shown = "{learned.mapping}"
-    uses_all = ["upper(", "lower(", "number(", "part(", "lookup("].all(call => shown.contains(call))
+    calls = ["upper(", "lower(", "number(", "amount(", "part(", "lookup("]
+    uses_all = calls.all(call => shown.contains(call))
     if time >= 1s or not uses_all { return 1 }
   }
 
