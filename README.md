@@ -55,6 +55,7 @@ A `Mapping` is a plain variant that you can match on or build ([language/mapping
 | A copy | `input.customer.id`, `input.phones[0]` |
 | A text in another case, by Unicode's full rules | `upper(input.cur)`, `lower(input.mail)` |
 | The number in a text that's exactly a JSON number, as it's spelled | `number(input.qty)` |
+| The same, or a number, without the zeros that end its fraction | `amount(input.price)` |
 | A part of a text, which is split at every cut | `part(input.at, "T", 1 of 2)` |
 | The result in a code's row of a table | `lookup(input.st, "paid" => "P", "open" => "O")` |
 | A constant | `"slip"` |
@@ -68,14 +69,24 @@ A `Mapping` is a plain variant that you can match on or build ([language/mapping
 
 These nest. Arithmetic, counts, sorting, flattening and splitting a text into a list aren't among them, so an output that needs one is reported as a gap. Doubts only cover what's in the table, and [NOTES.md](NOTES.md) lists the rivals that are left out.
 
-**Conversions** are `upper`, `lower`, `number`, `part` and `lookup`. Build one as `Mapping.converted(source, :upper)` ([language/conversions.stet](language/conversions.stet)). Each reads one source, and can stand wherever a copy can. They don't nest, and filters and keys don't use them.
-- The first four take a text. Null stays null, and anything else is refused. `upper`, `lower` and `part` can also be pieces of a join, which refuses null.
+**Conversions** are `upper`, `lower`, `number`, `amount`, `part` and `lookup`. Build one as `Mapping.converted(source, :upper)` ([language/conversions.stet](language/conversions.stet)). Each reads one source, and can stand wherever a copy can. They don't nest, and filters and keys don't use them.
+- All but `lookup` take a text, and `amount` also takes a number. Null stays null, and anything else is refused. `upper`, `lower` and `part` can also be pieces of a join, which refuses null.
+- `number` turns `"12.50"` into `12.50`. `amount` turns it into `12.5`, and `"7.00"` into `7`. It keeps the sign, the whole part and any exponent as they're spelled, and never rounds.
 - A cut is `T` or one separator, which is a single character. A text with any other count of parts is refused.
 - A table's codes and results are texts, numbers, flags or null. Codes match as a filter's values do, and one with no row is refused.
 - A conversion is only considered if it changes some example's value. It adds one to its source's size, and a table adds one more for each row.
 - A part needs two different texts at its source. With just one it's still shown as a rival, though not in a join.
 - A table needs two different results, and each row has to be shown by two different example inputs. Two items of one example aren't enough. No row may only respell a number, as `1.0 => 1` does.
 - A join that has a part is a last resort, and a table is one after that. Neither is picked or shown as a rival if something else explains that output, or an output around it. So you aren't asked about them either.
+
+**Whether you get `number` or `amount`** depends on what the examples show at that source. `amount` is only considered if neither a copy nor `number` fits, so otherwise it isn't a rival either, and you aren't asked about it. If your prices should lose their zeros, show one that does.
+
+| In the examples | You get |
+|-|-|
+| Only numbers, which keep their spelling | A copy |
+| Only texts, which keep their spelling, as in `"12.75"` → `12.75` | `number`, which turns a later `"1.10"` into `1.10` |
+| A text that loses zeros, or both texts and numbers, and no output whose fraction ends in a zero | `amount` |
+| Any *number* that loses zeros, as in `7.0` → `7` | Neither, since an input of 1.0 never explains an output of 1. Write it as `"7.0"` in the example, or build the `amount` by hand. Either then turns `7.0` into `7`. |
 
 **A table can still fit by chance.** With few examples, an unrelated field that has two or three values may happen to line up with an output. Read each table that you get.
 
@@ -113,7 +124,7 @@ That rule has a limit. Names that recur, or that come from the only record shown
 
 **Many groups have one rival fewer.** A grouping into `[paid, unpaid]` has a rival with a fixed position, and a filter, for each group, and a keyed record has one with fixed fields. If any example shows more than 50 groups there, that rival is dropped.
 
-**Speed.** Three examples with 1,000 items each usually take under 0.2 seconds, and so does one of 3,000 rows in 1,000 groups. With all five conversions they take under a second, and come closest to it as a record keyed by nearly 50 groups. Some take seconds, since their time grows with the square of their size:
+**Speed.** Three examples with 1,000 items each usually take under 0.2 seconds, and so does one of 3,000 rows in 1,000 groups. With all six conversions they usually take under a second, and about 1.3 seconds as a record keyed by nearly 50 groups. Some take seconds, since their time grows with the square of their size:
 - A long list from which just one item is kept or dropped.
 - Hundreds of groups that are refused, if there's one example or all have the same groups. One wrong cell in those 3,000 rows takes 25 seconds to report.
 - A list of hundreds of groups, if another column has one to three more different values than there are groups. Each filter that could drop the extra ones is tried.
@@ -134,6 +145,8 @@ The proofs cover calls that return, and don't rule out a panic.
 **Proved.**
 - `run` does what [language/meaning.stet](language/meaning.stet) defines, for every mapping and record. It refuses a record just when something that the mapping needs is missing, is of the wrong kind or differs within a group. Otherwise each copy, conversion, join, optional field, filter and group comes out as defined there. The definition shares the code that says when two keys are the same, and when two values match, and it relies on Stet's libraries for Unicode's cases and JSON's numbers. For keys, lists and records, that's only tested. So are the order of a record's fields, which one wins if a mapping that you built repeats a name, and the source and the output that a refusal names.
 - A strict filter, other than a test of presence, refuses a list in which any item lacks its field. Learning which filters are strict is only tested.
+- An amount has its source's sign, whole part and exponent, and the same digit at every place after the point, however many there are. So nothing is rounded.
+- The step that decides whether a source is an amount never says so if one of its numbers would be respelled. That you're shown no other amount, and that a copy and `number` come first, are only tested.
 - A table refuses a code that has no row.
 - The step that builds a table, other than to give a gap its reason, only returns one if each row is shown at two places that are marked as coming from different inputs. Marking them, and that you're shown no other table, are only tested.
 - A mapping's `size` is the count of its parts that NOTES.md gives.
@@ -145,6 +158,7 @@ The proofs cover calls that return, and don't rule out a panic.
 | What | How |
 |-|-|
 | Rivals fit the examples, and 1.0 doesn't explain 1 | On drawn mappings. Rivals are also tried on random records. |
+| An amount is only learned where it's needed | On drawn mappings, and on every pair from a list of odd spellings, as texts and as numbers. |
 | Twin fields are reported | Every field gets a twin, and each source, conversion, joined piece, list, filter and key has to be doubted. |
 | A filter doesn't guess | On drawn records with holes, no mapping or rival judges an item that lacks a filter's field, unless that filter met one in the examples. Just those filters are marked, or test presence. |
 | A copy doesn't leak unasked | Passwords are put at any depth in drawn inputs. If a copy passes one on, within the limit above, the input has to be asked about. |
@@ -153,7 +167,7 @@ The proofs cover calls that return, and don't rule out a panic.
 | Conversions crowd nothing out | Drawn examples that are learned without conversions are learned with them, by a mapping that's no larger. If they're learned without a last resort, no rival has one. |
 | A gap's reason is right | A drawn mapping is never `no_mapping`, and nor is a gap in an output that's explained without a table once every example is shown twice. Two unrelated texts at one path always are. The mapping behind a `seen_once` for the whole output has to fit. |
 | The examples' order doesn't matter | Shuffling them changes neither whether a mapping is found nor its size. |
-| Rivals don't swamp memory or time | On wide lists and records, and on each side of 50 groups. [test/groups.sh](test/groups.sh) gives the built package a second for 1,000 groups, and [test/conversions.sh](test/conversions.sh) gives it one for 3,000 items with all five conversions. |
+| Rivals don't swamp memory or time | On wide lists and records, and on each side of 50 groups. [test/groups.sh](test/groups.sh) gives the built package a second for 1,000 groups, and [test/conversions.sh](test/conversions.sh) gives it one for 3,000 items with all six conversions. |
 | The intended mapping is found | With enough evidence, a drawn mapping or one that's no larger is learned. Once the examples show each filter and optional field at work, answering the questions makes it right on every input offered, other than one that a filter has to refuse. For a fixed list of loops, it's right or it refuses. If the drawn mapping has a last resort, something has to be learned, but it needn't be as small or be right on new inputs. |
 
 The tests that expect a mapping to be found keep to the limits in NOTES.md, which [tests/limits.tests](tests/limits.tests) spells out. [tests/beyond.tests](tests/beyond.tests) has an example of each place where the search stops short. That list was drawn up by reading the search and trying random mappings, and isn't proved complete.
