@@ -146,7 +146,7 @@ The proofs cover calls that return, and don't rule out a panic.
 - `run` does what [language/meaning.stet](language/meaning.stet) defines, for every mapping and record. It refuses a record just when something that the mapping needs is missing, is of the wrong kind or differs within a group. Otherwise each copy, conversion, join, optional field, filter and group comes out as defined there. The definition shares the code that says when two keys are the same, and when two values match, and it relies on Stet's libraries for Unicode's cases and JSON's numbers. For keys, lists and records, that's only tested. So are the order of a record's fields, which one wins if a mapping that you built repeats a name, and the source and the output that a refusal names.
 - A strict filter, other than a test of presence, refuses a list in which any item lacks its field. Learning which filters are strict is only tested.
 - An amount has its source's sign, whole part and exponent, and the same digit at every place after the point, however many there are. So nothing is rounded.
-- The step that decides whether a source is an amount never says so if one of its numbers would be respelled. That you're shown no other amount, and that a copy and `number` come first, are only tested.
+- The step that decides whether a source is an amount never says so if an example has a number there and anything but that very number as its output. That you're shown no other amount, and that a copy and `number` come first, are only tested.
 - A table refuses a code that has no row.
 - The step that builds a table, other than to give a gap its reason, only returns one if each row is shown at two places that are marked as coming from different inputs. Marking them, and that you're shown no other table, are only tested.
 - A mapping's `size` is the count of its parts that NOTES.md gives.
