@@ -138,22 +138,33 @@ A text of hundreds of words, with few different ones, is worse if nothing else e
 The search has no limit of its own. Deep outputs over many lists of one length, and one-item lists that nest more than about 12 deep, can take exponential time. So give it a CPU limit if strangers supply the examples.
 
 ## What's proved, checked and tested
-The proofs cover calls that return, and don't rule out a panic.
+The proofs cover calls that return. They don't rule out a panic, or running out of time or memory. They start and end at a `Value`, so reading and printing JSON are only tested.
 
-**Checked on every call.** `learn` runs its mapping on every example before it returns it. It's proved that no mapping is returned without passing that check, and that passing it means giving each example's output, by the definition below.
+**Checked on every call.** The mapping that you get turns each example's input into exactly its output. `learn` runs it on every example first, and it's proved that no mapping is returned without passing that check.
 
-**Proved.**
-- `run` does what [language/meaning.stet](language/meaning.stet) defines, for every mapping and record. It refuses a record just when something that the mapping needs is missing, is of the wrong kind or differs within a group. Otherwise each copy, conversion, join, optional field, filter and group comes out as defined there. The definition shares the code that says when two keys are the same, and when two values match, and it relies on Stet's libraries for Unicode's cases and JSON's numbers. For keys, lists and records, that's only tested. So are the order of a record's fields, which one wins if a mapping that you built repeats a name, and the source and the output that a refusal names.
-- A strict filter, other than a test of presence, refuses a list in which any item lacks its field. Learning which filters are strict is only tested.
-- An amount has its source's sign, whole part and exponent, and the same digit at every place after the point, however many there are. So nothing is rounded.
-- The step that decides whether a source is an amount never says so if an example has a number there and anything but that very number as its output. That you're shown no other amount, and that a copy and `number` come first, are only tested.
+**Proved of running a mapping,** whether you learned it or built it:
+- `run` gives the output that [language/meaning.stet](language/meaning.stet) defines, for every copy, conversion, join, optional field, filter and group.
+- It refuses a record just when something that the mapping needs is missing, is of the wrong kind, can't be converted or compared, or differs within a group.
+- A strict filter refuses a list in which any item lacks its field, unless the filter is `is present` or `is absent`.
 - A table refuses a code that has no row.
-- The step that builds a table, other than to give a gap its reason, only returns one if each row is shown at two places that are marked as coming from different inputs. Marking them, and that you're shown no other table, are only tested.
+- An amount is never rounded. It has its source's sign, whole part and exponent, and the same digit at every place after the point.
 - A mapping's `size` is the count of its parts that NOTES.md gives.
-- The step that chooses a mapping for a part of the output picks the smallest of the candidates that have enough evidence, and the earliest of those that tie. It lists every other mapping that it was given as a rival, smallest first, and keeps the doubts inside the one that it picked. Finding the candidates, the order that they come in, showing the doubts inside the others, and passing each doubt on to you are only tested.
-- A question names one of your inputs, and has that input's disagreements. There's at least one, and each has at least two answers. There's no question only if no input has a disagreement. Working out the disagreements is only tested, against running each rival in full.
 
-**Only tested.** Besides their examples, the tests draw mappings, with and without conversions, and the shapes of their inputs, and judge mappings by a separate, plain way of running them ([tests/model.tests](tests/model.tests)).
+Those proofs rely on Stet's libraries for Unicode's cases and JSON's numbers. These details are only tested:
+- When two keys make one group, and when two lists or two records match.
+- The order of a record's fields, and which one wins if a mapping that you built repeats a name.
+- Which source and output a refusal names.
+
+**Proved of single steps in learning.** The search around these steps is only tested. So it isn't proved that you get the simplest mapping, that you're told of every doubt, that the rivals fit your examples, or that nothing is memorized.
+
+| Step | Proved | Only tested |
+|-|-|-|
+| Choosing a mapping for a part of the output | It picks the smallest candidate, and the earliest of those that tie. It keeps that one's doubts, and lists the other candidates as rivals, smallest first. | Finding the candidates, their order, which have enough evidence, and showing the doubts inside the rivals. |
+| Finding an amount | It finds none if an example's source is a number that changes on the way, as in `7.0` → `7`. | That a copy and `number` come first. |
+| Building a table | Each row was seen in two examples that are marked as having different inputs. | Marking them. |
+| Picking a question | It names one of your inputs, and has that input's disagreements. There's at least one, with two or more answers each. If any input has a disagreement, you're asked. | Working out the disagreements, and picking the input with the most. |
+
+**How the rest is tested.** Besides their examples, the tests draw mappings, with and without conversions, and the shapes of their inputs, and judge mappings by a separate, plain way of running them ([tests/model.tests](tests/model.tests)).
 
 | What | How |
 |-|-|
