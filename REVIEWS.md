@@ -50,3 +50,86 @@ Each of these follows README.md or NOTES.md, and could still hurt a user. In the
 4. **One null, or an empty list, lets a password through.** After `{"boss": null}` → `{"b": null}` and `{"boss": {"name": "Ada"}}` → `{"b": {"name": "Ada"}}`, a new `boss.password` is copied. So is anything inside a copied list that was always empty. Such records are common.
 5. **A twin of a field inside a copy isn't reported,** despite rule 2. `{"user": {"name": "Ada", "mail": "a@x"}, "login": "a@x"}` → `{"to": {"name": "Ada", "mail": "a@x"}}` never mentions `login`.
 6. **Two of README.md's slow cases are reached by small inputs.** With 30 fields that are each a one-item list, as XML converters write them (`"f0": ["v0"]` and so on), the output `{"n": [{"n": [{"n": [{"a": ["v0"], "b": ["v1"]}]}]}]}` takes 64 seconds. One example that joins a list of 3,000 numbers (`n * 7919 % 1000`) with commas takes 47 seconds and 2.2 GB to name its gap.
+
+## 2027-01-09, of c52ac39
+A second look at the same code, again through a caller of my own. I found three bugs, and none gives an output that misfits an example. I tried:
+- Inputs with several lists, outputs wrapped in one-item lists, trees up to 9 deep, matrices, parallel lists, records keyed by ids, and outputs that need sorting, flattening or counting.
+- About 55,000 drawn sets of examples with any shape, each also shuffled and with one example repeated. None panicked, no rival misfit, no question was wrong or missing, and shuffling never changed a mapping's size. It changed the gaps of 15 sets, where lists in the input lined up by chance.
+- About 10,000 drawn mappings that read a field with a twin. The twin was always reported.
+- About 40 odd cases by hand, such as huge numbers as keys and limits, and examples that contradict each other.
+
+### Bug 1: two small examples take minutes, if the output is wrapped in one-item lists
+**Input.** The examples are `product(1)` and `product(2)`. Each has a price for every currency, a title for every language and a count for every shop. The output reads none of those, and is wrapped as a webhook's message often is.
+
+```python
+def product(p):
+    i = {"sku": f"S{p}", "name": f"Thing {p}",
+         "prices": [{"cur": f"C{n}", "cents": 1000 * p + n} for n in range(40)],
+         "titles": [{"lang": f"L{n}", "text": f"title {p} {n}"} for n in range(30)],
+         "stock": [{"shop": f"W{n}", "left": 5000 * p + n} for n in range(25)]}
+    return i, {"entry": [{"changes": [{"items": [{"id": i["sku"], "label": i["name"]}]}]}]}
+```
+
+**Right answer.** `{entry: [{changes: [{items: [{id: input.sku, label: input.name}]}]}]}`, at once. README.md warns of many lists of one length, and of one-item lists about 12 deep. These are three lists of different lengths, and the output is three deep.
+
+**What `learn` did.**
+
+| Examples | Time |
+|-|-|
+| The two above (5 KB in all) | 57 s, for the right mapping |
+| The same, with each output put in `{"batch": [...]}` | No answer after 8 minutes, when I stopped it |
+| Just the first, or both without the three lists | 0.002 s or less |
+
+### Bug 2: a second list in the input costs a minute and over a gigabyte
+**Input.** One example, `shop(size, has_name)`, of an export that has its products beside its orders.
+
+```python
+def shop(size, has_name):
+    name = lambda n: f"Thing {n * 7919 % 100003}"
+    products = [{"sku": f"S{n}", "name": name(n), "cents": 100 + 7 * n, "shelf": "ABCDEFGH"[n % 8]}
+                for n in range(size)]
+    orders, output = [], []
+    for o in range(size):
+        ns = [(7 * o + k) % size for k in range(1 + o % 3)]
+        orders.append({"id": 9000 + o, "lines": [{"sku": f"S{n}", "qty": 1 + n % 5} for n in ns]})
+        items = [{"sku": f"S{n}", **({"name": name(n)} if has_name else {})} for n in ns]
+        output.append({"order": 9000 + o, "items": items})
+    return {"orders": orders, "products": products}, output
+```
+
+**Right answer.** The results below, in about the time that they take without `products`. README.md gives 0.2 seconds for inputs of this size, and a second list isn't among its slow cases. Wanting each line's name from the products is an ordinary first try.
+
+**What `learn` did.**
+
+| Example | Result | With `products` | Without |
+|-|-|-|-|
+| `shop(1000, True)` (224 KB) | A gap at `[*].items[*].name` | 82 s, 1.4 GB | 3.9 s, under 40 MB |
+| `shop(3000, False)` (566 KB) | The mapping, which never reads `products` | 15 s, 1.3 GB | 0.02 s, under 40 MB |
+
+### Bug 3: repeating an example changes a grouping's key, and removes the doubt about it
+**Input.** These two examples, and then the same with the second given twice.
+
+```text
+[{"team": "a", "lead": "Old", "on": false, "tags": ["x"]}, {"team": "a", "lead": "Ada", "on": true, "tags": ["x"]},
+ {"team": "a", "lead": "Ada", "on": true, "tags": ["x"]}, {"team": "b", "lead": "Max", "on": true, "tags": ["y"]}]
+  → [{"lead": "Ada", "tags": ["x"]}, {"lead": "Max", "tags": ["y"]}]
+[{"team": "c", "lead": "Tu", "on": true, "tags": ["p", "q"]}] → [{"lead": "Tu", "tags": ["p", "q"]}]
+```
+
+**Right answer.** The same both times, since a repeat shows nothing new. `.team` and `.lead` make the same groups of the kept items, so by rule 2 I should be told of both. But NOTES.md also says that this filter is neither picked nor shown before `by .team`, as it removes no whole team. Whichever rule wins, one of the two results breaks it.
+
+**What it did.** The new record has teams `d` and `e`, which are both on, with the lead `"Bo"` and the tags `["z"]`.
+
+| Examples | Mapping | On the new record |
+|-|-|-|
+| The two | `where .on == true by .team`, with `by .lead` as a rival | Two entries, and a question |
+| The second repeated | `where .on == true by .lead`, with no doubt | One entry, and no question |
+
+This is rare. In 3 of the drawn sets, a repeat changed the mapping's size, or whether there was one.
+
+### For the owner to decide
+Each of these follows README.md or NOTES.md, and could still hurt a user. In the first three, there's no doubt and no question.
+1. **This year gets written into a join.** `{"d": "2024-01-02", "id": 7}` → `"2024/7"` and `{"d": "2024-03-05", "id": 9}` → `"2024/9"` give `join("2024/", input.id)`, so an invoice of 2025 is numbered `"2024/3"`. The join with a part is a last resort, and so isn't a rival. Examples will often all come from one year.
+2. **A position is trusted though the record names it.** Two examples whose `t` is like `[{"k": "env", "v": "p"}, {"k": "app", "v": "w"}]`, with the output `{"e": "p"}`, give `input.t[0].v`. That takes the app for the environment if the tags come in another order. Likewise, rows under the header `["a", "b"]` are still read in that order under `["b", "a"]`.
+3. **An optional field is dropped if what holds its source changes kind.** `{n?: input.u.n}` turns `{"u": [{"n": "Ada"}]}` and `{"u": "Ada"}` into `{}`. Should those be refused?
+4. **A question about a long list of fixed length takes gigabytes, even with no inputs.** README.md only warns of its time. Two examples that zip `{"t": [0, 60, ...], "v": [...]}` into `[{"t": 0, "v": ...}, ...]`, with the same times and different values, are learned by position in under a second. `question([])` then takes 1.7 GB for 1,440 readings, and 7.4 GB for 3,000.
