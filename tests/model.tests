@@ -140,6 +140,14 @@ fn Place.look(self, source: Source) -> List<Value?> {
   named.values.map(value => part_at(source.path.steps, value))
 }
 
+// Whether the source is a position, and some list that it's read from has an item at the next one.
+pub fn Place.has_more_after(self, source: Source) -> Bool {
+  [.., :index(at)] = source.path.steps else return false
+  var next = source
+  next.path.steps[next.path.steps.size - 1] = :index(at + 1)
+  @look(next).any(value => value is not none)
+}
+
 pub fn Place.read(self, source: Source) -> Value fails RunError {
   found = @look(source)
   present = found.filter_map(value => value)
