@@ -1,7 +1,7 @@
 # Notes
 
 ## Open questions
-- **Should `amount` be learned from an example in which a number loses zeros, as in `{"p": 7.0}` → `{"n": 7}`?** Rule 8 forbids it, and the ticket that added `amount` didn't name that rule, so it's taken not to be. As with a table's rows, one such value keeps it out, even beside texts that fit, and `12.50` → `12.5` is one too. A text such as `"7.0"` is fine. An `amount` that was learned from other examples, or that you build, still turns a new record's `7.0` into `7`.
+None.
 
 ## Rules that must always hold
 1. The mapping that I get turns each of my example inputs into exactly its output.
@@ -19,6 +19,7 @@
 13. Every row of a table that I'm shown was seen in two different example inputs, and a code with no row is refused.
 14. Examples that would be learned without conversions are still learned, by a mapping that's no larger.
 15. An amount has exactly the value of its source, however many digits that has. Nothing is rounded.
+16. A list that goes on past a position with the limit (`input.log[1]$`) is refused, and never cut short.
 
 ## Other rules
 - The order of a record's fields doesn't matter.
@@ -28,6 +29,7 @@
 - A copy from a position that was seen too seldom to be picked is still shown as a rival, and so is such a filter if it keeps the same items as one with enough evidence. A constant that was seen once isn't.
 - A conversion is only considered if it changes some example's value. One of a position that was seen too seldom is still shown as a rival, and so is a part of just one text, though neither is in a join.
 - An `amount` is only considered if neither a copy nor `number` of the same source fits, so it's never their rival. It keeps the sign, the whole part and any exponent as they're spelled, so `"-0.0"` gives `-0`, and `"10.0E+10"` gives `10E+10`.
+- By rule 8, one number that loses zeros, as in `7.0` → `7` or `12.50` → `12.5`, keeps an `amount` out, even beside texts that fit.
 - A join that has a part is a last resort, and a table is one after that. Neither is picked or shown if something else explains that output, or an output around it. If two loops each need one at an output where the other doesn't, both stand. One gives way even to a constant that leaves a loop ignoring its item, or an optional record with no source, and the gap then says `no_mapping`.
 - A table has a row for each code that it met, in the order first met, and at least two different results. Its codes match 1 with 1.0, and its results keep their spelling. In one that you build, the first row that matches wins.
 - By rule 8, one row that only respells a number keeps a table out, in either direction. So `1 => 1.0, 2 => 0.9` isn't learned, though you can build it. A text such as `"1.0"` is a code like any other.
@@ -41,6 +43,7 @@
 - A filter is only considered if some example drops an item. A grouping into a list is only considered if some example merges items, or lists each group's members. Until then its gap can say `no_mapping`, since rule 10 is only about values that were seen once.
 - The search goes no further than README.md says. Two filters can still fit by chance, one before a grouping and one on its members.
 - A position is the first item of a list, or any item that some example shows as a text, a number, a flag or null. In a list of fixed length it can only be the latter. Only the outermost loop can be over a list that's reached by a position, and no loop is over a list that a loop around it is already walking, or that holds that one. Nor does a loop's body pick from those lists by position.
+- A position's limit goes by the lists that it was read from, so a longer row that a filter dropped doesn't lift it. In a group, every member's list counts. A refusal names the source without its mark.
 - A filter or a key only reads a position if the item is itself a list. So `where [1] == true` is found, and `where .at[1] == true` isn't.
 - A loop whose body ignores its item is only picked if it writes a keyed record, if a rival body reads the item, or if it has no filter or key and the examples' lengths differ.
 - A separator is one character: a space, a control, punctuation, or a mathematical sign, so the single example `5` → `"-5"` is learned. Any other character in a join, such as `$`, `€`, ★, ½, an emoji or an accent, needs two examples.

@@ -53,6 +53,7 @@ A `Mapping` is a plain variant that you can match on or build ([language/mapping
 | Kind | Example |
 |-|-|
 | A copy | `input.customer.id`, `input.phones[0]` |
+| A position that has to be the last in its list | `input.log[1]$` |
 | A text in another case, by Unicode's full rules | `upper(input.cur)`, `lower(input.mail)` |
 | The number in a text that's exactly a JSON number, as it's spelled | `number(input.qty)` |
 | The same, or a number, without the zeros that end its fraction | `amount(input.price)` |
@@ -91,6 +92,10 @@ These nest. Arithmetic, counts, sorting, flattening and splitting a text into a 
 **A table can still fit by chance.** With few examples, an unrelated field that has two or three values may happen to line up with an output. Read each table that you get.
 
 **A filter doesn't guess.** If an item lacks the field that a filter tests, the record is refused, and that source is named as missing. Null isn't missing. The exception is a filter that met such an item in the examples. It takes a missing field for null, and prints with a mark, as in `where .gift? == true`. `is present` and `is absent` never refuse and have no mark, so they're only learned if some example's item lacks the field. Otherwise you get `!= null` and `== null`. A `Filter` that you build takes a missing field for null, unless you set `is_strict`.
+
+**A list isn't cut short at its last position.** If a mapping or a rival makes an output from a position other than the first, and no list that it read there in the examples went on past that position, it refuses a list that does. That holds in a copy, a conversion, a join and a loop's body, and in an optional field the record is refused too. The problem is `:not_last`, and the refusal names the source and the output. Such a source has `is_last` set, and prints with a mark, as in `input.log[1]$`. It's no larger for that. A `Source` that you build has no limit unless you set it.
+
+Other positions are still trusted in a list of any length: the first, one that some example went past, and any that a filter or a key reads.
 
 **A copy is doubted if it could leak.** `input.user` would pass on a `password` that no example showed. So each copy in the chosen mapping that holds a record, at any depth, has one rival that spells it out, such as `{name: input.user.name, city: input.user.city}`. A list of records is spelled out by a list mapping, and a name that only some records had is optional. `question` then picks an input that has a new field there, and `replacing` with that rival keeps such fields out. `run` alone still copies them.
 
@@ -172,6 +177,7 @@ Those proofs rely on Stet's libraries for Unicode's cases and JSON's numbers. Th
 | An amount is only learned where it's needed | On drawn mappings, and on every pair from a list of odd spellings, as texts and as numbers. |
 | Twin fields are reported | Every field gets a twin, and each source, conversion, joined piece, list, filter and key has to be doubted. |
 | A filter doesn't guess | On drawn records with holes, no mapping or rival judges an item that lacks a filter's field, unless that filter met one in the examples. Just those filters are marked, or test presence. |
+| A list isn't cut short | On drawn rows that are made longer, no mapping or rival reads a later position from a list that goes on past it, unless one did in the examples. Just those sources have the limit. |
 | A copy doesn't leak unasked | Passwords are put at any depth in drawn inputs. If a copy passes one on, within the limit above, the input has to be asked about. |
 | Nothing is memorized | Each constant, word, position, part, row, filter and name in a mapping has its sightings counted. What counts as a separator is tried across Unicode. |
 | Gaps are named | Unrelated text is put at any depth, in a record, a list, a group or a join. |

@@ -19,8 +19,9 @@ pub type Mapping =
   | list(List<Mapping>)
   | for_each(Loop, Mapping)
 
-// A part of the input, or of what an enclosing loop has named.
-pub data Source { name: Text = input_name, path: Path = Path {} }
+// A part of the input, or of what an enclosing loop has named. If the path ends in a position and
+// the source `is_last`, a list that goes on past that position is refused.
+pub data Source { name: Text = input_name, path: Path = Path {}, is_last: Bool = false }
 
 // A joined source has to be a text or a number, and one that's converted has to be a text.
 pub type Piece = literal(Text) | source(Source) | converted(Source, TextConversion)

@@ -124,6 +124,7 @@ spec fn Conversion.rewrites(self, text: Text) -> [u8]? {
 
 // The value that a source stands for. In a group, all the members have to agree on it.
 spec fn value_of(source: Source, names: [Binding]) -> Value? {
+  if source.is_last and goes_on_past(source, names) { return none }
   named = try innermost(source.name, names)
   members = members_of(named) else return part_at(source.path.steps, named.value)
   first = try part_at(source.path.steps, try members.first())
@@ -139,6 +140,15 @@ spec fn is_there(source: Source, names: [Binding]) -> Bool {
   named = innermost(source.name, names) else return false
   any whole in members_of(named) else [named.value] {
     part_at(source.path.steps, whole) is not none
+  }
+}
+
+// Whether the source is a position in a list that has an item at the next one.
+spec fn goes_on_past(source: Source, names: [Binding]) -> Bool {
+  named = innermost(source.name, names) else return false
+  steps = source.path.steps
+  steps.last() is some(:index(at)) and any whole in members_of(named) else [named.value] {
+    part_at(steps[..steps.size - 1], whole) is some(:list(items)) and at + 1 < items.size
   }
 }
 

@@ -62,6 +62,12 @@ pub fn Path.overlaps(self, other: Path) -> Bool {
 // Returns the part of `whole` that the path leads to, if it has one.
 pub fn Path.find_in(self, whole: Value) -> Value? { follow(@steps, whole) }
 
+// Whether the path ends in a position, and the list there goes on past it.
+pub fn Path.has_more_after(self, whole: Value) -> Bool {
+  [.., :index(at)] = @steps else return false
+  follow(@steps[..@steps.size - 1], whole) is some(:list(items)) and items.size - 1 > at
+}
+
 // What a path means, for claims.
 pub spec fn part_at(steps: [Step], whole: Value) -> Value? {
   if steps.size == 0 { return whole }

@@ -3,7 +3,7 @@
 part of mappings
 
 pub Source is Shown {
-  fn text(self) -> Text { "{@name}{@path.suffix()}" }
+  fn text(self) -> Text { "{@name}{@path.suffix()}{if @is_last { "$" } else { "" }}" }
 }
 
 pub Loop is Shown {

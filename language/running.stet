@@ -15,6 +15,7 @@ pub table Problem  | description: Str {
   not_numeral      | "doesn't spell a number"
   wrong_part_count | "has the wrong number of parts"
   no_row           | "has no row in the table"
+  not_last         | "isn't the last item of its list"
 }
 
 pub RunError is Shown {
@@ -53,6 +54,7 @@ fn Scope.binding(self, name: Str) -> read Binding? {
 pub fn Scope.find(self, source: Source) -> Value? {
   claim identical(result, value_of(source, @bindings))
 
+  if source.is_last and @has_more_after(source) { return none }
   binding = try @binding(source.name)
   members = binding.members() else return source.path.find_in(binding.value)
   first = try source.path.find_in(members[0])
@@ -70,6 +72,15 @@ pub fn Scope.has(self, source: Source) -> Bool {
   binding = @binding(source.name) else return false
   members = binding.members() else return source.path.find_in(binding.value) is not none
   members.any(member => source.path.find_in(member) is not none)
+}
+
+// Whether the source is a position, and its list goes on past it. In a group, any member's may.
+pub fn Scope.has_more_after(self, source: Source) -> Bool {
+  claim result == goes_on_past(source, @bindings)
+
+  binding = @binding(source.name) else return false
+  members = binding.members() else return source.path.has_more_after(binding.value)
+  members.any(member => source.path.has_more_after(member))
 }
 
 // Whether a mapping reads sources, and none of them is there. If only some are missing, leaving
@@ -98,8 +109,13 @@ pub fn Mapping.outer_sources(self) -> List<Source> {
 }
 
 fn Scope.need(self, source: Source) -> Value fails RunError {
-  @find(source)
-    else fail RunError { source, problem: if @has(source) { :not_shared } else { :missing } }
+  @find(source) else fail RunError { source, problem: @problem_with(source) }
+}
+
+// Says why a source wasn't found.
+fn Scope.problem_with(self, source: Source) -> Problem {
+  if source.is_last and @has_more_after(source) { return :not_last }
+  if @has(source) { :not_shared } else { :missing }
 }
 
 fn Scope.convert(self, source: Source, conversion: Conversion) -> Value fails RunError {
@@ -112,7 +128,10 @@ pub fn Mapping.run(self, input: Value) -> Value fails RunError {
   claim succeeds == @accepts(input)
   claim if succeeds { @turns(input, result) }
 
-  @run_in(Scope.of_input(input))
+  // A refusal names a place in the record, which the limit is no part of.
+  @run_in(Scope.of_input(input)) catch e {
+    fail RunError { ..e, source: Source { ..e.source, is_last: false } }
+  }
 }
 
 fn Mapping.run_in(self, scope: Scope) -> Value fails RunError {

@@ -76,7 +76,8 @@ pub fn Goal.may_loop_over(self, list: Source) -> Bool {
   (is_outermost or not list.has_position()) and not @walked.any(walked => list.holds(walked))
 }
 
-// Returns the sources whose value in one case passes a test, likeliest first.
+// Returns the sources whose value in one case passes a test, likeliest first. Every source in a
+// mapping comes from here, so this is where a position gets its limit.
 pub fn Goal.sources_where(self, passes: fn(Value) -> Bool, case: Size = 0) -> List<Source> {
   var found = List<Source>()
   for binding in reverse @cases[case].scope.bindings {
@@ -91,7 +92,16 @@ pub fn Goal.sources_where(self, passes: fn(Value) -> Bool, case: Size = 0) -> Li
     found.append(in_binding)
   }
 
+  for edit source in found { source.is_last = @is_always_last(source) }
   found
+}
+
+// If no list went on past a position, the examples can't say what a longer one should become. The
+// first position is meant for lists of any length.
+fn Goal.is_always_last(self, source: Source) -> Bool {
+  source.path.steps.last() is some(:index(at))
+    and at > 0
+    and not @cases.any(case => case.scope.has_more_after(source))
 }
 
 fn Goal.is_named_like(self, source: Source) -> Bool {

@@ -84,7 +84,7 @@ test "an amount is found with an exponent, and with null in the examples" {
 
 test "an amount comes before a table" {
   expect report([`[1, "1.0"] -> 1`, `[2, "2.0"] -> 2`, `[2, "1.0"] -> 1`, `[1, "2.0"] -> 2`])
-    == [`amount(input[1])`]
+    == [`amount(input[1]$)`]
 }
 
 test "a price that's rounded, or that keeps a zero, isn't an amount" {

@@ -3,8 +3,9 @@
 import random { Rng }
 import remap { Example, Mapping, Source, Value }
 import ./drawing { random_task }
-import ./model
+import ./helpers { outcome }
 import ./parts { Part, parts_of }
+import ./running { outcome_by_model }
 
 // Turns each record of plain values into a row, so that most of what's read is a position.
 fn with_rows(value: Value) -> Value {
@@ -71,6 +72,28 @@ test "no mapping or rival converts a record by cutting a list short" (seed: u64,
         _ = mapping.run(input) catch _ { continue }
         expect not cuts_short(mapping, given, input)
       }
+    }
+  }
+}
+
+test "a source has the limit just if it's a later position that no list went past" (
+  seed: u64,
+  converts: Bool,
+) {
+  var rng = random.new(seed)
+  for _ in 0..10 {
+    given = examples_with_rows(edit rng, converts)
+    learned = remap.learn(given) catch _ { continue }
+    input = lengthened(given[0].input, 3, edit rng)
+    for mapping in [learned.mapping] + learned.rivals().first_items(30) {
+      for part in parts_of(mapping, given) {
+        for source in part.sources() {
+          expect source.is_last
+            == (is_a_later_position(source) and not part.meets_more_after(source))
+        }
+      }
+
+      expect outcome(mapping, "{input}") == outcome_by_model(mapping, input)
     }
   }
 }

@@ -54,7 +54,7 @@ test "a copied list isn't doubted for being a loop too" {
 test "a list of fixed length is made from fields, constants or a row's positions" {
   expect report([`{"x": 1, "y": 2} -> [2, 1, 0]`, `{"x": 3, "y": 4} -> [4, 3, 0]`])
     == [`[input.y, input.x, 0]`]
-  expect report([`[1, 2] -> [2, 1]`, `[3, 4] -> [4, 3]`]) == [`[input[1], input[0]]`]
+  expect report([`[1, 2] -> [2, 1]`, `[3, 4] -> [4, 3]`]) == [`[input[1]$, input[0]]`]
 }
 
 test "a row that a loop explains isn't doubted for being picked by position" {

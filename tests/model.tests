@@ -19,7 +19,8 @@ pub fn Place.inside(self, step: Step, names: List<Named> = []) -> Place {
 }
 
 fn Place.refusal(self, source: Source, problem: Problem) -> RunError {
-  RunError { output: Path { steps: @output }, source, problem }
+  place = Source { name: source.name, path: source.path }
+  RunError { output: Path { steps: @output }, source: place, problem }
 }
 
 pub fn run(mapping: Mapping, input: Value) -> Value fails RunError {
@@ -149,6 +150,7 @@ pub fn Place.has_more_after(self, source: Source) -> Bool {
 }
 
 pub fn Place.read(self, source: Source) -> Value fails RunError {
+  if source.is_last and @has_more_after(source) { fail @refusal(source, :not_last) }
   found = @look(source)
   present = found.filter_map(value => value)
   if present.is_empty() { fail @refusal(source, :missing) }

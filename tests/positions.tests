@@ -1,13 +1,14 @@
 // A list that goes on past the last position that the examples showed is refused, and not cut
 // short.
 
-import remap { Value }
+import remap { Field, Mapping, Path, Source, Value }
 import ./helpers { learn, outcome }
 
 const past = "isn't the last item of its list"
 
 test "a join of two positions refuses a third item" {
   learned = learn([`{"tags": ["a", "b"]} -> {"t": "a,b"}`, `{"tags": ["c", "d"]} -> {"t": "c,d"}`])
+  expect "{learned.mapping}" == `{t: join(input.tags[0], ",", input.tags[1]$)}`
   expect learned.doubts == [] and learned.mapping.size() == 7
   expect outcome(learned.mapping, `{"tags": ["e", "f"]}`) == `{"t":"e,f"}`
   expect outcome(learned.mapping, `{"tags": ["e", "f", "g"]}`)
@@ -86,4 +87,15 @@ test "a rival has the limit too, so a longer list is asked about" {
   expect learned.rivals().map(rival => outcome(rival, longer))
     == ["can't make .: input.log[1] {past}"]
   expect learned.question([Value.parse(longer)]) is not none
+}
+
+test "a position that's built by hand has no limit, unless it's given one" {
+  trusting = Source { path: Path { steps: [:index(1)] } }
+  limited = Mapping.source(Source { ..trusting, is_last: true })
+  expect ["{trusting}", "{limited}"] == ["input[1]", "input[1]$"]
+  expect limited.size() == Mapping.source(trusting).size()
+  expect outcome(:source(trusting), `[1, 2, 3]`) == "2"
+
+  optional = Mapping.record([Field { name: "v", mapping: limited, is_optional: true }])
+  expect outcome(optional, `[1, 2, 3]`) == "can't make .v: input[1] {past}"
 }

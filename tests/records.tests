@@ -48,14 +48,14 @@ test "a position in a list is a rival at once, but is only picked after two valu
   expect report([`{"main": "a", "all": ["a"]} -> "a"`])
     == [`input.main`, `. is input.main, but could be input.all[0]`]
   expect gaps([`[3, 4] -> {"y": 4}`]) == [".y seen_once"]
-  expect report([`[3, 4] -> {"y": 4}`, `[5, 6] -> {"y": 6}`]) == [`{y: input[1]}`]
+  expect report([`[3, 4] -> {"y": 4}`, `[5, 6] -> {"y": 6}`]) == [`{y: input[1]$}`]
 }
 
 test "a cell that's null in one row and a record in another is copied, whichever comes first" {
   blank = `["a", null] -> {"at": null}`
   filled = `["b", {"x": 1}] -> {"at": {"x": 1}}`
-  expect report([blank, filled]) == [`{at: input[1]}`]
-  expect report([filled, blank]) == [`{at: input[1]}`]
+  expect report([blank, filled]) == [`{at: input[1]$}`]
+  expect report([filled, blank]) == [`{at: input[1]$}`]
 }
 
 test "every unexplained output is named by its path" {

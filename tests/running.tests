@@ -62,7 +62,7 @@ test "a test of presence never refuses, and has no mark, even if it's strict" {
   expect outcome(keeping(absent), `[{"n": 1}, {}, {"n": null}]`) == `[{},{"n":null}]`
 }
 
-fn outcome_by_model(mapping: Mapping, input: Value) -> Text {
+pub fn outcome_by_model(mapping: Mapping, input: Value) -> Text {
   output = model.run(mapping, input) catch e { return "{e}" }
   "{output}"
 }

@@ -75,5 +75,5 @@ test "a position counts against a loop too, in its list, its filter or its key" 
 
   expect learn([`[["a", 1], ["b", 2], ["a", 3]] -> ["a", "b"]`]).mapping.size() == 5
   expect report([`[[true, 1, 1], null, [true, 2, 2]] -> [1, 2]`]).last()
-    == `[*] is item[1], but could be item[2]`
+    == `[*] is item[1], but could be item[2]$`
 }
