@@ -1,0 +1,45 @@
+// Learns within a limit on time and memory, for the programs in this folder.
+
+import remap { Example }
+import tasks
+import unix { Process }
+
+const most_memory = 200_000_000
+
+pub type Miss = wrong_answer(List<Text>) | too_slow | too_much_memory
+
+// These write JSON with single quotes and angle brackets, which saves escaping.
+pub fn list(items: [Text]) -> Text { "[{items.join(",")}]" }
+
+pub fn example(input: Str, output: Str) -> Example {
+  Example.parse(json_of(input), json_of(output))
+}
+
+fn json_of(text: Str) -> Text { text.replace("'", `"`).replace("<", `{`).replace(">", `}`) }
+
+// Returns the mapping followed by each doubt, or else each gap's path and reason.
+pub fn report(examples: [Example]) -> List<Text> {
+  learned = remap.learn(examples) catch e {
+    :unexplained(gaps) = e else panic("there are examples")
+    return gaps.map(gap => "{gap.path} {gap.reason.name}")
+  }
+
+  ["{learned.mapping}"] + learned.doubts.map(doubt => "{doubt}")
+}
+
+// Fails unless the examples give that report in time, and the program has stayed under 200 MB.
+pub fn check(name: Str, examples: [Example], limit: Duration, expected: [Text]) {
+  start = Clock.monotonic()
+  found = tasks.isolated(
+    limits: tasks.Limits { cpu: :total(limit) },
+    () => report(examples),
+  ) catch tasks.StopReport(_) {
+    Console.print("{name}: stopped after {limit}")
+    fail Miss.too_slow
+  }
+
+  :ok(_, _, peak) = Process.resource_usage() else panic("a program can read its own usage")
+  Console.print("{name}: {Clock.monotonic() - start}, {peak / 1_000_000} MB so far")
+  if found != expected { fail Miss.wrong_answer(found) }
+  if peak >= most_memory { fail Miss.too_much_memory }
+}
