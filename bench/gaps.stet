@@ -1,5 +1,6 @@
 // Times naming the one gap in a few orders, whose totals nothing explains.
 
+import remap { Example }
 import ./timing { check, example, list }
 
 fn depot(line: Int) -> Text { ["A", "B"][line % 2] }
@@ -30,18 +31,63 @@ fn orders(count: Int) -> Text {
   list(List.filled_by(count, at => "<'id':{100 + at},'lines':{written(lines_of(at))}>"))
 }
 
-fn slips(count: Int) -> Text {
-  list(
-    List.filled_by(
-      count,
-      at => "<'id':{100 + at},'pick':{by_depot(lines_of(at))},'total':{777 + 37 * at}>",
-    )
-  )
+// How a slip lays out its order's lines.
+type Layout = shelves_in_depots | shelves | keyed_by_depot
+
+fn Layout.pick(self, lines: [Int]) -> Text {
+  match self {
+    :shelves_in_depots => by_depot(lines)
+    :shelves => by_shelf(lines)
+    :keyed_by_depot => {
+      depots = lines.group_by(n => depot(n)).map((name, own) => "'{name}':{by_shelf(own)}")
+      "<{depots.join(",")}>"
+    }
+  }
+}
+
+fn Layout.slips(self, count: Int) -> Text {
+  list(List.filled_by(count, at => {
+    "<'id':{100 + at},'pick':{@pick(lines_of(at))},'total':{777 + 37 * at}>"
+  }))
+}
+
+// Where the slips are. Wherever just one example shows them, they could all be constants.
+table Around         | gaps: List<Text> {
+  alone              | ["[*].total seen_once"]
+  optional           | [".all[*].total seen_once"]
+  in_a_loop          | ["[*].all[*].total seen_once"]
+  optional_in_a_loop | ["[*].all[*].total seen_once"]
+  beside_another_gap | [".all[*].total seen_once", ".code no_mapping"]
+  contradicted       | ["[*].total no_mapping"]
+}
+
+fn Around.examples(self, orders: Str, slips: Str) -> List<Example> {
+  input = "<'orders':{orders}>"
+  match self {
+    :alone => [example(input, slips)]
+    :optional => [example(input, "<'all':{slips}>"), example("<>", "<>")]
+    :in_a_loop => [example("[{input}]", "[<'all':{slips}>]"), example("[]", "[]")]
+    :optional_in_a_loop => [
+      example("[<'k':'a','orders':{orders}>,<'k':'b'>]", "[<'k':'a','all':{slips}>,<'k':'b'>]"),
+    ]
+    :beside_another_gap => [
+      example(input, "<'all':{slips},'code':'x'>"),
+      example("<>", "<'code':'y'>"),
+    ]
+    :contradicted => [example(input, slips), example(input, slips.replace(":777>", ":5>"))]
+  }
 }
 
 fn main() {
   for count in [8, 30] {
-    given = example("<'orders':{orders(count)}>", slips(count))
-    check("{count} orders", [given], 2s, ["[*].total seen_once"])
+    given = Around.alone.examples(orders(count), Layout.shelves_in_depots.slips(count))
+    check("{count} orders", given, 2s, ["[*].total seen_once"])
+  }
+
+  for layout in Layout.all {
+    for around in Around.all {
+      given = around.examples(orders(12), layout.slips(12))
+      check("{layout.name}, {around.name}", given, 2s, around.gaps)
+    }
   }
 }
