@@ -70,6 +70,30 @@ pub fn Explanation.converts(self) -> Bool {
     or @doubts.any(doubt => doubt.rivals.any(rival => reach_of(rival) is not :plain))
 }
 
+// Whether the mapping or any of its rivals has a source that starts at `name`.
+pub fn Explanation.reads(self, name: Str) -> Bool {
+  @mapping.reads(name) or @doubts.any(doubt => doubt.rivals.any(rival => rival.reads(name)))
+}
+
+// Keeps just enough of the rivals that `converts`, and `reads` for these names, answer as before.
+pub fn Explanation.abridged(self, names: [Text]) -> Explanation {
+  var kept = Explanation { mapping: @mapping }
+  for doubt in @doubts {
+    for rival in doubt.rivals {
+      is_needed = names.any(name => rival.reads(name) and not kept.reads(name))
+        or (reach_of(rival) is not :plain and not kept.converts())
+      if not is_needed { continue }
+      if kept.doubts.last()?.path != doubt.path {
+        kept.doubts.push(Doubt { path: doubt.path, chosen: doubt.chosen, rivals: [] })
+      }
+
+      kept.doubts[kept.doubts.size - 1].rivals.push(rival)
+    }
+  }
+
+  kept
+}
+
 // Makes rivals of another explanation of the same output, and of its rivals.
 pub fn Explanation.doubted_for(take self, other: Explanation) -> Explanation {
   known = [@mapping] + @rivals()

@@ -38,6 +38,13 @@ pub fn Goal.backs_constants(self) -> Bool { @may_memorize or @has_two_inputs() }
 
 pub fn Goal.has_two_inputs(self) -> Bool { @cases.any(case => case.origin != @cases[0].origin) }
 
+pub fn Goal.never_varies(self) -> Bool { @cases.all(case => case.output == @cases[0].output) }
+
+// Returns the names that the loops around this part have given.
+pub fn Goal.loop_names(self) -> List<Text> {
+  @cases[0].scope.bindings[1..].map(binding => binding.name)
+}
+
 // A position in a list is only trusted once it has predicted two different values.
 pub fn Goal.backs_source(self, source: Source) -> Bool {
   if @may_memorize or not source.has_position() { return true }

@@ -22,7 +22,10 @@ pub fn explain(goal: Goal) -> Explanation? {
   copied = copies(goal)
   var surveys = copy goal.surveys
   found = alignments(apart_from(copied, goal), edit surveys)
-  explain_from(Leads { copied, alignments: found, surveys }, goal)
+  explained = try explain_from(Leads { copied, alignments: found, surveys }, goal)
+
+  // Once anything can be a constant, rivals multiply at each level. Nobody is shown these.
+  if goal.may_memorize { explained.abridged(goal.loop_names()) } else { explained }
 }
 
 fn apart_from(copied: [Source], goal: Goal) -> Goal {
@@ -55,6 +58,12 @@ fn explain_from(leads: Leads, goal: Goal) -> Explanation? {
   for alignment in leads.alignments {
     body = loop_body(alignment, rest) else {
       refused.push(alignment)
+      continue
+    }
+
+    if goal.may_memorize {
+      mapping = Mapping.for_each(alignment.heads[0], body.mapping)
+      candidates.push(Explanation { mapping, doubts: body.doubts_under(:any_entry) })
       continue
     }
 
@@ -195,7 +204,7 @@ fn add_conversions(goal: Goal, edit candidates: List<Explanation>, edit unbacked
 // A constant with parts is found a part at a time, so that each part can have its own rivals.
 fn constant(goal: Goal) -> Mapping? {
   value = goal.cases[0].output
-  is_shared = value.part_count() == 0 and goal.cases.all(case => case.output == value)
+  is_shared = value.part_count() == 0 and goal.never_varies()
   if is_shared and goal.backs_constants() { Mapping.constant(value) } else { none }
 }
 
@@ -227,8 +236,9 @@ fn record(goal: Goal) -> Explanation? {
   if not goal.backs_names() { return none }
 
   var fields = List<Field>(), doubts = List<Doubt>()
-  for part in try goal.field_goals() {
-    found = try explain(part)
+  parts = try goal.field_goals()
+  for at, found in try explain_each(parts, goal) {
+    part = parts[at]
     doubts.append(found.doubts_under(:field(part.name)))
     fields.push(Field { name: part.name, mapping: found.mapping, is_optional: part.is_optional })
   }
@@ -238,13 +248,35 @@ fn record(goal: Goal) -> Explanation? {
 
 fn fixed_list(goal: Goal) -> Explanation? {
   var items = List<Mapping>(), doubts = List<Doubt>()
-  for at, part in try goal.item_goals() {
-    found = try explain(part)
+  for at, found in try explain_each(try goal.item_goals(), goal) {
     doubts.append(found.doubts_under(:index(at)))
     items.push(found.mapping)
   }
 
   if items.is_empty() { none } else { Explanation { mapping: :list(items), doubts } }
+}
+
+// Explains each field or position of `whole`. A search that may memorize only has to find some
+// mapping, so once that reads all that it must, a part that never varies is just written out.
+fn explain_each(parts: [Goal], whole: Goal) -> List<Explanation>? {
+  var found = List<Explanation>()
+  var reads_enough = whole.loop_names().is_empty() and whole.left_out.is_empty()
+  for part in parts {
+    if whole.may_memorize and reads_enough and not part.is_optional and part.never_varies() {
+      found.push(Explanation { mapping: :constant(part.cases[0].output) })
+      continue
+    }
+
+    own = try explain(part)
+    if whole.may_memorize and not reads_enough {
+      reads_enough =
+        whole.loop_names().all(name => own.reads(name)) and is_left_out_rightly(own.mapping, whole)
+    }
+
+    found.push(own)
+  }
+
+  found
 }
 
 // If only lone names stopped a loop, then the list's entries are one place. Giving each position
