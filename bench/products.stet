@@ -3,7 +3,19 @@
 import remap { Example }
 import ./timing { check, example, list }
 
-data Shop { size: Int, wants_names: Bool }
+// If every order has as many lines, their count doesn't rule out a loop over the products. There
+// are as many shelves as `eight` has lines.
+type Lines = one_to_three | two | eight
+
+// Which name the products are read by: the input's, of one or of two examples, or a loop's item's.
+type Setting = one_example | two_examples | in_a_loop
+
+data Shop {
+  size: Int,
+  wants_names: Bool,
+  lines: Lines = :one_to_three,
+  setting: Setting = :one_example,
+}
 
 fn name(product: Int) -> Text { "Thing {7_919 * product % 100_003}" }
 
@@ -14,18 +26,26 @@ fn Shop.products(self) -> Text {
 }
 
 fn Shop.bought_in(self, order: Int) -> List<Int> {
-  List.filled_by(1 + order % 3, at => (7 * order + at) % @size)
+  count = match @lines {
+    :one_to_three => 1 + order % 3
+    :two => 2
+    :eight => 8
+  }
+
+  List.filled_by(count, at => (7 * order + at) % @size)
 }
 
-fn Shop.orders(self) -> Text {
-  list(List.filled_by(@size, order => {
+fn Shop.input(self, orders: [Int]) -> Text {
+  written = orders.map(order => {
     lines = @bought_in(order).map(n => "<'sku':'S{n}','qty':{1 + n % 5}>")
     "<'id':{9_000 + order},'lines':{list(lines)}>"
-  }))
+  })
+
+  "<'orders':{list(written)},'products':{@products()}>"
 }
 
-fn Shop.output(self) -> Text {
-  list(List.filled_by(@size, order => {
+fn Shop.output(self, orders: [Int]) -> Text {
+  list(orders.map(order => {
     items = @bought_in(order).map(n => {
       if @wants_names { "<'sku':'S{n}','name':'{name(n)}'>" } else { "<'sku':'S{n}'>" }
     })
@@ -35,15 +55,32 @@ fn Shop.output(self) -> Text {
 }
 
 fn Shop.examples(self) -> List<Example> {
-  [example("<'orders':{@orders()},'products':{@products()}>", @output())]
+  all = List.filled_by(@size, order => order)
+  match @setting {
+    :one_example => [example(@input(all), @output(all))]
+    :two_examples => [all[..20], all[20..]].map(own => example(@input(own), @output(own)))
+    :in_a_loop => [example("[{@input(all)}]", "[<'all':{@output(all)}>]")]
+  }
+}
+
+fn Shop.expected(self) -> Text {
+  match (@wants_names, @setting) {
+    (true, :in_a_loop) => "[*].all[*].items[*].name seen_once"
+    (true, :one_example) => "[*].items[*].name seen_once"
+    (true, :two_examples) => "[*].items[*].name no_mapping"
+    (false, :in_a_loop) => `[for item in input: {all: [for item2 in item.orders: {order: item2.id, items: [for item3 in item2.lines: {sku: item3.sku}]}]}]`
+    (false, _) => `[for item in input.orders: {order: item.id, items: [for item2 in item.lines: {sku: item2.sku}]}]`
+  }
 }
 
 fn main() {
-  check("3,000 orders", Shop { size: 3_000, wants_names: false }.examples(), 1s, [
-    `[for item in input.orders: {order: item.id, items: [for item2 in item.lines: {sku: item2.sku}]}]`,
-  ])
+  for lines in Lines.all {
+    for setting in Setting.all {
+      mapped = Shop { size: 3_000, wants_names: false, lines, setting }
+      check("{lines.name}, {setting.name}", mapped.examples(), 1s, [mapped.expected()])
 
-  check("1,000 orders with names", Shop { size: 1_000, wants_names: true }.examples(), 7s, [
-    "[*].items[*].name seen_once",
-  ])
+      named = Shop { size: 1_000, wants_names: true, lines, setting }
+      check("the same with names", named.examples(), 7s, [named.expected()])
+    }
+  }
 }
