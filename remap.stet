@@ -127,7 +127,7 @@ internal fn cases_of(examples: [Example]) -> List<goals.Case> {
     origin = origins.get_or_insert(example.input.identity(), at)
     is_repeat = not seen.add((origin, example.output.identity()))
     scope = mappings.Scope.of_input(example.input)
-    cases.push(goals.Case { origin, is_repeat, scope, output: example.output })
+    cases.push(goals.Case { origin, is_repeat, scope, visits: [at], output: example.output })
   }
 
   cases

@@ -76,10 +76,12 @@ fn Shop.expected(self) -> Text {
 fn main() {
   for lines in Lines.all {
     for setting in Setting.all {
-      mapped = Shop { size: 3_000, wants_names: false, lines, setting }
+      // Orders of eight have four times the lines.
+      scale = if lines == :eight { 500 } else { 1_000 }
+      mapped = Shop { size: 3 * scale, wants_names: false, lines, setting }
       check("{lines.name}, {setting.name}", mapped.examples(), 1s, [mapped.expected()])
 
-      named = Shop { size: 1_000, wants_names: true, lines, setting }
+      named = Shop { size: scale, wants_names: true, lines, setting }
       check("the same with names", named.examples(), 7s, [named.expected()])
     }
   }

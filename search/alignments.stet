@@ -1,11 +1,12 @@
 // Finds the loops that would write the entries that the outputs have, and pairs each entry with the
 // part of the input that it would come from.
 
-import ../language/mappings { Loop, Mapping, Pick, Source }
+import ../language/mappings { Loop, Mapping, Pick, Scope, Source }
 import ../language/values { Value }
 import ./explanations { Explanation }
 import ./goals { Case, Goal }
 import ./heads { Candidate, Survey }
+import ./lists { Lists, SeenList }
 
 // Loops that pick the same items in every case, so that one search for a body serves them all.
 // `heads` has the simplest first, and `unbacked` has those with too little evidence to be chosen.
@@ -18,7 +19,7 @@ pub data Alignment {
   among: List<Size>? = none,
 } where heads.size > 0
 
-// The positions of the items behind each entry, in the outputs' order.
+// The positions of the items behind each entry, for each of the lists in turn.
 pub data Pairing { is_grouped: Bool, entries: List<List<Size>> }
 
 pub fn alignments(goal: Goal, edit surveys: List<Frozen<Survey>>) -> List<Alignment> {
@@ -55,16 +56,10 @@ fn alignments_over(
   goal: Goal,
   edit surveys: List<Frozen<Survey>>,
 ) -> List<Alignment> {
-  var lists = List<List<Value>>()
-  for case in goal.cases {
-    :list(items) = case.scope.find(over) else return []
-    if items.size < case.output.part_count() { return [] }
-    lists.push(items.value)
-  }
-
+  lists = Lists.of(over, goal) else return []
   var alike = Map<Pairing, List<Candidate>>()
-  for candidate in heads.candidates(over, lists, goal, edit surveys) {
-    pairing = pairing_of(candidate, lists, goal) else continue
+  for candidate in heads.candidates(lists, goal, edit surveys) {
+    pairing = pairing_of(candidate, lists) else continue
     alike.get_or_insert(pairing, []).push(candidate)
   }
 
@@ -79,14 +74,13 @@ fn alignments_over(
 }
 
 // Returns none if the loop's entries aren't those of some output.
-pub fn pairing_of(candidate: Candidate, lists: [List<Value>], goal: Goal) -> Pairing? {
+pub fn pairing_of(candidate: Candidate, lists: Lists) -> Pairing? {
   head = candidate.head
-  var entries = List<List<Size>>(), start = 0
-  for at, case in goal.cases {
-    var picks = picks_among(candidate.among, start, head, lists[at]) catch _ { return none }
-    start += lists[at].size
-    if picks.size != case.output.part_count() { return none }
-    if not picks.all(pick => pick.step.find_in(case.output) is not none) { return none }
+  var entries = List<List<Size>>()
+  for list in lists.all {
+    var picks = picks_among(candidate.among, head, list) catch _ { return none }
+    if picks.size != list.output.part_count() { return none }
+    if not picks.all(pick => pick.step.find_in(list.output) is not none) { return none }
 
     // Two keys can make the same groups, and yet name them differently.
     if head.is_keyed() { picks.sort_by(pick => "{pick.step}") }
@@ -96,9 +90,11 @@ pub fn pairing_of(candidate: Candidate, lists: [List<Value>], goal: Goal) -> Pai
   Pairing { is_grouped: head.grouping is not none, entries }
 }
 
-// Like `mappings.picks`, for a list that begins at `start` in `among`'s count. Each of an output's
-// fields may try a filter for each value, so going through the whole list would take cubic time.
-fn picks_among(among: List<Size>?, start: Int, head: Loop, items: [Value]) -> List<Pick> {
+// Like `mappings.picks`. Each of an output's fields may try a filter for each value, so going
+// through the whole list would take cubic time.
+fn picks_among(among: List<Size>?, head: Loop, list: SeenList) -> List<Pick> {
+  start = list.start
+  items = list.items.value[..]
   all = among else return mappings.picks(head, items)
   first = all.partition_point(at => at < start)
   own = all[first..all.partition_point(at => at < start + items.size)].map(at => Size(at - start))
@@ -109,22 +105,28 @@ fn picks_among(among: List<Size>?, start: Int, head: Loop, items: [Value]) -> Li
 // Returns what the loop's body has to explain.
 pub fn Alignment.body_goal(self, goal: Goal) -> Goal {
   head = @heads[0]
-  var cases = List<Case>(), start = 0
-  for case in goal.cases {
-    :list(items) = case.scope.find(head.over) else panic("an aligned loop is over a list")
-    picks = picks_among(@among, start, head, items.value) catch _ {
-      panic("an aligned loop runs on every case")
-    }
+  lists = Lists.of(head.over, goal) else panic("an aligned loop is over a list")
 
-    start += items.size
-    for pick in picks {
-      entry = case.scope.entry(head, items.value, pick)
-      output = entry.step.find_in(case.output) else panic("an aligned output has each entry")
+  // The cases that see one list share its entries, whose scopes only have the loop's own names.
+  var visits = 0
+  entries = lists.all.map(list => {
+    picks = picks_among(@among, head, list) catch _ { panic("an aligned loop runs on every case") }
+    picks.map(pick => {
+      visits += 1
+      (visits, Scope { bindings: [] }.entry(head, list.items.value, pick))
+    })
+  })
+
+  var cases = List<Case>()
+  for at, case in goal.cases {
+    for (visit, entry) in entries[lists.by_case[at]] {
+      named = entry.scope.bindings
       cases.push(Case {
         origin: case.origin,
         is_repeat: case.is_repeat,
-        scope: entry.scope,
-        output,
+        scope: Scope { bindings: case.scope.bindings + named },
+        visits: case.visits + named.map(_ => visit),
+        output: entry.step.find_in(case.output) else panic("an aligned output has each entry"),
       })
     }
   }

@@ -5,15 +5,21 @@ import ../language/mappings { Filter, Test }
 import ../language/paths { Path }
 import ../language/values { Value }
 
-// An item that's met again has the same `sighting`, and counts as one piece of evidence.
-pub data Item { value: Value, sighting: Size }
+// An item that's met again has the same `sighting`, and counts as one piece of evidence. `count` is
+// how many cases see it here, and every total counts it that often.
+pub data Item { value: Value, sighting: Size, count: Int }
 
 // A filter is backed unless its value could just be memorizing a single item.
 // `among` has the positions of the only items that it could keep, if the tallies show them.
 pub data Proposal { filter: Filter, is_backed: Bool, kept: Int, among: List<Size>? = none }
 
 // The items that have one value at some path.
-pub data Tally { value: Value, positions: List<Size> = [], sightings: Set<Size> = Set() }
+pub data Tally {
+  value: Value,
+  count: Int = 0,
+  positions: List<Size> = [],
+  sightings: Set<Size> = Set(),
+}
 
 // The values that the items have at a path, other than null. `has_holes` says that some item has
 // nothing there, not even null.
@@ -23,14 +29,14 @@ pub fn columns(items: [Item]) -> List<Column> {
   var found = Map<Path, ColumnSoFar>()
   for at, item in items {
     var path = Path {}
-    tally(item.value, at, item.sighting, edit path, edit found)
+    tally(item.value, at, item, edit path, edit found)
   }
 
   found.map((path, column) => Column {
     path,
     tallies: column.tallies.values(),
     present: column.present,
-    is_scalar: column.tallies.values().sum(each => each.positions.size) == column.present,
+    is_scalar: column.tallies.values().sum(each => each.count) == column.present,
     has_holes: items.any(item => path.find_in(item.value) is none),
   })
 }
@@ -40,32 +46,33 @@ type ColumnSoFar { tallies: Map<Text, Tally> = Map(), present: Int = 0 }
 fn tally(
   value: Value,
   position: Size,
-  sighting: Size,
+  item: Item,
   edit path: Path,
   edit found: Map<Path, ColumnSoFar>,
 ) {
   if value is :null { return }
   edit column = found.get_or_insert(path, ColumnSoFar {})
-  column.present += 1
+  column.present += item.count
 
   match value {
     :record(fields) => for name, part in fields.value {
       path.steps.push(:field(name))
-      tally(part, position, sighting, edit path, edit found)
+      tally(part, position, item, edit path, edit found)
       _ = path.steps.pop()
     }
     // An item that's a list is a row, and its positions are its fields.
     :list(cells) => if path.steps.is_empty() {
       for at, cell in cells.value {
         path.steps.push(:index(at))
-        tally(cell, position, sighting, edit path, edit found)
+        tally(cell, position, item, edit path, edit found)
         _ = path.steps.pop()
       }
     }
     else => {
       edit same = column.tallies.get_or_insert(value.identity(), Tally { value })
       same.positions.push(position)
-      same.sightings.add(sighting)
+      same.sightings.add(item.sighting)
+      same.count += item.count
     }
   }
 }
@@ -109,13 +116,12 @@ fn Column.presence_tests(self, total: Int) -> List<Proposal> {
 
 fn Column.value_tests(self, total: Int) -> List<Proposal> {
   // For a field that's always a flag, "isn't false" would only repeat "is true".
-  is_flag =
-    @tallies.sum(each => if each.value is :bool(_) { each.positions.size } else { 0 }) == total
+  is_flag = @tallies.sum(each => if each.value is :bool(_) { each.count } else { 0 }) == total
 
   var found = List<Proposal>()
   for each in @tallies {
     is_backed = each.value is :bool(_) or each.sightings.size >= 2
-    count = each.positions.size
+    count = each.count
     found.push(Proposal { ..@propose(:equal(each.value), count, is_backed), among: each.positions })
     if not is_flag {
       found.push(@propose(:not_equal(each.value), total - count, is_backed))
@@ -135,7 +141,7 @@ fn Column.levels(self) -> List<Level>? {
   for each in @tallies {
     :number(number) = each.value else return none
     _ = try number.compare(number)
-    levels.push(Level { number, count: each.positions.size, sightings: each.sightings.size })
+    levels.push(Level { number, count: each.count, sightings: each.sightings.size })
   }
 
   levels.sort_with((a, b) => a.number.compare(b.number) == -1)

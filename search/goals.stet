@@ -7,7 +7,10 @@ import ./reach { Reach }
 
 // One sighting of an output part. Examples with equal inputs share an `origin`, since repeating an
 // example adds no evidence. `is_repeat` says that an earlier example has its output too.
-pub data Case { origin: Size, is_repeat: Bool, scope: Scope, output: Value }
+//
+// `visits` has a number for each name in the scope. Two of a goal's cases that have the same number
+// for a name see the very same value under it.
+pub data Case { origin: Size, is_repeat: Bool, scope: Scope, visits: List<Size>, output: Value }
 
 pub data Goal {
   cases: List<Case>,

@@ -5,10 +5,11 @@ import ../language/paths { Path }
 import ../language/values { Value }
 import ./filters { Column, Item, Proposal }
 import ./goals { Goal }
+import ./lists { Lists }
 import ./suspects { suspects }
 
 // If it's known, `among` has the only items that the loop could keep, by their positions in all the
-// cases' lists together.
+// lists together.
 pub data Candidate { head: Loop, is_backed: Bool = true, among: List<Size>? = none }
 
 // What the cases' lists and outputs add up to.
@@ -30,30 +31,26 @@ pub type Survey {
 
 // A goal's cases are among those of a goal around it, unless a loop is between them. So the same
 // origins mean the same cases, and the same lists.
-fn survey_of(over: Source, lists: [List<Value>], goal: Goal) -> Frozen<Survey> {
+fn survey_of(lists: Lists, total: Int, goal: Goal) -> Frozen<Survey> {
+  over = lists.over
   origins = goal.cases.map(case => case.origin)
   if goal.surveys.first_where(each => each.over == over and each.origins == origins)
       is some(known) {
     return known
   }
 
-  columns = filters.columns(sighted(lists, goal))
-  proposals = filters.proposals(columns, lists.sum(items => items.size))
+  columns = filters.columns(sighted(lists))
+  proposals = filters.proposals(columns, total)
   Frozen.of(Survey { over, origins, columns, proposals })
 }
 
-// `lists` has the value of `over` in each case. A filter is only considered if some item was
-// dropped, since any number of them would keep all. The list is added to `surveys` if it needed
-// one.
-pub fn candidates(
-  over: Source,
-  lists: [List<Value>],
-  goal: Goal,
-  edit surveys: List<Frozen<Survey>>,
-) -> List<Candidate> {
+// A filter is only considered if some item was dropped, since any number of them would keep all.
+// The list is added to `surveys` if it needed one.
+pub fn candidates(lists: Lists, goal: Goal, edit surveys: List<Frozen<Survey>>) -> List<Candidate> {
+  over = lists.over
   totals = Totals {
-    items: lists.sum(items => items.size),
-    entries: goal.cases.sum(case => case.output.part_count()),
+    items: lists.all.sum(list => list.count * list.items.size),
+    entries: lists.all.sum(list => list.count * list.output.part_count()),
     nested: nested_totals(goal),
   }
 
@@ -67,7 +64,7 @@ pub fn candidates(
     if not totals.nested.has(totals.entries) { return found }
   }
 
-  survey = survey_of(over, lists, goal)
+  survey = survey_of(lists, totals.items, goal)
   surveys.push(survey)
   columns = survey.columns
   proposals = survey.proposals
@@ -76,19 +73,19 @@ pub fn candidates(
   }
 
   // Nothing about a list of one item suggests grouping it.
-  if not is_keyed and lists.all(items => items.size < 2) { return found }
+  if not is_keyed and lists.all.all(list => list.items.size < 2) { return found }
 
   for key in columns {
     if not key.is_scalar { continue }
-    sizes = group_sizes(key.path, lists, goal) else continue
+    groups = groups_by(key.path, lists) else continue
     grouping = Grouping { key: key.path, members: scope.unused_name("members"), is_keyed }
     head = Loop { name: scope.unused_name("group"), over: copy over, grouping }
-    found.append(grouped(head, sizes, proposals, totals, goal))
+    found.append(grouped(head, groups, proposals, totals, goal))
 
     // A filter that leaves every group is never chosen here, but may be why a search failed.
     if goal.may_memorize
         and totals.nested.is_empty()
-        and sizes.size == totals.entries < totals.items {
+        and groups.count == totals.entries < totals.items {
       merging = proposals.filter(proposal => proposal.kept > totals.entries)
       found.append(dropping_any(suspects(head, lists, columns, goal), head, merging))
     }
@@ -113,33 +110,29 @@ fn dropping_any(items: [Value], head: Loop, proposals: [Proposal]) -> List<Candi
     .map(proposal => filtered(head, proposal))
 }
 
-// `sizes` are those of the groups that the key makes of all the items.
 fn grouped(
   head: Loop,
-  sizes: [Int],
+  groups: Groups,
   proposals: [Proposal],
   totals: Totals,
   goal: Goal,
 ) -> List<Candidate> {
-  groups = sizes.size
-  merges = groups < totals.items
+  merges = groups.count < totals.items
   lists_lone_members = totals.nested.has(totals.entries)
-  if groups < totals.entries or not (merges or lists_lone_members or head.is_keyed()) { return [] }
-
-  // A filter has to drop every member of each group that has no entry, and those may be the
-  // smallest.
-  most_kept = sizes.sorted().last_items(totals.entries).sum()
+  if groups.count < totals.entries or not (merges or lists_lone_members or head.is_keyed()) {
+    return []
+  }
 
   var found: List<Candidate> = [Candidate { head }]
   for proposal in proposals {
-    if not (totals.entries <= proposal.kept <= most_kept) { continue }
+    if not (totals.entries <= proposal.kept <= groups.most_kept) { continue }
 
     is_counted =
       totals.nested.has(proposal.kept) or (head.is_keyed() and proposal.kept == totals.entries)
 
     // Unless the entries list their members at one place, nothing says how many items were kept.
     is_worth_trying = merges
-      and groups > totals.entries
+      and groups.count > totals.entries
       and (proposal.is_backed or goal.may_memorize)
       and proposal.filter.test is not :compare(_, _)
     if is_counted or is_worth_trying { found.push(filtered(head, proposal)) }
@@ -148,15 +141,18 @@ fn grouped(
   found
 }
 
-// Returns the size of each group that a key makes in all the cases, or none if some output has a
-// name that the key doesn't give. Items that lack the key count as one group, which a filter has to
-// drop.
-fn group_sizes(key: Path, lists: [List<Value>], goal: Goal) -> List<Int>? {
-  var sizes = List<Int>()
-  for at, case in goal.cases {
-    var counts = Map<Text, Int>()
-    keys = lists[at].map(item => key.find_in(item) else :null)
-    if case.output is :record(fields) {
+// The groups that a key makes of all the items, in all the cases. A filter has to drop every member
+// of each group that has no entry, and if those are the smallest, it keeps `most_kept`.
+type Groups { count: Int = 0, most_kept: Int = 0 }
+
+// Returns none if some output has a name that the key doesn't give. Items that lack the key count
+// as one group, which a filter has to drop.
+fn groups_by(key: Path, lists: Lists) -> Groups? {
+  var groups = Groups {}
+  for list in lists.all {
+    var counts = Map<Text, Int>(), sizes = List<Int>()
+    keys = list.items.map(item => key.find_in(item) else :null)
+    if list.output is :record(fields) {
       names = keys.filter_map(value => Text(try value.spelling()))
       for name in names { counts.increment(name) }
       if not fields.all((name, _) => counts.has(name)) { return none }
@@ -166,9 +162,11 @@ fn group_sizes(key: Path, lists: [List<Value>], goal: Goal) -> List<Int>? {
     }
 
     sizes.append(counts.values())
+    groups.count += list.count * sizes.size
+    groups.most_kept += list.count * sizes.sorted().last_items(list.output.part_count()).sum()
   }
 
-  sizes
+  groups
 }
 
 fn nested_totals(goal: Goal) -> Set<Int> {
@@ -198,12 +196,14 @@ fn add_lengths(value: Value, path: Path, edit totals: Map<Path, Int>) {
   }
 }
 
-// Several cases can see one list, if an example is repeated or the list is outside their loop.
-fn sighted(lists: [List<Value>], goal: Goal) -> List<Item> {
+// An example may have the same list in several places, and that's no more evidence.
+fn sighted(lists: Lists) -> List<Item> {
   var starts = Map<(Size, Text), Size>(), items = List<Item>()
-  for at, case in goal.cases {
-    start = starts.get_or_insert((case.origin, Value.of_list(lists[at]).identity()), items.size)
-    for position, value in lists[at] { items.push(Item { value, sighting: start + position }) }
+  for list in lists.all {
+    start = starts.get_or_insert((list.origin, Value.list(list.items).identity()), list.start)
+    for position, value in list.items.value {
+      items.push(Item { value, sighting: start + position, count: list.count })
+    }
   }
 
   items

@@ -10,11 +10,12 @@ import ./alignments { Alignment, pairing_of }
 import ./filters { Column }
 import ./goals { Goal }
 import ./heads { Candidate }
+import ./lists { Lists }
 import ./search { explain }
 
 // `head` is a grouping with no filter, whose entries don't list their members. Such an entry only
 // changes if its group loses its first member, and so its place, or comes to agree on some column.
-pub fn suspects(head: Loop, lists: [List<Value>], columns: [Column], goal: Goal) -> List<Value> {
+pub fn suspects(head: Loop, lists: Lists, columns: [Column], goal: Goal) -> List<Value> {
   var found = List<Value>()
   for members in failing_groups(head, lists, goal) {
     found.push(members[0])
@@ -30,8 +31,8 @@ pub fn suspects(head: Loop, lists: [List<Value>], columns: [Column], goal: Goal)
 }
 
 // Returns the members of the first few groups, enough of them that no body explains their entries.
-fn failing_groups(head: Loop, lists: [List<Value>], goal: Goal) -> List<List<Value>> {
-  if pairing_of(Candidate { head: copy head }, lists, goal) is none { return [] }
+fn failing_groups(head: Loop, lists: Lists, goal: Goal) -> List<List<Value>> {
+  if pairing_of(Candidate { head: copy head }, lists) is none { return [] }
   grouping = head.grouping else panic("the head is a grouping")
   body = Alignment { heads: [copy head], unbacked: [], merges: true }.body_goal(goal)
 

@@ -1,0 +1,52 @@
+// The different lists that one source stands for, in a goal's cases.
+//
+// Every entry of a loop sees the same list if that's outside the loop. Going through it for each of
+// them would take the product of their lengths, so it's only here once.
+
+import ../language/mappings { Source }
+import ../language/values { Value }
+import ./goals { Goal }
+
+pub data SeenList {
+  items: Frozen<List<Value>>,
+  // How many items the lists before this one have.
+  start: Size,
+  // These are of the first case that sees it. The others' outputs have the same entries.
+  origin: Size,
+  output: Value,
+  // How many cases see it.
+  count: Int = 0,
+}
+
+// `by_case` has the position in `all` of each case's list.
+pub data Lists { over: Source, all: List<SeenList>, by_case: List<Size> }
+
+// Returns none unless each case has a list there, and a loop over it could write that case's
+// entries.
+pub fn Lists.of(over: Source, goal: Goal) -> Lists? {
+  binding = try goal.cases[0].scope.bindings.find_last_where(each => each.name == over.name)
+  var lists = Lists { over, all: [], by_case: [] }, known = Map<Size, Size>(), start = 0
+  for case in goal.cases {
+    at = known.get_or_insert(case.visits[binding], lists.all.size)
+    if at == lists.all.size {
+      :list(items) = case.scope.find(over) else return none
+      if items.size < case.output.part_count() { return none }
+      lists.all.push(SeenList { items, start, origin: case.origin, output: case.output })
+      start += items.size
+    } else if not have_the_same_entries(case.output, lists.all[at].output) {
+      return none
+    }
+
+    lists.all[at].count += 1
+    lists.by_case.push(at)
+  }
+
+  lists
+}
+
+// A filter and a key read only the item, so a loop over one list always writes the same entries.
+fn have_the_same_entries(one: Value, other: Value) -> Bool {
+  if one.part_count() != other.part_count() { return false }
+  :record(fields) = one else return true
+  fields.all((name, _) => other.field(name) is not none)
+}
