@@ -5,7 +5,7 @@ import ./timing { check, example, list }
 
 // If every order has as many lines, their count doesn't rule out a loop over the products. There
 // are as many shelves as `eight` has lines.
-type Lines = one_to_three | two | eight
+type Lines = one_to_three | one | two | eight
 
 // Which name the products are read by: the input's, of one or of two examples, or a loop's item's.
 type Setting = one_example | two_examples | in_a_loop
@@ -28,6 +28,7 @@ fn Shop.products(self) -> Text {
 fn Shop.bought_in(self, order: Int) -> List<Int> {
   count = match @lines {
     :one_to_three => 1 + order % 3
+    :one => 1
     :two => 2
     :eight => 8
   }
@@ -81,6 +82,8 @@ fn main() {
       mapped = Shop { size: 3 * scale, wants_names: false, lines, setting }
       check("{lines.name}, {setting.name}", mapped.examples(), 1s, [mapped.expected()])
 
+      // README.md says why this one is slower.
+      if lines == :one { continue }
       named = Shop { size: scale, wants_names: true, lines, setting }
       check("the same with names", named.examples(), 7s, [named.expected()])
     }
