@@ -57,6 +57,7 @@ None.
 - In an optional field, a constant, or a list or a record of them, is only picked if nothing that reads a source fits. But by rule 14 a conversion has to be simpler, unless the field would otherwise read no source.
 - An optional field is left out only if all of its sources are missing. Null isn't missing. An optional list that has only been seen empty isn't explained.
 - A gap is only named inside a filtered or grouped list if something else there is explained from the item, and at a position if something other than a constant is explained in that list. Otherwise the list is blamed whole. If a list in the input has the same length, the gap is at `[*]`, unless two inputs show that only one position is to blame.
+- If each example's list has one entry, and no filter or key keeps an item that the entry reads, just a few such loops are tried as the place for a gap. So that entry may be called `[0]` or `[*]`.
 - If a list in the input gives a record's names, the gap is at `[*]` too, unless that list explains none of the values and two inputs show a field being made from something else.
 - Examples that contradict each other give a gap at the output where they differ.
 - A question about different outputs is preferred to one where a rival only fails, and a tie goes to the earlier input. An input that every rival refuses is never asked about, even if two rivals at once would convert it. That happens if a field with a twin is used twice, and a new record has only the twin.

@@ -27,8 +27,13 @@ pub fn report(examples: [Example]) -> List<Text> {
   ["{learned.mapping}"] + learned.doubts.map(doubt => "{doubt}")
 }
 
-// Fails unless the examples give that report in time, and the program has stayed under 200 MB.
 pub fn check(name: Str, examples: [Example], limit: Duration, expected: [Text]) {
+  found = timed_report(name, examples, limit)
+  if found != expected { fail Miss.wrong_answer(found) }
+}
+
+// Fails unless the report comes in time, and the program has stayed under 200 MB.
+pub fn timed_report(name: Str, examples: [Example], limit: Duration) -> List<Text> {
   start = Clock.monotonic()
   found = tasks.isolated(
     limits: tasks.Limits { cpu: :total(limit) },
@@ -40,6 +45,6 @@ pub fn check(name: Str, examples: [Example], limit: Duration, expected: [Text]) 
 
   :ok(_, _, peak) = Process.resource_usage() else panic("a program can read its own usage")
   Console.print("{name}: {Clock.monotonic() - start}, {peak / 1_000_000} MB so far")
-  if found != expected { fail Miss.wrong_answer(found) }
   if peak >= most_memory { fail Miss.too_much_memory }
+  found
 }

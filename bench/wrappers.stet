@@ -2,7 +2,7 @@
 // the output never reads.
 
 import remap { Example }
-import ./timing { check, example, list, report }
+import ./timing { Miss, check, example, list, report, timed_report }
 
 // Returns the wrappers' names, from the inside out.
 fn names(depth: Int) -> List<Text> {
@@ -82,17 +82,13 @@ fn main() {
     check("the same with a code", products(depth, :a_twin, Filler.nothing), 1s, [mapping, doubt])
   }
 
-  // Lists that aren't read change nothing, except that a gap is at `[*]` if one is as long.
+  // Lists that aren't read change nothing, except that a gap may call a wrapper's entry `[*]`.
   for extra in Extra.all {
     without = report(products(3, extra, none))
     for filler in Filler.all {
-      expected = if extra == :a_gap {
-        without.map(gap => gap.replace("[0]", "[*]"))
-      } else {
-        copy without
-      }
-
-      check("{extra.name}, {filler.name}", products(3, extra, filler), 1s, expected)
+      var found = timed_report("{extra.name}, {filler.name}", products(3, extra, filler), 1s)
+      if extra == :a_gap { found = found.map(gap => gap.replace("[*]", "[0]")) }
+      if found != without { fail Miss.wrong_answer(found) }
     }
   }
 }

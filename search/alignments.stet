@@ -7,6 +7,7 @@ import ./explanations { Explanation }
 import ./goals { Case, Goal }
 import ./heads { Candidate, Survey }
 import ./lists { Lists, SeenList }
+import ./wrappers { Offer }
 
 // Loops that pick the same items in every case, so that one search for a body serves them all.
 // `heads` has the simplest first, and `unbacked` has those with too little evidence to be chosen.
@@ -17,6 +18,8 @@ pub data Alignment {
   merges: Bool,
   // The only items that the loops could keep, as in a Candidate.
   among: List<Size>? = none,
+  // Whether no body could read the item. The loop can't stand then, but a gap may be inside it.
+  is_unread: Bool = false,
 } where heads.size > 0
 
 // The positions of the items behind each entry, for each of the lists in turn.
@@ -43,7 +46,7 @@ fn may_supply_names(over: Source, case: Case) -> Bool {
   mentions(list, fields.keys()[0])
 }
 
-fn mentions(value: Value, name: Str) -> Bool {
+pub fn mentions(value: Value, name: Str) -> Bool {
   match value {
     :list(items) => items.any(item => mentions(item, name))
     :record(fields) => fields.any((_, part) => mentions(part, name))
@@ -63,14 +66,54 @@ fn alignments_over(
     alike.get_or_insert(pairing, []).push(candidate)
   }
 
-  alike.filter_map((pairing, same) => {
+  alike.retain((_, same) => goal.may_memorize or same.any(each => each.is_backed))
+  unread = if goal.is_a_wrapper() { drop_unread(edit alike, lists, goal) } else { Set() }
+
+  alike.map((pairing, same) => {
     var backed = same.filter(each => each.is_backed or goal.may_memorize).map(each => each.head)
-    if backed.is_empty() { return none }
     backed.sort_by_int(head => head.size())
     unbacked = same.filter(each => not each.is_backed).map(each => each.head)
     merges = pairing.entries.any(items => items.size > 1)
-    Alignment { heads: backed, unbacked, merges, among: same[0].among }
+    Alignment {
+      heads: backed,
+      unbacked,
+      merges,
+      among: same[0].among,
+      is_unread: unread.has(pairing),
+    }
   })
+}
+
+// Drops the loops that need a filter or a key to write one entry, and whose item no body could
+// read. Those that have a list of the right length are all as good a place for a gap, so this
+// leaves the first with a key and the first without, and returns their pairings.
+fn drop_unread(
+  edit alike: Map<Pairing, List<Candidate>>,
+  lists: Lists,
+  goal: Goal,
+) -> Set<Pairing> {
+  pairings = alike.keys()
+  var offers = List<Offer>()
+  for id, pairing in pairings {
+    if not pairing.is_grouped and alike[pairing][0].head.filter is none { continue }
+    values = List.filled_by(lists.all.size, at => {
+      picked = pairing.entries[at].map(position => lists.all[at].items.value[position])
+      if pairing.is_grouped { Value.of_list(picked) } else { picked[0] }
+    })
+
+    offers.push(Offer { id, values })
+  }
+
+  var left = Set<Pairing>(), dropped = Set<Pairing>()
+  for offer in wrappers.unread(offers, lists, goal) {
+    pairing = pairings[offer.id]
+    is_first =
+      offer.matches_a_length and not left.any(other => other.is_grouped == pairing.is_grouped)
+    if is_first { left.add(pairing) } else { dropped.add(pairing) }
+  }
+
+  alike.retain((pairing, _) => not dropped.has(pairing))
+  left
 }
 
 // Returns none if the loop's entries aren't those of some output.
@@ -118,8 +161,8 @@ pub fn Alignment.body_goal(self, goal: Goal) -> Goal {
   })
 
   var cases = List<Case>()
-  for at, case in goal.cases {
-    for (visit, entry) in entries[lists.by_case[at]] {
+  for case in goal.cases {
+    for (visit, entry) in entries[lists.position_for(case)] {
       named = entry.scope.bindings
       cases.push(Case {
         origin: case.origin,
@@ -131,10 +174,7 @@ pub fn Alignment.body_goal(self, goal: Goal) -> Goal {
     }
   }
 
-  var body = goal.with_cases(cases)
-  body.left_out.clear()
-  body.surveys.clear()
-  body.needs_a_source = false
+  var body = goal.in_a_loop(cases)
   body.use_up(head.over)
   if head.grouping is some(grouping) { body.spent.push(Source { name: grouping.members }) }
   body

@@ -39,7 +39,7 @@ pub fn conversions(goal: Goal) -> List<Converted> {
 
 // Rules out most values without converting them: all but those that are the output, apart from one
 // run of zeros and points.
-fn may_shorten_to(given: [u8], output: [u8]) -> Bool {
+pub fn may_shorten_to(given: [u8], output: [u8]) -> Bool {
   extra = given.size - output.size
   if extra <= 0 { return given == output }
   var at = 0

@@ -68,14 +68,18 @@ fn Diagnosis.add(edit self, take other: Diagnosis) {
 fn as_loop(goal: Goal, path: Path) -> Diagnosis? {
   needs_keys = not goal.backs_names()
   var best: Diagnosis? = none
-  var surveys = List<Frozen<heads.Survey>>()
+  var surveys = List<Frozen<heads.Survey>>(), has_unread = false
   for alignment in alignments(goal, edit surveys) {
+    // One loop whose item isn't read leaves as much unexplained as the next.
+    if alignment.is_unread and has_unread { continue }
     var found = diagnose(alignment.body_goal(goal), path.then(:any_entry))
     reads_items = found.explained.any(part => alignment.may_be_read_by(part))
     is_credible = needs_keys
       or reads_items
       or (alignment.is_evident() and not has_field_apart_from(alignment.heads[0].over, goal))
-    if not is_credible or (best is some(known) and known.lost <= found.lost) { continue }
+    if not is_credible { continue }
+    if alignment.is_unread { has_unread = true }
+    if best is some(known) and known.lost <= found.lost { continue }
     found.explained.push(Explanation { mapping: :source(alignment.heads[0].over) })
     found.may_be_chance = not (alignment.is_evident() and reads_items)
     best = found

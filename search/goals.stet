@@ -43,6 +43,11 @@ pub fn Goal.has_two_inputs(self) -> Bool { @cases.any(case => case.origin != @ca
 
 pub fn Goal.never_varies(self) -> Bool { @cases.all(case => case.output == @cases[0].output) }
 
+// Whether each output is a list of just one entry.
+pub fn Goal.is_a_wrapper(self) -> Bool {
+  @cases.all(case => case.output is :list(entries) and entries.size == 1)
+}
+
 // Returns the names that the loops around this part have given.
 pub fn Goal.loop_names(self) -> List<Text> {
   @cases[0].scope.bindings[1..].map(binding => binding.name)
@@ -182,6 +187,35 @@ pub fn Goal.item_goals(self) -> List<Goal>? {
   }
 
   columns.map(cases => Goal { ..@with_cases(cases), is_in_fixed_list: true })
+}
+
+// Returns one goal for all the outputs' entries, like a loop's body that has nothing new to read.
+// It's none unless the outputs are all lists or all records, and have some entry.
+pub fn Goal.entry_goal(self) -> Goal? {
+  are_lists = @cases[0].output is :list(_)
+  var cases = List<Case>()
+  for case in @cases {
+    match case.output {
+      :list(items) if are_lists => for item in items.value { cases.push(case.expecting(item)) }
+      :record(fields) if not are_lists => for _, part in fields.value {
+        cases.push(case.expecting(part))
+      }
+      else => return none
+    }
+  }
+
+  if cases.is_empty() { none } else { @in_a_loop(cases) }
+}
+
+// What's left out around a loop, and what's surveyed there, is nothing to its body.
+pub fn Goal.in_a_loop(self, take cases: List<Case>) -> Goal {
+  require cases.size > 0
+
+  var body = @with_cases(cases)
+  body.left_out.clear()
+  body.surveys.clear()
+  body.needs_a_source = false
+  body
 }
 
 pub fn Goal.memorizing(self) -> Goal {

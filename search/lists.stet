@@ -5,7 +5,7 @@
 
 import ../language/mappings { Source }
 import ../language/values { Value }
-import ./goals { Goal }
+import ./goals { Case, Goal }
 
 pub data SeenList {
   items: Frozen<List<Value>>,
@@ -18,16 +18,24 @@ pub data SeenList {
   count: Int = 0,
 }
 
-// `by_case` has the position in `all` of each case's list.
-pub data Lists { over: Source, all: List<SeenList>, by_case: List<Size> }
+pub type Lists {
+  pub readonly over: Source,
+  pub readonly all: List<SeenList>,
+  // Which of the scope's names the source starts at, and the list for each visit to that name.
+  binding: Size,
+  positions: Map<Size, Size>,
+}
+
+// Returns the position in `all` of the list that a case sees, or that a part of that case does.
+pub fn Lists.position_for(self, case: Case) -> Size { @positions[case.visits[@binding]] }
 
 // Returns none unless each case has a list there, and a loop over it could write that case's
 // entries.
 pub fn Lists.of(over: Source, goal: Goal) -> Lists? {
   binding = try goal.cases[0].scope.bindings.find_last_where(each => each.name == over.name)
-  var lists = Lists { over, all: [], by_case: [] }, known = Map<Size, Size>(), start = 0
+  var lists = Lists { over, all: [], binding, positions: Map() }, start = 0
   for case in goal.cases {
-    at = known.get_or_insert(case.visits[binding], lists.all.size)
+    at = lists.positions.get_or_insert(case.visits[binding], lists.all.size)
     if at == lists.all.size {
       :list(items) = case.scope.find(over) else return none
       if items.size < case.output.part_count() { return none }
@@ -38,7 +46,6 @@ pub fn Lists.of(over: Source, goal: Goal) -> Lists? {
     }
 
     lists.all[at].count += 1
-    lists.by_case.push(at)
   }
 
   lists

@@ -21,7 +21,7 @@ type Leads { copied: List<Source>, alignments: List<Alignment>, surveys: List<Fr
 pub fn explain(goal: Goal) -> Explanation? {
   copied = copies(goal)
   var surveys = copy goal.surveys
-  found = alignments(apart_from(copied, goal), edit surveys)
+  found = alignments(apart_from(copied, goal), edit surveys).filter(each => not each.is_unread)
   explained = try explain_from(Leads { copied, alignments: found, surveys }, goal)
 
   // Once anything can be a constant, rivals multiply at each level. Nobody is shown these.
