@@ -20,10 +20,11 @@ None.
 14. Examples that would be learned without conversions are still learned, by a mapping that's no larger.
 15. An amount has exactly the value of its source, however many digits that has. Nothing is rounded.
 16. A list that goes on past a position with the limit (`input.log[1]$`) is refused, and never cut short.
+17. Repeating an example changes neither the mapping, nor its doubts, nor the gaps.
 
 ## Other rules
 - The order of a record's fields doesn't matter.
-- An example is repeated if an earlier one has its input and its output, however their numbers are spelled. An empty record counts as a record that's shown, and one that's left out doesn't.
+- An example is repeated if an earlier one has its input and its output, however their numbers are spelled. By rule 1 a repeat that spells one in another way still has to fit, so it can rule a mapping out, and a position that gives both spellings has shown two values. An empty record counts as a record that's shown, and one that's left out doesn't.
 - For the rule on lone names, each position in a list of fixed length is a place of its own, unless a list mapping would fit but for its lone names. So the single example `{"x": 1, "y": 2}` → `[{"a": 1}, {"b": 2}]` is learned.
 - The simplest mapping has the fewest sources, constants, literal texts, positions, joins, records, lists, loops, filters, keys, conversions and rows of tables. A tie goes to a source over a constant, and then to the innermost loop's item, a field with the output's name, the shorter path and the earlier field. Those decide between a conversion and a copy or a join too, by the first source of each, and after them the order is `upper`, `lower`, `number`, `amount`, `part`, `lookup`. A tie between loops goes by their lists and filters, and not by their bodies.
 - A copy from a position that was seen too seldom to be picked is still shown as a rival, and so is such a filter if it keeps the same items as one with enough evidence. A constant that was seen once isn't.

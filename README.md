@@ -183,6 +183,7 @@ Those proofs rely on Stet's libraries for Unicode's cases and JSON's numbers. Th
 | Gaps are named | Unrelated text is put at any depth, in a record, a list, a group or a join. |
 | Conversions crowd nothing out | Drawn examples that are learned without conversions are learned with them, by a mapping that's no larger. If they're learned without a last resort, no rival has one. |
 | A gap's reason is right | A drawn mapping is never `no_mapping`, and nor is a gap in an output that's explained without a table once every example is shown twice. Two unrelated texts at one path always are. The mapping behind a `seen_once` for the whole output has to fit. |
+| A repeat changes nothing | Drawn examples give the same mapping and doubts, or the same gaps, with any of them repeated. |
 | The examples' order doesn't matter | Shuffling them changes neither whether a mapping is found nor its size. |
 | Rivals don't swamp memory or time | On wide lists and records, and on each side of 50 groups. [test/groups.sh](test/groups.sh) gives the built package a second for 1,000 groups, and [test/conversions.sh](test/conversions.sh) gives it one for 3,000 items with all six conversions. |
 | The intended mapping is found | With enough evidence, a drawn mapping or one that's no larger is learned. Once the examples show each filter and optional field at work, answering the questions makes it right on every input offered, other than one that a filter has to refuse. For a fixed list of loops, it's right or it refuses. If the drawn mapping has a last resort, something has to be learned, but it needn't be as small or be right on new inputs. |

@@ -121,11 +121,16 @@ pub fn Learned.question(self, inputs: [Value]) -> Question? {
   questions.Rivalry.new(@mapping, @doubts).question(inputs)
 }
 
+// A repeat is left out, unless it spells a number in another way, which the mapping has to fit too.
 internal fn cases_of(examples: [Example]) -> List<goals.Case> {
-  var origins = Map<Text, Size>(), seen = Set<(Size, Text)>(), cases = List<goals.Case>()
+  var origins = Map<Text, Size>(), seen = Map<(Size, Text), List<Example>>()
+  var cases = List<goals.Case>()
   for at, example in examples {
     origin = origins.get_or_insert(example.input.identity(), at)
-    is_repeat = not seen.add((origin, example.output.identity()))
+    edit spellings = seen.get_or_insert((origin, example.output.identity()), [])
+    if spellings.has(example) { continue }
+    is_repeat = not spellings.is_empty()
+    spellings.push(example)
     scope = mappings.Scope.of_input(example.input)
     cases.push(goals.Case { origin, is_repeat, scope, visits: [at], output: example.output })
   }

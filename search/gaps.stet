@@ -41,7 +41,7 @@ fn diagnose(goal: Goal, path: Path) -> Diagnosis {
     else as_record(goal, path)
     else as_fixed_list(goal, path)
   if inside is some(found) and not found.gaps.is_empty() { return found.reconsidered(goal, path) }
-  lost = goal.cases.sum(case => count_values(case.output))
+  lost = goal.shown().sum(output => count_values(output))
   Diagnosis { gaps: [Gap { path, reason: reason_for(goal) }], lost }
 }
 

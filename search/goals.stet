@@ -6,7 +6,8 @@ import ./heads { Survey }
 import ./reach { Reach }
 
 // One sighting of an output part. Examples with equal inputs share an `origin`, since repeating an
-// example adds no evidence. `is_repeat` says that an earlier example has its output too.
+// example adds no evidence. `is_repeat` says that an earlier example has its output too, apart from
+// how numbers are spelled. Such a case has to fit, but is never counted.
 //
 // `visits` has a number for each name in the scope. Two of a goal's cases that have the same number
 // for a name see the very same value under it.

@@ -171,8 +171,8 @@ fn groups_by(key: Path, lists: Lists) -> Groups? {
 
 fn nested_totals(goal: Goal) -> Set<Int> {
   var totals = Map<Path, Int>()
-  for case in goal.cases {
-    match case.output {
+  for output in goal.shown() {
+    match output {
       :list(entries) => for entry in entries.value { add_lengths(entry, Path {}, edit totals) }
       :record(entries) => for _, entry in entries.value { add_lengths(entry, Path {}, edit totals) }
       else => {}

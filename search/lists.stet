@@ -14,7 +14,7 @@ pub data SeenList {
   // These are of the first case that sees it. The others' outputs have the same entries.
   origin: Size,
   output: Value,
-  // How many cases see it.
+  // How many cases see it, other than repeats.
   count: Int = 0,
 }
 
@@ -45,7 +45,7 @@ pub fn Lists.of(over: Source, goal: Goal) -> Lists? {
       return none
     }
 
-    lists.all[at].count += 1
+    if not case.is_repeat { lists.all[at].count += 1 }
   }
 
   lists
