@@ -5,7 +5,7 @@ None.
 
 ## Rules that must always hold
 1. The mapping that I get turns each of my example inputs into exactly its output.
-2. If two source fields explain an output equally well, converted or not, I'm told.
+2. If two source fields explain an output equally well, converted or not, I'm told. That includes two keys that make the same groups of the kept items.
 3. Every rival that I'm shown fits all of my examples too.
 4. An output that nothing explains is named by its path, and I never get a mapping that only remembers my examples.
 5. I'm only asked about an input on which rivals disagree, and if I gave such an input, I'm asked.
@@ -52,7 +52,7 @@ None.
 - A join takes texts and numbers, and refuses anything else, including null. Its converted pieces take only texts.
 - A filter's field is missing if the item, or a record on the way to the field, is null. A filter with a mark is the same size as one without, and they aren't each other's rivals.
 - A threshold drops null, and refuses any other value that isn't a number.
-- A filter has one test. Before a grouping whose entries don't list all their members at one fixed place, it can't be a threshold, unless each key is left with one item. Nor is it picked or shown as a rival there until some example shows it removing a whole group. Until then the gap says `seen_once`, or may say `no_mapping` if the entries have other lists, never vary or need a table.
+- A filter has one test. Before a grouping whose entries don't list all their members at one fixed place, it can't be a threshold, unless each key is left with one item. Nor is it picked or shown as a rival there until some example shows it removing a whole group, of that key or of another that makes the same groups of the kept items. Until then the gap says `seen_once`, or may say `no_mapping` if the entries have other lists, never vary or need a table.
 - Filters, and the keys of a list of groups, match 1 with 1.0. Inside a list or a record only a key does, and members that spell it differently then disagree on it. A keyed record's names keep their spelling.
 - Groups come in the order that their keys first appear. An item that lacks the key is refused, and so is reading a field from a group whose members disagree on it.
 - In an optional field, a constant, or a list or a record of them, is only picked if nothing that reads a source fits. But by rule 14 a conversion has to be simpler, unless the field would otherwise read no source.

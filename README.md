@@ -121,7 +121,7 @@ That rule has a limit. Names that recur, or that come from the only record shown
 - A loop that writes a list and ignores its item, if it has a filter or a key, or if the examples' lists all have one length. It counts as ignoring its item if its entries all pass for copies of another list.
 - A list of groups that no example shows merging two items, or listing each group's members.
 - A threshold before groups that don't list their members, unless each key is left with one item.
-- Any other filter before such groups, until an example shows it removing a whole group, if the entries have other lists, never vary or need a table.
+- Any other filter before such groups, until an example shows it removing a whole group of some key that makes those groups, if the entries have other lists, never vary or need a table.
 - A loop over a group's members that reads a number from the group, if they spell it differently.
 - A join of a field that was always empty.
 - An optional list that was always empty.
@@ -175,7 +175,7 @@ Those proofs rely on Stet's libraries for Unicode's cases and JSON's numbers. Th
 |-|-|
 | Rivals fit the examples, and 1.0 doesn't explain 1 | On drawn mappings. Rivals are also tried on random records. |
 | An amount is only learned where it's needed | On drawn mappings, and on every pair from a list of odd spellings, as texts and as numbers. |
-| Twin fields are reported | Every field gets a twin, and each source, conversion, joined piece, list, filter and key has to be doubted. |
+| Twin fields are reported | Every field gets a twin, and each source, conversion, joined piece, list, filter and key has to be doubted. So does each key that makes the same groups of the kept items. |
 | A filter doesn't guess | On drawn records with holes, no mapping or rival judges an item that lacks a filter's field, unless that filter met one in the examples. Just those filters are marked, or test presence. |
 | A list isn't cut short | On drawn rows that are made longer, no mapping or rival reads a later position from a list that goes on past it, unless one did in the examples. Just those sources have the limit. |
 | A copy doesn't leak unasked | Passwords are put at any depth in drawn inputs. If a copy passes one on, within the limit above, the input has to be asked about. |

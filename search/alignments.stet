@@ -1,7 +1,8 @@
 // Finds the loops that would write the entries that the outputs have, and pairs each entry with the
 // part of the input that it would come from.
 
-import ../language/mappings { Loop, Mapping, Pick, Scope, Source }
+import ../language/mappings { Grouping, Loop, Mapping, Pick, Scope, Source }
+import ../language/paths { Path }
 import ../language/values { Value }
 import ./explanations { Explanation }
 import ./goals { Case, Goal }
@@ -69,7 +70,13 @@ fn alignments_over(
   alike.retain((_, same) => goal.may_memorize or same.any(each => each.is_backed))
   unread = if goal.is_a_wrapper() { drop_unread(edit alike, lists, goal) } else { Set() }
 
-  alike.map((pairing, same) => {
+  alike.map((pairing, proposed) => {
+    same = if pairing.is_grouped and proposed[0].head.filter is not none {
+      with_every_key(proposed, pairing, lists, surveys[surveys.size - 1])
+    } else {
+      copy proposed
+    }
+
     var backed = same.filter(each => each.is_backed or goal.may_memorize).map(each => each.head)
     backed.sort_by_int(head => head.size())
     unbacked = same.filter(each => not each.is_backed).map(each => each.head)
@@ -82,6 +89,47 @@ fn alignments_over(
       is_unread: unread.has(pairing),
     }
   })
+}
+
+// A filter is only proposed before some keys, such as those of which it removes a whole group. But
+// any key that makes the same groups of the kept items explains the output as well.
+fn with_every_key(
+  proposed: [Candidate],
+  pairing: Pairing,
+  lists: Lists,
+  survey: Survey,
+) -> List<Candidate> {
+  by_key = proposed.group_by(each => each.head.grouping?.key)
+  first = by_key.values()[0]
+  survey.columns.flat_map(column => {
+    if by_key.get(column.path) is some(own) { return own }
+    is_twin = is_shared_in_groups(column.path, pairing, lists)
+      and pairing_of(with_key(first[0], column.path), lists) == pairing
+    if is_twin { first.map(each => with_key(each, column.path)) } else { [] }
+  })
+}
+
+fn with_key(candidate: Candidate, key: Path) -> Candidate {
+  grouping = candidate.head.grouping else panic("the head is a grouping")
+  Candidate { ..candidate, head: Loop { ..candidate.head, grouping: Grouping { ..grouping, key } } }
+}
+
+// Whether each group's members agree on a plain value there. Most keys fail on the first group.
+fn is_shared_in_groups(key: Path, pairing: Pairing, lists: Lists) -> Bool {
+  var start = 0
+  for list in lists.all {
+    count = list.output.part_count()
+    for members in pairing.entries[start..start + count] {
+      first = key.find_in(list.items.value[members[0]]) else return false
+      agree =
+        members.all(at => key.find_in(list.items.value[at]) is some(own) and own.matches(first))
+      if not (first.is_scalar() and agree) { return false }
+    }
+
+    start += count
+  }
+
+  true
 }
 
 // Drops the loops that need a filter or a key to write one entry, and whose item no body could

@@ -25,7 +25,7 @@ type Totals {
 pub type Survey {
   over: Source,
   origins: List<Size>,
-  columns: List<Column>,
+  pub readonly columns: List<Column>,
   proposals: List<Proposal>,
 }
 
