@@ -149,8 +149,9 @@ The proofs cover calls that return. They don't rule out a panic, or running out 
 
 **Proved of running a mapping,** whether you learned it or built it:
 - `run` gives the output that [language/meaning.stet](language/meaning.stet) defines, for every copy, conversion, join, optional field, filter and group.
-- It refuses a record just when something that the mapping needs is missing, is of the wrong kind, can't be converted or compared, or differs within a group.
+- It refuses a record just when something that the mapping needs is missing, is of the wrong kind, can't be converted or compared, differs within a group, or isn't the last in its list when it has to be.
 - A strict filter refuses a list in which any item lacks its field, unless the filter is `is present` or `is absent`.
+- A list that goes on past a position with the limit is refused, even in an optional field. Which learned positions get the limit is only tested.
 - A table refuses a code that has no row.
 - An amount is never rounded. It has its source's sign, whole part and exponent, and the same digit at every place after the point.
 - A mapping's `size` is the count of its parts that NOTES.md gives.

@@ -320,6 +320,44 @@ pub proof fn a_code_with_no_row_is_refused(source: Source, rows: List<Row>, name
   }
 }
 
+// Nor is a list cut short at a position with the limit, even by leaving out an optional field. In a
+// loop's body, `names` has the loop's own.
+pub proof fn a_longer_list_is_refused(mapping: Mapping, source: Source, names: [Binding]) {
+  claim if mapping.needs().has(source) and source.is_last and goes_on_past(source, names) {
+    not mapping.can_run(names)
+  }
+
+  a_passed_position_is_there(source, names)
+}
+
+// So a field that reads it isn't left out.
+proof fn a_passed_position_is_there(source: Source, names: [Binding]) {
+  claim if goes_on_past(source, names) { is_there(source, names) }
+
+  prove every whole: Value { has_its_item(source.path.steps, whole) } by {
+    an_item_is_a_part(source.path.steps, whole)
+  }
+}
+
+// Whether the path leads to a part, if it ends in a position that its list has.
+spec fn has_its_item(steps: [Step], whole: Value) -> Bool {
+  if steps.last() is some(:index(at))
+      and part_at(steps[..steps.size - 1], whole) is some(:list(items))
+      and at < items.size {
+    part_at(steps, whole) is not none
+  } else {
+    true
+  }
+}
+
+proof fn an_item_is_a_part(steps: [Step], whole: Value) {
+  claim has_its_item(steps, whole)
+
+  if steps.size > 1 and part_at(steps[..1], whole) is some(part) {
+    an_item_is_a_part(steps[1..], part)
+  }
+}
+
 // Nor is an amount ever rounded, however many digits it has.
 pub proof fn an_amount_keeps_its_value(source: Source, output: Value, names: [Binding]) {
   claim if Mapping.converted(source, :amount).makes(output, names)
