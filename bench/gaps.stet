@@ -51,7 +51,7 @@ fn Layout.slips(self, count: Int) -> Text {
   }))
 }
 
-// Where the slips are. Wherever just one example shows them, they could all be constants.
+// Where the slips are. Unless the examples show different ones there, they could all be constants.
 table Around         | gaps: List<Text> {
   alone              | ["[*].total seen_once"]
   optional           | [".all[*].total seen_once"]
@@ -59,10 +59,13 @@ table Around         | gaps: List<Text> {
   optional_in_a_loop | ["[*].all[*].total seen_once"]
   beside_another_gap | [".all[*].total seen_once", ".code no_mapping"]
   contradicted       | ["[*].total no_mapping"]
+  with_other_totals  | ["[*].total no_mapping"]
+  twice_beside_a_gap | [".code no_mapping"]
 }
 
 fn Around.examples(self, orders: Str, slips: Str) -> List<Example> {
   input = "<'orders':{orders}>"
+  other = "<'orders':{orders},'n':2>"
   match self {
     :alone => [example(input, slips)]
     :optional => [example(input, "<'all':{slips}>"), example("<>", "<>")]
@@ -75,6 +78,14 @@ fn Around.examples(self, orders: Str, slips: Str) -> List<Example> {
       example("<>", "<'code':'y'>"),
     ]
     :contradicted => [example(input, slips), example(input, slips.replace(":777>", ":5>"))]
+    :with_other_totals => [
+      example(input, slips),
+      example(other, slips.replace("'total':", "'total':9")),
+    ]
+    :twice_beside_a_gap => [
+      example(input, "<'all':{slips},'code':'x'>"),
+      example(other, "<'all':{slips},'code':'y'>"),
+    ]
   }
 }
 
