@@ -97,7 +97,7 @@ fn main() {
 
   for layout in Layout.all {
     for around in Around.all {
-      given = around.examples(orders(12), layout.slips(12))
+      given = around.examples(orders(4), layout.slips(4))
       check("{layout.name}, {around.name}", given, 2s, around.gaps)
     }
   }

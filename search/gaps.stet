@@ -31,7 +31,9 @@ type Diagnosis {
 }
 
 // Returns the smallest parts of the goal's output that nothing explains.
-pub fn find_gaps(goal: Goal) -> List<Gap> { diagnose(goal, Path {}).gaps }
+pub fn find_gaps(goal: Goal) -> List<Gap> {
+  diagnose(Goal { ..goal, shows_rivals: false }, Path {}).gaps
+}
 
 // allow(may-not-terminate): each level is given a smaller part of the outputs.
 fn diagnose(goal: Goal, path: Path) -> Diagnosis {

@@ -32,6 +32,8 @@ pub data Goal {
   is_in_fixed_list: Bool = false,
   // Lists that were surveyed for an output around this one, inside the same loop.
   surveys: List<Frozen<Survey>> = [],
+  // Where much could be a constant, rivals multiply at each level. A search for gaps shows none.
+  shows_rivals: Bool = true,
   // These let in a value, or names, that were seen once. They only tell why a search failed.
   may_memorize: Bool = false,
   allows_lone_names: Bool = false,
@@ -220,7 +222,7 @@ pub fn Goal.in_a_loop(self, take cases: List<Case>) -> Goal {
 }
 
 pub fn Goal.memorizing(self) -> Goal {
-  Goal { ..self, may_memorize: true, allows_lone_names: true }
+  Goal { ..self, shows_rivals: false, may_memorize: true, allows_lone_names: true }
 }
 
 pub fn Goal.within(self, reach: Reach) -> Goal { Goal { ..self, reach } }
@@ -245,6 +247,7 @@ pub fn Goal.with_cases(self, take cases: List<Case>) -> Goal {
     walked: @walked,
     is_in_fixed_list: @is_in_fixed_list,
     surveys: @surveys,
+    shows_rivals: @shows_rivals,
     may_memorize: @may_memorize,
     allows_lone_names: @allows_lone_names,
   }

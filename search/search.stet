@@ -23,9 +23,7 @@ pub fn explain(goal: Goal) -> Explanation? {
   var surveys = copy goal.surveys
   found = alignments(apart_from(copied, goal), edit surveys).filter(each => not each.is_unread)
   explained = try explain_from(Leads { copied, alignments: found, surveys }, goal)
-
-  // Once anything can be a constant, rivals multiply at each level. Nobody is shown these.
-  if goal.may_memorize { explained.abridged(goal.loop_names()) } else { explained }
+  if goal.shows_rivals { explained } else { explained.abridged(goal.loop_names()) }
 }
 
 fn apart_from(copied: [Source], goal: Goal) -> Goal {
@@ -61,16 +59,13 @@ fn explain_from(leads: Leads, goal: Goal) -> Explanation? {
       continue
     }
 
-    if goal.may_memorize {
-      mapping = Mapping.for_each(alignment.heads[0], body.mapping)
-      candidates.push(Explanation { mapping, doubts: body.doubts_under(:any_entry) })
-      continue
-    }
+    // The body's doubts are the same for every head, so they're only listed once.
+    mapping = Mapping.for_each(alignment.heads[0], body.mapping)
+    candidates.push(Explanation { mapping, doubts: body.doubts_under(:any_entry) })
+    if not goal.shows_rivals { continue }
 
-    for at, head in alignment.heads {
-      // The body's doubts are the same for every head, so they're only listed once.
-      doubts = if at == 0 { body.doubts_under(:any_entry) } else { [] }
-      candidates.push(Explanation { mapping: :for_each(head, body.mapping), doubts })
+    for head in alignment.heads[1..] {
+      candidates.push(Explanation { mapping: :for_each(head, body.mapping) })
     }
 
     for head in alignment.unbacked { unbacked.push(:for_each(head, body.mapping)) }
@@ -259,11 +254,15 @@ fn fixed_list(goal: Goal) -> Explanation? {
 // Explains each field or position of `whole`. A search that may memorize only has to find some
 // mapping, so once that reads all that it must, a part that never varies is just written out.
 fn explain_each(parts: [Goal], whole: Goal) -> List<Explanation>? {
-  var found = List<Explanation>()
+  var found = List.filled(parts.size, Explanation { mapping: :constant(:null) })
   var reads_enough = whole.loop_names().is_empty() and whole.left_out.is_empty()
-  for part in parts {
+
+  // Plain values come first. They're quick, and if one fails, the others' rivals aren't needed.
+  order = List<Size>.filled_by(parts.size, at => at)
+  for at in order.sorted_by(at => not parts[at].cases[0].output.is_scalar()) {
+    part = parts[at]
     if whole.may_memorize and reads_enough and not part.is_optional and part.never_varies() {
-      found.push(Explanation { mapping: :constant(part.cases[0].output) })
+      found[at].mapping = :constant(part.cases[0].output)
       continue
     }
 
@@ -273,7 +272,7 @@ fn explain_each(parts: [Goal], whole: Goal) -> List<Explanation>? {
         whole.loop_names().all(name => own.reads(name)) and is_left_out_rightly(own.mapping, whole)
     }
 
-    found.push(own)
+    found[at] = own
   }
 
   found
