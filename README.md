@@ -131,10 +131,15 @@ That rule has a limit. Names that recur, or that come from the only record shown
 
 **Speed.** Three examples with 1,000 items each usually take under 0.2 seconds, and so does one of 3,000 rows in 1,000 groups. With all six conversions they usually take under a second, and about 1.3 seconds as a record keyed by nearly 50 groups. Some take seconds, since their time grows with the square of their size:
 - A long list from which just one item is kept or dropped.
-- Hundreds of groups that are refused, if there's one example or all have the same groups. One wrong cell in those 3,000 rows takes 25 seconds to report.
+- A gap in a list of one entry, inside a loop, if the items of a long list outside that loop have texts that turn up in the entry. For 1,000 orders of one line beside 1,000 products, that takes 8 to 30 seconds.
+- Hundreds of groups that are refused, if there's one example or all have the same groups. One wrong cell in those 3,000 rows takes up to 5 seconds to report from one example, and up to 45 from two.
 - A list of hundreds of groups, if another column has one to three more different values than there are groups. Each filter that could drop the extra ones is tried.
 - A wide record or list with few different values, or a long text that never varies and has a field's value all through it. Memory grows that way too.
 - Long lists of one length that no loop explains, if they have few different values. A table is tried between each pair of positions.
+
+Otherwise a list that the output never reads costs little, even beside a loop of thousands of entries, or under several one-item lists in the output. But if its values turn up in that output, even by chance or as parts of a text that needs a last resort, each filter that keeps one of them is tried at each of those levels.
+
+Rivals multiply if different inputs have the same large output, since any part of it could be a constant. Two examples with the same 30 orders, grouped two deep, can take gigabytes.
 
 A text of hundreds of words, with few different ones, is worse if nothing else explains it and its source always has the same number of words. Joins of its parts then fit by chance in very many ways. 300 words take a second, and 3,000 can run out of memory.
 
@@ -187,6 +192,7 @@ Those proofs rely on Stet's libraries for Unicode's cases and JSON's numbers. Th
 | A repeat changes nothing | Drawn examples give the same mapping and doubts, or the same gaps, with any of them repeated. |
 | The examples' order doesn't matter | Shuffling them changes neither whether a mapping is found nor its size. |
 | Rivals don't swamp memory or time | On wide lists and records, and on each side of 50 groups. [test/groups.sh](test/groups.sh) gives the built package a second for 1,000 groups, and [test/conversions.sh](test/conversions.sh) gives it one for 3,000 items with all six conversions. |
+| Gaps and unread lists don't stall the search | The built package gets seconds and 200 MB to name a gap in wide orders ([test/gaps.sh](test/gaps.sh)), to learn beside a second long list ([test/products.sh](test/products.sh)), and to fill one-item lists ([test/wrappers.sh](test/wrappers.sh)), each in many layouts. A drawn mapping still has to be learned from the one item that a filter keeps. |
 | The intended mapping is found | With enough evidence, a drawn mapping or one that's no larger is learned. Once the examples show each filter and optional field at work, answering the questions makes it right on every input offered, other than one that a filter has to refuse. For a fixed list of loops, it's right or it refuses. If the drawn mapping has a last resort, something has to be learned, but it needn't be as small or be right on new inputs. |
 
 The tests that expect a mapping to be found keep to the limits in NOTES.md, which [tests/limits.tests](tests/limits.tests) spells out. [tests/beyond.tests](tests/beyond.tests) has an example of each place where the search stops short. That list was drawn up by reading the search and trying random mappings, and isn't proved complete.
