@@ -186,6 +186,7 @@ fn run_record(fields: [Field], scope: Scope) -> Value fails RunError {
         or (done.mapping.can_run(scope.bindings) and made.has(done.name))
     }
 
+    // The prover finds this by itself, but it's the other half of why the record is right.
     invariant every name, value in made {
       any done in fields {
         done.name == name
