@@ -63,6 +63,20 @@ test "a conversion refuses a longer list" {
   expect outcome(mapping, `[0, "c", "d"]`) == "can't make .: input[1] {past}"
 }
 
+test "a table refuses a longer list before it looks for the code's row" {
+  mapping = learn([
+    `{"id": 0, "r": ["x", "paid"]} -> 1`,
+    `{"id": 1, "r": ["x", "open"]} -> 0`,
+    `{"id": 2, "r": ["x", "paid"]} -> 1`,
+    `{"id": 3, "r": ["x", "open"]} -> 0`,
+  ]).mapping
+
+  expect "{mapping}" == `lookup(input.r[1]$, "paid" => 1, "open" => 0)`
+  expect outcome(mapping, `{"r": ["x", "void"]}`)
+    == "can't make .: input.r[1] has no row in the table"
+  expect outcome(mapping, `{"r": ["x", "void", "y"]}`) == "can't make .: input.r[1] {past}"
+}
+
 test "a group refuses a longer row in any of its members" {
   mapping = learn([`[["a", 1], ["b", 2], ["a", 1]] -> {"a": 1, "b": 2}`]).mapping
   expect outcome(mapping, `[["c", 3], ["c", 3, 4]]`) == "can't make .c: group[1] {past}"

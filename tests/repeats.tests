@@ -33,6 +33,12 @@ test "a key that makes the same groups is found, though the filter removes none 
   expect rivals([line]).has(`[for group, members in input where .on == true by .lead: group.lead]`)
 }
 
+test "a repeat that respells a number has to fit too, so it can rule a mapping out" {
+  once = `{"a": 1, "b": 1} -> 1`
+  expect report([once]) == [`input.a`, `. is input.a, but could be input.b`]
+  expect report([once, `{"a": 1.0, "b": 1} -> 1`]) == [`input.b`]
+}
+
 // A member's lead and tags go by its team, unless it's off. Nothing reads `n`.
 data Member { team: Text, lead: Text, on: Bool, n: Int }
 
