@@ -6,8 +6,9 @@ import ../language/paths { Path }
 import ../language/values { Value }
 import ./explanations { Explanation }
 import ./goals { Case, Goal }
-import ./heads { Candidate, Survey }
+import ./heads { Candidate }
 import ./lists { Lists, SeenList }
+import ./surveys { Surveys }
 import ./wrappers { Offer }
 
 // Loops that pick the same items in every case, so that one search for a body serves them all.
@@ -26,7 +27,7 @@ pub data Alignment {
 // The positions of the items behind each entry, for each of the lists in turn.
 pub data Pairing { is_grouped: Bool, entries: List<List<Size>> }
 
-pub fn alignments(goal: Goal, edit surveys: List<Frozen<Survey>>) -> List<Alignment> {
+pub fn alignments(goal: Goal, edit surveys: Surveys) -> List<Alignment> {
   are_lists = goal.cases.all(case => case.output is :list(_))
   if not (are_lists or goal.cases.all(case => case.output is :record(_))) { return [] }
 
@@ -55,14 +56,11 @@ pub fn mentions(value: Value, name: Str) -> Bool {
   }
 }
 
-fn alignments_over(
-  over: Source,
-  goal: Goal,
-  edit surveys: List<Frozen<Survey>>,
-) -> List<Alignment> {
+fn alignments_over(over: Source, goal: Goal, edit surveys: Surveys) -> List<Alignment> {
   lists = Lists.of(over, goal) else return []
+  proposed = heads.propose(lists, goal, edit surveys)
   var alike = Map<Pairing, List<Candidate>>()
-  for candidate in heads.candidates(lists, goal, edit surveys) {
+  for candidate in proposed.candidates {
     pairing = pairing_of(candidate, lists) else continue
     alike.get_or_insert(pairing, []).push(candidate)
   }
@@ -70,11 +68,11 @@ fn alignments_over(
   alike.retain((_, same) => goal.may_memorize or same.any(each => each.is_backed))
   unread = if goal.is_a_wrapper() { drop_unread(edit alike, lists, goal) } else { Set() }
 
-  alike.map((pairing, proposed) => {
-    same = if pairing.is_grouped and proposed[0].head.filter is not none {
-      with_every_key(proposed, pairing, lists, surveys[surveys.size - 1])
+  alike.map((pairing, own) => {
+    same = if pairing.is_grouped and own[0].head.filter is not none {
+      with_every_key(own, pairing, lists, proposed.columns)
     } else {
-      copy proposed
+      copy own
     }
 
     var backed = same.filter(each => each.is_backed or goal.may_memorize).map(each => each.head)
@@ -97,15 +95,15 @@ fn with_every_key(
   proposed: [Candidate],
   pairing: Pairing,
   lists: Lists,
-  survey: Survey,
+  columns: [Path],
 ) -> List<Candidate> {
   by_key = proposed.group_by(each => each.head.grouping?.key)
   first = by_key.values()[0]
-  survey.columns.flat_map(column => {
-    if by_key.get(column.path) is some(own) { return own }
-    is_twin = is_shared_in_groups(column.path, pairing, lists)
-      and pairing_of(with_key(first[0], column.path), lists) == pairing
-    if is_twin { first.map(each => with_key(each, column.path)) } else { [] }
+  columns.flat_map(key => {
+    if by_key.get(key) is some(own) { return own }
+    is_twin = is_shared_in_groups(key, pairing, lists)
+      and pairing_of(with_key(first[0], key), lists) == pairing
+    if is_twin { first.map(each => with_key(each, key)) } else { [] }
   })
 }
 

@@ -6,8 +6,8 @@ import ../language/values { Value }
 import ./alignments { alignments }
 import ./explanations { Explanation }
 import ./goals { Goal }
-import ./heads
 import ./search { explain }
+import ./surveys { Surveys }
 
 pub data Gap { path: Path, reason: Reason }
 
@@ -70,7 +70,7 @@ fn Diagnosis.add(edit self, take other: Diagnosis) {
 fn as_loop(goal: Goal, path: Path) -> Diagnosis? {
   needs_keys = not goal.backs_names()
   var best: Diagnosis? = none
-  var surveys = List<Frozen<heads.Survey>>(), has_unread = false
+  var surveys = Surveys(), has_unread = false
   for alignment in alignments(goal, edit surveys) {
     // One loop whose item isn't read leaves as much unexplained as the next.
     if alignment.is_unread and has_unread { continue }

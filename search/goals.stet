@@ -2,7 +2,6 @@
 
 import ../language/mappings { Scope, Source }
 import ../language/values { Value }
-import ./heads { Survey }
 import ./reach { Reach }
 
 // One sighting of an output part. Examples with equal inputs share an `origin`, since repeating an
@@ -30,8 +29,6 @@ pub data Goal {
   walked: List<Source> = [],
   // Inside a list of fixed length, picking records by position would just memorize the examples.
   is_in_fixed_list: Bool = false,
-  // Lists that were surveyed for an output around this one, inside the same loop.
-  surveys: List<Frozen<Survey>> = [],
   // Where much could be a constant, rivals multiply at each level. A search for gaps shows none.
   shows_rivals: Bool = true,
   // These let in a value, or names, that were seen once. They only tell why a search failed.
@@ -210,13 +207,12 @@ pub fn Goal.entry_goal(self) -> Goal? {
   if cases.is_empty() { none } else { @in_a_loop(cases) }
 }
 
-// What's left out around a loop, and what's surveyed there, is nothing to its body.
+// What's left out around a loop is nothing to its body.
 pub fn Goal.in_a_loop(self, take cases: List<Case>) -> Goal {
   require cases.size > 0
 
   var body = @with_cases(cases)
   body.left_out.clear()
-  body.surveys.clear()
   body.needs_a_source = false
   body
 }
@@ -246,7 +242,6 @@ pub fn Goal.with_cases(self, take cases: List<Case>) -> Goal {
     spent: @spent,
     walked: @walked,
     is_in_fixed_list: @is_in_fixed_list,
-    surveys: @surveys,
     shows_rivals: @shows_rivals,
     may_memorize: @may_memorize,
     allows_lone_names: @allows_lone_names,

@@ -3,14 +3,18 @@
 import ../language/mappings { Grouping, Loop, Source }
 import ../language/paths { Path }
 import ../language/values { Value }
-import ./filters { Column, Item, Proposal }
+import ./filters { Proposal }
 import ./goals { Goal }
 import ./lists { Lists }
+import ./surveys { Survey, Surveys }
 import ./suspects { suspects }
 
 // If it's known, `among` has the only items that the loop could keep, by their positions in all the
 // lists together.
 pub data Candidate { head: Loop, is_backed: Bool = true, among: List<Size>? = none }
+
+// `columns` are the paths at which the items have values, if any candidate has a filter or a key.
+pub data Proposed { candidates: List<Candidate>, columns: List<Path> = [] }
 
 // What the cases' lists and outputs add up to.
 type Totals {
@@ -20,74 +24,54 @@ type Totals {
   nested: Set<Int>,
 }
 
-// What the items of a list offer to filter and group by. Each fixed field or position that loops
-// over the list would find the same, and on a long list that's most of its work.
-pub type Survey {
-  over: Source,
-  origins: List<Size>,
-  pub readonly columns: List<Column>,
-  proposals: List<Proposal>,
-}
-
-// A goal's cases are among those of a goal around it, unless a loop is between them. So the same
-// origins mean the same cases, and the same lists.
-fn survey_of(lists: Lists, total: Int, goal: Goal) -> Frozen<Survey> {
-  over = lists.over
-  origins = goal.cases.map(case => case.origin)
-  if goal.surveys.first_where(each => each.over == over and each.origins == origins)
-      is some(known) {
-    return known
-  }
-
-  columns = filters.columns(sighted(lists))
-  proposals = filters.proposals(columns, total)
-  Frozen.of(Survey { over, origins, columns, proposals })
-}
-
 // A filter is only considered if some item was dropped, since any number of them would keep all.
-// The list is added to `surveys` if it needed one.
-pub fn candidates(lists: Lists, goal: Goal, edit surveys: List<Frozen<Survey>>) -> List<Candidate> {
-  over = lists.over
+pub fn propose(lists: Lists, goal: Goal, edit surveys: Surveys) -> Proposed {
   totals = Totals {
-    items: lists.all.sum(list => list.count * list.items.size),
+    items: lists.item_count(),
     entries: lists.all.sum(list => list.count * list.output.part_count()),
     nested: nested_totals(goal),
   }
 
-  scope = goal.cases[0].scope
   is_keyed = goal.cases[0].output is :record(_)
-  plain = Loop { name: scope.unused_name("item"), over }
+  plain = Loop { name: goal.cases[0].scope.unused_name("item"), over: lists.over }
 
   var found = List<Candidate>()
   if not is_keyed and totals.items == totals.entries {
     found.push(Candidate { head: plain })
-    if not totals.nested.has(totals.entries) { return found }
+    if not totals.nested.has(totals.entries) { return Proposed { candidates: found } }
   }
 
-  survey = survey_of(lists, totals.items, goal)
-  surveys.push(survey)
-  columns = survey.columns
-  proposals = survey.proposals
-  for proposal in proposals {
+  survey = surveys.of(lists, goal)
+  for proposal in survey.proposals {
     if not is_keyed and proposal.kept == totals.entries { found.push(filtered(plain, proposal)) }
   }
 
   // Nothing about a list of one item suggests grouping it.
-  if not is_keyed and lists.all.all(list => list.items.size < 2) { return found }
+  if is_keyed or lists.all.any(list => list.items.size >= 2) {
+    found.append(groupings(lists, survey, totals, goal))
+  }
 
-  for key in columns {
+  Proposed { candidates: found, columns: survey.columns.map(column => column.path) }
+}
+
+fn groupings(lists: Lists, survey: Survey, totals: Totals, goal: Goal) -> List<Candidate> {
+  scope = goal.cases[0].scope
+  is_keyed = goal.cases[0].output is :record(_)
+
+  var found = List<Candidate>()
+  for key in survey.columns {
     if not key.is_scalar { continue }
     groups = groups_by(key.path, lists) else continue
     grouping = Grouping { key: key.path, members: scope.unused_name("members"), is_keyed }
-    head = Loop { name: scope.unused_name("group"), over: copy over, grouping }
-    found.append(grouped(head, groups, proposals, totals, goal))
+    head = Loop { name: scope.unused_name("group"), over: lists.over, grouping }
+    found.append(grouped(head, groups, survey.proposals, totals, goal))
 
     // A filter that leaves every group is never chosen here, but may be why a search failed.
     if goal.may_memorize
         and totals.nested.is_empty()
         and groups.count == totals.entries < totals.items {
-      merging = proposals.filter(proposal => proposal.kept > totals.entries)
-      found.append(dropping_any(suspects(head, lists, columns, goal), head, merging))
+      merging = survey.proposals.filter(proposal => proposal.kept > totals.entries)
+      found.append(dropping_any(suspects(head, lists, survey.columns, goal), head, merging))
     }
   }
 
@@ -194,17 +178,4 @@ fn add_lengths(value: Value, path: Path, edit totals: Map<Path, Int>) {
     }
     else => {}
   }
-}
-
-// An example may have the same list in several places, and that's no more evidence.
-fn sighted(lists: Lists) -> List<Item> {
-  var starts = Map<(Size, Text), Size>(), items = List<Item>()
-  for list in lists.all {
-    start = starts.get_or_insert((list.origin, Value.list(list.items).identity()), list.start)
-    for position, value in list.items.value {
-      items.push(Item { value, sighting: start + position, count: list.count })
-    }
-  }
-
-  items
 }

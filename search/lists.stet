@@ -29,6 +29,9 @@ pub type Lists {
 // Returns the position in `all` of the list that a case sees, or that a part of that case does.
 pub fn Lists.position_for(self, case: Case) -> Size { @positions[case.visits[@binding]] }
 
+// Counts each list's items once for every case that sees it.
+pub fn Lists.item_count(self) -> Int { @all.sum(list => list.count * list.items.size) }
+
 // Returns none unless each case has a list there, and a loop over it could write that case's
 // entries.
 pub fn Lists.of(over: Source, goal: Goal) -> Lists? {

@@ -5,9 +5,9 @@ import ./alignments { Alignment, alignments }
 import ./conversions { conversions }
 import ./explanations { Doubt, Explanation, choose }
 import ./goals { Goal }
-import ./heads { Survey }
 import ./joins { joins }
 import ./reach { Reach, fewest, furthest, reach_of, resorts_in }
+import ./surveys { Surveys }
 import ./tables { tables }
 
 // A fixed field or position for each group takes a search through the whole list for each of them.
@@ -15,12 +15,15 @@ const most_fixed_groups = 50
 
 // What the input offers for an output, however far the search reaches. It's slow to find for a long
 // list, so it's kept for when the output is tried again.
-type Leads { copied: List<Source>, alignments: List<Alignment>, surveys: List<Frozen<Survey>> }
+type Leads { copied: List<Source>, alignments: List<Alignment>, surveys: Surveys }
 
+pub fn explain(goal: Goal) -> Explanation? { explain_part(goal, Surveys()) }
+
+// `around` is what was surveyed for the output that this one is a field or a position of.
 // allow(may-not-terminate): each level is given a smaller part of the outputs.
-pub fn explain(goal: Goal) -> Explanation? {
+fn explain_part(goal: Goal, around: Surveys) -> Explanation? {
   copied = copies(goal)
-  var surveys = copy goal.surveys
+  var surveys = copy around
   found = alignments(apart_from(copied, goal), edit surveys).filter(each => not each.is_unread)
   explained = try explain_from(Leads { copied, alignments: found, surveys }, goal)
   if goal.shows_rivals { explained } else { explained.abridged(goal.loop_names()) }
@@ -49,7 +52,6 @@ fn explain_from(leads: Leads, goal: Goal) -> Explanation? {
   }
 
   var rest = apart_from(leads.copied, goal)
-  rest.surveys = copy leads.surveys
   rest.reach = reach_beside(candidates, goal)
 
   var refused = List<Alignment>()
@@ -93,7 +95,7 @@ fn explain_from(leads: Leads, goal: Goal) -> Explanation? {
 
   for mapping in joins(goal) { candidates.push(Explanation { mapping }) }
   add_conversions(goal, edit candidates, edit unbacked)
-  if fixed_parts(rest, candidates, refused) is some(found) { candidates.push(found) }
+  if fixed_parts(rest, candidates, refused, leads.surveys) is some(found) { candidates.push(found) }
   if constant(goal) is some(mapping) { candidates.push(Explanation { mapping }) }
 
   if not candidates.any(each => not goal.is_optional or is_left_out_rightly(each.mapping, goal)) {
@@ -205,7 +207,12 @@ fn constant(goal: Goal) -> Mapping? {
 
 // Explains the outputs a field or a position at a time. Past `most_fixed_groups`, that's no rival
 // to a grouping, and is only wanted if it's simpler than every other candidate.
-fn fixed_parts(goal: Goal, others: [Explanation], refused: [Alignment]) -> Explanation? {
+fn fixed_parts(
+  goal: Goal,
+  others: [Explanation],
+  refused: [Alignment],
+  surveys: Surveys,
+) -> Explanation? {
   width = goal.width()
   has_many_groups = width > most_fixed_groups
     and others.any(other => other.mapping is :for_each(head, _) and head.grouping is not none)
@@ -213,26 +220,26 @@ fn fixed_parts(goal: Goal, others: [Explanation], refused: [Alignment]) -> Expla
 
   // Each field or position has at least one part, so this seldom has to be searched for.
   if to_beat is some(size) and 1 + width >= size { return none }
-  found = try (record(goal) else fixed_list(goal))
+  found = try (record(goal, surveys) else fixed_list(goal, surveys))
   if to_beat is some(size) and found.mapping.size() >= size { return none }
   if found.mapping is :list(_) and hides_lone_names(found.mapping, refused, goal) {
     // The loop that stands in its way may only be there because of a conversion.
     return if goal.reach is :plain {
       none
     } else {
-      fixed_parts(goal.within(goal.reach.previous()), others, refused)
+      fixed_parts(goal.within(goal.reach.previous()), others, refused, surveys)
     }
   }
 
   found
 }
 
-fn record(goal: Goal) -> Explanation? {
+fn record(goal: Goal, surveys: Surveys) -> Explanation? {
   if not goal.backs_names() { return none }
 
   var fields = List<Field>(), doubts = List<Doubt>()
   parts = try goal.field_goals()
-  for at, found in try explain_each(parts, goal) {
+  for at, found in try explain_each(parts, goal, surveys) {
     part = parts[at]
     doubts.append(found.doubts_under(:field(part.name)))
     fields.push(Field { name: part.name, mapping: found.mapping, is_optional: part.is_optional })
@@ -241,9 +248,9 @@ fn record(goal: Goal) -> Explanation? {
   if fields.is_empty() { none } else { Explanation { mapping: :record(fields), doubts } }
 }
 
-fn fixed_list(goal: Goal) -> Explanation? {
+fn fixed_list(goal: Goal, surveys: Surveys) -> Explanation? {
   var items = List<Mapping>(), doubts = List<Doubt>()
-  for at, found in try explain_each(try goal.item_goals(), goal) {
+  for at, found in try explain_each(try goal.item_goals(), goal, surveys) {
     doubts.append(found.doubts_under(:index(at)))
     items.push(found.mapping)
   }
@@ -253,7 +260,7 @@ fn fixed_list(goal: Goal) -> Explanation? {
 
 // Explains each field or position of `whole`. A search that may memorize only has to find some
 // mapping, so once that reads all that it must, a part that never varies is just written out.
-fn explain_each(parts: [Goal], whole: Goal) -> List<Explanation>? {
+fn explain_each(parts: [Goal], whole: Goal, surveys: Surveys) -> List<Explanation>? {
   var found = List.filled(parts.size, Explanation { mapping: :constant(:null) })
   var reads_enough = whole.loop_names().is_empty() and whole.left_out.is_empty()
 
@@ -266,7 +273,7 @@ fn explain_each(parts: [Goal], whole: Goal) -> List<Explanation>? {
       continue
     }
 
-    own = try explain(part)
+    own = try explain_part(part, surveys)
     if whole.may_memorize and not reads_enough {
       reads_enough =
         whole.loop_names().all(name => own.reads(name)) and is_left_out_rightly(own.mapping, whole)
