@@ -65,7 +65,7 @@ fn alignments_over(over: Source, goal: Goal, edit surveys: Surveys) -> List<Alig
     alike.get_or_insert(pairing, []).push(candidate)
   }
 
-  alike.retain((_, same) => goal.may_memorize or same.any(each => each.is_backed))
+  alike.retain((_, same) => goal.may_memorize() or same.any(each => each.is_backed))
   unread = if goal.is_a_wrapper() { drop_unread(edit alike, lists, goal) } else { Set() }
 
   alike.map((pairing, own) => {
@@ -75,7 +75,7 @@ fn alignments_over(over: Source, goal: Goal, edit surveys: Surveys) -> List<Alig
       copy own
     }
 
-    var backed = same.filter(each => each.is_backed or goal.may_memorize).map(each => each.head)
+    var backed = same.filter(each => each.is_backed or goal.may_memorize()).map(each => each.head)
     backed.sort_by_int(head => head.size())
     unbacked = same.filter(each => not each.is_backed).map(each => each.head)
     merges = pairing.entries.any(items => items.size > 1)
@@ -220,9 +220,8 @@ pub fn Alignment.body_goal(self, goal: Goal) -> Goal {
     }
   }
 
-  var body = goal.in_a_loop(cases)
-  body.use_up(head.over)
-  if head.grouping is some(grouping) { body.spent.push(Source { name: grouping.members }) }
+  var body = goal.body_with(cases)
+  body.access.enter(head)
   body
 }
 

@@ -142,7 +142,7 @@ pub fn parts(source: Source, goal: Goal, fits: fn(Str, Str) -> Bool) -> List<Rew
     fitting.map(((at, texts)) => Rewriting {
       conversion: :part(Split { cut, nth: at + 1, count }),
       texts,
-      is_backed: varies or goal.may_memorize,
+      is_backed: varies or goal.may_memorize(),
     })
   })
 }

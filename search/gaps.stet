@@ -31,9 +31,7 @@ type Diagnosis {
 }
 
 // Returns the smallest parts of the goal's output that nothing explains.
-pub fn find_gaps(goal: Goal) -> List<Gap> {
-  diagnose(Goal { ..goal, shows_rivals: false }, Path {}).gaps
-}
+pub fn find_gaps(goal: Goal) -> List<Gap> { diagnose(goal.without_rivals(), Path {}).gaps }
 
 // allow(may-not-terminate): each level is given a smaller part of the outputs.
 fn diagnose(goal: Goal, path: Path) -> Diagnosis {
@@ -95,7 +93,7 @@ fn as_loop(goal: Goal, path: Path) -> Diagnosis? {
 fn has_field_apart_from(list: Source, goal: Goal) -> Bool {
   if not goal.has_two_inputs() { return false }
   var apart = goal
-  apart.use_up(list)
+  apart.access.use_up(list)
   (apart.field_goals() else []).any(part => {
     found = explain(part) else return false
     goal.cases[0].scope.bindings.any(binding => found.mapping.reads(binding.name))
@@ -137,13 +135,13 @@ fn as_fixed_list(goal: Goal, path: Path) -> Diagnosis? {
 }
 
 fn reason_for(goal: Goal) -> Reason {
-  if goal.may_memorize or explain(goal.memorizing()) is none { :no_mapping } else { :seen_once }
+  if goal.may_memorize() or explain(goal.memorizing()) is none { :no_mapping } else { :seen_once }
 }
 
 // The gaps inside an output were found without the loops that lack evidence, such as one whose
 // filter was seen once. So each is only beyond the package if it would still be there with them.
 fn Diagnosis.reconsidered(take self, goal: Goal, path: Path) -> Diagnosis {
-  if goal.may_memorize or @gaps.all(gap => gap.reason == :seen_once) { return self }
+  if goal.may_memorize() or @gaps.all(gap => gap.reason == :seen_once) { return self }
 
   remaining = unexplained_even_so(goal.memorizing(), path)
   for edit gap in @gaps {

@@ -2,6 +2,7 @@
 
 import ../language/mappings { Scope, Source }
 import ../language/values { Value }
+import ./access { Access }
 import ./reach { Reach }
 
 // One sighting of an output part. Examples with equal inputs share an `origin`, since repeating an
@@ -13,31 +14,44 @@ import ./reach { Reach }
 pub data Case { origin: Size, is_repeat: Bool, scope: Scope, visits: List<Size>, output: Value }
 
 pub data Goal {
+  // What has to be explained: the outputs, their field's name, and where they were left out.
   cases: List<Case>,
-  // Where this part, or a field around it, was left out. Whatever it reads has to be missing there.
-  left_out: List<Scope> = [],
-  // Whether this part is itself a field that was left out.
-  is_optional: Bool = false,
-  // Whether constants alone have left that field no source to say when it's written.
-  needs_a_source: Bool = false,
+  name: Text = "",  // This only breaks ties.
+  absence: Absence = Absence {},
+  // What an explanation may read, and how far it may go in converting that.
+  access: Access = Access {},
   reach: Reach = :tables,
-  // The name of the output field, which only breaks ties.
-  name: Text = "",
-  // Sources that are already used whole, so that picking their parts would only say the same again.
-  spent: List<Source> = [],
-  // Lists that are already used whole, and so aren't looped over.
-  walked: List<Source> = [],
-  // Inside a list of fixed length, picking records by position would just memorize the examples.
-  is_in_fixed_list: Bool = false,
-  // Where much could be a constant, rivals multiply at each level. A search for gaps shows none.
-  shows_rivals: Bool = true,
-  // These let in a value, or names, that were seen once. They only tell why a search failed.
-  may_memorize: Bool = false,
-  allows_lone_names: Bool = false,
+  purpose: Purpose = Purpose {},
 } where cases.size > 0
 
+// What the optional fields at or around an output ask of its explanation.
+pub data Absence {
+  // Where one of those fields was left out. Whatever the output reads has to be missing there.
+  scopes: List<Scope> = [],
+  // Whether the output is itself such a field. Only then must its own sources say when it's
+  // written.
+  is_own: Bool = false,
+  // Whether a conversion stands even if constants are simpler, since they left the field no source.
+  keeps_conversions: Bool = false,
+}
+
+// Why the search is running. The defaults are for a mapping that a user will get, and the others
+// only tell where and why that search failed.
+pub data Purpose {
+  // Where much could be a constant, rivals multiply at each level. A search for gaps shows none.
+  shows_rivals: Bool = true,
+  leniency: Leniency = :strict,
+}
+
+// What may be written into a mapping though it was seen once.
+pub type Leniency = strict | lone_names | anything
+
+pub fn Goal.may_memorize(self) -> Bool { @purpose.leniency is :anything }
+
+pub fn Goal.allows_lone_names(self) -> Bool { @purpose.leniency is not :strict }
+
 // Whether text or a constant that every case shares may be written into a mapping.
-pub fn Goal.backs_constants(self) -> Bool { @may_memorize or @has_two_inputs() }
+pub fn Goal.backs_constants(self) -> Bool { @may_memorize() or @has_two_inputs() }
 
 pub fn Goal.has_two_inputs(self) -> Bool { @cases.any(case => case.origin != @cases[0].origin) }
 
@@ -55,7 +69,7 @@ pub fn Goal.loop_names(self) -> List<Text> {
 
 // A position in a list is only trusted once it has predicted two different values.
 pub fn Goal.backs_source(self, source: Source) -> Bool {
-  if @may_memorize or not source.has_position() { return true }
+  if @may_memorize() or not source.has_position() { return true }
   first = @cases[0].scope.find(source)
   @cases.any(case => case.scope.find(source) != first)
 }
@@ -69,7 +83,7 @@ pub fn Goal.shown(self) -> List<Value> {
 }
 
 // Whether the outputs' names may be written into a mapping.
-pub fn Goal.backs_names(self) -> Bool { @allows_lone_names or not are_mostly_lone(@shown()) }
+pub fn Goal.backs_names(self) -> Bool { @allows_lone_names() or not are_mostly_lone(@shown()) }
 
 // A name is lone if it's in just one of several records. If most are, they're taken for data, and a
 // new record would have other ones.
@@ -88,7 +102,7 @@ pub fn are_mostly_lone(records: [Value]) -> Bool {
 // each loop could skip levels that way, the search would take exponential time on a deep tree.
 pub fn Goal.may_loop_over(self, list: Source) -> Bool {
   is_outermost = @cases[0].scope.bindings.size == 1
-  (is_outermost or not list.has_position()) and not @walked.any(walked => list.holds(walked))
+  (is_outermost or not list.has_position()) and not @access.walked.any(walked => list.holds(walked))
 }
 
 // Returns the sources whose value in one case passes a test, likeliest first. Every source in a
@@ -97,12 +111,14 @@ pub fn Goal.sources_where(self, passes: fn(Value) -> Bool, case: Size = 0) -> Li
   var found = List<Source>()
   for binding in reverse @cases[case].scope.bindings {
     // In a loop over a group's members, the group only has what the member has too.
-    if binding.group_of is some(members) and @walked.has(Source { name: members }) { continue }
+    if binding.group_of is some(members) and @access.walked.has(Source { name: members }) {
+      continue
+    }
 
     var here = Source { name: binding.name }, in_binding = List<Source>()
     sample = if binding.members() is some(members) { members[0] } else { binding.value }
-    @collect(sample, edit here, edit in_binding, passes)
-    in_binding.retain(source => not @left_out.any(scope => scope.has(source)))
+    @access.collect(sample, edit here, edit in_binding, passes)
+    in_binding.retain(source => not @absence.scopes.any(scope => scope.has(source)))
     in_binding.sort_by(source => (not @is_named_like(source), source.path.steps.size))
     found.append(in_binding)
   }
@@ -123,34 +139,6 @@ fn Goal.is_named_like(self, source: Source) -> Bool {
   source.path.steps.last() is some(:field(name)) and name.equals_no_case_ascii(@name)
 }
 
-fn Goal.collect(
-  self,
-  value: Value,
-  edit here: Source,
-  edit found: List<Source>,
-  passes: fn(Value) -> Bool,
-) {
-  if passes(value) { found.push(here) }
-  if @spent.has(here) { return }
-
-  match value {
-    :record(fields) => for name, part in fields.value {
-      here.path.steps.push(:field(name))
-      @collect(part, edit here, edit found, passes)
-      _ = here.path.steps.pop()
-    }
-    :list(items) => for at, item in items.value {
-      // People pick the first of several records, or one of a row of plain values. Any other
-      // position that fits is far likelier to be a coincidence.
-      if not item.is_scalar() and (at > 0 or @is_in_fixed_list) { continue }
-      here.path.steps.push(:index(at))
-      @collect(item, edit here, edit found, passes)
-      _ = here.path.steps.pop()
-    }
-    else => {}
-  }
-}
-
 // Returns a goal for each field, or none unless every output is a record.
 pub fn Goal.field_goals(self) -> List<Goal>? {
   var names = Set<Text>()
@@ -161,13 +149,15 @@ pub fn Goal.field_goals(self) -> List<Goal>? {
 
   var goals = List<Goal>()
   for name in names {
-    var goal = @with_cases(@cases.filter_map(case => case.expecting(try case.output.field(name))))
+    var goal = @part_with(@cases.filter_map(case => case.expecting(try case.output.field(name))))
     goal.name = name
     for case in @cases {
       if case.output.field(name) is not none { continue }
-      goal.left_out.push(case.scope)
-      goal.is_optional = true
-      goal.needs_a_source = false
+      goal.absence.scopes.push(case.scope)
+      goal.absence.is_own = true
+
+      // Whether this field needs its conversions doesn't depend on a field around it.
+      goal.absence.keeps_conversions = false
     }
 
     goals.push(goal)
@@ -186,7 +176,11 @@ pub fn Goal.item_goals(self) -> List<Goal>? {
     for at, item in items { columns[at].push(case.expecting(item)) }
   }
 
-  columns.map(cases => Goal { ..@with_cases(cases), is_in_fixed_list: true })
+  columns.map(cases => {
+    var goal = @part_with(cases)
+    goal.access.is_in_fixed_list = true
+    goal
+  })
 }
 
 // Returns one goal for all the outputs' entries, like a loop's body that has nothing new to read.
@@ -204,48 +198,41 @@ pub fn Goal.entry_goal(self) -> Goal? {
     }
   }
 
-  if cases.is_empty() { none } else { @in_a_loop(cases) }
+  if cases.is_empty() { none } else { @body_with(cases) }
+}
+
+// Returns a goal for what's inside this output, or for just some of its cases. That's still inside
+// any optional field, but it isn't one itself, since only a whole field is ever left out.
+pub fn Goal.part_with(self, take cases: List<Case>) -> Goal {
+  require cases.size > 0
+
+  Goal { ..self, cases, absence: Absence { ..@absence, is_own: false } }
 }
 
 // What's left out around a loop is nothing to its body.
-pub fn Goal.in_a_loop(self, take cases: List<Case>) -> Goal {
+pub fn Goal.body_with(self, take cases: List<Case>) -> Goal {
   require cases.size > 0
 
-  var body = @with_cases(cases)
-  body.left_out.clear()
-  body.needs_a_source = false
-  body
+  Goal { ..self, cases, absence: Absence {} }
+}
+
+pub fn Goal.within(take self, reach: Reach) -> Goal { Goal { ..self, reach } }
+
+pub fn Goal.keeping_conversions(self) -> Goal {
+  Goal { ..self, absence: Absence { ..@absence, keeps_conversions: true } }
+}
+
+pub fn Goal.without_rivals(self) -> Goal {
+  Goal { ..self, purpose: Purpose { ..@purpose, shows_rivals: false } }
+}
+
+pub fn Goal.allowing_lone_names(self) -> Goal {
+  if @allows_lone_names() { return self }
+  Goal { ..self, purpose: Purpose { ..@purpose, leniency: :lone_names } }
 }
 
 pub fn Goal.memorizing(self) -> Goal {
-  Goal { ..self, shows_rivals: false, may_memorize: true, allows_lone_names: true }
-}
-
-pub fn Goal.within(self, reach: Reach) -> Goal { Goal { ..self, reach } }
-
-pub fn Goal.needing_a_source(self) -> Goal { Goal { ..self, needs_a_source: true } }
-
-pub fn Goal.use_up(edit self, source: Source) {
-  @spent.push_unique(source)
-  @walked.push_unique(source)
-}
-
-pub fn Goal.with_cases(self, take cases: List<Case>) -> Goal {
-  require cases.size > 0
-
-  Goal {
-    cases,
-    left_out: @left_out,
-    needs_a_source: @needs_a_source,
-    reach: @reach,
-    name: @name,
-    spent: @spent,
-    walked: @walked,
-    is_in_fixed_list: @is_in_fixed_list,
-    shows_rivals: @shows_rivals,
-    may_memorize: @may_memorize,
-    allows_lone_names: @allows_lone_names,
-  }
+  Goal { ..self, purpose: Purpose { shows_rivals: false, leniency: :anything } }
 }
 
 fn Case.expecting(self, output: Value) -> Case { Case { ..self, output } }

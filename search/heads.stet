@@ -67,7 +67,7 @@ fn groupings(lists: Lists, survey: Survey, totals: Totals, goal: Goal) -> List<C
     found.append(grouped(head, groups, survey.proposals, totals, goal))
 
     // A filter that leaves every group is never chosen here, but may be why a search failed.
-    if goal.may_memorize
+    if goal.may_memorize()
         and totals.nested.is_empty()
         and groups.count == totals.entries < totals.items {
       merging = survey.proposals.filter(proposal => proposal.kept > totals.entries)
@@ -117,7 +117,7 @@ fn grouped(
     // Unless the entries list their members at one place, nothing says how many items were kept.
     is_worth_trying = merges
       and groups.count > totals.entries
-      and (proposal.is_backed or goal.may_memorize)
+      and (proposal.is_backed or goal.may_memorize())
       and proposal.filter.test is not :compare(_, _)
     if is_counted or is_worth_trying { found.push(filtered(head, proposal)) }
   }

@@ -49,7 +49,7 @@ fn fails_early(goal: Goal) -> Bool {
   count = 16
   if goal.cases.size <= count { return false }
   cases = List.filled_by(count, at => goal.cases[at * (goal.cases.size - 1) / (count - 1)])
-  sample = goal.with_cases(cases).memorizing()
+  sample = goal.part_with(cases).memorizing()
   outputs = texts_wanted(sample) else return true
   Graph.of(outputs, columns_within(sample, outputs, may_have_parts: true), is_backed: true).ends
     .is_empty()

@@ -26,13 +26,13 @@ fn explain_part(goal: Goal, around: Surveys) -> Explanation? {
   var surveys = copy around
   found = alignments(apart_from(copied, goal), edit surveys).filter(each => not each.is_unread)
   explained = try explain_from(Leads { copied, alignments: found, surveys }, goal)
-  if goal.shows_rivals { explained } else { explained.abridged(goal.loop_names()) }
+  if goal.purpose.shows_rivals { explained } else { explained.abridged(goal.loop_names()) }
 }
 
 fn apart_from(copied: [Source], goal: Goal) -> Goal {
   var rest = goal
   for source in copied {
-    if goal.backs_source(source) { rest.use_up(source) }
+    if goal.backs_source(source) { rest.access.use_up(source) }
   }
 
   rest
@@ -64,7 +64,7 @@ fn explain_from(leads: Leads, goal: Goal) -> Explanation? {
     // The body's doubts are the same for every head, so they're only listed once.
     mapping = Mapping.for_each(alignment.heads[0], body.mapping)
     candidates.push(Explanation { mapping, doubts: body.doubts_under(:any_entry) })
-    if not goal.shows_rivals { continue }
+    if not goal.purpose.shows_rivals { continue }
 
     for head in alignment.heads[1..] {
       candidates.push(Explanation { mapping: :for_each(head, body.mapping) })
@@ -89,8 +89,10 @@ fn explain_from(leads: Leads, goal: Goal) -> Explanation? {
   // time.
   for candidate in candidates {
     :for_each(head, _) = candidate.mapping else continue
-    rest.spent.push_unique(head.over)
-    if goal.is_in_fixed_list and head.grouping is none { rest.walked.push_unique(head.over) }
+    rest.access.spent.push_unique(head.over)
+    if goal.access.is_in_fixed_list and head.grouping is none {
+      rest.access.walked.push_unique(head.over)
+    }
   }
 
   for mapping in joins(goal) { candidates.push(Explanation { mapping }) }
@@ -98,13 +100,15 @@ fn explain_from(leads: Leads, goal: Goal) -> Explanation? {
   if fixed_parts(rest, candidates, refused, leads.surveys) is some(found) { candidates.push(found) }
   if constant(goal) is some(mapping) { candidates.push(Explanation { mapping }) }
 
-  if not candidates.any(each => not goal.is_optional or is_left_out_rightly(each.mapping, goal)) {
+  if not candidates.any(
+    each => not goal.absence.is_own or is_left_out_rightly(each.mapping, goal)
+  ) {
     for mapping in last_resorts(goal) { candidates.push(Explanation { mapping }) }
   }
 
   // A constant, or a list or a record of them, is often the simplest. But it can't say when to
   // leave a field out, so there it mustn't hide a candidate that can.
-  if not goal.left_out.is_empty() {
+  if not goal.absence.scopes.is_empty() {
     fitting = candidates.filter(candidate => is_left_out_rightly(candidate.mapping, goal))
     if not fitting.is_empty() {
       for candidate in candidates {
@@ -124,20 +128,26 @@ fn explain_from(leads: Leads, goal: Goal) -> Explanation? {
   }
 
   var chosen = try choose(candidates, unbacked)
-  if has_loops or not goal.left_out.is_empty() { chosen = or_simpler_plain(chosen, leads, goal) }
-  if not goal.is_optional { return chosen }
+  if has_loops or not goal.absence.scopes.is_empty() {
+    chosen = or_simpler_plain(chosen, leads, goal)
+  }
+
+  if not goal.absence.is_own { return chosen }
   if chosen.keeping(mapping => is_left_out_rightly(mapping, goal)) is some(kept) { return kept }
 
   // Constants that beat conversions may have left the field no source.
-  if goal.needs_a_source or not chosen.converts() { return none }
-  explain_from(leads, goal.needing_a_source())
+  if goal.absence.keeps_conversions or not chosen.converts() { return none }
+  explain_from(leads, goal.keeping_conversions())
 }
 
 // A loop hides the positions in its list, and in an optional field a source hides a constant. But
 // a conversion mustn't make a mapping larger than it would be without any.
 fn or_simpler_plain(take found: Explanation, leads: Leads, goal: Goal) -> Explanation {
   size = found.mapping.size()
-  if goal.needs_a_source or 1 + goal.width() >= size or not found.converts() { return found }
+  if goal.absence.keeps_conversions or 1 + goal.width() >= size or not found.converts() {
+    return found
+  }
+
   plain = explain_from(leads, goal.within(:plain)) else return found
   if plain.mapping.size() < size { plain.doubted_for(found) } else { found }
 }
@@ -155,7 +165,7 @@ fn last_resorts(goal: Goal) -> List<Mapping> {
 }
 
 fn is_left_out_rightly(mapping: Mapping, goal: Goal) -> Bool {
-  goal.left_out.all(scope => scope.lacks_all_of(mapping))
+  goal.absence.scopes.all(scope => scope.lacks_all_of(mapping))
     and not goal.cases.any(case => case.scope.lacks_all_of(mapping))
 }
 
@@ -242,7 +252,7 @@ fn record(goal: Goal, surveys: Surveys) -> Explanation? {
   for at, found in try explain_each(parts, goal, surveys) {
     part = parts[at]
     doubts.append(found.doubts_under(:field(part.name)))
-    fields.push(Field { name: part.name, mapping: found.mapping, is_optional: part.is_optional })
+    fields.push(Field { name: part.name, mapping: found.mapping, is_optional: part.absence.is_own })
   }
 
   if fields.is_empty() { none } else { Explanation { mapping: :record(fields), doubts } }
@@ -262,19 +272,19 @@ fn fixed_list(goal: Goal, surveys: Surveys) -> Explanation? {
 // mapping, so once that reads all that it must, a part that never varies is just written out.
 fn explain_each(parts: [Goal], whole: Goal, surveys: Surveys) -> List<Explanation>? {
   var found = List.filled(parts.size, Explanation { mapping: :constant(:null) })
-  var reads_enough = whole.loop_names().is_empty() and whole.left_out.is_empty()
+  var reads_enough = whole.loop_names().is_empty() and whole.absence.scopes.is_empty()
 
   // Plain values come first. They're quick, and if one fails, the others' rivals aren't needed.
   order = List<Size>.filled_by(parts.size, at => at)
   for at in order.sorted_by(at => not parts[at].cases[0].output.is_scalar()) {
     part = parts[at]
-    if whole.may_memorize and reads_enough and not part.is_optional and part.never_varies() {
+    if whole.may_memorize() and reads_enough and not part.absence.is_own and part.never_varies() {
       found[at].mapping = :constant(part.cases[0].output)
       continue
     }
 
     own = try explain_part(part, surveys)
-    if whole.may_memorize and not reads_enough {
+    if whole.may_memorize() and not reads_enough {
       reads_enough =
         whole.loop_names().all(name => own.reads(name)) and is_left_out_rightly(own.mapping, whole)
     }
@@ -288,8 +298,8 @@ fn explain_each(parts: [Goal], whole: Goal, surveys: Surveys) -> List<Explanatio
 // If only lone names stopped a loop, then the list's entries are one place. Giving each position
 // fields of its own would remember those names all the same.
 fn hides_lone_names(list: Mapping, refused: [Alignment], goal: Goal) -> Bool {
-  if goal.allows_lone_names or not list.has_named_fields() { return false }
-  lenient = Goal { ..goal, allows_lone_names: true }
+  if goal.allows_lone_names() or not list.has_named_fields() { return false }
+  lenient = goal.allowing_lone_names()
   refused.any(alignment => loop_body(alignment, lenient) is not none)
 }
 

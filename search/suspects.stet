@@ -37,7 +37,7 @@ fn failing_groups(head: Loop, lists: Lists, goal: Goal) -> List<List<Value>> {
   body = Alignment { heads: [copy head], unbacked: [], merges: true }.body_goal(goal)
 
   var count = 1
-  while explain(body.with_cases(body.cases.first_items(count))) is not none {
+  while explain(body.part_with(body.cases.first_items(count))) is not none {
     if count < body.cases.size {
       count *= 2
     } else if goal.reach.is_last_resort() {

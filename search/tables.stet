@@ -20,7 +20,7 @@ type Sighted { row: Row, first: Size, second: Size? = none }
 
 // Returns none if no table fits, or if it would remember what just one input showed.
 fn rows_for(source: Source, goal: Goal) -> List<Row>? {
-  claim if result is some(rows) and not goal.may_memorize {
+  claim if result is some(rows) and not goal.may_memorize() {
     every row in rows {
       any one in goal.cases {
         any other in goal.cases {
@@ -60,7 +60,7 @@ fn rows_for(source: Source, goal: Goal) -> List<Row>? {
   // Even to tell why a search failed, half of the rows have to be backed, or an id would explain
   // anything.
   backed = found.count((_, each) => each.second is not none)
-  is_enough = if goal.may_memorize { 2 * backed >= found.size } else { backed == found.size }
+  is_enough = if goal.may_memorize() { 2 * backed >= found.size } else { backed == found.size }
   if is_enough { found.map((_, each) => each.row) } else { none }
 }
 

@@ -29,7 +29,7 @@ pub data Offer {
 pub fn unread(take offers: List<Offer>, lists: Lists, wrapper: Goal) -> List<Offer> {
   if offers.is_empty() { return offers }
   var entry = wrapper.entry_goal() else panic("a wrapper has an entry")
-  entry.use_up(lists.over)
+  entry.access.use_up(lists.over)
   unread_in(entry, offers, lists)
 }
 
@@ -92,7 +92,7 @@ fn may_be_results(part: Goal) -> Bool {
 
 // Lone names would each be left out of every other case, so those cases are taken one at a time.
 fn pieces_of(part: Goal) -> List<Goal> {
-  if not part.backs_names() { return part.cases.map(case => part.with_cases([case])) }
+  if not part.backs_names() { return part.cases.map(case => part.part_with([case])) }
   part.field_goals() else part.item_goals() else []
 }
 
@@ -184,7 +184,7 @@ fn Trace.may_be_joined(self, pieces: fn(Value, Str) -> List<Text>) -> Bool {
 // A part of a text that never varies says no more than a literal, unless it can be left out.
 fn Trace.may_be_cut(self) -> Bool {
   var first: Value? = none
-  @part.is_optional or @offer.values.any(whole => any_at(@path.steps, whole, value => {
+  @part.absence.is_own or @offer.values.any(whole => any_at(@path.steps, whole, value => {
     if first is none { first = value }
     value != first
   }))
