@@ -1,6 +1,6 @@
 // One part of the output that has to be explained, and what an explanation may read.
 
-import ../language/mappings { Scope, Source }
+import ../language/mappings { Mapping, Scope, Source }
 import ../language/values { Value }
 import ./access { Access }
 import ./reach { Reach }
@@ -72,6 +72,12 @@ pub fn Goal.backs_source(self, source: Source) -> Bool {
   if @may_memorize() or not source.has_position() { return true }
   first = @cases[0].scope.find(source)
   @cases.any(case => case.scope.find(source) != first)
+}
+
+// Whether the mapping's sources are all missing just where the output was left out.
+pub fn Goal.is_left_out_rightly(self, mapping: Mapping) -> Bool {
+  @absence.scopes.all(scope => scope.lacks_all_of(mapping))
+    and not @cases.any(case => case.scope.lacks_all_of(mapping))
 }
 
 // Counts the fields or the items of the widest output.

@@ -1,17 +1,16 @@
 // Finds the mappings that explain a part of the output, working from the outside in.
 
-import ../language/mappings { Field, Mapping, Source }
+import ../language/mappings { Mapping, Source }
 import ./alignments { Alignment, alignments }
+import ./bodies { loop_body }
 import ./conversions { conversions }
-import ./explanations { Doubt, Explanation, choose }
+import ./explanations { Explanation, choose }
+import ./fixed { fixed_parts }
 import ./goals { Goal }
 import ./joins { joins }
 import ./reach { Reach, fewest, furthest, reach_of, resorts_in }
 import ./surveys { Surveys }
 import ./tables { tables }
-
-// A fixed field or position for each group takes a search through the whole list for each of them.
-const most_fixed_groups = 50
 
 // What the input offers for an output, however far the search reaches. It's slow to find for a long
 // list, so it's kept for when the output is tried again.
@@ -21,7 +20,7 @@ pub fn explain(goal: Goal) -> Explanation? { explain_part(goal, Surveys()) }
 
 // `around` is what was surveyed for the output that this one is a field or a position of.
 // allow(may-not-terminate): each level is given a smaller part of the outputs.
-fn explain_part(goal: Goal, around: Surveys) -> Explanation? {
+pub fn explain_part(goal: Goal, around: Surveys) -> Explanation? {
   copied = copies(goal)
   var surveys = copy around
   found = alignments(apart_from(copied, goal), edit surveys).filter(each => not each.is_unread)
@@ -100,19 +99,17 @@ fn explain_from(leads: Leads, goal: Goal) -> Explanation? {
   if fixed_parts(rest, candidates, refused, leads.surveys) is some(found) { candidates.push(found) }
   if constant(goal) is some(mapping) { candidates.push(Explanation { mapping }) }
 
-  if not candidates.any(
-    each => not goal.absence.is_own or is_left_out_rightly(each.mapping, goal)
-  ) {
+  if not candidates.any(each => not goal.absence.is_own or goal.is_left_out_rightly(each.mapping)) {
     for mapping in last_resorts(goal) { candidates.push(Explanation { mapping }) }
   }
 
   // A constant, or a list or a record of them, is often the simplest. But it can't say when to
   // leave a field out, so there it mustn't hide a candidate that can.
   if not goal.absence.scopes.is_empty() {
-    fitting = candidates.filter(candidate => is_left_out_rightly(candidate.mapping, goal))
+    fitting = candidates.filter(candidate => goal.is_left_out_rightly(candidate.mapping))
     if not fitting.is_empty() {
       for candidate in candidates {
-        if is_left_out_rightly(candidate.mapping, goal) { continue }
+        if goal.is_left_out_rightly(candidate.mapping) { continue }
         unbacked.append([candidate.mapping] + candidate.variations())
       }
 
@@ -133,7 +130,7 @@ fn explain_from(leads: Leads, goal: Goal) -> Explanation? {
   }
 
   if not goal.absence.is_own { return chosen }
-  if chosen.keeping(mapping => is_left_out_rightly(mapping, goal)) is some(kept) { return kept }
+  if chosen.keeping(mapping => goal.is_left_out_rightly(mapping)) is some(kept) { return kept }
 
   // Constants that beat conversions may have left the field no source.
   if goal.absence.keeps_conversions or not chosen.converts() { return none }
@@ -162,11 +159,6 @@ fn last_resorts(goal: Goal) -> List<Mapping> {
   if not goal.reach.allows(:part_joins) { return [] }
   found = joins(goal, may_have_parts: true).filter(join => reach_of(join) is :part_joins)
   if found.is_empty() and goal.reach.allows(:tables) { tables(goal) } else { found }
-}
-
-fn is_left_out_rightly(mapping: Mapping, goal: Goal) -> Bool {
-  goal.absence.scopes.all(scope => scope.lacks_all_of(mapping))
-    and not goal.cases.any(case => case.scope.lacks_all_of(mapping))
 }
 
 fn copies(goal: Goal) -> List<Source> {
@@ -213,112 +205,4 @@ fn constant(goal: Goal) -> Mapping? {
   value = goal.cases[0].output
   is_shared = value.part_count() == 0 and goal.never_varies()
   if is_shared and goal.backs_constants() { Mapping.constant(value) } else { none }
-}
-
-// Explains the outputs a field or a position at a time. Past `most_fixed_groups`, that's no rival
-// to a grouping, and is only wanted if it's simpler than every other candidate.
-fn fixed_parts(
-  goal: Goal,
-  others: [Explanation],
-  refused: [Alignment],
-  surveys: Surveys,
-) -> Explanation? {
-  width = goal.width()
-  has_many_groups = width > most_fixed_groups
-    and others.any(other => other.mapping is :for_each(head, _) and head.grouping is not none)
-  to_beat = if has_many_groups { others.map(other => other.mapping.size()).min() } else { none }
-
-  // Each field or position has at least one part, so this seldom has to be searched for.
-  if to_beat is some(size) and 1 + width >= size { return none }
-  found = try (record(goal, surveys) else fixed_list(goal, surveys))
-  if to_beat is some(size) and found.mapping.size() >= size { return none }
-  if found.mapping is :list(_) and hides_lone_names(found.mapping, refused, goal) {
-    // The loop that stands in its way may only be there because of a conversion.
-    return if goal.reach is :plain {
-      none
-    } else {
-      fixed_parts(goal.within(goal.reach.previous()), others, refused, surveys)
-    }
-  }
-
-  found
-}
-
-fn record(goal: Goal, surveys: Surveys) -> Explanation? {
-  if not goal.backs_names() { return none }
-
-  var fields = List<Field>(), doubts = List<Doubt>()
-  parts = try goal.field_goals()
-  for at, found in try explain_each(parts, goal, surveys) {
-    part = parts[at]
-    doubts.append(found.doubts_under(:field(part.name)))
-    fields.push(Field { name: part.name, mapping: found.mapping, is_optional: part.absence.is_own })
-  }
-
-  if fields.is_empty() { none } else { Explanation { mapping: :record(fields), doubts } }
-}
-
-fn fixed_list(goal: Goal, surveys: Surveys) -> Explanation? {
-  var items = List<Mapping>(), doubts = List<Doubt>()
-  for at, found in try explain_each(try goal.item_goals(), goal, surveys) {
-    doubts.append(found.doubts_under(:index(at)))
-    items.push(found.mapping)
-  }
-
-  if items.is_empty() { none } else { Explanation { mapping: :list(items), doubts } }
-}
-
-// Explains each field or position of `whole`. A search that may memorize only has to find some
-// mapping, so once that reads all that it must, a part that never varies is just written out.
-fn explain_each(parts: [Goal], whole: Goal, surveys: Surveys) -> List<Explanation>? {
-  var found = List.filled(parts.size, Explanation { mapping: :constant(:null) })
-  var reads_enough = whole.loop_names().is_empty() and whole.absence.scopes.is_empty()
-
-  // Plain values come first. They're quick, and if one fails, the others' rivals aren't needed.
-  order = List<Size>.filled_by(parts.size, at => at)
-  for at in order.sorted_by(at => not parts[at].cases[0].output.is_scalar()) {
-    part = parts[at]
-    if whole.may_memorize() and reads_enough and not part.absence.is_own and part.never_varies() {
-      found[at].mapping = :constant(part.cases[0].output)
-      continue
-    }
-
-    own = try explain_part(part, surveys)
-    if whole.may_memorize() and not reads_enough {
-      reads_enough =
-        whole.loop_names().all(name => own.reads(name)) and is_left_out_rightly(own.mapping, whole)
-    }
-
-    found[at] = own
-  }
-
-  found
-}
-
-// If only lone names stopped a loop, then the list's entries are one place. Giving each position
-// fields of its own would remember those names all the same.
-fn hides_lone_names(list: Mapping, refused: [Alignment], goal: Goal) -> Bool {
-  if goal.allows_lone_names() or not list.has_named_fields() { return false }
-  lenient = goal.allowing_lone_names()
-  refused.any(alignment => loop_body(alignment, lenient) is not none)
-}
-
-fn loop_body(alignment: Alignment, goal: Goal) -> Explanation? {
-  body = try explain(alignment.body_goal(goal))
-  if is_telling(alignment, body, goal) { return body }
-
-  // A conversion may have taken the place of what reads the item.
-  if body.converts() { loop_body(alignment, goal.within(:plain)) } else { none }
-}
-
-// A loop whose body ignores its item has only its shape to recommend it, so that has to be telling.
-fn is_telling(alignment: Alignment, body: Explanation, goal: Goal) -> Bool {
-  head = alignment.heads[0]
-  if alignment.is_read_by(body.mapping) or head.is_keyed() { return true }
-  if head.grouping is not none and not alignment.merges { return false }
-  if alignment.may_be_read_by(body) { return true }
-
-  length = goal.cases[0].output.part_count()
-  lengths_vary = goal.cases.any(case => case.output.part_count() != length)
-  alignment.is_evident() and lengths_vary
 }
