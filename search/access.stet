@@ -24,6 +24,14 @@ pub fn Access.enter(edit self, head: Loop) {
   if head.grouping is some(grouping) { @spent.push(Source { name: grouping.members }) }
 }
 
+// A loop's rival doesn't pick from its list by position. But fixed fields or positions that each
+// loop over the list are a real rival. Inside a fixed list, that's only asked of a grouping, or a
+// chain of one-item lists would take exponential time.
+pub fn Access.stand_beside(edit self, head: Loop) {
+  @spent.push_unique(head.over)
+  if @is_in_fixed_list and head.grouping is none { @walked.push_unique(head.over) }
+}
+
 // Adds `here`, whose value is given, and each part of it that may be picked, if they pass a test.
 pub fn Access.collect(
   self,
