@@ -6,10 +6,9 @@ import ../language/paths { Path }
 import ../language/values { Value }
 import ./explanations { Explanation }
 import ./goals { Case, Goal }
-import ./heads { Candidate }
+import ./heads { Candidate, Proposed }
 import ./lists { Lists, SeenList }
 import ./surveys { Surveys }
-import ./wrappers { Offer }
 
 // Loops that pick the same items in every case, so that one search for a body serves them all.
 // `heads` has the simplest first, and `unbacked` has those with too little evidence to be chosen.
@@ -20,14 +19,20 @@ pub data Alignment {
   merges: Bool,
   // The only items that the loops could keep, as in a Candidate.
   among: List<Size>? = none,
-  // Whether no body could read the item. The loop can't stand then, but a gap may be inside it.
-  is_unread: Bool = false,
 } where heads.size > 0
 
 // The positions of the items behind each entry, for each of the lists in turn.
 pub data Pairing { is_grouped: Bool, entries: List<List<Size>> }
 
-pub fn alignments(goal: Goal, edit surveys: Surveys) -> List<Alignment> {
+// The candidates that have one pairing.
+pub data Match { pairing: Pairing, candidates: List<Candidate> }
+
+// Each way in which a loop over one list would write the outputs' entries. A long list can have
+// thousands, so wrappers.stet picks those that are worth making into alignments.
+pub type Matches { pub readonly lists: Lists, pub readonly all: List<Match>, columns: List<Path> }
+
+// Returns the lists that a loop for this output could be over, likeliest first.
+pub fn lists_for(goal: Goal) -> List<Source> {
   are_lists = goal.cases.all(case => case.output is :list(_))
   if not (are_lists or goal.cases.all(case => case.output is :record(_))) { return [] }
 
@@ -38,7 +43,6 @@ pub fn alignments(goal: Goal, edit surveys: Surveys) -> List<Alignment> {
     .sources_where(value => value is :list(_))
     .filter(source => goal.may_loop_over(source) and may_supply_names(source, sample))
     .filter(source => goal.backs_source(source))
-    .flat_map(over => alignments_over(over, goal, edit surveys))
 }
 
 // Few records are keyed by data, and this says so without tallying every list in the input.
@@ -56,37 +60,37 @@ pub fn mentions(value: Value, name: Str) -> Bool {
   }
 }
 
-fn alignments_over(over: Source, goal: Goal, edit surveys: Surveys) -> List<Alignment> {
-  lists = Lists.of(over, goal) else return []
-  proposed = heads.propose(lists, goal, edit surveys)
+pub fn Matches.over(over: Source, goal: Goal, edit surveys: Surveys) -> Matches? {
+  lists = try Lists.of(over, goal)
+  Proposed { candidates, columns } = heads.propose(lists, goal, edit surveys)
   var alike = Map<Pairing, List<Candidate>>()
-  for candidate in proposed.candidates {
+  for candidate in take candidates {
     pairing = pairing_of(candidate, lists) else continue
     alike.get_or_insert(pairing, []).push(candidate)
   }
 
-  alike.retain((_, same) => goal.may_memorize() or same.any(each => each.is_backed))
-  unread = if goal.is_a_wrapper() { drop_unread(edit alike, lists, goal) } else { Set() }
-
-  alike.map((pairing, own) => {
-    same = if pairing.is_grouped and own[0].head.filter is not none {
-      with_every_key(own, pairing, lists, proposed.columns)
-    } else {
-      copy own
+  var all = List<Match>()
+  for pairing, same in take alike {
+    if goal.may_memorize() or same.any(each => each.is_backed) {
+      all.push(Match { pairing, candidates: same })
     }
+  }
 
-    var backed = same.filter(each => each.is_backed or goal.may_memorize()).map(each => each.head)
-    backed.sort_by_int(head => head.size())
-    unbacked = same.filter(each => not each.is_backed).map(each => each.head)
-    merges = pairing.entries.any(items => items.size > 1)
-    Alignment {
-      heads: backed,
-      unbacked,
-      merges,
-      among: same[0].among,
-      is_unread: unread.has(pairing),
-    }
-  })
+  Matches { lists, all, columns }
+}
+
+pub fn Matches.alignment(self, found: Match, goal: Goal) -> Alignment {
+  same = if found.pairing.is_grouped and found.candidates[0].head.filter is not none {
+    with_every_key(found.candidates, found.pairing, @lists, @columns)
+  } else {
+    copy found.candidates
+  }
+
+  var backed = same.filter(each => each.is_backed or goal.may_memorize()).map(each => each.head)
+  backed.sort_by_int(head => head.size())
+  unbacked = same.filter(each => not each.is_backed).map(each => each.head)
+  merges = found.pairing.entries.any(items => items.size > 1)
+  Alignment { heads: backed, unbacked, merges, among: same[0].among }
 }
 
 // A filter is only proposed before some keys, such as those of which it removes a whole group. But
@@ -128,38 +132,6 @@ fn is_shared_in_groups(key: Path, pairing: Pairing, lists: Lists) -> Bool {
   }
 
   true
-}
-
-// Drops the loops that need a filter or a key to write one entry, and whose item no body could
-// read. Those that have a list of the right length are all as good a place for a gap, so this
-// leaves the first with a key and the first without, and returns their pairings.
-fn drop_unread(
-  edit alike: Map<Pairing, List<Candidate>>,
-  lists: Lists,
-  goal: Goal,
-) -> Set<Pairing> {
-  pairings = alike.keys()
-  var offers = List<Offer>()
-  for id, pairing in pairings {
-    if not pairing.is_grouped and alike[pairing][0].head.filter is none { continue }
-    values = List.filled_by(lists.all.size, at => {
-      picked = pairing.entries[at].map(position => lists.all[at].items.value[position])
-      if pairing.is_grouped { Value.of_list(picked) } else { picked[0] }
-    })
-
-    offers.push(Offer { id, values })
-  }
-
-  var left = Set<Pairing>(), dropped = Set<Pairing>()
-  for offer in wrappers.unread(offers, lists, goal) {
-    pairing = pairings[offer.id]
-    is_first =
-      offer.matches_a_length and not left.any(other => other.is_grouped == pairing.is_grouped)
-    if is_first { left.add(pairing) } else { dropped.add(pairing) }
-  }
-
-  alike.retain((pairing, _) => not dropped.has(pairing))
-  left
 }
 
 // Returns none if the loop's entries aren't those of some output.

@@ -3,11 +3,11 @@
 import ../language/mappings { Source }
 import ../language/paths { Path }
 import ../language/values { Value }
-import ./alignments { alignments }
+import ./alignments { Alignment }
 import ./explanations { Explanation }
 import ./goals { Goal }
 import ./search { explain }
-import ./surveys { Surveys }
+import ./wrappers { try_to_blame }
 
 pub data Gap { path: Path, reason: Reason }
 
@@ -63,29 +63,32 @@ fn Diagnosis.add(edit self, take other: Diagnosis) {
   @lost += other.lost
 }
 
-// Blames the body of the loop that leaves the least unexplained. A loop that may only fit by chance
-// has to explain something from its items, unless it gives names that no fixed fields could.
+// Blames the body of the loop that leaves the least unexplained.
 fn as_loop(goal: Goal, path: Path) -> Diagnosis? {
   needs_keys = not goal.backs_names()
   var best: Diagnosis? = none
-  var surveys = Surveys(), has_unread = false
-  for alignment in alignments(goal, edit surveys) {
-    // One loop whose item isn't read leaves as much unexplained as the next.
-    if alignment.is_unread and has_unread { continue }
-    var found = diagnose(alignment.body_goal(goal), path.then(:any_entry))
-    reads_items = found.explained.any(part => alignment.may_be_read_by(part))
-    is_credible = needs_keys
-      or reads_items
-      or (alignment.is_evident() and not has_field_apart_from(alignment.heads[0].over, goal))
-    if not is_credible { continue }
-    if alignment.is_unread { has_unread = true }
-    if best is some(known) and known.lost <= found.lost { continue }
-    found.explained.push(Explanation { mapping: :source(alignment.heads[0].over) })
-    found.may_be_chance = not (alignment.is_evident() and reads_items)
-    best = found
-  }
+  try_to_blame(goal, alignment => {
+    found = inside_loop(alignment, goal, path, needs_keys) else return false
+    if best is not some(known) or found.lost < known.lost { best = found }
+    true
+  })
 
   best
+}
+
+// Returns none if the loop may only fit by chance. Such a loop has to explain something from its
+// items, unless it gives names that no fixed fields could.
+fn inside_loop(alignment: Alignment, goal: Goal, path: Path, needs_keys: Bool) -> Diagnosis? {
+  over = alignment.heads[0].over
+  var found = diagnose(alignment.body_goal(goal), path.then(:any_entry))
+  reads_items = found.explained.any(part => alignment.may_be_read_by(part))
+  is_credible =
+    needs_keys or reads_items or (alignment.is_evident() and not has_field_apart_from(over, goal))
+  if not is_credible { return none }
+
+  found.explained.push(Explanation { mapping: :source(over) })
+  found.may_be_chance = not (alignment.is_evident() and reads_items)
+  found
 }
 
 // A list may give a record's names and no more, as a report's columns do. That shows if, for two

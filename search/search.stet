@@ -3,12 +3,13 @@
 // Each output gets a pool of candidates, and the simplest is chosen. Three rules can then start it
 // over, and each has a function here.
 
-import ./alignments { Alignment, alignments }
+import ./alignments { Alignment }
 import ./explanations { Explanation }
 import ./goals { Goal }
 import ./pools { Pool }
 import ./reach { Reach }
 import ./surveys { Surveys }
+import ./wrappers { readable_alignments }
 
 // What the input offers for an output, however far the search reaches. It's slow to find for a long
 // list, so it's kept for when the output is started over.
@@ -21,8 +22,8 @@ pub fn explain(goal: Goal) -> Explanation? { explain_part(goal, Surveys()) }
 pub fn explain_part(goal: Goal, around: Surveys) -> Explanation? {
   copies = Pool.of_copies(goal)
   var surveys = copy around
-  found = alignments(copies.rest_of(goal), edit surveys).filter(each => not each.is_unread)
-  explained = try explain_from(Leads { copies, alignments: found, surveys }, goal)
+  alignments = readable_alignments(copies.rest_of(goal), edit surveys)
+  explained = try explain_from(Leads { copies, alignments, surveys }, goal)
   if goal.purpose.shows_rivals { explained } else { explained.abridged(goal.loop_names()) }
 }
 

@@ -9,28 +9,92 @@ import unicode
 import ../language/mappings { is_cut }
 import ../language/paths { Path, Step }
 import ../language/values { Value }
-import ./alignments { mentions }
+import ./alignments { Alignment, Matches, Pairing, lists_for, mentions }
 import ./conversions { may_recase_within, may_shorten_to }
 import ./goals { Case, Goal }
 import ./lists { Lists }
 import ./reach { Reach }
 import ./search { explain }
+import ./surveys { Surveys }
 
-// What one loop would give its body from each of the lists: an item, or a group's members. `id` is
-// the caller's.
-pub data Offer {
-  id: Size,
+// Returns the alignments for an output, other than those whose item no body could read.
+pub fn readable_alignments(goal: Goal, edit surveys: Surveys) -> List<Alignment> {
+  var found = List<Alignment>()
+  for over in lists_for(goal) {
+    matches = Matches.over(over, goal, edit surveys) else continue
+    skipped = Set.of(unread(matches, goal).map(offer => offer.at))
+    for at, each in matches.all {
+      if not skipped.has(at) { found.push(matches.alignment(each, goal)) }
+    }
+  }
+
+  found
+}
+
+// Goes through the alignments that a gap could be inside, and `blame` says whether it could blame
+// each one. A loop whose item isn't read can't stand, but can be blamed. It leaves as much
+// unexplained as the next such loop, so once one is blamed, the others are skipped.
+pub fn try_to_blame(goal: Goal, blame: fn(Alignment) -> Bool) {
+  var has_blamed_unread = false
+  for (alignment, is_unread) in places_for_a_gap(goal) {
+    if is_unread and has_blamed_unread { continue }
+    if blame(alignment) and is_unread { has_blamed_unread = true }
+  }
+}
+
+// Returns them in order, and says which are unread. Those need a list of the right length, and are
+// then all as good. So each list has at most two: the first with a key, and the first without.
+fn places_for_a_gap(goal: Goal) -> List<(Alignment, Bool)> {
+  var found = List<(Alignment, Bool)>(), surveys = Surveys()
+  for over in lists_for(goal) {
+    matches = Matches.over(over, goal, edit surveys) else continue
+    offers = Map.of(unread(matches, goal), offer => (offer.at, offer.matches_a_length))
+    var kinds = Set<Bool>()
+    for at, each in matches.all {
+      if offers.get(at) is some(matches_a_length) {
+        if not matches_a_length or kinds.has(each.pairing.is_grouped) { continue }
+        kinds.add(each.pairing.is_grouped)
+      }
+
+      found.push((matches.alignment(each, goal), offers.has(at)))
+    }
+  }
+
+  found
+}
+
+// What one loop would give its body from each of the lists: an item, or a group's members. `at` is
+// its position among the matches.
+data Offer {
+  at: Size,
   values: List<Value>,
   // Whether it has a list that's as long as one in the entry, which a gap could be blamed on.
   matches_a_length: Bool = false,
 }
 
-// Returns the offers that no body could read.
-pub fn unread(take offers: List<Offer>, lists: Lists, wrapper: Goal) -> List<Offer> {
+// Returns the loops that need a filter or a key to write a wrapper's entry, and whose item no body
+// could read. There are none for any other output.
+fn unread(matches: Matches, goal: Goal) -> List<Offer> {
+  if not goal.is_a_wrapper() { return [] }
+  lists = matches.lists
+  var offers = List<Offer>()
+  for at, each in matches.all {
+    if not each.pairing.is_grouped and each.candidates[0].head.filter is none { continue }
+    offers.push(Offer { at, values: picked_by(each.pairing, lists) })
+  }
+
   if offers.is_empty() { return offers }
-  var entry = wrapper.entry_goal() else panic("a wrapper has an entry")
+  var entry = goal.entry_goal() else panic("a wrapper has an entry")
   entry.access.use_up(lists.over)
   unread_in(entry, offers, lists)
+}
+
+// Each of a wrapper's lists has one entry, so the pairing has one for each.
+fn picked_by(pairing: Pairing, lists: Lists) -> List<Value> {
+  List.filled_by(lists.all.size, at => {
+    picked = pairing.entries[at].map(position => lists.all[at].items.value[position])
+    if pairing.is_grouped { Value.of_list(picked) } else { picked[0] }
+  })
 }
 
 // allow(may-not-terminate): each level is given a smaller part of the outputs, or fewer cases.
