@@ -1,4 +1,6 @@
 // The ways in which a value can change between its source and the output.
+//
+// To learn a new one, search/conversions.stet needs both a search for it and a quick test of it.
 
 part of mappings
 

@@ -3,11 +3,10 @@
 
 import ../language/mappings { Grouping, Loop, Mapping, Pick, Scope, Source }
 import ../language/paths { Path }
-import ../language/values { Value }
 import ./explanations { Explanation }
 import ./goals { Case, Goal }
 import ./heads { Candidate, Proposed }
-import ./lists { Lists, SeenList }
+import ./lists { Lists, SeenList, may_supply_names }
 import ./surveys { Surveys }
 
 // Loops that pick the same items in every case, so that one search for a body serves them all.
@@ -35,29 +34,15 @@ pub type Matches { pub readonly lists: Lists, pub readonly all: List<Match>, col
 pub fn lists_for(goal: Goal) -> List<Source> {
   are_lists = goal.cases.all(case => case.output is :list(_))
   if not (are_lists or goal.cases.all(case => case.output is :record(_))) { return [] }
-
-  // With no entries at all, nothing shows what a loop's body would be.
-  sample = goal.cases.first_where(case => case.output.part_count() > 0) else return []
+  sample = goal.case_with_entries() else return []
 
   goal
     .sources_where(value => value is :list(_))
-    .filter(source => goal.may_loop_over(source) and may_supply_names(source, sample))
+    .filter(source => goal.may_loop_over(source))
+    .filter(
+      source => sample.scope.find(source) is some(list) and may_supply_names(list, sample.output)
+    )
     .filter(source => goal.backs_source(source))
-}
-
-// Few records are keyed by data, and this says so without tallying every list in the input.
-fn may_supply_names(over: Source, case: Case) -> Bool {
-  :record(fields) = case.output else return true
-  list = case.scope.find(over) else return false
-  mentions(list, fields.keys()[0])
-}
-
-pub fn mentions(value: Value, name: Str) -> Bool {
-  match value {
-    :list(items) => items.any(item => mentions(item, name))
-    :record(fields) => fields.any((_, part) => mentions(part, name))
-    else => value.spelling() == name
-  }
 }
 
 pub fn Matches.over(over: Source, goal: Goal, edit surveys: Surveys) -> Matches? {

@@ -1,9 +1,13 @@
 // Finds the conversions that make the outputs from the values at one source.
+//
+// If this comes to find more, `may_copy_or_convert` has to allow that too. Otherwise it won't be
+// found in the item of a loop that writes a one-item list.
 
 import unicode
 import ../language/mappings { Conversion, Source, Split, TextConversion, is_cut }
 import ../language/values { Value }
 import ./goals { Goal }
+import ./traces { Trace }
 
 // A conversion that fits. It's backed if there's enough evidence to pick it.
 pub data Converted { source: Source, conversion: Conversion, is_backed: Bool }
@@ -39,7 +43,7 @@ pub fn conversions(goal: Goal) -> List<Converted> {
 
 // Rules out most values without converting them: all but those that are the output, apart from one
 // run of zeros and points.
-pub fn may_shorten_to(given: [u8], output: [u8]) -> Bool {
+fn may_shorten_to(given: [u8], output: [u8]) -> Bool {
   extra = given.size - output.size
   if extra <= 0 { return given == output }
   var at = 0
@@ -122,12 +126,7 @@ pub fn recasings(source: Source, goal: Goal, fits: fn(Str, Str) -> Bool) -> List
 pub fn parts(source: Source, goal: Goal, fits: fn(Str, Str) -> Bool) -> List<Rewriting> {
   sample = goal.cases.first_where(case => case.output is not :null) else return []
   :text(first) = sample.scope.find(source) else return []
-  var cuts = Set<Char>()
-  for character in first.chars {
-    if is_cut(character) { cuts.add(character) }
-  }
-
-  cuts.keys().flat_map(cut => {
+  cuts_in(first).flat_map(cut => {
     count = first.count("{cut}") + 1
     var fitting = List<(Size, List<Text>)>.filled_by(count, at => (at, [])), varies = false
     all_fit = all_texts(source, goal, (text, output) => {
@@ -145,4 +144,44 @@ pub fn parts(source: Source, goal: Goal, fits: fn(Str, Str) -> Bool) -> List<Rew
       is_backed: varies or goal.may_memorize(),
     })
   })
+}
+
+// Returns each cut that the text has, once.
+fn cuts_in(text: Str) -> List<Char> {
+  var cuts = Set<Char>()
+  for character in text.chars {
+    if is_cut(character) { cuts.add(character) }
+  }
+
+  cuts.keys()
+}
+
+// Whether each output is a value of the trace, or what `conversions` may make of one.
+pub fn may_copy_or_convert(trace: Trace) -> Bool {
+  trace.all((value, output) => {
+    if value == output { return true }
+    given = value.spelling() else return false
+    match output {
+      :number(number) => may_shorten_to(given, number.source)
+      :text(made) => recasings_within(value, made).has(made)
+        or (given.contains(made) and every_part(value).has(made))
+      else => false
+    }
+  })
+}
+
+// Returns the value as it's spelled and in each case, unless none of those could be in the output.
+pub fn recasings_within(value: Value, output: Str) -> List<Text> {
+  given = value.spelling() else return []
+  if may_recase_within(given, output) {
+    [given, unicode.upper(given), unicode.lower(given)]
+  } else {
+    []
+  }
+}
+
+// Returns all that `part` could take from the value, at any of its cuts.
+pub fn every_part(value: Value) -> List<Text> {
+  :text(text) = value else return []
+  cuts_in(text).flat_map(cut => text.split_text("{cut}").map(part => Text(part)))
 }

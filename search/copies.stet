@@ -71,10 +71,10 @@ fn Place.at(self, take step: Step, take shown: List<Value>, is_optional: Bool) -
 fn Place.entries(self, name: Str) -> Place {
   var scope = copy @scope
   scope.bindings.push(Binding { name, value: :null })
-  Place { path: @path.then(:any_entry), shown: @shown.flat_map(value => parts_of(value)), scope }
+  Place { path: @path.then(:any_entry), shown: @shown.flat_map(value => entries_of(value)), scope }
 }
 
-fn parts_of(value: Value) -> List<Value> {
+fn entries_of(value: Value) -> List<Value> {
   match value {
     :list(items) => items.value
     :record(fields) => fields.values()

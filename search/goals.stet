@@ -62,6 +62,11 @@ pub fn Goal.is_a_wrapper(self) -> Bool {
   @cases.all(case => case.output is :list(entries) and entries.size == 1)
 }
 
+// With no entries at all, nothing shows what a loop's body would be.
+pub fn Goal.case_with_entries(self) -> read Case? {
+  @cases.first_where(case => case.output.part_count() > 0)
+}
+
 // Returns the names that the loops around this part have given.
 pub fn Goal.loop_names(self) -> List<Text> {
   @cases[0].scope.bindings[1..].map(binding => binding.name)

@@ -4,10 +4,15 @@
 // written, and an edge is a field or a character that comes next in all of them. So every route
 // from the start to the end is a join that fits. There can be exponentially many, so the search
 // returns just enough of them to show each edge.
+//
+// If a join gets a new kind of piece, `may_join` has to allow that too. Otherwise it won't be found
+// in the item of a loop that writes a one-item list.
 
 import ../language/mappings { Mapping, Piece, Source, is_separator }
-import ./conversions { may_recase_within, parts, recasings }
+import ../language/values { Value }
+import ./conversions { every_part, may_recase_within, parts, recasings, recasings_within }
 import ./goals { Goal }
+import ./traces { Trace }
 
 // A field that could be joined, perhaps converted, with its text in each case.
 type Column { piece: Piece, texts: List<Text> }
@@ -92,6 +97,27 @@ fn columns_within(goal: Goal, outputs: [Text], may_have_parts: Bool) -> List<Col
   // A field that was always empty would fit anywhere, any number of times.
   found.retain(column => column.texts.any(text => not text.is_empty()))
   found
+}
+
+// Whether `columns_within` could make a column of the trace. A part of a text that never varies
+// says no more than a literal, unless it can be left out.
+pub fn may_join(trace: Trace) -> Bool {
+  if may_give_pieces(trace, recasings_within) { return true }
+  trace.goal.reach.allows(:part_joins)
+    and (trace.goal.absence.is_own or trace.varies())
+    and may_give_pieces(trace, (value, _) => every_part(value))
+}
+
+// `pieces` returns what a value could add to an output. That may be empty, but not in every case.
+fn may_give_pieces(trace: Trace, pieces: fn(Value, Str) -> List<Text>) -> Bool {
+  in_all = trace.all((value, output) => {
+    output is :text(made) and pieces(value, made).any(piece => made.contains(piece))
+  })
+
+  in_all and trace.any((value, output) => {
+    output is :text(made)
+      and pieces(value, made).any(piece => not piece.is_empty() and made.contains(piece))
+  })
 }
 
 fn plain_column(source: Source, goal: Goal, outputs: [Text]) -> Column? {

@@ -60,3 +60,19 @@ fn have_the_same_entries(one: Value, other: Value) -> Bool {
   :record(fields) = one else return true
   fields.all((name, _) => other.field(name) is not none)
 }
+
+// Whether a loop over this value, or over a list inside it, could give the output's names, if it
+// has any. Few records are keyed by data, and this says so without tallying every list in the
+// input.
+pub fn may_supply_names(value: Value, output: Value) -> Bool {
+  :record(fields) = output else return true
+  fields.is_empty() or mentions(value, fields.keys()[0])
+}
+
+fn mentions(value: Value, name: Str) -> Bool {
+  match value {
+    :list(items) => items.any(item => mentions(item, name))
+    :record(fields) => fields.any((_, part) => mentions(part, name))
+    else => value.spelling() == name
+  }
+}

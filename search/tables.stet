@@ -1,7 +1,12 @@
 // Finds the lookup tables that make the outputs from the codes at one source.
+//
+// If this comes to find more, `may_be_results` and `may_look_up` have to allow that too. Otherwise
+// it won't be found in the item of a loop that writes a one-item list.
 
 import ../language/mappings { Mapping, Row, Source }
+import ../language/values { Value }
 import ./goals { Case, Goal }
+import ./traces { Trace }
 
 // Returns them with the likeliest source first. A table that changes nothing isn't ruled out here,
 // since it's a last resort and a copy would fit too.
@@ -66,4 +71,38 @@ fn rows_for(source: Source, goal: Goal) -> List<Row>? {
 
 spec fn shows(case: Case, source: Source, row: Row) -> Bool {
   case.scope.find(source) is some(code) and code.matches(row.code) and case.output == row.result
+}
+
+// Whether any table could make the outputs. Its results vary, and two inputs show at least one.
+pub fn may_be_results(goal: Goal) -> Bool {
+  var origins = Map<Text, Size>()
+  not goal.never_varies()
+    and goal.cases.any(
+      case => origins.get_or_insert(case.output.identity(), case.origin) != case.origin
+    )
+}
+
+// Whether the trace could have a table's codes. Some row has to be shown by two inputs, and no code
+// can have two results.
+pub fn may_look_up(trace: Trace) -> Bool {
+  if not trace.goal.reach.allows(:tables) { return false }
+  var results = Map<Text, Value>(), origins = Map<(Text, Text), Size>(), recurs = false
+  for case in trace.goal.cases {
+    if not case.output.is_scalar() { return false }
+    var codes = Set<Text>()
+    trace.visit(case, value => if value.is_scalar() { codes.add(value.identity()) })
+
+    if codes.is_empty() { return false }
+    for code in codes {
+      if codes.size == 1 and results.get_or_insert(code, case.output) != case.output {
+        return false
+      }
+
+      if origins.get_or_insert((code, case.output.identity()), case.origin) != case.origin {
+        recurs = true
+      }
+    }
+  }
+
+  recurs
 }

@@ -5,17 +5,17 @@
 // and so on. So this first looks for any sign of the item in the entry. It may see one that isn't
 // there, but it mustn't miss anything that `explain` could read.
 
-import unicode
-import ../language/mappings { is_cut }
-import ../language/paths { Path, Step }
 import ../language/values { Value }
-import ./alignments { Alignment, Matches, Pairing, lists_for, mentions }
-import ./conversions { may_recase_within, may_shorten_to }
-import ./goals { Case, Goal }
-import ./lists { Lists }
+import ./alignments { Alignment, Matches, Pairing, lists_for }
+import ./conversions
+import ./goals { Goal }
+import ./joins
+import ./lists { Lists, may_supply_names }
 import ./reach { Reach }
 import ./search { explain }
 import ./surveys { Surveys }
+import ./tables
+import ./traces { Trace, traces_of }
 
 // Returns the alignments for an output, other than those whose item no body could read.
 pub fn readable_alignments(goal: Goal, edit surveys: Surveys) -> List<Alignment> {
@@ -109,9 +109,9 @@ fn unread_in(goal: Goal, take offers: List<Offer>, lists: Lists) -> List<Offer> 
 
   var left = List<Offer>()
   for offer in take offers {
-    traces = offer.traces(part, lists)
-    if traces.any(trace => trace.may_be_read()) { continue }
-    matches_a_length = offer.matches_a_length or traces.any(trace => trace.matches_the_length())
+    traces = traces_of(offer.values, lists, part)
+    if traces.any(trace => may_be_read(trace)) { continue }
+    matches_a_length = offer.matches_a_length or traces.any(trace => has_the_length(trace))
     left.push(Offer { ..offer, matches_a_length })
   }
 
@@ -128,9 +128,8 @@ fn unread_in(goal: Goal, take offers: List<Offer>, lists: Lists) -> List<Offer> 
 }
 
 fn may_be_a_loop(part: Goal) -> Bool {
-  sample = part.cases.first_where(case => case.output.part_count() > 0) else return false
-  :record(fields) = sample.output else return true
-  sample.scope.bindings.any(binding => mentions(binding.value, fields.keys()[0]))
+  part.case_with_entries() is some(sample)
+    and sample.scope.bindings.any(binding => may_supply_names(binding.value, sample.output))
 }
 
 // Returns how far a body may have to reach for this output, going by what explains it without the
@@ -142,16 +141,7 @@ fn reach_needed(part: Goal) -> Reach {
     return :conversions
   }
 
-  if part.width() == 0 and not may_be_results(part) { :part_joins } else { part.reach }
-}
-
-// A table's results vary, and two inputs show at least one of them.
-fn may_be_results(part: Goal) -> Bool {
-  var origins = Map<Text, Size>()
-  not part.never_varies()
-    and part.cases.any(
-      case => origins.get_or_insert(case.output.identity(), case.origin) != case.origin
-    )
+  if part.width() == 0 and not tables.may_be_results(part) { :part_joins } else { part.reach }
 }
 
 // Lone names would each be left out of every other case, so those cases are taken one at a time.
@@ -160,150 +150,31 @@ fn pieces_of(part: Goal) -> List<Goal> {
   part.field_goals() else part.item_goals() else []
 }
 
-// What an offer has at one path, set beside one part of the output. `[*]` stands for any item of a
-// list, since a loop inside the body could pick any.
-type Trace { path: Path, offer: read Offer, part: read Goal, lists: read Lists }
-
-// Whatever is read for an output is there in each case that has an entry.
-fn Offer.traces(self, part: Goal, lists: Lists) -> List<Trace> {
-  var paths = Set<Path>()
-  add_paths(@values[lists.position_for(part.cases[0])], Path {}, edit paths)
-  paths.keys().map(path => Trace { path, offer: self, part, lists })
-}
-
-fn add_paths(value: Value, path: Path, edit paths: Set<Path>) {
-  paths.add(path)
-  match value {
-    :list(items) => for item in items.value { add_paths(item, path.then(:any_entry), edit paths) }
-    :record(fields) => for name, part in fields.value {
-      add_paths(part, path.then(:field(name)), edit paths)
-    }
-    else => {}
-  }
-}
-
-// Whether any of the values that the case has there passes a test.
-fn Trace.has(self, case: Case, passes: fn(Value) -> Bool) -> Bool {
-  any_at(@path.steps, @offer.values[@lists.position_for(case)], passes)
-}
-
-fn any_at(steps: [Step], whole: Value, passes: fn(Value) -> Bool) -> Bool {
-  [step, ..] = steps else return passes(whole)
-  if step is :any_entry and whole is :list(items) {
-    items.any(item => any_at(steps[1..], item, passes))
-  } else {
-    step.find_in(whole) is some(part) and any_at(steps[1..], part, passes)
-  }
-}
-
-// Whether each case has a value there that passes a test, along with its output.
-fn Trace.all(self, passes: fn(Value, Value) -> Bool) -> Bool {
-  @part.cases.all(case => @has(case, value => passes(value, case.output)))
-}
-
-fn Trace.may_be_read(self) -> Bool {
-  reach = @part.reach
-  @all(may_convert_to)
-    or @may_be_looped_over()
-    or @may_be_joined(recasings_within)
-    or (reach.allows(:part_joins)
-      and @may_be_cut()
-      and @may_be_joined((value, _) => parts_of(value)))
-    or (reach.allows(:tables) and @may_be_codes())
+// Each kind of mapping that reads a source has its test here, or beside the search for it.
+fn may_be_read(trace: Trace) -> Bool {
+  conversions.may_copy_or_convert(trace)
+    or may_loop_over(trace)
+    or joins.may_join(trace)
+    or tables.may_look_up(trace)
 }
 
 // Whether a loop over a list there could stand without reading a value. It would have to give a
 // record's names, or write one entry a varying number of times.
-fn Trace.may_be_looped_over(self) -> Bool {
-  not @part.is_a_wrapper() and @all((value, output) => {
+fn may_loop_over(trace: Trace) -> Bool {
+  not trace.goal.is_a_wrapper() and trace.all((value, output) => {
     :list(items) = value else return false
     match output {
       :list(entries) => entries.size <= items.size and entries.all(entry => entry == entries[0])
-      :record(fields) => fields.is_empty() or mentions(value, fields.keys()[0])
+      :record(_) => may_supply_names(value, output)
       else => false
     }
   })
 }
 
-fn Trace.matches_the_length(self) -> Bool {
-  @all(
+fn has_the_length(trace: Trace) -> Bool {
+  trace.all(
     (value, output) => value is :list(items)
       and output is :list(entries)
       and items.size == entries.size
   )
-}
-
-// `pieces` returns what a value could add to an output. That may be empty, but not in every case.
-fn Trace.may_be_joined(self, pieces: fn(Value, Str) -> List<Text>) -> Bool {
-  @all(
-    (value, output) => output is :text(made)
-      and pieces(value, made).any(piece => made.contains(piece))
-  )
-    and @part.cases.any(case => @has(case, value => {
-      case.output is :text(made)
-        and pieces(value, made).any(piece => not piece.is_empty() and made.contains(piece))
-    }))
-}
-
-// A part of a text that never varies says no more than a literal, unless it can be left out.
-fn Trace.may_be_cut(self) -> Bool {
-  var first: Value? = none
-  @part.absence.is_own or @offer.values.any(whole => any_at(@path.steps, whole, value => {
-    if first is none { first = value }
-    value != first
-  }))
-}
-
-// Some row of a table has to be shown by two inputs, and no code can have two results.
-fn Trace.may_be_codes(self) -> Bool {
-  var results = Map<Text, Value>(), origins = Map<(Text, Text), Size>(), recurs = false
-  for case in @part.cases {
-    if not case.output.is_scalar() { return false }
-    var codes = Set<Text>()
-    _ = @has(case, value => {
-      if value.is_scalar() { codes.add(value.identity()) }
-      false
-    })
-
-    if codes.is_empty() { return false }
-    for code in codes {
-      if codes.size == 1 and results.get_or_insert(code, case.output) != case.output {
-        return false
-      }
-
-      if origins.get_or_insert((code, case.output.identity()), case.origin) != case.origin {
-        recurs = true
-      }
-    }
-  }
-
-  recurs
-}
-
-// Whether the output is the value, or what a conversion other than a table may make of it.
-fn may_convert_to(value: Value, output: Value) -> Bool {
-  if value == output { return true }
-  given = value.spelling() else return false
-  match output {
-    :number(number) => may_shorten_to(given, number.source)
-    :text(made) => recasings_within(value, made).has(made)
-      or (given.contains(made) and parts_of(value).has(made))
-    else => false
-  }
-}
-
-// Returns the value as it's spelled and in each case, unless none of those could be in the output.
-fn recasings_within(value: Value, output: Str) -> List<Text> {
-  given = value.spelling() else return []
-  if may_recase_within(given, output) {
-    [given, unicode.upper(given), unicode.lower(given)]
-  } else {
-    []
-  }
-}
-
-fn parts_of(value: Value) -> List<Text> {
-  :text(text) = value else return []
-  cuts = Set.of(text.char_list().filter(character => is_cut(character)))
-  cuts.keys().flat_map(cut => text.split_text("{cut}").map(part => Text(part)))
 }

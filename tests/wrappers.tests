@@ -1,7 +1,7 @@
 // A loop that keeps one item of a list is found, whichever way its body reads that item.
 
 import random { Rng }
-import remap { Example, Value }
+import remap { Conversion, Example, Split, Value }
 import ./drawing { random_task }
 import ./helpers { gaps, has_last_resort, report }
 
@@ -26,6 +26,20 @@ test "the item may be copied, converted or joined" {
   expect body_for([`"7.50" -> 7.5`, `8 -> 8`]) == `amount(item.v)`
   expect body_for([`"a-b" -> "b"`, `"c-" -> ""`]) == `part(item.v, "-", 2 of 2)`
   expect body_for([`"A" -> "a:50"`, `"" -> ":51"`]) == `join(lower(item.v), ":", input.n)`
+}
+
+// A new conversion breaks this match, so that whoever adds one checks that its loop isn't skipped.
+test "it may be read by any kind of conversion" {
+  part = Conversion.part(Split { cut: 'T', nth: 1, count: 2 })
+  match each(Conversion.upper, :lower, :number, :amount, part, :lookup([])) {
+    :upper => expect body_for([`"a" -> "A"`, `"b" -> "B"`]) == `upper(item.v)`
+    :lower => expect body_for([`"A" -> "a"`, `"B" -> "b"`]) == `lower(item.v)`
+    :number => expect body_for([`"7" -> 7`, `"8.0" -> 8.0`]) == `number(item.v)`
+    :amount => expect body_for([`"7.0" -> 7`, `"8.0" -> 8`]) == `amount(item.v)`
+    :part(_) => expect body_for([`"aTb" -> "a"`, `"cTd" -> "c"`]) == `part(item.v, "T", 1 of 2)`
+    :lookup(_) => expect body_for([`"a" -> 1`, `"b" -> 2`, `"a" -> 1`, `"b" -> 2`])
+      == `lookup(item.v, "a" => 1, "b" => 2)`
+  }
 }
 
 test "it may only be read by a last resort" {
