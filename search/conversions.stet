@@ -164,7 +164,7 @@ pub fn may_copy_or_convert(trace: Trace) -> Bool {
     match output {
       :number(number) => may_shorten_to(given, number.source)
       :text(made) => recasings_within(value, made).has(made)
-        or (given.contains(made) and every_part(value).has(made))
+        or (value is :text(text) and text.contains(made) and every_part(text).has(made))
       else => false
     }
   })
@@ -180,8 +180,7 @@ pub fn recasings_within(value: Value, output: Str) -> List<Text> {
   }
 }
 
-// Returns all that `part` could take from the value, at any of its cuts.
-pub fn every_part(value: Value) -> List<Text> {
-  :text(text) = value else return []
+// Returns all that `part` could take from the text, at any of its cuts.
+pub fn every_part(text: Str) -> List<Text> {
   cuts_in(text).flat_map(cut => text.split_text("{cut}").map(part => Text(part)))
 }

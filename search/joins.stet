@@ -102,22 +102,35 @@ fn columns_within(goal: Goal, outputs: [Text], may_have_parts: Bool) -> List<Col
 // Whether `columns_within` could make a column of the trace. A part of a text that never varies
 // says no more than a literal, unless it can be left out.
 pub fn may_join(trace: Trace) -> Bool {
-  if may_give_pieces(trace, recasings_within) { return true }
-  trace.goal.reach.allows(:part_joins)
-    and (trace.goal.absence.is_own or trace.varies())
-    and may_give_pieces(trace, (value, _) => every_part(value))
+  if may_give_pieces(
+    trace,
+    (value, made, least) => any_within(recasings_within(value, made), made, least),
+  ) {
+    return true
+  }
+
+  goal = trace.goal
+  if not (goal.reach.allows(:part_joins) and (goal.absence.is_own or trace.varies())) {
+    return false
+  }
+
+  // Thousands of cases may see the same list, so each of its texts is only cut once.
+  var known = Map<Text, List<Text>>()
+  may_give_pieces(trace, (value, made, least) => {
+    value is :text(text)
+      and any_within(known.get_or_insert_by(text, () => every_part(text)), made, least)
+  })
 }
 
-// `pieces` returns what a value could add to an output. That may be empty, but not in every case.
-fn may_give_pieces(trace: Trace, pieces: fn(Value, Str) -> List<Text>) -> Bool {
-  in_all = trace.all((value, output) => {
-    output is :text(made) and pieces(value, made).any(piece => made.contains(piece))
-  })
+// What a value adds to an output may be empty, but not in every case. `has_piece` says whether the
+// value has a piece that's in the output, and has at least so many bytes.
+fn may_give_pieces(trace: Trace, has_piece: fn(Value, Str, Size) -> Bool) -> Bool {
+  trace.all((value, output) => output is :text(made) and has_piece(value, made, 0))
+    and trace.any((value, output) => output is :text(made) and has_piece(value, made, 1))
+}
 
-  in_all and trace.any((value, output) => {
-    output is :text(made)
-      and pieces(value, made).any(piece => not piece.is_empty() and made.contains(piece))
-  })
+fn any_within(pieces: [Text], output: Str, least: Size) -> Bool {
+  pieces.any(piece => piece.size >= least and output.contains(piece))
 }
 
 fn plain_column(source: Source, goal: Goal, outputs: [Text]) -> Column? {
