@@ -89,7 +89,7 @@ test "a filter isn't picked if its entries all pass for copies of another list" 
     `{"a": [true, true, false, true], "b": []} -> [[], [], []]`,
   ]
   expect gaps(lines) == [". no_mapping"]
-  expect report(lines + [`{"a": [true], "b": [false]} -> [[true]]`])[0]
+  expect report(lines[..] + [`{"a": [true], "b": [false]} -> [[true]]`])[0]
     == `[for item in input.a where . == true: [for item2 in input.b: item]]`
 }
 

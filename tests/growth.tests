@@ -103,7 +103,7 @@ fn Layout.of(self, skus: [Text]) -> Text {
 test "many small groups are learned or refused in good time, however they're laid out" {
   (input, skus) = shelved(500)
   layout = each(Layout.all)
-  expect gaps(["{input} -> {layout.of(skus)}"])[0].starts_with("explained by")
+  expect remap.learn([Example.parse(input, layout.of(skus))]) succeeds
 
   unrelated = skus.map(own => own.replace("s", "t"))
   expect gaps(["{input} -> {layout.of(unrelated)}"])[0].ends_with("[*] seen_once")
@@ -169,7 +169,7 @@ test "a rival has a field or a position for each group just if there are at most
   rows = 2 * orders + rng.below(orders)
   layout: Layout = if is_keyed { :keyed } else { :listed }
   line = export_of(rows, orders, layout, _ => "")
-  learned = learn(around.lines(line).map(each => each[..]))
+  learned = learn(around.lines(line))
 
   // Each fixed field or position has a filter. A copy is spelled out however wide it is.
   fixed = learned.rivals().filter(rival => "{rival}".contains(" where "))

@@ -1,15 +1,17 @@
 import remap { Example, Gap, Learned, Mapping, Path, Value }
 
-// Reads an example from each line, which is written as `input -> output`.
-pub fn examples(lines: [Str]) -> List<Example> {
+// Reads an example from each line, which is written as `input -> output`. Here and below, a line is
+// a Str or a Text, so that lists of literals and of built lines can both be passed.
+pub fn examples<Line: Shown>(lines: [Line]) -> List<Example> {
   lines.map(line => {
-    (input, output) = line.cut_text(" -> ")
+    text = "{line}"
+    (input, output) = text.cut_text(" -> ")
     Example.parse(input, output else panic("an example has an arrow"))
   })
 }
 
 // Also checks that every rival fits the examples, and that none is listed twice.
-pub fn learn(lines: [Str]) -> Learned {
+pub fn learn<Line: Shown>(lines: [Line]) -> Learned {
   given = examples(lines)
   learned = remap.learn(given)
   var seen = Set.of(["{learned.mapping}"])
@@ -22,22 +24,18 @@ pub fn learn(lines: [Str]) -> Learned {
 }
 
 // Returns the mapping, followed by each doubt.
-pub fn report(lines: [Str]) -> List<Text> {
+pub fn report<Line: Shown>(lines: [Line]) -> List<Text> {
   learned = learn(lines)
   ["{learned.mapping}"] + learned.doubts.map(doubt => "{doubt}")
 }
 
-pub fn rivals(lines: [Str]) -> List<Text> { learn(lines).rivals().map(rival => "{rival}") }
+pub fn rivals<Line: Shown>(lines: [Line]) -> List<Text> {
+  learn(lines).rivals().map(rival => "{rival}")
+}
 
 // Returns the path and the reason of each output that isn't explained.
-pub fn gaps(lines: [Str]) -> List<Text> {
-  given = examples(lines)
-  learned = remap.learn(given) catch e {
-    :unexplained(found) = e else panic("there are examples")
-    return found.map(gap => "{gap.path} {gap.reason.name}")
-  }
-
-  ["explained by {learned.mapping}"]
+pub fn gaps<Line: Shown>(lines: [Line]) -> List<Text> {
+  gaps_of(examples(lines)).map(gap => "{gap.path} {gap.reason.name}")
 }
 
 // Returns no gaps if a mapping is learned.

@@ -124,7 +124,7 @@ test "long lists of one length are blamed as a loop, though a position fits by c
     "\{\"id\": {id}, \"xs\": [{items}]} -> [{pairs}]"
   })
 
-  expect gaps(lines.map(line => line[..])) == ["[*] no_mapping"]
+  expect gaps(lines) == ["[*] no_mapping"]
 }
 
 // Returns a tree's JSON, whose nodes are numbered from `id`. `leaf` is added to each leaf.

@@ -126,8 +126,8 @@ test "a record is refused just if its names are mostly lone, wherever it is" (
   lines = place.lines(manifests)
   given = lines + lines.first_items(rng.below(3))
   if are_mostly_lone(manifests.map(one => Value.parse(one.versions))) {
-    expect gaps(given.map(line => line[..])) == ["{place.path} seen_once"]
+    expect gaps(given) == ["{place.path} seen_once"]
   } else {
-    _ = learn(given.map(line => line[..]))
+    _ = learn(given)
   }
 }

@@ -20,7 +20,7 @@ test "a year that every example has is written into a join, until one has anothe
   expect report(one_year) == [`join("2024/", input.id)`]
   expect unasked(one_year, later) == `"2024/4"`
 
-  mapping = learn(one_year + [`{"d": "2025-01-01", "id": 3} -> "2025/3"`]).mapping
+  mapping = learn(one_year[..] + [`{"d": "2025-01-01", "id": 3} -> "2025/3"`]).mapping
   expect "{mapping}" == `join(part(input.d, "-", 1 of 3), "/", input.id)`
   expect outcome(mapping, later) == `"2026/4"`
 }

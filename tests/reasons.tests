@@ -1,8 +1,7 @@
 // A gap only says that nothing explains it if more evidence wouldn't.
 
 import random
-import remap
-import ./helpers { examples, gaps, report }
+import ./helpers { examples, gaps, gaps_of, report }
 
 const shelf_dropped = `{"lines": [{"sku": "tea", "shelf": "A", "qty": 5}, {"sku": "jam", "shelf": "B", "qty": 7}, {"sku": "rye", "shelf": "A", "qty": 9}, {"sku": "oat", "shelf": "C", "qty": 0}]}`
 const line_dropped = `{"lines": [{"sku": "oat", "shelf": "A", "qty": 0}, {"sku": "tea", "shelf": "A", "qty": 5}, {"sku": "rye", "shelf": "A", "qty": 9}, {"sku": "jam", "shelf": "B", "qty": 7}, {"sku": "gum", "shelf": "B", "qty": 2}]}`
@@ -139,9 +138,6 @@ test "a filter and a grouping are learned, or else every gap asks for another ex
     // This makes the output optional. That takes a loop, and only an entry shows what a loop
     // writes.
     if kept > 0 and rng.below(3) == 0 { given.push(`{} -> {}`) }
-    pairs = examples(given.map(line => line[..]))
-    _ = remap.learn(pairs) catch e {
-      expect e is :unexplained(found) and found.all(gap => gap.reason == :seen_once)
-    }
+    expect gaps_of(examples(given)).all(gap => gap.reason == :seen_once)
   }
 }

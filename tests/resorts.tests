@@ -73,7 +73,7 @@ test "a loop that needs one table hides a loop that needs that one and another" 
     [`{"n": "x"}`, `{"n": "y"}`],
     [`{"n": "x", "t": 7}`, `{"n": "y", "t": 8}`],
   )
-  expect report(lines.map(line => line[..]))
+  expect report(lines)
     == [`[for item in input.ys: {n: item.n, t: lookup(item.n, "x" => 7, "y" => 8)}]`]
 }
 
@@ -83,7 +83,7 @@ test "two loops that each need a table where the other doesn't are rivals" {
     [`{"n": "x"}`, `{"n": "y"}`],
     [`{"n": "x", "t": 7}`, `{"n": "y", "t": 8}`],
   )
-  expect rivals(lines.map(line => line[..]))
+  expect rivals(lines)
     == [`[for item in input.ys: {n: item.n, t: lookup(item.n, "x" => 7, "y" => 8)}]`]
 }
 
@@ -100,10 +100,10 @@ fn zones(around: Str) -> List<Text> {
 }
 
 test "constants that can't say when to leave a field out don't hide a loop with a table" {
-  expect report(zones(`{"v": *}`).map(line => line[..]))[0]
+  expect report(zones(`{"v": *}`))[0]
     == `{v?: {for group, members in input.l by .k: lookup(group.k, "a" => "x", "b" => "y")}}`
 }
 
 test "a table that gives way doesn't hide a filter that only needs another example" {
-  expect gaps(zones(`{"r": {"v": *}}`).map(line => line[..])) == [".r seen_once"]
+  expect gaps(zones(`{"r": {"v": *}}`)) == [".r seen_once"]
 }

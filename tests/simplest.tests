@@ -59,7 +59,7 @@ test "a tie goes to the item, the output's name, the shorter path and the earlie
 
   twins.sort_by(twin => (not twin.is_in_item, twin.name is not "to" | "To", twin.depth))
   expected = twins.map(twin => twin.source()) + ["7"]
-  expect report(lines.map(line => line[..]))[1..]
+  expect report(lines)[1..]
     == ["[*].to is {expected[0]}, but could be {expected[1..].join(" or ")}"]
 }
 

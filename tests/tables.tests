@@ -57,39 +57,36 @@ fn shown(pairs: [(Str, Str)]) -> List<Text> {
   List.filled_by(pairs.size, at => "\{\"id\": {at}, \"c\": {pairs[at].0}} -> {pairs[at].1}")
 }
 
-// Returns the mapping or the gaps, if each pair is shown twice.
-fn from_twice(pairs: [(Str, Str)]) -> List<Text> {
-  gaps(shown(pairs + pairs).map(line => line[..]))
-}
+fn twice(pairs: [(Str, Str)]) -> List<Text> { shown(pairs + pairs) }
 
 test "codes and results are texts, numbers, flags or null" {
-  expect from_twice([(`null`, `0.50`), (`true`, `null`), (`1`, `false`), (`"1"`, `"x"`)])
-    == [`explained by lookup(input.c, null => 0.50, true => null, 1 => false, "1" => "x")`]
-  expect from_twice([(`{}`, `"a"`), (`[]`, `"b"`)]) == [". no_mapping"]
-  expect from_twice([(`"a"`, `{}`), (`"b"`, `[]`)]) == [". no_mapping"]
+  expect report(twice([(`null`, `0.50`), (`true`, `null`), (`1`, `false`), (`"1"`, `"x"`)]))[0]
+    == `lookup(input.c, null => 0.50, true => null, 1 => false, "1" => "x")`
+  expect gaps(twice([(`{}`, `"a"`), (`[]`, `"b"`)])) == [". no_mapping"]
+  expect gaps(twice([(`"a"`, `{}`), (`"b"`, `[]`)])) == [". no_mapping"]
 }
 
 test "codes match 1 with 1.0, but results keep their spelling" {
   lines = shown([(`1.0`, `"a"`), (`2`, `"b"`), (`1`, `"a"`), (`2e0`, `"b"`)])
-  expect report(lines.map(line => line[..])) == [`lookup(input.c, 1.0 => "a", 2 => "b")`]
-  expect from_twice([(`"a"`, `1`), (`"a"`, `1.0`), (`"b"`, `2`)]) == [". no_mapping"]
+  expect report(lines) == [`lookup(input.c, 1.0 => "a", 2 => "b")`]
+  expect gaps(twice([(`"a"`, `1`), (`"a"`, `1.0`), (`"b"`, `2`)])) == [". no_mapping"]
 }
 
 test "an input of 1.0 doesn't explain an output of 1 through a table" {
-  expect from_twice([(`1.0`, `1`), (`2.0`, `2`)]) == [". no_mapping"]
-  expect from_twice([(`1.0`, `1`), (`2.0`, `7`)]) == [". no_mapping"]
-  expect from_twice([(`1`, `1`), (`2`, `7`)]) == [`explained by lookup(input.c, 1 => 1, 2 => 7)`]
+  expect gaps(twice([(`1.0`, `1`), (`2.0`, `2`)])) == [". no_mapping"]
+  expect gaps(twice([(`1.0`, `1`), (`2.0`, `7`)])) == [". no_mapping"]
+  expect report(twice([(`1`, `1`), (`2`, `7`)]))[0] == `lookup(input.c, 1 => 1, 2 => 7)`
 }
 
 test "numbers that are too large to compare don't share a row" {
-  expect from_twice([(`1e1000000000000000`, `"a"`), (`2`, `"b"`)])[0].starts_with("explained by")
+  expect learn(twice([(`1e1000000000000000`, `"a"`), (`2`, `"b"`)])) succeeds
   lines = shown([
     (`1e1000000000000000`, `"a"`),
     (`1E1000000000000000`, `"a"`),
     (`2`, `"b"`),
     (`2`, `"b"`),
   ])
-  expect not gaps(lines.map(line => line[..]))[0].starts_with("explained by")
+  expect gaps(lines) != []
 }
 
 test "a table needs two different results, even where a constant won't do" {
@@ -107,10 +104,9 @@ test "a table stands in an optional field and in a group" {
 }
 
 test "a table comes after a conversion, and after a join of parts, however large" {
-  expect from_twice([(`"a"`, `"A"`), (`"b"`, `"B"`)]) == [`explained by upper(input.c)`]
+  expect report(twice([(`"a"`, `"A"`), (`"b"`, `"B"`)]))[0] == `upper(input.c)`
   lines = shown([(`"a-b"`, `"b/a"`), (`"c-d"`, `"d/c"`), (`"a-b"`, `"b/a"`), (`"c-d"`, `"d/c"`)])
-  expect report(lines.map(line => line[..]))
-    == [`join(part(input.c, "-", 2 of 2), "/", part(input.c, "-", 1 of 2))`]
+  expect report(lines) == [`join(part(input.c, "-", 2 of 2), "/", part(input.c, "-", 1 of 2))`]
 }
 
 test "a table in a loop gives way to constants for the whole list" {

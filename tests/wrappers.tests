@@ -16,7 +16,7 @@ fn picking(lines: [Str]) -> List<Text> {
 
 // Returns the body of the loop that's learned.
 fn body_for(lines: [Str]) -> Text {
-  mapping = report(picking(lines).map(line => line[..]))[0]
+  mapping = report(picking(lines))[0]
   mapping.trim_prefix("[for item in input.xs where .on == true: ").trim_suffix("]")
 }
 
@@ -63,16 +63,16 @@ test "a list in it may only give a length, or a record's names" {
 }
 
 test "it may only be read by a rival" {
-  expect report(picking([`50 -> 50`, `51 -> 51`]).map(line => line[..]))[1]
+  expect report(picking([`50 -> 50`, `51 -> 51`]))[1]
     .contains(`[for item in input.xs where .on == true: item.v]`)
 }
 
 test "a gap is named inside the loop, if something there is explained or counted by the item" {
   read = picking([`1 -> {"v": 1, "x": "p"}`, `2 -> {"v": 2, "x": "q"}`])
-  expect gaps(read.map(line => line[..])) == ["[*].x no_mapping"]
+  expect gaps(read) == ["[*].x no_mapping"]
 
   counted = picking([`[1] -> {"x": ["p"]}`, `[2] -> {"x": ["q"]}`])
-  expect gaps(counted.map(line => line[..])) == ["[*].x[*] no_mapping"]
+  expect gaps(counted) == ["[*].x[*] no_mapping"]
 }
 
 // Makes the input the one item of a list that's on, or each member of the one group that is.
