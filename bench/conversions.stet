@@ -2,56 +2,48 @@
 // layouts. It fails as soon as one takes a second.
 
 import remap { Example }
+import ../tests/shorthand { example, list, record }
 
 type Layout = records | filtered | keyed | columns
 
 const names: List<Text> = ["sku", "mail", "qty", "at", "status", "price"]
 
-// The values of item `n`, as JSON, and what they become.
+// The values of item `n`, and what they become.
 fn given(n: Int) -> List<Text> {
-  [
-    "\"s{n}\"",
-    "\"U{n}@X.org\"",
-    "\"{n % 499}.50\"",
-    "\"{day(n)}T10:00Z\"",
-    "\"c{n % 9}\"",
-    price(n),
-  ]
+  ["'s{n}'", "'U{n}@X.org'", "'{n % 499}.50'", "'{day(n)}T10:00Z'", "'c{n % 9}'", price(n)]
 }
 
 fn wanted(n: Int) -> List<Text> {
-  ["\"S{n}\"", "\"u{n}@x.org\"", "{n % 499}.50", "\"{day(n)}\"", "\"R{n * 7 % 9}\"", "{n % 311}"]
+  ["'S{n}'", "'u{n}@x.org'", "{n % 499}.50", "'{day(n)}'", "'R{n * 7 % 9}'", "{n % 311}"]
 }
 
 fn price(n: Int) -> Text {
-  if n % 7 == 0 { "{n % 311}" } else { "\"{n % 311}.00\"" }
+  if n % 7 == 0 { "{n % 311}" } else { "'{n % 311}.00'" }
 }
 
 fn day(n: Int) -> Text { "2026-{(1 + n % 12).zero_pad(2)}-{(1 + n % 28).zero_pad(2)}" }
 
-fn list(items: [Text]) -> Text { "[{items.join(",")}]" }
-
-fn fields(values: [Text]) -> Text {
-  List.filled_by(names.size, at => "\"{names[at]}\": {values[at]}").join(",")
+fn fields(values: [Text]) -> List<Text> {
+  List.filled_by(names.size, at => "'{names[at]}':{values[at]}")
 }
 
-fn records(items: [Int]) -> Text { list(items.map(n => "\{{fields(wanted(n))}}")) }
+fn records(items: [Int]) -> Text { list(items.map(n => record(fields(wanted(n))))) }
 
 fn columns(rows: [List<Text>]) -> Text {
-  "\{{fields(List.filled_by(names.size, at => list(rows.map(row => row[at]))))}}"
+  record(fields(List.filled_by(names.size, at => list(rows.map(row => row[at])))))
 }
 
 fn Layout.example(self, items: [Int]) -> Example {
   input =
-    list(items.map(n => "\{{fields(given(n))}, \"ok\": {n % 5 > 0}, \"shelf\": \"h{n % 17}\"}"))
+    list(items.map(n => record(fields(given(n)) + ["'ok':{n % 5 > 0}", "'shelf':'h{n % 17}'"])))
   match self {
-    :records => Example.parse(input, records(items))
-    :filtered => Example.parse(input, records(items.filter(n => n % 5 > 0)))
+    :records => example(input, records(items))
+    :filtered => example(input, records(items.filter(n => n % 5 > 0)))
     :keyed => {
-      shelves = items.group_by(n => n % 17).map((shelf, own) => "\"h{shelf}\": {records(own)}")
-      Example.parse(input, "\{{shelves.join(",")}}")
+      shelves = items.group_by(n => n % 17).map((shelf, own) => "'h{shelf}':{records(own)}")
+      example(input, record(shelves))
     }
-    :columns => Example.parse(columns(items.map(n => given(n))), columns(items.map(n => wanted(n))))
+    :columns => example(columns(items.map(n => given(n))), columns(items.map(n => wanted(n))))
   }
 }
 

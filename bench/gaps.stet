@@ -1,7 +1,8 @@
 // Times naming the one gap in a few orders, whose totals nothing explains.
 
 import remap { Example }
-import ./timing { check, example, list }
+import ../tests/shorthand { example, list, record }
+import ./timing { check }
 
 fn depot(line: Int) -> Text { ["A", "B"][line % 2] }
 fn shelf(line: Int) -> Text { ["P", "Q", "R"][line % 3] }
@@ -38,10 +39,8 @@ fn Layout.pick(self, lines: [Int]) -> Text {
   match self {
     :shelves_in_depots => by_depot(lines)
     :shelves => by_shelf(lines)
-    :keyed_by_depot => {
-      depots = lines.group_by(n => depot(n)).map((name, own) => "'{name}':{by_shelf(own)}")
-      "<{depots.join(",")}>"
-    }
+    :keyed_by_depot =>
+      record(lines.group_by(n => depot(n)).map((name, own) => "'{name}':{by_shelf(own)}"))
   }
 }
 

@@ -1,7 +1,8 @@
 // Times learning from an export that has its products beside its orders.
 
 import remap { Example }
-import ./timing { check, example, list }
+import ../tests/shorthand { example, list }
+import ./timing { check }
 
 // If every order has as many lines, their count doesn't rule out a loop over the products. There
 // are as many shelves as `eight` has lines.

@@ -8,15 +8,6 @@ const most_memory = 200_000_000
 
 pub type Miss = wrong_answer(List<Text>) | too_slow | too_much_memory
 
-// These write JSON with single quotes and angle brackets, which saves escaping.
-pub fn list(items: [Text]) -> Text { "[{items.join(",")}]" }
-
-pub fn example(input: Str, output: Str) -> Example {
-  Example.parse(json_of(input), json_of(output))
-}
-
-fn json_of(text: Str) -> Text { text.replace("'", `"`).replace("<", `{`).replace(">", `}`) }
-
 // Returns the mapping followed by each doubt, or else each gap's path and reason.
 pub fn report(examples: [Example]) -> List<Text> {
   learned = remap.learn(examples) catch e {

@@ -2,7 +2,8 @@
 // the output never reads.
 
 import remap { Example }
-import ./timing { Miss, check, example, list, report, timed_report }
+import ../tests/shorthand { example, list }
+import ./timing { Miss, check, report, timed_report }
 
 // Returns the wrappers' names, from the inside out.
 fn names(depth: Int) -> List<Text> {

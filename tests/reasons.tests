@@ -1,7 +1,9 @@
 // A gap only says that nothing explains it if more evidence wouldn't.
 
 import random
-import ./helpers { examples, gaps, gaps_of, report }
+import remap { Example }
+import ./helpers { gaps, gaps_of, report }
+import ./shorthand { example, line_of, list, record }
 
 const shelf_dropped = `{"lines": [{"sku": "tea", "shelf": "A", "qty": 5}, {"sku": "jam", "shelf": "B", "qty": 7}, {"sku": "rye", "shelf": "A", "qty": 9}, {"sku": "oat", "shelf": "C", "qty": 0}]}`
 const line_dropped = `{"lines": [{"sku": "oat", "shelf": "A", "qty": 0}, {"sku": "tea", "shelf": "A", "qty": 5}, {"sku": "rye", "shelf": "A", "qty": 9}, {"sku": "jam", "shelf": "B", "qty": 7}, {"sku": "gum", "shelf": "B", "qty": 2}]}`
@@ -79,12 +81,8 @@ fn random_lines(edit rng: random.Rng, order: Int) -> List<Line> {
   lines
 }
 
-// These write JSON with single quotes, which saves escaping.
-fn list(items: [Text]) -> Text { "[{items.join(",")}]" }
-fn record(fields: [Text]) -> Text { "\{{fields.join(",")}}" }
-
 fn Line.written(self) -> Text {
-  "\{'sku':'{@sku}','shelf':'{@shelf}','zone':'{@zone}','qty':{@qty}}"
+  "<'sku':'{@sku}','shelf':'{@shelf}','zone':'{@zone}','qty':{@qty}>"
 }
 
 fn skus(lines: [Line]) -> Text { list(lines.map(line => "'{line.sku}'")) }
@@ -97,7 +95,7 @@ fn Shape.of(self, lines: [Line]) -> Text {
   match self {
     :plain => skus(lines)
     :keyed => record(shelves.map((shelf, members) => "'{shelf}':{skus(members)}"))
-    :groups => list(shelves.map((shelf, members) => "\{'at':'{shelf}','skus':{skus(members)}}"))
+    :groups => list(shelves.map((shelf, members) => "<'at':'{shelf}','skus':{skus(members)}>"))
     :shelves => list(shelves.map((shelf, _) => "'{shelf}'"))
     :zones => record(shelves.map((shelf, members) => "'{shelf}':'{members[0].zone}'"))
     :index => record(lines.map(line => "'{line.sku}':{line.qty}"))
@@ -119,25 +117,25 @@ test "the one line that spoils a group is found among 1,000, and totals are stil
   zones = Shape.zones.of(lines)
   shelves = lines.group_by(line => line.shelf)
   totals = record(shelves.map((shelf, members) => "'{shelf}':{members.sum(line => line.qty)}"))
-  expect gaps(["{input} -> {zones}".replace("'", `"`), `[] -> {}`]) == ["[*] seen_once"]
-  expect gaps(["{input} -> {totals}".replace("'", `"`), `[] -> {}`]) == ["[*] no_mapping"]
+  expect gaps([line_of(input, zones), `[] -> {}`]) == ["[*] seen_once"]
+  expect gaps([line_of(input, totals), `[] -> {}`]) == ["[*] no_mapping"]
 }
 
 test "a filter and a grouping are learned, or else every gap asks for another example" (seed: u64) {
   var rng = random.new(seed)
   for shape in Shape.all {
-    var given = List<Text>(), kept = 0
+    var given = List<Example>(), kept = 0
     for order in 0..1 + rng.below(3) {
       lines = random_lines(edit rng, order)
       input = list(lines.map(line => line.written()))
       output = shape.of(lines.filter(line => line.qty != 0))
       kept += lines.count(line => line.qty != 0)
-      given.push("\{'lines':{input}} -> \{'pick':{output}}".replace("'", `"`))
+      given.push(example("<'lines':{input}>", "<'pick':{output}>"))
     }
 
     // This makes the output optional. That takes a loop, and only an entry shows what a loop
     // writes.
-    if kept > 0 and rng.below(3) == 0 { given.push(`{} -> {}`) }
-    expect gaps_of(examples(given)).all(gap => gap.reason == :seen_once)
+    if kept > 0 and rng.below(3) == 0 { given.push(example("<>", "<>")) }
+    expect gaps_of(given).all(gap => gap.reason == :seen_once)
   }
 }

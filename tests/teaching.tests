@@ -2,6 +2,7 @@
 
 import random
 import remap { Example, Value }
+import ./shorthand { list, record, value_of }
 
 data Line { sku: Text, kind: Text, qty: Int, gift: Bool }
 data Order { id: Int, first: Text, last: Text, login: Text, nick: Text?, lines: List<Line> }
@@ -28,15 +29,6 @@ fn random_order(edit rng: random.Rng) -> Order {
     lines,
   }
 }
-
-// Turns text with single quotes and angle brackets into JSON, which saves escaping.
-fn value_of(text: Str) -> Value {
-  Value.parse(text.replace("'", `"`).replace("<", `{`).replace(">", `}`)) catch _ {
-    panic("it's JSON")
-  }
-}
-
-fn list(items: [Text]) -> Text { "[{items.join(",")}]" }
 
 fn Order.input(self) -> Value {
   lines = list(
@@ -88,7 +80,7 @@ fn by_kind(lines: [Line]) -> Map<Text, List<Line>> {
 }
 
 fn keyed(lines: [Line]) -> Text {
-  "<{by_kind(lines).map((kind, members) => "'{kind}':{skus(members)}").join(",")}>"
+  record(by_kind(lines).map((kind, members) => "'{kind}':{skus(members)}"))
 }
 
 fn Conversion.example(self, order: Order) -> Example {
