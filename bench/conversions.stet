@@ -3,6 +3,7 @@
 
 import remap { Example }
 import ../tests/shorthand { example, list, record }
+import ./timing { Miss, timed_mapping }
 
 type Layout = records | filtered | keyed | columns
 
@@ -47,19 +48,11 @@ fn Layout.example(self, items: [Int]) -> Example {
   }
 }
 
-fn main() -> u8 {
+fn main() {
+  calls = ["upper(", "lower(", "number(", "amount(", "part(", "lookup("]
   for layout in Layout.all {
     examples = List.filled_by(3, at => layout.example(List.filled_by(1_000, n => 1_000 * at + n)))
-    start = Clock.monotonic()
-    learned = remap.learn(examples)
-    time = Clock.monotonic() - start
-    Console.print("{layout.name}: {time}")
-
-    shown = "{learned.mapping}"
-    calls = ["upper(", "lower(", "number(", "amount(", "part(", "lookup("]
-    uses_all = calls.all(call => shown.contains(call))
-    if time >= 1s or not uses_all { return 1 }
+    found = timed_mapping(layout.name, examples, 1s)
+    if not calls.all(call => found.contains(call)) { fail Miss.wrong_answer([found]) }
   }
-
-  0
 }

@@ -23,12 +23,24 @@ pub fn check(name: Str, examples: [Example], limit: Duration, expected: [Text]) 
   if found != expected { fail Miss.wrong_answer(found) }
 }
 
-// Fails unless the report comes in time, and the program has stayed under 200 MB.
 pub fn timed_report(name: Str, examples: [Example], limit: Duration) -> List<Text> {
+  timed(name, limit, () => report(examples))
+}
+
+// Leaves out the doubts, which can be slow to print.
+pub fn timed_mapping(name: Str, examples: [Example], limit: Duration) -> Text {
+  timed(name, limit, () => {
+    learned = remap.learn(examples) catch e { return "{e}" }
+    "{learned.mapping}"
+  })
+}
+
+// Fails unless the work is done in time, and the program has stayed under 200 MB.
+fn timed<T: Owned + Copy>(name: Str, limit: Duration, work: fn() -> T) -> T {
   start = Clock.monotonic()
   found = tasks.isolated(
     limits: tasks.Limits { cpu: :total(limit) },
-    () => report(examples),
+    () => work(),
   ) catch tasks.StopReport(_) {
     Console.print("{name}: stopped after {limit}")
     fail Miss.too_slow

@@ -3,7 +3,9 @@
 import random { Rng }
 import remap { Example, Learned, Mapping, Value }
 import ./drawing { number }
+import ./exports { Export, Layout }
 import ./helpers { gaps, learn, report }
+import ./shorthand { example, line_of }
 
 fn record(fields: [(Str, Value)]) -> Value {
   Value.of_fields(Map.of(fields, ((name, value)) => (Text(name), value)))
@@ -69,68 +71,29 @@ test "twice the width makes about four times the rivals' bulk, and not eight" {
   expect 0 < narrow and remap.learn(setting.examples(wide, 120)).bulk() <= 5 * narrow
 }
 
-// Returns 1,000 lines as JSON, and the skus on each of their shelves.
-fn shelved(shelves: Int) -> (Text, List<Text>) {
-  lines = List.filled_by(1_000, at => "\{\"sku\": \"s{at}\", \"shelf\": \"h{at % shelves}\"}")
-  skus = List.filled_by(shelves, shelf => {
-    "[{List.filled_by(1_000 / shelves, row => "\"s{row * shelves + shelf}\"").join(",")}]"
-  })
-
-  ("[{lines.join(",")}]", skus)
-}
+const pairs = Export { rows: 1_000, orders: 500 }
 
 test "1,000 lines are grouped under 500 names in good time" {
-  (input, skus) = shelved(500)
-  output = "\{{List.filled_by(500, at => "\"h{at}\": {skus[at]}").join(",")}}"
-  expect "{remap.learn([Example.parse(input, output)]).mapping}"
-    == "\{for group, members in input by .shelf: [for item in members: item.sku]}"
-}
-
-type Layout = keyed | listed | labeled
-
-fn Layout.of(self, skus: [Text]) -> Text {
-  entries = List.filled_by(skus.size, at => match self {
-    :keyed => "\"h{at}\": {skus[at]}"
-    :listed => skus[at]
-    :labeled => "\{\"shelf\": \"h{at}\", \"skus\": {skus[at]}}"
-  })
-
-  if self == :keyed { "\{{entries.join(",")}}" } else { "[{entries.join(",")}]" }
+  expect "{remap.learn([example(pairs.input(), pairs.output(:keyed))]).mapping}"
+    == Layout.keyed.mapping()
 }
 
 // The test's own time limit is the check. A refusal takes a few seconds, and cubic time takes
 // minutes.
 test "many small groups are learned or refused in good time, however they're laid out" {
-  (input, skus) = shelved(500)
   layout = each(Layout.all)
-  expect remap.learn([Example.parse(input, layout.of(skus))]) succeeds
+  expect remap.learn([example(pairs.input(), pairs.output(layout))]) succeeds
 
-  unrelated = skus.map(own => own.replace("s", "t"))
-  expect gaps(["{input} -> {layout.of(unrelated)}"])[0].ends_with("[*] seen_once")
-}
-
-// Returns an example whose rows are dealt out to the orders in turn. `more` adds to each row.
-fn export_of(rows: Int, orders: Int, layout: Layout, more: fn(Int) -> Text) -> Text {
-  input = List.filled_by(rows, n => "\{\"order\": \"o{n % orders}\", \"sku\": \"s{n}\"{more(n)}}")
-  entries = List.filled_by(orders, order => {
-    skus = List.filled_by((rows - order).ceil_div(orders), row => "\"s{row * orders + order}\"")
-    match layout {
-      :keyed => "\"o{order}\": [{skus.join(",")}]"
-      :listed => "[{skus.join(",")}]"
-      :labeled => "\{\"order\": \"o{order}\", \"skus\": [{skus.join(",")}]}"
-    }
-  })
-
-  output = if layout == :keyed { "\{{entries.join(",")}}" } else { "[{entries.join(",")}]" }
-  "\{\"rows\": [{input.join(",")}]} -> {output}"
+  unrelated = pairs.output(layout, initial: "t")
+  expect gaps([line_of(pairs.input(), unrelated)])[0].ends_with("[*] seen_once")
 }
 
 test "3,000 rows are grouped into 1,000 orders, with no doubt" {
   has_third = each(false, true)
   layout = each(Layout.keyed, :listed)
-  line = export_of(3_000, 1_000, layout, n => if has_third { ", \"qty\": {n % 7}" } else { "" })
-  groups = "for group, members in input.rows by .order: [for item in members: item.sku]"
-  expect report([line]) == [if layout == :keyed { "\{{groups}}" } else { "[{groups}]" }]
+  large = Export { rows: 3_000, orders: 1_000 }
+  input = large.input_with(n => if has_third { ",'qty':{n % 7}" } else { "" })
+  expect report([line_of(input, large.output(layout))]) == [layout.mapping()]
 }
 
 // Returns the most fields or positions that any one part of the mapping has.
@@ -146,16 +109,15 @@ fn widest(mapping: Mapping) -> Int {
 // Where the groups are in the examples.
 type Around = alone | in_a_field | in_a_loop | optional | with_other_skus | beside_a_copy
 
-fn Around.lines(self, line: Str) -> List<Text> {
-  (input, after) = line.cut_text(" -> ")
-  output = after else panic("an example has an arrow")
+fn Around.lines(self, input: Str, output: Str) -> List<Text> {
+  line = line_of(input, output)
   match self {
     :alone => [line]
-    :in_a_field => ["{input} -> \{\"all\": {output}}"]
-    :in_a_loop => ["[{input}] -> [{output}]"]
-    :optional => ["{input} -> \{\"all\": {output}}", `{} -> {}`]
+    :in_a_field => [line_of(input, "<'all':{output}>")]
+    :in_a_loop => [line_of("[{input}]", "[{output}]")]
+    :optional => [line_of(input, "<'all':{output}>"), `{} -> {}`]
     :with_other_skus => [line, line.replace("s1", "t1")]
-    :beside_a_copy => ["\{\"export\": {input}, \"done\": [{output}]} -> [{output}]"]
+    :beside_a_copy => [line_of("<'export':{input},'done':[{output}]>", "[{output}]")]
   }
 }
 
@@ -166,10 +128,9 @@ test "a rival has a field or a position for each group just if there are at most
 ) {
   var rng = random.new(seed)
   orders = [3 + rng.below(47), 50, 51, 52 + rng.below(30)][rng.below(4)]
-  rows = 2 * orders + rng.below(orders)
+  drawn = Export { rows: 2 * orders + rng.below(orders), orders }
   layout: Layout = if is_keyed { :keyed } else { :listed }
-  line = export_of(rows, orders, layout, _ => "")
-  learned = learn(around.lines(line))
+  learned = learn(around.lines(drawn.input(), drawn.output(layout)))
 
   // Each fixed field or position has a filter. A copy is spelled out however wide it is.
   fixed = learned.rivals().filter(rival => "{rival}".contains(" where "))
