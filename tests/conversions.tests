@@ -3,12 +3,10 @@
 import random { Rng }
 import remap { Disagreement, Example, Mapping, Value }
 import ./drawing { damaged, random_task, random_task_of_loops }
-import ./helpers { has_last_resort }
-import ./holes { guesses }
-import ./leaks { spells_out }
 import ./limits { Lesson, is_within_limits, random_lesson }
 import ./model { is_same_key, output_of }
 import ./parts { Part, parts_of }
+import ./rules { guesses, has_last_resort, spells_out }
 
 fn random_backed_lesson(edit rng: Rng, converts: Bool) -> Lesson {
   loop {

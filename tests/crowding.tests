@@ -5,9 +5,9 @@ import ../remap { Example, Value, cases_of }
 import ../search/goals { Goal }
 import ../search/reach { Reach }
 import ../search/search { explain }
-import ./drawing { random_task }
-import ./helpers { gaps, has_last_resort, report }
-import ./odd { mangled, random_value }
+import ./drawing { mangled, random_task, random_value }
+import ./helpers { gaps, report }
+import ./rules { has_last_resort }
 
 test "in an optional record, a constant still beats a conversion" {
   expect report([

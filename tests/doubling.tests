@@ -5,8 +5,9 @@ import ../remap { Example, Gap, Path, Value, cases_of }
 import ../search/gaps { find_gaps }
 import ../search/goals { Goal }
 import ./drawing { damaged, random_task }
-import ./helpers { covers, gaps_of }
+import ./helpers { gaps_of }
 import ./limits { random_lesson }
+import ./rules { covers }
 
 test "a conversion within the limits is learned, or else every gap asks for another example" (
   seed: u64,

@@ -285,3 +285,45 @@ pub fn damaged(value: Value, edit rng: Rng) -> Value {
     else => value
   }
 }
+
+// Returns a value of any shape, with so few names and values that much fits by chance.
+pub fn random_value(edit rng: Rng, depth: Int) -> Value {
+  scalars = [`null`, `true`, `false`, `0`, `1`, `1.0`, `2`, `""`, `"a"`, `"b"`, `"a-1"`, `"é"`]
+  match if depth == 0 { 0 } else { rng.below(4) } {
+    0 => Value.parse(scalars[rng.below(scalars.size)]) catch _ { panic("it's JSON") }
+    1 => {
+      var items = List<Value>()
+      for _ in 0..rng.below(4) { items.push(random_value(edit rng, depth - 1)) }
+      Value.of_list(items)
+    }
+    else => {
+      var fields = Map<Text, Value>()
+      for name in ["a", "b", "1"] {
+        if rng.below(3) > 0 { fields[name] = random_value(edit rng, depth - 1) }
+      }
+
+      Value.of_fields(fields)
+    }
+  }
+}
+
+// Returns the value with some parts dropped, and a few replaced.
+pub fn mangled(value: Value, edit rng: Rng) -> Value {
+  if rng.below(12) == 0 { return random_value(edit rng, 1) }
+  match value {
+    :list(items) => Value.of_list(items.filter_map(item => if rng.below(4) == 0 {
+      none
+    } else {
+      mangled(item, edit rng)
+    }))
+    :record(fields) => {
+      var kept = Map<Text, Value>()
+      for name, part in fields.value {
+        if rng.below(8) > 0 { kept[name] = mangled(part, edit rng) }
+      }
+
+      Value.of_fields(kept)
+    }
+    else => value
+  }
+}

@@ -3,9 +3,8 @@
 import random { Rng }
 import remap { Example, Mapping, Source, Value }
 import ./drawing { random_task }
-import ./helpers { outcome }
+import ./helpers { outcome, outcome_by_model }
 import ./parts { Part, parts_of }
-import ./running { outcome_by_model }
 
 // Turns each record of plain values into a row, so that most of what's read is a position.
 fn with_rows(value: Value) -> Value {

@@ -1,103 +1,12 @@
 // A value has to be seen twice before it's written into a mapping.
 
 import random
-import remap { Example, Filter, Loop, Mapping, Source, Value }
+import remap { Value }
 import unicode
 import ./drawing { damaged, random_task }
-import ./helpers { examples, gaps, remembers_names, report }
-import ./model
-import ./parts { Part, parts_of }
-
-// Returns what the mapping has in it on too little evidence, by the rules in README.md.
-pub fn memorized(mapping: Mapping, given: [Example]) -> List<Text> {
-  parts_of(mapping, given).flat_map(part => part.lone_values() + part.lone_choices())
-}
-
-// What even a rival can't have.
-fn Part.lone_values(self) -> List<Text> {
-  @lone_constants() + @lone_rows() + if @mapping is :join(_) { @lone_parts() } else { [] }
-}
-
-fn Part.lone_rows(self) -> List<Text> {
-  :converted(source, :lookup(rows)) = @mapping else return []
-  rows.filter_map(row => {
-    showing = @sightings.filter(seen => model.is_same_key(seen.value_of(:source(source)), row.code))
-    if Set.of(showing.map(seen => seen.origin)).size >= 2 {
-      none
-    } else {
-      "{row.code} => {row.result}"
-    }
-  })
-}
-
-fn Part.lone_parts(self) -> List<Text> {
-  @conversions().filter_map(((source, conversion)) => {
-    values = @sightings.map(seen => seen.value_of(:source(source)))
-    texts = Set.of(values.filter_map(value => if value is :text(text) { text } else { none }))
-    if conversion is :part(_) and texts.size < 2 {
-      "{Mapping.converted(source, conversion)}"
-    } else {
-      none
-    }
-  })
-}
-
-fn Part.lone_constants(self) -> List<Text> {
-  if @has_two_inputs() { return [] }
-  match @mapping {
-    :constant(value) => ["{value}"]
-    :join(pieces) => pieces.filter_map(piece => {
-      :literal(text) = piece else return none
-      if text.bytes.any(byte => byte.is_letter() or byte.is_digit() or byte == '$') {
-        text
-      } else {
-        none
-      }
-    })
-    else => []
-  }
-}
-
-// Positions, filters and parts. Unlike a constant, one of these may be a rival when it was seen
-// once.
-fn Part.lone_choices(self) -> List<Text> {
-  var found = @sources().filter(source => @is_lone_position(source)).map(source => "{source}")
-  if @mapping is :for_each(head, _) and head.filter is some(filter) and not @backs(filter, head) {
-    found.push("{filter}")
-  }
-
-  if @mapping is :converted(_, _) { found.append(@lone_parts()) }
-  found
-}
-
-fn Part.is_lone_position(self, source: Source) -> Bool {
-  source.path.steps.any(step => step is :index(_)) and not @sees_two_values(source)
-}
-
-fn Part.backs(self, filter: Filter, head: Loop) -> Bool {
-  // A list that's met again, in a repeated example or from another entry, shows nothing new.
-  var lists = List<(Size, List<Value>)>()
-  for seen in @sightings {
-    items = seen.items(head)
-    is_known = lists.any(((origin, known)) => {
-      origin == seen.origin and model.is_same_key(Value.of_list(known), Value.of_list(items))
-    })
-
-    if not is_known { lists.push((seen.origin, items)) }
-  }
-
-  items = lists.flat_map(((_, list)) => list)
-  passing = items.count(item => model.passes(item, filter) == true)
-  match filter.test {
-    :present | :absent | :equal(:bool(_) | :null) | :not_equal(:bool(_) | :null) => true
-    :equal(_) => passing >= 2
-    :not_equal(_) => items.size - passing >= 2
-    :compare(_, _) => {
-      numbers = items.count(item => model.part_at(filter.path.steps, item) is some(:number(_)))
-      passing >= 2 and numbers - passing >= 2
-    }
-  }
-}
+import ./helpers { examples, gaps, report }
+import ./parts { parts_of }
+import ./rules { lone_values, memorized, remembers_names }
 
 test "the check for memorized values finds each kind" {
   once = examples([`{"id": 1, "at": [5], "xs": [{"s": "a"}, {"s": "b"}], "ns": [1, 7]} -> 0`])
@@ -138,7 +47,7 @@ test "nothing that was seen once is written into a mapping, at any depth" (
     expect memorized(learned.mapping, given) == []
 
     for mapping in [learned.mapping] + learned.rivals() {
-      expect parts_of(mapping, given).flat_map(part => part.lone_values()) == []
+      expect parts_of(mapping, given).flat_map(part => lone_values(part)) == []
       expect not remembers_names(mapping, outputs)
     }
   }

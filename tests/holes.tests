@@ -1,30 +1,11 @@
 // A filter only judges an item that lacks its field if the examples showed it such an item.
 
 import random { Rng }
-import remap { Example, Mapping, Value }
+import remap { Example }
 import ./drawing { Task, damaged, random_task, random_task_of_loops }
 import ./model { output_of }
-import ./parts { Part, parts_of }
-
-// Whether this is a loop whose filter meets an item that lacks its field.
-fn Part.meets_a_hole(self) -> Bool {
-  :for_each(head, _) = @mapping else return false
-  filter = head.filter else return false
-  @sightings.any(seen => {
-    seen.items(head).any(item => model.part_at(filter.path.steps, item) is none)
-  })
-}
-
-// Whether a filter meets a hole in `input`, having met none in the examples. The mapping has to run
-// on all of them.
-pub fn guesses(mapping: Mapping, given: [Example], input: Value) -> Bool {
-  taught = parts_of(mapping, given)
-  for at, part in parts_of(mapping, [Example { input, output: :null }]) {
-    if part.meets_a_hole() and not taught[at].meets_a_hole() { return true }
-  }
-
-  false
-}
+import ./parts { parts_of }
+import ./rules { guesses, meets_a_hole }
 
 fn random_task_with_loops(edit rng: Rng) -> Task {
   if rng.below(2) == 0 { random_task(edit rng) } else { random_task_of_loops(edit rng) }
@@ -66,7 +47,7 @@ test "a filter is marked, or tests presence, just if it met a hole in the exampl
         filter = head.filter else continue
         is_marked = "{filter}".starts_with("{filter.path}? ")
         tests_presence = filter.test is :present | :absent
-        expect (is_marked or tests_presence) == part.meets_a_hole()
+        expect (is_marked or tests_presence) == meets_a_hole(part)
         expect not (is_marked and tests_presence)
       }
     }

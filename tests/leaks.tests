@@ -1,12 +1,11 @@
 // Offers inputs with fields that no example showed, and expects a question if a copy passes one on.
 
 import random { Rng }
-import remap { Example, Mapping, Source, Value }
-import ./drawing { random_task }
-import ./helpers { are_mostly_lone, covers }
+import remap { Example, Mapping, Value }
+import ./drawing { mangled, random_task, random_value }
 import ./model { output_of }
-import ./odd { mangled, random_value }
 import ./parts { Part, parts_of }
+import ./rules { are_mostly_lone, covers, spells_out }
 
 // Returns the value with a password in some of its records.
 fn with_passwords(value: Value, edit rng: Rng) -> Value {
@@ -101,19 +100,6 @@ test "an input is asked about if a copy would pass on a field that no example sh
       if output_of(learned.mapping, input) is none { continue }
       if leaks(learned.mapping, given, input) { expect learned.question([input]) is not none }
     }
-  }
-}
-
-// Whether the mapping takes `copied` apart, and reads nothing else but the items of its own loops.
-pub fn spells_out(mapping: Mapping, copied: Source) -> Bool {
-  match mapping {
-    :record(fields) => fields.all(field => {
-      part = Source { ..copied, path: copied.path.then(:field(field.name)) }
-      field.mapping == :source(part) or spells_out(field.mapping, part)
-    })
-    :for_each(head, body) => head == remap.Loop { name: head.name, over: copied }
-      and spells_out(body, Source { name: head.name })
-    else => false
   }
 }
 

@@ -3,10 +3,9 @@
 import random { Rng }
 import remap { Example, Loop, Mapping, Path, Source, Step, Value }
 import ./drawing { Task, random_task }
-import ./evidence { memorized }
-import ./helpers { has_last_resort, remembers_names }
 import ./model
 import ./parts { Part, Sighting, parts_of }
+import ./rules { has_last_resort, memorized, remembers_names }
 
 // A conversion, and examples of it that none of the limits stands in the way of.
 pub data Lesson { task: Task, examples: List<Example> }

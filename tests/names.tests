@@ -2,7 +2,8 @@
 
 import random
 import remap { Value }
-import ./helpers { are_mostly_lone, gaps, learn, report }
+import ./helpers { gaps, learn, report }
+import ./rules { are_mostly_lone }
 
 const web = `{"name": "web", "deps": {"react": {"v": "18"}, "vite": {"v": "5"}}}`
 const api = `{"name": "api", "deps": {"express": {"v": "4"}, "pg": {"v": "8"}}}`

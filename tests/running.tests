@@ -1,8 +1,7 @@
 import random
-import remap { Field, Filter, Loop, Mapping, Path, Source, Value }
+import remap { Field, Filter, Loop, Mapping, Path, Source }
 import ./drawing { damaged, random_task }
-import ./helpers { outcome }
-import ./model
+import ./helpers { outcome, outcome_by_model }
 
 fn path(names: [Str]) -> Path { Path { steps: names.map(name => :field(name)) } }
 
@@ -60,11 +59,6 @@ test "a test of presence never refuses, and has no mark, even if it's strict" {
   expect ["{present}", "{absent}"] == [".n is present", ".n is absent"]
   expect outcome(keeping(present), `[{"n": 1}, {}, {"n": null}]`) == `[{"n":1}]`
   expect outcome(keeping(absent), `[{"n": 1}, {}, {"n": null}]`) == `[{},{"n":null}]`
-}
-
-pub fn outcome_by_model(mapping: Mapping, input: Value) -> Text {
-  output = model.run(mapping, input) catch e { return "{e}" }
-  "{output}"
 }
 
 test "a mapping gives the model's output or its very refusal, whether it's built or learned" (

@@ -3,9 +3,10 @@
 import random { Rng }
 import remap { Example, Field, Gap, Mapping, Path, Piece, Value }
 import ./drawing
-import ./helpers { covers, gaps_of }
+import ./helpers { gaps_of }
 import ./limits { Lesson, random_lesson, reads_entry }
 import ./parts { Part, parts_of }
+import ./rules { covers }
 
 // Where the secret goes: in place of a part, or in a record beside it. It may be in a join.
 data Hiding { is_beside: Bool, is_joined: Bool }

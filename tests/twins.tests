@@ -2,9 +2,9 @@
 
 import random
 import remap { Doubt, Example, Loop, Mapping, Path, Piece, Source, Value }
-import ./helpers { covers }
 import ./limits { random_lesson }
 import ./parts { parts_of }
+import ./rules { covers }
 
 // Repeats each field of each record under its name in capitals.
 fn with_twins(value: Value) -> Value {

@@ -3,7 +3,8 @@
 import random { Rng }
 import remap { Conversion, Example, Split, Value }
 import ./drawing { random_task }
-import ./helpers { gaps, has_last_resort, report }
+import ./helpers { gaps, report }
+import ./rules { has_last_resort }
 
 // Reads lines of `item -> entry`, and returns examples that pick that item from a list.
 fn picking(lines: [Str]) -> List<Text> {
