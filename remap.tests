@@ -30,7 +30,7 @@ test "a mapping that's said to lack only evidence does fit the examples, and doe
     )
 
     // A loop that ignores its item is outside the limits, and owes its place to a rival's evidence.
-    lesson = Lesson { task: Task { ..task, conversion: witness.mapping }, examples }
+    lesson = Lesson { task: Task { ..task, mapping: witness.mapping }, examples }
     expect not (lesson.has_enough_evidence() and is_within_limits(witness.mapping, examples))
   }
 }

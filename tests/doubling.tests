@@ -1,4 +1,4 @@
-// Checks the gaps' reasons on drawn conversions, by showing every example twice.
+// Checks the gaps' reasons on drawn mappings, by showing every example twice.
 
 import random
 import ../remap { Example, Gap, Path, Value, cases_of }
@@ -9,7 +9,7 @@ import ./helpers { gaps_of }
 import ./limits { random_lesson }
 import ./rules { covers }
 
-test "a conversion within the limits is learned, or else every gap asks for another example" (
+test "a mapping within the limits is learned, or else every gap asks for another example" (
   seed: u64,
   converts: Bool,
 ) {

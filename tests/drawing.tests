@@ -1,4 +1,4 @@
-// Draws a shape for the inputs, records of that shape, and a conversion that reads them.
+// Draws a shape for the inputs, records of that shape, and a mapping that reads them.
 
 import json
 import random { Rng }
@@ -79,7 +79,7 @@ pub fn Shape.random_value(self, edit rng: Rng) -> Value {
   }
 }
 
-// Something that a conversion can read. `is_optional` says that some records lack it.
+// Something that a mapping can read. `is_optional` says that some records lack it.
 data Readable { source: Source, shape: Shape, is_optional: Bool = false }
 
 fn Readable.then(self, step: Step, shape: Shape, is_optional: Bool) -> Readable {
@@ -231,14 +231,14 @@ fn random_filter(column: Readable, edit rng: Rng) -> Filter {
   Filter { path: column.source.path, test, is_strict: not column.is_optional and rng.below(2) == 0 }
 }
 
-// A conversion that someone might want, and the shape of the records that it's for.
-pub data Task { shape: Shape, conversion: Mapping }
+// A mapping that someone might want, and the shape of the records that it's for.
+pub data Task { shape: Shape, mapping: Mapping }
 
 pub fn random_task(edit rng: Rng, converts: Bool = false) -> Task {
   kinds: List<Kind> = if converts { Kind.all } else { plain_kinds }
   shape = random_record_shape(kinds, edit rng, 2)
   readables = Readable { source: Source {}, shape }.parts()
-  Task { shape, conversion: random_mapping(readables, 3, edit rng) }
+  Task { shape, mapping: random_mapping(readables, 3, edit rng) }
 }
 
 // Draws a list of fixed length whose entries are loops, which are likely to be over the same list.
@@ -247,11 +247,11 @@ pub fn random_task_of_loops(edit rng: Rng) -> Task {
   shape = Shape.record([Slot { name: "e", shape: :list(item), is_optional: false }])
   readables = Readable { source: Source {}, shape }.parts()
   loops = List.filled_by(1 + rng.below(2), _ => random_loop(readables[1], readables, 1, edit rng))
-  Task { shape, conversion: :list(loops) }
+  Task { shape, mapping: :list(loops) }
 }
 
 pub fn Task.example(self, input: Value) -> Example {
-  output = model.output_of(@conversion, input) else panic("a conversion fits its shape")
+  output = model.output_of(@mapping, input) else panic("a task's mapping fits its shape")
   Example { input, output }
 }
 

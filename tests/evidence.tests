@@ -39,7 +39,7 @@ test "nothing that was seen once is written into a mapping, at any depth" (
     task = random_task(edit rng, converts)
     var given = task.random_examples(1 + rng.below(3), edit rng)
 
-    // What no conversion explains is the most tempting to memorize.
+    // What no mapping explains is the most tempting to memorize.
     if rng.below(3) == 0 { given[0].output = damaged(given[0].output, edit rng) }
     outputs = given.map(example => example.output)
     repeats = given.first_items(rng.below(3))

@@ -15,7 +15,7 @@ fn random_task_with_loops(edit rng: Rng) -> Task {
 fn rough_examples(task: Task, edit rng: Rng) -> List<Example> {
   task.random_examples(1 + rng.below(3), edit rng).map(example => {
     input = damaged(example.input, edit rng)
-    output = output_of(task.conversion, input) else return example
+    output = output_of(task.mapping, input) else return example
     Example { input, output }
   })
 }

@@ -70,7 +70,7 @@ fn leaks(mapping: Mapping, given: [Example], input: Value) -> Bool {
   false
 }
 
-// Returns examples with different inputs: of a drawn conversion, or of any shape at all.
+// Returns examples with different inputs: of a drawn mapping, or of any shape at all.
 fn random_examples(edit rng: Rng) -> List<Example> {
   count = 1 + rng.below(3)
   var examples = if rng.below(2) == 0 {

@@ -7,35 +7,35 @@ import ./model
 import ./parts { Part, Sighting, parts_of }
 import ./rules { has_last_resort, memorized, remembers_names }
 
-// A conversion, and examples of it that none of the limits stands in the way of.
+// A mapping, and examples of it that none of the limits stands in the way of.
 pub data Lesson { task: Task, examples: List<Example> }
 
 pub fn random_lesson(count: Int, edit rng: Rng, converts: Bool = false) -> Lesson {
   loop {
     task = random_task(edit rng, converts)
     examples = task.random_examples(count, edit rng)
-    if is_within_limits(task.conversion, examples) { return Lesson { task, examples } }
+    if is_within_limits(task.mapping, examples) { return Lesson { task, examples } }
   }
 }
 
-// Whether the examples show everything in the conversion often enough for it to be picked.
+// Whether the examples show everything in the mapping often enough for it to be picked.
 pub fn Lesson.has_enough_evidence(self) -> Bool {
-  conversion = @task.conversion
+  mapping = @task.mapping
   var outputs = List<Value>()
   for at, example in @examples {
     if not @examples[..at].has(example) { outputs.push(example.output) }
   }
 
-  memorized(conversion, @examples).is_empty()
-    and not remembers_names(conversion, outputs)
-    and parts_of(conversion, @examples).all(part => removes_a_group_if_it_must(part))
+  memorized(mapping, @examples).is_empty()
+    and not remembers_names(mapping, outputs)
+    and parts_of(mapping, @examples).all(part => removes_a_group_if_it_must(part))
 }
 
 // Whether the examples show each filter dropping an item, each optional field left out, each loop
 // doing more than copy its list, and each amount doing what neither a copy nor a number would. If
 // they don't, nothing suggests that there's anything to ask.
 pub fn Lesson.shows_every_choice(self) -> Bool {
-  parts_of(@task.conversion, @examples).all(part => match part.mapping {
+  parts_of(@task.mapping, @examples).all(part => match part.mapping {
     :record(fields) => fields.all(field => {
       not field.is_optional or part.sightings.any(seen => seen.place.leaves_out(field.mapping))
     })
@@ -71,8 +71,8 @@ fn removes_a_group_if_it_must(part: Part) -> Bool {
   part.sightings.any(seen => seen.entries(head).size < seen.entries(unfiltered).size)
 }
 
-pub fn is_within_limits(conversion: Mapping, examples: [Example]) -> Bool {
-  parts_of(conversion, examples).all(part => {
+pub fn is_within_limits(mapping: Mapping, examples: [Example]) -> Bool {
+  parts_of(mapping, examples).all(part => {
     if part.sightings.is_empty() { return false }
     if not part.backs_half_of_its_rows() { return false }
     if part.mapping is :list(items) { return not items.any(item => is_whole_row_of(item, part)) }

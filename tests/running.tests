@@ -67,7 +67,7 @@ test "a mapping gives the model's output or its very refusal, whether it's built
 ) {
   var rng = random.new(seed)
   task = random_task(edit rng, converts)
-  var mappings: List<Mapping> = [task.conversion]
+  var mappings: List<Mapping> = [task.mapping]
   examples = task.random_examples(3, edit rng)
   if (remap.learn(examples) catch _ { none }) is some(learned) {
     mappings.append([learned.mapping] + learned.rivals().first_items(5))

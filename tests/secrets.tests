@@ -1,4 +1,4 @@
-// Puts text that has nothing to do with the inputs somewhere in a conversion's outputs.
+// Puts text that has nothing to do with the inputs somewhere in a mapping's outputs.
 
 import random { Rng }
 import remap { Example, Field, Gap, Mapping, Path, Piece, Value }
@@ -18,9 +18,9 @@ fn Hiding.around(self, part: Mapping) -> Mapping {
   :record([Field { name: "kept", mapping: part }, Field { name: "secret", mapping: secret }])
 }
 
-// Returns the conversion's examples, with capital letters for each § that are never used again.
-fn with_secrets(conversion: Mapping, lesson: Lesson) -> List<Example> {
-  task = drawing.Task { ..lesson.task, conversion }
+// Returns the mapping's examples, with capital letters for each § that are never used again.
+fn with_secrets(mapping: Mapping, lesson: Lesson) -> List<Example> {
+  task = drawing.Task { ..lesson.task, mapping }
   var count = 0
   lesson.examples.map(example => {
     var text = ""
@@ -54,7 +54,7 @@ fn secrets_in(value: Value, path: Path = Path {}) -> List<Path> {
 }
 
 fn random_leaf(lesson: Lesson, edit rng: Rng) -> Part {
-  leaves = parts_of(lesson.task.conversion, lesson.examples)
+  leaves = parts_of(lesson.task.mapping, lesson.examples)
     .filter(part => part.mapping is :source(_) | :constant(_) | :join(_))
   leaves[rng.below(leaves.size)]
 }
@@ -66,8 +66,8 @@ test "a secret is never memorized, in a record, a list, a group or a join" (
   var rng = random.new(seed)
   lesson = random_lesson(1 + rng.below(4), edit rng)
   leaf = random_leaf(lesson, edit rng)
-  conversion = lesson.task.conversion.replacing(leaf.path, hiding.around(leaf.mapping))
-  given = with_secrets(conversion else panic("it has that part"), lesson)
+  mapping = lesson.task.mapping.replacing(leaf.path, hiding.around(leaf.mapping))
+  given = with_secrets(mapping else panic("it has that part"), lesson)
   secrets = given.flat_map(example => secrets_in(example.output))
   gaps = gaps_of(given)
 
@@ -91,7 +91,7 @@ test "a secret is never memorized, in a record, a list, a group or a join" (
 // Whether the rest of the output shows how each list is made, so that only the secret is to blame.
 // Otherwise NOTES.md lets a list be blamed whole.
 fn is_telling(lesson: Lesson) -> Bool {
-  lesson.has_enough_evidence() and parts_of(lesson.task.conversion, lesson.examples).all(part => {
+  lesson.has_enough_evidence() and parts_of(lesson.task.mapping, lesson.examples).all(part => {
     part.has_two_inputs()
       and part.sources().all(source => part.sees_two_values(source))
       and if part.mapping is :for_each(head, body) { reads_entry(head, body) } else { true }
@@ -123,12 +123,12 @@ test "a list that explains nothing but a record's names doesn't move a gap in th
     // An output that never varies is taken for a constant, which says nothing against the list.
     varies = lesson.examples.any(example => example.output != lesson.examples[0].output)
     if not (is_telling(lesson) and varies) { continue }
-    conversion = Hiding { is_beside: true, is_joined: false }.around(lesson.task.conversion)
+    mapping = Hiding { is_beside: true, is_joined: false }.around(lesson.task.mapping)
     examples = lesson.examples.map(example => {
       lesson.task.example(with_columns(example.input, ["kept", "secret"], is_in_records))
     })
 
-    given = with_secrets(conversion, Lesson { ..lesson, examples })
+    given = with_secrets(mapping, Lesson { ..lesson, examples })
     expect gaps_of(given) == [Gap { path: Path { steps: [:field("secret")] }, reason: :no_mapping }]
   }
 }

@@ -1,4 +1,4 @@
-// Teaches the package conversions that are written here by hand, on random orders.
+// Teaches the package to make documents from random orders. Each kind is written here by hand.
 
 import random
 import remap { Example, Value }
@@ -42,7 +42,7 @@ fn Order.input(self) -> Value {
   )
 }
 
-type Conversion =
+type Document =
   | card
   | optional
   | labels
@@ -54,7 +54,7 @@ type Conversion =
   | keyed_gifts
   | kinds
 
-fn Conversion.output(self, order: Order) -> Value {
+fn Document.output(self, order: Order) -> Value {
   value_of(match self {
     :card =>
       "<'v':2,'who':<'name':'{order.last}, {order.first}'>,'pair':['{order.first}',{order.id}]>"
@@ -83,7 +83,7 @@ fn keyed(lines: [Line]) -> Text {
   record(by_kind(lines).map((kind, members) => "'{kind}':{skus(members)}"))
 }
 
-fn Conversion.example(self, order: Order) -> Example {
+fn Document.example(self, order: Order) -> Example {
   Example { input: order.input(), output: @output(order) }
 }
 
@@ -104,22 +104,22 @@ fn first_orders() -> List<Order> {
 
 test "answering the questions leads to a mapping that's right on every input offered" (
   seed: u64,
-  conversion: Conversion,
+  document: Document,
 ) {
   var rng = random.new(seed), orders = List<Order>()
   for _ in 0..20 { orders.push(random_order(edit rng)) }
   inputs = orders.map(order => order.input())
 
-  var examples = first_orders().map(order => conversion.example(order))
+  var examples = first_orders().map(order => document.example(order))
   var learned = remap.learn(examples)
   while learned.question(inputs) is some(question) {
     expect not examples.any(example => example.input == inputs[question.index])
-    examples.push(conversion.example(orders[question.index]))
+    examples.push(document.example(orders[question.index]))
     learned = remap.learn(examples)
   }
 
   for order in orders {
-    expect learned.mapping.run(order.input()) == conversion.output(order)
+    expect learned.mapping.run(order.input()) == document.output(order)
   }
 }
 
@@ -129,10 +129,10 @@ fn output_of(mapping: remap.Mapping, input: Value) -> Value? {
 
 test "rivals fit the examples, and an input is asked about just if whole rivals disagree on it" (
   seed: u64,
-  conversion: Conversion,
+  document: Document,
 ) {
   var rng = random.new(seed), examples = List<Example>()
-  for _ in 0..1 + rng.below(3) { examples.push(conversion.example(random_order(edit rng))) }
+  for _ in 0..1 + rng.below(3) { examples.push(document.example(random_order(edit rng))) }
 
   // So few examples may not back a constant or a filter.
   learned = remap.learn(examples) catch e {
@@ -162,7 +162,7 @@ fn with_field(record: Value, name: Str, value: Value) -> Value {
 
 test "an output that has nothing to do with the inputs is named, alone" (
   seed: u64,
-  conversion: Conversion,
+  document: Document,
 ) {
   var rng = random.new(seed), orders = first_orders()
   for _ in 0..rng.below(3) { orders.push(random_order(edit rng)) }
@@ -170,7 +170,7 @@ test "an output that has nothing to do with the inputs is named, alone" (
   var examples = List<Example>()
   for at, order in orders {
     output =
-      with_field(value_of("<'secret':'{"wxyz"[at..at + 1]}'>"), "rest", conversion.output(order))
+      with_field(value_of("<'secret':'{"wxyz"[at..at + 1]}'>"), "rest", document.output(order))
     examples.push(Example { input: order.input(), output })
   }
 
@@ -181,14 +181,14 @@ test "an output that has nothing to do with the inputs is named, alone" (
 
 test "a twin of a source that the mapping reads is always reported" (
   seed: u64,
-  conversion: Conversion,
+  document: Document,
 ) {
   var rng = random.new(seed), orders = first_orders()
   for _ in 0..rng.below(3) { orders.push(random_order(edit rng)) }
 
   examples = orders.map(order => Example {
     input: with_field(with_field(value_of("<>"), "left", order.input()), "right", order.input()),
-    output: conversion.output(order),
+    output: document.output(order),
   })
 
   learned = remap.learn(examples)
@@ -196,11 +196,11 @@ test "a twin of a source that the mapping reads is always reported" (
   expect learned.rivals().any(rival => "{rival}".contains("input.right"))
 }
 
-test "a conversion is learned from an order of 1,000 lines" {
+test "each kind of document is learned from an order of 1,000 lines" {
   var rng = random.new(7), orders = first_orders()
   while orders[0].lines.size < 1_000 { orders[0].lines.append(random_order(edit rng).lines) }
 
-  conversion = each(Conversion.all)
-  learned = remap.learn(orders.map(order => conversion.example(order)))
-  expect learned.mapping.run(orders[0].input()) == conversion.output(orders[0])
+  document = each(Document.all)
+  learned = remap.learn(orders.map(order => document.example(order)))
+  expect learned.mapping.run(orders[0].input()) == document.output(orders[0])
 }

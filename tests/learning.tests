@@ -1,4 +1,4 @@
-// Teaches the package drawn conversions, on inputs of drawn shapes. The model judges every mapping.
+// Teaches the package drawn mappings, on inputs of drawn shapes. The model judges what it learns.
 
 import random { Rng }
 import remap { Disagreement, Example, Mapping, Value }
@@ -15,7 +15,7 @@ fn random_backed_lesson(edit rng: Rng, converts: Bool) -> Lesson {
   }
 }
 
-test "a conversion with enough evidence is learned, or else one that's no larger" (
+test "a mapping with enough evidence is learned, or else one that's no larger" (
   seed: u64,
   converts: Bool,
 ) {
@@ -25,7 +25,7 @@ test "a conversion with enough evidence is learned, or else one that's no larger
     size = remap.learn(lesson.examples).mapping.size()
 
     // A last resort gives way to anything else, however large.
-    expect size <= lesson.task.conversion.size() or has_last_resort(lesson.task.conversion)
+    expect size <= lesson.task.mapping.size() or has_last_resort(lesson.task.mapping)
   }
 }
 
@@ -36,11 +36,11 @@ test "answering the questions leads to a mapping that's right on every input off
   var rng = random.new(seed)
   for _ in 0..5 {
     lesson = random_backed_lesson(edit rng, converts)
-    if not lesson.shows_every_choice() or has_last_resort(lesson.task.conversion) { continue }
+    if not lesson.shows_every_choice() or has_last_resort(lesson.task.mapping) { continue }
 
     // A record is refused if it lacks a filter's field, and the examples never did.
     offered = lesson.task.random_examples(15, edit rng)
-      .filter(example => not guesses(lesson.task.conversion, lesson.examples, example.input))
+      .filter(example => not guesses(lesson.task.mapping, lesson.examples, example.input))
     mapping = taught(lesson, offered)
     for example in offered { expect output_of(mapping, example.input) == example.output }
   }
@@ -66,7 +66,7 @@ test "a fixed list of loops is never got wrong in silence, though one loop may f
   for _ in 0..50 {
     task = random_task_of_loops(edit rng)
     lesson = Lesson { task, examples: task.random_examples(1 + rng.below(2), edit rng) }
-    if not is_within_limits(task.conversion, lesson.examples) { continue }
+    if not is_within_limits(task.mapping, lesson.examples) { continue }
     if not (lesson.has_enough_evidence() and lesson.shows_every_choice()) { continue }
     offered = task.random_examples(15, edit rng)
     mapping = taught(lesson, offered)
@@ -121,7 +121,7 @@ fn is_only_about_spelling_out(disagreement: Disagreement) -> Bool {
   disagreement.answers[1..].all(answer => answer.mappings.all(rival => spells_out(rival, copied)))
 }
 
-test "a conversion that loses to a copy of its output still has its own doubts asked about" (
+test "a mapping that loses to a copy of its output still has its own doubts asked about" (
   seed: u64,
   converts: Bool,
 ) {
