@@ -1,6 +1,6 @@
 // What a mapping can say. It's plain data, so a caller can inspect one, or build one by hand.
 
-part conversions, loops, meaning, loop_proofs, printing, running
+part conversions, loop_proofs, loops, meaning, printing, running
 
 import json
 import unicode

@@ -227,7 +227,7 @@ pub fn Goal.body_with(self, take cases: List<Case>) -> Goal {
   Goal { ..self, cases, absence: Absence {} }
 }
 
-pub fn Goal.within(take self, reach: Reach) -> Goal { Goal { ..self, reach } }
+pub fn Goal.within(self, reach: Reach) -> Goal { Goal { ..self, reach } }
 
 pub fn Goal.keeping_conversions(self) -> Goal {
   Goal { ..self, absence: Absence { ..@absence, keeps_conversions: true } }

@@ -63,7 +63,7 @@ fn groupings(lists: Lists, survey: Survey, totals: Totals, goal: Goal) -> List<C
     if not key.is_scalar { continue }
     groups = groups_by(key.path, lists) else continue
     grouping = Grouping { key: key.path, members: scope.unused_name("members"), is_keyed }
-    head = Loop { name: scope.unused_name("group"), over: lists.over, grouping }
+    head = Loop { name: scope.unused_name("group"), over: copy lists.over, grouping }
     found.append(grouped(head, groups, survey.proposals, totals, goal))
 
     // A filter that leaves every group is never chosen here, but may be why a search failed.

@@ -59,9 +59,12 @@ pub fn Pool.rest_of(self, goal: Goal) -> Goal {
 // Returns what a further candidate has to explain. Once there are candidates, a rival may only use
 // a last resort if they do.
 fn Pool.goal_for_more(self, goal: Goal) -> Goal {
-  rest = @rest_of(goal)
-  if @candidates.is_empty() or not goal.reach.is_last_resort() { return rest }
-  rest.within(furthest([@reach_of_loops, :conversions]))
+  var rest = @rest_of(goal)
+  if not @candidates.is_empty() and goal.reach.is_last_resort() {
+    rest.reach = furthest([@reach_of_loops, :conversions])
+  }
+
+  rest
 }
 
 pub fn Pool.with_loops(take self, alignments: [Alignment], goal: Goal) -> Pool {
