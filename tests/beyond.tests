@@ -1,4 +1,4 @@
-// Each case in README.md where `no_mapping` is said of something that its table allows.
+// Each case in README.md where `no_mapping` is said of something that its tables allow.
 
 import ./helpers { gaps }
 

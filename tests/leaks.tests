@@ -25,7 +25,7 @@ fn is_hollow(value: Value) -> Bool {
   value is :record(fields) and fields.all((_, part) => is_hollow(part))
 }
 
-// Whether `passed` has a field that none of `shown` has there, within README.md's limit.
+// Whether `passed` has a field that none of `shown` has there, within README.md's limits.
 // `in_hollow_option` says that an optional field around this place was shown hollow.
 fn has_new_field(passed: Value, shown: [Value], in_hollow_option: Bool) -> Bool {
   if shown.is_empty() { return false }

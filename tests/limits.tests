@@ -1,4 +1,4 @@
-// The limits of the search, as NOTES.md gives them. Within these, it has no excuse.
+// The limits of the search, as README.md gives them. Within these, it has no excuse.
 
 import random { Rng }
 import remap { Example, Loop, Mapping, Path, Source, Step, Value }

@@ -94,7 +94,7 @@ pub fn spells_out(mapping: Mapping, copied: Source) -> Bool {
   }
 }
 
-// Returns what the mapping has in it on too little evidence, by the rules in README.md.
+// Returns what the mapping has in it on too little evidence, by rule 7 in NOTES.md.
 pub fn memorized(mapping: Mapping, given: [Example]) -> List<Text> {
   parts_of(mapping, given).flat_map(part => lone_values(part) + part.lone_choices())
 }
