@@ -64,6 +64,7 @@ fn Diagnosis.add(edit self, take other: Diagnosis) {
 }
 
 // Blames the body of the loop that leaves the least unexplained.
+// allow(may-not-terminate): a body is given a smaller part of the outputs.
 fn as_loop(goal: Goal, path: Path) -> Diagnosis? {
   needs_keys = not goal.backs_names()
   var best: Diagnosis? = none

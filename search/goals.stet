@@ -35,8 +35,8 @@ pub data Absence {
   keeps_conversions: Bool = false,
 }
 
-// Why the search is running. The defaults are for a mapping that a user will get, and the others
-// only tell where and why that search failed.
+// Why the search is running. The defaults are for a mapping that a user will get. The others
+// only tell where or why some search failed, and their mappings are thrown away.
 pub data Purpose {
   // Where much could be a constant, rivals multiply at each level. A search for gaps shows none.
   shows_rivals: Bool = true,

@@ -13,8 +13,9 @@ pub data Survey { columns: List<Column>, proposals: List<Proposal> }
 
 // The lists that were surveyed for an output, and for the outputs around it in the same loop.
 //
-// Its cases are among theirs, so the same origins mean the same cases, and the same lists. That
-// isn't true of a loop's body or of the field next door, so never hand these on to either.
+// An output's cases are among those of an output around it, so the same origins mean the same
+// cases, and the same lists. That isn't true of a loop's body or of the field next door, so never
+// hand these on to either.
 pub type Surveys { known: List<Known> = [] }
 
 type Known { over: Source, origins: List<Size>, survey: Frozen<Survey> }

@@ -1,4 +1,5 @@
-// Rules out most loops for an output that's a list of one entry, without searching for a body.
+// Picks the loops that are worth searching for a body. That's all of them, unless the output is a
+// wrapper, which is a list of one entry.
 //
 // A filter can keep one item of a list in as many ways as it has items, and such a loop only stands
 // if its body reads the item. A search for each body tries all the other lists at the next wrapper,
