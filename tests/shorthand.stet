@@ -9,9 +9,7 @@ pub fn record(fields: [Text]) -> Text { "<{fields.join(",")}>" }
 
 fn json_of(text: Str) -> Text { text.replace("'", `"`).replace("<", `{`).replace(">", `}`) }
 
-pub fn value_of(text: Str) -> Value {
-  Value.parse(json_of(text)) catch e { panic("the shorthand is JSON, but {e}") }
-}
+pub fn value_of(text: Str) -> Value { Value.parse(json_of(text)) }
 
 pub fn example(input: Str, output: Str) -> Example {
   Example { input: value_of(input), output: value_of(output) }
