@@ -167,7 +167,7 @@ The search also stops short of the mappings below, since going further would fin
 Three examples of 1,000 items usually take under 0.2 seconds, and so does one of 3,000 rows in 1,000 groups. With all six conversions they usually take under a second, or about 1.3 seconds as a record keyed by nearly 50 groups. But the search has no limit of its own, so give it a CPU limit if strangers supply the examples.
 
 **Outputs with one-item lists** can be slow, since a filter could keep any item of any list.
-- Two examples of 3,000 rows with the same keys, mapped inside a one-item list, took 21 seconds. Other layouts of them have taken over three minutes and 9 GB.
+- Two examples of 3,000 rows with the same keys, mapped inside a one-item list, took 21 seconds. Other layouts of them have taken about three minutes and 9 GB.
 - With 30 fields that are each a one-item list, as XML converters write them, an output that's three such lists deep takes a minute or more.
 - A list that the output never reads costs little, unless its values turn up in the output, even by chance or as parts of a text. Each filter that keeps one is then tried at each level.
 - That also slows a gap in a one-item list inside a loop. For 1,000 orders of one line beside 1,000 products, naming it takes 8 to 30 seconds.
